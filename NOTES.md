@@ -1,0 +1,15 @@
+# Notes
+
+## Open questions about the spec
+- **What are the grades, the plausible yields and the required tests?** The spec names none. The grades are the French ones, but the figures are ours and not a regulator's, so check them before real use.
+- **Who registers a plot?** Here a registrar does. If growers did, one could take a neighbor's parcel, or hide who owns theirs.
+- **Does material step down a grade with each generation?** Here it doesn't. A plot's grade is the grade that its cuttings may claim.
+
+## Rules that must always hold
+1. A batch never ranks above its lowest-graded ingredient, however often the cuttings were sold or mixed.
+2. Every cutting comes from an inspected plot, and no harvest is accepted beyond what that plot could plausibly yield.
+3. Each graft uses exactly one cutting of each kind, and no cutting is used twice.
+4. Labels never outnumber surviving vines, and no number is issued twice.
+5. Nobody certifies a batch whose mother plot they own or inspected.
+6. A certifier's order is lifted only by what it asked for or on appeal, and nobody hears an appeal against their own order.
+7. Nobody else spends my cuttings, and other growers can't see my records.
