@@ -1,0 +1,47 @@
+// Signing up, logging in and appointing officials. An account can't be deleted, since the register
+// has to go on saying who declared, inspected and certified what.
+import error
+import json { Json }
+import server/http { Anyone, NoLimit, Request, Response, SignedIn, Staff }
+import server/members
+import server/verbs { Verbs }
+import /src/state { database, Duties }
+
+pub fn add_routes(edit router: http.Router<Text>) {
+  router.write("POST /logout", log_out)
+  router.write("PUT /officials/:name", appoint)
+
+  // These hash a password, so they get a longer time limit.
+  router.with(members.slow, group => {
+    group.write("POST /join", join)
+    group.write("POST /login", log_in)
+  })
+}
+
+// server/members limits the rate of these two itself.
+fn join(_: Anyone<NoLimit>, request: Request) -> Response {
+  members.sign_up_by_name(request, database)
+}
+
+fn log_in(_: Anyone<NoLimit>, request: Request) -> Response {
+  members.log_in_by_name(request, database)
+}
+
+fn log_out(caller: SignedIn<Text>, request: Request) -> Response {
+  members.log_out(request, caller, database)
+}
+
+data Appointment is Json { inspector: Bool, certifier: Bool }
+
+fn appoint(caller: Staff<Text>, request: Request, name: Str, wanted: Appointment) -> Response {
+  database.write(request, caller, (state, tx) => {
+    member = error.found(tx.members.by_name(name))
+    duties = Duties { inspector: wanted.inspector, certifier: wanted.certifier }
+    state.appoint(tx, member.id, duties)
+
+    // Otherwise someone who is dismissed could repeat an old request to see its reply again.
+    if not duties.inspector and not duties.certifier { tx.withhold_stored_responses(member.id) }
+
+    http.json_of(200, wanted)
+  })
+}
