@@ -13,10 +13,12 @@ import server/http
 import server/members
 import server/saved_state
 import ./routes/accounts
+import ./routes/plots
 import ./state { database }
 
 fn add_routes(edit router: http.Router<Text>) {
   accounts.add_routes(edit router)
+  plots.add_routes(edit router)
   router.health("/healthz", () => true)
 }
 

@@ -1,4 +1,5 @@
 // Steps that the scenes share.
+import json
 import server/scenarios { Reply, TestClient, anonymous, as_user }
 
 pub const server_settings: List<Text> = [
@@ -17,4 +18,46 @@ pub fn log_in(name: Str) -> TestClient {
 
 pub fn appoint(by: TestClient, name: Str, inspector: Bool, certifier: Bool) -> Reply {
   by.put("/officials/{name}", "\{\"inspector\":{inspector},\"certifier\":{certifier}}")
+}
+
+// The id of what a request created.
+pub fn created(reply: Reply) -> Text {
+  expect reply.status() == 201
+  reply.text_at("id")
+}
+
+// A refusal's status and code, as in "409 reference_taken".
+pub fn refusal(reply: Reply) -> Text { "{reply.status()} {reply.text_at("error")}" }
+
+pub data Office { registrar: TestClient, inspector: TestClient, certifier: TestClient }
+
+pub fn open_office() -> Office {
+  office = Office {
+    registrar: log_in("registrar"),
+    inspector: sign_up("ines"),
+    certifier: sign_up("cleo"),
+  }
+
+  expect appoint(office.registrar, "ines", inspector: true, certifier: false).status() == 200
+  expect appoint(office.registrar, "cleo", inspector: false, certifier: true).status() == 200
+  office
+}
+
+// Registers a plot of ten mother vines.
+pub fn Office.register(
+  self,
+  owner: Str,
+  reference: Str,
+  kind: Str = "scion",
+  grade: Str = "base",
+  variety: Str = "Merlot",
+) -> Reply {
+  plot = json.object()
+    .put("owner_name", owner)
+    .put("reference", reference)
+    .put("kind", kind)
+    .put("variety", variety)
+    .put("registered_grade", grade)
+    .put("vines", 10)
+  @registrar.post("/plots", plot.finish())
 }

@@ -1,13 +1,16 @@
 // The register: all that the service stores. Its tables are private to this module, so a route can
 // only reach them through functions that ask who is calling.
-part state/access, state/rules
+part state/access, state/plots, state/rules
 
 import error
+import server/http
 import server/saved_state { Tx }
 import server/store
+import ./model/plot { Plot }
 
 pub type State {
   duties: store.Table<Text, Duties> = store.Table(),  // by member id
+  plots: store.Table<Text, Plot, store.InMemory, PlotIndexes> = store.Table(),
 }
 
 pub State is store.Tables

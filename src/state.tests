@@ -1,5 +1,6 @@
 // These tests break each rule in state/rules.stet on purpose. The routes never do, so nothing else
 // would notice if a rule were weakened or removed.
+import ./model/plot { Kind, Reference }
 
 fn tx_of(user_id: Str) -> Tx {
   role = if user_id == "registrar" { registrar_role } else { 0 }
@@ -19,4 +20,15 @@ test "only a registrar appoints officials" {
   expect broken_by(State {}, "registrar", state => state.duties.put("ann", duties)) == ""
   expect broken_by(State {}, "ann", state => state.duties.put("ann", duties))
     == "only a registrar appoints officials"
+}
+
+fn plot_of(reference: Reference, kind: Kind) -> Plot {
+  Plot { owner: "ann", reference, kind, variety: "Merlot", registered_grade: :base, vines: 10 }
+}
+
+test "only a registrar adds or removes a plot" {
+  add = plot_of("A1", :scion)
+  expect broken_by(State {}, "registrar", state => state.plots.put("p", add)) == ""
+  expect broken_by(State {}, "ann", state => state.plots.put("p", add))
+    == "only a registrar adds or removes a plot"
 }

@@ -15,3 +15,29 @@ pub fn State.appoint(edit self, tx: Tx, member_id: Str, duties: Duties) {
 fn check_registrar(tx: Tx) {
   if tx.role < registrar_role { fail error.forbidden("only a registrar may do this") }
 }
+
+fn State.duties_of(self, member_id: Str) -> Duties { @duties.get(member_id) else Duties {} }
+
+// Who is reading. Officials, including registrars, may read every grower's records.
+pub check Viewer { id: Text, is_official: Bool }
+
+pub fn State.viewer(self, caller: http.SignedIn<Text>) -> Viewer {
+  duties = @duties_of(caller.id)
+  is_official = caller.role >= registrar_role or duties.inspector or duties.certifier
+  Viewer { id: caller.id, is_official }
+}
+
+// Another grower's record gets 404, as if it didn't exist.
+fn Viewer.check_may_see(self, owner: Str) {
+  if not @is_official and @id != owner { fail error.not_found() }
+}
+
+pub type PageSize = Int where 1 <= it <= 200
+
+// One page of the viewer's own records, or with `all`, of everyone's.
+pub data Listing is http.Query { all: Bool = false, from: Text = "", limit: PageSize = 50 }
+
+fn Viewer.lists_all(self, listing: Listing) -> Bool {
+  if listing.all and not @is_official { fail error.forbidden("only an official may list them all") }
+  listing.all
+}

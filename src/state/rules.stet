@@ -7,7 +7,7 @@ pub State is saved_state.Stored {
 
   fn rules(before: State, after: State, edit tx: Tx) {
     // A new table won't compile until it's listed here.
-    State { duties } = after
+    State { duties, plots } = after
 
     is_registrar = tx.role >= registrar_role
     kept_duties = tx.keeps_rule(
@@ -15,5 +15,14 @@ pub State is saved_state.Stored {
       duties.all_changes(before.duties, (_, _, _) => is_registrar),
     )
     proved require kept_duties
+
+    kept_plots = tx.keeps_rule(
+      "only a registrar adds or removes a plot",
+      plots.all_changes(
+        before.plots,
+        (_, was, now) => is_registrar and (was is none or now is none),
+      ),
+    )
+    proved require kept_plots
   }
 }
