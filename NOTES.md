@@ -2,6 +2,7 @@
 
 ## Open questions about the spec
 - **What are the grades, the plausible yields and the required tests?** The spec names none. The grades are the French ones, but the figures are ours and not a regulator's, so check them before real use.
+- **How far does a positive test reach?** Here it condemns all of the plot's earlier harvests, however old. A negative test in the same season is taken for a second analysis and clears it, though the sick vines might just have been pulled up in between.
 - **Who registers a plot?** Here a registrar does. If growers did, one could take a neighbor's parcel, or hide who owns theirs.
 - **Does material step down a grade with each generation?** Here it doesn't. A plot's grade is the grade that its cuttings may claim.
 

@@ -1,9 +1,16 @@
 // A mother plot, which cuttings are taken from.
 import json { Json }
-import ./grade { Grade }
+import ./finding { Disease, Finding }
+import ./grade { Grade, lower }
+import ./season { Season }
 
-// A scion is the fruiting cutting.
-pub type Kind = scion | rootstock
+// A scion is the fruiting cutting. `per_vine` is the most that a mother vine plausibly yields in a
+// season.
+pub table Kind | per_vine: Int {
+  scion        | 100
+  rootstock    | 60
+}
+
 pub Kind is Json
 
 // A reference has only one spelling, so that a plot can't be registered twice for twice the yield.
@@ -21,4 +28,64 @@ pub data Plot {
   variety: Variety,
   registered_grade: Grade,
   vines: MotherVines,
+  findings: List<Finding> = [],
+}
+
+// The most cuttings that the plot could yield in a season, or none if nobody visited it then.
+pub fn Plot.plausible_yield(self, season: Season) -> Int? {
+  claim (result is not none) == @findings.any(found => finding.is_visit_in(found, season))
+  claim if result is some(most) {
+    finding.last_visit(@findings, season) is some(visit)
+      and most == min(visit.vines, @vines) * if @kind == :scion { 100 } else { 60 }
+  }
+
+  visit = try finding.last_visit(@findings, season)
+  min(visit.vines, @vines) * @kind.per_vine
+}
+
+// The best grade that each kind of evidence allows for a season's cuttings.
+pub data Limits is Json {
+  register: Grade,
+  visit: Grade,
+  quantity: Grade,
+  fanleaf: Grade,
+  leafroll: Grade,
+}
+
+// `harvested` is all that was declared from the plot in that season.
+pub fn Plot.limits(self, season: Season, harvested: Int) -> Limits {
+  is_plausible = @plausible_yield(season) is some(most) and harvested <= most
+  Limits {
+    register: @registered_grade,
+    visit: finding.last_visit(@findings, season)?.grade else :unfit,
+    quantity: if is_plausible { :initial } else { :unfit },
+    fanleaf: finding.health_grade(@findings, :fanleaf, season),
+    leafroll: finding.health_grade(@findings, :leafroll, season),
+  }
+}
+
+pub fn Limits.grade(self) -> Grade {
+  claim [@register, @visit, @quantity, @fanleaf, @leafroll].has(result)
+  claim [@register, @visit, @quantity, @fanleaf, @leafroll].all(limit => result.rank <= limit.rank)
+
+  lower(lower(@register, @visit), lower(@quantity, lower(@fanleaf, @leafroll)))
+}
+
+// No buyer is sold a grade that the register or the inspector denied, cuttings that an uninspected
+// or overdrawn plot is said to have borne, or cuttings from an infected one.
+pub proof fn bad_cuttings_get_no_grade(
+  plot: Plot,
+  season: Season,
+  harvested: Int,
+  disease: Disease,
+  at: Int,
+) {
+  spec graded = plot.limits(season, harvested).grade()
+  claim graded.rank <= plot.registered_grade.rank
+  claim if graded != :unfit {
+    finding.last_visit(plot.findings, season) is some(visit)
+      and graded.rank <= visit.grade.rank
+      and harvested <= visit.vines * plot.kind.per_vine
+      and not finding.condemns(plot.findings, at, disease, season)
+  }
 }
