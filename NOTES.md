@@ -14,3 +14,9 @@
 5. Nobody certifies a batch whose mother plot they own or inspected.
 6. A certifier's order is lifted only by what it asked for or on appeal, and nobody hears an appeal against their own order.
 7. Nobody else spends my cuttings, and other growers can't see my records.
+
+## Other rules
+- Whatever is declared or found is dated by the server's clock, so nothing can be backdated into another season.
+- A finding is never edited or removed. A new one corrects it.
+- A plot never changes hands. A registrar may remove one only before its first finding.
+- An account can't be deleted, since the register has to say who did what.

@@ -1,6 +1,6 @@
 // These tests run the real server on a simulated network, disk and clock.
 import server/scenarios { anonymous }
-import ./scene { Office, appoint, created, log_in, open_office, refusal, sign_up }
+import ./scene { Office, analyze, appoint, created, log_in, open_office, refusal, sign_up, visit }
 
 with scenarios
 
@@ -54,5 +54,28 @@ test "growers see their own plots, and officials see them all until they're dism
 
     expect appoint(office.registrar, "ines", false, false).status() == 200
     expect office.inspector.get("/plots/{id}").status() == 404
+  })
+}
+
+test "an inspector records visits and tests on other people's plots" {
+  with_server(() => {
+    (office, ann) = (open_office(), sign_up("ann"))
+    id = created(office.register("ann", "A1"))
+    for other in [ann, office.certifier, office.registrar] {
+      expect visit(other, id).status() == 403
+    }
+
+    expect visit(office.inspector, "missing").status() == 404
+    expect visit(office.inspector, id, vines: -1).status() == 400
+    own = created(office.register("ines", "I1"))
+    expect refusal(visit(office.inspector, own)) == "403 conflict_of_interest"
+
+    expect visit(office.inspector, id, "certified", 8).int_at("season") == 2026
+    expect analyze(office.inspector, id, "leafroll", "positive").status() == 201
+    findings = ann.get("/plots/{id}/findings")
+    expect findings.json_at("items.0.visit") == `{"grade":"certified","vines":8}`
+    expect findings.json_at("items.1.health_test") == `{"disease":"leafroll","outcome":"positive"}`
+    expect sign_up("bo").get("/plots/{id}/findings").status() == 404
+    expect refusal(office.registrar.delete("/plots/{id}")) == "409 inspected"
   })
 }

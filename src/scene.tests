@@ -61,3 +61,12 @@ pub fn Office.register(
     .put("vines", 10)
   @registrar.post("/plots", plot.finish())
 }
+
+pub fn visit(by: TestClient, plot: Str, grade: Str = "base", vines: Int = 10) -> Reply {
+  by.post("/plots/{plot}/visits", json.object().put("grade", grade).put("vines", vines).finish())
+}
+
+pub fn analyze(by: TestClient, plot: Str, disease: Str, outcome: Str) -> Reply {
+  body = json.object().put("disease", disease).put("outcome", outcome)
+  by.post("/plots/{plot}/tests", body.finish())
+}

@@ -6,7 +6,9 @@ import error
 import server/http
 import server/saved_state { Tx }
 import server/store
+import ./model/finding { Finding, Observation, Remark }
 import ./model/plot { Plot }
+import ./model/season { season_at }
 
 pub type State {
   duties: store.Table<Text, Duties> = store.Table(),  // by member id

@@ -1,5 +1,6 @@
 // These tests break each rule in state/rules.stet on purpose. The routes never do, so nothing else
 // would notice if a rule were weakened or removed.
+import ./model/finding { Visit }
 import ./model/plot { Kind, Reference }
 
 fn tx_of(user_id: Str) -> Tx {
@@ -30,5 +31,40 @@ test "only a registrar adds or removes a plot" {
   add = plot_of("A1", :scion)
   expect broken_by(State {}, "registrar", state => state.plots.put("p", add)) == ""
   expect broken_by(State {}, "ann", state => state.plots.put("p", add))
-    == "only a registrar adds or removes a plot"
+    == "only a registrar adds or removes a plot, and only without findings"
+  expect broken_by(inspected(), "registrar", state => state.plots.remove("scions"))
+    == "only a registrar adds or removes a plot, and only without findings"
+}
+
+fn visit_by(inspector: Str) -> Finding {
+  observation: Observation = :visit(Visit { grade: :base, vines: 10 })
+  Finding { inspector, at: Moment.epoch(), season: 1969, observation, remark: none }
+}
+
+// Ann has a plot of each kind, which Ines has visited. Ann, Ines, Cleo and Dan have every duty.
+fn inspected() -> State {
+  var state = State {}
+  for id in ["ann", "ines", "cleo", "dan"] {
+    state.duties.put(id, Duties { inspector: true, certifier: true })
+  }
+
+  state.plots.put("scions", Plot { ..plot_of("A1", :scion), findings: [visit_by("ines")] })
+  state.plots.put("roots", Plot { ..plot_of("A2", :rootstock), findings: [visit_by("ines")] })
+  state
+}
+
+fn broken_by_plot_edit(user_id: Str, make_edit: fn(edit Plot)) -> Text {
+  broken_by(inspected(), user_id, state => { _ = state.plots.update("scions", make_edit) })
+}
+
+test "a plot changes only by an inspector's new finding" {
+  rule = "a plot changes only by an inspector's new finding"
+  expect broken_by_plot_edit("dan", plot => plot.findings.push(visit_by("dan"))) == ""
+  for other in ["ann", "bo"] {
+    expect broken_by_plot_edit(other, plot => plot.findings.push(visit_by(other))) == rule
+  }
+
+  expect broken_by_plot_edit("dan", plot => plot.findings.push(visit_by("ines"))) == rule
+  expect broken_by_plot_edit("dan", plot => plot.findings = [visit_by("dan")]) == rule
+  expect broken_by_plot_edit("registrar", plot => plot.owner = "bo") == rule
 }

@@ -14,8 +14,8 @@ pub Outcome is Json
 pub type Remark = Text where not it.is_blank() and it.size <= 500, "must have 1 to 500 bytes"
 
 // `vines` counts the mother vines that can bear cuttings.
-pub data Visit { grade: Grade, vines: MotherVines }
-pub data HealthTest { disease: Disease, outcome: Outcome }
+pub data Visit is Json { grade: Grade, vines: MotherVines }
+pub data HealthTest is Json { disease: Disease, outcome: Outcome }
 pub type Observation = visit(Visit) | health_test(HealthTest)
 
 pub data Finding {

@@ -25,8 +25,43 @@ pub fn State.register_plot(edit self, edit tx: Tx, take plot: Plot) -> Text {
 // This undoes a mistaken registration.
 pub fn State.remove_plot(edit self, tx: Tx, id: Str) {
   check_registrar(tx)
-  _ = error.found(@plots.get(id))
+  if not error.found(@plots.get(id)).findings.is_empty() {
+    fail error.conflict("a plot that has been inspected stays in the register", code: "inspected")
+  }
+
   @plots.remove(id)
+}
+
+const max_findings = 1_000
+
+pub fn State.record_finding(
+  edit self,
+  tx: Tx,
+  id: Str,
+  observation: Observation,
+  remark: Remark?,
+) -> Finding {
+  if not @duties_of(tx.user_id).inspector { fail error.forbidden("only an inspector may do this") }
+  var plot = error.found(@plots.get(id))
+  if plot.owner == tx.user_id {
+    fail error.forbidden("nobody inspects their own plot", code: "conflict_of_interest")
+  }
+
+  if plot.findings.size >= max_findings {
+    fail error.conflict("a plot has at most {max_findings} findings", code: "quota")
+  }
+
+  found = Finding {
+    inspector: tx.user_id,
+    at: tx.now,
+    season: season_at(tx.now),
+    observation,
+    remark,
+  }
+
+  plot.findings.push(found)
+  @plots.put(id, plot)
+  found
 }
 
 pub fn State.plot(self, viewer: Viewer, id: Str) -> Plot {

@@ -16,13 +16,31 @@ pub State is saved_state.Stored {
     )
     proved require kept_duties
 
+    plots_registered = plots.all_changes(before.plots, (_, was, now) => match (was, now) {
+      (none, some(plot)) | (some(plot), none) => is_registrar and plot.findings.is_empty()
+      else => true
+    })
+
     kept_plots = tx.keeps_rule(
-      "only a registrar adds or removes a plot",
-      plots.all_changes(
-        before.plots,
-        (_, was, now) => is_registrar and (was is none or now is none),
-      ),
+      "only a registrar adds or removes a plot, and only without findings",
+      plots_registered,
     )
     proved require kept_plots
+
+    own_duties = before.duties.get(tx.user_id) else Duties {}
+    findings_added = plots.all_changes(before.plots, (_, was, now) => match (was, now) {
+      (some(earlier), some(plot)) => {
+        own_duties.inspector
+          and plot.owner != tx.user_id
+          and plot.findings.last() is some(added)
+          and added.inspector == tx.user_id
+          and plot == Plot { ..earlier, findings: earlier.findings + [added] }
+      }
+      else => true
+    })
+
+    kept_findings =
+      tx.keeps_rule("a plot changes only by an inspector's new finding", findings_added)
+    proved require kept_findings
   }
 }

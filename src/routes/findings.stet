@@ -1,0 +1,63 @@
+// The routes for inspectors' visits and health tests.
+import json { Json }
+import server/http { Created, Reply, Request, Response, SignedIn }
+import server/verbs { Verbs }
+import /src/model/finding { Disease, Finding, HealthTest, Observation, Outcome, Remark, Visit }
+import /src/model/grade { Grade }
+import /src/model/plot { MotherVines }
+import /src/state { database }
+import ./replies { Page }
+
+pub fn add_routes(edit router: http.Router<Text>) {
+  router.write("POST /plots/:id/visits", record_visit)
+  router.write("POST /plots/:id/tests", record_test)
+  router.read("GET /plots/:id/findings", list)
+}
+
+data FindingView is Json {
+  inspector: Text,
+  at: Moment,
+  season: Int,
+  visit: Visit? = none,
+  health_test: HealthTest? = none,
+  remark: Text?,
+}
+
+fn view(finding: Finding) -> FindingView {
+  Finding { inspector, at, season, observation, remark } = finding
+  match observation {
+    :visit(visit) => FindingView { inspector, at, season, visit, remark }
+    :health_test(health_test) => FindingView { inspector, at, season, health_test, remark }
+  }
+}
+
+data NewVisit is Json { grade: Grade, vines: MotherVines, remark: Remark? }
+
+fn record_visit(caller: SignedIn<Text>, request: Request, id: Str, new: NewVisit) -> Response {
+  record(caller, request, id, :visit(Visit { grade: new.grade, vines: new.vines }), new.remark)
+}
+
+data NewTest is Json { disease: Disease, outcome: Outcome, remark: Remark? }
+
+fn record_test(caller: SignedIn<Text>, request: Request, id: Str, new: NewTest) -> Response {
+  health_test = HealthTest { disease: new.disease, outcome: new.outcome }
+  record(caller, request, id, :health_test(health_test), new.remark)
+}
+
+fn record(
+  caller: SignedIn<Text>,
+  request: Request,
+  id: Str,
+  observation: Observation,
+  remark: Remark?,
+) -> Response {
+  database.write(request, caller, (state, tx) => {
+    Created(view(state.record_finding(tx, id, observation, remark))).respond()
+  })
+}
+
+fn list(caller: SignedIn<Text>, request: Request, id: Str) -> Page<FindingView> {
+  database.read(request, state => {
+    Page { items: state.plot(state.viewer(caller), id).findings.map(view), next: none }
+  })
+}
