@@ -15,12 +15,14 @@ import server/saved_state
 import ./routes/accounts
 import ./routes/plots
 import ./routes/findings
+import ./routes/lots
 import ./state { database }
 
 fn add_routes(edit router: http.Router<Text>) {
   accounts.add_routes(edit router)
   plots.add_routes(edit router)
   findings.add_routes(edit router)
+  lots.add_routes(edit router)
   router.health("/healthz", () => true)
 }
 

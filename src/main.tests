@@ -1,6 +1,8 @@
 // These tests run the real server on a simulated network, disk and clock.
-import server/scenarios { anonymous }
-import ./scene { Office, analyze, appoint, created, log_in, open_office, refusal, sign_up, visit }
+import server/scenarios { anonymous, day, wait }
+import ./scene {
+  Office, analyze, appoint, created, harvest, log_in, open_office, refusal, sign_up, visit,
+}
 
 with scenarios
 
@@ -77,5 +79,45 @@ test "an inspector records visits and tests on other people's plots" {
     expect findings.json_at("items.1.health_test") == `{"disease":"leafroll","outcome":"positive"}`
     expect sign_up("bo").get("/plots/{id}/findings").status() == 404
     expect refusal(office.registrar.delete("/plots/{id}")) == "409 inspected"
+  })
+}
+
+// ## Harvests
+
+test "a season's harvests can't exceed what the inspected vines could bear" {
+  with_server(() => {
+    (office, ann) = (open_office(), sign_up("ann"))
+    plot = created(office.register("ann", "A1", "rootstock"))
+    expect refusal(harvest(ann, plot, 1)) == "409 not_inspected"
+
+    expect visit(office.inspector, plot, vines: 5).status() == 201
+    expect harvest(office.inspector, plot, 1).status() == 404
+    expect harvest(ann, plot, 0).status() == 400
+    expect harvest(ann, plot, 200).int_at("left") == 200
+    expect refusal(harvest(ann, plot, 101)) == "409 implausible_yield"
+    expect harvest(ann, plot, 100).status() == 201
+    expect ann.get("/lots").int_at("items.size") == 2
+
+    // A new season begins on 1 April, and needs a visit of its own.
+    wait(day * 31)
+    expect refusal(harvest(log_in("ann"), plot, 1)) == "409 not_inspected"
+    expect visit(log_in("ines"), plot, vines: 5).status() == 201
+    expect harvest(log_in("ann"), plot, 300).int_at("origins.0.season") == 2027
+  })
+}
+
+test "a lot's grade follows later findings on its plot" {
+  with_server(() => {
+    (office, ann) = (open_office(), sign_up("ann"))
+    plot = office.sound_plot("ann", "A1")
+    lot = "/lots/{created(harvest(ann, plot, 1000))}"
+    expect ann.get(lot).text_at("grade") == "base"
+    expect sign_up("bo").get(lot).status() == 404
+
+    // A recount shows that the harvest can't have come from this plot.
+    expect visit(office.inspector, plot, vines: 9).status() == 201
+    expect ann.get(lot).text_at("grade") == "unfit"
+    expect ann.get(lot).json_at("origins.0.limits")
+      == `{"register":"base","visit":"base","quantity":"unfit","fanleaf":"initial","leafroll":"initial"}`
   })
 }

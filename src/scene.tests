@@ -70,3 +70,27 @@ pub fn analyze(by: TestClient, plot: Str, disease: Str, outcome: Str) -> Reply {
   body = json.object().put("disease", disease).put("outcome", outcome)
   by.post("/plots/{plot}/tests", body.finish())
 }
+
+// Registers a plot, and has it visited and tested, so that its cuttings get `grade`.
+pub fn Office.sound_plot(
+  self,
+  owner: Str,
+  reference: Str,
+  kind: Str = "scion",
+  grade: Str = "base",
+  variety: Str = "Merlot",
+) -> Text {
+  id = created(@register(owner, reference, kind, grade, variety))
+  expect visit(@inspector, id, grade).status() == 201
+  for disease in ["fanleaf", "leafroll"] {
+    expect analyze(@inspector, id, disease, "negative").status() == 201
+  }
+
+  id
+}
+
+pub fn counted(count: Int) -> Text { json.object().put("count", count).finish() }
+
+pub fn harvest(by: TestClient, plot: Str, count: Int) -> Reply {
+  by.post("/plots/{plot}/harvests", counted(count))
+}

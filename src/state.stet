@@ -1,18 +1,23 @@
 // The register: all that the service stores. Its tables are private to this module, so a route can
 // only reach them through functions that ask who is calling.
-part state/access, state/plots, state/rules
+part state/access, state/grading, state/lots, state/plots, state/rules
 
 import error
+import json { Json }
 import server/http
 import server/saved_state { Tx }
 import server/store
 import ./model/finding { Finding, Observation, Remark }
-import ./model/plot { Plot }
+import ./model/grade { Grade, lower }
+import ./model/lot { Count, Lot, Origin }
+import ./model/plot { Kind, Limits, Plot }
 import ./model/season { season_at }
 
 pub type State {
   duties: store.Table<Text, Duties> = store.Table(),  // by member id
   plots: store.Table<Text, Plot, store.InMemory, PlotIndexes> = store.Table(),
+  harvested: store.Table<Origin, Int> = store.Table(),  // the total of its harvests
+  lots: store.Table<Text, Lot, store.InMemory, LotIndexes> = store.Table(),
 }
 
 pub State is store.Tables

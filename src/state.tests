@@ -1,7 +1,7 @@
 // These tests break each rule in state/rules.stet on purpose. The routes never do, so nothing else
 // would notice if a rule were weakened or removed.
 import ./model/finding { Visit }
-import ./model/plot { Kind, Reference }
+import ./model/plot { Reference }
 
 fn tx_of(user_id: Str) -> Tx {
   role = if user_id == "registrar" { registrar_role } else { 0 }
@@ -67,4 +67,30 @@ test "a plot changes only by an inspector's new finding" {
   expect broken_by_plot_edit("dan", plot => plot.findings.push(visit_by("ines"))) == rule
   expect broken_by_plot_edit("dan", plot => plot.findings = [visit_by("dan")]) == rule
   expect broken_by_plot_edit("registrar", plot => plot.owner = "bo") == rule
+}
+
+// Saves a harvest as a faulty route might, with no checks.
+fn State.force_harvest(edit self, owner: Str, count: Count, total: Int) {
+  origin = Origin { plot: "scions", season: 1969 }
+  @lots.put("new", Lot {
+    owner,
+    kind: :scion,
+    variety: "Merlot",
+    source: :harvest,
+    origins: [origin],
+    at: Moment.epoch(),
+    count,
+  })
+
+  @harvested.put(origin, total)
+}
+
+test "a harvest is the owner's, is counted, and is plausible" {
+  expect broken_by(inspected(), "ann", state => state.force_harvest("ann", 1000, 1000)) == ""
+  expect broken_by(inspected(), "bo", state => state.force_harvest("bo", 1, 1))
+    == "a harvest is from the grower's own plot"
+  expect broken_by(inspected(), "ann", state => state.force_harvest("ann", 1001, 1000))
+    == "a season's total is the sum of its harvests"
+  expect broken_by(inspected(), "ann", state => state.force_harvest("ann", 1001, 1001))
+    == "harvests are within an inspected plot's yield"
 }

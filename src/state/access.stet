@@ -18,6 +18,11 @@ fn check_registrar(tx: Tx) {
 
 fn State.duties_of(self, member_id: Str) -> Duties { @duties.get(member_id) else Duties {} }
 
+// Only its owner makes a declaration about a record. To anyone else it isn't there.
+fn check_owner(tx: Tx, owner: Str) {
+  if tx.user_id != owner { fail error.not_found() }
+}
+
 // Who is reading. Officials, including registrars, may read every grower's records.
 pub check Viewer { id: Text, is_official: Bool }
 

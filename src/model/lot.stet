@@ -1,0 +1,36 @@
+// A lot is some cuttings of one kind and variety that a grower holds together.
+import ./plot { Kind, Variety }
+import ./season { Season }
+
+// The largest plot yields this many in a season.
+pub const max_count = 100_000_000
+
+pub type Count = Int where 1 <= it <= max_count
+pub type Tally = Int where 0 <= it <= max_count
+
+// A plot's harvest in one season, which is the unit that gets a grade.
+pub data Origin { plot: Text, season: Season }
+pub Origin is Ordered
+
+pub type Origins = List<Origin> where it.size >= 1
+
+pub type Source = harvest
+
+// A lot's grade isn't stored, since a later finding on any of its `origins` can change it.
+pub data Lot {
+  owner: Text,
+  kind: Kind,
+  variety: Variety,
+  source: Source,
+  origins: Origins,
+  at: Moment,
+  count: Count,
+  used: Tally = 0,
+} where used <= count
+
+pub fn Lot.left(self) -> Int { @count - @used }
+
+// How many cuttings this lot brought into the register.
+pub fn Lot.harvested(self) -> Int {
+  if @source is :harvest { @count } else { 0 }
+}

@@ -1,0 +1,66 @@
+// The routes for harvests and lots of cuttings.
+import format
+import json { Json }
+import server/http { Created, Reply, Request, Response, SignedIn }
+import server/verbs { Verbs }
+import /src/model/grade { Grade }
+import /src/model/lot { Count, Lot }
+import /src/model/plot { Kind }
+import /src/state { database, Listing, LotReport, Provenance }
+import ./replies { Page }
+
+pub fn add_routes(edit router: http.Router<Text>) {
+  router.write("POST /plots/:id/harvests", harvest)
+  router.read("GET /lots", list)
+  router.read("GET /lots/:id", show)
+}
+
+data LotSummary is Json {
+  id: Text,
+  owner: Text,
+  kind: Kind,
+  variety: Text,
+  source: Text,
+  at: Moment,
+  count: Int,
+  left: Int,
+}
+
+fn summary(id: Str, lot: Lot) -> LotSummary {
+  Lot { owner, kind, variety, at, count, .. } = lot
+  source = match lot.source {
+    :harvest => "harvest"
+  }
+
+  LotSummary { id, owner, kind, variety, source, at, count, left: lot.left() }
+}
+
+data LotView is Json { summary: format.Flat<LotSummary>, grade: Grade, origins: List<Provenance> }
+
+fn view(id: Str, report: LotReport) -> LotView {
+  LotView {
+    summary: format.Flat(summary(id, report.lot)),
+    grade: report.grade,
+    origins: report.origins,
+  }
+}
+
+data NewHarvest is Json { count: Count }
+
+fn harvest(caller: SignedIn<Text>, request: Request, id: Str, new: NewHarvest) -> Response {
+  database.write(request, caller, (state, tx) => {
+    lot_id = state.harvest(edit tx, id, new.count)
+    Created(view(lot_id, state.lot_report(state.viewer(caller), lot_id))).respond()
+  })
+}
+
+fn list(caller: SignedIn<Text>, request: Request, listing: Listing) -> Page<LotSummary> {
+  database.read(request, state => {
+    viewer = state.viewer(caller)
+    replies.page(state.list_lots<LotSummary>(viewer, listing, (id, lot) => summary(id, lot)))
+  })
+}
+
+fn show(caller: SignedIn<Text>, request: Request, id: Str) -> LotView {
+  database.read(request, state => view(id, state.lot_report(state.viewer(caller), id)))
+}

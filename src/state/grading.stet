@@ -1,0 +1,54 @@
+// Following cuttings back to their plots. Grades are worked out afresh each time, so a new finding
+// reaches every lot and batch that it bears on at once.
+part of state
+
+fn State.mother_plot(self, origin: Origin) -> Plot {
+  @plots.get(origin.plot) else panic("a plot that was harvested has a finding, and so is kept")
+}
+
+fn State.origin_grade(self, origin: Origin) -> Grade {
+  @mother_plot(origin).limits(origin.season, @harvested.get(origin) else 0).grade()
+}
+
+fn State.lowest_grade(self, origins: [Origin]) -> Grade {
+  claim every origin in origins { result.rank <= @origin_grade(origin).rank }
+  claim origins.is_empty() or any origin in origins { result == @origin_grade(origin) }
+
+  var lowest = Grade.initial
+  for at, origin in origins {
+    invariant every done in origins[..at] { lowest.rank <= @origin_grade(done).rank }
+    invariant if at == 0 {
+      lowest == :initial
+    } else {
+      any done in origins[..at] { lowest == @origin_grade(done) }
+    }
+
+    lowest = lower(lowest, @origin_grade(origin))
+  }
+
+  lowest
+}
+
+// What anyone who holds cuttings may know about where they came from. It leaves out how much the
+// plot's owner harvested.
+pub data Provenance is Json {
+  plot: Text,
+  reference: Text,
+  kind: Kind,
+  season: Int,
+  grade: Grade,
+  limits: Limits,
+}
+
+fn State.provenance(self, origin: Origin) -> Provenance {
+  plot = @mother_plot(origin)
+  limits = plot.limits(origin.season, @harvested.get(origin) else 0)
+  Provenance {
+    plot: origin.plot,
+    reference: plot.reference,
+    kind: plot.kind,
+    season: origin.season,
+    grade: limits.grade(),
+    limits,
+  }
+}
