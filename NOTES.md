@@ -20,3 +20,5 @@
 - A finding is never edited or removed. A new one corrects it.
 - A plot never changes hands. A registrar may remove one only before its first finding.
 - An account can't be deleted, since the register has to say who did what.
+- A pending purchase reserves nothing. The seller's stock is looked at when they confirm it.
+- A harvest or a confirmed purchase can't be withdrawn.

@@ -16,6 +16,7 @@ import ./routes/accounts
 import ./routes/plots
 import ./routes/findings
 import ./routes/lots
+import ./routes/purchases
 import ./state { database }
 
 fn add_routes(edit router: http.Router<Text>) {
@@ -23,6 +24,7 @@ fn add_routes(edit router: http.Router<Text>) {
   plots.add_routes(edit router)
   findings.add_routes(edit router)
   lots.add_routes(edit router)
+  purchases.add_routes(edit router)
   router.health("/healthz", () => true)
 }
 

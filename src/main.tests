@@ -1,7 +1,7 @@
 // These tests run the real server on a simulated network, disk and clock.
 import server/scenarios { anonymous, day, wait }
 import ./scene {
-  Office, analyze, appoint, created, harvest, log_in, open_office, refusal, sign_up, visit,
+  part, Office, analyze, appoint, created, harvest, log_in, open_office, refusal, sign_up, visit,
 }
 
 with scenarios
@@ -119,5 +119,42 @@ test "a lot's grade follows later findings on its plot" {
     expect ann.get(lot).text_at("grade") == "unfit"
     expect ann.get(lot).json_at("origins.0.limits")
       == `{"register":"base","visit":"base","quantity":"unfit","fanleaf":"initial","leafroll":"initial"}`
+  })
+}
+
+// ## Purchases
+
+test "cuttings move, with their origins, once the seller confirms" {
+  with_server(() => {
+    (office, ann, bo) = (open_office(), sign_up("ann"), sign_up("bo"))
+    lot = created(harvest(ann, office.sound_plot("ann", "A1"), 100))
+    expect refusal(ann.post("/purchases", part(lot, 60))) == "409 own_lot"
+    purchase = "/purchases/{created(bo.post("/purchases", part(lot, 60)))}"
+    expect ann.get("/purchases").text_at("items.0.status") == "pending"
+    expect ann.get("/lots/{lot}").int_at("left") == 100
+    expect bo.post("{purchase}/confirm", "").status() == 403
+    expect office.certifier.post("{purchase}/confirm", "").status() == 404
+    expect sign_up("cy").get(purchase).status() == 404
+
+    bought = bo.get("/lots/{ann.post("{purchase}/confirm", "").text_at("new_lot")}")
+    expect bought.int_at("left") == 60 and bought.text_at("origins.0.reference") == "A1"
+    expect ann.get("/lots/{lot}").int_at("left") == 40
+    expect bo.get("/lots/{lot}").status() == 404
+    expect refusal(ann.post("{purchase}/confirm", "")) == "409 settled"
+    expect refusal(bo.post("{purchase}/cancel", "")) == "409 settled"
+  })
+}
+
+test "a seller can't confirm more than is left, and either side may cancel" {
+  with_server(() => {
+    (office, ann, bo) = (open_office(), sign_up("ann"), sign_up("bo"))
+    lot = created(harvest(ann, office.sound_plot("ann", "A1"), 100))
+    for party in [ann, bo] {
+      purchase = "/purchases/{created(bo.post("/purchases", part(lot, 101)))}"
+      expect refusal(ann.post("{purchase}/confirm", "")) == "409 not_enough_cuttings"
+      expect party.post("{purchase}/cancel", "").text_at("status") == "canceled"
+    }
+
+    expect bo.get("/lots").int_at("items.size") == 0
   })
 }

@@ -94,3 +94,13 @@ pub fn counted(count: Int) -> Text { json.object().put("count", count).finish() 
 pub fn harvest(by: TestClient, plot: Str, count: Int) -> Reply {
   by.post("/plots/{plot}/harvests", counted(count))
 }
+
+pub fn part(lot: Str, count: Int) -> Text {
+  json.object().put("lot", lot).put("count", count).finish()
+}
+
+// Returns the id of the buyer's new lot.
+pub fn sell(seller: TestClient, buyer: TestClient, lot: Str, count: Int) -> Text {
+  id = created(buyer.post("/purchases", part(lot, count)))
+  seller.post("/purchases/{id}/confirm", "").text_at("new_lot")
+}

@@ -1,6 +1,6 @@
 // The register: all that the service stores. Its tables are private to this module, so a route can
 // only reach them through functions that ask who is calling.
-part state/access, state/grading, state/lots, state/plots, state/rules
+part state/access, state/grading, state/lots, state/plots, state/purchases, state/rules
 
 import error
 import json { Json }
@@ -9,8 +9,9 @@ import server/saved_state { Tx }
 import server/store
 import ./model/finding { Finding, Observation, Remark }
 import ./model/grade { Grade, lower }
-import ./model/lot { Count, Lot, Origin }
+import ./model/lot { Count, Lot, Origin, Part }
 import ./model/plot { Kind, Limits, Plot }
+import ./model/purchase { Purchase }
 import ./model/season { season_at }
 
 pub type State {
@@ -18,6 +19,7 @@ pub type State {
   plots: store.Table<Text, Plot, store.InMemory, PlotIndexes> = store.Table(),
   harvested: store.Table<Origin, Int> = store.Table(),  // the total of its harvests
   lots: store.Table<Text, Lot, store.InMemory, LotIndexes> = store.Table(),
+  purchases: store.Table<Text, Purchase, store.InMemory, PurchaseIndexes> = store.Table(),
 }
 
 pub State is store.Tables

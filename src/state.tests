@@ -1,6 +1,7 @@
 // These tests break each rule in state/rules.stet on purpose. The routes never do, so nothing else
 // would notice if a rule were weakened or removed.
 import ./model/finding { Visit }
+import ./model/lot { Source }
 import ./model/plot { Reference }
 
 fn tx_of(user_id: Str) -> Tx {
@@ -93,4 +94,68 @@ test "a harvest is the owner's, is counted, and is plausible" {
     == "a season's total is the sum of its harvests"
   expect broken_by(inspected(), "ann", state => state.force_harvest("ann", 1001, 1001))
     == "harvests are within an inspected plot's yield"
+}
+
+// Ann has harvested 100 cuttings from each plot, into lots that have the plots' ids.
+fn stocked() -> State {
+  var state = inspected()
+  for (id, kind) in [("scions", Kind.scion), ("roots", :rootstock)] {
+    origin = Origin { plot: id, season: 1969 }
+    state.lots.put(id, Lot {
+      owner: "ann",
+      kind,
+      variety: "Merlot",
+      source: :harvest,
+      origins: [origin],
+      at: Moment.epoch(),
+      count: 100,
+    })
+
+    state.harvested.put(origin, 100)
+  }
+
+  state
+}
+
+// Takes ten of Ann's scions, and gives Bo a lot of `count` that's said to come from `plot`.
+fn State.force_sale(edit self, count: Count, plot: Str) {
+  sold = @lots.get("scions") else panic("Ann has scions")
+  @lots.put("scions", Lot { ..sold, used: 10 })
+  source: Source = :purchase(Part { lot: "scions", count: 10 })
+  @lots.put("new", Lot {
+    ..sold,
+    owner: "bo",
+    source,
+    count,
+    origins: [Origin { plot, season: 1969 }],
+  })
+}
+
+test "cuttings are moved by their owner, in full, and with their origins" {
+  expect broken_by(stocked(), "ann", state => state.force_sale(10, "scions")) == ""
+  expect broken_by(stocked(), "bo", state => state.force_sale(10, "scions"))
+    == "a lot changes only as its owner uses it"
+  expect broken_by(stocked(), "ann", state => state.force_sale(each(9, 11), "scions"))
+    == "no cutting appears or disappears"
+  expect broken_by(stocked(), "ann", state => state.force_sale(10, "roots"))
+    == "a lot has every origin of the lots that it was taken from"
+}
+
+test "a purchase is declared by its buyer, and settled once" {
+  rule = "a purchase is declared by its buyer, and settled once"
+  pending = Purchase {
+    buyer: "bo",
+    seller: "ann",
+    part: Part { lot: "scions", count: 1 },
+    at: Moment.epoch(),
+  }
+
+  confirmed = Purchase { ..pending, settlement: :confirmed("new") }
+  var before = stocked()
+  expect broken_by(before, "bo", state => state.purchases.put("p", pending)) == ""
+  expect broken_by(before, "ann", state => state.purchases.put("p", pending)) == rule
+  before.purchases.put("p", pending)
+  expect broken_by(before, "bo", state => state.purchases.put("p", confirmed)) == rule
+  before.purchases.put("p", confirmed)
+  expect broken_by(before, "ann", state => state.purchases.put("p", pending)) == rule
 }

@@ -1,4 +1,5 @@
 // A lot is some cuttings of one kind and variety that a grower holds together.
+import json { Json }
 import ./plot { Kind, Variety }
 import ./season { Season }
 
@@ -14,7 +15,10 @@ pub Origin is Ordered
 
 pub type Origins = List<Origin> where it.size >= 1
 
-pub type Source = harvest
+// Some of the cuttings in the lot with that id.
+pub data Part is Json { lot: Text, count: Count }
+
+pub type Source = harvest | purchase(Part)
 
 // A lot's grade isn't stored, since a later finding on any of its `origins` can change it.
 pub data Lot {
@@ -33,4 +37,12 @@ pub fn Lot.left(self) -> Int { @count - @used }
 // How many cuttings this lot brought into the register.
 pub fn Lot.harvested(self) -> Int {
   if @source is :harvest { @count } else { 0 }
+}
+
+// What this lot took from others.
+pub fn Lot.parts(self) -> List<Part> {
+  match @source {
+    :harvest => []
+    :purchase(part) => [part]
+  }
 }

@@ -4,7 +4,7 @@ import json { Json }
 import server/http { Created, Reply, Request, Response, SignedIn }
 import server/verbs { Verbs }
 import /src/model/grade { Grade }
-import /src/model/lot { Count, Lot }
+import /src/model/lot { Count, Lot, Part }
 import /src/model/plot { Kind }
 import /src/state { database, Listing, LotReport, Provenance }
 import ./replies { Page }
@@ -30,16 +30,23 @@ fn summary(id: Str, lot: Lot) -> LotSummary {
   Lot { owner, kind, variety, at, count, .. } = lot
   source = match lot.source {
     :harvest => "harvest"
+    :purchase(_) => "purchase"
   }
 
   LotSummary { id, owner, kind, variety, source, at, count, left: lot.left() }
 }
 
-data LotView is Json { summary: format.Flat<LotSummary>, grade: Grade, origins: List<Provenance> }
+data LotView is Json {
+  summary: format.Flat<LotSummary>,
+  parts: List<Part>,
+  grade: Grade,
+  origins: List<Provenance>,
+}
 
 fn view(id: Str, report: LotReport) -> LotView {
   LotView {
     summary: format.Flat(summary(id, report.lot)),
+    parts: report.lot.parts(),
     grade: report.grade,
     origins: report.origins,
   }

@@ -38,6 +38,22 @@ pub fn State.harvest(edit self, edit tx: Tx, plot_id: Str, count: Count) -> Text
   id
 }
 
+// Takes cuttings out of one of the caller's lots, and returns that lot.
+fn State.draw(edit self, tx: Tx, part: Part) -> Lot {
+  var lot = error.found(@lots.get(part.lot))
+  check_owner(tx, lot.owner)
+  if part.count > lot.left() {
+    fail error.conflict(
+      "{part.count} cuttings were asked of a lot that has {lot.left()} left",
+      code: "not_enough_cuttings",
+    )
+  }
+
+  lot.used += part.count
+  @lots.put(part.lot, lot)
+  lot
+}
+
 pub data LotReport { lot: Lot, grade: Grade, origins: List<Provenance> }
 
 pub fn State.lot_report(self, viewer: Viewer, id: Str) -> LotReport {

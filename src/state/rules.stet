@@ -7,7 +7,7 @@ pub State is saved_state.Stored {
 
   fn rules(before: State, after: State, edit tx: Tx) {
     // A new table won't compile until it's listed here.
-    State { duties: _, plots: _, harvested: _, lots: _ } = after
+    State { duties: _, plots: _, harvested: _, lots: _, purchases: _ } = after
 
     kept_duties =
       tx.keeps_rule("only a registrar appoints officials", registrar_appoints(before, after, tx))
@@ -39,6 +39,30 @@ pub State is saved_state.Stored {
     )
     proved require kept_plausible
 
+    kept_lots = tx.keeps_rule(
+      "a lot changes only as its owner uses it",
+      lots_only_get_used(before, after, tx),
+    )
+    proved require kept_lots
+
+    kept_cuttings = tx.keeps_rule(
+      "no cutting appears or disappears",
+      conserves(before, after, :scion) and conserves(before, after, :rootstock),
+    )
+    proved require kept_cuttings
+
+    kept_lineage = tx.keeps_rule(
+      "a lot has every origin of the lots that it was taken from",
+      lots_keep_origins(before, after),
+    )
+    proved require kept_lineage
+
+    kept_purchases = tx.keeps_rule(
+      "a purchase is declared by its buyer, and settled once",
+      purchases_settle_once(before, after, tx),
+    )
+    proved require kept_purchases
+
     // A request may break this one, and gets 409.
     tx.guard_rule(
       "a grower's records are limited",
@@ -49,12 +73,17 @@ pub State is saved_state.Stored {
 }
 
 fn is_within_quota(before: State, after: State, quota: Int) -> Bool {
-  State { lots, .. } = after
+  State { lots, purchases, .. } = after
   lots.all_new_values(
     before.lots,
     lot => lot.owner,
     id => lots.count_by(it => it.owner, id) <= quota,
   )
+    and purchases.all_new_values(
+      before.purchases,
+      purchase => purchase.buyer,
+      id => purchases.count_by(it => it.buyer, id) <= quota,
+    )
 }
 
 // ## Plots
@@ -115,5 +144,57 @@ fn harvests_are_plausible(before: State, after: State) -> Bool {
   after.harvested.all_changes(before.harvested, (origin, _, total) => {
     after.plots.get(origin.plot)?.plausible_yield(origin.season) is some(most)
       and (total else 0) <= most
+  })
+}
+
+// ## Cuttings
+
+fn lots_only_get_used(before: State, after: State, tx: Tx) -> Bool {
+  after.lots.all_changes(before.lots, (_, was, now) => match (was, now) {
+    (none, _) => true
+    (some(_), none) => false
+    (some(earlier), some(lot)) => {
+      earlier.owner == tx.user_id
+        and lot.used >= earlier.used
+        and lot == Lot { ..earlier, used: lot.used }
+    }
+  })
+}
+
+// The cuttings in stock change only by what's harvested.
+fn conserves(before: State, after: State, kind: Kind) -> Bool {
+  after.lots.total_change(before.lots, lot => if lot.kind == kind {
+    lot.left() - lot.harvested()
+  } else {
+    0
+  }) == 0
+}
+
+fn lots_keep_origins(before: State, after: State) -> Bool {
+  after.lots.all_changes(before.lots, (_, was, now) => match (was, now) {
+    (none, some(lot)) =>
+      lot.parts().all(part => was_drawn(before, after, part, lot.kind, lot.origins))
+    else => true
+  })
+}
+
+// Whether this change took `part` from a lot of that kind, whose origins are all among `origins`.
+fn was_drawn(before: State, after: State, part: Part, kind: Kind, origins: [Origin]) -> Bool {
+  before.lots.get(part.lot) is some(parent)
+    and after.lots.get(part.lot) is some(drawn)
+    and drawn.used - parent.used >= part.count
+    and parent.kind == kind
+    and parent.origins.all(origin => origins.has(origin))
+}
+
+fn purchases_settle_once(before: State, after: State, tx: Tx) -> Bool {
+  after.purchases.all_changes(before.purchases, (_, was, now) => match (was, now) {
+    (_, none) => false
+    (none, some(purchase)) => purchase.buyer == tx.user_id and purchase.settlement is :pending
+    (some(earlier), some(purchase)) => {
+      earlier == Purchase { ..purchase, settlement: :pending }
+        and (tx.user_id == purchase.seller
+          or (tx.user_id == purchase.buyer and purchase.settlement is :canceled))
+    }
   })
 }
