@@ -1,7 +1,8 @@
 // These tests run the real server on a simulated network, disk and clock.
 import server/scenarios { anonymous, day, wait }
 import ./scene {
-  part, Office, analyze, appoint, created, harvest, log_in, open_office, refusal, sign_up, visit,
+  Office, analyze, appoint, bundle, created, harvest, log_in, open_office, part, refusal, sell,
+  sign_up, visit,
 }
 
 with scenarios
@@ -156,5 +157,43 @@ test "a seller can't confirm more than is left, and either side may cancel" {
     }
 
     expect bo.get("/lots").int_at("items.size") == 0
+  })
+}
+
+// ## Bundles
+
+test "one standard cutting makes a bundle standard, however it's resold and mixed again" {
+  with_server(() => {
+    (office, ann, bo) = (open_office(), sign_up("ann"), sign_up("bo"))
+    fine = created(harvest(ann, office.sound_plot("ann", "A1"), 1000))
+    plain = created(
+      harvest(ann, office.sound_plot("ann", "A2", grade: "standard", variety: "MERLOT"), 10)
+    )
+    mixed = bundle(ann, [(fine, 900), (plain, 1)])
+    expect mixed.text_at("grade") == "standard" and mixed.int_at("count") == 901
+    expect ann.get("/lots/{fine}").int_at("left") == 100
+
+    bought = [(sell(ann, bo, fine, 100), 100), (sell(ann, bo, created(mixed), 5), 5)]
+    again = bundle(bo, bought)
+    expect again.text_at("grade") == "standard" and again.int_at("origins.size") == 2
+  })
+}
+
+test "a bundle that's refused takes nothing" {
+  with_server(() => {
+    (office, ann, bo) = (open_office(), sign_up("ann"), sign_up("bo"))
+    lot = created(harvest(ann, office.sound_plot("ann", "A1"), 10))
+    same = created(harvest(ann, office.sound_plot("ann", "A2"), 10))
+    syrah = created(harvest(ann, office.sound_plot("ann", "A3", variety: "Syrah"), 10))
+    roots = created(harvest(ann, office.sound_plot("ann", "A4", "rootstock"), 10))
+    theirs = created(harvest(bo, office.sound_plot("bo", "B1"), 10))
+
+    expect bundle(ann, [(lot, 5)]).status() == 400
+    expect bundle(ann, [(lot, 5), (lot, 5)]).status() == 400
+    expect bundle(ann, [(lot, 5), (theirs, 5)]).status() == 404
+    expect refusal(bundle(ann, [(lot, 5), (same, 11)])) == "409 not_enough_cuttings"
+    expect refusal(bundle(ann, [(lot, 5), (syrah, 5)])) == "409 mixed_material"
+    expect refusal(bundle(ann, [(lot, 5), (roots, 5)])) == "409 mixed_material"
+    expect ann.get("/lots/{lot}").int_at("left") == 10
   })
 }

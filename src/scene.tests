@@ -104,3 +104,8 @@ pub fn sell(seller: TestClient, buyer: TestClient, lot: Str, count: Int) -> Text
   id = created(buyer.post("/purchases", part(lot, count)))
   seller.post("/purchases/{id}/confirm", "").text_at("new_lot")
 }
+
+pub fn bundle(by: TestClient, parts: [(Text, Int)]) -> Reply {
+  items = parts.map(((lot, count)) => part(lot, count))
+  by.post("/bundles", "\{\"parts\":[{items.join(",")}]}")
+}

@@ -4,12 +4,13 @@ part state/access, state/grading, state/lots, state/plots, state/purchases, stat
 
 import error
 import json { Json }
+import unicode
 import server/http
 import server/saved_state { Tx }
 import server/store
 import ./model/finding { Finding, Observation, Remark }
 import ./model/grade { Grade, lower }
-import ./model/lot { Count, Lot, Origin, Part }
+import ./model/lot { Count, Lot, Origin, Part, Parts, max_count, merge }
 import ./model/plot { Kind, Limits, Plot }
 import ./model/purchase { Purchase }
 import ./model/season { season_at }

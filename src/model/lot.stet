@@ -15,10 +15,23 @@ pub Origin is Ordered
 
 pub type Origins = List<Origin> where it.size >= 1
 
+// Nobody can tell mixed cuttings apart, so any of them may come from any of the origins.
+pub fn merge(first: [Origin], second: [Origin]) -> List<Origin> {
+  claim every origin: Origin {
+    result.has(origin) == (first.has(origin) or second.has(origin))
+  }
+
+  claim result.size >= first.size
+
+  first + second.filter(origin => not first.has(origin))
+}
+
 // Some of the cuttings in the lot with that id.
 pub data Part is Json { lot: Text, count: Count }
 
-pub type Source = harvest | purchase(Part)
+pub type Parts = List<Part> where 2 <= it.size <= 50, "must have 2 to 50 parts"
+
+pub type Source = harvest | purchase(Part) | bundle(Parts)
 
 // A lot's grade isn't stored, since a later finding on any of its `origins` can change it.
 pub data Lot {
@@ -39,10 +52,17 @@ pub fn Lot.harvested(self) -> Int {
   if @source is :harvest { @count } else { 0 }
 }
 
+// The cuttings of that kind that this lot holds, less those that it brought in. Moving cuttings
+// between lots leaves the total of these as it was.
+pub fn Lot.net_stock(self, kind: Kind) -> Int {
+  if @kind == kind { @left() - @harvested() } else { 0 }
+}
+
 // What this lot took from others.
 pub fn Lot.parts(self) -> List<Part> {
   match @source {
     :harvest => []
     :purchase(part) => [part]
+    :bundle(parts) => parts
   }
 }

@@ -1,16 +1,17 @@
-// The routes for harvests and lots of cuttings.
+// The routes for harvests, bundles and lots of cuttings.
 import format
 import json { Json }
 import server/http { Created, Reply, Request, Response, SignedIn }
 import server/verbs { Verbs }
 import /src/model/grade { Grade }
-import /src/model/lot { Count, Lot, Part }
+import /src/model/lot { Count, Lot, Part, Parts }
 import /src/model/plot { Kind }
 import /src/state { database, Listing, LotReport, Provenance }
 import ./replies { Page }
 
 pub fn add_routes(edit router: http.Router<Text>) {
   router.write("POST /plots/:id/harvests", harvest)
+  router.write("POST /bundles", bundle)
   router.read("GET /lots", list)
   router.read("GET /lots/:id", show)
 }
@@ -31,6 +32,7 @@ fn summary(id: Str, lot: Lot) -> LotSummary {
   source = match lot.source {
     :harvest => "harvest"
     :purchase(_) => "purchase"
+    :bundle(_) => "bundle"
   }
 
   LotSummary { id, owner, kind, variety, source, at, count, left: lot.left() }
@@ -58,6 +60,15 @@ fn harvest(caller: SignedIn<Text>, request: Request, id: Str, new: NewHarvest) -
   database.write(request, caller, (state, tx) => {
     lot_id = state.harvest(edit tx, id, new.count)
     Created(view(lot_id, state.lot_report(state.viewer(caller), lot_id))).respond()
+  })
+}
+
+data NewBundle is Json { parts: Parts }
+
+fn bundle(caller: SignedIn<Text>, request: Request, new: NewBundle) -> Response {
+  database.write(request, caller, (state, tx) => {
+    id = state.bundle(edit tx, new.parts)
+    Created(view(id, state.lot_report(state.viewer(caller), id))).respond()
   })
 }
 

@@ -1,4 +1,4 @@
-// Lots of cuttings, and the harvests that they start from.
+// Lots of cuttings, which start as harvests and may be mixed into bundles.
 part of state
 
 data LotIndexes { owner: store.Index<Text> }
@@ -38,10 +38,75 @@ pub fn State.harvest(edit self, edit tx: Tx, plot_id: Str, count: Count) -> Text
   id
 }
 
+const max_origins = 50
+
+// Mixes cuttings from the caller's lots into a new one, and returns its id.
+pub fn State.bundle(edit self, edit tx: Tx, parts: Parts) -> Text {
+  error.check(Set.of(parts.map(part => part.lot)).size == parts.size, "a lot is listed twice")
+  first = @own_lot(tx, parts[0].lot)
+  origins = @mixed_origins(tx, parts, first)
+  var count = 0
+  for at, part in parts {
+    invariant every id: Text {
+      if (old @lots).row(id) is some(parent) {
+        @lots.row(id) is some(drawn) and drawn.used >= parent.used
+      }
+    }
+
+    invariant every done in 0..at {
+      (old @lots).row(parts[done].lot) is some(parent)
+        and @lots.row(parts[done].lot) is some(drawn)
+        and drawn.used - parent.used >= parts[done].count
+    }
+
+    _ = @draw(tx, part)
+    count += part.count
+  }
+
+  if origins.size > max_origins or count > max_count {
+    fail error.conflict(
+      "a lot has at most {max_count} cuttings, from {max_origins} origins",
+      code: "quota",
+    )
+  }
+
+  id = tx.new_id()
+  @lots.insert(id, Lot { ..first, source: :bundle(parts), origins, at: tx.now, count, used: 0 })
+  id
+}
+
+// Fails unless every part is of the same material as `first`.
+fn State.mixed_origins(self, tx: Tx, parts: Parts, first: Lot) -> List<Origin> {
+  claim if succeeds {
+    every part in parts {
+      @lots.row(part.lot) is some(parent)
+        and parent.kind == first.kind
+        and every origin in parent.origins { result.has(origin) }
+    }
+  }
+
+  var origins = List<Origin>()
+  for part in parts {
+    lot = @own_lot(tx, part.lot)
+    if lot.kind != first.kind or unicode.name_key(lot.variety) != unicode.name_key(first.variety) {
+      fail error.conflict("a bundle has one kind and one variety", code: "mixed_material")
+    }
+
+    origins = merge(origins, lot.origins)
+  }
+
+  origins
+}
+
+fn State.own_lot(self, tx: Tx, id: Str) -> Lot {
+  lot = error.found(@lots.get(id))
+  check_owner(tx, lot.owner)
+  lot
+}
+
 // Takes cuttings out of one of the caller's lots, and returns that lot.
 fn State.draw(edit self, tx: Tx, part: Part) -> Lot {
-  var lot = error.found(@lots.get(part.lot))
-  check_owner(tx, lot.owner)
+  var lot = @own_lot(tx, part.lot)
   if part.count > lot.left() {
     fail error.conflict(
       "{part.count} cuttings were asked of a lot that has {lot.left()} left",

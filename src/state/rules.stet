@@ -163,11 +163,7 @@ fn lots_only_get_used(before: State, after: State, tx: Tx) -> Bool {
 
 // The cuttings in stock change only by what's harvested.
 fn conserves(before: State, after: State, kind: Kind) -> Bool {
-  after.lots.total_change(before.lots, lot => if lot.kind == kind {
-    lot.left() - lot.harvested()
-  } else {
-    0
-  }) == 0
+  after.lots.total_change(before.lots, lot => lot.net_stock(kind)) == 0
 }
 
 fn lots_keep_origins(before: State, after: State) -> Bool {
