@@ -22,3 +22,4 @@
 - An account can't be deleted, since the register has to say who did what.
 - A pending purchase reserves nothing. The seller's stock is looked at when they confirm it.
 - A harvest or a confirmed purchase can't be withdrawn.
+- Any count of survivors up to the number of grafts is taken as plausible.

@@ -17,6 +17,7 @@ import ./routes/plots
 import ./routes/findings
 import ./routes/lots
 import ./routes/purchases
+import ./routes/batches
 import ./state { database }
 
 fn add_routes(edit router: http.Router<Text>) {
@@ -25,6 +26,7 @@ fn add_routes(edit router: http.Router<Text>) {
   findings.add_routes(edit router)
   lots.add_routes(edit router)
   purchases.add_routes(edit router)
+  batches.add_routes(edit router)
   router.health("/healthz", () => true)
 }
 

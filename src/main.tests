@@ -1,8 +1,8 @@
 // These tests run the real server on a simulated network, disk and clock.
 import server/scenarios { anonymous, day, wait }
 import ./scene {
-  Office, analyze, appoint, bundle, created, harvest, log_in, open_office, part, refusal, sell,
-  sign_up, visit,
+  Office, analyze, appoint, bundle, created, graft, harvest, log_in, open_office, part, refusal,
+  sell, sign_up, survive, visit,
 }
 
 with scenarios
@@ -195,5 +195,32 @@ test "a bundle that's refused takes nothing" {
     expect refusal(bundle(ann, [(lot, 5), (syrah, 5)])) == "409 mixed_material"
     expect refusal(bundle(ann, [(lot, 5), (roots, 5)])) == "409 mixed_material"
     expect ann.get("/lots/{lot}").int_at("left") == 10
+  })
+}
+
+// ## Batches
+
+test "a graft uses one cutting of each kind, and gets the lower of their grades" {
+  with_server(() => {
+    (office, ann) = (open_office(), sign_up("ann"))
+    (scion_grade, root_grade) = each(("initial", "certified"), ("certified", "base"))
+    scions = created(harvest(ann, office.sound_plot("ann", "A1", "scion", scion_grade), 100))
+    roots = created(harvest(ann, office.sound_plot("ann", "A2", "rootstock", root_grade), 50))
+    expect refusal(graft(ann, roots, scions, 1)) == "409 wrong_kind"
+    expect refusal(graft(ann, scions, scions, 1)) == "409 wrong_kind"
+    expect refusal(graft(ann, scions, roots, 51)) == "409 not_enough_cuttings"
+    expect graft(office.certifier, scions, roots, 1).status() == 404
+
+    batch = graft(ann, scions, roots, 30)
+    expect batch.text_at("grade") == "certified" and batch.int_at("origins.size") == 2
+    expect ann.get("/lots/{scions}").int_at("left") == 70
+    expect ann.get("/lots/{roots}").int_at("left") == 20
+
+    id = created(batch)
+    expect refusal(survive(ann, id, 31)) == "409 more_than_grafted"
+    expect survive(office.certifier, id, 30).status() == 404
+    expect survive(ann, id, 30).int_at("survivors") == 30
+    expect ann.get("/batches").int_at("items.0.survivors") == 30
+    expect sign_up("bo").get("/batches/{id}").status() == 404
   })
 }

@@ -109,3 +109,12 @@ pub fn bundle(by: TestClient, parts: [(Text, Int)]) -> Reply {
   items = parts.map(((lot, count)) => part(lot, count))
   by.post("/bundles", "\{\"parts\":[{items.join(",")}]}")
 }
+
+pub fn graft(by: TestClient, scion_lot: Str, rootstock_lot: Str, grafts: Int) -> Reply {
+  body = json.object().put("scion_lot", scion_lot).put("rootstock_lot", rootstock_lot)
+  by.post("/batches", body.put("grafts", grafts).finish())
+}
+
+pub fn survive(by: TestClient, batch: Str, count: Int) -> Reply {
+  by.put("/batches/{batch}/survivors", counted(count))
+}

@@ -1,6 +1,12 @@
 // The register: all that the service stores. Its tables are private to this module, so a route can
 // only reach them through functions that ask who is calling.
-part state/access, state/grading, state/lots, state/plots, state/purchases, state/rules
+part state/access
+part state/batches
+part state/grading
+part state/lots
+part state/plots
+part state/purchases
+part state/rules
 
 import error
 import json { Json }
@@ -8,9 +14,10 @@ import unicode
 import server/http
 import server/saved_state { Tx }
 import server/store
+import ./model/batch { Batch, Ingredient }
 import ./model/finding { Finding, Observation, Remark }
 import ./model/grade { Grade, lower }
-import ./model/lot { Count, Lot, Origin, Part, Parts, max_count, merge }
+import ./model/lot { Count, Lot, Origin, Part, Parts, Tally, max_count, merge }
 import ./model/plot { Kind, Limits, Plot }
 import ./model/purchase { Purchase }
 import ./model/season { season_at }
@@ -21,6 +28,7 @@ pub type State {
   harvested: store.Table<Origin, Int> = store.Table(),  // the total of its harvests
   lots: store.Table<Text, Lot, store.InMemory, LotIndexes> = store.Table(),
   purchases: store.Table<Text, Purchase, store.InMemory, PurchaseIndexes> = store.Table(),
+  batches: store.Table<Text, Batch, store.InMemory, BatchIndexes> = store.Table(),
 }
 
 pub State is store.Tables

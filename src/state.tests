@@ -159,3 +159,47 @@ test "a purchase is declared by its buyer, and settled once" {
   before.purchases.put("p", confirmed)
   expect broken_by(before, "ann", state => state.purchases.put("p", pending)) == rule
 }
+
+// Ann has a batch of ten grafts, called "batch", and eight have survived.
+fn State.force_graft(edit self, scions_used: Tally = 10, plots: [Text] = ["scions", "roots"]) {
+  _ = @lots.update("scions", lot => lot.used = scions_used)
+  _ = @lots.update("roots", lot => lot.used = 10)
+  batch = Batch {
+    owner: "ann",
+    scion: Ingredient { lot: "scions", variety: "Merlot" },
+    rootstock: Ingredient { lot: "roots", variety: "Merlot" },
+    origins: plots.map(plot => Origin { plot, season: 1969 }),
+    at: Moment.epoch(),
+    grafts: 10,
+    survivors: 8,
+  }
+
+  @batches.put("batch", batch)
+}
+
+fn grafted() -> State {
+  var state = stocked()
+  state.force_graft()
+  state
+}
+
+fn State.edit_batch(edit self, make_edit: fn(edit Batch)) {
+  _ = @batches.update("batch", make_edit)
+}
+
+test "a graft takes exactly one cutting of each kind, and has the origins of both" {
+  expect broken_by(stocked(), "ann", state => state.force_graft()) == ""
+  expect broken_by(stocked(), "ann", state => state.force_graft(each(9, 11)))
+    == "no cutting appears or disappears"
+  expect broken_by(stocked(), "ann", state => state.force_graft(plots: [each("scions", "roots")]))
+    == "a graft takes a cutting of each kind, and has the origins of both"
+}
+
+test "a batch keeps its ingredients, and only its owner counts its survivors" {
+  rule = "a batch keeps its ingredients, and only its owner counts its survivors"
+  expect broken_by(grafted(), "ann", state => state.edit_batch(batch => batch.survivors = 9)) == ""
+  expect broken_by(grafted(), "cleo", state => state.edit_batch(batch => batch.survivors = 9))
+    == rule
+  expect broken_by(grafted(), "ann", state => state.edit_batch(batch => batch.origins.truncate(1)))
+    == rule
+}

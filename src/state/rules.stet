@@ -7,7 +7,7 @@ pub State is saved_state.Stored {
 
   fn rules(before: State, after: State, edit tx: Tx) {
     // A new table won't compile until it's listed here.
-    State { duties: _, plots: _, harvested: _, lots: _, purchases: _ } = after
+    State { duties: _, plots: _, harvested: _, lots: _, purchases: _, batches: _ } = after
 
     kept_duties =
       tx.keeps_rule("only a registrar appoints officials", registrar_appoints(before, after, tx))
@@ -63,6 +63,18 @@ pub State is saved_state.Stored {
     )
     proved require kept_purchases
 
+    kept_grafts = tx.keeps_rule(
+      "a graft takes a cutting of each kind, and has the origins of both",
+      grafts_take_both_kinds(before, after, tx),
+    )
+    proved require kept_grafts
+
+    kept_batches = tx.keeps_rule(
+      "a batch keeps its ingredients, and only its owner counts its survivors",
+      batches_keep_ingredients(before, after, tx),
+    )
+    proved require kept_batches
+
     // A request may break this one, and gets 409.
     tx.guard_rule(
       "a grower's records are limited",
@@ -73,7 +85,7 @@ pub State is saved_state.Stored {
 }
 
 fn is_within_quota(before: State, after: State, quota: Int) -> Bool {
-  State { lots, purchases, .. } = after
+  State { lots, purchases, batches, .. } = after
   lots.all_new_values(
     before.lots,
     lot => lot.owner,
@@ -83,6 +95,11 @@ fn is_within_quota(before: State, after: State, quota: Int) -> Bool {
       before.purchases,
       purchase => purchase.buyer,
       id => purchases.count_by(it => it.buyer, id) <= quota,
+    )
+    and batches.all_new_values(
+      before.batches,
+      batch => batch.owner,
+      id => batches.count_by(it => it.owner, id) <= quota,
     )
 }
 
@@ -161,9 +178,10 @@ fn lots_only_get_used(before: State, after: State, tx: Tx) -> Bool {
   })
 }
 
-// The cuttings in stock change only by what's harvested.
+// The stock of each kind goes up by what's harvested, and down by one for each graft.
 fn conserves(before: State, after: State, kind: Kind) -> Bool {
-  after.lots.total_change(before.lots, lot => lot.net_stock(kind)) == 0
+  grafted = after.batches.total_change(before.batches, batch => batch.grafts)
+  after.lots.total_change(before.lots, lot => lot.net_stock(kind)) == -grafted
 }
 
 fn lots_keep_origins(before: State, after: State) -> Bool {
@@ -191,6 +209,33 @@ fn purchases_settle_once(before: State, after: State, tx: Tx) -> Bool {
       earlier == Purchase { ..purchase, settlement: :pending }
         and (tx.user_id == purchase.seller
           or (tx.user_id == purchase.buyer and purchase.settlement is :canceled))
+    }
+  })
+}
+
+// ## Batches
+
+fn grafts_take_both_kinds(before: State, after: State, tx: Tx) -> Bool {
+  after.batches.all_changes(before.batches, (_, was, now) => match (was, now) {
+    (none, some(batch)) => {
+      scions = Part { lot: batch.scion.lot, count: batch.grafts }
+      rootstocks = Part { lot: batch.rootstock.lot, count: batch.grafts }
+      batch.owner == tx.user_id
+        and was_drawn(before, after, scions, :scion, batch.origins)
+        and was_drawn(before, after, rootstocks, :rootstock, batch.origins)
+    }
+    else => true
+  })
+}
+
+fn batches_keep_ingredients(before: State, after: State, tx: Tx) -> Bool {
+  after.batches.all_changes(before.batches, (_, was, now) => match (was, now) {
+    (none, _) => true
+    (some(_), none) => false
+    (some(earlier), some(batch)) => {
+      (batch.owner, batch.scion, batch.rootstock, batch.origins, batch.grafts)
+          == (earlier.owner, earlier.scion, earlier.rootstock, earlier.origins, earlier.grafts)
+        and (batch.survivors == earlier.survivors or batch.owner == tx.user_id)
     }
   })
 }

@@ -1,0 +1,17 @@
+// A batch is the vines that were grafted from one lot of scions and one lot of rootstocks.
+import json { Json }
+import ./lot { Count, Origins, Tally }
+import ./plot { Variety }
+
+pub data Ingredient is Json { lot: Text, variety: Variety }
+
+// `origins` has those of both ingredients. `survivors` is none until the grower has counted them.
+pub data Batch {
+  owner: Text,
+  scion: Ingredient,
+  rootstock: Ingredient,
+  origins: Origins,
+  at: Moment,
+  grafts: Count,
+  survivors: Tally? = none,
+} where (survivors else 0) <= grafts

@@ -1,0 +1,81 @@
+// The routes for grafts and survivors.
+import format
+import json { Json }
+import server/http { Created, Reply, Request, Response, SignedIn }
+import server/verbs { Verbs }
+import /src/model/batch { Batch, Ingredient }
+import /src/model/grade { Grade }
+import /src/model/lot { Count, Tally }
+import /src/state { database, Listing, Provenance, State }
+import ./replies { Page }
+
+pub fn add_routes(edit router: http.Router<Text>) {
+  router.write("POST /batches", graft)
+  router.write("PUT /batches/:id/survivors", count_survivors)
+  router.read("GET /batches", list)
+  router.read("GET /batches/:id", show)
+}
+
+data BatchSummary is Json {
+  id: Text,
+  owner: Text,
+  scion: Ingredient,
+  rootstock: Ingredient,
+  at: Moment,
+  grafts: Int,
+  survivors: Tally?,
+}
+
+fn summary(id: Str, batch: Batch) -> BatchSummary {
+  Batch { owner, scion, rootstock, at, grafts, survivors, .. } = batch
+  BatchSummary { id, owner, scion, rootstock, at, grafts, survivors }
+}
+
+data BatchView is Json {
+  summary: format.Flat<BatchSummary>,
+  grade: Grade,
+  origins: List<Provenance>,
+}
+
+fn view(state: State, caller: SignedIn<Text>, id: Str) -> BatchView {
+  report = state.batch_report(state.viewer(caller), id)
+  BatchView {
+    summary: format.Flat(summary(id, report.batch)),
+    grade: report.grade,
+    origins: report.origins,
+  }
+}
+
+data NewBatch is Json { scion_lot: Text, rootstock_lot: Text, grafts: Count }
+
+fn graft(caller: SignedIn<Text>, request: Request, new: NewBatch) -> Response {
+  database.write(request, caller, (state, tx) => {
+    id = state.graft(edit tx, new.scion_lot, new.rootstock_lot, new.grafts)
+    Created(view(state, caller, id)).respond()
+  })
+}
+
+data Survivors is Json { count: Tally }
+
+fn count_survivors(
+  caller: SignedIn<Text>,
+  request: Request,
+  id: Str,
+  survivors: Survivors,
+) -> Response {
+  database.write(request, caller, (state, tx) => {
+    state.count_survivors(tx, id, survivors.count)
+    http.json_of(200, view(state, caller, id))
+  })
+}
+
+fn list(caller: SignedIn<Text>, request: Request, listing: Listing) -> Page<BatchSummary> {
+  database.read(request, state => {
+    viewer = state.viewer(caller)
+    replies.page(state.list_batches<BatchSummary>(viewer, listing, (id, row) => summary(id, row)))
+  })
+}
+
+fn show(caller: SignedIn<Text>, request: Request, id: Str) -> BatchView {
+  database.read(request, state => view(state, caller, id))
+}

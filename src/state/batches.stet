@@ -1,0 +1,82 @@
+// Grafts and their survivors.
+part of state
+
+data BatchIndexes { owner: store.Index<Text> }
+
+BatchIndexes is store.Indexes<Text, Batch> {
+  fn add_keys(edit self, _id: Text, batch: Batch) { @owner.add(batch.owner) }
+}
+
+// Returns the new batch's id.
+pub fn State.graft(
+  edit self,
+  edit tx: Tx,
+  scion_lot: Str,
+  rootstock_lot: Str,
+  grafts: Count,
+) -> Text {
+  if @own_lot(tx, scion_lot).kind != :scion or @own_lot(tx, rootstock_lot).kind != :rootstock {
+    fail error.conflict("a graft joins a scion to a rootstock", code: "wrong_kind")
+  }
+
+  scions = @draw(tx, Part { lot: scion_lot, count: grafts })
+  rootstocks = @draw(tx, Part { lot: rootstock_lot, count: grafts })
+  batch = Batch {
+    owner: tx.user_id,
+    scion: Ingredient { lot: scion_lot, variety: scions.variety },
+    rootstock: Ingredient { lot: rootstock_lot, variety: rootstocks.variety },
+    origins: merge(scions.origins, rootstocks.origins),
+    at: tx.now,
+    grafts,
+  }
+
+  id = tx.new_id()
+  @batches.insert(id, batch)
+  id
+}
+
+// A new count replaces the last one.
+pub fn State.count_survivors(edit self, tx: Tx, id: Str, survivors: Tally) {
+  batch = @own_batch(tx, id)
+  if survivors > batch.grafts {
+    fail error.conflict("only {batch.grafts} vines were grafted", code: "more_than_grafted")
+  }
+
+  @batches.put(id, Batch { ..batch, survivors })
+}
+
+fn State.own_batch(self, tx: Tx, id: Str) -> Batch {
+  batch = error.found(@batches.get(id))
+  check_owner(tx, batch.owner)
+  batch
+}
+
+pub data BatchReport { batch: Batch, grade: Grade, origins: List<Provenance> }
+
+pub fn State.batch_report(self, viewer: Viewer, id: Str) -> BatchReport {
+  claim if succeeds { viewer.is_official or result.batch.owner == viewer.id }
+  claim if succeeds {
+    every origin in result.batch.origins { result.grade.rank <= @origin_grade(origin).rank }
+  }
+
+  batch = error.found(@batches.get(id))
+  viewer.check_may_see(batch.owner)
+  BatchReport {
+    batch,
+    grade: @lowest_grade(batch.origins),
+    origins: batch.origins.map(origin => @provenance(origin)),
+  }
+}
+
+pub fn State.list_batches<T: Owned>(
+  self,
+  viewer: Viewer,
+  listing: Listing,
+  show: fn(Text, Batch) -> T?,
+) -> store.Page<T> {
+  if viewer.lists_all(listing) {
+    return @batches.all().page(listing.from, listing.limit, show)
+  }
+
+  @batches.all_with_key(it => it.owner, viewer.id).page(listing.from, listing.limit, show)
+}
