@@ -23,3 +23,5 @@
 - A pending purchase reserves nothing. The seller's stock is looked at when they confirm it.
 - A harvest or a confirmed purchase can't be withdrawn.
 - Any count of survivors up to the number of grafts is taken as plausible.
+- A certifier's conflict of interest is judged as they act. Inspecting a mother plot later doesn't undo labels that they had issued.
+- A withdrawn label is valid again if its batch regains the grade. A surrendered one never is.

@@ -18,6 +18,7 @@ import ./routes/findings
 import ./routes/lots
 import ./routes/purchases
 import ./routes/batches
+import ./routes/labels
 import ./state { database }
 
 fn add_routes(edit router: http.Router<Text>) {
@@ -27,6 +28,7 @@ fn add_routes(edit router: http.Router<Text>) {
   lots.add_routes(edit router)
   purchases.add_routes(edit router)
   batches.add_routes(edit router)
+  labels.add_routes(edit router)
   router.health("/healthz", () => true)
 }
 

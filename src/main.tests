@@ -1,8 +1,8 @@
 // These tests run the real server on a simulated network, disk and clock.
 import server/scenarios { anonymous, day, wait }
 import ./scene {
-  Office, analyze, appoint, bundle, created, graft, harvest, log_in, open_office, part, refusal,
-  sell, sign_up, survive, visit,
+  Nursery, Office, analyze, appoint, bundle, created, graft, harvest, issue, label_status, log_in,
+  open_office, part, refusal, sell, sign_up, survive, visit,
 }
 
 with scenarios
@@ -222,5 +222,67 @@ test "a graft uses one cutting of each kind, and gets the lower of their grades"
     expect survive(ann, id, 30).int_at("survivors") == 30
     expect ann.get("/batches").int_at("items.0.survivors") == 30
     expect sign_up("bo").get("/batches/{id}").status() == 404
+  })
+}
+
+// ## Labels
+
+test "labels are numbered in turn, and never outnumber the survivors" {
+  with_server(() => {
+    office = open_office()
+    Nursery { grower: ann, scions, roots, batch, .. } = office.open_nursery("ann")
+    uncounted = created(graft(ann, scions, roots, 5))
+    expect refusal(issue(office.certifier, uncounted, 1)) == "409 not_enough_survivors"
+    expect refusal(issue(office.certifier, batch, 1, each("initial", "certified")))
+      == "409 wrong_grade"
+    expect issue(office.certifier, batch, 30).int_at("last") == 30
+    expect refusal(issue(office.certifier, batch, 11)) == "409 not_enough_survivors"
+    expect issue(office.certifier, batch, 10).int_at("first") == 31
+    expect refusal(survive(ann, batch, 39)) == "409 fewer_than_labeled"
+
+    expect office.certifier.post("/series/31/surrender", "").status() == 404
+    expect ann.post("/series/31/surrender", "").text_at("status") == "surrendered"
+    expect refusal(ann.post("/series/31/surrender", "")) == "409 surrendered"
+    expect survive(ann, batch, 39).int_at("labeled") == 30
+    expect issue(office.certifier, batch, 9).int_at("first") == 41
+    expect ann.get("/batches/{batch}/series").int_at("items.size") == 3
+
+    for number in [1, 30, 41, 49] { expect label_status(number) == "valid" }
+    for number in [31, 40] { expect label_status(number) == "surrendered" }
+    for number in [Int.min_value(), 0, 50, Int.max_value()] {
+      expect anonymous().get("/labels/{number}").status() == 404
+    }
+  })
+}
+
+test "nobody certifies a batch that's theirs, or whose mother plot they own or inspected" {
+  with_server(() => {
+    (office, bo) = (open_office(), sign_up("bo"))
+    Nursery { grower: ann, root_plot, scions, roots, .. } = office.open_nursery("ann")
+    batch = created(graft(bo, sell(ann, bo, scions, 5), sell(ann, bo, roots, 5), 5))
+    expect survive(bo, batch, 5).status() == 200
+    expect refusal(issue(office.registrar, batch, 1)) == "403 forbidden"
+
+    tester = sign_up("tess")
+    expect appoint(office.registrar, "tess", true, false).status() == 200
+    expect analyze(tester, root_plot, "fanleaf", "negative").status() == 201
+    for client in [ann, bo, office.inspector, tester] {
+      expect appoint(office.registrar, client.name, inspector: false, certifier: true).status()
+        == 200
+      expect refusal(issue(client, batch, 1)) == "403 conflict_of_interest"
+    }
+
+    expect issue(office.certifier, batch, 1).status() == 201
+  })
+}
+
+test "a positive test withdraws the labels that are already out" {
+  with_server(() => {
+    office = open_office()
+    Nursery { root_plot, batch, .. } = office.open_nursery("ann")
+    expect issue(office.certifier, batch, 10).status() == 201
+    expect analyze(office.inspector, root_plot, "leafroll", "positive").status() == 201
+    expect label_status(1) == "withdrawn"
+    expect refusal(issue(office.certifier, batch, 1, each("base", "unfit"))) == "409 unfit"
   })
 }

@@ -118,3 +118,30 @@ pub fn graft(by: TestClient, scion_lot: Str, rootstock_lot: Str, grafts: Int) ->
 pub fn survive(by: TestClient, batch: Str, count: Int) -> Reply {
   by.put("/batches/{batch}/survivors", counted(count))
 }
+
+pub fn issue(by: TestClient, batch: Str, count: Int, grade: Str = "base") -> Reply {
+  by.post("/batches/{batch}/series", json.object().put("grade", grade).put("count", count).finish())
+}
+
+pub fn label_status(number: Int) -> Text { anonymous().get("/labels/{number}").text_at("status") }
+
+// A grower with a base batch of 50 grafts, of which 40 survived. Each lot has 50 cuttings left.
+pub data Nursery {
+  grower: TestClient,
+  scion_plot: Text,
+  root_plot: Text,
+  scions: Text,
+  roots: Text,
+  batch: Text,
+}
+
+pub fn Office.open_nursery(self, name: Str) -> Nursery {
+  grower = sign_up(name)
+  scion_plot = @sound_plot(name, "{name.upper_ascii()}1")
+  root_plot = @sound_plot(name, "{name.upper_ascii()}2", "rootstock", variety: "SO4")
+  scions = created(harvest(grower, scion_plot, 100))
+  roots = created(harvest(grower, root_plot, 100))
+  batch = created(graft(grower, scions, roots, 50))
+  expect survive(grower, batch, 40).status() == 200
+  Nursery { grower, scion_plot, root_plot, scions, roots, batch }
+}

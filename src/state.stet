@@ -3,7 +3,7 @@
 part state/access
 part state/batches
 part state/grading
-part state/lots
+part state/labels, state/lots
 part state/plots
 part state/purchases
 part state/rules
@@ -21,6 +21,7 @@ import ./model/lot { Count, Lot, Origin, Part, Parts, Tally, max_count, merge }
 import ./model/plot { Kind, Limits, Plot }
 import ./model/purchase { Purchase }
 import ./model/season { season_at }
+import ./model/series { Series, Status }
 
 pub type State {
   duties: store.Table<Text, Duties> = store.Table(),  // by member id
@@ -29,6 +30,9 @@ pub type State {
   lots: store.Table<Text, Lot, store.InMemory, LotIndexes> = store.Table(),
   purchases: store.Table<Text, Purchase, store.InMemory, PurchaseIndexes> = store.Table(),
   batches: store.Table<Text, Batch, store.InMemory, BatchIndexes> = store.Table(),
+  // by first label
+  series: store.Table<Int, Series, store.InMemory, SeriesIndexes> = store.Table(),
+  last_label: Int = 0,
 }
 
 pub State is store.Tables

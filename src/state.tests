@@ -203,3 +203,40 @@ test "a batch keeps its ingredients, and only its owner counts its survivors" {
   expect broken_by(grafted(), "ann", state => state.edit_batch(batch => batch.origins.truncate(1)))
     == rule
 }
+
+// With no health tests, the batch's grade is standard.
+fn State.force_labels(
+  edit self,
+  certifier: Str,
+  grade: Grade = :standard,
+  count: Count = 8,
+  first: Int = 1,
+) {
+  @series.put(first, Series { batch: "batch", count, grade, certifier, at: Moment.epoch() })
+  @last_label = first + count - 1
+  @edit_batch(batch => batch.labeled = 8)
+}
+
+test "labels are fresh, counted, impartial and earned" {
+  expect broken_by(grafted(), "cleo", state => state.force_labels("cleo")) == ""
+  expect broken_by(grafted(), "cleo", state => state.force_labels("cleo", first: 0))
+    == "no label's number is issued twice"
+  expect broken_by(grafted(), "cleo", state => state.force_labels("cleo", count: 9))
+    == "labels never outnumber surviving vines"
+  expect broken_by(
+    grafted(),
+    "cleo",
+    state => state.force_labels("cleo", each(Grade.unfit, :certified)),
+  ) == "a label never ranks above an ingredient"
+  for other in ["ann", "ines", "bo"] {
+    expect broken_by(grafted(), other, state => state.force_labels(other))
+      == "labels are issued by a certifier with no stake in the batch"
+  }
+}
+
+test "a series changes only by its grower's surrender" {
+  var before = grafted()
+  before.force_labels("cleo")
+  expect broken_by(before, "ann", state => { _ = state.series.update(1, row => row.grade = :base) })
+    == "a series changes only by its grower's surrender"
+}

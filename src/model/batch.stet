@@ -6,6 +6,7 @@ import ./plot { Variety }
 pub data Ingredient is Json { lot: Text, variety: Variety }
 
 // `origins` has those of both ingredients. `survivors` is none until the grower has counted them.
+// `labeled` counts every label that hasn't been handed back, even one that's no longer valid.
 pub data Batch {
   owner: Text,
   scion: Ingredient,
@@ -14,4 +15,5 @@ pub data Batch {
   at: Moment,
   grafts: Count,
   survivors: Tally? = none,
-} where (survivors else 0) <= grafts
+  labeled: Tally = 0,
+} where labeled <= (survivors else 0) <= grafts

@@ -31,6 +31,11 @@ pub data Plot {
   findings: List<Finding> = [],
 }
 
+// Whether they own the plot, or have ever visited or tested it.
+pub fn Plot.involves(self, member_id: Str) -> Bool {
+  @owner == member_id or @findings.any(found => found.inspector == member_id)
+}
+
 // The most cuttings that the plot could yield in a season, or none if nobody visited it then.
 pub fn Plot.plausible_yield(self, season: Season) -> Int? {
   claim (result is not none) == @findings.any(found => finding.is_visit_in(found, season))

@@ -24,11 +24,12 @@ data BatchSummary is Json {
   at: Moment,
   grafts: Int,
   survivors: Tally?,
+  labeled: Int,
 }
 
 fn summary(id: Str, batch: Batch) -> BatchSummary {
-  Batch { owner, scion, rootstock, at, grafts, survivors, .. } = batch
-  BatchSummary { id, owner, scion, rootstock, at, grafts, survivors }
+  Batch { owner, scion, rootstock, at, grafts, survivors, labeled, .. } = batch
+  BatchSummary { id, owner, scion, rootstock, at, grafts, survivors, labeled }
 }
 
 data BatchView is Json {

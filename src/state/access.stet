@@ -23,6 +23,21 @@ fn check_owner(tx: Tx, owner: Str) {
   if tx.user_id != owner { fail error.not_found() }
 }
 
+// Every act of a certifier starts here.
+fn State.batch_to_certify(self, tx: Tx, id: Str) -> Batch {
+  if not @duties_of(tx.user_id).certifier { fail error.forbidden("only a certifier may do this") }
+  batch = error.found(@batches.get(id))
+  if batch.owner == tx.user_id
+      or batch.origins.any(origin => @mother_plot(origin).involves(tx.user_id)) {
+    fail error.forbidden(
+      "you own this batch, or own or have inspected one of its mother plots",
+      code: "conflict_of_interest",
+    )
+  }
+
+  batch
+}
+
 // Who is reading. Officials, including registrars, may read every grower's records.
 pub check Viewer { id: Text, is_official: Bool }
 

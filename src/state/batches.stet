@@ -42,6 +42,13 @@ pub fn State.count_survivors(edit self, tx: Tx, id: Str, survivors: Tally) {
     fail error.conflict("only {batch.grafts} vines were grafted", code: "more_than_grafted")
   }
 
+  if survivors < batch.labeled {
+    fail error.conflict(
+      "{batch.labeled} labels are out, so surrender some first",
+      code: "fewer_than_labeled",
+    )
+  }
+
   @batches.put(id, Batch { ..batch, survivors })
 }
 

@@ -7,7 +7,16 @@ pub State is saved_state.Stored {
 
   fn rules(before: State, after: State, edit tx: Tx) {
     // A new table won't compile until it's listed here.
-    State { duties: _, plots: _, harvested: _, lots: _, purchases: _, batches: _ } = after
+    State {
+      duties: _,
+      plots: _,
+      harvested: _,
+      lots: _,
+      purchases: _,
+      batches: _,
+      series: _,
+      last_label: _,
+    } = after
 
     kept_duties =
       tx.keeps_rule("only a registrar appoints officials", registrar_appoints(before, after, tx))
@@ -74,6 +83,30 @@ pub State is saved_state.Stored {
       batches_keep_ingredients(before, after, tx),
     )
     proved require kept_batches
+
+    kept_numbers =
+      tx.keeps_rule("no label's number is issued twice", numbers_are_fresh(before, after))
+    proved require kept_numbers
+
+    kept_survivors =
+      tx.keeps_rule("labels never outnumber surviving vines", labels_fit_survivors(before, after))
+    proved require kept_survivors
+
+    kept_impartial = tx.keeps_rule(
+      "labels are issued by a certifier with no stake in the batch",
+      labels_are_impartial(before, after, tx),
+    )
+    proved require kept_impartial
+
+    kept_grade =
+      tx.keeps_rule("a label never ranks above an ingredient", labels_are_earned(before, after))
+    proved require kept_grade
+
+    kept_series = tx.keeps_rule(
+      "a series changes only by its grower's surrender",
+      series_only_get_surrendered(before, after, tx),
+    )
+    proved require kept_series
 
     // A request may break this one, and gets 409.
     tx.guard_rule(
@@ -237,5 +270,72 @@ fn batches_keep_ingredients(before: State, after: State, tx: Tx) -> Bool {
           == (earlier.owner, earlier.scion, earlier.rootstock, earlier.origins, earlier.grafts)
         and (batch.survivors == earlier.survivors or batch.owner == tx.user_id)
     }
+  })
+}
+
+// ## Labels
+
+fn numbers_are_fresh(before: State, after: State) -> Bool {
+  after.last_label >= before.last_label
+    and after.series.all_changes(before.series, (first, was, now) => match (was, now) {
+      (none, some(series)) =>
+        first == before.last_label + 1 and after.last_label == before.last_label + series.count
+      else => true
+    })
+}
+
+fn labels_fit_survivors(before: State, after: State) -> Bool {
+  totals_add_up = after.series.totals_match(
+    before.series,
+    key: series => series.batch,
+    amount: series => if series.is_surrendered { 0 } else { series.count },
+    totals: after.batches,
+    totals_before: before.batches,
+    total: batch => batch.labeled,
+  )
+
+  totals_add_up and after.batches.all_changes(before.batches, (_, _, now) => {
+    now is some(batch) and batch.labeled <= (batch.survivors else 0)
+  })
+}
+
+fn labels_are_impartial(before: State, after: State, tx: Tx) -> Bool {
+  after.series.all_changes(before.series, (_, was, now) => match (was, now) {
+    (none, some(series)) => {
+      series.certifier == tx.user_id
+        and before.batches.get(series.batch) is some(batch)
+        and is_impartial_certifier(before, tx.user_id, batch)
+    }
+    else => true
+  })
+}
+
+// This doesn't call `Plot.involves`, so that one slip can't get past both the code and its rule.
+fn is_impartial_certifier(state: State, member_id: Str, batch: Batch) -> Bool {
+  state.duties.get(member_id)?.certifier == true
+    and batch.owner != member_id
+    and batch.origins.all(origin => {
+      state.plots.get(origin.plot) is some(plot)
+        and plot.owner != member_id
+        and plot.findings.all(found => found.inspector != member_id)
+    })
+}
+
+fn labels_are_earned(before: State, after: State) -> Bool {
+  after.series.all_changes(before.series, (_, was, now) => match (was, now) {
+    (none, some(series)) => {
+      series.grade != :unfit
+        and before.batches.get(series.batch) is some(batch)
+        and batch.origins.all(origin => series.grade.rank <= before.origin_grade(origin).rank)
+    }
+    else => true
+  })
+}
+
+fn series_only_get_surrendered(before: State, after: State, tx: Tx) -> Bool {
+  after.series.all_changes(before.series, (_, was, now) => match was {
+    none => true
+    some(earlier) => now == Series { ..earlier, is_surrendered: true }
+      and before.batches.get(earlier.batch)?.owner == tx.user_id
   })
 }

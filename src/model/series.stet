@@ -1,0 +1,26 @@
+// A series is a run of labels with consecutive numbers, issued together for one batch.
+import json { Json }
+import ./grade { Grade }
+import ./lot { Count }
+
+pub data Series {
+  batch: Text,
+  count: Count,
+  grade: Grade,
+  certifier: Text,
+  at: Moment,
+  is_surrendered: Bool = false,
+}
+
+pub type Status = valid | withdrawn | surrendered
+pub Status is Json
+
+pub fn Series.status(self, batch_grade: Grade) -> Status {
+  if @is_surrendered {
+    :surrendered
+  } else if @grade.rank > batch_grade.rank {
+    :withdrawn
+  } else {
+    :valid
+  }
+}

@@ -1,0 +1,43 @@
+// The routes for numbered labels.
+import json { Json }
+import server/http { Anyone, Created, Reply, Request, Response, SignedIn }
+import server/verbs { Verbs }
+import /src/model/grade { Grade }
+import /src/model/lot { Count }
+import /src/state { database, Label, PageSize, SeriesReport }
+import ./replies { Page }
+
+pub fn add_routes(edit router: http.Router<Text>) {
+  router.write("POST /batches/:id/series", issue)
+  router.read("GET /batches/:id/series", list)
+  router.write("POST /series/:first/surrender", surrender)
+  router.read("GET /labels/:number", look_up)
+}
+
+data NewSeries is Json { grade: Grade, count: Count }
+
+fn issue(caller: SignedIn<Text>, request: Request, id: Str, new: NewSeries) -> Response {
+  database.write(request, caller, (state, tx) => {
+    first = state.issue_labels(tx, id, new.grade, new.count)
+    Created(state.series_report(state.viewer(caller), first)).respond()
+  })
+}
+
+data Paging is http.Query { from: Text = "", limit: PageSize = 50 }
+
+fn list(caller: SignedIn<Text>, request: Request, id: Str, paging: Paging) -> Page<SeriesReport> {
+  database.read(request, state => {
+    replies.page(state.list_series(state.viewer(caller), id, paging.from, paging.limit))
+  })
+}
+
+fn surrender(caller: SignedIn<Text>, request: Request, first: Int) -> Response {
+  database.write(request, caller, (state, tx) => {
+    state.surrender_labels(tx, first)
+    http.json_of(200, state.series_report(state.viewer(caller), first))
+  })
+}
+
+fn look_up(_: Anyone, request: Request, number: Int) -> Label {
+  database.read(request, state => state.label(number))
+}

@@ -1,0 +1,119 @@
+// Numbered labels.
+part of state
+
+data SeriesIndexes { batch: store.Index<Text> }
+
+SeriesIndexes is store.Indexes<Int, Series> {
+  fn add_keys(edit self, _first: Int, series: Series) { @batch.add(series.batch) }
+}
+
+// The certifier names the grade, so that they never sign for one that changed after they looked.
+// Returns the first label's number.
+pub fn State.issue_labels(edit self, tx: Tx, id: Str, grade: Grade, count: Count) -> Int {
+  batch = @batch_to_certify(tx, id)
+  batch_grade = @lowest_grade(batch.origins)
+  if batch_grade == :unfit { fail error.conflict("the batch is unfit", code: "unfit") }
+  if grade != batch_grade {
+    fail error.conflict("the batch's grade is {batch_grade}", code: "wrong_grade")
+  }
+
+  unlabeled = (batch.survivors else 0) - batch.labeled
+  if count > unlabeled {
+    fail error.conflict("{unlabeled} surviving vines have no label", code: "not_enough_survivors")
+  }
+
+  first = @last_label + 1
+  @series.insert(first, Series { batch: id, count, grade, certifier: tx.user_id, at: tx.now })
+  @last_label += count
+  @batches.put(id, Batch { ..batch, labeled: batch.labeled + count })
+  first
+}
+
+// The grower hands back a whole series, so that its vines can be labeled or counted again.
+pub fn State.surrender_labels(edit self, tx: Tx, first: Int) {
+  series = error.found(@series.get(first))
+  batch = @own_batch(tx, series.batch)
+  if series.is_surrendered {
+    fail error.conflict("the series is already surrendered", code: "surrendered")
+  }
+
+  @series.put(first, Series { ..series, is_surrendered: true })
+  @batches.put(series.batch, Batch { ..batch, labeled: batch.labeled - series.count })
+}
+
+// What anyone may learn from a label's number. Numbers are easy to guess, so it names nobody.
+pub data Label is Json {
+  number: Int,
+  grade: Grade,
+  status: Status,
+  scion: Text,
+  rootstock: Text,
+  issued_at: Moment,
+}
+
+pub fn State.label(self, number: Int) -> Label {
+  claim if succeeds and result.status == :valid {
+    any first: Int {
+      @series.row(first) is some(series)
+        and first <= number < first + series.count
+        and not series.is_surrendered
+        and @batches.row(series.batch) is some(batch)
+        and every origin in batch.origins { result.grade.rank <= @origin_grade(origin).rank }
+    }
+  }
+
+  first = error.found(@series.all().through(number).reversed().limit(1).keys().first())
+  series = @series.get(first) else panic("the walk has just found it")
+  if number - first >= series.count { fail error.not_found() }
+
+  batch = @batches.get(series.batch) else panic("a batch is never removed")
+  Label {
+    number,
+    grade: series.grade,
+    status: series.status(@lowest_grade(batch.origins)),
+    scion: batch.scion.variety,
+    rootstock: batch.rootstock.variety,
+    issued_at: series.at,
+  }
+}
+
+pub data SeriesReport is Json {
+  first: Int,
+  last: Int,
+  grade: Grade,
+  status: Status,
+  certifier: Text,
+  at: Moment,
+}
+
+pub fn State.series_report(self, viewer: Viewer, first: Int) -> SeriesReport {
+  series = error.found(@series.get(first))
+  report_on(first, series, @batch_report(viewer, series.batch))
+}
+
+pub fn State.list_series(
+  self,
+  viewer: Viewer,
+  id: Str,
+  from: Str,
+  limit: PageSize,
+) -> store.Page<SeriesReport> {
+  report = @batch_report(viewer, id)
+  @series.all_with_key(it => it.batch, id).page<SeriesReport>(
+    from,
+    limit,
+    (first, series) => report_on(first, series, report),
+  )
+}
+
+fn report_on(first: Int, series: Series, report: BatchReport) -> SeriesReport {
+  Series { count, grade, certifier, at, .. } = series
+  SeriesReport {
+    first,
+    last: first + count - 1,
+    grade,
+    status: series.status(report.grade),
+    certifier,
+    at,
+  }
+}
