@@ -19,6 +19,7 @@ import ./routes/lots
 import ./routes/purchases
 import ./routes/batches
 import ./routes/labels
+import ./routes/orders
 import ./state { database }
 
 fn add_routes(edit router: http.Router<Text>) {
@@ -29,6 +30,7 @@ fn add_routes(edit router: http.Router<Text>) {
   purchases.add_routes(edit router)
   batches.add_routes(edit router)
   labels.add_routes(edit router)
+  orders.add_routes(edit router)
   router.health("/healthz", () => true)
 }
 

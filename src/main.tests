@@ -1,8 +1,8 @@
 // These tests run the real server on a simulated network, disk and clock.
 import server/scenarios { anonymous, day, wait }
 import ./scene {
-  Nursery, Office, analyze, appoint, bundle, created, graft, harvest, issue, label_status, log_in,
-  open_office, part, refusal, sell, sign_up, survive, visit,
+  Nursery, Office, analyze, appoint, bundle, created, downgrade, graft, harvest, issue,
+  label_status, log_in, open_office, order_retest, part, refusal, sell, sign_up, survive, visit,
 }
 
 with scenarios
@@ -270,6 +270,8 @@ test "nobody certifies a batch that's theirs, or whose mother plot they own or i
       expect appoint(office.registrar, client.name, inspector: false, certifier: true).status()
         == 200
       expect refusal(issue(client, batch, 1)) == "403 conflict_of_interest"
+      expect refusal(downgrade(client, batch, "unfit")) == "403 conflict_of_interest"
+      expect refusal(order_retest(client, batch, root_plot)) == "403 conflict_of_interest"
     }
 
     expect issue(office.certifier, batch, 1).status() == 201
@@ -284,5 +286,47 @@ test "a positive test withdraws the labels that are already out" {
     expect analyze(office.inspector, root_plot, "leafroll", "positive").status() == 201
     expect label_status(1) == "withdrawn"
     expect refusal(issue(office.certifier, batch, 1, each("base", "unfit"))) == "409 unfit"
+  })
+}
+
+// ## Orders
+
+test "a downgrade withdraws higher labels, which count until they're surrendered" {
+  with_server(() => {
+    office = open_office()
+    Nursery { grower: ann, batch, .. } = office.open_nursery("ann")
+    expect issue(office.certifier, batch, 40).status() == 201
+    expect refusal(downgrade(office.certifier, batch, each("base", "initial"))) == "409 not_lower"
+
+    lowered = downgrade(office.certifier, batch, "standard")
+    expect lowered.text_at("grade") == "standard"
+      and lowered.text_at("orders.0.downgrade") == "standard"
+    expect label_status(1) == "withdrawn"
+    expect refusal(issue(office.certifier, batch, 1, "standard")) == "409 not_enough_survivors"
+    expect ann.post("/series/1/surrender", "").status() == 200
+    expect refusal(issue(office.certifier, batch, 40, "base")) == "409 wrong_grade"
+    expect issue(office.certifier, batch, 40, "standard").text_at("status") == "valid"
+  })
+}
+
+test "a retest holds a batch until that plot has a new test for that disease" {
+  with_server(() => {
+    office = open_office()
+    Nursery { scion_plot, root_plot, batch, .. } = office.open_nursery("ann")
+    expect issue(office.certifier, batch, 10).status() == 201
+    unrelated = office.sound_plot("ann", "A3")
+    expect refusal(order_retest(office.certifier, batch, unrelated)) == "409 not_a_mother_plot"
+    expect order_retest(office.certifier, batch, root_plot, "leafroll").json_at("awaits_retest")
+      == "true"
+
+    expect analyze(office.inspector, scion_plot, "leafroll", "negative").status() == 201
+    expect analyze(office.inspector, root_plot, "fanleaf", "negative").status() == 201
+    expect visit(office.inspector, root_plot).status() == 201
+    expect label_status(1) == "suspended"
+    expect refusal(issue(office.certifier, batch, 1)) == "409 awaits_retest"
+
+    (outcome, status) = each(("negative", "valid"), ("positive", "withdrawn"))
+    expect analyze(office.inspector, root_plot, "leafroll", outcome).status() == 201
+    expect label_status(1) == status
   })
 }

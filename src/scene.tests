@@ -145,3 +145,13 @@ pub fn Office.open_nursery(self, name: Str) -> Nursery {
   expect survive(grower, batch, 40).status() == 200
   Nursery { grower, scion_plot, root_plot, scions, roots, batch }
 }
+
+pub fn downgrade(by: TestClient, batch: Str, grade: Str) -> Reply {
+  body = json.object().put("grade", grade).put("reason", "weak unions")
+  by.post("/batches/{batch}/downgrades", body.finish())
+}
+
+pub fn order_retest(by: TestClient, batch: Str, plot: Str, disease: Str = "fanleaf") -> Reply {
+  body = json.object().put("plot", plot).put("disease", disease).put("reason", "yellow leaves")
+  by.post("/batches/{batch}/retests", body.finish())
+}

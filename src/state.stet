@@ -4,7 +4,7 @@ part state/access
 part state/batches
 part state/grading
 part state/labels, state/lots
-part state/plots
+part state/orders, state/plots
 part state/purchases
 part state/rules
 
@@ -15,9 +15,10 @@ import server/http
 import server/saved_state { Tx }
 import server/store
 import ./model/batch { Batch, Ingredient }
-import ./model/finding { Finding, Observation, Remark }
+import ./model/finding { Disease, Finding, Observation, Remark }
 import ./model/grade { Grade, lower }
 import ./model/lot { Count, Lot, Origin, Part, Parts, Tally, max_count, merge }
+import ./model/order { Measure, Order, Retest }
 import ./model/plot { Kind, Limits, Plot }
 import ./model/purchase { Purchase }
 import ./model/season { season_at }

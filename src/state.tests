@@ -240,3 +240,35 @@ test "a series changes only by its grower's surrender" {
   expect broken_by(before, "ann", state => { _ = state.series.update(1, row => row.grade = :base) })
     == "a series changes only by its grower's surrender"
 }
+
+fn order_by(certifier: Str, measure: Measure = :downgrade(:unfit)) -> Order {
+  Order { certifier, at: Moment.epoch(), reason: "weak unions", measure }
+}
+
+fn under_order(given: Order) -> State {
+  var state = grafted()
+  state.edit_batch(batch => batch.orders.push(given))
+  state
+}
+
+test "labels obey the orders that are in force" {
+  retest = Retest { plot: "roots", disease: :fanleaf, findings_before: 1 }
+  before = under_order(order_by("cleo", each(Measure.downgrade(:unfit), :retest(retest))))
+  expect broken_by(before, "cleo", state => state.force_labels("cleo"))
+    == "labels obey the orders that are in force"
+}
+
+// Whether that member may leave the batch with these orders.
+fn may_set_orders(before: State, user_id: Str, orders: List<Order>) -> Bool {
+  broken_by(before, user_id, state => state.edit_batch(batch => batch.orders = orders)) == ""
+}
+
+test "orders are only added, by a certifier with no stake in the batch" {
+  expect may_set_orders(grafted(), "cleo", [order_by("cleo")])
+  expect not may_set_orders(grafted(), "cleo", [order_by("dan")])
+  for other in ["ann", "ines", "bo"] {
+    expect not may_set_orders(grafted(), other, [order_by(other)])
+  }
+
+  expect not may_set_orders(under_order(order_by("cleo")), "cleo", [])
+}

@@ -1,6 +1,7 @@
 // A batch is the vines that were grafted from one lot of scions and one lot of rootstocks.
 import json { Json }
 import ./lot { Count, Origins, Tally }
+import ./order { Order }
 import ./plot { Variety }
 
 pub data Ingredient is Json { lot: Text, variety: Variety }
@@ -16,4 +17,5 @@ pub data Batch {
   grafts: Count,
   survivors: Tally? = none,
   labeled: Tally = 0,
+  orders: List<Order> = [],
 } where labeled <= (survivors else 0) <= grafts

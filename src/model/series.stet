@@ -12,14 +12,16 @@ pub data Series {
   is_surrendered: Bool = false,
 }
 
-pub type Status = valid | withdrawn | surrendered
+pub type Status = valid | suspended | withdrawn | surrendered
 pub Status is Json
 
-pub fn Series.status(self, batch_grade: Grade) -> Status {
+pub fn Series.status(self, batch_grade: Grade, awaits_retest: Bool) -> Status {
   if @is_surrendered {
     :surrendered
   } else if @grade.rank > batch_grade.rank {
     :withdrawn
+  } else if awaits_retest {
+    :suspended
   } else {
     :valid
   }

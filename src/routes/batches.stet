@@ -7,6 +7,7 @@ import /src/model/batch { Batch, Ingredient }
 import /src/model/grade { Grade }
 import /src/model/lot { Count, Tally }
 import /src/state { database, Listing, Provenance, State }
+import ./orders { OrderView }
 import ./replies { Page }
 
 pub fn add_routes(edit router: http.Router<Text>) {
@@ -16,7 +17,7 @@ pub fn add_routes(edit router: http.Router<Text>) {
   router.read("GET /batches/:id", show)
 }
 
-data BatchSummary is Json {
+pub data BatchSummary is Json {
   id: Text,
   owner: Text,
   scion: Ingredient,
@@ -32,18 +33,23 @@ fn summary(id: Str, batch: Batch) -> BatchSummary {
   BatchSummary { id, owner, scion, rootstock, at, grafts, survivors, labeled }
 }
 
-data BatchView is Json {
+pub data BatchView is Json {
   summary: format.Flat<BatchSummary>,
   grade: Grade,
+  awaits_retest: Bool,
   origins: List<Provenance>,
+  orders: List<OrderView>,
 }
 
-fn view(state: State, caller: SignedIn<Text>, id: Str) -> BatchView {
+pub fn view(state: State, caller: SignedIn<Text>, id: Str) -> BatchView {
   report = state.batch_report(state.viewer(caller), id)
+  given = report.batch.orders
   BatchView {
     summary: format.Flat(summary(id, report.batch)),
     grade: report.grade,
+    awaits_retest: report.awaits_retest,
     origins: report.origins,
+    orders: List.filled_by(given.size, at => orders.view(at + 1, given[at])),
   }
 }
 

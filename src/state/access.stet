@@ -28,7 +28,7 @@ fn State.batch_to_certify(self, tx: Tx, id: Str) -> Batch {
   if not @duties_of(tx.user_id).certifier { fail error.forbidden("only a certifier may do this") }
   batch = error.found(@batches.get(id))
   if batch.owner == tx.user_id
-      or batch.origins.any(origin => @mother_plot(origin).involves(tx.user_id)) {
+      or batch.origins.any(origin => @mother_plot(origin.plot).involves(tx.user_id)) {
     fail error.forbidden(
       "you own this batch, or own or have inspected one of its mother plots",
       code: "conflict_of_interest",

@@ -58,7 +58,7 @@ fn State.own_batch(self, tx: Tx, id: Str) -> Batch {
   batch
 }
 
-pub data BatchReport { batch: Batch, grade: Grade, origins: List<Provenance> }
+pub data BatchReport { batch: Batch, grade: Grade, awaits_retest: Bool, origins: List<Provenance> }
 
 pub fn State.batch_report(self, viewer: Viewer, id: Str) -> BatchReport {
   claim if succeeds { viewer.is_official or result.batch.owner == viewer.id }
@@ -70,7 +70,8 @@ pub fn State.batch_report(self, viewer: Viewer, id: Str) -> BatchReport {
   viewer.check_may_see(batch.owner)
   BatchReport {
     batch,
-    grade: @lowest_grade(batch.origins),
+    grade: @batch_grade(batch),
+    awaits_retest: @awaits_retest(batch),
     origins: batch.origins.map(origin => @provenance(origin)),
   }
 }

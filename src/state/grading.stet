@@ -2,12 +2,12 @@
 // reaches every lot and batch that it bears on at once.
 part of state
 
-fn State.mother_plot(self, origin: Origin) -> Plot {
-  @plots.get(origin.plot) else panic("a plot that was harvested has a finding, and so is kept")
+fn State.mother_plot(self, id: Str) -> Plot {
+  @plots.get(id) else panic("a plot that was harvested has a finding, and so is kept")
 }
 
 fn State.origin_grade(self, origin: Origin) -> Grade {
-  @mother_plot(origin).limits(origin.season, @harvested.get(origin) else 0).grade()
+  @mother_plot(origin.plot).limits(origin.season, @harvested.get(origin) else 0).grade()
 }
 
 fn State.lowest_grade(self, origins: [Origin]) -> Grade {
@@ -29,6 +29,18 @@ fn State.lowest_grade(self, origins: [Origin]) -> Grade {
   lowest
 }
 
+// The highest grade that the batch can claim.
+fn State.batch_grade(self, batch: Batch) -> Grade {
+  claim every origin in batch.origins { result.rank <= @origin_grade(origin).rank }
+  claim result.rank <= order.ceiling(batch.orders).rank
+
+  // A grower is never marked down without a cause.
+  claim result == order.ceiling(batch.orders)
+    or any origin in batch.origins { result == @origin_grade(origin) }
+
+  lower(@lowest_grade(batch.origins), order.ceiling(batch.orders))
+}
+
 // What anyone who holds cuttings may know about where they came from. It leaves out how much the
 // plot's owner harvested.
 pub data Provenance is Json {
@@ -41,7 +53,7 @@ pub data Provenance is Json {
 }
 
 fn State.provenance(self, origin: Origin) -> Provenance {
-  plot = @mother_plot(origin)
+  plot = @mother_plot(origin.plot)
   limits = plot.limits(origin.season, @harvested.get(origin) else 0)
   Provenance {
     plot: origin.plot,

@@ -11,7 +11,11 @@ SeriesIndexes is store.Indexes<Int, Series> {
 // Returns the first label's number.
 pub fn State.issue_labels(edit self, tx: Tx, id: Str, grade: Grade, count: Count) -> Int {
   batch = @batch_to_certify(tx, id)
-  batch_grade = @lowest_grade(batch.origins)
+  if @awaits_retest(batch) {
+    fail error.conflict("the batch awaits a retest", code: "awaits_retest")
+  }
+
+  batch_grade = @batch_grade(batch)
   if batch_grade == :unfit { fail error.conflict("the batch is unfit", code: "unfit") }
   if grade != batch_grade {
     fail error.conflict("the batch's grade is {batch_grade}", code: "wrong_grade")
@@ -58,6 +62,8 @@ pub fn State.label(self, number: Int) -> Label {
         and first <= number < first + series.count
         and not series.is_surrendered
         and @batches.row(series.batch) is some(batch)
+        and not @awaits_retest(batch)
+        and result.grade.rank <= order.ceiling(batch.orders).rank
         and every origin in batch.origins { result.grade.rank <= @origin_grade(origin).rank }
     }
   }
@@ -70,7 +76,7 @@ pub fn State.label(self, number: Int) -> Label {
   Label {
     number,
     grade: series.grade,
-    status: series.status(@lowest_grade(batch.origins)),
+    status: series.status(@batch_grade(batch), @awaits_retest(batch)),
     scion: batch.scion.variety,
     rootstock: batch.rootstock.variety,
     issued_at: series.at,
@@ -112,7 +118,7 @@ fn report_on(first: Int, series: Series, report: BatchReport) -> SeriesReport {
     first,
     last: first + count - 1,
     grade,
-    status: series.status(report.grade),
+    status: series.status(report.grade, report.awaits_retest),
     certifier,
     at,
   }

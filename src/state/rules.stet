@@ -108,6 +108,16 @@ pub State is saved_state.Stored {
     )
     proved require kept_series
 
+    kept_obeyed =
+      tx.keeps_rule("labels obey the orders that are in force", labels_obey_orders(before, after))
+    proved require kept_obeyed
+
+    kept_orders = tx.keeps_rule(
+      "orders are only added, by a certifier with no stake in the batch",
+      orders_follow_procedure(before, after, tx),
+    )
+    proved require kept_orders
+
     // A request may break this one, and gets 409.
     tx.guard_rule(
       "a grower's records are limited",
@@ -338,4 +348,36 @@ fn series_only_get_surrendered(before: State, after: State, tx: Tx) -> Bool {
     some(earlier) => now == Series { ..earlier, is_surrendered: true }
       and before.batches.get(earlier.batch)?.owner == tx.user_id
   })
+}
+
+// ## Orders
+
+fn labels_obey_orders(before: State, after: State) -> Bool {
+  after.series.all_changes(before.series, (_, was, now) => match (was, now) {
+    (none, some(series)) => {
+      before.batches.get(series.batch) is some(batch)
+        and batch.orders.all(given => match given.measure {
+          :downgrade(to) => series.grade.rank <= to.rank
+          :retest(retest) =>
+            before.plots.get(retest.plot) is some(plot) and retest.is_done(plot.findings)
+        })
+    }
+    else => true
+  })
+}
+
+fn orders_follow_procedure(before: State, after: State, tx: Tx) -> Bool {
+  after.batches.all_changes(before.batches, (_, was, now) => match (was, now) {
+    (some(earlier), some(batch)) =>
+      batch.orders == earlier.orders or adds_order(before, tx, earlier, batch.orders)
+    (none, some(batch)) => batch.orders.is_empty()
+    (_, none) => false
+  })
+}
+
+fn adds_order(before: State, tx: Tx, earlier: Batch, orders: List<Order>) -> Bool {
+  orders.last() is some(added)
+    and orders == earlier.orders + [added]
+    and added.certifier == tx.user_id
+    and is_impartial_certifier(before, tx.user_id, earlier)
 }
