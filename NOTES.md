@@ -5,6 +5,7 @@
 - **How far does a positive test reach?** Here it condemns all of the plot's earlier harvests, however old. A negative test in the same season is taken for a second analysis and clears it, though the sick vines might just have been pulled up in between.
 - **Who registers a plot?** Here a registrar does. If growers did, one could take a neighbor's parcel, or hide who owns theirs.
 - **Does material step down a grade with each generation?** Here it doesn't. A plot's grade is the grade that its cuttings may claim.
+- **Who hears an appeal, and for how long can one be made?** Here it's a second certifier, and 30 days. An office with one certifier can't settle any.
 
 ## Rules that must always hold
 1. A batch never ranks above its lowest-graded ingredient, however often the cuttings were sold or mixed.
@@ -25,3 +26,4 @@
 - Any count of survivors up to the number of grafts is taken as plausible.
 - A certifier's conflict of interest is judged as they act. Inspecting a mother plot later doesn't undo labels that they had issued.
 - A withdrawn label is valid again if its batch regains the grade. A surrendered one never is.
+- A certifier can't take back their own order. The grower has to appeal.

@@ -1,8 +1,9 @@
 // These tests run the real server on a simulated network, disk and clock.
-import server/scenarios { anonymous, day, wait }
+import server/scenarios { anonymous, day, minute, wait }
 import ./scene {
-  Nursery, Office, analyze, appoint, bundle, created, downgrade, graft, harvest, issue,
-  label_status, log_in, open_office, order_retest, part, refusal, sell, sign_up, survive, visit,
+  Nursery, Office, analyze, appeal, appoint, bundle, created, downgrade, graft, harvest, issue,
+  label_status, log_in, open_office, order_retest, part, refusal, rule, sell, sign_up, survive,
+  visit,
 }
 
 with scenarios
@@ -271,6 +272,7 @@ test "nobody certifies a batch that's theirs, or whose mother plot they own or i
         == 200
       expect refusal(issue(client, batch, 1)) == "403 conflict_of_interest"
       expect refusal(downgrade(client, batch, "unfit")) == "403 conflict_of_interest"
+      expect refusal(rule(client, batch, 1, "overturned")) == "403 conflict_of_interest"
       expect refusal(order_retest(client, batch, root_plot)) == "403 conflict_of_interest"
     }
 
@@ -328,5 +330,70 @@ test "a retest holds a batch until that plot has a new test for that disease" {
     (outcome, status) = each(("negative", "valid"), ("positive", "withdrawn"))
     expect analyze(office.inspector, root_plot, "leafroll", outcome).status() == 201
     expect label_status(1) == status
+  })
+}
+
+// ## Appeals
+
+test "an order stands until another certifier overturns it" {
+  with_server(() => {
+    office = open_office()
+    dan = office.add_certifier("dan")
+    Nursery { grower: ann, root_plot, batch, .. } = office.open_nursery("ann")
+    expect issue(office.certifier, batch, 10).status() == 201
+    (given, held) = if each(true, false) {
+      (downgrade(office.certifier, batch, "unfit"), "withdrawn")
+    } else {
+      (order_retest(office.certifier, batch, root_plot), "suspended")
+    }
+
+    expect given.int_at("orders.0.number") == 1
+    expect refusal(rule(dan, batch, 1, "overturned")) == "409 no_appeal"
+    expect appeal(dan, batch, 1).status() == 404
+    for number in [Int.min_value(), 0, 2] { expect appeal(ann, batch, number).status() == 404 }
+    expect appeal(ann, batch, 1).status() == 201
+    expect label_status(1) == held
+    expect dan.get("/appeals").text_at("items.0.id") == batch
+    expect ann.get("/appeals").status() == 403
+    expect refusal(rule(office.certifier, batch, 1, "upheld")) == "403 conflict_of_interest"
+
+    (verdict, status) = each(("upheld", held), ("overturned", "valid"))
+    expect rule(dan, batch, 1, verdict).text_at("orders.0.appeal.ruling.verdict") == verdict
+    expect label_status(1) == status
+    expect dan.get("/appeals").int_at("items.size") == 0
+    expect refusal(rule(dan, batch, 1, "overturned")) == "409 no_appeal"
+    expect refusal(appeal(ann, batch, 1)) == "409 already_appealed"
+  })
+}
+
+test "a won appeal lifts only its own order, and never raises a batch above its ingredients" {
+  with_server(() => {
+    office = open_office()
+    dan = office.add_certifier("dan")
+    Nursery { grower: ann, root_plot, batch, .. } = office.open_nursery("ann")
+    for (number, grade) in [(1, "certified"), (2, "unfit")] {
+      expect downgrade(office.certifier, batch, grade).status() == 201
+      expect appeal(ann, batch, number).status() == 201
+    }
+
+    expect rule(dan, batch, 2, "overturned").text_at("grade") == "certified"
+    expect visit(office.inspector, root_plot, "standard").status() == 201
+    expect rule(dan, batch, 1, "overturned").text_at("grade") == "standard"
+  })
+}
+
+test "an order can be appealed for 30 days" {
+  with_server(() => {
+    office = open_office()
+    batch = office.open_nursery("ann").batch
+    for grade in ["certified", "standard"] {
+      expect downgrade(office.certifier, batch, grade).status() == 201
+    }
+
+    wait(day * 30 - minute)
+    ann = log_in("ann")
+    expect appeal(ann, batch, 1).status() == 201
+    wait(minute)
+    expect refusal(appeal(ann, batch, 2)) == "409 too_late"
   })
 }

@@ -155,3 +155,18 @@ pub fn order_retest(by: TestClient, batch: Str, plot: Str, disease: Str = "fanle
   body = json.object().put("plot", plot).put("disease", disease).put("reason", "yellow leaves")
   by.post("/batches/{batch}/retests", body.finish())
 }
+
+pub fn Office.add_certifier(self, name: Str) -> TestClient {
+  client = sign_up(name)
+  expect appoint(@registrar, name, inspector: false, certifier: true).status() == 200
+  client
+}
+
+pub fn appeal(by: TestClient, batch: Str, number: Int) -> Reply {
+  by.post("/batches/{batch}/orders/{number}/appeal", `{"grounds":"the vines are sound"}`)
+}
+
+pub fn rule(by: TestClient, batch: Str, number: Int, verdict: Str) -> Reply {
+  body = json.object().put("verdict", verdict).put("reason", "seen on site")
+  by.post("/batches/{batch}/orders/{number}/ruling", body.finish())
+}

@@ -18,7 +18,7 @@ import ./model/batch { Batch, Ingredient }
 import ./model/finding { Disease, Finding, Observation, Remark }
 import ./model/grade { Grade, lower }
 import ./model/lot { Count, Lot, Origin, Part, Parts, Tally, max_count, merge }
-import ./model/order { Measure, Order, Retest }
+import ./model/order { Appeal, Measure, Order, Retest, Ruling, Verdict, appeal_period }
 import ./model/plot { Kind, Limits, Plot }
 import ./model/purchase { Purchase }
 import ./model/season { season_at }

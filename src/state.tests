@@ -272,3 +272,21 @@ test "orders are only added, by a certifier with no stake in the batch" {
 
   expect not may_set_orders(under_order(order_by("cleo")), "cleo", [])
 }
+
+test "only the grower appeals, and only another impartial certifier rules" {
+  given = order_by("cleo")
+  appeal = Appeal { at: Moment.epoch(), grounds: "the vines are sound" }
+  appealed = Order { ..given, appeal }
+  expect may_set_orders(under_order(given), "ann", [appealed])
+  expect not may_set_orders(under_order(given), "dan", [appealed])
+  expect not may_set_orders(under_order(given), "ann", [
+    Order { ..appealed, measure: :downgrade(:base) },
+  ])
+
+  for judge in ["dan", "cleo", "ann", "ines", "bo"] {
+    ruling = Ruling { certifier: judge, at: Moment.epoch(), verdict: :overturned, reason: "seen" }
+    ruled = Order { ..given, appeal: Appeal { ..appeal, ruling } }
+    expect may_set_orders(under_order(appealed), judge, [ruled]) == (judge == "dan")
+    expect not may_set_orders(under_order(given), judge, [ruled])
+  }
+}

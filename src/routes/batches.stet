@@ -28,7 +28,7 @@ pub data BatchSummary is Json {
   labeled: Int,
 }
 
-fn summary(id: Str, batch: Batch) -> BatchSummary {
+pub fn summary(id: Str, batch: Batch) -> BatchSummary {
   Batch { owner, scion, rootstock, at, grafts, survivors, labeled, .. } = batch
   BatchSummary { id, owner, scion, rootstock, at, grafts, survivors, labeled }
 }

@@ -4,7 +4,7 @@ import server/http { Anyone, Created, Reply, Request, Response, SignedIn }
 import server/verbs { Verbs }
 import /src/model/grade { Grade }
 import /src/model/lot { Count }
-import /src/state { database, Label, PageSize, SeriesReport }
+import /src/state { database, Label, Paging, SeriesReport }
 import ./replies { Page }
 
 pub fn add_routes(edit router: http.Router<Text>) {
@@ -23,11 +23,9 @@ fn issue(caller: SignedIn<Text>, request: Request, id: Str, new: NewSeries) -> R
   })
 }
 
-data Paging is http.Query { from: Text = "", limit: PageSize = 50 }
-
 fn list(caller: SignedIn<Text>, request: Request, id: Str, paging: Paging) -> Page<SeriesReport> {
   database.read(request, state => {
-    replies.page(state.list_series(state.viewer(caller), id, paging.from, paging.limit))
+    replies.page(state.list_series(state.viewer(caller), id, paging))
   })
 }
 

@@ -54,6 +54,8 @@ fn Viewer.check_may_see(self, owner: Str) {
 
 pub type PageSize = Int where 1 <= it <= 200
 
+pub data Paging is http.Query { from: Text = "", limit: PageSize = 50 }
+
 // One page of the viewer's own records, or with `all`, of everyone's.
 pub data Listing is http.Query { all: Bool = false, from: Text = "", limit: PageSize = 50 }
 

@@ -1,10 +1,14 @@
 // Grafts and their survivors.
 part of state
 
-data BatchIndexes { owner: store.Index<Text> }
+data BatchIndexes { owner: store.Index<Text>, appealed: store.Index<Moment> }
 
 BatchIndexes is store.Indexes<Text, Batch> {
-  fn add_keys(edit self, _id: Text, batch: Batch) { @owner.add(batch.owner) }
+  fn add_keys(edit self, _id: Text, batch: Batch) {
+    @owner.add(batch.owner)
+    waiting_since = batch.orders.filter_map(given => given.pending_appeal()?.at).min()
+    if waiting_since is some(since) { @appealed.add(since) }
+  }
 }
 
 // Returns the new batch's id.

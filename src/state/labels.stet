@@ -101,13 +101,12 @@ pub fn State.list_series(
   self,
   viewer: Viewer,
   id: Str,
-  from: Str,
-  limit: PageSize,
+  paging: Paging,
 ) -> store.Page<SeriesReport> {
   report = @batch_report(viewer, id)
   @series.all_with_key(it => it.batch, id).page<SeriesReport>(
-    from,
-    limit,
+    paging.from,
+    paging.limit,
     (first, series) => report_on(first, series, report),
   )
 }

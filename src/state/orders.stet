@@ -1,4 +1,4 @@
-// Downgrades and retests.
+// Downgrades, retests and appeals.
 part of state
 
 const max_orders = 100
@@ -41,6 +41,62 @@ fn State.add_order(
 
 fn State.awaits_retest(self, batch: Batch) -> Bool {
   batch.orders.any(given => {
-    given.measure is :retest(retest) and not retest.is_done(@mother_plot(retest.plot).findings)
+    given.stands()
+      and given.measure is :retest(retest)
+      and not retest.is_done(@mother_plot(retest.plot).findings)
   })
+}
+
+// A batch's orders are numbered from 1.
+fn order_index(batch: Batch, number: Int) -> Int {
+  if not (1 <= number <= batch.orders.size) { fail error.not_found() }
+  number - 1
+}
+
+pub fn State.appeal(edit self, tx: Tx, id: Str, number: Int, grounds: Remark) {
+  var batch = @own_batch(tx, id)
+  at = order_index(batch, number)
+  if batch.orders[at].appeal is not none {
+    fail error.conflict("an order can be appealed only once", code: "already_appealed")
+  }
+
+  if tx.now >= batch.orders[at].at + appeal_period {
+    fail error.conflict("an order can be appealed for 30 days", code: "too_late")
+  }
+
+  batch.orders[at].appeal = Appeal { at: tx.now, grounds }
+  @batches.put(id, batch)
+}
+
+pub fn State.rule_on_appeal(
+  edit self,
+  tx: Tx,
+  id: Str,
+  number: Int,
+  verdict: Verdict,
+  reason: Remark,
+) {
+  var batch = @batch_to_certify(tx, id)
+  at = order_index(batch, number)
+  if batch.orders[at].certifier == tx.user_id {
+    fail error.forbidden("another certifier has to hear this appeal", code: "conflict_of_interest")
+  }
+
+  appeal = batch.orders[at].pending_appeal()
+    else fail error.conflict("no appeal awaits a ruling", code: "no_appeal")
+
+  ruling = Ruling { certifier: tx.user_id, at: tx.now, verdict, reason }
+  batch.orders[at].appeal = Appeal { ..appeal, ruling }
+  @batches.put(id, batch)
+}
+
+// The batches that await a ruling, starting with the one that has waited longest.
+pub fn State.list_appealed<T: Owned>(
+  self,
+  viewer: Viewer,
+  paging: Paging,
+  show: fn(Text, Batch) -> T?,
+) -> store.Page<T> {
+  if not viewer.is_official { fail error.forbidden("only an official may list appeals") }
+  @batches.all_by(it => it.appealed).page(paging.from, paging.limit, show)
 }

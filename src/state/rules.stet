@@ -113,7 +113,7 @@ pub State is saved_state.Stored {
     proved require kept_obeyed
 
     kept_orders = tx.keeps_rule(
-      "orders are only added, by a certifier with no stake in the batch",
+      "an order is given, appealed and ruled on by the right people, and never removed",
       orders_follow_procedure(before, after, tx),
     )
     proved require kept_orders
@@ -356,11 +356,13 @@ fn labels_obey_orders(before: State, after: State) -> Bool {
   after.series.all_changes(before.series, (_, was, now) => match (was, now) {
     (none, some(series)) => {
       before.batches.get(series.batch) is some(batch)
-        and batch.orders.all(given => match given.measure {
-          :downgrade(to) => series.grade.rank <= to.rank
-          :retest(retest) =>
-            before.plots.get(retest.plot) is some(plot) and retest.is_done(plot.findings)
-        })
+        and batch.orders.all(
+          given => not given.stands() or match given.measure {
+            :downgrade(to) => series.grade.rank <= to.rank
+            :retest(retest) =>
+              before.plots.get(retest.plot) is some(plot) and retest.is_done(plot.findings)
+          }
+        )
     }
     else => true
   })
@@ -368,8 +370,9 @@ fn labels_obey_orders(before: State, after: State) -> Bool {
 
 fn orders_follow_procedure(before: State, after: State, tx: Tx) -> Bool {
   after.batches.all_changes(before.batches, (_, was, now) => match (was, now) {
-    (some(earlier), some(batch)) =>
-      batch.orders == earlier.orders or adds_order(before, tx, earlier, batch.orders)
+    (some(earlier), some(batch)) => batch.orders == earlier.orders
+      or adds_order(before, tx, earlier, batch.orders)
+      or advances_appeals(before, tx, earlier, batch.orders)
     (none, some(batch)) => batch.orders.is_empty()
     (_, none) => false
   })
@@ -380,4 +383,26 @@ fn adds_order(before: State, tx: Tx, earlier: Batch, orders: List<Order>) -> Boo
     and orders == earlier.orders + [added]
     and added.certifier == tx.user_id
     and is_impartial_certifier(before, tx.user_id, earlier)
+}
+
+fn advances_appeals(before: State, tx: Tx, earlier: Batch, orders: List<Order>) -> Bool {
+  orders.size == earlier.orders.size and every at in 0..orders.size {
+    orders[at] == earlier.orders[at]
+      or advances_appeal(before, tx, earlier, earlier.orders[at], orders[at])
+  }
+}
+
+fn advances_appeal(before: State, tx: Tx, batch: Batch, was: Order, now: Order) -> Bool {
+  appeal = now.appeal else return false
+  match appeal.ruling {
+    none => was == Order { ..now, appeal: none }
+      and tx.user_id == batch.owner
+      and tx.now < was.at + appeal_period
+    some(ruling) => {
+      was == Order { ..now, appeal: Appeal { ..appeal, ruling: none } }
+        and ruling.certifier == tx.user_id
+        and was.certifier != tx.user_id
+        and is_impartial_certifier(before, tx.user_id, batch)
+    }
+  }
 }
