@@ -1,5 +1,9 @@
 // These tests run the real server on a simulated network, disk and clock.
-import server/scenarios { anonymous, day, minute, wait }
+import tasks
+import server/access_test { Customer }
+import server/request_search
+import server/scenarios { Reply, TestClient, anonymous, day, minute, power_loss, start, wait }
+import server/two_worlds
 import ./scene {
   Nursery, Office, analyze, appeal, appoint, bundle, created, downgrade, graft, harvest, issue,
   label_status, log_in, open_office, order_retest, part, refusal, rule, sell, sign_up, survive,
@@ -395,5 +399,159 @@ test "an order can be appealed for 30 days" {
     expect appeal(ann, batch, 1).status() == 201
     wait(minute)
     expect refusal(appeal(ann, batch, 2)) == "409 too_late"
+  })
+}
+
+// ## Races and failures
+// With `only: []`, a simulation has no faults, and just varies the order of the server's tasks.
+
+test "of a graft and a sale that want the same cuttings, only one gets them" {
+  with_server(() => {
+    (office, bo) = (open_office(), sign_up("bo"))
+    Nursery { grower: ann, scions, roots, .. } = office.open_nursery("ann")
+    purchase = created(bo.post("/purchases", part(scions, 30)))
+    statuses = simulate(only: [], () => tasks.map_index(2, i => {
+      if i == 0 {
+        graft(ann, scions, roots, 30).status()
+      } else {
+        ann.post("/purchases/{purchase}/confirm", "").status()
+      }
+    }))
+
+    expect statuses == [201, 409] or statuses == [409, 200]
+    expect ann.get("/lots/{scions}").int_at("left") == 20
+  })
+}
+
+test "of two certifiers and a recount at once, only one succeeds" {
+  with_server(() => {
+    office = open_office()
+    certifiers = [office.certifier, office.add_certifier("dan")]
+    Nursery { grower: ann, batch, .. } = office.open_nursery("ann")
+    statuses = simulate(only: [], () => tasks.map_index(3, i => {
+      if i < 2 {
+        issue(certifiers[i], batch, 30).status()
+      } else {
+        survive(ann, batch, 29).status()
+      }
+    }))
+
+    expect statuses.count(status => status == 409) == 2
+    now = ann.get("/batches/{batch}")
+    expect (now.int_at("labeled"), now.int_at("survivors"))
+      == if statuses[2] == 200 { (0, 29) } else { (30, 40) }
+  })
+}
+
+fn issue_once(by: TestClient, batch: Str, key: Int) -> Reply {
+  issue(by.with_header("idempotency-key", "key-{key}"), batch, 10)
+}
+
+// Each run has a different fault: a crash, a power loss, a full disk or a failed sync.
+test "whatever fails, issued labels are kept and a retry doesn't issue them twice" {
+  set_time_limit(120s)
+  with_server(() => {
+    office = open_office()
+    Nursery { grower: ann, batch, .. } = office.open_nursery("ann")
+    replies = simulate(() => tasks.map_index(2, i => issue_once(office.certifier, batch, i)))
+    for reply in replies {
+      if reply.end is :status(201) { expect label_status(reply.int_at("last")) == "valid" }
+    }
+
+    firsts = tasks.map_index(2, i => issue_once(office.certifier, batch, i).int_at("first"))
+    expect firsts.sorted() == [1, 11]
+    power_loss()
+    start([])
+    expect ann.get("/batches/{batch}").int_at("labeled") == 20
+  })
+}
+
+// ## Every route
+// These tests find the routes by themselves, including any that are added later.
+
+fn with_office(steps: fn()) {
+  with_server(() => {
+    _ = open_office().add_certifier("dan")
+    steps()
+  })
+}
+
+// A nursery and its trading partner, who have been through every step.
+fn set_up_customer(name: Str) -> Customer {
+  office = Office {
+    registrar: log_in("registrar"),
+    inspector: log_in("ines"),
+    certifier: log_in("cleo"),
+  }
+
+  (dan, partner) = (log_in("dan"), sign_up("{name}2"))
+  Nursery { grower, root_plot, scions, batch, .. } = office.open_nursery(name)
+  _ = created(office.register(name, "{name.upper_ascii()}3"))
+  bought = sell(grower, partner, scions, 10)
+  _ = created(bundle(grower, [(scions, 2), (sell(partner, grower, bought, 5), 2)]))
+  purchases = List.filled_by(3, _ => created(partner.post("/purchases", part(scions, 1))))
+  expect partner.post("/purchases/{purchases[0]}/cancel", "").status() == 200
+  expect issue(office.certifier, batch, 2).status() == 201
+  expect downgrade(office.certifier, batch, "certified").status() == 201
+  expect order_retest(office.certifier, batch, root_plot).status() == 201
+  expect appeal(grower, batch, 2).status() == 201
+  expect rule(dan, batch, 2, "overturned").status() == 201
+
+  spare = log_in(name)
+  Customer {
+    people: [grower, partner],
+    staff: [office.registrar, office.inspector, office.certifier, dan],
+    staff_only: [
+      "/officials/*",
+      "/appeals",
+      "POST /plots",
+      "DELETE /plots/:id",
+      "/plots/:id/visits",
+      "/plots/:id/tests",
+      "POST /batches/:id/series",
+      "/batches/:id/downgrades",
+      "/batches/:id/retests",
+      "/batches/:id/orders/:number/ruling",
+    ],
+    leavers: [(spare, spare.new_request("POST", "/logout", ""))],
+  }
+}
+
+test "each route keeps growers apart" {
+  set_time_limit(5m)
+  access_test.run(with_office, set_up_customer, [
+    :shared_input("POST /purchases", "lot"),  // Whoever is given a lot's id may ask to buy from it.
+    :shared("/labels/*"),
+  ])
+}
+
+test "only an official lists everyone's records" {
+  with_office(() => {
+    _ = set_up_customer("ann")
+    bo = sign_up("bo")
+    for list in ["/plots", "/lots", "/purchases", "/batches"] {
+      expect bo.get(list).int_at("items.size") == 0
+      expect bo.get("{list}?all=true").status() == 403
+      expect log_in("dan").get("{list}?all=true").int_at("items.size") > 0
+    }
+  })
+}
+
+test "no sequence of requests breaks a rule or gets a 500" (seed: request_search.Seed) {
+  set_time_limit(5m)
+  request_search.run(with_office, seed, set_up_customer)
+}
+
+test "no other grower can tell that Ann has grafted a batch" {
+  set_time_limit(120s)
+  two_worlds.run(with_server, worlds => {
+    office = open_office()
+    Nursery { grower: ann, scions, roots, .. } = office.open_nursery("ann")
+    bo = office.open_nursery("bo").grower
+    _ = worlds.secretly(
+      owner: ann,
+      outsiders: [bo, anonymous()],
+      () => graft(ann, scions, roots, 50),
+    )
   })
 }

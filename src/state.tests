@@ -290,3 +290,10 @@ test "only the grower appeals, and only another impartial certifier rules" {
     expect not may_set_orders(under_order(given), judge, [ruled])
   }
 }
+
+test "a grower at their quota can use their records, but can't add one" {
+  expect is_within_quota(inspected(), stocked(), 2)
+  expect not is_within_quota(inspected(), stocked(), 1)
+  expect is_within_quota(stocked(), grafted(), 1)
+  expect not is_within_quota(stocked(), grafted(), 0)
+}
