@@ -1,9 +1,11 @@
 // These tests run the real server on a simulated network, disk and clock.
+import random
 import tasks
 import server/access_test { Customer }
 import server/request_search
 import server/scenarios { Reply, TestClient, anonymous, day, minute, power_loss, start, wait }
 import server/two_worlds
+import ./slow_model { Model, ModelBatch, ModelLot, ModelPlot, grade_names }
 import ./scene {
   Nursery, Office, analyze, appeal, appoint, bundle, created, downgrade, graft, harvest, issue,
   label_status, log_in, open_office, order_retest, part, refusal, rule, sell, sign_up, survive,
@@ -399,6 +401,158 @@ test "an order can be appealed for 30 days" {
     expect appeal(ann, batch, 1).status() == 201
     wait(minute)
     expect refusal(appeal(ann, batch, 2)) == "409 too_late"
+  })
+}
+
+// ## A plain model
+
+// The server's clients, and what the model expects of it. Each step picks its own arguments, and
+// the server has to accept it exactly when the model does.
+type Trial { office: Office, growers: List<TestClient>, rng: random.Rng, model: Model = Model {} }
+
+fn accepted(reply: Reply, is_allowed: Bool) -> Bool {
+  expect if is_allowed { reply.status() is 200 | 201 } else { reply.status() is 400 | 404 | 409 }
+  is_allowed
+}
+
+// Usually a part of `limit`, and sometimes all of it or one too many.
+fn Trial.amount(edit self, limit: Int) -> Int {
+  max(1, [limit / 5, limit / 3, limit / 2, limit, limit + 1][@rng.below(5)])
+}
+
+fn Trial.inspect(edit self) {
+  edit plot = @model.plots[@rng.below(@model.plots.size)]
+  plot.seen_grade = 1 + @rng.below(4)
+  plot.seen_vines = 8 + @rng.below(4)
+  plot.is_sick = @rng.below(5) == 0
+  outcome = if plot.is_sick { "positive" } else { "negative" }
+  expect visit(@office.inspector, plot.id, grade_names[plot.seen_grade], plot.seen_vines).status()
+    == 201
+  expect analyze(@office.inspector, plot.id, "leafroll", outcome).status() == 201
+}
+
+fn Trial.harvest_from(edit self, at: Int) {
+  ModelPlot { id, owner, is_scion, harvested, .. } = copy @model.plots[at]
+  room = @model.plots[at].most() - harvested
+  count = @amount(room)
+  reply = harvest(@growers[owner], id, count)
+  if not accepted(reply, count <= room) { return }
+  @model.plots[at].harvested += count
+  @model.lots.push(ModelLot { id: created(reply), owner, is_scion, left: count, plot: at })
+}
+
+fn Trial.trade(edit self, at: Int) {
+  ModelLot { id, owner, is_scion, left, .. } = copy @model.lots[at]
+  count = @amount(left)
+  purchase = created(@growers[1 - owner].post("/purchases", part(id, count)))
+  reply = @growers[owner].post("/purchases/{purchase}/confirm", "")
+  if not accepted(reply, count <= left) { return }
+  @model.lots[at].left -= count
+  @model.lots.push(ModelLot {
+    id: reply.text_at("new_lot"),
+    owner: 1 - owner,
+    is_scion,
+    left: count,
+    parents: [at],
+  })
+}
+
+// Bundles two lots of one kind, or grafts two that differ.
+fn Trial.join(edit self, first: Int, second: Int) {
+  (a, b) = (copy @model.lots[first], copy @model.lots[second])
+  count = @amount(min(a.left, b.left))
+  is_bundle = a.is_scion == b.is_scion
+  by = copy @growers[a.owner]
+  (scions, roots) = if a.is_scion { (a.id, b.id) } else { (b.id, a.id) }
+  reply = if is_bundle {
+    bundle(by, [(a.id, count), (b.id, count)])
+  } else {
+    graft(by, scions, roots, count)
+  }
+
+  if not accepted(reply, first != second and a.owner == b.owner and count <= min(a.left, b.left)) {
+    return
+  }
+
+  parents: List<Int> = [first, second]
+  for parent in parents { @model.lots[parent].left -= count }
+  if is_bundle {
+    @model.lots.push(ModelLot { ..a, id: created(reply), left: 2 * count, plot: none, parents })
+  } else {
+    @model.batches.push(ModelBatch { id: created(reply), owner: a.owner, parents, grafts: count })
+  }
+}
+
+fn Trial.certify(edit self, at: Int) {
+  ModelBatch { id, owner, grafts, labels, .. } = copy @model.batches[at]
+  counted = @amount(grafts)
+  if accepted(survive(@growers[owner], id, counted), labels <= counted <= grafts) {
+    @model.batches[at].survivors = counted
+  }
+
+  lowered = 1 + @rng.below(8)
+  if lowered <= 4
+      and accepted(
+        downgrade(@office.certifier, id, grade_names[lowered]),
+        lowered < @model.batch_grade(at),
+      ) {
+    @model.batches[at].cap = lowered
+  }
+
+  (grade, unlabeled) = (@model.batch_grade(at), @model.batches[at].survivors - labels)
+  count = @amount(unlabeled)
+  if accepted(
+    issue(@office.certifier, id, count, grade_names[grade]),
+    grade > 0 and count <= unlabeled,
+  ) {
+    @model.batches[at].labels += count
+  }
+}
+
+fn Trial.step(edit self) {
+  (lots, batches) = (@model.lots.size, @model.batches.size)
+  (first, second) = (@rng.below(max(lots, 1)), @rng.below(max(lots, 1)))
+  (plot, batch) = (@rng.below(@model.plots.size), @rng.below(max(batches, 1)))
+  match @rng.below(12) {
+    0 => @inspect()
+    1 | 2 if lots > 0 => @trade(first)
+    3..=7 if lots > 3 => @join(first, second)
+    8..=10 if batches > 0 => @certify(batch)
+    else => @harvest_from(plot)
+  }
+}
+
+test "the server agrees with a plain model" (seed: u64) {
+  set_time_limit(120s)
+  with_server(() => {
+    growers: List<TestClient> = [sign_up("ann"), sign_up("bo")]
+    var trial = Trial { office: open_office(), growers, rng: random.new(seed) }
+    for at in 0..6 {
+      (owner, is_scion, grade) = (at / 4, at % 2 == 0, 2 + trial.rng.below(3))
+      kind = if is_scion { "scion" } else { "rootstock" }
+      id = trial.office.sound_plot(growers[owner].name, "P{at}", kind, grade_names[grade])
+      trial.model.plots.push(ModelPlot {
+        id,
+        owner,
+        is_scion,
+        registered: grade,
+        seen_grade: grade,
+      })
+    }
+
+    for _ in 0..80 { trial.step() }
+
+    for at, lot in trial.model.lots {
+      shown = growers[lot.owner].get("/lots/{lot.id}")
+      expect shown.int_at("left") == lot.left
+      expect shown.text_at("grade") == grade_names[trial.model.lot_grade(at)]
+    }
+
+    for at, batch in trial.model.batches {
+      shown = growers[batch.owner].get("/batches/{batch.id}")
+      expect shown.int_at("labeled") == batch.labels
+      expect shown.text_at("grade") == grade_names[trial.model.batch_grade(at)]
+    }
   })
 }
 
