@@ -153,6 +153,17 @@ test "cuttings move, with their origins, once the seller confirms" {
   })
 }
 
+test "a seller can find out who the buyer is" {
+  with_server(() => {
+    Nursery { grower: ann, scions, .. } = open_office().open_nursery("ann")
+    _ = created(sign_up("bo").post("/purchases", part(scions, 1)))
+    buyer = "/members/{ann.get("/purchases").text_at("items.0.buyer")}"
+    expect ann.get(buyer).text_at("name") == "bo"
+    expect anonymous().get(buyer).status() == 401
+    expect ann.get("/members/bo").status() == 404
+  })
+}
+
 test "a seller can't confirm more than is left, and either side may cancel" {
   with_server(() => {
     (office, ann, bo) = (open_office(), sign_up("ann"), sign_up("bo"))
@@ -676,6 +687,7 @@ test "each route keeps growers apart" {
   access_test.run(with_office, set_up_customer, [
     :shared_input("POST /purchases", "lot"),  // Whoever is given a lot's id may ask to buy from it.
     :shared("/labels/*"),
+    :shared_input("GET /members/:id", "id"),
   ])
 }
 

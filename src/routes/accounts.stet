@@ -10,6 +10,7 @@ import /src/state { database, Duties }
 pub fn add_routes(edit router: http.Router<Text>) {
   router.write("POST /logout", log_out)
   router.write("PUT /officials/:name", appoint)
+  router.read("GET /members/:id", show_member)
 
   // These hash a password, so they get a longer time limit.
   router.with(members.slow, group => {
@@ -29,6 +30,14 @@ fn log_in(_: Anyone<NoLimit>, request: Request) -> Response {
 
 fn log_out(caller: SignedIn<Text>, request: Request) -> Response {
   members.log_out(request, caller, database)
+}
+
+data MemberView is Json { id: Text, name: Text }
+
+// Records name people by ids that can't be guessed. This tells a seller who wants to buy, or a
+// grower who gave an order.
+fn show_member(_: SignedIn<Text>, id: Str) -> MemberView {
+  MemberView { id, name: error.found(database.members().get(id)).name }
 }
 
 data Appointment is Json { inspector: Bool, certifier: Bool }
