@@ -3,8 +3,10 @@
 part state/access
 part state/batches
 part state/grading
-part state/labels, state/lots
-part state/orders, state/plots
+part state/labels
+part state/lots
+part state/orders
+part state/plots
 part state/purchases
 part state/rules
 

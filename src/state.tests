@@ -121,7 +121,7 @@ fn stocked() -> State {
 fn State.force_sale(edit self, count: Count, plot: Str) {
   sold = @lots.get("scions") else panic("Ann has scions")
   @lots.put("scions", Lot { ..sold, used: 10 })
-  source: Source = :purchase(Part { lot: "scions", count: 10 })
+  source: Source = :purchase(Part { lot: "scions", count })
   @lots.put("new", Lot {
     ..sold,
     owner: "bo",

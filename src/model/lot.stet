@@ -33,6 +33,18 @@ pub type Parts = List<Part> where 2 <= it.size <= 50, "must have 2 to 50 parts"
 
 pub type Source = harvest | purchase(Part) | bundle(Parts)
 
+// Otherwise a lot could hide cuttings, and their origins, from a lot that it doesn't list.
+fn Source.explains(self, count: Int) -> Bool {
+  match self {
+    :harvest => true
+    :purchase(part) => count == part.count
+    :bundle(parts) => count == parts.sum(part => Int(part.count))
+  }
+}
+
+expect not Source.purchase(Part { lot: "a", count: 10 }).explains(15)
+expect not Source.bundle([Part { lot: "a", count: 1 }, Part { lot: "b", count: 2 }]).explains(4)
+
 // A lot's grade isn't stored, since a later finding on any of its `origins` can change it.
 pub data Lot {
   owner: Text,
@@ -43,7 +55,7 @@ pub data Lot {
   at: Moment,
   count: Count,
   used: Tally = 0,
-} where used <= count
+} where used <= count and source.explains(count)
 
 pub fn Lot.left(self) -> Int { @count - @used }
 

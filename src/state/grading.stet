@@ -7,6 +7,10 @@ fn State.mother_plot(self, id: Str) -> Plot {
 }
 
 fn State.origin_grade(self, origin: Origin) -> Grade {
+  // The rules call this too, so only this claim would notice if it graded the wrong evidence.
+  claim @plots.row(origin.plot) is some(plot)
+    and result == plot.limits(origin.season, @harvested.row(origin) else 0).grade()
+
   @mother_plot(origin.plot).limits(origin.season, @harvested.get(origin) else 0).grade()
 }
 
