@@ -121,7 +121,7 @@ fn stocked() -> State {
 fn State.force_sale(edit self, count: Count, plot: Str) {
   sold = @lots.get("scions") else panic("Ann has scions")
   @lots.put("scions", Lot { ..sold, used: 10 })
-  source: Source = :purchase(Part { lot: "scions", count })
+  source: Source = :purchase(Part { lot: "scions", count: 10 })
   @lots.put("new", Lot {
     ..sold,
     owner: "bo",
@@ -139,6 +139,17 @@ test "cuttings are moved by their owner, in full, and with their origins" {
     == "no cutting appears or disappears"
   expect broken_by(stocked(), "ann", state => state.force_sale(10, "roots"))
     == "a lot has every origin of the lots that it was taken from"
+}
+
+test "a lot can't hide cuttings from a lot that it doesn't list" {
+  var before = stocked()
+  before.lots.put("other", before.lots.get("scions") else panic("Ann has scions"))
+  broken = broken_by(before, "ann", state => {
+    _ = state.lots.update("other", lot => lot.used = 5)
+    state.force_sale(15, "scions")
+  })
+
+  expect broken == "a lot is as large as its parts"
 }
 
 test "a purchase is declared by its buyer, and settled once" {

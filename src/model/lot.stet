@@ -33,8 +33,8 @@ pub type Parts = List<Part> where 2 <= it.size <= 50, "must have 2 to 50 parts"
 
 pub type Source = harvest | purchase(Part) | bundle(Parts)
 
-// Otherwise a lot could hide cuttings, and their origins, from a lot that it doesn't list.
-fn Source.explains(self, count: Int) -> Bool {
+// Whether a lot from this source can have that many cuttings.
+pub fn Source.explains(self, count: Int) -> Bool {
   match self {
     :harvest => true
     :purchase(part) => count == part.count
@@ -55,7 +55,7 @@ pub data Lot {
   at: Moment,
   count: Count,
   used: Tally = 0,
-} where used <= count and source.explains(count)
+} where used <= count
 
 pub fn Lot.left(self) -> Int { @count - @used }
 

@@ -118,6 +118,10 @@ pub State is saved_state.Stored {
     )
     proved require kept_orders
 
+    // Otherwise a lot could hide cuttings, and their origins, from a lot that it doesn't list. This
+    // one isn't proved, and as a `where` on Lot its sum made the proofs about bundles unreliable.
+    tx.guard_rule("a lot is as large as its parts", lots_are_their_parts(before, after))
+
     // A request may break this one, and gets 409.
     tx.guard_rule(
       "a grower's records are limited",
@@ -233,6 +237,13 @@ fn lots_keep_origins(before: State, after: State) -> Bool {
       lot.parts().all(part => was_drawn(before, after, part, lot.kind, lot.origins))
     else => true
   })
+}
+
+fn lots_are_their_parts(before: State, after: State) -> Bool {
+  after.lots.all_changes(
+    before.lots,
+    (_, _, now) => now is some(lot) and lot.source.explains(lot.count),
+  )
 }
 
 // Whether this change took `part` from a lot of that kind, whose origins are all among `origins`.
