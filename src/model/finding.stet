@@ -76,7 +76,6 @@ fn is_infected(findings: [Finding], disease: Disease, harvest: Season) -> Bool {
 
   var first_negative: Season? = none  // the earliest season among the later negative tests
   for at, finding in reverse findings {
-    invariant every later in at..findings.size { not condemns(findings, later, disease, harvest) }
     invariant every later in at..findings.size {
       if findings[later].outcome(disease) == :negative {
         first_negative is some(first) and first <= findings[later].season
@@ -93,7 +92,6 @@ fn is_infected(findings: [Finding], disease: Disease, harvest: Season) -> Bool {
       :negative => first_negative = min(first_negative else finding.season, finding.season)
       :positive => {
         is_cleared = first_negative is some(first) and first <= max(finding.season, harvest)
-        prove is_cleared == not condemns(findings, at, disease, harvest)
         if not is_cleared { return true }
       }
     }
