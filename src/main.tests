@@ -705,7 +705,7 @@ test "only an official lists everyone's records" {
 
 test "no sequence of requests breaks a rule or gets a 500" (seed: request_search.Seed) {
   set_time_limit(5m)
-  request_search.run(with_office, seed, set_up_customer, requests: 200)
+  request_search.run(with_office, seed, set_up_customer)
 }
 
 test "no other grower can tell that Ann has grafted a batch" {
