@@ -662,6 +662,17 @@ fn set_up_customer(name: Str) -> Customer {
   expect appeal(grower, batch, 2).status() == 201
   expect rule(dan, batch, 2, "overturned").status() == 201
 
+  // Leave something for every write to act on, or the search spends long looking for it.
+  for _ in 0..3 {
+    first = issue(office.certifier, batch, 1, "certified").int_at("first")
+    if first % 3 == 0 {
+      expect grower.post("/series/{first}/surrender", "").status() == 200
+    }
+  }
+
+  expect appeal(grower, batch, 1).status() == 201
+  expect office.registrar.delete("/plots/{created(office.register(name, "X"))}").status() == 204
+
   spare = log_in(name)
   Customer {
     people: [grower, partner],
