@@ -663,9 +663,9 @@ fn set_up_customer(name: Str) -> Customer {
   expect rule(dan, batch, 2, "overturned").status() == 201
 
   // Leave something for every write to act on, or the search spends long looking for it.
-  for _ in 0..3 {
+  for at in 0..3 {
     first = issue(office.certifier, batch, 1, "certified").int_at("first")
-    if first % 3 == 0 {
+    if at == 0 {
       expect grower.post("/series/{first}/surrender", "").status() == 200
     }
   }
