@@ -273,6 +273,32 @@ test "labels are numbered in turn, and never outnumber the survivors" {
   })
 }
 
+test "a label names the varieties of the plots, after their cuttings are sold and mixed" {
+  with_server(() => {
+    (office, ann, bo) = (open_office(), sign_up("ann"), sign_up("bo"))
+    lots = [("A1", "scion", "Syrah"), ("A2", "scion", "SYRAH"), ("A3", "rootstock", "Fercal")].map(
+      ((reference, kind, variety)) => {
+        plot = office.sound_plot("ann", reference, kind, "base", variety)
+        bought = sell(ann, bo, created(harvest(ann, plot, 10)), 10)
+        expect bo.get("/lots/{bought}").text_at("variety") == variety
+        bought
+      }
+    )
+
+    mixed = bundle(bo, [(lots[0], 5), (lots[1], 5)])
+    expect mixed.text_at("variety") == "Syrah"
+    batch = graft(bo, created(mixed), lots[2], 10)
+    expect batch.text_at("scion.variety") == "Syrah"
+    expect batch.text_at("rootstock.variety") == "Fercal"
+
+    expect survive(bo, created(batch), 10).status() == 200
+    issued_at = issue(office.certifier, created(batch), 10).json_at("at")
+    expect anonymous().get("/labels/7").body
+      == `{"number":7,"grade":"base","status":"valid","scion":"Syrah","rootstock":"Fercal","issued_at":`
+        + "{issued_at}}"
+  })
+}
+
 test "nobody certifies a batch that's theirs, or whose mother plot they own or inspected" {
   with_server(() => {
     (office, bo) = (open_office(), sign_up("bo"))

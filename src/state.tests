@@ -2,7 +2,7 @@
 // would notice if a rule were weakened or removed.
 import ./model/finding { Visit }
 import ./model/lot { Source }
-import ./model/plot { Reference }
+import ./model/plot { Reference, Variety }
 
 fn tx_of(user_id: Str) -> Tx {
   role = if user_id == "registrar" { registrar_role } else { 0 }
@@ -213,6 +213,52 @@ test "a batch keeps its ingredients, and only its owner counts its survivors" {
     == rule
   expect broken_by(grafted(), "ann", state => state.edit_batch(batch => batch.origins.truncate(1)))
     == rule
+}
+
+fn State.rename_new_lot(edit self, variety: Variety) {
+  _ = @lots.update("new", lot => lot.variety = variety)
+}
+
+// Ann also has a lot of 100 scions of that variety, called "other".
+fn with_other_scions(variety: Variety) -> State {
+  var state = stocked()
+  scions = state.lots.get("scions") else panic("Ann has scions")
+  state.lots.put("other", Lot { ..scions, variety })
+  state
+}
+
+// Takes five cuttings from each of Ann's two lots of scions, for a bundle of ten.
+fn State.force_bundle(edit self, listed: [Text] = ["scions", "other"]) {
+  first = @lots.get("scions") else panic("Ann has scions")
+  for id in ["scions", "other"] { _ = @lots.update(id, lot => lot.used = 5) }
+  source: Source = :bundle(listed.map(lot => Part { lot, count: 5 }))
+  @lots.put("new", Lot { ..first, source, count: 10 })
+}
+
+test "cuttings keep their plot's variety" {
+  rule = "cuttings keep their plot's variety"
+  expect broken_by(inspected(), "ann", state => {
+    state.force_harvest("ann", 1, 1)
+    state.rename_new_lot("Syrah")
+  }) == rule
+
+  expect broken_by(stocked(), "ann", state => {
+    state.force_sale(10, "scions")
+    state.rename_new_lot("Syrah")
+  }) == rule
+
+  expect broken_by(with_other_scions("MERLOT"), "ann", state => state.force_bundle()) == ""
+  expect broken_by(with_other_scions("Syrah"), "ann", state => state.force_bundle()) == rule
+  expect broken_by(stocked(), "ann", state => {
+    state.force_graft()
+    state.edit_batch(batch => {
+      if each(true, false) {
+        batch.scion.variety = "Syrah"
+      } else {
+        batch.rootstock.variety = "SO4"
+      }
+    })
+  }) == rule
 }
 
 // With no health tests, the batch's grade is standard.

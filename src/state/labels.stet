@@ -56,6 +56,18 @@ pub data Label is Json {
 }
 
 pub fn State.label(self, number: Int) -> Label {
+  // A label tells a buyer what its own series and batch say.
+  claim if succeeds {
+    any first: Int {
+      @series.row(first) is some(series)
+        and first <= number < first + series.count
+        and @batches.row(series.batch) is some(batch)
+        and (result.number, result.grade, result.issued_at) == (number, series.grade, series.at)
+        and result.scion == batch.scion.variety
+        and result.rootstock == batch.rootstock.variety
+    }
+  }
+
   claim if succeeds and result.status == :valid {
     any first: Int {
       @series.row(first) is some(series)

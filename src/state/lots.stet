@@ -50,6 +50,8 @@ pub fn State.bundle(edit self, edit tx: Tx, parts: Parts) -> Text {
     invariant every id: Text {
       if (old @lots).row(id) is some(parent) {
         @lots.row(id) is some(drawn) and drawn.used >= parent.used
+      } else {
+        @lots.row(id) is none
       }
     }
 
@@ -84,6 +86,8 @@ fn State.mixed_origins(self, tx: Tx, parts: Parts, first: Lot) -> List<Origin> {
         and every origin in parent.origins { result.has(origin) }
     }
   }
+
+  claim if succeeds { are_of_variety(self, parts, first.variety) }
 
   var origins = List<Origin>()
   for part in parts {

@@ -84,6 +84,12 @@ pub State is saved_state.Stored {
     )
     proved require kept_batches
 
+    kept_varieties = tx.keeps_rule(
+      "cuttings keep their plot's variety",
+      lots_keep_variety(before, after) and grafts_keep_varieties(before, after),
+    )
+    proved require kept_varieties
+
     kept_numbers =
       tx.keeps_rule("no label's number is issued twice", numbers_are_fresh(before, after))
     proved require kept_numbers
@@ -291,6 +297,36 @@ fn batches_keep_ingredients(before: State, after: State, tx: Tx) -> Bool {
           == (earlier.owner, earlier.scion, earlier.rootstock, earlier.origins, earlier.grafts)
         and (batch.survivors == earlier.survivors or batch.owner == tx.user_id)
     }
+  })
+}
+
+// ## Varieties
+
+fn lots_keep_variety(before: State, after: State) -> Bool {
+  after.lots.all_changes(before.lots, (_, was, now) => match (was, now) {
+    (none, some(lot)) => match lot.source {
+      :harvest => before.plots.get(lot.origins[0].plot)?.variety == lot.variety
+      :purchase(part) => before.lots.get(part.lot)?.variety == lot.variety
+      :bundle(parts) => are_of_variety(before, parts, lot.variety)
+    }
+    else => true
+  })
+}
+
+fn are_of_variety(state: State, parts: [Part], variety: Str) -> Bool {
+  key = unicode.name_key(variety)
+  parts.all(
+    part => state.lots.get(part.lot) is some(parent) and unicode.name_key(parent.variety) == key
+  )
+}
+
+fn grafts_keep_varieties(before: State, after: State) -> Bool {
+  after.batches.all_changes(before.batches, (_, was, now) => match (was, now) {
+    (none, some(batch)) => {
+      before.lots.get(batch.scion.lot)?.variety == batch.scion.variety
+        and before.lots.get(batch.rootstock.lot)?.variety == batch.rootstock.variety
+    }
+    else => true
   })
 }
 
