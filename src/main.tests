@@ -8,8 +8,8 @@ import server/two_worlds
 import ./slow_model { Model, ModelBatch, ModelLot, ModelPlot, grade_names }
 import ./scene {
   Nursery, Office, analyze, appeal, appoint, bundle, created, downgrade, graft, harvest, issue,
-  label_status, log_in, open_office, order_retest, part, refusal, rule, sell, sign_up, survive,
-  visit,
+  label_status, log_in, open_office, order_retest, part, refusal, rule, sell, series_statuses,
+  sign_up, survive, visit,
 }
 
 with scenarios
@@ -373,6 +373,23 @@ test "a retest holds a batch until that plot has a new test for that disease" {
     (outcome, status) = each(("negative", "valid"), ("positive", "withdrawn"))
     expect analyze(office.inspector, root_plot, "leafroll", outcome).status() == 201
     expect label_status(1) == status
+  })
+}
+
+test "a batch's list of series gives each the status that its labels have" {
+  with_server(() => {
+    office = open_office()
+    Nursery { grower: ann, root_plot, batch, .. } = office.open_nursery("ann")
+    for _ in 0..2 { expect issue(office.certifier, batch, 10).status() == 201 }
+    expect ann.post("/series/1/surrender", "").status() == 200
+    expect downgrade(office.certifier, batch, "certified").status() == 201
+    expect issue(office.certifier, batch, 10, "certified").status() == 201
+    expect series_statuses(ann, batch) == ["surrendered", "withdrawn", "valid"]
+
+    expect order_retest(office.certifier, batch, root_plot).status() == 201
+    expect series_statuses(ann, batch) == ["surrendered", "withdrawn", "suspended"]
+    expect analyze(office.inspector, root_plot, "fanleaf", "negative").status() == 201
+    expect series_statuses(ann, batch) == ["surrendered", "withdrawn", "valid"]
   })
 }
 

@@ -125,6 +125,19 @@ pub fn issue(by: TestClient, batch: Str, count: Int, grade: Str = "base") -> Rep
 
 pub fn label_status(number: Int) -> Text { anonymous().get("/labels/{number}").text_at("status") }
 
+// The statuses in a batch's list of series. Each series' first and last labels have to agree.
+pub fn series_statuses(by: TestClient, batch: Str) -> List<Text> {
+  listed = by.get("/batches/{batch}/series")
+  List.filled_by(listed.int_at("items.size"), at => {
+    status = listed.text_at("items.{at}.status")
+    for end in ["first", "last"] {
+      expect label_status(listed.int_at("items.{at}.{end}")) == status
+    }
+
+    status
+  })
+}
+
 // A grower with a base batch of 50 grafts, of which 40 survived. Each lot has 50 cuttings left.
 pub data Nursery {
   grower: TestClient,

@@ -16,6 +16,11 @@ pub type Status = valid | suspended | withdrawn | surrendered
 pub Status is Json
 
 pub fn Series.status(self, batch_grade: Grade, awaits_retest: Bool) -> Status {
+  claim (result == :valid)
+    == (not @is_surrendered and @grade.rank <= batch_grade.rank and not awaits_retest)
+  claim (result == :surrendered) == @is_surrendered
+  claim (result == :withdrawn) == (not @is_surrendered and @grade.rank > batch_grade.rank)
+
   if @is_surrendered {
     :surrendered
   } else if @grade.rank > batch_grade.rank {

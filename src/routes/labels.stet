@@ -4,6 +4,7 @@ import server/http { Anyone, Created, Reply, Request, Response, SignedIn }
 import server/verbs { Verbs }
 import /src/model/grade { Grade }
 import /src/model/lot { Count }
+import /src/model/series { Series, Status }
 import /src/state { database, Label, Paging, SeriesReport }
 import ./replies { Page }
 
@@ -14,25 +15,41 @@ pub fn add_routes(edit router: http.Router<Text>) {
   router.read("GET /labels/:number", look_up)
 }
 
+data SeriesView is Json {
+  first: Int,
+  last: Int,
+  grade: Grade,
+  status: Status,
+  certifier: Text,
+  at: Moment,
+}
+
+fn view(report: SeriesReport) -> SeriesView {
+  SeriesReport { first, series, status } = report
+  Series { count, grade, certifier, at, .. } = series
+  SeriesView { first, last: first + count - 1, grade, status, certifier, at }
+}
+
 data NewSeries is Json { grade: Grade, count: Count }
 
 fn issue(caller: SignedIn<Text>, request: Request, id: Str, new: NewSeries) -> Response {
   database.write(request, caller, (state, tx) => {
     first = state.issue_labels(tx, id, new.grade, new.count)
-    Created(state.series_report(state.viewer(caller), first)).respond()
+    Created(view(state.series_report(state.viewer(caller), first))).respond()
   })
 }
 
-fn list(caller: SignedIn<Text>, request: Request, id: Str, paging: Paging) -> Page<SeriesReport> {
+fn list(caller: SignedIn<Text>, request: Request, id: Str, paging: Paging) -> Page<SeriesView> {
   database.read(request, state => {
-    replies.page(state.list_series(state.viewer(caller), id, paging))
+    reports = state.list_series(state.viewer(caller), id, paging)
+    Page { items: reports.items.map(view), next: reports.next }
   })
 }
 
 fn surrender(caller: SignedIn<Text>, request: Request, first: Int) -> Response {
   database.write(request, caller, (state, tx) => {
     state.surrender_labels(tx, first)
-    http.json_of(200, state.series_report(state.viewer(caller), first))
+    http.json_of(200, view(state.series_report(state.viewer(caller), first)))
   })
 }
 

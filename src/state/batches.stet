@@ -70,6 +70,12 @@ pub fn State.batch_report(self, viewer: Viewer, id: Str) -> BatchReport {
     every origin in result.batch.origins { result.grade.rank <= @origin_grade(origin).rank }
   }
 
+  claim if succeeds {
+    @batches.row(id) == result.batch
+      and result.grade == @batch_grade(result.batch)
+      and result.awaits_retest == @awaits_retest(result.batch)
+  }
+
   batch = error.found(@batches.get(id))
   viewer.check_may_see(batch.owner)
   BatchReport {

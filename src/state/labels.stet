@@ -63,6 +63,7 @@ pub fn State.label(self, number: Int) -> Label {
         and first <= number < first + series.count
         and @batches.row(series.batch) is some(batch)
         and (result.number, result.grade, result.issued_at) == (number, series.grade, series.at)
+        and result.status == series.status(@batch_grade(batch), @awaits_retest(batch))
         and result.scion == batch.scion.variety
         and result.rootstock == batch.rootstock.variety
     }
@@ -95,16 +96,16 @@ pub fn State.label(self, number: Int) -> Label {
   }
 }
 
-pub data SeriesReport is Json {
-  first: Int,
-  last: Int,
-  grade: Grade,
-  status: Status,
-  certifier: Text,
-  at: Moment,
-}
+pub data SeriesReport { first: Int, series: Series, status: Status }
 
 pub fn State.series_report(self, viewer: Viewer, first: Int) -> SeriesReport {
+  claim if succeeds {
+    result.first == first
+      and @series.row(first) == result.series
+      and @batches.row(result.series.batch) is some(batch)
+      and result.status == result.series.status(@batch_grade(batch), @awaits_retest(batch))
+  }
+
   series = error.found(@series.get(first))
   report_on(first, series, @batch_report(viewer, series.batch))
 }
@@ -115,6 +116,14 @@ pub fn State.list_series(
   id: Str,
   paging: Paging,
 ) -> store.Page<SeriesReport> {
+  claim if succeeds {
+    @batches.row(id) is some(batch) and every item in result.items {
+      @series.row(item.first) == item.series
+        and item.series.batch == id
+        and item.status == item.series.status(@batch_grade(batch), @awaits_retest(batch))
+    }
+  }
+
   report = @batch_report(viewer, id)
   @series.all_with_key(it => it.batch, id).page<SeriesReport>(
     paging.from,
@@ -124,13 +133,5 @@ pub fn State.list_series(
 }
 
 fn report_on(first: Int, series: Series, report: BatchReport) -> SeriesReport {
-  Series { count, grade, certifier, at, .. } = series
-  SeriesReport {
-    first,
-    last: first + count - 1,
-    grade,
-    status: series.status(report.grade, report.awaits_retest),
-    certifier,
-    at,
-  }
+  SeriesReport { first, series, status: series.status(report.grade, report.awaits_retest) }
 }

@@ -40,6 +40,12 @@ fn State.add_order(
 }
 
 fn State.awaits_retest(self, batch: Batch) -> Bool {
+  claim result == any given in batch.orders {
+    given.stands()
+      and given.measure is :retest(retest)
+      and not (@plots.row(retest.plot) is some(plot) and retest.is_done(plot.findings))
+  }
+
   batch.orders.any(given => {
     given.stands()
       and given.measure is :retest(retest)
