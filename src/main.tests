@@ -8,8 +8,8 @@ import server/two_worlds
 import ./slow_model { Model, ModelBatch, ModelLot, ModelPlot, grade_names }
 import ./scene {
   Nursery, Office, analyze, appeal, appoint, bundle, created, downgrade, graft, harvest, issue,
-  label_status, log_in, open_office, order_retest, part, refusal, rule, sell, series_statuses,
-  sign_up, survive, visit,
+  label_status, log_in, open_office, order_retest, part, refusal, return_to_office, rule, sell,
+  series_statuses, sign_up, survive, visit,
 }
 
 with scenarios
@@ -458,6 +458,66 @@ test "an order can be appealed for 30 days" {
   })
 }
 
+// ## Seasons
+// A scene starts on 1 March 2027, which is in the season of 2026.
+
+test "a batch that's cut in winter, grafted in spring and labeled in autumn keeps its season" {
+  with_server(() => {
+    winter = open_office()
+    scion_plot = winter.sound_plot(sign_up("ann").name, "A1", "scion", "initial")
+    root_plot = winter.sound_plot("ann", "A2", "rootstock", "initial", "SO4")
+    scions = created(harvest(log_in("ann"), scion_plot, 1000))
+    roots = created(harvest(log_in("ann"), root_plot, 600))
+
+    wait(day * 60)
+    grafted = graft(log_in("ann"), scions, roots, 600)
+    expect grafted.text_at("at").starts_with("2027-04-30") and grafted.text_at("grade") == "initial"
+    batch = created(grafted)
+
+    // What the summer's visit finds is about next winter's cuttings, and so is their quantity.
+    wait(day * 150)
+    (autumn, ann) = (return_to_office(), log_in("ann"))
+    expect visit(autumn.inspector, scion_plot, "standard", vines: 1).int_at("season") == 2027
+    expect harvest(ann, scion_plot, 100).json_at("origins.0.limits")
+      == `{"register":"initial","visit":"standard","quantity":"initial","fanleaf":"base","leafroll":"base"}`
+
+    counted = survive(ann, batch, 400)
+    for shown in [counted, ann.get("/lots/{scions}")] {
+      expect shown.text_at("grade") == "initial"
+      expect shown.int_at("origins.0.season") == 2026
+      expect shown.text_at("origins.0.grade") == "initial"
+      expect shown.json_at("origins.0.limits")
+        == `{"register":"initial","visit":"initial","quantity":"initial","fanleaf":"initial","leafroll":"initial"}`
+    }
+
+    expect issue(autumn.certifier, batch, 400, "initial").text_at("at").starts_with("2027-09-27")
+    expect label_status(400) == "valid"
+
+    // A virus reaches back to earlier cuttings, and a later season's test doesn't clear them.
+    expect analyze(autumn.inspector, root_plot, "fanleaf", "positive").status() == 201
+    wait(day * 200)
+    expect analyze(log_in("ines"), root_plot, "fanleaf", "negative").int_at("season") == 2028
+    expect label_status(400) == "withdrawn"
+  })
+}
+
+test "a bundle of one plot's harvests in two seasons has the grade of the worse one" {
+  with_server(() => {
+    (earlier, later) = each(("base", "certified"), ("certified", "base"))
+    plot = open_office().sound_plot(sign_up("ann").name, "A1")
+    expect visit(log_in("ines"), plot, earlier).status() == 201
+    first = created(harvest(log_in("ann"), plot, 1000))
+
+    wait(day * 300)
+    expect visit(log_in("ines"), plot, later).status() == 201
+    ann = log_in("ann")
+    mixed = bundle(ann, [(first, 1), (created(harvest(ann, plot, 1000)), 1)])
+    expect mixed.text_at("grade") == "certified"
+    expect (mixed.int_at("origins.0.season"), mixed.text_at("origins.0.grade")) == (2026, earlier)
+    expect (mixed.int_at("origins.1.season"), mixed.text_at("origins.1.grade")) == (2027, later)
+  })
+}
+
 // ## A plain model
 
 // The server's clients, and what the model expects of it. Each step picks its own arguments, and
@@ -686,12 +746,7 @@ fn with_office(steps: fn()) {
 
 // A nursery and its trading partner, who have been through every step.
 fn set_up_customer(name: Str) -> Customer {
-  office = Office {
-    registrar: log_in("registrar"),
-    inspector: log_in("ines"),
-    certifier: log_in("cleo"),
-  }
-
+  office = return_to_office()
   (dan, partner) = (log_in("dan"), sign_up("{name}2"))
   Nursery { grower, root_plot, scions, batch, .. } = office.open_nursery(name)
   _ = created(office.register(name, "{name.upper_ascii()}3"))

@@ -43,6 +43,11 @@ pub fn open_office() -> Office {
   office
 }
 
+// Logs the same officials in again, as they have to after a long wait.
+pub fn return_to_office() -> Office {
+  Office { registrar: log_in("registrar"), inspector: log_in("ines"), certifier: log_in("cleo") }
+}
+
 // Registers a plot of ten mother vines.
 pub fn Office.register(
   self,

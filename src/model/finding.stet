@@ -113,12 +113,25 @@ fn grade_by_age(seasons: Int) -> Grade {
   }
 }
 
+spec fn has_negative_since(findings: [Finding], disease: Disease, season: Int) -> Bool {
+  any finding in findings {
+    finding.outcome(disease) == :negative and finding.season >= season
+  }
+}
+
 // The best grade that the tests for one disease allow for a season's cuttings.
 pub fn health_grade(findings: [Finding], disease: Disease, harvest: Season) -> Grade {
   claim (result == :unfit)
     == any at in 0..findings.size { condemns(findings, at, disease, harvest) }
   claim if result.rank > Grade.standard.rank {
     findings.any(finding => finding.outcome(disease) == :negative)
+  }
+
+  claim if result != :unfit {
+    (result == :initial) == has_negative_since(findings, disease, harvest)
+      and (result.rank >= Grade.base.rank) == has_negative_since(findings, disease, harvest - 2)
+      and (result.rank >= Grade.certified.rank)
+        == has_negative_since(findings, disease, harvest - 9)
   }
 
   if is_infected(findings, disease, harvest) { return :unfit }

@@ -59,6 +59,17 @@ pub data Limits is Json {
 
 // `harvested` is all that was declared from the plot in that season.
 pub fn Plot.limits(self, season: Season, harvested: Int) -> Limits {
+  claim result.register == @registered_grade
+  claim result.visit == (finding.last_visit(@findings, season)?.grade else :unfit)
+  claim if @plausible_yield(season) is some(most) and harvested <= most {
+    result.quantity == :initial
+  } else {
+    result.quantity == :unfit
+  }
+
+  claim result.fanleaf == finding.health_grade(@findings, :fanleaf, season)
+  claim result.leafroll == finding.health_grade(@findings, :leafroll, season)
+
   is_plausible = @plausible_yield(season) is some(most) and harvested <= most
   Limits {
     register: @registered_grade,

@@ -74,6 +74,7 @@ pub fn State.batch_report(self, viewer: Viewer, id: Str) -> BatchReport {
     @batches.row(id) == result.batch
       and result.grade == @batch_grade(result.batch)
       and result.awaits_retest == @awaits_retest(result.batch)
+      and result.origins == result.batch.origins.map(origin => @provenance(origin))
   }
 
   batch = error.found(@batches.get(id))

@@ -57,6 +57,12 @@ pub data Provenance is Json {
 }
 
 fn State.provenance(self, origin: Origin) -> Provenance {
+  claim (result.plot, result.season) == (origin.plot, origin.season)
+  claim result.grade == @origin_grade(origin)
+  claim @plots.row(origin.plot) is some(plot)
+    and (result.reference, result.kind) == (plot.reference, plot.kind)
+    and result.limits == plot.limits(origin.season, @harvested.row(origin) else 0)
+
   plot = @mother_plot(origin.plot)
   limits = plot.limits(origin.season, @harvested.get(origin) else 0)
   Provenance {

@@ -127,6 +127,11 @@ pub data LotReport { lot: Lot, grade: Grade, origins: List<Provenance> }
 
 pub fn State.lot_report(self, viewer: Viewer, id: Str) -> LotReport {
   claim if succeeds { viewer.is_official or result.lot.owner == viewer.id }
+  claim if succeeds {
+    @lots.row(id) == result.lot
+      and result.grade == @lowest_grade(result.lot.origins)
+      and result.origins == result.lot.origins.map(origin => @provenance(origin))
+  }
 
   lot = error.found(@lots.get(id))
   viewer.check_may_see(lot.owner)
