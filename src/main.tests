@@ -1,9 +1,12 @@
 // These tests run the real server on a simulated network, disk and clock.
 import random
 import tasks
+import time
 import server/access_test { Customer }
 import server/request_search
-import server/scenarios { Reply, TestClient, anonymous, day, minute, power_loss, start, wait }
+import server/scenarios {
+  Reply, TestClient, anonymous, checkpoint, day, minute, power_loss, start, wait,
+}
 import server/two_worlds
 import ./slow_model { Model, ModelBatch, ModelLot, ModelPlot, grade_names }
 import ./scene {
@@ -458,8 +461,40 @@ test "an order can be appealed for 30 days" {
   })
 }
 
-// ## Seasons
+// ## Dates and seasons
 // A scene starts on 1 March 2027, which is in the season of 2026.
+
+// Lets a day pass, and then expects the request's reply to show that day at `path`.
+fn next_day(path: Str, request: fn() -> Reply) -> Reply {
+  wait(day)
+  reply = request()
+  today = time.date(Moment.from_ms(checkpoint().at))
+  expect reply.text_at(path).starts_with("{today}T")
+  reply
+}
+
+test "each record shows the day on which it was made" {
+  with_server(() => {
+    (office, bo) = (open_office(), sign_up("bo"))
+    dan = office.add_certifier("dan")
+    Nursery { grower: ann, scion_plot, scions, roots, .. } = office.open_nursery("ann")
+    _ = next_day("at", () => visit(office.inspector, scion_plot))
+    _ = next_day("at", () => analyze(office.inspector, scion_plot, "fanleaf", "negative"))
+    lot = created(next_day("at", () => harvest(ann, scion_plot, 10)))
+    purchase = created(next_day("at", () => bo.post("/purchases", part(lot, 1))))
+    _ = next_day("at", () => {
+      bo.get("/lots/{ann.post("/purchases/{purchase}/confirm", "").text_at("new_lot")}")
+    })
+
+    mixed = created(next_day("at", () => bundle(ann, [(scions, 1), (lot, 1)])))
+    batch = created(next_day("at", () => graft(ann, mixed, roots, 2)))
+    expect survive(ann, batch, 2).status() == 200
+    _ = next_day("at", () => issue(office.certifier, batch, 2))
+    _ = next_day("orders.0.at", () => downgrade(office.certifier, batch, "standard"))
+    _ = next_day("orders.0.appeal.at", () => appeal(ann, batch, 1))
+    _ = next_day("orders.0.appeal.ruling.at", () => rule(dan, batch, 1, "upheld"))
+  })
+}
 
 test "a batch that's cut in winter, grafted in spring and labeled in autumn keeps its season" {
   with_server(() => {

@@ -348,6 +348,56 @@ test "only the grower appeals, and only another impartial certifier rules" {
   }
 }
 
+const dates_rule = "records are dated by the server's clock"
+
+// A time in the same season as the clock's, either before it or after it.
+fn wrong_time() -> Moment { Moment.from_ms(each(-1, 1)) }
+
+test "a finding has the clock's time and season" {
+  found = visit_by("dan")
+  for misdated in [Finding { ..found, at: wrong_time() }, Finding { ..found, season: 1968 }] {
+    expect broken_by_plot_edit("dan", plot => plot.findings.push(misdated)) == dates_rule
+  }
+}
+
+test "a lot, a purchase, a batch and a series have the clock's time, and keep it" {
+  at = wrong_time()
+  expect broken_by(inspected(), "ann", state => {
+    state.force_harvest("ann", 1, 1)
+    _ = state.lots.update("new", lot => lot.at = at)
+  }) == dates_rule
+
+  purchase = Purchase { buyer: "bo", seller: "ann", part: Part { lot: "scions", count: 1 }, at }
+  expect broken_by(stocked(), "bo", state => state.purchases.put("p", purchase)) == dates_rule
+
+  for before in [stocked(), grafted()] {
+    expect broken_by(before, "ann", state => {
+      state.force_graft()
+      state.edit_batch(batch => batch.at = at)
+    }) == dates_rule
+  }
+
+  expect broken_by(grafted(), "cleo", state => {
+    state.force_labels("cleo")
+    _ = state.series.update(1, series => series.at = at)
+  }) == dates_rule
+}
+
+test "an order, an appeal and a ruling have the clock's time" {
+  (at, given) = (wrong_time(), order_by("cleo"))
+  expect not may_set_orders(grafted(), "cleo", [Order { ..given, at }])
+
+  appeal = Appeal { at, grounds: "the vines are sound" }
+  appealed = Order { ..given, appeal }
+  expect not may_set_orders(under_order(given), "ann", [appealed])
+
+  for ruled_at in [at, Moment.epoch()] {
+    ruling = Ruling { certifier: "dan", at: ruled_at, verdict: :upheld, reason: "seen" }
+    ruled = Order { ..given, appeal: Appeal { ..appeal, ruling } }
+    expect may_set_orders(under_order(appealed), "dan", [ruled]) == (ruled_at == Moment.epoch())
+  }
+}
+
 test "a grower at their quota can use their records, but can't add one" {
   expect is_within_quota(inspected(), stocked(), 2)
   expect not is_within_quota(inspected(), stocked(), 1)

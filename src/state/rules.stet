@@ -124,6 +124,14 @@ pub State is saved_state.Stored {
     )
     proved require kept_orders
 
+    kept_dates = tx.keeps_rule(
+      "records are dated by the server's clock",
+      findings_are_dated(before, after, tx)
+        and records_are_dated(before, after, tx)
+        and orders_are_dated(before, after, tx),
+    )
+    proved require kept_dates
+
     // Otherwise a lot could hide cuttings, and their origins, from a lot that it doesn't list. This
     // one isn't proved, and as a `where` on Lot its sum made the proofs about bundles unreliable.
     tx.guard_rule("a lot is as large as its parts", lots_are_their_parts(before, after))
@@ -453,3 +461,40 @@ fn advances_appeal(before: State, tx: Tx, batch: Batch, was: Order, now: Order) 
     }
   }
 }
+
+// ## Dates
+
+fn findings_are_dated(before: State, after: State, tx: Tx) -> Bool {
+  after.plots.all_changes(before.plots, (_, _, now) => match now?.findings.last() {
+    some(added) => added.at == tx.now and added.season == season_at(tx.now)
+    none => true
+  })
+}
+
+fn records_are_dated(before: State, after: State, tx: Tx) -> Bool {
+  after.lots.all_changes(before.lots, (_, was, now) => is_dated(was?.at, now?.at, tx))
+    and after.purchases.all_changes(
+      before.purchases,
+      (_, was, now) => is_dated(was?.at, now?.at, tx),
+    )
+    and after.batches.all_changes(before.batches, (_, was, now) => is_dated(was?.at, now?.at, tx))
+    and after.series.all_changes(before.series, (_, was, now) => is_dated(was?.at, now?.at, tx))
+}
+
+fn orders_are_dated(before: State, after: State, tx: Tx) -> Bool {
+  after.batches.all_changes(before.batches, (_, was, now) => match (was, now) {
+    (some(earlier), some(batch)) => every at in 0..batch.orders.size {
+      order_is_dated(earlier.orders.get(at), batch.orders[at], tx)
+    }
+    else => true
+  })
+}
+
+fn order_is_dated(was: Order?, now: Order, tx: Tx) -> Bool {
+  is_dated(was?.at, now.at, tx)
+    and is_dated(was?.appeal?.at, now.appeal?.at, tx)
+    and is_dated(was?.appeal?.ruling?.at, now.appeal?.ruling?.at, tx)
+}
+
+// Something new has this change's time, and anything else keeps the time that it had.
+fn is_dated(was: Moment?, now: Moment?, tx: Tx) -> Bool { now is none or now == (was else tx.now) }
