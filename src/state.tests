@@ -330,6 +330,26 @@ test "orders are only added, by a certifier with no stake in the batch" {
   expect not may_set_orders(under_order(order_by("cleo")), "cleo", [])
 }
 
+test "a new order isn't appealed or overturned from the start" {
+  ruling = Ruling { certifier: "dan", at: Moment.epoch(), verdict: :overturned, reason: "seen" }
+  appeal = Appeal { at: Moment.epoch(), grounds: "the vines are sound" }
+  given = Order { ..order_by("cleo"), appeal: each(appeal, Appeal { ..appeal, ruling }) }
+  expect not may_set_orders(grafted(), "cleo", [given])
+}
+
+test "a new retest waits for the next test of one of the batch's mother plots" {
+  var before = grafted()
+  before.plots.put("unrelated", Plot { ..plot_of("A3", :scion), findings: [visit_by("ines")] })
+  retest = Retest {
+    plot: each("roots", "unrelated", "missing"),
+    disease: :fanleaf,
+    findings_before: each(0, 1, 2),
+  }
+
+  expect may_set_orders(before, "cleo", [order_by("cleo", :retest(retest))])
+    == (retest.plot == "roots" and retest.findings_before == 1)
+}
+
 test "only the grower appeals, and only another impartial certifier rules" {
   given = order_by("cleo")
   appeal = Appeal { at: Moment.epoch(), grounds: "the vines are sound" }

@@ -4,6 +4,11 @@ part of state
 const max_orders = 100
 
 pub fn State.downgrade(edit self, tx: Tx, id: Str, to: Grade, reason: Remark) {
+  // The order takes effect at once.
+  claim if succeeds {
+    @batches.row(id) is some(batch) and order.ceiling(batch.orders).rank <= to.rank
+  }
+
   batch = @batch_to_certify(tx, id)
   batch_grade = @batch_grade(batch)
   if to.rank >= batch_grade.rank {
@@ -14,6 +19,16 @@ pub fn State.downgrade(edit self, tx: Tx, id: Str, to: Grade, reason: Remark) {
 }
 
 pub fn State.order_retest(edit self, tx: Tx, id: Str, plot: Str, disease: Disease, reason: Remark) {
+  // The order takes effect at once, since no test that's already on record answers it.
+  claim if succeeds {
+    @batches.row(id)?.orders.last() is some(given)
+      and given.stands()
+      and given.measure is :retest(retest)
+      and (retest.plot, retest.disease) == (plot, disease)
+      and @plots.row(plot) is some(tested)
+      and not retest.is_done(tested.findings)
+  }
+
   batch = @batch_to_certify(tx, id)
   if not batch.origins.any(origin => origin.plot == plot) {
     fail error.conflict("that isn't one of the batch's mother plots", code: "not_a_mother_plot")

@@ -426,18 +426,31 @@ fn labels_obey_orders(before: State, after: State) -> Bool {
 fn orders_follow_procedure(before: State, after: State, tx: Tx) -> Bool {
   after.batches.all_changes(before.batches, (_, was, now) => match (was, now) {
     (some(earlier), some(batch)) => batch.orders == earlier.orders
-      or adds_order(before, tx, earlier, batch.orders)
+      or adds_order(before, after, tx, earlier, batch.orders)
       or advances_appeals(before, tx, earlier, batch.orders)
     (none, some(batch)) => batch.orders.is_empty()
     (_, none) => false
   })
 }
 
-fn adds_order(before: State, tx: Tx, earlier: Batch, orders: List<Order>) -> Bool {
+fn adds_order(before: State, after: State, tx: Tx, earlier: Batch, orders: List<Order>) -> Bool {
   orders.last() is some(added)
     and orders == earlier.orders + [added]
     and added.certifier == tx.user_id
     and is_impartial_certifier(before, tx.user_id, earlier)
+    and starts_in_force(after, earlier, added)
+}
+
+// A new order has no appeal, and a new retest waits for a mother plot's very next test.
+fn starts_in_force(state: State, batch: Batch, added: Order) -> Bool {
+  added.appeal is none and match added.measure {
+    :downgrade(_) => true
+    :retest(retest) => {
+      batch.origins.any(origin => origin.plot == retest.plot)
+        and state.plots.get(retest.plot) is some(plot)
+        and retest.findings_before == plot.findings.size
+    }
+  }
 }
 
 fn advances_appeals(before: State, tx: Tx, earlier: Batch, orders: List<Order>) -> Bool {
