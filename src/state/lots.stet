@@ -47,6 +47,7 @@ pub fn State.bundle(edit self, edit tx: Tx, parts: Parts) -> Text {
   origins = @mixed_origins(tx, parts, first)
   var count = 0
   for at, part in parts {
+    invariant count == parts[..at].sum(done => Int(done.count))
     invariant every id: Text {
       if (old @lots).row(id) is some(parent) {
         @lots.row(id) is some(drawn) and drawn.used >= parent.used

@@ -132,9 +132,10 @@ pub State is saved_state.Stored {
     )
     proved require kept_dates
 
-    // Otherwise a lot could hide cuttings, and their origins, from a lot that it doesn't list. This
-    // one isn't proved, and as a `where` on Lot its sum made the proofs about bundles unreliable.
-    tx.guard_rule("a lot is as large as its parts", lots_are_their_parts(before, after))
+    // Otherwise a lot could hide cuttings, and their origins, from a lot that it doesn't list.
+    kept_sizes =
+      tx.keeps_rule("a lot is as large as its parts", lots_are_their_parts(before, after))
+    proved require kept_sizes
 
     // A request may break this one, and gets 409.
     tx.guard_rule(
@@ -254,10 +255,10 @@ fn lots_keep_origins(before: State, after: State) -> Bool {
 }
 
 fn lots_are_their_parts(before: State, after: State) -> Bool {
-  after.lots.all_changes(
-    before.lots,
-    (_, _, now) => now is some(lot) and lot.source.explains(lot.count),
-  )
+  after.lots.all_changes(before.lots, (_, was, now) => match (was, now) {
+    (none, some(lot)) => lot.source.explains(lot.count)
+    else => true
+  })
 }
 
 // Whether this change took `part` from a lot of that kind, whose origins are all among `origins`.
