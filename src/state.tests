@@ -235,6 +235,25 @@ fn State.force_bundle(edit self, listed: [Text] = ["scions", "other"]) {
   @lots.put("new", Lot { ..first, source, count: 10 })
 }
 
+const draws_rule = "a new lot or batch lists every lot that was drawn from"
+
+test "a bundle can't list one lot twice to hide another" {
+  expect broken_by(with_other_scions("Merlot"), "ann", state => state.force_bundle([
+    "scions", "scions",
+  ])) == draws_rule
+}
+
+test "two batches can't list the same cuttings to hide others" {
+  broken = broken_by(with_other_scions("Merlot"), "ann", state => {
+    state.force_graft()
+    state.batches.put("twin", state.batches.get("batch") else panic("it was just grafted"))
+    _ = state.lots.update("other", lot => lot.used = 10)
+    _ = state.lots.update("roots", lot => lot.used = 20)
+  })
+
+  expect broken == draws_rule
+}
+
 test "cuttings keep their plot's variety" {
   rule = "cuttings keep their plot's variety"
   expect broken_by(inspected(), "ann", state => {

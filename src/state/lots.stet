@@ -49,6 +49,10 @@ pub fn State.bundle(edit self, edit tx: Tx, parts: Parts) -> Text {
   for at, part in parts {
     invariant count == parts[..at].sum(done => Int(done.count))
     invariant every id: Text {
+      @lots.row(id) == (old @lots).row(id) or parts.any(listed => listed.lot == id)
+    }
+
+    invariant every id: Text {
       if (old @lots).row(id) is some(parent) {
         @lots.row(id) is some(drawn) and drawn.used >= parent.used
       } else {

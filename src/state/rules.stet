@@ -137,6 +137,13 @@ pub State is saved_state.Stored {
       tx.keeps_rule("a lot is as large as its parts", lots_are_their_parts(before, after))
     proved require kept_sizes
 
+    // Otherwise the same cuttings could be listed twice, to stand in for some from a worse lot.
+    kept_draws = tx.keeps_rule(
+      "a new lot or batch lists every lot that was drawn from",
+      lots_list_draws(before, after) and batches_list_draws(before, after),
+    )
+    proved require kept_draws
+
     // A request may break this one, and gets 409.
     tx.guard_rule(
       "a grower's records are limited",
@@ -261,6 +268,20 @@ fn lots_are_their_parts(before: State, after: State) -> Bool {
   })
 }
 
+fn lots_list_draws(before: State, after: State) -> Bool {
+  after.lots.all_changes(before.lots, (_, was, now) => match (was, now) {
+    (none, some(lot)) if lot.source is not :harvest => draws_only(before, after, lot.parts())
+    else => true
+  })
+}
+
+fn draws_only(before: State, after: State, parts: [Part]) -> Bool {
+  after.lots.all_changes(
+    before.lots,
+    (id, was, _) => was is none or parts.any(part => part.lot == id),
+  )
+}
+
 // Whether this change took `part` from a lot of that kind, whose origins are all among `origins`.
 fn was_drawn(before: State, after: State, part: Part, kind: Kind, origins: [Origin]) -> Bool {
   before.lots.get(part.lot) is some(parent)
@@ -293,6 +314,15 @@ fn grafts_take_both_kinds(before: State, after: State, tx: Tx) -> Bool {
         and was_drawn(before, after, scions, :scion, batch.origins)
         and was_drawn(before, after, rootstocks, :rootstock, batch.origins)
     }
+    else => true
+  })
+}
+
+fn batches_list_draws(before: State, after: State) -> Bool {
+  after.batches.all_changes(before.batches, (_, was, now) => match (was, now) {
+    (none, some(batch)) => after.lots.all_changes(before.lots, (id, lot, _) => {
+      lot is none or id == batch.scion.lot or id == batch.rootstock.lot
+    })
     else => true
   })
 }
