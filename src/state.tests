@@ -117,8 +117,21 @@ fn stocked() -> State {
   state
 }
 
+// Bo has also asked to buy ten of her scions, in a purchase called "sale".
+fn on_sale() -> State {
+  var state = stocked()
+  part = Part { lot: "scions", count: 10 }
+  state.purchases.put("sale", Purchase { buyer: "bo", seller: "ann", part, at: Moment.epoch() })
+  state
+}
+
+fn State.confirm_sale(edit self, lot_id: Str) {
+  _ = @purchases.update("sale", purchase => purchase.settlement = :confirmed(lot_id))
+}
+
 // Takes ten of Ann's scions, and gives Bo a lot of `count` that's said to come from `plot`.
 fn State.force_sale(edit self, count: Count, plot: Str) {
+  @confirm_sale("new")
   sold = @lots.get("scions") else panic("Ann has scions")
   @lots.put("scions", Lot { ..sold, used: 10 })
   source: Source = :purchase(Part { lot: "scions", count: 10 })
@@ -132,17 +145,17 @@ fn State.force_sale(edit self, count: Count, plot: Str) {
 }
 
 test "cuttings are moved by their owner, in full, and with their origins" {
-  expect broken_by(stocked(), "ann", state => state.force_sale(10, "scions")) == ""
-  expect broken_by(stocked(), "bo", state => state.force_sale(10, "scions"))
+  expect broken_by(on_sale(), "ann", state => state.force_sale(10, "scions")) == ""
+  expect broken_by(on_sale(), "bo", state => state.force_sale(10, "scions"))
     == "a lot changes only as its owner uses it"
-  expect broken_by(stocked(), "ann", state => state.force_sale(each(9, 11), "scions"))
+  expect broken_by(on_sale(), "ann", state => state.force_sale(each(9, 11), "scions"))
     == "no cutting appears or disappears"
-  expect broken_by(stocked(), "ann", state => state.force_sale(10, "roots"))
+  expect broken_by(on_sale(), "ann", state => state.force_sale(10, "roots"))
     == "a lot has every origin of the lots that it was taken from"
 }
 
 test "a lot can't hide cuttings from a lot that it doesn't list" {
-  var before = stocked()
+  var before = on_sale()
   before.lots.put("other", before.lots.get("scions") else panic("Ann has scions"))
   broken = broken_by(before, "ann", state => {
     _ = state.lots.update("other", lot => lot.used = 5)
@@ -150,6 +163,29 @@ test "a lot can't hide cuttings from a lot that it doesn't list" {
   })
 
   expect broken == "a lot is as large as its parts"
+}
+
+const buyers_rule = "cuttings change hands only by a confirmed purchase, and go to its buyer"
+
+test "a confirmed purchase gives its buyer a new lot of what they asked for" {
+  expect broken_by(on_sale(), "ann", state => state.confirm_sale(each("new", "scions")))
+    == buyers_rule
+  expect broken_by(on_sale(), "ann", state => {
+    state.force_sale(10, "scions")
+    _ = state.lots.update("new", lot => lot.owner = each("ann", "dan"))
+  }) == buyers_rule
+
+  var wants_more = on_sale()
+  _ = wants_more.purchases.update("sale", purchase => purchase.part.count = 11)
+  expect broken_by(wants_more, "ann", state => state.force_sale(10, "scions")) == buyers_rule
+}
+
+test "nobody is given cuttings that they didn't ask to buy" {
+  expect broken_by(stocked(), "ann", state => state.force_sale(10, "scions")) == buyers_rule
+  expect broken_by(with_other_scions("Merlot"), "ann", state => {
+    state.force_bundle()
+    _ = state.lots.update("new", lot => lot.owner = "bo")
+  }) == buyers_rule
 }
 
 test "a purchase is declared by its buyer, and settled once" {
@@ -165,6 +201,8 @@ test "a purchase is declared by its buyer, and settled once" {
   var before = stocked()
   expect broken_by(before, "bo", state => state.purchases.put("p", pending)) == ""
   expect broken_by(before, "ann", state => state.purchases.put("p", pending)) == rule
+  from_stranger = Purchase { ..pending, seller: "dan" }
+  expect broken_by(before, "bo", state => state.purchases.put("p", from_stranger)) == rule
   before.purchases.put("p", pending)
   expect broken_by(before, "bo", state => state.purchases.put("p", confirmed)) == rule
   before.purchases.put("p", confirmed)
@@ -261,7 +299,7 @@ test "cuttings keep their plot's variety" {
     state.rename_new_lot("Syrah")
   }) == rule
 
-  expect broken_by(stocked(), "ann", state => {
+  expect broken_by(on_sale(), "ann", state => {
     state.force_sale(10, "scions")
     state.rename_new_lot("Syrah")
   }) == rule

@@ -144,6 +144,12 @@ pub State is saved_state.Stored {
     )
     proved require kept_draws
 
+    kept_buyers = tx.keeps_rule(
+      "cuttings change hands only by a confirmed purchase, and go to its buyer",
+      buyers_get_their_lots(before, after) and lots_stay_unless_sold(before, after, tx),
+    )
+    proved require kept_buyers
+
     // A request may break this one, and gets 409.
     tx.guard_rule(
       "a grower's records are limited",
@@ -294,12 +300,46 @@ fn was_drawn(before: State, after: State, part: Part, kind: Kind, origins: [Orig
 fn purchases_settle_once(before: State, after: State, tx: Tx) -> Bool {
   after.purchases.all_changes(before.purchases, (_, was, now) => match (was, now) {
     (_, none) => false
-    (none, some(purchase)) => purchase.buyer == tx.user_id and purchase.settlement is :pending
+    (none, some(purchase)) => {
+      purchase.buyer == tx.user_id
+        and before.lots.get(purchase.part.lot)?.owner == purchase.seller
+        and purchase.settlement is :pending
+    }
     (some(earlier), some(purchase)) => {
       earlier == Purchase { ..purchase, settlement: :pending }
         and (tx.user_id == purchase.seller
           or (tx.user_id == purchase.buyer and purchase.settlement is :canceled))
     }
+  })
+}
+
+fn buyers_get_their_lots(before: State, after: State) -> Bool {
+  after.purchases.all_changes(before.purchases, (_, _, now) => match now {
+    some(purchase) if purchase.settlement is :confirmed(lot_id) => {
+      not before.lots.has(lot_id)
+        and after.lots.get(lot_id) is some(lot)
+        and lot.owner == purchase.buyer
+        and lot.source == :purchase(purchase.part)
+    }
+    else => true
+  })
+}
+
+fn lots_stay_unless_sold(before: State, after: State, tx: Tx) -> Bool {
+  after.lots.all_changes(before.lots, (id, was, now) => match (was, now) {
+    (none, some(lot)) => if lot.source is :purchase(_) {
+      confirms_sale(before, after, id)
+    } else {
+      lot.owner == tx.user_id
+    }
+    else => true
+  })
+}
+
+// Whether this change confirms some purchase, with that lot as what the buyer got.
+fn confirms_sale(before: State, after: State, lot_id: Str) -> Bool {
+  not after.purchases.all_changes(before.purchases, (_, _, now) => {
+    not (now?.settlement is some(:confirmed(bought)) and bought == lot_id)
   })
 }
 
