@@ -42,12 +42,18 @@ fn State.batch_to_certify(self, tx: Tx, id: Str) -> Batch {
 pub check Viewer { id: Text, is_official: Bool }
 
 pub fn State.viewer(self, caller: http.SignedIn<Text>) -> Viewer {
+  claim result.id == caller.id
+  claim result.is_official
+    == (caller.role >= 1
+      or (@duties.row(caller.id) is some(held) and (held.inspector or held.certifier)))
+
   duties = @duties_of(caller.id)
   is_official = caller.role >= registrar_role or duties.inspector or duties.certifier
   Viewer { id: caller.id, is_official }
 }
 
-// Another grower's record gets 404, as if it didn't exist.
+// Another grower's record gets 404, as if it didn't exist. Each function that reads a record by its
+// id claims that the two refusals are identical.
 fn Viewer.check_may_see(self, owner: Str) {
   if not @is_official and @id != owner { fail error.not_found() }
 }

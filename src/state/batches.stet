@@ -65,6 +65,12 @@ fn State.own_batch(self, tx: Tx, id: Str) -> Batch {
 pub data BatchReport { batch: Batch, grade: Grade, awaits_retest: Bool, origins: List<Provenance> }
 
 pub fn State.batch_report(self, viewer: Viewer, id: Str) -> BatchReport {
+  claim if @batches.row(id) is some(stored) and (viewer.is_official or stored.owner == viewer.id) {
+    succeeds
+  } else {
+    fails error.Error(refusal) and identical(refusal, error.not_found())
+  }
+
   claim if succeeds { viewer.is_official or result.batch.owner == viewer.id }
   claim if succeeds {
     every origin in result.batch.origins { result.grade.rank <= @origin_grade(origin).rank }
@@ -93,6 +99,16 @@ pub fn State.list_batches<T: Owned>(
   listing: Listing,
   show: fn(Text, Batch) -> T?,
 ) -> store.Page<T> {
+  claim if succeeds and not viewer.is_official {
+    every item in result.items {
+      any id: Text {
+        @batches.row(id) is some(batch)
+          and batch.owner == viewer.id
+          and identical(show(id, batch), some(item))
+      }
+    }
+  }
+
   if viewer.lists_all(listing) {
     return @batches.all().page(listing.from, listing.limit, show)
   }

@@ -116,6 +116,12 @@ pub fn State.list_series(
   id: Str,
   paging: Paging,
 ) -> store.Page<SeriesReport> {
+  claim if @batches.row(id) is some(stored) and (viewer.is_official or stored.owner == viewer.id) {
+    succeeds
+  } else {
+    fails error.Error(refusal) and identical(refusal, error.not_found())
+  }
+
   claim if succeeds {
     @batches.row(id) is some(batch) and every item in result.items {
       @series.row(item.first) == item.series

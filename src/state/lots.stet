@@ -131,6 +131,12 @@ fn State.draw(edit self, tx: Tx, part: Part) -> Lot {
 pub data LotReport { lot: Lot, grade: Grade, origins: List<Provenance> }
 
 pub fn State.lot_report(self, viewer: Viewer, id: Str) -> LotReport {
+  claim if @lots.row(id) is some(stored) and (viewer.is_official or stored.owner == viewer.id) {
+    succeeds
+  } else {
+    fails error.Error(refusal) and identical(refusal, error.not_found())
+  }
+
   claim if succeeds { viewer.is_official or result.lot.owner == viewer.id }
   claim if succeeds {
     @lots.row(id) == result.lot
@@ -153,6 +159,16 @@ pub fn State.list_lots<T: Owned>(
   listing: Listing,
   show: fn(Text, Lot) -> T?,
 ) -> store.Page<T> {
+  claim if succeeds and not viewer.is_official {
+    every item in result.items {
+      any id: Text {
+        @lots.row(id) is some(lot)
+          and lot.owner == viewer.id
+          and identical(show(id, lot), some(item))
+      }
+    }
+  }
+
   if viewer.lists_all(listing) { return @lots.all().page(listing.from, listing.limit, show) }
   @lots.all_with_key(it => it.owner, viewer.id).page(listing.from, listing.limit, show)
 }

@@ -118,6 +118,8 @@ pub fn State.list_appealed<T: Owned>(
   paging: Paging,
   show: fn(Text, Batch) -> T?,
 ) -> store.Page<T> {
+  claim if succeeds { viewer.is_official }
+
   if not viewer.is_official { fail error.forbidden("only an official may list appeals") }
   @batches.all_by(it => it.appealed).page(paging.from, paging.limit, show)
 }

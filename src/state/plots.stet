@@ -65,6 +65,12 @@ pub fn State.record_finding(
 }
 
 pub fn State.plot(self, viewer: Viewer, id: Str) -> Plot {
+  claim if @plots.row(id) is some(stored) and (viewer.is_official or stored.owner == viewer.id) {
+    succeeds
+  } else {
+    fails error.Error(refusal) and identical(refusal, error.not_found())
+  }
+
   claim if succeeds { viewer.is_official or result.owner == viewer.id }
 
   plot = error.found(@plots.get(id))
@@ -78,6 +84,16 @@ pub fn State.list_plots<T: Owned>(
   listing: Listing,
   show: fn(Text, Plot) -> T?,
 ) -> store.Page<T> {
+  claim if succeeds and not viewer.is_official {
+    every item in result.items {
+      any id: Text {
+        @plots.row(id) is some(plot)
+          and plot.owner == viewer.id
+          and identical(show(id, plot), some(item))
+      }
+    }
+  }
+
   if viewer.lists_all(listing) { return @plots.all().page(listing.from, listing.limit, show) }
   @plots.all_with_key(it => it.owner, viewer.id).page(listing.from, listing.limit, show)
 }

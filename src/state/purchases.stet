@@ -57,6 +57,13 @@ fn State.pending_purchase(self, tx: Tx, id: Str) -> Purchase {
 }
 
 pub fn State.purchase(self, viewer: Viewer, id: Str) -> Purchase {
+  claim if @purchases.row(id) is some(stored)
+      and (viewer.is_official or viewer.id == stored.buyer or viewer.id == stored.seller) {
+    succeeds
+  } else {
+    fails error.Error(refusal) and identical(refusal, error.not_found())
+  }
+
   claim if succeeds {
     viewer.is_official or result.buyer == viewer.id or result.seller == viewer.id
   }
@@ -72,6 +79,16 @@ pub fn State.list_purchases<T: Owned>(
   listing: Listing,
   show: fn(Text, Purchase) -> T?,
 ) -> store.Page<T> {
+  claim if succeeds and not viewer.is_official {
+    every item in result.items {
+      any id: Text {
+        @purchases.row(id) is some(purchase)
+          and (purchase.buyer == viewer.id or purchase.seller == viewer.id)
+          and identical(show(id, purchase), some(item))
+      }
+    }
+  }
+
   if viewer.lists_all(listing) {
     return @purchases.all().page(listing.from, listing.limit, show)
   }
