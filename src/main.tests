@@ -806,6 +806,18 @@ fn set_up_customer(name: Str) -> Customer {
   expect appeal(grower, batch, 1).status() == 201
   expect office.registrar.delete("/plots/{created(office.register(name, "X"))}").status() == 204
 
+  // Send each value that a request can work with. Nothing can be downgraded to initial.
+  finest = office.open_nursery_for(grower, "{name.upper_ascii()}F", "initial").batch
+  expect issue(office.certifier, finest, 1, "initial").status() == 201
+  for grade in ["base", "standard"] {
+    expect downgrade(office.certifier, finest, grade).status() == 201
+  }
+
+  expect issue(office.certifier, finest, 1, "standard").status() == 201
+  for list in ["/plots", "/lots", "/purchases", "/batches"] {
+    expect dan.get("{list}?all=true").status() == 200
+  }
+
   spare = log_in(name)
   Customer {
     people: [grower, partner],
@@ -826,6 +838,8 @@ fn set_up_customer(name: Str) -> Customer {
   }
 }
 
+// Its report says that no request worked with `all`. It only counts growers' requests, and those
+// have to be refused, so a note that went away would mean a leak. The next test lists as officials.
 test "each route keeps growers apart" {
   set_time_limit(5m)
   access_test.run(with_office, set_up_customer, [
@@ -835,14 +849,33 @@ test "each route keeps growers apart" {
   ])
 }
 
+// The ids in a list, read two at a time.
+fn listed_ids(by: TestClient, list: Str, all: Bool) -> List<Text> {
+  var ids = List<Text>(), from = ""
+  loop {
+    page = by.get("{list}?all={all}&limit=2&from={from}")
+    for at in 0..page.int_at("items.size") { ids.push(page.text_at("items.{at}.id")) }
+    if not page.contains(`"next"`) { return ids }
+    from = page.text_at("next")
+  }
+}
+
 test "only an official lists everyone's records" {
   with_office(() => {
-    _ = set_up_customer("ann")
-    bo = sign_up("bo")
+    growers = set_up_customer("ann").people + set_up_customer("cy").people
+    (office, bo) = (return_to_office(), sign_up("bo"))
     for list in ["/plots", "/lots", "/purchases", "/batches"] {
       expect bo.get(list).int_at("items.size") == 0
-      expect bo.get("{list}?all=true").status() == 403
-      expect log_in("dan").get("{list}?all=true").int_at("items.size") > 0
+      for grower in growers + [bo] { expect grower.get("{list}?all=true").status() == 403 }
+
+      // A purchase is in both of its parties' lists.
+      var everyones = growers.flat_map(grower => listed_ids(grower, list, false)).sorted()
+      everyones.dedup()
+      expect everyones.size >= 4
+      for official in [office.registrar, office.inspector, office.certifier, log_in("dan")] {
+        expect listed_ids(official, list, true) == everyones
+        expect listed_ids(official, list, false).is_empty()
+      }
     }
   })
 }
@@ -852,16 +885,39 @@ test "no sequence of requests breaks a rule or gets a 500" (seed: request_search
   request_search.run(with_office, seed, set_up_customer)
 }
 
+// Bo trades with Ann in both directions, and asks for more scions than the secret leaves her.
+fn keeps_from_bo(secret: fn(Office, Nursery, TestClient) -> Reply, except: [Str] = []) {
+  two_worlds.run(with_server, except: except, worlds => {
+    (office, cy) = (open_office(), sign_up("cy"))
+    nursery = office.open_nursery("ann")
+    ann = nursery.grower
+    Nursery { grower: bo, scions: bos_scions, .. } = office.open_nursery("bo")
+    from_ann = created(bo.post("/purchases", part(nursery.scions, 50)))
+    from_bo = List.filled_by(2, _ => created(ann.post("/purchases", part(bos_scions, 1))))
+    _ = worlds.secretly(owner: ann, outsiders: [bo, anonymous()], () => secret(office, nursery, cy))
+
+    expect bo.post("/purchases", part(nursery.scions, 50)).status() == 201
+    expect bo.post("/purchases/{from_ann}/confirm", "").status() == 403
+    expect bo.post("/purchases/{from_bo[0]}/confirm", "").status() == 200
+    expect anonymous().post("/purchases/{from_ann}/confirm", "").status() == 401
+  })
+}
+
 test "no other grower can tell that Ann has grafted a batch" {
   set_time_limit(120s)
-  two_worlds.run(with_server, worlds => {
-    office = open_office()
-    Nursery { grower: ann, scions, roots, .. } = office.open_nursery("ann")
-    bo = office.open_nursery("bo").grower
-    _ = worlds.secretly(
-      owner: ann,
-      outsiders: [bo, anonymous()],
-      () => graft(ann, scions, roots, 50),
-    )
+  keeps_from_bo((_, ann, _) => graft(ann.grower, ann.scions, ann.roots, 50))
+}
+
+test "no other grower can tell what Ann has harvested, mixed or sold, or what officials told her" {
+  set_time_limit(120s)
+
+  // Whoever has a lot's id may ask to buy from it, and so can tell that a new one exists.
+  keeps_from_bo(except: ["POST /purchases"], (office, ann, cy) => {
+    lot = created(harvest(ann.grower, ann.scion_plot, 10))
+    mixed = created(bundle(ann.grower, [(lot, 10), (ann.scions, 10)]))
+    _ = sell(ann.grower, cy, mixed, 5)
+    expect analyze(office.inspector, ann.root_plot, "fanleaf", "positive").status() == 201
+    expect order_retest(office.certifier, ann.batch, ann.root_plot).status() == 201
+    appeal(ann.grower, ann.batch, 1)
   })
 }

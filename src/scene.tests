@@ -154,9 +154,13 @@ pub data Nursery {
 }
 
 pub fn Office.open_nursery(self, name: Str) -> Nursery {
-  grower = sign_up(name)
-  scion_plot = @sound_plot(name, "{name.upper_ascii()}1")
-  root_plot = @sound_plot(name, "{name.upper_ascii()}2", "rootstock", variety: "SO4")
+  @open_nursery_for(sign_up(name), name.upper_ascii(), "base")
+}
+
+// The same at any grade, on two new plots whose references start with `prefix`.
+pub fn Office.open_nursery_for(self, grower: TestClient, prefix: Str, grade: Str) -> Nursery {
+  scion_plot = @sound_plot(grower.name, "{prefix}1", "scion", grade)
+  root_plot = @sound_plot(grower.name, "{prefix}2", "rootstock", grade, "SO4")
   scions = created(harvest(grower, scion_plot, 100))
   roots = created(harvest(grower, root_plot, 100))
   batch = created(graft(grower, scions, roots, 50))
