@@ -8,7 +8,9 @@ import server/scenarios {
   Reply, TestClient, anonymous, checkpoint, day, minute, power_loss, start, wait,
 }
 import server/two_worlds
-import ./slow_model { Model, ModelBatch, ModelLot, ModelPlot, grade_names }
+import ./slow_model {
+  Model, ModelBatch, ModelLot, ModelOrigin, ModelPlot, ModelTest, ModelVisit, diseases, grade_names,
+}
 import ./scene {
   Nursery, Office, analyze, appeal, appoint, bundle, created, downgrade, graft, harvest, issue,
   label_status, log_in, open_office, order_retest, part, refusal, return_to_office, rule, sell,
@@ -569,25 +571,46 @@ fn Trial.amount(edit self, limit: Int) -> Int {
   max(1, [limit / 5, limit / 3, limit / 2, limit, limit + 1][@rng.below(5)])
 }
 
-fn Trial.inspect(edit self) {
-  edit plot = @model.plots[@rng.below(@model.plots.size)]
-  plot.seen_grade = 1 + @rng.below(4)
-  plot.seen_vines = 8 + @rng.below(4)
-  plot.is_sick = @rng.below(5) == 0
-  outcome = if plot.is_sick { "positive" } else { "negative" }
-  expect visit(@office.inspector, plot.id, grade_names[plot.seen_grade], plot.seen_vines).status()
-    == 201
-  expect analyze(@office.inspector, plot.id, "leafroll", outcome).status() == 201
+fn Trial.inspect(edit self, at: Int) {
+  seen = ModelVisit {
+    season: @model.season(),
+    grade: min(1 + @rng.below(6), 4),
+    vines: 8 + @rng.below(4),
+  }
+
+  reply = visit(@office.inspector, @model.plots[at].id, grade_names[seen.grade], seen.vines)
+  expect reply.int_at("season") == seen.season
+  @model.plots[at].visits.push(seen)
+}
+
+fn Trial.test_for(edit self, at: Int, disease: Text, is_positive: Bool) {
+  outcome = if is_positive { "positive" } else { "negative" }
+  expect analyze(@office.inspector, @model.plots[at].id, disease, outcome).status() == 201
+  made = ModelTest { season: @model.season(), disease, is_positive }
+  @model.plots[at].tests.push(made)
+}
+
+// Lets up to three years pass. In a new season, the inspector gets round most of the plots.
+fn Trial.pass_time(edit self) {
+  (days, season) = ([1, 29, 30, 200, 400, 1100][@rng.below(6)], @model.season())
+  wait(day * days, jumps: 1)
+  @model.day += days
+  @office = return_to_office()
+  @growers = @growers.map(grower => log_in(grower.name))
+  for at in 0..@model.plots.size {
+    if @model.season() != season and @rng.below(4) > 0 { @inspect(at) }
+  }
 }
 
 fn Trial.harvest_from(edit self, at: Int) {
-  ModelPlot { id, owner, is_scion, harvested, .. } = copy @model.plots[at]
-  room = @model.plots[at].most() - harvested
+  ModelPlot { id, owner, is_scion, .. } = copy @model.plots[at]
+  origin = ModelOrigin { plot: at, season: @model.season() }
+  room = @model.plots[at].room(origin.season)
   count = @amount(room)
   reply = harvest(@growers[owner], id, count)
   if not accepted(reply, count <= room) { return }
-  @model.plots[at].harvested += count
-  @model.lots.push(ModelLot { id: created(reply), owner, is_scion, left: count, plot: at })
+  @model.plots[at].harvested.get_or_insert(origin.season, 0) += count
+  @model.lots.push(ModelLot { id: created(reply), owner, is_scion, left: count, origin })
 }
 
 fn Trial.trade(edit self, at: Int) {
@@ -619,14 +642,19 @@ fn Trial.join(edit self, first: Int, second: Int) {
     graft(by, scions, roots, count)
   }
 
-  if not accepted(reply, first != second and a.owner == b.owner and count <= min(a.left, b.left)) {
+  is_alike = not is_bundle or @model.variety(first) == @model.variety(second)
+  is_theirs = a.owner == b.owner
+  if not accepted(
+    reply,
+    first != second and is_alike and is_theirs and count <= min(a.left, b.left),
+  ) {
     return
   }
 
-  parents: List<Int> = [first, second]
+  parents: List<Int> = if a.is_scion { [first, second] } else { [second, first] }
   for parent in parents { @model.lots[parent].left -= count }
   if is_bundle {
-    @model.lots.push(ModelLot { ..a, id: created(reply), left: 2 * count, plot: none, parents })
+    @model.lots.push(ModelLot { ..a, id: created(reply), left: 2 * count, origin: none, parents })
   } else {
     @model.batches.push(ModelBatch { id: created(reply), owner: a.owner, parents, grafts: count })
   }
@@ -662,46 +690,83 @@ fn Trial.step(edit self) {
   (lots, batches) = (@model.lots.size, @model.batches.size)
   (first, second) = (@rng.below(max(lots, 1)), @rng.below(max(lots, 1)))
   (plot, batch) = (@rng.below(@model.plots.size), @rng.below(max(batches, 1)))
-  match @rng.below(12) {
-    0 => @inspect()
-    1 | 2 if lots > 0 => @trade(first)
-    3..=7 if lots > 3 => @join(first, second)
-    8..=10 if batches > 0 => @certify(batch)
+  (disease, is_positive) = (diseases[@rng.below(2)], @rng.below(4) == 0)
+  match @rng.below(20) {
+    0 => @inspect(plot)
+    1 | 2 => @test_for(plot, disease, is_positive)
+    3 => @pass_time()
+    4 | 5 if lots > 0 => @trade(first)
+    6..=12 if lots > 3 => @join(first, second)
+    13..=16 if batches > 0 => @certify(batch)
     else => @harvest_from(plot)
   }
+}
+
+// A reply has just the origins of these lots, in any order, each with its own season's limits.
+fn Model.check_origins(self, shown: Reply, lots: [Int]) {
+  origins = @origins(lots)
+  expect shown.int_at("origins.size") == origins.size
+  places = List.filled_by(origins.size, at => {
+    (shown.text_at("origins.{at}.plot"), shown.int_at("origins.{at}.season"))
+  })
+
+  for origin in origins {
+    plot = @plots[origin.plot]
+    at = places.find((plot.id, origin.season)) else panic("an origin isn't shown")
+    expect shown.text_at("origins.{at}.grade") == grade_names[plot.grade(origin.season)]
+    for (name, grade) in plot.limits(origin.season) {
+      expect shown.text_at("origins.{at}.limits.{name}") == grade_names[grade]
+    }
+  }
+}
+
+fn Trial.check_lot(self, at: Int) {
+  lot = @model.lots[at]
+  shown = @growers[lot.owner].get("/lots/{lot.id}")
+  expect shown.int_at("left") == lot.left
+  expect shown.text_at("variety") == @model.variety(at)
+  expect shown.text_at("grade") == grade_names[@model.lowest([at])]
+  @model.check_origins(shown, [at])
+}
+
+fn Trial.check_batch(self, at: Int) {
+  batch = @model.batches[at]
+  shown = @growers[batch.owner].get("/batches/{batch.id}")
+  expect shown.int_at("labeled") == batch.labels
+  expect shown.text_at("scion.variety") == @model.variety(batch.parents[0])
+  expect shown.text_at("rootstock.variety") == @model.variety(batch.parents[1])
+  expect shown.text_at("grade") == grade_names[@model.batch_grade(at)]
+  @model.check_origins(shown, batch.parents)
+}
+
+// Ann has four sound plots and Bo has two. Each kind has one plot of an odd variety.
+fn start_trial(seed: u64) -> Trial {
+  growers: List<TestClient> = [sign_up("ann"), sign_up("bo")]
+  var trial = Trial { office: open_office(), growers, rng: random.new(seed) }
+  for at, variety in ["Syrah", "SO4", "Syrah", "Fercal", "Gamay", "SO4"] {
+    (owner, is_scion, grade) = (at / 4, at % 2 == 0, 2 + trial.rng.below(3))
+    kind = if is_scion { "scion" } else { "rootstock" }
+    trial.model.plots.push(ModelPlot {
+      id: trial.office.sound_plot(growers[owner].name, "P{at}", kind, grade_names[grade], variety),
+      owner,
+      is_scion,
+      variety,
+      registered: grade,
+      visits: [ModelVisit { season: 2026, grade, vines: 10 }],
+      tests: diseases.map(disease => ModelTest { season: 2026, disease }),
+    })
+  }
+
+  trial
 }
 
 test "the server agrees with a plain model" (seed: u64) {
   set_time_limit(120s)
   with_server(() => {
-    growers: List<TestClient> = [sign_up("ann"), sign_up("bo")]
-    var trial = Trial { office: open_office(), growers, rng: random.new(seed) }
-    for at in 0..6 {
-      (owner, is_scion, grade) = (at / 4, at % 2 == 0, 2 + trial.rng.below(3))
-      kind = if is_scion { "scion" } else { "rootstock" }
-      id = trial.office.sound_plot(growers[owner].name, "P{at}", kind, grade_names[grade])
-      trial.model.plots.push(ModelPlot {
-        id,
-        owner,
-        is_scion,
-        registered: grade,
-        seen_grade: grade,
-      })
-    }
-
-    for _ in 0..80 { trial.step() }
-
-    for at, lot in trial.model.lots {
-      shown = growers[lot.owner].get("/lots/{lot.id}")
-      expect shown.int_at("left") == lot.left
-      expect shown.text_at("grade") == grade_names[trial.model.lot_grade(at)]
-    }
-
-    for at, batch in trial.model.batches {
-      shown = growers[batch.owner].get("/batches/{batch.id}")
-      expect shown.int_at("labeled") == batch.labels
-      expect shown.text_at("grade") == grade_names[trial.model.batch_grade(at)]
-    }
+    var trial = start_trial(seed)
+    for _ in 0..110 { trial.step() }
+    for at in 0..trial.model.lots.size { trial.check_lot(at) }
+    for at in 0..trial.model.batches.size { trial.check_batch(at) }
   })
 }
 

@@ -1,34 +1,77 @@
-// A plain version of the register, for one season, written from the spec. It calls none of the
-// code, and finds a grade by walking back through each lot's parents.
+// A plain version of the register, written from the spec and README.md. It calls none of the code,
+// and finds a grade or a variety by walking back through each lot's parents.
 
 // A grade is a position in this list.
 pub const grade_names: List<Text> = ["unfit", "standard", "certified", "base", "initial"]
 
+pub const diseases: List<Text> = ["fanleaf", "leafroll"]
+
+pub data ModelVisit { season: Int, grade: Int, vines: Int }
+pub data ModelTest { season: Int, disease: Text, is_positive: Bool = false }
+
+// Each plot is registered with ten vines.
 pub data ModelPlot {
   id: Text,
   owner: Int,
   is_scion: Bool,
+  variety: Text,
   registered: Int,
-  seen_grade: Int,
-  seen_vines: Int = 10,
-  harvested: Int = 0,
-  is_sick: Bool = false,
+  visits: List<ModelVisit> = [],
+  tests: List<ModelTest> = [],
+  harvested: Map<Int, Int> = Map(),  // by season
 }
 
-pub fn ModelPlot.most(self) -> Int {
-  min(@seen_vines, 10) * if @is_scion { 100 } else { 60 }
+// How many more cuttings the plot could bear in that season, which is negative if it's overdrawn.
+pub fn ModelPlot.room(self, season: Int) -> Int {
+  vines = @visits.last_where(visit => visit.season == season)?.vines else 0
+  min(vines, 10) * (if @is_scion { 100 } else { 60 }) - (@harvested.get(season) else 0)
 }
 
-// A lot has a plot if it's a harvest, and otherwise has parents.
+fn ModelPlot.health(self, disease: Str, season: Int) -> Int {
+  tests = @tests.filter(made => made.disease == disease)
+  var best = 1
+  for at, made in tests {
+    is_cleared = tests[at + 1..].any(later => {
+      not later.is_positive and (later.season == made.season or later.season <= season)
+    })
+
+    if made.is_positive and not is_cleared { return 0 }
+    for (grade, oldest) in [(4, 0), (3, 2), (2, 9)] {
+      if not made.is_positive and season - made.season <= oldest { best = max(best, grade) }
+    }
+  }
+
+  best
+}
+
+// Each limit on a season's cuttings, by its name in a reply.
+pub fn ModelPlot.limits(self, season: Int) -> List<(Text, Int)> {
+  [
+    ("register", @registered),
+    ("visit", @visits.last_where(visit => visit.season == season)?.grade else 0),
+    ("quantity", if @room(season) < 0 { 0 } else { 4 }),
+    ("fanleaf", @health("fanleaf", season)),
+    ("leafroll", @health("leafroll", season)),
+  ]
+}
+
+pub fn ModelPlot.grade(self, season: Int) -> Int {
+  @limits(season).map(limit => limit.1).min() else panic("there are five limits")
+}
+
+pub data ModelOrigin { plot: Int, season: Int }
+
+// A lot has an origin if it's a harvest, and otherwise has parents.
 pub data ModelLot {
   id: Text,
   owner: Int,
   is_scion: Bool,
   left: Int,
-  plot: Int? = none,
+  origin: ModelOrigin? = none,
   parents: List<Int> = [],
 }
 
+// Its parents are the scions and then the rootstocks.
 pub data ModelBatch {
   id: Text,
   owner: Int,
@@ -40,22 +83,38 @@ pub data ModelBatch {
 }
 
 pub data Model {
+  day: Int = 0,  // since 1 March 2027
   plots: List<ModelPlot> = [],
   lots: List<ModelLot> = [],
   batches: List<ModelBatch> = [],
 }
 
-pub fn Model.lot_grade(self, at: Int) -> Int {
-  plot = @plots[@lots[at].plot else return @lowest(@lots[at].parents)]
-  if plot.is_sick or plot.harvested > plot.most() {
-    0
-  } else {
-    min(plot.registered, plot.seen_grade)
+pub fn Model.season(self) -> Int {
+  var season = 2026, next_april = 31
+  while next_april <= @day {
+    season += 1
+    next_april += if (season + 1) % 4 == 0 { 366 } else { 365 }
   }
+
+  season
 }
 
-fn Model.lowest(self, lots: [Int]) -> Int {
-  lots.map(at => @lot_grade(at)).min() else panic("a mix has parents")
+// The harvests that these lots go back to, each listed once.
+pub fn Model.origins(self, lots: [Int]) -> List<ModelOrigin> {
+  var found = List<ModelOrigin>()
+  for at in lots {
+    if @lots[at].origin is some(origin) { found.push_unique(origin) }
+    for origin in @origins(@lots[at].parents) { found.push_unique(origin) }
+  }
+
+  found
+}
+
+pub fn Model.variety(self, lot: Int) -> Text { @plots[@origins([lot])[0].plot].variety }
+
+pub fn Model.lowest(self, lots: [Int]) -> Int {
+  grades = @origins(lots).map(origin => @plots[origin.plot].grade(origin.season))
+  grades.min() else panic("every lot goes back to a harvest")
 }
 
 pub fn Model.batch_grade(self, at: Int) -> Int {
