@@ -9,7 +9,8 @@ import server/scenarios {
 }
 import server/two_worlds
 import ./slow_model {
-  Model, ModelBatch, ModelLot, ModelOrigin, ModelPlot, ModelTest, ModelVisit, diseases, grade_names,
+  Model, ModelBatch, ModelLot, ModelMeasure, ModelOrder, ModelOrigin, ModelPlot, ModelSeries,
+  ModelTest, ModelVisit, Stage, diseases, grade_names,
 }
 import ./scene {
   Nursery, Office, analyze, appeal, appoint, bundle, created, downgrade, graft, harvest, issue,
@@ -559,7 +560,13 @@ test "a bundle of one plot's harvests in two seasons has the grade of the worse 
 
 // The server's clients, and what the model expects of it. Each step picks its own arguments, and
 // the server has to accept it exactly when the model does.
-type Trial { office: Office, growers: List<TestClient>, rng: random.Rng, model: Model = Model {} }
+type Trial {
+  office: Office,
+  growers: List<TestClient>,
+  certifiers: List<TestClient>,
+  rng: random.Rng,
+  model: Model = Model {},
+}
 
 fn accepted(reply: Reply, is_allowed: Bool) -> Bool {
   expect if is_allowed { reply.status() is 200 | 201 } else { reply.status() is 400 | 404 | 409 }
@@ -586,8 +593,7 @@ fn Trial.inspect(edit self, at: Int) {
 fn Trial.test_for(edit self, at: Int, disease: Text, is_positive: Bool) {
   outcome = if is_positive { "positive" } else { "negative" }
   expect analyze(@office.inspector, @model.plots[at].id, disease, outcome).status() == 201
-  made = ModelTest { season: @model.season(), disease, is_positive }
-  @model.plots[at].tests.push(made)
+  @model.add_test(at, disease, is_positive)
 }
 
 // Lets up to three years pass. In a new season, the inspector gets round most of the plots.
@@ -597,6 +603,7 @@ fn Trial.pass_time(edit self) {
   @model.day += days
   @office = return_to_office()
   @growers = @growers.map(grower => log_in(grower.name))
+  @certifiers = [@office.certifier, log_in("dan")]
   for at in 0..@model.plots.size {
     if @model.season() != season and @rng.below(4) > 0 { @inspect(at) }
   }
@@ -661,29 +668,84 @@ fn Trial.join(edit self, first: Int, second: Int) {
 }
 
 fn Trial.certify(edit self, at: Int) {
-  ModelBatch { id, owner, grafts, labels, .. } = copy @model.batches[at]
-  counted = @amount(grafts)
-  if accepted(survive(@growers[owner], id, counted), labels <= counted <= grafts) {
+  batch = copy @model.batches[at]
+  counted = @amount(batch.grafts)
+  if accepted(
+    survive(@growers[batch.owner], batch.id, counted),
+    batch.labels() <= counted <= batch.grafts,
+  ) {
     @model.batches[at].survivors = counted
   }
 
-  lowered = 1 + @rng.below(8)
-  if lowered <= 4
-      and accepted(
-        downgrade(@office.certifier, id, grade_names[lowered]),
-        lowered < @model.batch_grade(at),
-      ) {
-    @model.batches[at].cap = lowered
+  (grade, unlabeled) = (@model.batch_grade(at), @model.batches[at].survivors - batch.labels())
+  count = @amount(unlabeled)
+  reply = issue(@office.certifier, batch.id, count, grade_names[grade])
+  if accepted(reply, grade > 0 and count <= unlabeled and not batch.awaits_retest()) {
+    series = ModelSeries { first: @model.next_label(), count, grade }
+    @model.batches[at].series.push(series)
+  }
+}
+
+fn Trial.surrender(edit self, at: Int) {
+  edit batch = @model.batches[at]
+  if batch.series.is_empty() { return }
+  edit series = batch.series[@rng.below(batch.series.size)]
+  reply = @growers[batch.owner].post("/series/{series.first}/surrender", "")
+  if accepted(reply, not series.is_surrendered) { series.is_surrendered = true }
+}
+
+// Downgrades the batch, or orders a retest of a plot that may not be one of its own.
+fn Trial.give_order(edit self, at: Int, plot: Int, disease: Text) {
+  ModelBatch { id, parents, .. } = copy @model.batches[at]
+  (certifier, to) = (@rng.below(2), @rng.below(5))
+  by = copy @certifiers[certifier]
+  (reply, measure, is_allowed) = if @rng.below(3) == 0 {
+    (downgrade(by, id, grade_names[to]), ModelMeasure.downgrade(to), to < @model.batch_grade(at))
+  } else {
+    (
+      order_retest(by, id, @model.plots[plot].id, disease),
+      ModelMeasure.retest(plot, disease),
+      @model.origins(parents).any(origin => origin.plot == plot),
+    )
   }
 
-  (grade, unlabeled) = (@model.batch_grade(at), @model.batches[at].survivors - labels)
-  count = @amount(unlabeled)
-  if accepted(
-    issue(@office.certifier, id, count, grade_names[grade]),
-    grade > 0 and count <= unlabeled,
-  ) {
-    @model.batches[at].labels += count
+  if accepted(reply, is_allowed) {
+    @model.batches[at].orders.push(ModelOrder { certifier, day: @model.day, measure })
   }
+}
+
+// Tries to appeal one of the batch's orders, to rule on it, or to make the test that it asks for.
+fn Trial.follow_up(edit self, at: Int) {
+  ModelBatch { id, owner, orders, .. } = copy @model.batches[at]
+  if orders.is_empty() { return }
+  which = @rng.below(orders.size)
+  ModelOrder { certifier, day: given_on, measure, stage } = orders[which]
+  match @rng.below(5) {
+    0 | 1 => {
+      is_allowed = stage == :given and @model.day - given_on < 30
+      if accepted(appeal(@growers[owner], id, which + 1), is_allowed) {
+        @model.batches[at].orders[which].stage = :appealed
+      }
+    }
+    2 if measure is :retest(plot, disease) => @test_for(plot, disease, false)
+    else => {
+      verdict = [Stage.upheld, :overturned][@rng.below(2)]
+      expect rule(@certifiers[certifier], id, which + 1, verdict.name).status() == 403
+      reply = rule(@certifiers[1 - certifier], id, which + 1, verdict.name)
+      if accepted(reply, stage == :appealed) { @model.batches[at].orders[which].stage = verdict }
+    }
+  }
+}
+
+fn Trial.work_on(edit self, batch: Int, plot: Int, disease: Text) {
+  match @rng.below(10) {
+    0..=2 => @certify(batch)
+    3 => @surrender(batch)
+    4 | 5 => @give_order(batch, plot, disease)
+    else => @follow_up(batch)
+  }
+
+  @check_batch(batch)
 }
 
 fn Trial.step(edit self) {
@@ -691,13 +753,13 @@ fn Trial.step(edit self) {
   (first, second) = (@rng.below(max(lots, 1)), @rng.below(max(lots, 1)))
   (plot, batch) = (@rng.below(@model.plots.size), @rng.below(max(batches, 1)))
   (disease, is_positive) = (diseases[@rng.below(2)], @rng.below(4) == 0)
-  match @rng.below(20) {
+  match @rng.below(24) {
     0 => @inspect(plot)
     1 | 2 => @test_for(plot, disease, is_positive)
     3 => @pass_time()
     4 | 5 if lots > 0 => @trade(first)
     6..=12 if lots > 3 => @join(first, second)
-    13..=16 if batches > 0 => @certify(batch)
+    13..=20 if batches > 0 => for _ in 0..3 { @work_on(batch, plot, disease) }
     else => @harvest_from(plot)
   }
 }
@@ -732,17 +794,31 @@ fn Trial.check_lot(self, at: Int) {
 fn Trial.check_batch(self, at: Int) {
   batch = @model.batches[at]
   shown = @growers[batch.owner].get("/batches/{batch.id}")
-  expect shown.int_at("labeled") == batch.labels
+  expect shown.int_at("labeled") == batch.labels()
+  expect shown.json_at("awaits_retest") == "{batch.awaits_retest()}"
+  expect shown.int_at("orders.size") == batch.orders.size
   expect shown.text_at("scion.variety") == @model.variety(batch.parents[0])
   expect shown.text_at("rootstock.variety") == @model.variety(batch.parents[1])
   expect shown.text_at("grade") == grade_names[@model.batch_grade(at)]
   @model.check_origins(shown, batch.parents)
+
+  statuses = batch.series.map(series => @model.status(at, series))
+  expect series_statuses(@growers[batch.owner], batch.id) == statuses
+  for series in batch.series {
+    label = anonymous().get("/labels/{series.first + series.count - 1}")
+    expect label.text_at("grade") == grade_names[series.grade]
+    expect label.text_at("status") == @model.status(at, series)
+    expect label.text_at("scion") == @model.variety(batch.parents[0])
+    expect label.text_at("rootstock") == @model.variety(batch.parents[1])
+  }
 }
 
 // Ann has four sound plots and Bo has two. Each kind has one plot of an odd variety.
 fn start_trial(seed: u64) -> Trial {
   growers: List<TestClient> = [sign_up("ann"), sign_up("bo")]
-  var trial = Trial { office: open_office(), growers, rng: random.new(seed) }
+  office = open_office()
+  certifiers: List<TestClient> = [office.certifier, office.add_certifier("dan")]
+  var trial = Trial { office, growers, certifiers, rng: random.new(seed) }
   for at, variety in ["Syrah", "SO4", "Syrah", "Fercal", "Gamay", "SO4"] {
     (owner, is_scion, grade) = (at / 4, at % 2 == 0, 2 + trial.rng.below(3))
     kind = if is_scion { "scion" } else { "rootstock" }
@@ -767,6 +843,12 @@ test "the server agrees with a plain model" (seed: u64) {
     for _ in 0..110 { trial.step() }
     for at in 0..trial.model.lots.size { trial.check_lot(at) }
     for at in 0..trial.model.batches.size { trial.check_batch(at) }
+
+    expect anonymous().get("/labels/{trial.model.next_label()}").status() == 404
+    appealed =
+      trial.model.batches.filter(batch => batch.orders.any(order => order.stage == :appealed))
+    expect listed_ids(trial.office.certifier, "/appeals", false).sorted()
+      == appealed.map(batch => batch.id)
   })
 }
 

@@ -71,6 +71,12 @@ pub data ModelLot {
   parents: List<Int> = [],
 }
 
+pub type ModelMeasure = downgrade(Int) | retest(plot: Int, disease: Text) | answered_retest
+pub type Stage = given | appealed | upheld | overturned
+
+pub data ModelOrder { certifier: Int, day: Int, measure: ModelMeasure, stage: Stage = :given }
+pub data ModelSeries { first: Int, count: Int, grade: Int, is_surrendered: Bool = false }
+
 // Its parents are the scions and then the rootstocks.
 pub data ModelBatch {
   id: Text,
@@ -78,8 +84,16 @@ pub data ModelBatch {
   parents: List<Int>,
   grafts: Int,
   survivors: Int = 0,
-  labels: Int = 0,
-  cap: Int = 4,
+  orders: List<ModelOrder> = [],
+  series: List<ModelSeries> = [],
+}
+
+pub fn ModelBatch.labels(self) -> Int {
+  @series.filter(series => not series.is_surrendered).sum(series => series.count)
+}
+
+pub fn ModelBatch.awaits_retest(self) -> Bool {
+  @orders.any(order => order.stage != :overturned and order.measure is :retest(_, _))
 }
 
 pub data Model {
@@ -118,5 +132,30 @@ pub fn Model.lowest(self, lots: [Int]) -> Int {
 }
 
 pub fn Model.batch_grade(self, at: Int) -> Int {
-  min(@batches[at].cap, @lowest(@batches[at].parents))
+  var grade = @lowest(@batches[at].parents)
+  for order in @batches[at].orders {
+    if order.stage != :overturned and order.measure is :downgrade(to) { grade = min(grade, to) }
+  }
+
+  grade
+}
+
+pub fn Model.add_test(edit self, plot: Int, disease: Text, is_positive: Bool) {
+  made = ModelTest { season: @season(), disease, is_positive }
+  @plots[plot].tests.push(made)
+  for edit batch in @batches {
+    for edit order in batch.orders {
+      if order.measure == :retest(plot, disease) { order.measure = :answered_retest }
+    }
+  }
+}
+
+pub fn Model.next_label(self) -> Int {
+  1 + @batches.sum(batch => batch.series.sum(series => series.count))
+}
+
+pub fn Model.status(self, batch: Int, series: ModelSeries) -> Text {
+  if series.is_surrendered { return "surrendered" }
+  if @batch_grade(batch) < series.grade { return "withdrawn" }
+  if @batches[batch].awaits_retest() { "suspended" } else { "valid" }
 }
