@@ -893,6 +893,33 @@ test "of two certifiers and a recount at once, only one succeeds" {
   })
 }
 
+test "of two harvests that each fit the yield, only one is accepted" {
+  with_server(() => {
+    (office, ann) = (open_office(), sign_up("ann"))
+    plot = office.sound_plot("ann", "A1")
+    statuses = simulate(only: [], () => tasks.map_index(2, _ => harvest(ann, plot, 600).status()))
+    expect statuses.sorted() == [201, 409]
+    expect ann.get("/lots").int_at("items.size") == 1
+  })
+}
+
+test "of two opposite rulings at once, the one that's accepted stands" {
+  with_server(() => {
+    office = open_office()
+    judges = [office.add_certifier("dan"), office.add_certifier("eve")]
+    Nursery { grower: ann, batch, .. } = office.open_nursery("ann")
+    expect downgrade(office.certifier, batch, "unfit").status() == 201
+    expect appeal(ann, batch, 1).status() == 201
+    statuses = simulate(only: [], () => tasks.map_index(2, i => {
+      rule(judges[i], batch, 1, if i == 0 { "upheld" } else { "overturned" }).status()
+    }))
+
+    expect statuses.sorted() == [201, 409]
+    expect ann.get("/batches/{batch}").text_at("grade")
+      == if statuses[0] == 201 { "unfit" } else { "base" }
+  })
+}
+
 fn issue_once(by: TestClient, batch: Str, key: Int) -> Reply {
   issue(by.with_header("idempotency-key", "key-{key}"), batch, 10)
 }
