@@ -6,6 +6,7 @@
 - **Who registers a plot?** Here a registrar does. If growers did, one could take a neighbor's parcel, or hide who owns theirs.
 - **Does material step down a grade with each generation?** Here it doesn't. A plot's grade is the grade that its cuttings may claim.
 - **Who hears an appeal, and for how long can one be made?** Here it's a second certifier, and 30 days. An office with one certifier can't settle any.
+- **What becomes of a plot that reaches 1,000 findings?** Here it takes no more, not even a positive test, so its labels stay valid unless a certifier acts, and a retest of it can never be answered.
 
 ## Rules that must always hold
 1. A batch never ranks above its lowest-graded ingredient, however often the cuttings were sold or mixed.
@@ -15,13 +16,16 @@
 5. Nobody certifies a batch whose mother plot they own or inspected.
 6. A certifier's order is lifted only by what it asked for or on appeal, and nobody hears an appeal against their own order.
 7. Nobody else spends my cuttings, and other growers can't see my records.
+8. A buyer is told the varieties of the mother plots, and gets just the cuttings that they asked for.
+9. Whatever is declared or found is dated by the server's clock, so nothing can be backdated into another season.
 
 ## Other rules
-- Whatever is declared or found is dated by the server's clock, so nothing can be backdated into another season.
 - A finding is never edited or removed. A new one corrects it.
 - A plot never changes hands. A registrar may remove one only before its first finding.
 - An account can't be deleted, since the register has to say who did what.
 - A pending purchase reserves nothing. The seller's stock is looked at when they confirm it.
+- Whoever has a lot's id may ask to buy from it, and so learns that it exists and who owns it.
+- A bundle's parts may differ in how their variety is typed, and it takes the first part's spelling.
 - A harvest or a confirmed purchase can't be withdrawn.
 - Any count of survivors up to the number of grafts is taken as plausible.
 - A certifier's conflict of interest is judged as they act. Inspecting a mother plot later doesn't undo labels that they had issued.

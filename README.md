@@ -83,23 +83,40 @@ A lot has at most 100,000,000 cuttings from 50 origins, a bundle 50 parts, a plo
 
 ## What's proved
 
-These hold for every route. The proofs take the store and sign-in on trust, and the rules in src/state/rules.stet are also checked before each change is saved.
+The proofs take the store, sign-in and other libraries on trust, and say nothing of a request that panics.
 
-- A lot or a batch has every origin of the lots that it was taken from. A batch's grade is the lowest of its origins' grades and its standing downgrades, and no label is issued above that grade, or found valid above it.
-- An origin ranks no higher than its plot's registered grade or the season's last visit. It's unfit if it had no visit, is over its yield, or has a positive test that wasn't cleared.
+**No route can save a change that breaks these.** The rules are in src/state/rules.stet, and are also checked before each change is saved.
+
 - A harvest is declared by the plot's owner, after a visit that season, and keeps the season's total within the yield.
 - Each graft uses one scion and one rootstock. No cutting appears except by a harvest, and only a lot's owner uses it.
+- A bundle or a purchase is exactly as large as its parts. A lot or a batch lists every lot that it drew from, and has all of their origins.
+- Cuttings keep their plot's variety through sales, bundles and grafts. A bundle's parts may differ in how it's typed, as in Merlot and MERLOT.
+- Cuttings change hands only when their seller confirms a purchase. The buyer then gets a new lot of just what they asked for.
+- No label is issued above the grade of any of its batch's origins, above a standing downgrade, or while a retest is awaited.
 - A batch's labels, less those surrendered, never outnumber its declared survivors. No number is issued twice.
 - Whoever issues labels, gives an order or rules on an appeal is a certifier who doesn't own the batch, and doesn't own and hasn't inspected any of its mother plots.
-- No label is issued while a retest is awaited. An order is never removed, only the batch's grower appeals it, and only another certifier rules on it.
+- A new order has no appeal or ruling, and a new retest is answered only by a later test of that mother plot for that disease. An order is never removed, only the batch's grower appeals it, and only another certifier rules on it.
+- Every finding, lot, purchase, batch, series, order, appeal and ruling has the server's time when it was made, and keeps it.
 
-That a bundle or a purchase is exactly as large as its parts, and the quotas, are checked at run time.
+**The register's answers are right for what's stored.** These proofs stop at what src/state/ returns. The routes' part, which is to pass the real caller and copy the answer into JSON, is only tested.
+
+- An origin's grade is the lowest of the five limits under Grades, and each of those is as the table says. A lot or a batch is shown with its own origins, each with the limits for its own season.
+- A lot's grade is the lowest of its origins' grades. A batch's is the lowest of those and its standing downgrades.
+- A label that's found has its series' grade and date, and its batch's scion and rootstock varieties. It's valid exactly when it isn't surrendered, isn't above the batch's grade, and no retest is awaited. A batch's list of series gives the same status.
+- A grower's lists have only their own records. By id they always get their own, and another grower's gets exactly the refusal that a missing one does.
+
+## What's checked at run time
+
+The quotas, and that a plot's reference is unique.
 
 ## What's only tested
 
-- That a proper request is accepted, and that replies show what was stored. Harvests, sales, bundles, grafts, downgrades and labels are also compared with a plain model.
-- Which season a date is in, and which grade a negative test's age allows.
-- That growers can't see each other's records, and that bought cuttings go to the buyer.
+- That a proper request is accepted and saves what was asked for. A plain model checks that for visits, tests, harvests, sales, bundles, grafts, orders, appeals, labels and surrenders, over several seasons.
+- Which season a date is in, and that the appeal period is 30 days.
+- That a lot or a batch has no origins besides those of its parts, that a list leaves nothing out, and that every issued label can be found.
+- That other growers learn nothing of my records in any other way, such as a write's refusal or a list's paging. They do see the limits of the origins of cuttings that they hold, and can tell that a lot exists if they have its id.
 - Simultaneous requests, crashes and power failures while labels are issued, and the largest batch.
 
-The service can't tell whether declared survivors exist, or whether two accounts are one person.
+The test report says that no request worked with `all`. That test only counts growers' requests, and a grower's `?all=true` has to be refused. A scene checks the officials' lists.
+
+The service can't tell whether declared survivors exist, whether its clock is right, or whether two accounts are one person.
