@@ -72,6 +72,7 @@ pub fn State.plot(self, viewer: Viewer, id: Str) -> Plot {
   }
 
   claim if succeeds { viewer.is_official or result.owner == viewer.id }
+  claim if succeeds { @plots.row(id) == result }
 
   plot = error.found(@plots.get(id))
   viewer.check_may_see(plot.owner)

@@ -68,6 +68,8 @@ pub fn State.purchase(self, viewer: Viewer, id: Str) -> Purchase {
     viewer.is_official or result.buyer == viewer.id or result.seller == viewer.id
   }
 
+  claim if succeeds { @purchases.row(id) == result }
+
   purchase = error.found(@purchases.get(id))
   if viewer.id != purchase.buyer { viewer.check_may_see(purchase.seller) }
   purchase
