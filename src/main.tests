@@ -399,6 +399,43 @@ test "a batch's list of series gives each the status that its labels have" {
   })
 }
 
+test "a plot with a long history still takes a positive test, and a second analysis" {
+  set_time_limit(120s)
+  with_server(() => {
+    office = open_office()
+    Nursery { root_plot, batch, .. } = office.open_nursery("ann")
+    expect issue(office.certifier, batch, 10).status() == 201
+    for _ in 3..1000 { expect visit(office.inspector, root_plot).status() == 201 }
+
+    expect analyze(office.inspector, root_plot, "fanleaf", "positive").status() == 201
+    expect label_status(1) == "withdrawn"
+    expect order_retest(office.certifier, batch, root_plot).status() == 201
+    expect analyze(office.inspector, root_plot, "fanleaf", "negative").status() == 201
+    expect label_status(1) == "valid"
+  })
+}
+
+test "one certifier's many orders don't stop another from acting" {
+  set_time_limit(120s)
+  with_server(() => {
+    office = open_office()
+    dan = office.add_certifier("dan")
+    Nursery { root_plot, batch, .. } = office.open_nursery("ann")
+    expect issue(office.certifier, batch, 10).status() == 201
+    for _ in 0..100 {
+      expect order_retest(office.certifier, batch, root_plot).status() == 201
+    }
+
+    expect analyze(office.inspector, root_plot, "fanleaf", "negative").status() == 201
+    expect label_status(1) == "valid"
+
+    expect order_retest(dan, batch, root_plot, "leafroll").status() == 201
+    expect label_status(1) == "suspended"
+    expect downgrade(dan, batch, "unfit").status() == 201
+    expect label_status(1) == "withdrawn"
+  })
+}
+
 // ## Appeals
 
 test "an order stands until another certifier overturns it" {
