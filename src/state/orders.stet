@@ -4,6 +4,13 @@ part of state
 const max_orders = 100
 
 pub fn State.downgrade(edit self, tx: Tx, id: Str, to: Grade, reason: Remark) {
+  // Nothing stops a certifier with no stake in the batch from lowering its grade.
+  claim if (old @batches).row(id) is some(earlier)
+      and is_impartial_certifier(old self, tx.user_id, earlier)
+      and to.rank < (old self).batch_grade(earlier).rank {
+    succeeds
+  }
+
   // The order takes effect at once.
   claim if succeeds {
     @batches.row(id) is some(batch) and order.ceiling(batch.orders).rank <= to.rank
@@ -19,6 +26,13 @@ pub fn State.downgrade(edit self, tx: Tx, id: Str, to: Grade, reason: Remark) {
 }
 
 pub fn State.order_retest(edit self, tx: Tx, id: Str, plot: Str, disease: Disease, reason: Remark) {
+  // Nothing stops a certifier with no stake in the batch from having a mother plot retested.
+  claim if (old @batches).row(id) is some(earlier)
+      and is_impartial_certifier(old self, tx.user_id, earlier)
+      and earlier.origins.any(origin => origin.plot == plot) {
+    succeeds
+  }
+
   // The order takes effect at once, since no test that's already on record answers it.
   claim if succeeds {
     @batches.row(id)?.orders.last() is some(given)

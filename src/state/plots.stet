@@ -41,6 +41,16 @@ pub fn State.record_finding(
   observation: Observation,
   remark: Remark?,
 ) -> Finding {
+  // What an inspector finds on someone else's plot is always recorded, since refusing it could
+  // leave sick vines with valid labels.
+  claim if (old @duties).row(tx.user_id)?.inspector == true
+      and (old @plots).row(id) is some(earlier)
+      and earlier.owner != tx.user_id {
+    succeeds
+      and result.observation == observation
+      and @plots.row(id)?.findings == earlier.findings + [result]
+  }
+
   if not @duties_of(tx.user_id).inspector { fail error.forbidden("only an inspector may do this") }
   var plot = error.found(@plots.get(id))
   if plot.owner == tx.user_id {
