@@ -6,7 +6,7 @@
 - **Who registers a plot?** Here a registrar does. If growers did, one could take a neighbor's parcel, or hide who owns theirs.
 - **Does material step down a grade with each generation?** Here it doesn't. A plot's grade is the grade that its cuttings may claim.
 - **Who hears an appeal, and for how long can one be made?** Here it's a second certifier, and 30 days. An office with one certifier can't settle any.
-- **What becomes of a plot that reaches 1,000 findings?** Here it takes no more, not even a positive test, so its labels stay valid unless a certifier acts, and a retest of it can never be answered.
+- **Can officials be trusted not to flood a record?** Here they are, since any limit on findings or orders could turn away the one that matters. A plot is saved whole, so with 10,000 long findings each new one holds up other writes for about 60 ms. The registrar can dismiss whoever does that.
 
 ## Rules that must always hold
 1. A batch never ranks above its lowest-graded ingredient, however often the cuttings were sold or mixed.
@@ -18,6 +18,7 @@
 7. Nobody else spends my cuttings, and other growers can't see my records.
 8. A buyer is told the varieties of the mother plots, and gets just the cuttings that they asked for.
 9. Whatever is declared or found is dated by the server's clock, so nothing can be backdated into another season.
+10. However long a plot's or a batch's history is, an official's finding, downgrade or retest is still accepted.
 
 ## Other rules
 - A finding is never edited or removed. A new one corrects it.

@@ -79,7 +79,7 @@ Every member is a grower. Growers see their own records, and officials (registra
 
 A list has `items`, and a `next` to pass as `?from=` if there's more. A refusal looks like `{"error": "implausible_yield", "message": "…"}`. A write that repeats an `idempotency-key` header gets the first reply, and isn't done again.
 
-A lot has at most 100,000,000 cuttings from 50 origins, a bundle 50 parts, a plot 1,000 findings and a batch 100 orders. A grower has at most 100,000 each of lots, purchases and batches.
+A lot has at most 100,000,000 cuttings from 50 origins, and a bundle 50 parts. A grower has at most 100,000 each of lots, purchases and batches. Nothing limits a plot's findings or a batch's orders.
 
 ## What's proved
 
@@ -97,6 +97,8 @@ The proofs take the store, sign-in and other libraries on trust, and say nothing
 - Whoever issues labels, gives an order or rules on an appeal is a certifier who doesn't own the batch, and doesn't own and hasn't inspected any of its mother plots.
 - A new order has no appeal or ruling, and a new retest is answered only by a later test of that mother plot for that disease. An order is never removed, only the batch's grower appeals it, and only another certifier rules on it.
 - Every finding, lot, purchase, batch, series, order, appeal and ruling has the server's time when it was made, and keeps it.
+
+**The register never turns bad news away.** It accepts any finding by an inspector on someone else's plot. From a certifier with no stake in a batch, it accepts any downgrade below the batch's grade, and any retest of a mother plot. That the store then has room to save them isn't proved.
 
 **The register's answers are right for what's stored.** These proofs stop at what src/state/ returns. The routes' part, which is to pass the real caller and copy the answer into JSON, is only tested.
 

@@ -1,8 +1,8 @@
 #!/usr/bin/env python3
 """Takes the largest batch through the built server, and checks that it outlasts a kill.
 
-The batch has 100,000,000 grafts from 100 plots, and 100 appealed orders. FULL_PLOTS says how many
-of the plots get all 1,000 findings.
+The batch has 100,000,000 grafts from 100 plots, and 101 appealed orders. FULL_PLOTS says how many
+of the plots get 1,001 findings. Nothing limits orders or findings.
 """
 import http.client
 import json
@@ -58,8 +58,8 @@ def harvest(registrar, inspector, grower, number, kind):
         test = {"disease": ["fanleaf", "leafroll"][at % 2], "outcome": "negative", "remark": REMARK}
         call(inspector, "POST", path + "/tests", test)
     if number < FULL_PLOTS:
-        assert call(inspector, "POST", path + "/visits", visit, 409)["error"] == "quota"
-        assert len(call(grower, "GET", path + "/findings", status=200)["items"]) == 1000
+        call(inspector, "POST", path + "/visits", visit)
+        assert len(call(grower, "GET", path + "/findings", status=200)["items"]) == 1001
     return {"lot": call(grower, "POST", path + "/harvests", {"count": 3_000_000})["id"], "count": MOST // 50}
 
 
@@ -84,12 +84,11 @@ def certify_largest_batch():
     assert (batch["grade"], len(batch["origins"])) == ("base", 100)
     path = "/batches/" + batch["id"]
     call(ann, "PUT", path + "/survivors", {"count": MOST}, 200)
-    for number, origin in enumerate(batch["origins"], 1):
+    for number, origin in enumerate(batch["origins"] + batch["origins"][:1], 1):
         retest = {"plot": origin["plot"], "disease": "fanleaf", "reason": REMARK}
         call(cleo, "POST", path + "/retests", retest)
         call(ann, "POST", f"{path}/orders/{number}/appeal", {"grounds": REMARK})
         call(dan, "POST", f"{path}/orders/{number}/ruling", {"verdict": "overturned", "reason": REMARK})
-    assert call(cleo, "POST", path + "/retests", retest, 409)["error"] == "quota"
     assert call(cleo, "POST", path + "/series", {"grade": "base", "count": MOST})["last"] == MOST
     return ann, path
 

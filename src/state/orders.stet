@@ -1,8 +1,6 @@
 // Downgrades, retests and appeals.
 part of state
 
-const max_orders = 100
-
 pub fn State.downgrade(edit self, tx: Tx, id: Str, to: Grade, reason: Remark) {
   // Nothing stops a certifier with no stake in the batch from lowering its grade.
   claim if (old @batches).row(id) is some(earlier)
@@ -60,10 +58,6 @@ fn State.add_order(
   take measure: Measure,
   reason: Remark,
 ) {
-  if batch.orders.size >= max_orders {
-    fail error.conflict("a batch has at most {max_orders} orders", code: "quota")
-  }
-
   batch.orders.push(Order { certifier: tx.user_id, at: tx.now, reason, measure })
   @batches.put(id, batch)
 }

@@ -32,8 +32,6 @@ pub fn State.remove_plot(edit self, tx: Tx, id: Str) {
   @plots.remove(id)
 }
 
-const max_findings = 1_000
-
 pub fn State.record_finding(
   edit self,
   tx: Tx,
@@ -55,10 +53,6 @@ pub fn State.record_finding(
   var plot = error.found(@plots.get(id))
   if plot.owner == tx.user_id {
     fail error.forbidden("nobody inspects their own plot", code: "conflict_of_interest")
-  }
-
-  if plot.findings.size >= max_findings {
-    fail error.conflict("a plot has at most {max_findings} findings", code: "quota")
   }
 
   found = Finding {
