@@ -81,6 +81,8 @@ A list has `items`, and a `next` to pass as `?from=` if there's more. A refusal 
 
 A lot has at most 100,000,000 cuttings from 50 origins, and a bundle 50 parts. A grower has at most 100,000 each of lots, purchases and batches. Nothing limits a plot's findings or a batch's orders.
 
+Once three quarters of the memory limit (`STET_MEMORY`) is in use, writes get 507. Findings, downgrades and retests then use a small reserve, which is too small for a plot with hundreds of long findings.
+
 ## What's proved
 
 The proofs take the store, sign-in and other libraries on trust, and say nothing of a request that panics.
@@ -98,7 +100,7 @@ The proofs take the store, sign-in and other libraries on trust, and say nothing
 - A new order has no appeal or ruling, and a new retest is answered only by a later test of that mother plot for that disease. An order is never removed, only the batch's grower appeals it, and only another certifier rules on it.
 - Every finding, lot, purchase, batch, series, order, appeal and ruling has the server's time when it was made, and keeps it.
 
-**The register never turns bad news away.** It accepts any finding by an inspector on someone else's plot. From a certifier with no stake in a batch, it accepts any downgrade below the batch's grade, and any retest of a mother plot. That the store then has room to save them isn't proved.
+**The register never turns bad news away.** It accepts any finding by an inspector on someone else's plot. From a certifier with no stake in a batch, it accepts any downgrade below the batch's grade, and any retest of a mother plot. Whether a full store can still save them is only tested.
 
 **The register's answers are right for what's stored.** These proofs stop at what src/state/ returns. The routes' part, which is to pass the real caller and copy the answer into JSON, is only tested.
 
@@ -117,7 +119,7 @@ The quotas, and that a plot's reference is unique.
 - Which season a date is in, and that the appeal period is 30 days.
 - That a lot or a batch has no origins besides those of its parts, that a list leaves nothing out, and that every issued label can be found.
 - That other growers learn nothing of my records in any other way, such as a write's refusal or a list's paging. They do see the limits of the origins of cuttings that they hold, and can tell that a lot exists if they have its id.
-- Simultaneous requests, crashes and power failures while labels are issued, and the largest batch.
+- Simultaneous requests, crashes and power failures while labels are issued, the largest batch, and that officials can act when growers have filled the memory.
 
 The test report says that no request worked with `all`. That test only counts growers' requests, and a grower's `?all=true` has to be refused. A scene checks the officials' lists.
 

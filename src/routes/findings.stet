@@ -52,7 +52,7 @@ fn record(
   remark: Remark?,
 ) -> Response {
   database.write(request, caller, (state, tx) => {
-    Created(view(state.record_finding(tx, id, observation, remark))).respond()
+    Created(view(state.record_finding(edit tx, id, observation, remark))).respond()
   })
 }
 

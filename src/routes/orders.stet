@@ -45,7 +45,7 @@ data NewDowngrade is Json { grade: Grade, reason: Remark }
 
 fn downgrade(caller: SignedIn<Text>, request: Request, id: Str, new: NewDowngrade) -> Response {
   database.write(request, caller, (state, tx) => {
-    state.downgrade(tx, id, new.grade, new.reason)
+    state.downgrade(edit tx, id, new.grade, new.reason)
     Created(batches.view(state, caller, id)).respond()
   })
 }
@@ -54,7 +54,7 @@ data NewRetest is Json { plot: Text, disease: Disease, reason: Remark }
 
 fn order_retest(caller: SignedIn<Text>, request: Request, id: Str, new: NewRetest) -> Response {
   database.write(request, caller, (state, tx) => {
-    state.order_retest(tx, id, new.plot, new.disease, new.reason)
+    state.order_retest(edit tx, id, new.plot, new.disease, new.reason)
     Created(batches.view(state, caller, id)).respond()
   })
 }

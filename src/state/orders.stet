@@ -1,7 +1,7 @@
 // Downgrades, retests and appeals.
 part of state
 
-pub fn State.downgrade(edit self, tx: Tx, id: Str, to: Grade, reason: Remark) {
+pub fn State.downgrade(edit self, edit tx: Tx, id: Str, to: Grade, reason: Remark) {
   // Nothing stops a certifier with no stake in the batch from lowering its grade.
   claim if (old @batches).row(id) is some(earlier)
       and is_impartial_certifier(old self, tx.user_id, earlier)
@@ -20,10 +20,17 @@ pub fn State.downgrade(edit self, tx: Tx, id: Str, to: Grade, reason: Remark) {
     fail error.conflict("the batch's grade is {batch_grade}", code: "not_lower")
   }
 
-  @add_order(tx, id, batch, :downgrade(to), reason)
+  @add_order(edit tx, id, batch, :downgrade(to), reason)
 }
 
-pub fn State.order_retest(edit self, tx: Tx, id: Str, plot: Str, disease: Disease, reason: Remark) {
+pub fn State.order_retest(
+  edit self,
+  edit tx: Tx,
+  id: Str,
+  plot: Str,
+  disease: Disease,
+  reason: Remark,
+) {
   // Nothing stops a certifier with no stake in the batch from having a mother plot retested.
   claim if (old @batches).row(id) is some(earlier)
       and is_impartial_certifier(old self, tx.user_id, earlier)
@@ -47,17 +54,18 @@ pub fn State.order_retest(edit self, tx: Tx, id: Str, plot: Str, disease: Diseas
   }
 
   retest = Retest { plot, disease, findings_before: @mother_plot(plot).findings.size }
-  @add_order(tx, id, batch, :retest(retest), reason)
+  @add_order(edit tx, id, batch, :retest(retest), reason)
 }
 
 fn State.add_order(
   edit self,
-  tx: Tx,
+  edit tx: Tx,
   id: Str,
   take batch: Batch,
   take measure: Measure,
   reason: Remark,
 ) {
+  tx.allow_when_full()  // Growers can fill the store, and that mustn't keep their labels valid.
   batch.orders.push(Order { certifier: tx.user_id, at: tx.now, reason, measure })
   @batches.put(id, batch)
 }

@@ -34,7 +34,7 @@ pub fn State.remove_plot(edit self, tx: Tx, id: Str) {
 
 pub fn State.record_finding(
   edit self,
-  tx: Tx,
+  edit tx: Tx,
   id: Str,
   observation: Observation,
   remark: Remark?,
@@ -63,6 +63,7 @@ pub fn State.record_finding(
     remark,
   }
 
+  tx.allow_when_full()  // Growers can fill the store, and that mustn't keep their labels valid.
   plot.findings.push(found)
   @plots.put(id, plot)
   found
