@@ -32,6 +32,15 @@ test "only a registrar appoints officials" {
   })
 }
 
+test "a member whose name is an email address can be appointed, and can own a plot" {
+  with_server(() => {
+    (office, ann) = (open_office(), sign_up("ann@example.fr"))
+    expect appoint(office.registrar, ann.name, inspector: true, certifier: false).status() == 200
+    id = created(office.register(ann.name, "A1"))
+    expect ann.get("/plots").text_at("items.0.id") == id
+  })
+}
+
 // ## Plots
 
 test "a plot is registered once, to a member" {
