@@ -41,6 +41,25 @@ test "a member whose name is an email address can be appointed, and can own a pl
   })
 }
 
+const name_pieces: List<Text> = ["a", "B", "é", "7", "@", ".", " ", "/", "%", "+", "?", "'"]
+
+type NamePiece = Int where 0 <= it < 12
+type Spelling = List<NamePiece> where it.size <= 6
+
+test "the registrar can name anyone who was let in" (spelling: Spelling) {
+  name = spelling.map(piece => name_pieces[piece]).join("")
+  with_server(() => {
+    office = open_office()
+    joined = anonymous().post("/join", "name={name.percent_encode()}&password=long+password", :form)
+    if joined.status() == 400 { return }
+
+    member = scenarios.as_user("member").with_login(joined)
+    expect office.register(name, "A1").text_at("owner") == joined.text_at("id")
+    expect appoint(office.registrar, name.percent_encode(), true, false).status() == 200
+    expect member.get("/appeals").status() == 200
+  })
+}
+
 // ## Plots
 
 test "a plot is registered once, to a member" {
