@@ -50,7 +50,7 @@ A lot or a batch gets the lowest grade among its origins, and a batch no more th
 
 ## Routes
 
-Every member is a grower. Growers see their own records, and officials (registrars, inspectors and certifiers) see everyone's.
+Every member is a grower. Growers see their own records, and officials (registrars, inspectors and certifiers) see everyone's. Anyone can join under any free name, even someone else's email address, so a registrar should ask a person for their account's name before giving it a plot or a duty.
 
 | Who | Route | Body |
 |-|-|-|

@@ -42,9 +42,10 @@ fn show_member(_: SignedIn<Text>, id: Str) -> MemberView {
 
 data Appointment is Json { inspector: Bool, certifier: Bool }
 
+// No name is verified here, so one that looks like an email address is found like any other.
 fn appoint(caller: Staff<Text>, request: Request, name: Str, wanted: Appointment) -> Response {
   database.write(request, caller, (state, tx) => {
-    member = error.found(tx.members.by_name(name))
+    member = error.found(tx.members.any_by_name(name))
     duties = Duties { inspector: wanted.inspector, certifier: wanted.certifier }
     state.appoint(tx, member.id, duties)
 

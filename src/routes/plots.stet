@@ -42,7 +42,7 @@ data NewPlot is Json {
 fn register(caller: Staff<Text>, request: Request, new: NewPlot) -> Response {
   NewPlot { owner_name, reference, kind, variety, registered_grade, vines } = new
   database.write(request, caller, (state, tx) => {
-    owner = error.check_field("owner_name", tx.members.by_name(owner_name), "isn't a member")
+    owner = error.check_field("owner_name", tx.members.any_by_name(owner_name), "isn't a member")
     plot = Plot { owner: owner.id, reference, kind, variety, registered_grade, vines }
     id = state.register_plot(edit tx, plot)
     Created(view(id, plot)).respond()
