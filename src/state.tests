@@ -180,6 +180,15 @@ test "a confirmed purchase gives its buyer a new lot of what they asked for" {
   expect broken_by(wants_more, "ann", state => state.force_sale(10, "scions")) == buyers_rule
 }
 
+test "two purchases can't be settled with one lot" {
+  var before = on_sale()
+  before.purchases.put("twin", before.purchases.get("sale") else panic("Bo has asked to buy"))
+  expect broken_by(before, "ann", state => {
+    state.force_sale(10, "scions")
+    _ = state.purchases.update("twin", purchase => purchase.settlement = :confirmed("new"))
+  }) == buyers_rule
+}
+
 test "nobody is given cuttings that they didn't ask to buy" {
   expect broken_by(stocked(), "ann", state => state.force_sale(10, "scions")) == buyers_rule
   expect broken_by(with_other_scions("Merlot"), "ann", state => {
