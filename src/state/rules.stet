@@ -314,12 +314,15 @@ fn purchases_settle_once(before: State, after: State, tx: Tx) -> Bool {
 }
 
 fn buyers_get_their_lots(before: State, after: State) -> Bool {
-  after.purchases.all_changes(before.purchases, (_, _, now) => match now {
+  after.purchases.all_changes(before.purchases, (id, _, now) => match now {
     some(purchase) if purchase.settlement is :confirmed(lot_id) => {
       not before.lots.has(lot_id)
         and after.lots.get(lot_id) is some(lot)
         and lot.owner == purchase.buyer
         and lot.source == :purchase(purchase.part)
+        and after.purchases.all_changes(before.purchases, (other_id, _, other) => {
+          other_id == id or other?.settlement != purchase.settlement
+        })
     }
     else => true
   })
