@@ -2,8 +2,13 @@
 
 ## Open questions about the spec
 - **What are the grades, the plausible yields and the required tests?** The spec names none. The grades are the French ones, but the figures are ours and not a regulator's, so check them before real use.
-- **How far does a positive test reach?** Here it condemns all of the plot's earlier harvests, however old. A negative test in the same season is taken for a second analysis and clears it, though the sick vines might just have been pulled up in between.
-- **Who registers a plot?** Here a registrar does. If growers did, one could take a neighbor's parcel, or hide who owns theirs.
+- **How far does a positive test reach?** Here it condemns all of the plot's earlier harvests, however old. A negative test in the same season is taken for a second analysis and clears it, even after several positives, and though the sick vines might just have been pulled up in between.
+- **May someone inspect a plot when they have a stake in its vines?** Here only the plot's owner is barred. An inspector who bought its cuttings can clear a positive test or answer a retest, and so make their own batch's labels valid again. So can an official with both duties who issued those labels, since a certifier's conflict is judged only as they act. The alternative is to refuse their findings.
+- **Who may join?** Here anyone may. Whoever knows one lot's id can then declare 100,000 purchases from each account, and they're never removed. About 300,000 fill a server with 128 MB, which stops every grower's work, and they bury the seller's real purchases. The alternative is for a registrar to admit each account.
+- **May a batch be downgraded while it's already that low for another reason?** Here it can't. So if a certifier finds dead vines while a positive test has the batch unfit, the downgrade is refused, and a second analysis makes the labels valid again. The alternative is to record it anyway.
+- **How long do cuttings keep, and how many grafts plausibly survive?** Here there's no limit on either. Ten-year-old cuttings can be grafted at their old grade, and a count of no survivors can later be raised to all of them. Unused cuttings on paper could thus cover for uninspected ones.
+- **Who registers a plot?** Here a registrar does. If growers did, one could take a neighbor's parcel, or hide who owns theirs. The registrar has to spell a reference one way, since AB12 and AB0012 count as two plots.
+- **What if a password is lost or stolen?** Here it can't be changed, a grower's plots can't be moved to a new account, and a registrar can't be dismissed.
 - **Does material step down a grade with each generation?** Here it doesn't. A plot's grade is the grade that its cuttings may claim.
 - **Who hears an appeal, and for how long can one be made?** Here it's a second certifier, and 30 days. An office with one certifier can't settle any.
 - **Can officials be trusted not to flood a record?** Here they are, since any limit on findings or orders could turn away the one that matters. A plot is saved whole, so with 10,000 long findings each new one holds up other writes for about 60 ms. The registrar can dismiss whoever does that.
@@ -28,7 +33,5 @@
 - Whoever has a lot's id may ask to buy from it, and so learns that it exists and who owns it.
 - A bundle's parts may differ in how their variety is typed, and it takes the first part's spelling.
 - A harvest or a confirmed purchase can't be withdrawn.
-- Any count of survivors up to the number of grafts is taken as plausible.
-- A certifier's conflict of interest is judged as they act. Inspecting a mother plot later doesn't undo labels that they had issued.
 - A withdrawn label is valid again if its batch regains the grade. A surrendered one never is.
 - A certifier can't take back their own order. The grower has to appeal.

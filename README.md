@@ -37,7 +37,7 @@ curl -s 127.0.0.1:8080/labels/3200
 
 ## Grades
 
-From the lowest, they're `unfit` (no labels), `standard`, `certified`, `base` and `initial`. A season runs from 1 April to 31 March. The cuttings that a plot bore in one season, which are an *origin*, get the lowest of these limits:
+From the lowest, they're `unfit` (no labels), `standard`, `certified`, `base` and `initial`. A season runs from 1 April to 31 March, in UTC. The cuttings that a plot bore in one season, which are an *origin*, get the lowest of these limits:
 
 | Limit | What it allows |
 |-|-|
@@ -96,7 +96,7 @@ The proofs take the store, sign-in and other libraries on trust, and say nothing
 - Cuttings change hands only when their seller confirms a purchase. The buyer then gets a new lot of just what they asked for.
 - No label is issued above the grade of any of its batch's origins, above a standing downgrade, or while a retest is awaited.
 - A batch's labels, less those surrendered, never outnumber its declared survivors. No number is issued twice.
-- Whoever issues labels, gives an order or rules on an appeal is a certifier who doesn't own the batch, and doesn't own and hasn't inspected any of its mother plots.
+- Whoever issues labels, gives an order or rules on an appeal is a certifier who doesn't own the batch, and doesn't own and hasn't inspected any of its mother plots. Nothing stops them from inspecting one afterward.
 - A new order has no appeal or ruling, and a new retest is answered only by a later test of that mother plot for that disease. An order is never removed, only the batch's grower appeals it, and only another certifier rules on it.
 - Every finding, lot, purchase, batch, series, order, appeal and ruling has the server's time when it was made, and keeps it.
 
@@ -116,9 +116,9 @@ The quotas, and that a plot's reference is unique.
 ## What's only tested
 
 - That a proper request is accepted and saves what was asked for. A plain model checks that for visits, tests, harvests, sales, bundles, grafts, orders, appeals, labels and surrenders, over several seasons.
-- Which season a date is in, and that the appeal period is 30 days.
+- The order of the five grades, which season a date is in, and that the appeal period is 30 days.
 - That a lot or a batch has no origins besides those of its parts, that a list leaves nothing out, and that every issued label can be found.
-- That other growers learn nothing of my records in any other way, such as a write's refusal or a list's paging. They do see the limits of the origins of cuttings that they hold, and can tell that a lot exists if they have its id.
+- That other growers learn nothing of my records in any other way, such as a write's refusal or a list's paging. They do see the limits of the origins of cuttings that they hold, and can tell that a lot exists and whose it is if they have its id. Labels are public and numbered in turn, so anyone can work out each series' size, date, varieties and status, though not its grower.
 - Simultaneous requests, crashes and power failures while labels are issued, the largest batch, and that officials can act when growers have filled the memory.
 
 The test report says that no request worked with `all`. That test only counts growers' requests, and a grower's `?all=true` has to be refused. A scene checks the officials' lists.
