@@ -100,7 +100,7 @@ The proofs take the store, sign-in and other libraries on trust, and say nothing
 - A new order has no appeal or ruling, and a new retest is answered only by a later test of that mother plot for that disease. An order is never removed, only the batch's grower appeals it, and only another certifier rules on it.
 - Every finding, lot, purchase, batch, series, order, appeal and ruling has the server's time when it was made, and keeps it.
 
-**The register never turns bad news away.** It accepts any finding by an inspector on someone else's plot. From a certifier with no stake in a batch, it accepts any downgrade below the batch's grade, and any retest of a mother plot. Whether a full store can still save them is only tested.
+**No quota keeps an official from acting.** The register accepts any finding by an inspector on someone else's plot. From a certifier with no stake in a batch, it accepts any downgrade below the batch's grade, and any retest of a mother plot. Whether a full store can still save them is only tested.
 
 **The register's answers are right for what's stored.** These proofs stop at what src/state/ returns. The routes' part, which is to pass the real caller and copy the answer into JSON, is only tested.
 
