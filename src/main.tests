@@ -113,6 +113,8 @@ test "an inspector records visits and tests on other people's plots" {
     expect visit(office.inspector, id, vines: -1).status() == 400
     own = created(office.register("ines", "I1"))
     expect refusal(visit(office.inspector, own)) == "403 conflict_of_interest"
+    expect refusal(analyze(office.inspector, own, "fanleaf", "positive"))
+      == "403 conflict_of_interest"
 
     expect visit(office.inspector, id, "certified", 8).int_at("season") == 2026
     expect analyze(office.inspector, id, "leafroll", "positive").status() == 201
@@ -526,6 +528,86 @@ test "an order can be appealed for 30 days" {
     expect appeal(ann, batch, 1).status() == 201
     wait(minute)
     expect refusal(appeal(ann, batch, 2)) == "409 too_late"
+  })
+}
+
+// ## An inspector's stake
+
+fn expect_stake(inspector: TestClient, plot: Str) {
+  expect refusal(analyze(inspector, plot, "fanleaf", "negative")) == "403 conflict_of_interest"
+  expect refusal(visit(inspector, plot)) == "403 conflict_of_interest"
+}
+
+test "an inspector who grafted a plot's cuttings can condemn it, but can't clear it" {
+  with_server(() => {
+    office = open_office()
+    ivo = office.add_dual_official("ivo")
+    Nursery { grower: ann, scion_plot, scions, roots, .. } = office.open_nursery("ann")
+    batch = created(graft(ivo, sell(ann, ivo, scions, 50), sell(ann, ivo, roots, 50), 50))
+    expect survive(ivo, batch, 40).status() == 200
+    expect issue(office.certifier, batch, 40).status() == 201
+    expect order_retest(office.certifier, batch, scion_plot).status() == 201
+
+    expect_stake(ivo, scion_plot)
+    expect label_status(1) == "suspended"
+    expect analyze(ivo, scion_plot, "fanleaf", "positive").status() == 201
+    expect_stake(ivo, scion_plot)
+    expect label_status(1) == "withdrawn"
+    expect analyze(office.inspector, scion_plot, "fanleaf", "negative").status() == 201
+    expect label_status(1) == "valid"
+  })
+}
+
+test "an inspector who labeled a batch can't clear its plots, even once the labels are back" {
+  with_server(() => {
+    office = open_office()
+    ivo = office.add_dual_official("ivo")
+    Nursery { grower: ann, scion_plot, root_plot, batch, .. } = office.open_nursery("ann")
+    expect issue(ivo, batch, 40).status() == 201
+    expect analyze(office.inspector, scion_plot, "fanleaf", "positive").status() == 201
+
+    expect_stake(ivo, scion_plot)
+    expect label_status(1) == "withdrawn"
+    expect visit(ivo, office.sound_plot("ann", "ANN3")).status() == 201
+    expect ann.post("/series/1/surrender", "").status() == 200
+    expect_stake(ivo, root_plot)
+  })
+}
+
+test "an order or a ruling is a lasting stake in each of the batch's plots" {
+  with_server(() => {
+    office = open_office()
+    (ivo, jo) = (office.add_dual_official("ivo"), office.add_dual_official("jo"))
+    Nursery { grower: ann, scion_plot, root_plot, batch, .. } = office.open_nursery("ann")
+    given = if each(true, false) {
+      downgrade(ivo, batch, "standard")
+    } else {
+      order_retest(ivo, batch, root_plot)
+    }
+
+    expect given.status() == 201
+    expect appeal(ann, batch, 1).status() == 201
+    expect rule(jo, batch, 1, each("upheld", "overturned")).status() == 201
+    unrelated = office.sound_plot("ann", "ANN3")
+    for official in [ivo, jo] {
+      for plot in [scion_plot, root_plot] { expect_stake(official, plot) }
+      expect visit(official, unrelated).status() == 201
+    }
+  })
+}
+
+test "a purchase is a stake once it's confirmed, and earlier findings still count" {
+  with_server(() => {
+    office = open_office()
+    ivo = office.add_dual_official("ivo")
+    Nursery { grower: ann, scion_plot, scions, .. } = office.open_nursery("ann")
+    purchases = List.filled_by(2, _ => created(ivo.post("/purchases", part(scions, 10))))
+    expect ann.post("/purchases/{purchases[0]}/cancel", "").status() == 200
+    expect visit(ivo, scion_plot, "certified").status() == 201
+
+    bought = ann.post("/purchases/{purchases[1]}/confirm", "").text_at("new_lot")
+    expect_stake(ivo, scion_plot)
+    expect ivo.get("/lots/{bought}").text_at("grade") == "certified"
   })
 }
 

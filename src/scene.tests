@@ -184,6 +184,13 @@ pub fn Office.add_certifier(self, name: Str) -> TestClient {
   client
 }
 
+// Signs up someone who is both an inspector and a certifier.
+pub fn Office.add_dual_official(self, name: Str) -> TestClient {
+  client = sign_up(name)
+  expect appoint(@registrar, name, inspector: true, certifier: true).status() == 200
+  client
+}
+
 pub fn appeal(by: TestClient, batch: Str, number: Int) -> Reply {
   by.post("/batches/{batch}/orders/{number}/appeal", `{"grounds":"the vines are sound"}`)
 }
