@@ -960,6 +960,34 @@ fn Trial.check_batch(self, at: Int) {
   }
 }
 
+// Makes every grower and certifier an inspector, and has each try a finding on each plot. The model
+// isn't told of those, so this comes last.
+fn Trial.check_stakes(edit self) {
+  for who, client in @growers + @certifiers {
+    expect appoint(@office.registrar, client.name, true, false).status() == 200
+    for at, plot in @model.plots {
+      has_stake = if who < 2 {
+        @model.grower_has_stake(who, at)
+      } else {
+        @model.certifier_has_stake(who - 2, at)
+      }
+
+      found = ["visit", "negative", "positive"][@rng.below(3)]
+      reply = if found == "visit" {
+        visit(client, plot.id, grade_names[@rng.below(5)])
+      } else {
+        analyze(client, plot.id, diseases[@rng.below(2)], found)
+      }
+
+      if plot.owner == who or (has_stake and found != "positive") {
+        expect refusal(reply) == "403 conflict_of_interest"
+      } else {
+        expect reply.status() == 201
+      }
+    }
+  }
+}
+
 // Ann has four sound plots and Bo has two. Each kind has one plot of an odd variety.
 fn start_trial(seed: u64) -> Trial {
   growers: List<TestClient> = [sign_up("ann"), sign_up("bo")]
@@ -996,6 +1024,7 @@ test "the server agrees with a plain model" (seed: u64) {
       trial.model.batches.filter(batch => batch.orders.any(order => order.stage == :appealed))
     expect listed_ids(trial.office.certifier, "/appeals", false).sorted()
       == appealed.map(batch => batch.id)
+    trial.check_stakes()
   })
 }
 

@@ -150,6 +150,25 @@ pub fn Model.add_test(edit self, plot: Int, disease: Text, is_positive: Bool) {
   }
 }
 
+fn Model.comes_from(self, lots: [Int], plot: Int) -> Bool {
+  @origins(lots).any(origin => origin.plot == plot)
+}
+
+pub fn Model.grower_has_stake(self, grower: Int, plot: Int) -> Bool {
+  any at in 0..@lots.size { @lots[at].owner == grower and @comes_from([at], plot) }
+}
+
+// There are two certifiers. The first issues all labels, and each rules on the other's orders.
+pub fn Model.certifier_has_stake(self, certifier: Int, plot: Int) -> Bool {
+  @batches.any(batch => {
+    has_labeled = certifier == 0 and not batch.series.is_empty()
+    has_judged = batch.orders.any(
+      order => order.certifier == certifier or order.stage is :upheld | :overturned
+    )
+    (has_labeled or has_judged) and @comes_from(batch.parents, plot)
+  })
+}
+
 pub fn Model.next_label(self) -> Int {
   1 + @batches.sum(batch => batch.series.sum(series => series.count))
 }

@@ -9,6 +9,7 @@ part state/orders
 part state/plots
 part state/purchases
 part state/rules
+part state/stakes
 
 import error
 import json { Json }

@@ -1,6 +1,6 @@
 // These tests break each rule in state/rules.stet on purpose. The routes never do, so nothing else
 // would notice if a rule were weakened or removed.
-import ./model/finding { Visit }
+import ./model/finding { HealthTest, Outcome, Visit }
 import ./model/lot { Source }
 import ./model/plot { Reference, Variety }
 
@@ -129,15 +129,15 @@ fn State.confirm_sale(edit self, lot_id: Str) {
   _ = @purchases.update("sale", purchase => purchase.settlement = :confirmed(lot_id))
 }
 
-// Takes ten of Ann's scions, and gives Bo a lot of `count` that's said to come from `plot`.
-fn State.force_sale(edit self, count: Count, plot: Str) {
+// Takes ten of Ann's scions, and gives the buyer a lot of `count` that's said to come from `plot`.
+fn State.force_sale(edit self, count: Count, plot: Str, buyer: Str = "bo") {
   @confirm_sale("new")
   sold = @lots.get("scions") else panic("Ann has scions")
   @lots.put("scions", Lot { ..sold, used: 10 })
   source: Source = :purchase(Part { lot: "scions", count: 10 })
   @lots.put("new", Lot {
     ..sold,
-    owner: "bo",
+    owner: buyer,
     source,
     count,
     origins: [Origin { plot, season: 1969 }],
@@ -432,6 +432,37 @@ test "only the grower appeals, and only another impartial certifier rules" {
     expect may_set_orders(under_order(appealed), judge, [ruled]) == (judge == "dan")
     expect not may_set_orders(under_order(given), judge, [ruled])
   }
+}
+
+// Dan holds a lot from the plot "scions", or has labeled, ordered or ruled on Ann's batch.
+fn with_dans_stake() -> State {
+  var state = grafted()
+  ruling = Ruling { certifier: "dan", at: Moment.epoch(), verdict: :upheld, reason: "seen" }
+  appeal = Appeal { at: Moment.epoch(), grounds: "the vines are sound", ruling }
+  match each("lot", "labels", "order", "ruling") {
+    "lot" => state.force_sale(10, "scions", buyer: "dan")
+    "labels" => state.force_labels("dan")
+    "order" => state.edit_batch(batch => batch.orders.push(order_by("dan")))
+    else => state.edit_batch(batch => batch.orders.push(Order { ..order_by("cleo"), appeal }))
+  }
+
+  state
+}
+
+test "someone with a stake in a plot records only positive tests there" {
+  (before, inspector) = (with_dans_stake(), each("dan", "ines"))
+  outcome: Outcome? = each(none, some(Outcome.negative), some(Outcome.positive))
+  var found = visit_by(inspector)
+  if outcome is some(made) {
+    found.observation = :health_test(HealthTest { disease: :fanleaf, outcome: made })
+  }
+
+  broken = broken_by(before, inspector, state => {
+    _ = state.plots.update("scions", plot => plot.findings.push(found))
+  })
+
+  rule = "someone with a stake in a plot records only positive tests there"
+  expect broken == if inspector == "dan" and outcome != :positive { rule } else { "" }
 }
 
 const dates_rule = "records are dated by the server's clock"

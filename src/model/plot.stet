@@ -105,3 +105,18 @@ pub proof fn bad_cuttings_get_no_grade(
       and not finding.condemns(plot.findings, at, disease, season)
   }
 }
+
+// Why even someone with a stake in the plot may record a positive test. It answers a retest, but
+// leaves every season's cuttings unfit, so it can't raise a grade or make a label valid.
+pub proof fn a_positive_test_helps_nobody(
+  plot: Plot,
+  season: Season,
+  harvested: Int,
+  disease: Disease,
+) {
+  claim if plot.findings.last()?.outcome(disease) == :positive {
+    plot.limits(season, harvested).grade() == :unfit
+  }
+
+  bad_cuttings_get_no_grade(plot, season, harvested, disease, plot.findings.size - 1)
+}

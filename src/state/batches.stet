@@ -1,13 +1,30 @@
 // Grafts and their survivors.
 part of state
 
-data BatchIndexes { owner: store.Index<Text>, appealed: store.Index<Moment> }
+data BatchIndexes {
+  owner: store.Index<Text>,
+  appealed: store.Index<Moment>,
+  judge: store.Index<Text>,  // whoever gave one of its orders, or ruled on one
+}
 
 BatchIndexes is store.Indexes<Text, Batch> {
   fn add_keys(edit self, _id: Text, batch: Batch) {
+    claim every id: Text {
+      @owner.has(id) == ((old @owner).has(id) or id == batch.owner)
+    }
+
+    claim every id: Text {
+      @judge.has(id)
+        == ((old @judge).has(id) or any given in batch.orders { gave_or_ruled_on(id, given) })
+    }
+
     @owner.add(batch.owner)
     waiting_since = batch.orders.filter_map(given => given.pending_appeal()?.at).min()
     if waiting_since is some(since) { @appealed.add(since) }
+    for given in batch.orders {
+      @judge.add(given.certifier)
+      if given.appeal?.ruling is some(ruling) { @judge.add(ruling.certifier) }
+    }
   }
 }
 

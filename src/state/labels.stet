@@ -1,10 +1,13 @@
 // Numbered labels.
 part of state
 
-data SeriesIndexes { batch: store.Index<Text> }
+data SeriesIndexes { batch: store.Index<Text>, certifier: store.Index<Text> }
 
 SeriesIndexes is store.Indexes<Int, Series> {
-  fn add_keys(edit self, _first: Int, series: Series) { @batch.add(series.batch) }
+  fn add_keys(edit self, _first: Int, series: Series) {
+    @batch.add(series.batch)
+    @certifier.add(series.certifier)
+  }
 }
 
 // The certifier names the grade, so that they never sign for one that changed after they looked.

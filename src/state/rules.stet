@@ -34,6 +34,12 @@ pub State is saved_state.Stored {
     )
     proved require kept_findings
 
+    kept_stakes = tx.keeps_rule(
+      "someone with a stake in a plot records only positive tests there",
+      stakeholders_only_condemn(before, after, tx),
+    )
+    proved require kept_stakes
+
     kept_own_plot =
       tx.keeps_rule("a harvest is from the grower's own plot", harvests_own_plot(before, after, tx))
     proved require kept_own_plot
@@ -202,6 +208,14 @@ fn findings_only_grow(before: State, after: State, tx: Tx) -> Bool {
         and plot == Plot { ..earlier, findings: earlier.findings + [added] }
     }
     else => true
+  })
+}
+
+fn stakeholders_only_condemn(before: State, after: State, tx: Tx) -> Bool {
+  after.plots.all_changes(before.plots, (id, _, now) => match now?.findings.last() {
+    some(added) => (added.observation is :health_test(made) and made.outcome == :positive)
+      or not before.has_stake(tx.user_id, id)
+    none => true
   })
 }
 
