@@ -3,7 +3,6 @@
 ## Open questions about the spec
 - **What are the grades, the plausible yields and the required tests?** The spec names none. The grades are the French ones, but the figures are ours and not a regulator's, so check them before real use.
 - **How far does a positive test reach?** Here it condemns all of the plot's earlier harvests, however old. A negative test in the same season is taken for a second analysis and clears it, even after several positives, and though the sick vines might just have been pulled up in between.
-- **May someone inspect a plot when they have a stake in its vines?** Here only the plot's owner is barred. An inspector who bought its cuttings can clear a positive test or answer a retest, and so make their own batch's labels valid again. So can an official with both duties who issued those labels, since a certifier's conflict is judged only as they act. The alternative is to refuse their findings.
 - **Who may join?** Here anyone may. Whoever knows one lot's id can then declare 100,000 purchases from each account, and they're never removed. About 300,000 fill a server with 128 MB, which stops every grower's work, and they bury the seller's real purchases. The alternative is for a registrar to admit each account.
 - **May a batch be downgraded while it's already that low for another reason?** Here it can't. So if a certifier finds dead vines while a positive test has the batch unfit, the downgrade is refused, and a second analysis makes the labels valid again. The alternative is to record it anyway.
 - **How long do cuttings keep, and how many grafts plausibly survive?** Here there's no limit on either. Ten-year-old cuttings can be grafted at their old grade, and a count of no survivors can later be raised to all of them. Unused cuttings on paper could thus cover for uninspected ones.
@@ -24,6 +23,7 @@
 8. A buyer is told the varieties of the mother plots, and gets just the cuttings that they asked for.
 9. Whatever is declared or found is dated by the server's clock, so nothing can be backdated into another season.
 10. However long a plot's or a batch's history is, an official's finding, downgrade or retest is still accepted.
+11. Nobody with a stake in a plot can record a finding that improves its cuttings' grades or makes a label valid.
 
 ## Other rules
 - A finding is never edited or removed. A new one corrects it.

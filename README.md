@@ -77,6 +77,8 @@ Every member is a grower. Growers see their own records, and officials (registra
 | | `GET /plots/:id/findings`, `/batches/:id/series`, `/members/:id`, `POST /logout` | |
 | Official | `GET /appeals` | The batches that await a ruling |
 
+An inspector has a *stake* in a plot once they've held a lot that comes from it, or have issued labels, given an order or ruled on an appeal for a batch that comes from it. From then on, their visits and negative tests there get 403 `conflict_of_interest`. Their positive tests are still accepted, and their earlier findings still count.
+
 A list has `items`, and a `next` to pass as `?from=` if there's more. A refusal looks like `{"error": "implausible_yield", "message": "…"}`. A write that repeats an `idempotency-key` header gets the first reply, and isn't done again.
 
 A lot has at most 100,000,000 cuttings from 50 origins, and a bundle 50 parts. A grower has at most 100,000 each of lots, purchases and batches. Nothing limits a plot's findings or a batch's orders.
@@ -96,11 +98,12 @@ The proofs take the store, sign-in and other libraries on trust, and say nothing
 - Cuttings change hands only when their seller confirms a purchase. The buyer then gets a new lot of just what they asked for.
 - No label is issued above the grade of any of its batch's origins, above a standing downgrade, or while a retest is awaited.
 - A batch's labels, less those surrendered, never outnumber its declared survivors. No number is issued twice.
-- Whoever issues labels, gives an order or rules on an appeal is a certifier who doesn't own the batch, and doesn't own and hasn't inspected any of its mother plots. Nothing stops them from inspecting one afterward.
+- Whoever issues labels, gives an order or rules on an appeal is a certifier who doesn't own the batch, and doesn't own and hasn't inspected any of its mother plots.
+- Someone with a stake in a plot records no finding there but a positive test. That leaves all of its cuttings unfit, so it can't raise a grade or make a label valid.
 - A new order has no appeal or ruling, and a new retest is answered only by a later test of that mother plot for that disease. An order is never removed, only the batch's grower appeals it, and only another certifier rules on it.
 - Every finding, lot, purchase, batch, series, order, appeal and ruling has the server's time when it was made, and keeps it.
 
-**No quota keeps an official from acting.** The register accepts any finding by an inspector on someone else's plot. From a certifier with no stake in a batch, it accepts any downgrade below the batch's grade, and any retest of a mother plot. Whether a full store can still save them is only tested.
+**No quota keeps an official from acting.** The register accepts any positive test by an inspector on someone else's plot, and any other finding unless they have a stake in it. From a certifier with no stake in a batch, it accepts any downgrade below the batch's grade, and any retest of a mother plot. Whether a full store can still save them is only tested.
 
 **The register's answers are right for what's stored.** These proofs stop at what src/state/ returns. The routes' part, which is to pass the real caller and copy the answer into JSON, is only tested.
 

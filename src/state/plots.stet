@@ -40,10 +40,12 @@ pub fn State.record_finding(
   remark: Remark?,
 ) -> Finding {
   // What an inspector finds on someone else's plot is always recorded, since refusing it could
-  // leave sick vines with valid labels.
+  // leave sick vines with valid labels. If they have a stake in it, that goes for positive tests.
   claim if (old @duties).row(tx.user_id)?.inspector == true
       and (old @plots).row(id) is some(earlier)
-      and earlier.owner != tx.user_id {
+      and earlier.owner != tx.user_id
+      and ((observation is :health_test(made) and made.outcome == :positive)
+        or not is_stakeholder(old self, tx.user_id, id)) {
     succeeds
       and result.observation == observation
       and @plots.row(id)?.findings == earlier.findings + [result]
@@ -53,6 +55,14 @@ pub fn State.record_finding(
   var plot = error.found(@plots.get(id))
   if plot.owner == tx.user_id {
     fail error.forbidden("nobody inspects their own plot", code: "conflict_of_interest")
+  }
+
+  is_positive = observation is :health_test(made) and made.outcome == :positive
+  if not is_positive and @has_stake(tx.user_id, id) {
+    fail error.forbidden(
+      "you have a stake in this plot, and may only record a positive test",
+      code: "conflict_of_interest",
+    )
   }
 
   found = Finding {
