@@ -515,6 +515,41 @@ test "a won appeal lifts only its own order, and never raises a batch above its 
   })
 }
 
+test "a downgrade of a batch that's already unfit outlasts a second analysis" {
+  with_server(() => {
+    office = open_office()
+    dan = office.add_certifier("dan")
+    Nursery { grower: ann, scion_plot, batch, .. } = office.open_nursery("ann")
+    expect issue(office.certifier, batch, 40).status() == 201
+    expect analyze(office.inspector, scion_plot, "fanleaf", "positive").status() == 201
+    expect downgrade(office.certifier, batch, "unfit").status() == 201
+
+    expect analyze(office.inspector, scion_plot, "fanleaf", "negative").status() == 201
+    expect ann.get("/batches/{batch}").text_at("grade") == "unfit"
+    expect label_status(1) == "withdrawn"
+    expect appeal(ann, batch, 1).status() == 201
+    expect rule(dan, batch, 1, "overturned").status() == 201
+    expect label_status(1) == "valid"
+  })
+}
+
+test "each downgrade is recorded, and stands when another is overturned" {
+  with_server(() => {
+    office = open_office()
+    (cleo, dan) = (office.certifier, office.add_certifier("dan"))
+    Nursery { grower: ann, batch, .. } = office.open_nursery("ann")
+    expect issue(cleo, batch, 40).status() == 201
+    for (certifier, grade) in [(cleo, "standard"), (dan, "standard"), (cleo, "certified")] {
+      lowered = downgrade(certifier, batch, grade)
+      expect lowered.status() == 201 and lowered.text_at("grade") == "standard"
+    }
+
+    expect refusal(downgrade(cleo, batch, "initial")) == "409 not_lower"
+    expect appeal(ann, batch, 1).status() == 201
+    expect rule(dan, batch, 1, "overturned").text_at("grade") == "standard"
+  })
+}
+
 test "an order can be appealed for 30 days" {
   with_server(() => {
     office = open_office()
