@@ -882,7 +882,7 @@ fn Trial.give_order(edit self, at: Int, plot: Int, disease: Text) {
   (certifier, to) = (@rng.below(2), @rng.below(5))
   by = copy @certifiers[certifier]
   (reply, measure, is_allowed) = if @rng.below(3) == 0 {
-    (downgrade(by, id, grade_names[to]), ModelMeasure.downgrade(to), to < @model.batch_grade(at))
+    (downgrade(by, id, grade_names[to]), ModelMeasure.downgrade(to), grade_names[to] != "initial")
   } else {
     (
       order_retest(by, id, @model.plots[plot].id, disease),

@@ -2,11 +2,15 @@
 part of state
 
 pub fn State.downgrade(edit self, edit tx: Tx, id: Str, to: Grade, reason: Remark) {
-  // Nothing stops a certifier with no stake in the batch from lowering its grade.
+  // Nothing stops a certifier with no stake in the batch from putting a limit on its grade.
+  // Whatever else holds the batch down today may be gone tomorrow.
   claim if (old @batches).row(id) is some(earlier)
       and is_impartial_certifier(old self, tx.user_id, earlier)
-      and to.rank < (old self).batch_grade(earlier).rank {
+      and to != :initial {
     succeeds
+      and @batches.row(id)?.orders
+        == earlier.orders
+          + [Order { certifier: tx.user_id, at: tx.now, reason, measure: :downgrade(to) }]
   }
 
   // The order takes effect at once.
