@@ -70,7 +70,7 @@ Every member is a grower. Growers see their own records, and officials (registra
 | | `POST /batches/:id/orders/:number/appeal` | `grounds`. Once for each order, within 30 days. The order stands meanwhile |
 | | `POST /series/:first/surrender` | Hands back a whole series, so its vines can be labeled again |
 | Certifier with no stake in the batch | `POST /batches/:id/series` | `count`, and the batch's `grade` |
-| | `POST /batches/:id/downgrades` | `grade`, `reason` |
+| | `POST /batches/:id/downgrades` | `grade` (any but `initial`), `reason`. It's recorded even if the batch is already that low |
 | | `POST /batches/:id/retests` | `plot`, `disease`, `reason`. Labels wait for that plot's next test for that disease |
 | | `POST /batches/:id/orders/:number/ruling` | `verdict` (`upheld` or `overturned`), `reason`. Not on their own order |
 | Member | `GET /plots`, `/lots`, `/purchases`, `/batches`, and each with `/:id` | An official adds `?all=true` to list everyone's |
@@ -103,7 +103,7 @@ The proofs take the store, sign-in and other libraries on trust, and say nothing
 - A new order has no appeal or ruling, and a new retest is answered only by a later test of that mother plot for that disease. An order is never removed, only the batch's grower appeals it, and only another certifier rules on it.
 - Every finding, lot, purchase, batch, series, order, appeal and ruling has the server's time when it was made, and keeps it.
 
-**No quota keeps an official from acting.** The register accepts any positive test by an inspector on someone else's plot, and any other finding unless they have a stake in it. From a certifier with no stake in a batch, it accepts any downgrade below the batch's grade, and any retest of a mother plot. Whether a full store can still save them is only tested.
+**No quota keeps an official from acting.** The register accepts any positive test by an inspector on someone else's plot, and any other finding unless they have a stake in it. From a certifier with no stake in a batch, it accepts any retest of a mother plot, and records any downgrade below initial, whatever the batch's grade or other orders. Whether a full store can still save them is only tested.
 
 **The register's answers are right for what's stored.** These proofs stop at what src/state/ returns. The routes' part, which is to pass the real caller and copy the answer into JSON, is only tested.
 

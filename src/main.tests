@@ -377,7 +377,7 @@ test "a downgrade withdraws higher labels, which count until they're surrendered
     office = open_office()
     Nursery { grower: ann, batch, .. } = office.open_nursery("ann")
     expect issue(office.certifier, batch, 40).status() == 201
-    expect refusal(downgrade(office.certifier, batch, each("base", "initial"))) == "409 not_lower"
+    expect refusal(downgrade(office.certifier, batch, "initial")) == "409 not_lower"
 
     lowered = downgrade(office.certifier, batch, "standard")
     expect lowered.text_at("grade") == "standard"

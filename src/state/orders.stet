@@ -19,9 +19,8 @@ pub fn State.downgrade(edit self, edit tx: Tx, id: Str, to: Grade, reason: Remar
   }
 
   batch = @batch_to_certify(tx, id)
-  batch_grade = @batch_grade(batch)
-  if to.rank >= batch_grade.rank {
-    fail error.conflict("the batch's grade is {batch_grade}", code: "not_lower")
+  if to == :initial {
+    fail error.conflict("initial is the highest grade", code: "not_lower")
   }
 
   @add_order(edit tx, id, batch, :downgrade(to), reason)
