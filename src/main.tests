@@ -738,6 +738,89 @@ test "a bundle of one plot's harvests in two seasons has the grade of the worse 
   })
 }
 
+fn wait_until(moment: Str) {
+  until = time.parse(moment) else panic("that isn't a time")
+  wait(until - Moment.from_ms(checkpoint().at))
+}
+
+// Ann has her nursery's old lots, which were cut on 1 March 2027, and new ones from 1 April.
+data TwoHarvests { nursery: Nursery, new_scions: Text, new_roots: Text }
+
+fn harvest_twice() -> TwoHarvests {
+  nursery = open_office().open_nursery("ann")
+  wait_until("2027-04-01T00:00:00Z")
+  lots = [nursery.scion_plot, nursery.root_plot].map(plot => {
+    expect visit(log_in("ines"), plot).status() == 201
+    created(harvest(log_in("ann"), plot, 100))
+  })
+
+  TwoHarvests { nursery, new_scions: lots[0], new_roots: lots[1] }
+}
+
+test "a lot shows how long its oldest cuttings keep" {
+  with_server(() => {
+    TwoHarvests { nursery, new_scions, .. } = harvest_twice()
+    (ann, parts) = (log_in("ann"), [(nursery.scions, 1), (new_scions, 9)])
+    for listed in [parts.sorted(), parts.sorted().reversed()] {
+      expect bundle(ann, listed).text_at("use_by") == "2027-09-30"
+    }
+
+    lots = ann.get("/lots")
+    for at, year in [2027, 2027, 2028, 2028, 2027, 2027] {
+      expect lots.text_at("items.{at}.use_by") == "{year}-09-30"
+      expect ann.get("/lots/{lots.text_at("items.{at}.id")}").text_at("use_by") == "{year}-09-30"
+    }
+  })
+}
+
+test "cuttings can be grafted, bundled and sold through 30 September, and no later" {
+  with_server(() => {
+    TwoHarvests { nursery, new_scions, new_roots } = harvest_twice()
+    wait_until("2027-09-30T23:59:00Z")
+    (office, ann, bo) = (return_to_office(), log_in("ann"), sign_up("bo"))
+    mixed = created(bundle(ann, [(new_scions, 10), (nursery.scions, 10)]))
+    resold = sell(bo, ann, sell(ann, bo, mixed, 5), 5)
+    purchase = created(bo.post("/purchases", part(nursery.scions, 5)))
+    batch = created(graft(ann, mixed, new_roots, 5))
+
+    wait(minute)
+    for reply in [
+      graft(ann, mixed, new_roots, 5),
+      graft(ann, resold, new_roots, 5),
+      graft(ann, new_scions, nursery.roots, 5),
+      bundle(ann, [(new_scions, 5), (nursery.scions, 5)]),
+      ann.post("/purchases/{purchase}/confirm", ""),
+    ] {
+      expect refusal(reply) == "409 expired"
+    }
+
+    expect ann.get("/lots/{new_scions}").int_at("left") == 90
+    expect graft(ann, new_scions, new_roots, 5).status() == 201
+    expect survive(ann, batch, 5).status() == 200
+    expect issue(office.certifier, batch, 5).text_at("status") == "valid"
+  })
+}
+
+test "an expired lot keeps its grade, can be asked for, and is as hidden as any other" {
+  with_server(() => {
+    Nursery { scions, roots, .. } = open_office().open_nursery("ann")
+    wait_until("2030-03-01T00:00:00Z")
+    (office, ann) = (return_to_office(), log_in("ann"))
+    Nursery { grower: bo, scions: bos_scions, roots: bos_roots, .. } = office.open_nursery("bo")
+    expect refusal(graft(ann, scions, roots, 1)) == "409 expired"
+    expect ann.get("/lots/{scions}").text_at("grade") == "base"
+    for grower in [ann, bo] {
+      expect graft(grower, scions, bos_roots, 1).status() == 404
+      expect bundle(grower, [(scions, 1), (bos_scions, 1)]).status() == 404
+    }
+
+    purchase = "/purchases/{created(bo.post("/purchases", part(scions, 1)))}"
+    expect bo.post("{purchase}/confirm", "").status() == 403
+    expect office.certifier.post("{purchase}/confirm", "").status() == 404
+    expect bo.post("{purchase}/cancel", "").status() == 200
+  })
+}
+
 // ## A plain model
 
 // The server's clients, and what the model expects of it. Each step picks its own arguments, and
