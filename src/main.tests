@@ -890,7 +890,7 @@ fn Trial.trade(edit self, at: Int) {
   count = @amount(left)
   purchase = created(@growers[1 - owner].post("/purchases", part(id, count)))
   reply = @growers[owner].post("/purchases/{purchase}/confirm", "")
-  if not accepted(reply, count <= left) { return }
+  if not accepted(reply, count <= left and @model.keeps(at)) { return }
   @model.lots[at].left -= count
   @model.lots.push(ModelLot {
     id: reply.text_at("new_lot"),
@@ -916,9 +916,10 @@ fn Trial.join(edit self, first: Int, second: Int) {
 
   is_alike = not is_bundle or @model.variety(first) == @model.variety(second)
   is_theirs = a.owner == b.owner
+  is_fresh = @model.keeps(first) and @model.keeps(second)
   if not accepted(
     reply,
-    first != second and is_alike and is_theirs and count <= min(a.left, b.left),
+    first != second and is_alike and is_theirs and is_fresh and count <= min(a.left, b.left),
   ) {
     return
   }
@@ -1013,9 +1014,16 @@ fn Trial.work_on(edit self, batch: Int, plot: Int, disease: Text) {
   @check_batch(batch)
 }
 
+// Usually a lot that still keeps, or few batches would be grafted once years have passed.
+fn Trial.pick_lot(edit self) -> Int {
+  fresh = List.filled_by(@model.lots.size, at => at).filter(at => @model.keeps(at))
+  if fresh.is_empty() or @rng.below(8) == 0 { return @rng.below(max(@model.lots.size, 1)) }
+  fresh[@rng.below(fresh.size)]
+}
+
 fn Trial.step(edit self) {
   (lots, batches) = (@model.lots.size, @model.batches.size)
-  (first, second) = (@rng.below(max(lots, 1)), @rng.below(max(lots, 1)))
+  (first, second) = (@pick_lot(), @pick_lot())
   (plot, batch) = (@rng.below(@model.plots.size), @rng.below(max(batches, 1)))
   (disease, is_positive) = (diseases[@rng.below(2)], @rng.below(4) == 0)
   match @rng.below(24) {
@@ -1051,6 +1059,7 @@ fn Trial.check_lot(self, at: Int) {
   lot = @model.lots[at]
   shown = @growers[lot.owner].get("/lots/{lot.id}")
   expect shown.int_at("left") == lot.left
+  expect shown.text_at("use_by") == "{@model.oldest_season(at) + 1}-09-30"
   expect shown.text_at("variety") == @model.variety(at)
   expect shown.text_at("grade") == grade_names[@model.lowest([at])]
   @model.check_origins(shown, [at])

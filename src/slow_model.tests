@@ -103,9 +103,11 @@ pub data Model {
   batches: List<ModelBatch> = [],
 }
 
-pub fn Model.season(self) -> Int {
+pub fn Model.season(self) -> Int { season_on(@day) }
+
+fn season_on(day: Int) -> Int {
   var season = 2026, next_april = 31
-  while next_april <= @day {
+  while next_april <= day {
     season += 1
     next_april += if (season + 1) % 4 == 0 { 366 } else { 365 }
   }
@@ -125,6 +127,13 @@ pub fn Model.origins(self, lots: [Int]) -> List<ModelOrigin> {
 }
 
 pub fn Model.variety(self, lot: Int) -> Text { @plots[@origins([lot])[0].plot].variety }
+
+pub fn Model.oldest_season(self, lot: Int) -> Int {
+  @origins([lot]).map(origin => origin.season).min() else panic("every lot goes back to a harvest")
+}
+
+// April to September have 183 days.
+pub fn Model.keeps(self, lot: Int) -> Bool { season_on(@day - 183) <= @oldest_season(lot) }
 
 pub fn Model.lowest(self, lots: [Int]) -> Int {
   grades = @origins(lots).map(origin => @plots[origin.plot].grade(origin.season))

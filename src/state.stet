@@ -13,6 +13,7 @@ part state/stakes
 
 import error
 import json { Json }
+import time
 import unicode
 import server/http
 import server/saved_state { Tx }

@@ -3,6 +3,7 @@
 import ./model/finding { HealthTest, Outcome, Visit }
 import ./model/lot { Source }
 import ./model/plot { Reference, Variety }
+import ./model/season { Season }
 
 fn tx_of(user_id: Str) -> Tx {
   role = if user_id == "registrar" { registrar_role } else { 0 }
@@ -251,6 +252,22 @@ test "a graft takes exactly one cutting of each kind, and has the origins of bot
     == "no cutting appears or disappears"
   expect broken_by(stocked(), "ann", state => state.force_graft(plots: [each("scions", "roots")]))
     == "a graft takes a cutting of each kind, and has the origins of both"
+}
+
+test "no expired cutting is used" {
+  var before = stocked()
+  cut_in: Season = each(1968, 1969)  // It's January 1970.
+  _ = before.lots.update("scions", lot => lot.origins.push(Origin {
+    plot: "scions",
+    season: cut_in,
+  }))
+
+  broken = broken_by(before, "ann", state => {
+    state.force_graft()
+    state.edit_batch(batch => batch.origins.push(Origin { plot: "scions", season: cut_in }))
+  })
+
+  expect broken == if cut_in == 1968 { "no expired cutting is used" } else { "" }
 }
 
 test "a batch keeps its ingredients, and only its owner counts its survivors" {

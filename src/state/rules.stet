@@ -60,6 +60,9 @@ pub State is saved_state.Stored {
     )
     proved require kept_lots
 
+    kept_fresh = tx.keeps_rule("no expired cutting is used", draws_are_fresh(before, after, tx))
+    proved require kept_fresh
+
     kept_cuttings = tx.keeps_rule(
       "no cutting appears or disappears",
       conserves(before, after, :scion) and conserves(before, after, :rootstock),
@@ -265,6 +268,16 @@ fn lots_only_get_used(before: State, after: State, tx: Tx) -> Bool {
         and lot == Lot { ..earlier, used: lot.used }
     }
   })
+}
+
+// This doesn't call `Lot.use_by`, so that one slip can't get past both the code and its rule.
+fn draws_are_fresh(before: State, after: State, tx: Tx) -> Bool {
+  today = time.date(tx.now)
+  oldest_season = if today.month <= 9 { today.year - 1 } else { today.year }
+  after.lots.all_old_rows(
+    before.lots,
+    lot => lot.origins.all(origin => origin.season >= oldest_season),
+  )
 }
 
 // The stock of each kind goes up by what's harvested, and down by one for each graft.
