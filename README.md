@@ -48,6 +48,8 @@ From the lowest, they're `unfit` (no labels), `standard`, `certified`, `base` an
 
 A lot or a batch gets the lowest grade among its origins, and a batch no more than its downgrades allow. Grades are worked out at each request, so a new finding counts at once. A label is then `valid`, `suspended` while its batch awaits a retest, `withdrawn` if the batch has fallen below the label's grade, or `surrendered`.
 
+Cuttings keep through the 30 September, in UTC, that follows the end of their season. A lot keeps as long as its oldest origin, and shows that date as `use_by`. After it, grafting from the lot, bundling it or confirming a sale of it gets 409 `expired`. Its grade doesn't change, and nor do the batches that were already grafted.
+
 ## Routes
 
 Every member is a grower. Growers see their own records, and officials (registrars, inspectors and certifiers) see everyone's. Anyone can join under any free name, even someone else's email address, so a registrar should ask a person for their account's name before giving it a plot or a duty.
@@ -94,6 +96,7 @@ The proofs take the store, sign-in and other libraries on trust, and say nothing
 - A harvest is declared by the plot's owner, after a visit that season, and keeps the season's total within the yield.
 - Each graft uses one scion and one rootstock. No cutting appears except by a harvest, and only a lot's owner uses it.
 - A bundle or a purchase is exactly as large as its parts. A lot or a batch lists every lot that it drew from, and has all of their origins.
+- No cutting is grafted, bundled or handed to a buyer once any of its lot's origins has expired.
 - Cuttings keep their plot's variety through sales, bundles and grafts. A bundle's parts may differ in how it's typed, as in Merlot and MERLOT.
 - Cuttings change hands only when their seller confirms a purchase. The buyer then gets a new lot of just what they asked for.
 - No label is issued above the grade of any of its batch's origins, above a standing downgrade, or while a retest is awaited.
@@ -109,6 +112,7 @@ The proofs take the store, sign-in and other libraries on trust, and say nothing
 
 - An origin's grade is the lowest of the five limits under Grades, and each of those is as the table says. A lot or a batch is shown with its own origins, each with the limits for its own season.
 - A lot's grade is the lowest of its origins' grades. A batch's is the lowest of those and its standing downgrades.
+- A lot's `use_by` is the 30 September after the end of its oldest origin's season.
 - A label that's found has its series' grade and date, and its batch's scion and rootstock varieties. It's valid exactly when it isn't surrendered, isn't above the batch's grade, and no retest is awaited. A batch's list of series gives the same status.
 - A grower's lists have only their own records. By id they always get their own, and another grower's gets exactly the refusal that a missing one does.
 
@@ -124,6 +128,6 @@ The quotas, and that a plot's reference is unique.
 - That other growers learn nothing of my records in any other way, such as a write's refusal or a list's paging. They do see the limits of the origins of cuttings that they hold, and can tell that a lot exists and whose it is if they have its id. Labels are public and numbered in turn, so anyone can work out each series' size, date, varieties and status, though not its grower.
 - Simultaneous requests, crashes and power failures while labels are issued, the largest batch, and that officials can act when growers have filled the memory.
 
-The test report says that no request worked with `all`. That test only counts growers' requests, and a grower's `?all=true` has to be refused. A scene checks the officials' lists.
+The test report says that no request worked with `all`. That test only counts growers' requests, and a grower's `?all=true` has to be refused. A scene checks the officials' lists. It also says that no downgrade worked with `initial`, which has to be refused too.
 
 The service can't tell whether declared survivors exist, whether its clock is right, or whether two accounts are one person.

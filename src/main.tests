@@ -728,7 +728,7 @@ test "a bundle of one plot's harvests in two seasons has the grade of the worse 
     expect visit(log_in("ines"), plot, earlier).status() == 201
     first = created(harvest(log_in("ann"), plot, 1000))
 
-    wait(day * 300)
+    wait(day * 200)
     expect visit(log_in("ines"), plot, later).status() == 201
     ann = log_in("ann")
     mixed = bundle(ann, [(first, 1), (created(harvest(ann, plot, 1000)), 1)])

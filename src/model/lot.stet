@@ -1,5 +1,6 @@
 // A lot is some cuttings of one kind and variety that a grower holds together.
 import json { Json }
+import time
 import ./plot { Kind, Variety }
 import ./season { Season }
 
@@ -58,6 +59,16 @@ pub data Lot {
 } where used <= count
 
 pub fn Lot.left(self) -> Int { @count - @used }
+
+// Cuttings keep through the 30 September after their season ends, and a lot as long as its oldest.
+pub fn Lot.use_by(self) -> time.Date {
+  claim (result.month, result.day) == (9, 30)
+  claim every origin in @origins { result.year <= origin.season + 1 }
+  claim any origin in @origins { result.year == origin.season + 1 }
+
+  oldest = @origins.map(origin => origin.season).min() else panic("a lot has an origin")
+  time.Date.of(oldest + 1, 9, 30) else panic("nothing is harvested as late as the year 9999")
+}
 
 // How many cuttings this lot brought into the register.
 pub fn Lot.harvested(self) -> Int {

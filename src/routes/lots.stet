@@ -1,6 +1,7 @@
 // The routes for harvests, bundles and lots of cuttings.
 import format
 import json { Json }
+import time
 import server/http { Created, Reply, Request, Response, SignedIn }
 import server/verbs { Verbs }
 import /src/model/grade { Grade }
@@ -25,6 +26,7 @@ data LotSummary is Json {
   at: Moment,
   count: Int,
   left: Int,
+  use_by: time.Date,
 }
 
 fn summary(id: Str, lot: Lot) -> LotSummary {
@@ -35,7 +37,7 @@ fn summary(id: Str, lot: Lot) -> LotSummary {
     :bundle(_) => "bundle"
   }
 
-  LotSummary { id, owner, kind, variety, source, at, count, left: lot.left() }
+  LotSummary { id, owner, kind, variety, source, at, count, left: lot.left(), use_by: lot.use_by() }
 }
 
 data LotView is Json {

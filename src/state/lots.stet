@@ -116,6 +116,10 @@ fn State.own_lot(self, tx: Tx, id: Str) -> Lot {
 // Takes cuttings out of one of the caller's lots, and returns that lot.
 fn State.draw(edit self, tx: Tx, part: Part) -> Lot {
   var lot = @own_lot(tx, part.lot)
+  if time.date(tx.now) > lot.use_by() {
+    fail error.conflict("a lot is past its use_by date", code: "expired")
+  }
+
   if part.count > lot.left() {
     fail error.conflict(
       "{part.count} cuttings were asked of a lot that has {lot.left()} left",
