@@ -13,9 +13,9 @@ import ./slow_model {
   ModelTest, ModelVisit, Stage, diseases, grade_names,
 }
 import ./scene {
-  Nursery, Office, analyze, appeal, appoint, bundle, created, downgrade, graft, harvest, issue,
-  label_status, log_in, open_office, order_retest, part, refusal, return_to_office, rule, sell,
-  series_statuses, sign_up, survive, visit,
+  Nursery, Office, admit, analyze, appeal, appoint, bundle, created, downgrade, graft, harvest,
+  issue, label_status, log_in, open_office, order_retest, part, refusal, return_to_office, rule,
+  sell, series_statuses, sign_up, survive, visit,
 }
 
 with scenarios
@@ -29,6 +29,17 @@ test "only a registrar appoints officials" {
     expect appoint(ann, "ann", true, true).status() == 403
     expect appoint(registrar, "nobody", true, true).status() == 404
     expect appoint(registrar, "ann", true, false).body == `{"inspector":true,"certifier":false}`
+  })
+}
+
+test "only a registrar admits or bars buyers" {
+  with_server(() => {
+    (registrar, ann, admitted) = (log_in("registrar"), sign_up("ann"), each(true, false))
+    expect admit(anonymous(), "ann", admitted).status() == 401
+    for name in ["ann", "nobody"] { expect admit(ann, name, admitted).status() == 403 }
+    expect admit(registrar, "nobody", admitted).status() == 404
+    expect registrar.put("/buyers/ann", `{}`).status() == 400
+    expect admit(registrar, "ann", admitted).body == "\{\"admitted\":{admitted}}"
   })
 }
 
@@ -211,6 +222,51 @@ test "a seller can't confirm more than is left, and either side may cancel" {
     }
 
     expect bo.get("/lots").int_at("items.size") == 0
+  })
+}
+
+test "a member declares purchases only while they're admitted" {
+  with_server(() => {
+    (office, bo) = (open_office(), sign_up("bo"))
+    Nursery { grower: ann, scions, .. } = office.open_nursery("ann")
+    for lot in [scions, "missing"] {
+      expect refusal(bo.post("/purchases", part(lot, 1))) == "403 not_admitted"
+    }
+
+    expect admit(office.certifier, "bo", true).status() == 403
+    expect admit(office.registrar, "bo", true).status() == 200
+    expect bo.post("/purchases", part("missing", 1)).status() == 404
+    purchases = List.filled_by(2, _ => created(bo.post("/purchases", part(scions, 5))))
+
+    // Someone who's barred can still settle their purchases, and sell.
+    expect admit(office.registrar, "bo", false).status() == 200
+    bought = ann.post("/purchases/{purchases[0]}/confirm", "").text_at("new_lot")
+    expect bo.post("/purchases/{purchases[1]}/cancel", "").status() == 200
+    _ = sell(bo, ann, bought, 1)
+    expect bo.get("/lots/{bought}").int_at("left") == 4
+    for lot in [scions, bought, "missing"] {
+      expect refusal(bo.post("/purchases", part(lot, 1))) == "403 not_admitted"
+    }
+  })
+}
+
+test "until a registrar says otherwise, a member is admitted while they own a plot or a lot" {
+  with_server(() => {
+    (office, cy) = (open_office(), sign_up("cy"))
+    wanted = part(office.open_nursery("ann").scions, 1)
+    plot = created(office.register("cy", "C1"))
+    purchase = created(cy.post("/purchases", wanted))
+    expect office.registrar.delete("/plots/{plot}").status() == 204
+    expect refusal(cy.post("/purchases", wanted)) == "403 not_admitted"
+
+    // A lot does as well, even one that's used up.
+    ann = log_in("ann")
+    _ = sell(cy, ann, ann.post("/purchases/{purchase}/confirm", "").text_at("new_lot"), 1)
+    expect cy.post("/purchases", wanted).status() == 201
+
+    expect admit(office.registrar, "cy", false).status() == 200
+    _ = created(office.register("cy", "C1"))
+    expect refusal(cy.post("/purchases", wanted)) == "403 not_admitted"
   })
 }
 

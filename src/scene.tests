@@ -20,6 +20,10 @@ pub fn appoint(by: TestClient, name: Str, inspector: Bool, certifier: Bool) -> R
   by.put("/officials/{name}", "\{\"inspector\":{inspector},\"certifier\":{certifier}}")
 }
 
+pub fn admit(by: TestClient, name: Str, admitted: Bool) -> Reply {
+  by.put("/buyers/{name}", json.object().put("admitted", admitted).finish())
+}
+
 // The id of what a request created.
 pub fn created(reply: Reply) -> Text {
   expect reply.status() == 201
