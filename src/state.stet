@@ -29,7 +29,8 @@ import ./model/season { season_at }
 import ./model/series { Series, Status }
 
 pub type State {
-  duties: store.Table<Text, Duties> = store.Table(),  // by member id
+  duties: store.Table<Text, Duties> = store.Table(),    // by member id
+  admissions: store.Table<Text, Bool> = store.Table(),  // what a registrar last said of a buyer
   plots: store.Table<Text, Plot, store.InMemory, PlotIndexes> = store.Table(),
   harvested: store.Table<Origin, Int> = store.Table(),  // the total of its harvests
   lots: store.Table<Text, Lot, store.InMemory, LotIndexes> = store.Table(),

@@ -198,6 +198,35 @@ test "nobody is given cuttings that they didn't ask to buy" {
   }) == buyers_rule
 }
 
+test "only a registrar admits or bars buyers" {
+  admitted = each(true, false)
+  expect broken_by(State {}, "registrar", state => state.admissions.put("bo", admitted)) == ""
+  expect broken_by(inspected(), each("bo", "cleo"), state => state.admissions.put("bo", admitted))
+    == "only a registrar admits or bars buyers"
+}
+
+fn with_bo_admitted() -> State {
+  var state = stocked()
+  state.admissions.put("bo", true)
+  state
+}
+
+test "only an admitted member declares a purchase" {
+  var before = on_sale()
+  another = before.purchases.get("sale") else panic("Bo has asked to buy")
+  (owned, said) = (each("nothing", "plot", "lot"), each("nothing", "admit", "bar"))
+  if owned == "plot" {
+    before.plots.put("his", Plot { ..plot_of("B1", :scion), owner: "bo" })
+  }
+
+  if owned == "lot" { before.force_sale(10, "scions") }
+  if said != "nothing" { before.admissions.put("bo", said == "admit") }
+
+  may_buy = said == "admit" or (said == "nothing" and owned != "nothing")
+  expect broken_by(before, "bo", state => state.purchases.put("another", another))
+    == if may_buy { "" } else { "only an admitted member declares a purchase" }
+}
+
 test "a purchase is declared by its buyer, and settled once" {
   rule = "a purchase is declared by its buyer, and settled once"
   pending = Purchase {
@@ -208,7 +237,7 @@ test "a purchase is declared by its buyer, and settled once" {
   }
 
   confirmed = Purchase { ..pending, settlement: :confirmed("new") }
-  var before = stocked()
+  var before = with_bo_admitted()
   expect broken_by(before, "bo", state => state.purchases.put("p", pending)) == ""
   expect broken_by(before, "ann", state => state.purchases.put("p", pending)) == rule
   from_stranger = Purchase { ..pending, seller: "dan" }
@@ -502,7 +531,8 @@ test "a lot, a purchase, a batch and a series have the clock's time, and keep it
   }) == dates_rule
 
   purchase = Purchase { buyer: "bo", seller: "ann", part: Part { lot: "scions", count: 1 }, at }
-  expect broken_by(stocked(), "bo", state => state.purchases.put("p", purchase)) == dates_rule
+  expect broken_by(with_bo_admitted(), "bo", state => state.purchases.put("p", purchase))
+    == dates_rule
 
   for before in [stocked(), grafted()] {
     expect broken_by(before, "ann", state => {

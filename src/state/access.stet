@@ -18,6 +18,20 @@ fn check_registrar(tx: Tx) {
 
 fn State.duties_of(self, member_id: Str) -> Duties { @duties.get(member_id) else Duties {} }
 
+// Whether they may declare a purchase.
+fn State.is_admitted(self, member_id: Str) -> Bool {
+  claim result == match @admissions.row(member_id) {
+    some(admitted) => admitted
+    none => any id: Text {
+      (@plots.row(id) is some(plot) and plot.owner == member_id)
+        or (@lots.row(id) is some(lot) and lot.owner == member_id)
+    }
+  }
+
+  if @admissions.get(member_id) is some(admitted) { return admitted }
+  @plots.count_by(it => it.owner, member_id) > 0 or @lots.count_by(it => it.owner, member_id) > 0
+}
+
 // Only its owner makes a declaration about a record. To anyone else it isn't there.
 fn check_owner(tx: Tx, owner: Str) {
   if tx.user_id != owner { fail error.not_found() }

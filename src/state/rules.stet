@@ -9,6 +9,7 @@ pub State is saved_state.Stored {
     // A new table won't compile until it's listed here.
     State {
       duties: _,
+      admissions: _,
       plots: _,
       harvested: _,
       lots: _,
@@ -80,6 +81,16 @@ pub State is saved_state.Stored {
       purchases_settle_once(before, after, tx),
     )
     proved require kept_purchases
+
+    kept_admissions =
+      tx.keeps_rule("only a registrar admits or bars buyers", registrar_admits(before, after, tx))
+    proved require kept_admissions
+
+    kept_admitted = tx.keeps_rule(
+      "only an admitted member declares a purchase",
+      buyers_are_admitted(before, after),
+    )
+    proved require kept_admitted
 
     kept_grafts = tx.keeps_rule(
       "a graft takes a cutting of each kind, and has the origins of both",
@@ -338,6 +349,18 @@ fn purchases_settle_once(before: State, after: State, tx: Tx) -> Bool {
           or (tx.user_id == purchase.buyer and purchase.settlement is :canceled))
     }
   })
+}
+
+fn registrar_admits(before: State, after: State, tx: Tx) -> Bool {
+  after.admissions.all_changes(before.admissions, (_, _, _) => tx.role >= registrar_role)
+}
+
+fn buyers_are_admitted(before: State, after: State) -> Bool {
+  after.purchases.all_new_values(
+    before.purchases,
+    purchase => purchase.buyer,
+    id => before.is_admitted(id),
+  )
 }
 
 fn buyers_get_their_lots(before: State, after: State) -> Bool {
