@@ -3,7 +3,6 @@
 ## Open questions about the spec
 - **What are the grades, the plausible yields and the required tests?** The spec names none. The grades are the French ones, but the figures are ours and not a regulator's, so check them before real use.
 - **How far does a positive test reach?** Here it condemns all of the plot's earlier harvests, however old. A negative test in the same season is taken for a second analysis and clears it, even after several positives, and though the sick vines might just have been pulled up in between.
-- **Who may join?** Here anyone may. Whoever knows one lot's id can then declare 100,000 purchases from each account, and they're never removed. About 300,000 fill a server with 128 MB, which stops every grower's work, and they bury the seller's real purchases. The alternative is for a registrar to admit each account.
 - **How many grafts plausibly survive?** Here there's no limit, and a count of no survivors can later be raised to all of them.
 - **Who registers a plot?** Here a registrar does. If growers did, one could take a neighbor's parcel, or hide who owns theirs. The registrar has to spell a reference one way, since AB12 and AB0012 count as two plots.
 - **What if a password is lost or stolen?** Here it can't be changed, a grower's plots can't be moved to a new account, and a registrar can't be dismissed.
@@ -24,13 +23,15 @@
 10. However long a plot's or a batch's history is, an official's finding, downgrade or retest is still accepted.
 11. Nobody with a stake in a plot can record a finding that improves its cuttings' grades or makes a label valid.
 12. No expired cutting is ever grafted, however it was sold or mixed.
+13. Only members admitted at the time declare purchases.
 
 ## Other rules
 - A finding is never edited or removed. A new one corrects it.
 - A plot never changes hands. A registrar may remove one only before its first finding.
 - An account can't be deleted, since the register has to say who did what.
 - A pending purchase reserves nothing. The seller's stock is looked at when they confirm it.
-- Whoever has a lot's id may ask to buy from it, and so learns that it exists and who owns it.
+- An admitted member who has a lot's id may ask to buy from it, and so learns that it exists and who owns it.
+- A lot that's used up or expired still admits its owner as a buyer.
 - A bundle's parts may differ in how their variety is typed, and it takes the first part's spelling.
 - A harvest or a confirmed purchase can't be withdrawn.
 - A withdrawn label is valid again if its batch regains the grade. A surrendered one never is.

@@ -59,12 +59,13 @@ Every member is a grower. Growers see their own records, and officials (registra
 | Anyone | `POST /join`, `POST /login` | `name`, `password`. Send the reply's `token` as a bearer token |
 | | `GET /labels/:number`, `GET /healthz` | |
 | Registrar | `PUT /officials/:name` | `inspector`, `certifier` |
+| | `PUT /buyers/:name` | `admitted`, which is true to admit them and false to bar them |
 | | `POST /plots` | `owner_name`, `reference`, `kind` (`scion` or `rootstock`), `variety`, `registered_grade`, `vines` |
 | | `DELETE /plots/:id` | |
 | Inspector, but not the plot's owner | `POST /plots/:id/visits` | `grade`, `vines`, and an optional `remark` |
 | | `POST /plots/:id/tests` | `disease`, `outcome` (`negative` or `positive`), and an optional `remark` |
 | Grower | `POST /plots/:id/harvests` | `count` |
-| | `POST /purchases` | `lot` (an id that the seller gave you), `count` |
+| | `POST /purchases`, if they're admitted | `lot` (an id that the seller gave you), `count` |
 | | `POST /purchases/:id/confirm` by the seller, or `/cancel` by either side | |
 | | `POST /bundles` | `parts`, each a `lot` and a `count`, of one kind and variety |
 | | `POST /batches` | `scion_lot`, `rootstock_lot`, `grafts` |
@@ -78,6 +79,8 @@ Every member is a grower. Growers see their own records, and officials (registra
 | Member | `GET /plots`, `/lots`, `/purchases`, `/batches`, and each with `/:id` | An official adds `?all=true` to list everyone's |
 | | `GET /plots/:id/findings`, `/batches/:id/series`, `/members/:id`, `POST /logout` | |
 | Official | `GET /appeals` | The batches that await a ruling |
+
+Only an *admitted* member may declare a purchase, and anyone else gets 403 `not_admitted`. Until a registrar has admitted or barred them, a member is admitted just if they own a plot or a lot. Barring changes nothing else, so pending purchases can still be settled. An admitted member can still flood the server with purchases until they're barred, and those are never removed.
 
 An inspector has a *stake* in a plot once they've held a lot that comes from it, or have issued labels, given an order or ruled on an appeal for a batch that comes from it. From then on, their visits and negative tests there get 403 `conflict_of_interest`. Their positive tests are still accepted, and their earlier findings still count.
 
@@ -98,6 +101,7 @@ The proofs take the store, sign-in and other libraries on trust, and say nothing
 - A bundle or a purchase is exactly as large as its parts. A lot or a batch lists every lot that it drew from, and has all of their origins.
 - No cutting is grafted, bundled or handed to a buyer once any of its lot's origins has expired.
 - Cuttings keep their plot's variety through sales, bundles and grafts. A bundle's parts may differ in how it's typed, as in Merlot and MERLOT.
+- A purchase is declared only by a member who's admitted at the time, and only a registrar admits or bars anyone.
 - Cuttings change hands only when their seller confirms a purchase. The buyer then gets a new lot of just what they asked for.
 - No label is issued above the grade of any of its batch's origins, above a standing downgrade, or while a retest is awaited.
 - A batch's labels, less those surrendered, never outnumber its declared survivors. No number is issued twice.
@@ -122,11 +126,11 @@ The quotas, and that a plot's reference is unique.
 
 ## What's only tested
 
-- That a proper request is accepted and saves what was asked for. A plain model checks that for visits, tests, harvests, sales, bundles, grafts, orders, appeals, labels and surrenders, over several seasons.
+- That a proper request is accepted and saves what was asked for. A plain model checks that for visits, tests, harvests, admissions, sales, bundles, grafts, orders, appeals, labels and surrenders, over several seasons.
 - The order of the five grades, which season a date is in, and that the appeal period is 30 days.
 - That a lot or a batch has no origins besides those of its parts, that a list leaves nothing out, and that every issued label can be found.
-- That other growers learn nothing of my records in any other way, such as a write's refusal or a list's paging. They do see the limits of the origins of cuttings that they hold, and can tell that a lot exists and whose it is if they have its id. Labels are public and numbered in turn, so anyone can work out each series' size, date, varieties and status, though not its grower.
-- Simultaneous requests, crashes and power failures while labels are issued, the largest batch, and that officials can act when growers have filled the memory.
+- That other growers learn nothing of my records in any other way, such as a write's refusal or a list's paging. They do see the limits of the origins of cuttings that they hold, and if they're admitted, can tell from a lot's id that it exists and whose it is. Labels are public and numbered in turn, so anyone can work out each series' size, date, varieties and status, though not its grower.
+- Simultaneous requests, crashes and power failures while labels are issued, the largest batch, and that officials can act, and bar a buyer, when growers have filled the memory.
 
 The test report says that no request worked with `all`. That test only counts growers' requests, and a grower's `?all=true` has to be refused. A scene checks the officials' lists. It also says that no downgrade worked with `initial`, which has to be refused too.
 

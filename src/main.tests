@@ -68,6 +68,8 @@ test "the registrar can name anyone who was let in" (spelling: Spelling) {
     expect office.register(name, "A1").text_at("owner") == joined.text_at("id")
     expect appoint(office.registrar, name.percent_encode(), true, false).status() == 200
     expect member.get("/appeals").status() == 200
+    expect admit(office.registrar, name.percent_encode(), false).status() == 200
+    expect refusal(member.post("/purchases", part("missing", 1))) == "403 not_admitted"
   })
 }
 
@@ -181,7 +183,8 @@ test "a lot's grade follows later findings on its plot" {
 
 test "cuttings move, with their origins, once the seller confirms" {
   with_server(() => {
-    (office, ann, bo) = (open_office(), sign_up("ann"), sign_up("bo"))
+    (office, ann) = (open_office(), sign_up("ann"))
+    bo = office.add_buyer("bo")
     lot = created(harvest(ann, office.sound_plot("ann", "A1"), 100))
     expect refusal(ann.post("/purchases", part(lot, 60))) == "409 own_lot"
     purchase = "/purchases/{created(bo.post("/purchases", part(lot, 60)))}"
@@ -202,8 +205,9 @@ test "cuttings move, with their origins, once the seller confirms" {
 
 test "a seller can find out who the buyer is" {
   with_server(() => {
-    Nursery { grower: ann, scions, .. } = open_office().open_nursery("ann")
-    _ = created(sign_up("bo").post("/purchases", part(scions, 1)))
+    office = open_office()
+    Nursery { grower: ann, scions, .. } = office.open_nursery("ann")
+    _ = created(office.add_buyer("bo").post("/purchases", part(scions, 1)))
     buyer = "/members/{ann.get("/purchases").text_at("items.0.buyer")}"
     expect ann.get(buyer).text_at("name") == "bo"
     expect anonymous().get(buyer).status() == 401
@@ -213,7 +217,8 @@ test "a seller can find out who the buyer is" {
 
 test "a seller can't confirm more than is left, and either side may cancel" {
   with_server(() => {
-    (office, ann, bo) = (open_office(), sign_up("ann"), sign_up("bo"))
+    (office, ann) = (open_office(), sign_up("ann"))
+    bo = office.add_buyer("bo")
     lot = created(harvest(ann, office.sound_plot("ann", "A1"), 100))
     for party in [ann, bo] {
       purchase = "/purchases/{created(bo.post("/purchases", part(lot, 101)))}"
@@ -274,7 +279,8 @@ test "until a registrar says otherwise, a member is admitted while they own a pl
 
 test "one standard cutting makes a bundle standard, however it's resold and mixed again" {
   with_server(() => {
-    (office, ann, bo) = (open_office(), sign_up("ann"), sign_up("bo"))
+    (office, ann) = (open_office(), sign_up("ann"))
+    bo = office.add_buyer("bo")
     fine = created(harvest(ann, office.sound_plot("ann", "A1"), 1000))
     plain = created(
       harvest(ann, office.sound_plot("ann", "A2", grade: "standard", variety: "MERLOT"), 10)
@@ -367,7 +373,8 @@ test "labels are numbered in turn, and never outnumber the survivors" {
 
 test "a label names the varieties of the plots, after their cuttings are sold and mixed" {
   with_server(() => {
-    (office, ann, bo) = (open_office(), sign_up("ann"), sign_up("bo"))
+    (office, ann) = (open_office(), sign_up("ann"))
+    bo = office.add_buyer("bo")
     lots = [("A1", "scion", "Syrah"), ("A2", "scion", "SYRAH"), ("A3", "rootstock", "Fercal")].map(
       ((reference, kind, variety)) => {
         plot = office.sound_plot("ann", reference, kind, "base", variety)
@@ -393,7 +400,8 @@ test "a label names the varieties of the plots, after their cuttings are sold an
 
 test "nobody certifies a batch that's theirs, or whose mother plot they own or inspected" {
   with_server(() => {
-    (office, bo) = (open_office(), sign_up("bo"))
+    office = open_office()
+    bo = office.add_buyer("bo")
     Nursery { grower: ann, root_plot, scions, roots, .. } = office.open_nursery("ann")
     batch = created(graft(bo, sell(ann, bo, scions, 5), sell(ann, bo, roots, 5), 5))
     expect survive(bo, batch, 5).status() == 200
@@ -633,6 +641,7 @@ test "an inspector who grafted a plot's cuttings can condemn it, but can't clear
   with_server(() => {
     office = open_office()
     ivo = office.add_dual_official("ivo")
+    expect admit(office.registrar, "ivo", true).status() == 200
     Nursery { grower: ann, scion_plot, scions, roots, .. } = office.open_nursery("ann")
     batch = created(graft(ivo, sell(ann, ivo, scions, 50), sell(ann, ivo, roots, 50), 50))
     expect survive(ivo, batch, 40).status() == 200
@@ -691,6 +700,7 @@ test "a purchase is a stake once it's confirmed, and earlier findings still coun
   with_server(() => {
     office = open_office()
     ivo = office.add_dual_official("ivo")
+    expect admit(office.registrar, "ivo", true).status() == 200
     Nursery { grower: ann, scion_plot, scions, .. } = office.open_nursery("ann")
     purchases = List.filled_by(2, _ => created(ivo.post("/purchases", part(scions, 10))))
     expect ann.post("/purchases/{purchases[0]}/cancel", "").status() == 200
@@ -716,7 +726,8 @@ fn next_day(path: Str, request: fn() -> Reply) -> Reply {
 
 test "each record shows the day on which it was made" {
   with_server(() => {
-    (office, bo) = (open_office(), sign_up("bo"))
+    office = open_office()
+    bo = office.add_buyer("bo")
     dan = office.add_certifier("dan")
     Nursery { grower: ann, scion_plot, scions, roots, .. } = office.open_nursery("ann")
     _ = next_day("at", () => visit(office.inspector, scion_plot))
@@ -833,7 +844,8 @@ test "cuttings can be grafted, bundled and sold through 30 September, and no lat
   with_server(() => {
     TwoHarvests { nursery, new_scions, new_roots } = harvest_twice()
     wait_until("2027-09-30T23:59:00Z")
-    (office, ann, bo) = (return_to_office(), log_in("ann"), sign_up("bo"))
+    (office, ann) = (return_to_office(), log_in("ann"))
+    bo = office.add_buyer("bo")
     mixed = created(bundle(ann, [(new_scions, 10), (nursery.scions, 10)]))
     resold = sell(bo, ann, sell(ann, bo, mixed, 5), 5)
     purchase = created(bo.post("/purchases", part(nursery.scions, 5)))
@@ -944,7 +956,19 @@ fn Trial.harvest_from(edit self, at: Int) {
 fn Trial.trade(edit self, at: Int) {
   ModelLot { id, owner, is_scion, left, .. } = copy @model.lots[at]
   count = @amount(left)
-  purchase = created(@growers[1 - owner].post("/purchases", part(id, count)))
+  if @rng.below(3) == 0 {
+    admitted = @rng.below(3) > 0
+    expect admit(@office.registrar, @growers[1 - owner].name, admitted).status() == 200
+    @model.is_barred[1 - owner] = not admitted
+  }
+
+  declared = @growers[1 - owner].post("/purchases", part(id, count))
+  if @model.is_barred[1 - owner] {
+    expect refusal(declared) == "403 not_admitted"
+    return
+  }
+
+  purchase = created(declared)
   reply = @growers[owner].post("/purchases/{purchase}/confirm", "")
   if not accepted(reply, count <= left and @model.keeps(at)) { return }
   @model.lots[at].left -= count
@@ -1216,7 +1240,8 @@ test "the server agrees with a plain model" (seed: u64) {
 
 test "of a graft and a sale that want the same cuttings, only one gets them" {
   with_server(() => {
-    (office, bo) = (open_office(), sign_up("bo"))
+    office = open_office()
+    bo = office.add_buyer("bo")
     Nursery { grower: ann, scions, roots, .. } = office.open_nursery("ann")
     purchase = created(bo.post("/purchases", part(scions, 30)))
     statuses = simulate(only: [], () => tasks.map_index(2, i => {
@@ -1279,6 +1304,20 @@ test "of two opposite rulings at once, the one that's accepted stands" {
   })
 }
 
+test "a purchase that races with a bar is either saved or refused, and none comes after it" {
+  with_server(() => {
+    office = open_office()
+    (bo, wanted) = (office.add_buyer("bo"), part(office.open_nursery("ann").scions, 1))
+    statuses = simulate(only: [], () => tasks.map_index(3, i => {
+      if i == 0 { expect admit(office.registrar, "bo", false).status() == 200 }
+      bo.post("/purchases", wanted).status()
+    }))
+
+    expect statuses[0] == 403 and statuses.all(status => status is 201 | 403)
+    expect bo.get("/purchases").int_at("items.size") == statuses.count(status => status == 201)
+  })
+}
+
 fn issue_once(by: TestClient, batch: Str, key: Int) -> Reply {
   issue(by.with_header("idempotency-key", "key-{key}"), batch, 10)
 }
@@ -1315,7 +1354,7 @@ fn with_office(steps: fn()) {
 // A nursery and its trading partner, who have been through every step.
 fn set_up_customer(name: Str) -> Customer {
   office = return_to_office()
-  (dan, partner) = (log_in("dan"), sign_up("{name}2"))
+  (dan, partner) = (log_in("dan"), office.add_buyer("{name}2"))
   Nursery { grower, root_plot, scions, batch, .. } = office.open_nursery(name)
   _ = created(office.register(name, "{name.upper_ascii()}3"))
   bought = sell(grower, partner, scions, 10)
@@ -1357,6 +1396,7 @@ fn set_up_customer(name: Str) -> Customer {
     staff: [office.registrar, office.inspector, office.certifier, dan],
     staff_only: [
       "/officials/*",
+      "/buyers/*",
       "/appeals",
       "POST /plots",
       "DELETE /plots/:id",
@@ -1421,7 +1461,8 @@ test "no sequence of requests breaks a rule or gets a 500" (seed: request_search
 // Bo trades with Ann in both directions, and asks for more scions than the secret leaves her.
 fn keeps_from_bo(secret: fn(Office, Nursery, TestClient) -> Reply, except: [Str] = []) {
   two_worlds.run(with_server, except: except, worlds => {
-    (office, cy) = (open_office(), sign_up("cy"))
+    office = open_office()
+    cy = office.add_buyer("cy")
     nursery = office.open_nursery("ann")
     ann = nursery.grower
     Nursery { grower: bo, scions: bos_scions, .. } = office.open_nursery("bo")

@@ -108,6 +108,12 @@ pub fn part(lot: Str, count: Int) -> Text {
   json.object().put("lot", lot).put("count", count).finish()
 }
 
+pub fn Office.add_buyer(self, name: Str) -> TestClient {
+  client = sign_up(name)
+  expect admit(@registrar, name, true).status() == 200
+  client
+}
+
 // Returns the id of the buyer's new lot.
 pub fn sell(seller: TestClient, buyer: TestClient, lot: Str, count: Int) -> Text {
   id = created(buyer.post("/purchases", part(lot, count)))

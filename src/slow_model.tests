@@ -101,6 +101,7 @@ pub data Model {
   plots: List<ModelPlot> = [],
   lots: List<ModelLot> = [],
   batches: List<ModelBatch> = [],
+  is_barred: List<Bool> = [false, false],  // Both growers own plots, and so start out admitted.
 }
 
 pub fn Model.season(self) -> Int { season_on(@day) }

@@ -64,6 +64,7 @@ def act_when_full():
     call(ann, "PUT", batch + "/survivors", {"count": 10}, 200)
     call(cleo, "POST", batch + "/series", {"grade": "standard", "count": 10})
 
+    call(registrar, "PUT", "/buyers/bo", {"admitted": True}, 200)
     with concurrent.futures.ThreadPoolExecutor() as pool:
         list(pool.map(buy_until_full, [bo] * 8, [scions] * 8))
 
@@ -78,6 +79,11 @@ def act_when_full():
         buy_until_full(bo, scions)  # The server may have freed a little in the meantime.
         call(official, "POST", path, body)
         assert call(None, "GET", "/labels/1", status=200)["status"] == label_status
+
+    for name, admitted in [("cleo", True), ("bo", False)]:
+        buy_until_full(bo, scions)
+        call(registrar, "PUT", "/buyers/" + name, {"admitted": admitted}, 200)
+    assert call(bo, "POST", "/purchases", {"lot": scions, "count": 1}, 403)["error"] == "not_admitted"
 
 
 settings = dict(os.environ, REGISTRAR_NAME="registrar", REGISTRAR_PASSWORD=PASSWORD, STET_MEMORY="24M")

@@ -1,5 +1,5 @@
-// Signing up, logging in and appointing officials. An account can't be deleted, since the register
-// has to go on saying who declared, inspected and certified what.
+// Signing up, logging in, appointing officials and admitting buyers. An account can't be deleted,
+// since the register has to go on saying who declared, inspected and certified what.
 import error
 import json { Json }
 import server/http { Anyone, NoLimit, Request, Response, SignedIn, Staff }
@@ -10,6 +10,7 @@ import /src/state { database, Duties }
 pub fn add_routes(edit router: http.Router<Text>) {
   router.write("POST /logout", log_out)
   router.write("PUT /officials/:name", appoint)
+  router.write("PUT /buyers/:name", set_admitted)
   router.read("GET /members/:id", show_member)
 
   // These hash a password, so they get a longer time limit.
@@ -52,6 +53,16 @@ fn appoint(caller: Staff<Text>, request: Request, name: Str, wanted: Appointment
     // Otherwise someone who is dismissed could repeat an old request to see its reply again.
     if not duties.inspector and not duties.certifier { tx.withhold_stored_responses(member.id) }
 
+    http.json_of(200, wanted)
+  })
+}
+
+data Admission is Json { admitted: Bool }
+
+fn set_admitted(caller: Staff<Text>, request: Request, name: Str, wanted: Admission) -> Response {
+  database.write(request, caller, (state, tx) => {
+    member = error.found(tx.members.any_by_name(name))
+    state.set_admitted(edit tx, member.id, wanted.admitted)
     http.json_of(200, wanted)
   })
 }

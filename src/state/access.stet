@@ -12,6 +12,13 @@ pub fn State.appoint(edit self, tx: Tx, member_id: Str, duties: Duties) {
   @duties.put(member_id, duties)
 }
 
+// Admits or bars a buyer.
+pub fn State.set_admitted(edit self, edit tx: Tx, member_id: Str, admitted: Bool) {
+  check_registrar(tx)
+  tx.allow_when_full()  // This is how to stop a buyer who has filled the store.
+  @admissions.put(member_id, admitted)
+}
+
 fn check_registrar(tx: Tx) {
   if tx.role < registrar_role { fail error.forbidden("only a registrar may do this") }
 }

@@ -14,6 +14,10 @@ PurchaseIndexes is store.Indexes<Text, Purchase> {
 // The buyer has the lot's id from the seller. This doesn't look at how many cuttings are left, or
 // a buyer could find out the seller's stock by trying. Returns the purchase's id.
 pub fn State.declare_purchase(edit self, edit tx: Tx, take part: Part) -> Text {
+  if not @is_admitted(tx.user_id) {
+    fail error.forbidden("a registrar has to admit you as a buyer", code: "not_admitted")
+  }
+
   seller = error.found(@lots.get(part.lot)).owner
   if seller == tx.user_id {
     fail error.conflict("that lot is already yours", code: "own_lot")
