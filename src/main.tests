@@ -1,4 +1,5 @@
 // These tests run the real server on a simulated network, disk and clock.
+import json
 import random
 import tasks
 import time
@@ -13,9 +14,9 @@ import ./slow_model {
   ModelTest, ModelVisit, Stage, diseases, grade_names,
 }
 import ./scene {
-  Nursery, Office, admit, analyze, appeal, appoint, bundle, created, downgrade, graft, harvest,
-  issue, label_status, log_in, open_office, order_retest, part, refusal, return_to_office, rule,
-  sell, series_statuses, sign_up, survive, visit,
+  Nursery, Office, admit, analyze, appeal, appoint, bundle, change_password, created, downgrade,
+  graft, harvest, issue, label_status, log_in, open_office, order_retest, part, refusal,
+  return_to_office, rule, sell, series_statuses, sign_up, survive, visit,
 }
 
 with scenarios
@@ -70,6 +71,74 @@ test "the registrar can name anyone who was let in" (spelling: Spelling) {
     expect member.get("/appeals").status() == 200
     expect admit(office.registrar, name.percent_encode(), false).status() == 200
     expect refusal(member.post("/purchases", part("missing", 1))) == "403 not_admitted"
+  })
+}
+
+// ## Passwords
+
+// Joins or logs in.
+fn enter(path: Str, name: Str, password: Str) -> Reply {
+  anonymous().post(path, json.object().put("name", name).put("password", password).finish())
+}
+
+test "a new password ends every session, and the old one stops working" {
+  with_server(() => {
+    _ = sign_up("ann")
+    name = each("ann", "registrar")
+    sessions = [log_in(name), log_in(name)]
+    expect change_password(anonymous(), "{name} password", "a new secret").status() == 401
+    expect refusal(change_password(sessions[0], "a guess", "a new secret")) == "403 bad_password"
+    expect sessions[0].post("/password", `{"new_password":"a new secret"}`).status() == 400
+    for session in sessions { expect session.get("/lots").status() == 200 }
+
+    changed = change_password(sessions[0], "{name} password", "a new secret")
+    expect changed.status() == 200
+    for _ in 0..2 {
+      expect scenarios.as_user(name).with_login(changed).get("/lots").status() == 200
+      for session in sessions { expect session.get("/lots").status() == 401 }
+      expect enter("/login", name, "a new secret").status() == 200
+      expect enter("/login", name, "{name} password").status() == 401
+      power_loss()
+      start([])
+    }
+  })
+}
+
+test "a new password has to meet the rules for joining, and a refusal changes nothing" {
+  with_server(() => {
+    (password, status) = each(
+      ("", 400),
+      ("password", 400),
+      ("é7".repeat(3) + "x", 400),
+      ("é7".repeat(3) + "xy", 200),
+      ("é7".repeat(2048), 200),
+      ("é7".repeat(2048) + "x", 400),
+    )
+
+    ann = sign_up("ann")
+    expect enter("/join", "bo", password).status() == status
+    expect change_password(ann, "ann password", password).status() == status
+    old_status = if status == 200 { 401 } else { 200 }
+    expect ann.get("/lots").status() == old_status
+    expect enter("/login", "ann", "ann password").status() == old_status
+  })
+}
+
+test "a thief who logs in while the password is changed keeps no session" {
+  with_server(() => {
+    ann = sign_up("ann")
+    replies = simulate(only: [], () => tasks.map_index(2, i => {
+      if i == 0 {
+        change_password(ann, "ann password", "a new secret")
+      } else {
+        enter("/login", "ann", "ann password")
+      }
+    }))
+
+    expect replies[0].status() == 200
+    if replies[1].status() != 401 {
+      expect scenarios.as_user("thief").with_login(replies[1]).get("/lots").status() == 401
+    }
   })
 }
 

@@ -16,6 +16,11 @@ pub fn log_in(name: Str) -> TestClient {
     .with_login(anonymous().post("/login", "name={name}&password={name}+password", :form))
 }
 
+pub fn change_password(by: TestClient, old_password: Str, new_password: Str) -> Reply {
+  body = json.object().put("old_password", old_password).put("new_password", new_password)
+  by.post("/password", body.finish())
+}
+
 pub fn appoint(by: TestClient, name: Str, inspector: Bool, certifier: Bool) -> Reply {
   by.put("/officials/{name}", "\{\"inspector\":{inspector},\"certifier\":{certifier}}")
 }
