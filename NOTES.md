@@ -5,7 +5,7 @@
 - **How far does a positive test reach?** Here it condemns all of the plot's earlier harvests, however old. A negative test in the same season is taken for a second analysis and clears it, even after several positives, and though the sick vines might just have been pulled up in between.
 - **How many grafts plausibly survive?** Here there's no limit, and a count of no survivors can later be raised to all of them.
 - **Who registers a plot?** Here a registrar does. If growers did, one could take a neighbor's parcel, or hide who owns theirs. The registrar has to spell a reference one way, since AB12 and AB0012 count as two plots.
-- **What if a password is lost or stolen?** Here it can't be changed, a grower's plots can't be moved to a new account, and a registrar can't be dismissed.
+- **What if a password is lost?** Here it can't be reset, a grower's plots can't be moved to a new account, and a registrar can't be dismissed.
 - **Does material step down a grade with each generation?** Here it doesn't. A plot's grade is the grade that its cuttings may claim.
 - **Who hears an appeal, and for how long can one be made?** Here it's a second certifier, and 30 days. An office with one certifier can't settle any.
 - **Can officials be trusted not to flood a record?** Here they are, since any limit on findings or orders could turn away the one that matters. A plot is saved whole, so with 10,000 long findings each new one holds up other writes for about 60 ms. The registrar can dismiss whoever does that.

@@ -78,6 +78,7 @@ Every member is a grower. Growers see their own records, and officials (registra
 | | `POST /batches/:id/orders/:number/ruling` | `verdict` (`upheld` or `overturned`), `reason`. Not on their own order |
 | Member | `GET /plots`, `/lots`, `/purchases`, `/batches`, and each with `/:id` | An official adds `?all=true` to list everyone's |
 | | `GET /plots/:id/findings`, `/batches/:id/series`, `/members/:id`, `POST /logout` | |
+| | `POST /password` | `old_password`, and a `new_password` that meets the rules for joining. All of their sessions end, and the reply has a new `token` |
 | Official | `GET /appeals` | The batches that await a ruling |
 
 Only an *admitted* member may declare a purchase, and anyone else gets 403 `not_admitted`. Until a registrar has admitted or barred them, a member is admitted just if they own a plot or a lot. Barring changes nothing else, so pending purchases can still be settled. An admitted member can still flood the server with purchases until they're barred, and those are never removed.
@@ -130,6 +131,7 @@ The quotas, and that a plot's reference is unique.
 - The order of the five grades, which season a date is in, and that the appeal period is 30 days.
 - That a lot or a batch has no origins besides those of its parts, that a list leaves nothing out, and that every issued label can be found.
 - That other growers learn nothing of my records in any other way, such as a write's refusal or a list's paging. They do see the limits of the origins of cuttings that they hold, and if they're admitted, can tell from a lot's id that it exists and whose it is. Labels are public and numbered in turn, so anyone can work out each series' size, date, varieties and status, though not its grower.
+- That a change of password ends every session, and that a refused one changes nothing.
 - Simultaneous requests, crashes and power failures while labels are issued, the largest batch, and that officials can act, and bar a buyer, when growers have filled the memory.
 
 The test report says that no request worked with `all`. That test only counts growers' requests, and a grower's `?all=true` has to be refused. A scene checks the officials' lists. It also says that no downgrade worked with `initial`, which has to be refused too.

@@ -1,7 +1,8 @@
-// Signing up, logging in, appointing officials and admitting buyers. An account can't be deleted,
-// since the register has to go on saying who declared, inspected and certified what.
+// Accounts and their passwords, appointing officials and admitting buyers. An account can't be
+// deleted, since the register has to go on saying who declared, inspected and certified what.
 import error
 import json { Json }
+import server/account
 import server/http { Anyone, NoLimit, Request, Response, SignedIn, Staff }
 import server/members
 import server/verbs { Verbs }
@@ -17,6 +18,7 @@ pub fn add_routes(edit router: http.Router<Text>) {
   router.with(members.slow, group => {
     group.write("POST /join", join)
     group.write("POST /login", log_in)
+    group.write("POST /password", change_password)
   })
 }
 
@@ -31,6 +33,15 @@ fn log_in(_: Anyone<NoLimit>, request: Request) -> Response {
 
 fn log_out(caller: SignedIn<Text>, request: Request) -> Response {
   members.log_out(request, caller, database)
+}
+
+// This ends all of the caller's sessions, and the reply has a new token.
+fn change_password(caller: SignedIn<Text>, request: Request) -> Response {
+  old_password = account.password_in(request, "old_password")
+  new_password = account.password_in(request, "new_password")
+  members.new_password(request, caller, old_password, new_password, database, (_, member) => {
+    member.to_response()
+  })
 }
 
 data MemberView is Json { id: Text, name: Text }
