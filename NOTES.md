@@ -1,14 +1,7 @@
 # Notes
 
 ## Open questions about the spec
-- **What are the grades, the plausible yields and the required tests?** The spec names none. The grades are the French ones, but the figures are ours and not a regulator's, so check them before real use.
-- **How far does a positive test reach?** Here it condemns all of the plot's earlier harvests, however old. A negative test in the same season is taken for a second analysis and clears it, even after several positives, and though the sick vines might just have been pulled up in between.
-- **How many grafts plausibly survive?** Here there's no limit, and a count of no survivors can later be raised to all of them.
-- **Who registers a plot?** Here a registrar does. If growers did, one could take a neighbor's parcel, or hide who owns theirs. The registrar has to spell a reference one way, since AB12 and AB0012 count as two plots.
-- **What if a password is lost?** Here it can't be reset, a grower's plots can't be moved to a new account, and a registrar can't be dismissed.
-- **Does material step down a grade with each generation?** Here it doesn't. A plot's grade is the grade that its cuttings may claim.
-- **Who hears an appeal, and for how long can one be made?** Here it's a second certifier, and 30 days. An office with one certifier can't settle any.
-- **Can officials be trusted not to flood a record?** Here they are, since any limit on findings or orders could turn away the one that matters. A plot is saved whole, so with 10,000 long findings each new one holds up other writes for about 60 ms. The registrar can dismiss whoever does that.
+None.
 
 ## Rules that must always hold
 1. A batch never ranks above its lowest-graded ingredient, however often the cuttings were sold or mixed.
@@ -36,3 +29,12 @@
 - A harvest or a confirmed purchase can't be withdrawn.
 - A withdrawn label is valid again if its batch regains the grade. A surrendered one never is.
 - A certifier can't take back their own order. The grower has to appeal.
+- One negative test clears all of that season's earlier positives for its disease.
+- A count of survivors can be replaced at any time, by any number from the labels that are out up to the grafts.
+- Plots' references are compared as they're spelled, so AB12 and AB0012 are two plots.
+- Material doesn't step down a grade with each generation. A plot's grade is the grade that its cuttings may claim.
+- An office with one certifier can't settle an appeal.
+- Officials are trusted not to flood a plot or a batch. The registrar can dismiss one who does.
+- A lost password can't be reset, and `REGISTRAR_PASSWORD` only sets a registrar's first one.
+- A registrar can't be dismissed.
+- A request that's of the wrong kind, mixes materials or confirms a settled purchase gets that 409, even if a lot has also expired. Otherwise its lots are looked at in turn, and the first that's expired or short gives the refusal.
