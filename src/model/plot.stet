@@ -117,6 +117,4 @@ pub proof fn a_positive_test_helps_nobody(
   claim if plot.findings.last()?.outcome(disease) == :positive {
     plot.limits(season, harvested).grade() == :unfit
   }
-
-  bad_cuttings_get_no_grade(plot, season, harvested, disease, plot.findings.size - 1)
 }
