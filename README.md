@@ -89,7 +89,7 @@ A list has `items`, and a `next` to pass as `?from=` if there's more. A refusal 
 
 A lot has at most 100,000,000 cuttings from 50 origins, and a bundle 50 parts. A grower has at most 100,000 each of lots, purchases and batches. Nothing limits a plot's findings or a batch's orders.
 
-Once three quarters of the memory limit (`STET_MEMORY`) is in use, writes get 507. Findings, downgrades and retests then use a small reserve, which is too small for a plot with hundreds of long findings.
+Once three quarters of the memory limit (`STET_MEMORY`) is in use, writes get 507. Findings, downgrades, retests and `PUT /buyers/:name` then use a small reserve, which is too small for a plot with hundreds of long findings. Set a limit of at least 112 MB. Under that, a full server can't check a password, so only a registrar who's already logged in can bar a buyer.
 
 ## What's proved
 
@@ -127,7 +127,7 @@ The quotas, and that a plot's reference is unique.
 
 ## What's only tested
 
-- That a proper request is accepted and saves what was asked for. A plain model checks that for visits, tests, harvests, admissions, sales, bundles, grafts, orders, appeals, labels and surrenders, over several seasons.
+- That a proper request is accepted and saves what was asked for. A plain model checks that for visits, tests, stakes, harvests, admissions, sales, bundles, grafts, orders, appeals, labels and surrenders, over several seasons.
 - The order of the five grades, which season a date is in, and that the appeal period is 30 days.
 - That a lot or a batch has no origins besides those of its parts, that a list leaves nothing out, and that every issued label can be found.
 - That other growers learn nothing of my records in any other way, such as a write's refusal or a list's paging. They do see the limits of the origins of cuttings that they hold, and if they're admitted, can tell from a lot's id that it exists and whose it is. Labels are public and numbered in turn, so anyone can work out each series' size, date, varieties and status, though not its grower.
