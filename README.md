@@ -134,6 +134,6 @@ The quotas, and that a plot's reference is unique.
 - That a change of password ends every session, and that a refused one changes nothing.
 - Simultaneous requests, crashes and power failures while labels are issued, the largest batch, and that officials can act, and bar a buyer, when growers have filled the memory.
 
-The test report says that no request worked with `all`. That test only counts growers' requests, and a grower's `?all=true` has to be refused. A scene checks the officials' lists. It also says that no downgrade worked with `initial`, which has to be refused too.
+The test report says that no request worked with `all`. That test only counts growers' requests, and a grower's `?all=true` has to be refused. A scene checks the officials' lists. The report also says that no downgrade worked with `initial`, which has to be refused too.
 
 The service can't tell whether declared survivors exist, whether its clock is right, or whether two accounts are one person.
