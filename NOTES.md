@@ -17,6 +17,9 @@ None.
 11. Nobody with a stake in a plot can record a finding that improves its cuttings' grades or makes a label valid.
 12. No expired cutting is ever grafted, however it was sold or mixed.
 13. Only members admitted at the time declare purchases.
+14. Only valid labels are delivered, and no label is ever out in two deliveries at once.
+15. A label that's out is never surrendered, and always counts against its batch's survivors.
+16. An official's search by plot misses no lot, batch or delivery that comes from it, however the cuttings were sold or mixed.
 
 ## Other rules
 - A finding is never edited or removed. A new one corrects it.
@@ -30,7 +33,7 @@ None.
 - A withdrawn label is valid again if its batch regains the grade. A surrendered one never is.
 - A certifier can't take back their own order. The grower has to appeal.
 - One negative test clears all of that season's earlier positives for its disease.
-- A count of survivors can be replaced at any time, by any number from the labels that are out up to the grafts.
+- A count of survivors can be replaced at any time, by any number from the labels that haven't been handed back up to the grafts.
 - Plots' references are compared as they're spelled, so AB12 and AB0012 are two plots.
 - Material doesn't step down a grade with each generation. A plot's grade is the grade that its cuttings may claim.
 - An office with one certifier can't settle an appeal.
@@ -38,3 +41,6 @@ None.
 - A lost password can't be reset, and `REGISTRAR_PASSWORD` only sets a registrar's first one.
 - A registrar can't be dismissed.
 - A request that's of the wrong kind, mixes materials or confirms a settled purchase gets that 409, even if a lot has also expired. Otherwise its lots are looked at in turn, and the first that's expired or short gives the refusal.
+- A delivery's `first` may be any integer. One that's no label's number, such as 0, gets 404 and not 400.
+- Returned deliveries count toward a grower's 100,000.
+- An empty `plot=` is an unknown plot, and an empty `status=` an unknown status. So is `surrendered`, which no delivery can be.
