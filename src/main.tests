@@ -958,6 +958,64 @@ test "an expired lot keeps its grade, can be asked for, and is as hidden as any 
   })
 }
 
+// ## Searching by plot
+
+// The ids on a list's first page, which has to be its only one.
+fn only_page(by: TestClient, list: Str) -> List<Text> {
+  page = by.get(list)
+  expect not page.contains(`"next"`)
+  List.filled_by(page.int_at("items.size"), at => page.text_at("items.{at}.id"))
+}
+
+test "a search by plot follows its cuttings through sales and bundles" {
+  with_server(() => {
+    (office, ann) = (open_office(), sign_up("ann"))
+    (ines, bo) = (office.inspector, office.add_buyer("bo"))
+    (p, q) = (office.sound_plot("ann", "P"), office.sound_plot("ann", "Q"))
+    r = office.sound_plot("ann", "R", "rootstock", variety: "SO4")
+    harvests = [p, q, r].map(plot => created(harvest(ann, plot, 100)))
+    bought = harvests.map(lot => sell(ann, bo, lot, 50))
+    mixed = created(bundle(bo, [(bought[0], 50), (bought[1], 10)]))
+    batches = [mixed, bought[1]].map(scions => created(graft(bo, scions, bought[2], 20)))
+
+    expect only_page(ines, "/lots?all=true&plot={p}") == [harvests[0], bought[0], mixed]
+    expect only_page(ann, "/lots?plot={p}") == [harvests[0]]
+    expect only_page(bo, "/lots?plot={p}") == [bought[0], mixed]
+    for (list, both) in [("/batches", batches)] {
+      expect only_page(ines, "{list}?all=true&plot={p}&limit=1") == [both[0]]
+      expect only_page(ines, "{list}?all=true&plot={r}") == both
+      expect only_page(bo, "{list}?plot={p}&limit=1") == [both[0]]
+      expect only_page(ann, "{list}?plot={p}").is_empty()
+
+      paged = "{list}?all=true&plot={r}&limit=1"
+      first = ines.get(paged)
+      expect first.int_at("items.size") == 1 and first.text_at("items.0.id") == both[0]
+      expect only_page(ines, "{paged}&from={first.text_at("next")}") == [both[1]]
+    }
+
+    for list in ["/lots", "/batches"] {
+      expect ann.get("{list}?all=true&plot={p}").status() == 403
+      expect only_page(ines, "{list}?plot={p}").is_empty()
+      for unknown in ["missing", "", p[..8]] {
+        expect only_page(ines, "{list}?all=true&plot={unknown}").is_empty()
+        expect only_page(bo, "{list}?plot={unknown}").is_empty()
+      }
+    }
+  })
+}
+
+test "a search by plot covers every season, and lists a bundle of two seasons once" {
+  with_server(() => {
+    TwoHarvests { nursery, new_scions, new_roots } = harvest_twice()
+    (ann, ines) = (log_in("ann"), log_in("ines"))
+    mixed = created(bundle(ann, [(nursery.scions, 5), (new_scions, 5)]))
+    batch = created(graft(ann, mixed, new_roots, 10))
+    wanted = "all=true&plot={nursery.scion_plot}"
+    expect only_page(ines, "/lots?{wanted}") == [nursery.scions, new_scions, mixed]
+    expect only_page(ines, "/batches?{wanted}") == [nursery.batch, batch]
+  })
+}
+
 // ## A plain model
 
 // The server's clients, and what the model expects of it. Each step picks its own arguments, and

@@ -6,7 +6,7 @@ import server/verbs { Verbs }
 import /src/model/batch { Batch, Ingredient }
 import /src/model/grade { Grade }
 import /src/model/lot { Count, Tally }
-import /src/state { database, Listing, Provenance, State }
+import /src/state { database, Listing, Provenance, Search, State }
 import ./orders { OrderView }
 import ./replies { Page }
 
@@ -76,10 +76,17 @@ fn count_survivors(
   })
 }
 
-fn list(caller: SignedIn<Text>, request: Request, listing: Listing) -> Page<BatchSummary> {
+fn list(
+  caller: SignedIn<Text>,
+  request: Request,
+  listing: Listing,
+  search: Search,
+) -> Page<BatchSummary> {
   database.read(request, state => {
     viewer = state.viewer(caller)
-    replies.page(state.list_batches<BatchSummary>(viewer, listing, (id, row) => summary(id, row)))
+    replies.page(
+      state.list_batches<BatchSummary>(viewer, listing, search, (id, row) => summary(id, row))
+    )
   })
 }
 

@@ -7,7 +7,7 @@ import server/verbs { Verbs }
 import /src/model/grade { Grade }
 import /src/model/lot { Count, Lot, Part, Parts }
 import /src/model/plot { Kind }
-import /src/state { database, Listing, LotReport, Provenance }
+import /src/state { database, Listing, LotReport, Provenance, Search }
 import ./replies { Page }
 
 pub fn add_routes(edit router: http.Router<Text>) {
@@ -74,10 +74,17 @@ fn bundle(caller: SignedIn<Text>, request: Request, new: NewBundle) -> Response 
   })
 }
 
-fn list(caller: SignedIn<Text>, request: Request, listing: Listing) -> Page<LotSummary> {
+fn list(
+  caller: SignedIn<Text>,
+  request: Request,
+  listing: Listing,
+  search: Search,
+) -> Page<LotSummary> {
   database.read(request, state => {
     viewer = state.viewer(caller)
-    replies.page(state.list_lots<LotSummary>(viewer, listing, (id, lot) => summary(id, lot)))
+    replies.page(
+      state.list_lots<LotSummary>(viewer, listing, search, (id, lot) => summary(id, lot))
+    )
   })
 }
 

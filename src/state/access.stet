@@ -90,3 +90,12 @@ fn Viewer.lists_all(self, listing: Listing) -> Bool {
   if listing.all and not @is_official { fail error.forbidden("only an official may list them all") }
   listing.all
 }
+
+// Keeps just the records that come from one plot. Each row is tested in turn. An index by plot
+// would take half as much memory again as the rows, and a well-filled store would no longer open.
+pub data Search { plot: Text? }
+pub Search is http.Query { null_is_none = false }
+
+fn Search.finds(self, origins: [Origin]) -> Bool {
+  if @plot is some(plot) { comes_from(origins, plot) } else { true }
+}

@@ -114,6 +114,7 @@ pub fn State.list_batches<T: Owned>(
   self,
   viewer: Viewer,
   listing: Listing,
+  search: Search,
   show: fn(Text, Batch) -> T?,
 ) -> store.Page<T> {
   claim if succeeds and not viewer.is_official {
@@ -126,9 +127,14 @@ pub fn State.list_batches<T: Owned>(
     }
   }
 
+  Listing { from, limit, .. } = listing
   if viewer.lists_all(listing) {
-    return @batches.all().page(listing.from, listing.limit, show)
+    return @batches.all().page<T>(from, limit, (id, batch) => {
+      if search.finds(batch.origins) { show(id, batch) } else { none }
+    })
   }
 
-  @batches.all_with_key(it => it.owner, viewer.id).page(listing.from, listing.limit, show)
+  @batches.all_with_key(it => it.owner, viewer.id).page<T>(from, limit, (id, batch) => {
+    if search.finds(batch.origins) { show(id, batch) } else { none }
+  })
 }

@@ -161,6 +161,7 @@ pub fn State.list_lots<T: Owned>(
   self,
   viewer: Viewer,
   listing: Listing,
+  search: Search,
   show: fn(Text, Lot) -> T?,
 ) -> store.Page<T> {
   claim if succeeds and not viewer.is_official {
@@ -173,6 +174,14 @@ pub fn State.list_lots<T: Owned>(
     }
   }
 
-  if viewer.lists_all(listing) { return @lots.all().page(listing.from, listing.limit, show) }
-  @lots.all_with_key(it => it.owner, viewer.id).page(listing.from, listing.limit, show)
+  Listing { from, limit, .. } = listing
+  if viewer.lists_all(listing) {
+    return @lots.all().page<T>(from, limit, (id, lot) => {
+      if search.finds(lot.origins) { show(id, lot) } else { none }
+    })
+  }
+
+  @lots.all_with_key(it => it.owner, viewer.id).page<T>(from, limit, (id, lot) => {
+    if search.finds(lot.origins) { show(id, lot) } else { none }
+  })
 }
