@@ -19,6 +19,7 @@ import ./routes/lots
 import ./routes/purchases
 import ./routes/batches
 import ./routes/labels
+import ./routes/deliveries
 import ./routes/orders
 import ./state { database }
 
@@ -30,6 +31,7 @@ fn add_routes(edit router: http.Router<Text>) {
   purchases.add_routes(edit router)
   batches.add_routes(edit router)
   labels.add_routes(edit router)
+  deliveries.add_routes(edit router)
   orders.add_routes(edit router)
   router.health("/healthz", () => true)
 }

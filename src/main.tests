@@ -14,8 +14,8 @@ import ./slow_model {
   ModelTest, ModelVisit, Stage, diseases, grade_names,
 }
 import ./scene {
-  Nursery, Office, admit, analyze, appeal, appoint, bundle, change_password, created, downgrade,
-  graft, harvest, issue, label_status, log_in, open_office, order_retest, part, refusal,
+  Nursery, Office, admit, analyze, appeal, appoint, bundle, change_password, created, deliver,
+  downgrade, graft, harvest, issue, label_status, log_in, open_office, order_retest, part, refusal,
   return_to_office, rule, sell, series_statuses, sign_up, survive, visit,
 }
 
@@ -811,6 +811,7 @@ test "each record shows the day on which it was made" {
     batch = created(next_day("at", () => graft(ann, mixed, roots, 2)))
     expect survive(ann, batch, 2).status() == 200
     _ = next_day("at", () => issue(office.certifier, batch, 2))
+    _ = next_day("at", () => deliver(ann, 1, 2))
     _ = next_day("orders.0.at", () => downgrade(office.certifier, batch, "standard"))
     _ = next_day("orders.0.appeal.at", () => appeal(ann, batch, 1))
     _ = next_day("orders.0.appeal.ruling.at", () => rule(dan, batch, 1, "upheld"))
@@ -955,6 +956,103 @@ test "an expired lot keeps its grade, can be asked for, and is as hidden as any 
     expect bo.post("{purchase}/confirm", "").status() == 403
     expect office.certifier.post("{purchase}/confirm", "").status() == 404
     expect bo.post("{purchase}/cancel", "").status() == 200
+  })
+}
+
+// ## Deliveries
+
+// The batch's `labeled` and `delivered`, which its grower's list has to agree with.
+fn label_counts(grower: TestClient, batch: Str) -> (Int, Int) {
+  (shown, listed) = (grower.get("/batches/{batch}"), grower.get("/batches"))
+  for field in ["labeled", "delivered"] {
+    expect listed.int_at("items.0.{field}") == shown.int_at(field)
+  }
+
+  (shown.int_at("labeled"), shown.int_at("delivered"))
+}
+
+test "a label is delivered only once" {
+  with_server(() => {
+    office = open_office()
+    Nursery { grower: ann, batch, .. } = office.open_labeled_nursery("ann")
+    sent = deliver(ann, 11, 20, "Château Lune, Pauillac")
+    (id, owner) = (created(sent), ann.get("/batches/{batch}").text_at("owner"))
+    expect sent.body
+      == json.object()
+        .put("id", id)
+        .put("owner", owner)
+        .put("batch", batch)
+        .put("first", 11)
+        .put("last", 20)
+        .put("count", 10)
+        .put("customer", "Château Lune, Pauillac")
+        .put("at", sent.text_at("at"))
+        .put("grade", "base")
+        .put("status", "valid")
+        .finish()
+
+    for reader in [ann, office.inspector] {
+      expect reader.get("/deliveries/{id}").body == sent.body
+    }
+
+    expect sign_up("bo").get("/deliveries/{id}").status() == 404
+
+    for (first, last) in [(20, 25), (13, 14), (5, 30), (1, 11), (11, 20)] {
+      expect refusal(deliver(ann, first, last)) == "409 already_delivered"
+    }
+
+    for (first, last) in [(1, 10), (21, 40)] { expect deliver(ann, first, last).status() == 201 }
+    expect label_counts(ann, batch) == (40, 40)
+  })
+}
+
+test "a delivery is of the grower's own labels, from one series" {
+  with_server(() => {
+    (office, bo) = (open_office(), sign_up("bo"))
+    Nursery { grower: ann, batch, .. } = office.open_nursery("ann")
+    for count in [25, 15] { expect issue(office.certifier, batch, count).status() == 201 }
+    for (first, last) in [(20, 30), (25, 26), (30, 41), (1, Int.max_value())] {
+      expect refusal(deliver(ann, first, last)) == "409 not_one_series"
+    }
+
+    for first in [41, 0, Int.min_value()] { expect deliver(ann, first, 45).status() == 404 }
+    for other in [bo, office.certifier] {
+      for last in [5, 30] {
+        expect deliver(other, 1, last).body == deliver(other, 41, 45).body
+      }
+
+      expect deliver(other, 1, 5).status() == 404
+    }
+
+    for sender in [ann, bo] {
+      expect deliver(sender, 9, 8).status() == 400
+      for customer in ["", " ", "é".repeat(100) + "x"] {
+        expect deliver(sender, 1, 5, customer).status() == 400
+      }
+    }
+
+    expect deliver(ann, 26, 26, "é".repeat(100)).int_at("count") == 1
+    series = ann.get("/batches/{batch}/series")
+    expect (series.int_at("items.0.delivered"), series.int_at("items.1.delivered")) == (0, 1)
+    expect refusal(deliver(ann, 25, 26)) == "409 not_one_series"
+  })
+}
+
+test "only valid labels are delivered, and a delivery's status follows them" {
+  with_server(() => {
+    office = open_office()
+    Nursery { grower: ann, scion_plot, batch, .. } = office.open_labeled_nursery("ann")
+    id = created(deliver(ann, 1, 10))
+    expect order_retest(office.certifier, batch, scion_plot).status() == 201
+    for (status, outcome) in [("suspended", "positive"), ("withdrawn", "negative")] {
+      expect ann.get("/deliveries/{id}").text_at("status") == status
+      expect refusal(deliver(ann, 11, 20)) == "409 not_valid"
+      expect refusal(deliver(ann, 10, 20)) == "409 already_delivered"
+      expect analyze(office.inspector, scion_plot, "fanleaf", outcome).status() == 201
+    }
+
+    expect ann.get("/deliveries/{id}").text_at("status") == "valid"
+    expect deliver(ann, 11, 20).status() == 201
   })
 }
 
@@ -1488,7 +1586,8 @@ fn set_up_customer(name: Str) -> Customer {
   _ = created(bundle(grower, [(scions, 2), (sell(partner, grower, bought, 5), 2)]))
   purchases = List.filled_by(3, _ => created(partner.post("/purchases", part(scions, 1))))
   expect partner.post("/purchases/{purchases[0]}/cancel", "").status() == 200
-  expect issue(office.certifier, batch, 2).status() == 201
+  labels = issue(office.certifier, batch, 2).int_at("first")
+  _ = created(deliver(grower, labels, labels, "{name}'s customer"))
   expect downgrade(office.certifier, batch, "certified").status() == 201
   expect order_retest(office.certifier, batch, root_plot).status() == 201
   expect appeal(grower, batch, 2).status() == 201

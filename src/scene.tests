@@ -214,3 +214,15 @@ pub fn rule(by: TestClient, batch: Str, number: Int, verdict: Str) -> Reply {
   body = json.object().put("verdict", verdict).put("reason", "seen on site")
   by.post("/batches/{batch}/orders/{number}/ruling", body.finish())
 }
+
+pub fn deliver(by: TestClient, first: Int, last: Int, customer: Str = "Château Lune") -> Reply {
+  body = json.object().put("first", first).put("last", last).put("customer", customer)
+  by.post("/deliveries", body.finish())
+}
+
+// A nursery whose 40 survivors have one series of labels.
+pub fn Office.open_labeled_nursery(self, name: Str) -> Nursery {
+  nursery = @open_nursery(name)
+  expect issue(@certifier, nursery.batch, 40).status() == 201
+  nursery
+}

@@ -2,6 +2,7 @@
 // only reach them through functions that ask who is calling.
 part state/access
 part state/batches
+part state/deliveries
 part state/grading
 part state/labels
 part state/lots
@@ -19,6 +20,7 @@ import server/http
 import server/saved_state { Tx }
 import server/store
 import ./model/batch { Batch, Ingredient }
+import ./model/delivery { Customer, Delivery, DeliveryStatus }
 import ./model/finding { Disease, Finding, Observation, Remark }
 import ./model/grade { Grade, lower }
 import ./model/lot { Count, Lot, Origin, Part, Parts, Tally, max_count, merge }
@@ -39,6 +41,7 @@ pub type State {
   // by first label
   series: store.Table<Int, Series, store.InMemory, SeriesIndexes> = store.Table(),
   last_label: Int = 0,
+  deliveries: store.Table<Text, Delivery, store.InMemory, DeliveryIndexes> = store.Table(),
 }
 
 pub State is store.Tables

@@ -403,11 +403,37 @@ test "labels are fresh, counted, impartial and earned" {
   }
 }
 
-test "a series changes only by its grower's surrender" {
+test "a series changes only as its grower delivers or surrenders it" {
   var before = grafted()
   before.force_labels("cleo")
   expect broken_by(before, "ann", state => { _ = state.series.update(1, row => row.grade = :base) })
-    == "a series changes only by its grower's surrender"
+    == "a series changes only as its grower delivers or surrenders it"
+}
+
+// Cleo has issued labels 1 to 8.
+fn labeled() -> State {
+  var state = grafted()
+  state.force_labels("cleo")
+  state
+}
+
+fn delivery_of(first: Int, last: Int) -> Delivery {
+  at = Moment.epoch()
+  Delivery { owner: "ann", batch: "batch", series: 1, first, last, customer: "Lune", at }
+}
+
+// Saves a delivery and counts its labels as out, with no checks.
+fn State.force_delivery(edit self, id: Str, row: Delivery) {
+  @deliveries.put(id, row)
+  _ = @series.update(1, series => series.delivered += row.count())
+  @edit_batch(batch => batch.delivered += row.count())
+}
+
+// Labels 3 to 5 are out, in a delivery called "sent".
+fn delivered() -> State {
+  var state = labeled()
+  state.force_delivery("sent", delivery_of(3, 5))
+  state
 }
 
 fn order_by(certifier: Str, measure: Measure = :downgrade(:unfit)) -> Order {
@@ -567,4 +593,6 @@ test "a grower at their quota can use their records, but can't add one" {
   expect not is_within_quota(inspected(), stocked(), 1)
   expect is_within_quota(stocked(), grafted(), 1)
   expect not is_within_quota(stocked(), grafted(), 0)
+  expect is_within_quota(labeled(), delivered(), 1)
+  expect not is_within_quota(labeled(), delivered(), 0)
 }

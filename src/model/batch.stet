@@ -8,6 +8,7 @@ pub data Ingredient is Json { lot: Text, variety: Variety }
 
 // `origins` has those of both ingredients. `survivors` is none until the grower has counted them.
 // `labeled` counts every label that hasn't been handed back, even one that's no longer valid.
+// `delivered` counts those that are out.
 pub data Batch {
   owner: Text,
   scion: Ingredient,
@@ -18,4 +19,5 @@ pub data Batch {
   survivors: Tally? = none,
   labeled: Tally = 0,
   orders: List<Order> = [],
+  delivered: Tally = 0,
 } where labeled <= (survivors else 0) <= grafts

@@ -1,7 +1,7 @@
 // A series is a run of labels with consecutive numbers, issued together for one batch.
 import json { Json }
 import ./grade { Grade }
-import ./lot { Count }
+import ./lot { Count, Tally }
 
 pub data Series {
   batch: Text,
@@ -10,7 +10,8 @@ pub data Series {
   certifier: Text,
   at: Moment,
   is_surrendered: Bool = false,
-}
+  delivered: Tally = 0,  // how many of its labels are out
+} where delivered <= count
 
 pub type Status = valid | suspended | withdrawn | surrendered
 pub Status is Json

@@ -26,11 +26,12 @@ pub data BatchSummary is Json {
   grafts: Int,
   survivors: Tally?,
   labeled: Int,
+  delivered: Int,
 }
 
 pub fn summary(id: Str, batch: Batch) -> BatchSummary {
-  Batch { owner, scion, rootstock, at, grafts, survivors, labeled, .. } = batch
-  BatchSummary { id, owner, scion, rootstock, at, grafts, survivors, labeled }
+  Batch { owner, scion, rootstock, at, grafts, survivors, labeled, delivered, .. } = batch
+  BatchSummary { id, owner, scion, rootstock, at, grafts, survivors, labeled, delivered }
 }
 
 pub data BatchView is Json {

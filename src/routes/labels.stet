@@ -20,14 +20,15 @@ data SeriesView is Json {
   last: Int,
   grade: Grade,
   status: Status,
+  delivered: Int,
   certifier: Text,
   at: Moment,
 }
 
 fn view(report: SeriesReport) -> SeriesView {
   SeriesReport { first, series, status } = report
-  Series { count, grade, certifier, at, .. } = series
-  SeriesView { first, last: first + count - 1, grade, status, certifier, at }
+  Series { count, grade, delivered, certifier, at, .. } = series
+  SeriesView { first, last: first + count - 1, grade, status, delivered, certifier, at }
 }
 
 data NewSeries is Json { grade: Grade, count: Count }

@@ -48,6 +48,14 @@ pub fn State.surrender_labels(edit self, tx: Tx, first: Int) {
   @batches.put(series.batch, Batch { ..batch, labeled: batch.labeled - series.count })
 }
 
+// The series that has this label, and its first label's number.
+fn State.series_of(self, number: Int) -> (Int, Series) {
+  first = error.found(@series.all().through(number).reversed().limit(1).keys().first())
+  series = @series.get(first) else panic("the walk has just found it")
+  if number - first >= series.count { fail error.not_found() }
+  (first, series)
+}
+
 // What anyone may learn from a label's number. Numbers are easy to guess, so it names nobody.
 pub data Label is Json {
   number: Int,
@@ -84,10 +92,7 @@ pub fn State.label(self, number: Int) -> Label {
     }
   }
 
-  first = error.found(@series.all().through(number).reversed().limit(1).keys().first())
-  series = @series.get(first) else panic("the walk has just found it")
-  if number - first >= series.count { fail error.not_found() }
-
+  (_, series) = @series_of(number)
   batch = @batches.get(series.batch) else panic("a batch is never removed")
   Label {
     number,

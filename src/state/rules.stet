@@ -17,6 +17,7 @@ pub State is saved_state.Stored {
       batches: _,
       series: _,
       last_label: _,
+      deliveries: _,
     } = after
 
     kept_duties =
@@ -129,8 +130,8 @@ pub State is saved_state.Stored {
     proved require kept_grade
 
     kept_series = tx.keeps_rule(
-      "a series changes only by its grower's surrender",
-      series_only_get_surrendered(before, after, tx),
+      "a series changes only as its grower delivers or surrenders it",
+      series_only_get_used(before, after, tx),
     )
     proved require kept_series
 
@@ -180,7 +181,7 @@ pub State is saved_state.Stored {
 }
 
 fn is_within_quota(before: State, after: State, quota: Int) -> Bool {
-  State { lots, purchases, batches, .. } = after
+  State { lots, purchases, batches, deliveries, .. } = after
   lots.all_new_values(
     before.lots,
     lot => lot.owner,
@@ -195,6 +196,11 @@ fn is_within_quota(before: State, after: State, quota: Int) -> Bool {
       before.batches,
       batch => batch.owner,
       id => batches.count_by(it => it.owner, id) <= quota,
+    )
+    and deliveries.all_new_values(
+      before.deliveries,
+      delivery => delivery.owner,
+      id => deliveries.count_by(it => it.owner, id) <= quota,
     )
 }
 
@@ -521,11 +527,16 @@ fn labels_are_earned(before: State, after: State) -> Bool {
   })
 }
 
-fn series_only_get_surrendered(before: State, after: State, tx: Tx) -> Bool {
-  after.series.all_changes(before.series, (_, was, now) => match was {
-    none => true
-    some(earlier) => now == Series { ..earlier, is_surrendered: true }
-      and before.batches.get(earlier.batch)?.owner == tx.user_id
+fn series_only_get_used(before: State, after: State, tx: Tx) -> Bool {
+  after.series.all_changes(before.series, (_, was, now) => match (was, now) {
+    (none, _) => true
+    (some(_), none) => false
+    (some(earlier), some(series)) => {
+      (series.batch, series.count, series.grade, series.certifier, series.at)
+          == (earlier.batch, earlier.count, earlier.grade, earlier.certifier, earlier.at)
+        and (series.is_surrendered or not earlier.is_surrendered)
+        and before.batches.get(earlier.batch)?.owner == tx.user_id
+    }
   })
 }
 

@@ -1,0 +1,70 @@
+// Labeled vines that have gone to customers.
+part of state
+
+data DeliveryIndexes {
+  owner: store.Index<Text>,
+  out: store.Index<Int>,  // by its last label
+}
+
+DeliveryIndexes is store.Indexes<Text, Delivery> {
+  fn add_keys(edit self, _id: Text, delivery: Delivery) {
+    @owner.add(delivery.owner)
+    @out.add(delivery.last)
+  }
+}
+
+// Returns the delivery's id.
+pub fn State.deliver(edit self, edit tx: Tx, first: Int, last: Int, customer: Customer) -> Text {
+  error.check(first <= last, "last is below first")
+  (start, series) = @series_of(first)
+  batch = @own_batch(tx, series.batch)
+  if last - start >= series.count {
+    fail error.conflict("a delivery's labels are all from one series", code: "not_one_series")
+  }
+
+  if @delivery_among(first, last) is not none {
+    fail error.conflict("some of those labels are already out", code: "already_delivered")
+  }
+
+  if series.status(@batch_grade(batch), @awaits_retest(batch)) != :valid {
+    fail error.conflict("those labels aren't valid", code: "not_valid")
+  }
+
+  delivery = Delivery {
+    owner: tx.user_id,
+    batch: series.batch,
+    series: start,
+    first,
+    last,
+    customer,
+    at: tx.now,
+  }
+
+  id = tx.new_id()
+  @deliveries.insert(id, delivery)
+  @series.put(start, Series { ..series, delivered: series.delivered + delivery.count() })
+  @batches.put(series.batch, Batch { ..batch, delivered: batch.delivered + delivery.count() })
+  id
+}
+
+// The id of a delivery that has one of these labels out. Deliveries that are out don't overlap, so
+// if any has, it's the first to end at or after `first`.
+fn State.delivery_among(self, first: Int, last: Int) -> Text? {
+  (id, next) = try @deliveries.all_by(it => it.out).from(first).limit(1).to_list().first()
+  if next.first <= last { id } else { none }
+}
+
+pub data DeliveryReport { id: Text, delivery: Delivery, grade: Grade, status: DeliveryStatus }
+
+pub fn State.delivery_report(self, viewer: Viewer, id: Str) -> DeliveryReport {
+  delivery = error.found(@deliveries.get(id))
+  viewer.check_may_see(delivery.owner)
+  @report_on_delivery(id, delivery)
+}
+
+fn State.report_on_delivery(self, id: Str, row: Delivery) -> DeliveryReport {
+  series = @series.get(row.series) else panic("a series is never removed")
+  batch = @batches.get(series.batch) else panic("a batch is never removed")
+  status = delivery.status(series.status(@batch_grade(batch), @awaits_retest(batch)))
+  DeliveryReport { id, delivery: row, grade: series.grade, status }
+}
