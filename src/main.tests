@@ -1003,6 +1003,8 @@ test "a label is delivered only once" {
 
     for (first, last) in [(1, 10), (21, 40)] { expect deliver(ann, first, last).status() == 201 }
     expect label_counts(ann, batch) == (40, 40)
+    expect refusal(ann.post("/series/1/surrender", "")) == "409 delivered"
+    expect series_statuses(ann, batch) == ["valid"]
   })
 }
 
@@ -1053,6 +1055,48 @@ test "only valid labels are delivered, and a delivery's status follows them" {
 
     expect ann.get("/deliveries/{id}").text_at("status") == "valid"
     expect deliver(ann, 11, 20).status() == 201
+  })
+}
+
+test "a surrender hands back only the labels that aren't out" {
+  with_server(() => {
+    office = open_office()
+    Nursery { grower: ann, batch, .. } = office.open_labeled_nursery("ann")
+    sent = "/deliveries/{created(deliver(ann, 1, 10))}"
+    expect downgrade(office.certifier, batch, "standard").status() == 201
+    handed_back = ann.post("/series/1/surrender", "")
+    expect handed_back.status() == 200
+    expect (handed_back.text_at("status"), handed_back.int_at("delivered")) == ("surrendered", 10)
+    expect refusal(ann.post("/series/1/surrender", "")) == "409 surrendered"
+
+    expect label_status(10) == "withdrawn" and ann.get(sent).text_at("status") == "withdrawn"
+    expect label_status(11) == "surrendered"
+    expect label_counts(ann, batch) == (10, 10)
+    expect refusal(survive(ann, batch, 9)) == "409 fewer_than_labeled"
+    expect refusal(issue(office.certifier, batch, 31, "standard")) == "409 not_enough_survivors"
+    relabeled = issue(office.certifier, batch, 30, "standard")
+    expect (relabeled.int_at("first"), relabeled.int_at("last")) == (41, 70)
+  })
+}
+
+test "a surrendered series' labels that are out go on following their batch" {
+  with_server(() => {
+    office = open_office()
+    Nursery { grower: ann, root_plot, batch, .. } = office.open_labeled_nursery("ann")
+    sent = "/deliveries/{created(deliver(ann, 11, 20))}"
+    expect ann.post("/series/1/surrender", "").status() == 200
+    expect refusal(deliver(ann, 21, 30)) == "409 not_valid"
+    expect refusal(deliver(ann, 20, 30)) == "409 already_delivered"
+
+    expect order_retest(office.certifier, batch, root_plot).status() == 201
+    for (status, outcome) in [("suspended", "negative"), ("valid", "positive"), ("withdrawn", "")] {
+      expect ann.get(sent).text_at("status") == status
+      for number in [11, 20] { expect label_status(number) == status }
+      for number in [10, 21] { expect label_status(number) == "surrendered" }
+      if outcome != "" {
+        expect analyze(office.inspector, root_plot, "fanleaf", outcome).status() == 201
+      }
+    }
   })
 }
 
@@ -1540,6 +1584,37 @@ test "a purchase that races with a bar is either saved or refused, and none come
 
     expect statuses[0] == 403 and statuses.all(status => status is 201 | 403)
     expect bo.get("/purchases").int_at("items.size") == statuses.count(status => status == 201)
+  })
+}
+
+test "of two deliveries that overlap, only one is accepted, and a surrender spares what's out" {
+  with_server(() => {
+    Nursery { grower: ann, batch, .. } = open_office().open_labeled_nursery("ann")
+    runs = [(1, 10), (10, 20)]
+    (rivals, replies) = simulate(
+      only: [],
+      () => (
+        tasks.map_index(2, i => deliver(ann, runs[i].0, runs[i].1)),
+        tasks.map_index(2, i => if i == 0 {
+          deliver(ann, 31, 40)
+        } else {
+          ann.post("/series/1/surrender", "")
+        }),
+      ),
+    )
+
+    won = if rivals[0].status() == 201 { 0 } else { 1 }
+    expect refusal(rivals[1 - won]) == "409 already_delivered"
+    var out = rivals[won].int_at("count")
+    expect replies[1].status() == 200
+    if replies[0].status() == 201 {
+      expect label_status(31) == "valid"
+      out += 10
+    } else {
+      expect refusal(replies[0]) == "409 not_valid" and label_status(31) == "surrendered"
+    }
+
+    expect label_counts(ann, batch) == (out, out)
   })
 }
 

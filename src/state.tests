@@ -436,6 +436,16 @@ fn delivered() -> State {
   state
 }
 
+test "labels that are out still count once their series is surrendered" {
+  counted: Tally = each(0, 3, 8)
+  broken = broken_by(delivered(), "ann", state => {
+    _ = state.series.update(1, series => series.is_surrendered = true)
+    state.edit_batch(batch => batch.labeled = counted)
+  })
+
+  expect broken == if counted == 3 { "" } else { "labels never outnumber surviving vines" }
+}
+
 fn order_by(certifier: Str, measure: Measure = :downgrade(:unfit)) -> Order {
   Order { certifier, at: Moment.epoch(), reason: "weak unions", measure }
 }

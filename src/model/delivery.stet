@@ -1,6 +1,7 @@
 // A run of labeled vines, all from one series, that a grower has sent to a customer.
 import json { Json }
-import ./series { Status }
+import ./grade { Grade }
+import ./series { Series }
 
 pub type Customer = Text where not it.is_blank() and it.size <= 200, "must have 1 to 200 bytes"
 
@@ -20,10 +21,11 @@ pub fn Delivery.count(self) -> Int { @last - @first + 1 }
 pub type DeliveryStatus = valid | suspended | withdrawn
 pub DeliveryStatus is Json
 
-pub fn status(labels: Status) -> DeliveryStatus {
-  match labels {
+pub fn status(series: Series, batch_grade: Grade, awaits_retest: Bool) -> DeliveryStatus {
+  match series.status(batch_grade, awaits_retest, is_out: true) {
     :valid => :valid
     :suspended => :suspended
-    :withdrawn | :surrendered => :withdrawn
+    :withdrawn => :withdrawn
+    :surrendered => panic("a label that's out is never surrendered")
   }
 }

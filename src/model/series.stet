@@ -16,13 +16,20 @@ pub data Series {
 pub type Status = valid | suspended | withdrawn | surrendered
 pub Status is Json
 
-pub fn Series.status(self, batch_grade: Grade, awaits_retest: Bool) -> Status {
+// The status of its labels that are out, or of those that aren't, which is also the series' own.
+pub fn Series.status(
+  self,
+  batch_grade: Grade,
+  awaits_retest: Bool,
+  is_out: Bool = false,
+) -> Status {
+  spec is_handed_back = @is_surrendered and not is_out
   claim (result == :valid)
-    == (not @is_surrendered and @grade.rank <= batch_grade.rank and not awaits_retest)
-  claim (result == :surrendered) == @is_surrendered
-  claim (result == :withdrawn) == (not @is_surrendered and @grade.rank > batch_grade.rank)
+    == (not is_handed_back and @grade.rank <= batch_grade.rank and not awaits_retest)
+  claim (result == :surrendered) == is_handed_back
+  claim (result == :withdrawn) == (not is_handed_back and @grade.rank > batch_grade.rank)
 
-  if @is_surrendered {
+  if @is_surrendered and not is_out {
     :surrendered
   } else if @grade.rank > batch_grade.rank {
     :withdrawn

@@ -54,6 +54,8 @@ fn State.delivery_among(self, first: Int, last: Int) -> Text? {
   if next.first <= last { id } else { none }
 }
 
+fn State.is_out(self, number: Int) -> Bool { @delivery_among(number, number) is not none }
+
 pub data DeliveryReport { id: Text, delivery: Delivery, grade: Grade, status: DeliveryStatus }
 
 pub fn State.delivery_report(self, viewer: Viewer, id: Str) -> DeliveryReport {
@@ -65,6 +67,6 @@ pub fn State.delivery_report(self, viewer: Viewer, id: Str) -> DeliveryReport {
 fn State.report_on_delivery(self, id: Str, row: Delivery) -> DeliveryReport {
   series = @series.get(row.series) else panic("a series is never removed")
   batch = @batches.get(series.batch) else panic("a batch is never removed")
-  status = delivery.status(series.status(@batch_grade(batch), @awaits_retest(batch)))
+  status = delivery.status(series, @batch_grade(batch), @awaits_retest(batch))
   DeliveryReport { id, delivery: row, grade: series.grade, status }
 }

@@ -36,7 +36,7 @@ pub fn State.issue_labels(edit self, tx: Tx, id: Str, grade: Grade, count: Count
   first
 }
 
-// The grower hands back a whole series, so that its vines can be labeled or counted again.
+// The grower hands back the labels that aren't out, so those vines can be labeled or counted again.
 pub fn State.surrender_labels(edit self, tx: Tx, first: Int) {
   series = error.found(@series.get(first))
   batch = @own_batch(tx, series.batch)
@@ -44,8 +44,13 @@ pub fn State.surrender_labels(edit self, tx: Tx, first: Int) {
     fail error.conflict("the series is already surrendered", code: "surrendered")
   }
 
+  handed_back = series.count - series.delivered
+  if handed_back == 0 {
+    fail error.conflict("every label of the series is out", code: "delivered")
+  }
+
   @series.put(first, Series { ..series, is_surrendered: true })
-  @batches.put(series.batch, Batch { ..batch, labeled: batch.labeled - series.count })
+  @batches.put(series.batch, Batch { ..batch, labeled: batch.labeled - handed_back })
 }
 
 // The series that has this label, and its first label's number.
@@ -74,7 +79,8 @@ pub fn State.label(self, number: Int) -> Label {
         and first <= number < first + series.count
         and @batches.row(series.batch) is some(batch)
         and (result.number, result.grade, result.issued_at) == (number, series.grade, series.at)
-        and result.status == series.status(@batch_grade(batch), @awaits_retest(batch))
+        and result.status
+          == series.status(@batch_grade(batch), @awaits_retest(batch), @is_out(number))
         and result.scion == batch.scion.variety
         and result.rootstock == batch.rootstock.variety
     }
@@ -84,7 +90,7 @@ pub fn State.label(self, number: Int) -> Label {
     any first: Int {
       @series.row(first) is some(series)
         and first <= number < first + series.count
-        and not series.is_surrendered
+        and (not series.is_surrendered or @is_out(number))
         and @batches.row(series.batch) is some(batch)
         and not @awaits_retest(batch)
         and result.grade.rank <= order.ceiling(batch.orders).rank
@@ -97,7 +103,7 @@ pub fn State.label(self, number: Int) -> Label {
   Label {
     number,
     grade: series.grade,
-    status: series.status(@batch_grade(batch), @awaits_retest(batch)),
+    status: series.status(@batch_grade(batch), @awaits_retest(batch), @is_out(number)),
     scion: batch.scion.variety,
     rootstock: batch.rootstock.variety,
     issued_at: series.at,

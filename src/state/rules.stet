@@ -483,7 +483,7 @@ fn labels_fit_survivors(before: State, after: State) -> Bool {
   totals_add_up = after.series.totals_match(
     before.series,
     key: series => series.batch,
-    amount: series => if series.is_surrendered { 0 } else { series.count },
+    amount: series => if series.is_surrendered { series.delivered } else { series.count },
     totals: after.batches,
     totals_before: before.batches,
     total: batch => batch.labeled,
