@@ -16,7 +16,7 @@ import ./slow_model {
 import ./scene {
   Nursery, Office, admit, analyze, appeal, appoint, bundle, change_password, created, deliver,
   downgrade, graft, harvest, issue, label_status, log_in, open_office, order_retest, part, refusal,
-  return_to_office, rule, sell, series_statuses, sign_up, survive, visit,
+  return_to_office, rule, sell, series_statuses, sign_up, survive, take_back, visit,
 }
 
 with scenarios
@@ -811,7 +811,8 @@ test "each record shows the day on which it was made" {
     batch = created(next_day("at", () => graft(ann, mixed, roots, 2)))
     expect survive(ann, batch, 2).status() == 200
     _ = next_day("at", () => issue(office.certifier, batch, 2))
-    _ = next_day("at", () => deliver(ann, 1, 2))
+    sent = created(next_day("at", () => deliver(ann, 1, 2)))
+    _ = next_day("returned_at", () => take_back(ann, sent))
     _ = next_day("orders.0.at", () => downgrade(office.certifier, batch, "standard"))
     _ = next_day("orders.0.appeal.at", () => appeal(ann, batch, 1))
     _ = next_day("orders.0.appeal.ruling.at", () => rule(dan, batch, 1, "upheld"))
@@ -1062,20 +1063,27 @@ test "a surrender hands back only the labels that aren't out" {
   with_server(() => {
     office = open_office()
     Nursery { grower: ann, batch, .. } = office.open_labeled_nursery("ann")
-    sent = "/deliveries/{created(deliver(ann, 1, 10))}"
+    id = created(deliver(ann, 1, 10))
     expect downgrade(office.certifier, batch, "standard").status() == 201
     handed_back = ann.post("/series/1/surrender", "")
     expect handed_back.status() == 200
     expect (handed_back.text_at("status"), handed_back.int_at("delivered")) == ("surrendered", 10)
     expect refusal(ann.post("/series/1/surrender", "")) == "409 surrendered"
 
-    expect label_status(10) == "withdrawn" and ann.get(sent).text_at("status") == "withdrawn"
+    expect ann.get("/deliveries/{id}").text_at("status") == "withdrawn"
+    expect label_status(10) == "withdrawn"
     expect label_status(11) == "surrendered"
     expect label_counts(ann, batch) == (10, 10)
     expect refusal(survive(ann, batch, 9)) == "409 fewer_than_labeled"
     expect refusal(issue(office.certifier, batch, 31, "standard")) == "409 not_enough_survivors"
     relabeled = issue(office.certifier, batch, 30, "standard")
     expect (relabeled.int_at("first"), relabeled.int_at("last")) == (41, 70)
+
+    // The rest are surrendered as soon as they come back.
+    expect take_back(ann, id).status() == 200
+    expect label_status(10) == "surrendered"
+    expect label_counts(ann, batch) == (30, 0)
+    expect refusal(deliver(ann, 1, 10)) == "409 not_valid"
   })
 }
 
@@ -1097,6 +1105,26 @@ test "a surrendered series' labels that are out go on following their batch" {
         expect analyze(office.inspector, root_plot, "fanleaf", outcome).status() == 201
       }
     }
+  })
+}
+
+test "a delivery is returned once, by its grower, and its labels can then be delivered again" {
+  with_server(() => {
+    (office, bo) = (open_office(), sign_up("bo"))
+    Nursery { grower: ann, batch, .. } = office.open_labeled_nursery("ann")
+    first = created(deliver(ann, 1, 10))
+    for other in [bo, office.certifier] { expect take_back(other, first).status() == 404 }
+    returned = take_back(ann, first)
+    expect returned.status() == 200 and returned.text_at("status") == "returned"
+    expect refusal(take_back(ann, first)) == "409 returned"
+    expect take_back(bo, first).body == take_back(bo, "missing").body
+    _ = created(deliver(ann, 5, 12))
+
+    power_loss()
+    start([])
+    expect ann.get("/deliveries/{first}").body == returned.body
+    expect label_counts(ann, batch) == (40, 8)
+    expect refusal(deliver(ann, 1, 5)) == "409 already_delivered"
   })
 }
 
@@ -1618,6 +1646,20 @@ test "of two deliveries that overlap, only one is accepted, and a surrender spar
   })
 }
 
+test "of two returns and a surrender at once, one return counts, and every label is handed back" {
+  with_server(() => {
+    Nursery { grower: ann, batch, .. } = open_office().open_labeled_nursery("ann")
+    id = created(deliver(ann, 1, 10))
+    statuses = simulate(only: [], () => tasks.map_index(3, i => {
+      if i < 2 { take_back(ann, id).status() } else { ann.post("/series/1/surrender", "").status() }
+    }))
+
+    expect statuses == [200, 409, 200] or statuses == [409, 200, 200]
+    expect label_counts(ann, batch) == (0, 0)
+    expect series_statuses(ann, batch) == ["surrendered"]
+  })
+}
+
 fn issue_once(by: TestClient, batch: Str, key: Int) -> Reply {
   issue(by.with_header("idempotency-key", "key-{key}"), batch, 10)
 }
@@ -1662,6 +1704,8 @@ fn set_up_customer(name: Str) -> Customer {
   purchases = List.filled_by(3, _ => created(partner.post("/purchases", part(scions, 1))))
   expect partner.post("/purchases/{purchases[0]}/cancel", "").status() == 200
   labels = issue(office.certifier, batch, 2).int_at("first")
+  sent = created(deliver(grower, labels, labels + 1, "{name}'s customer"))
+  expect take_back(grower, sent).status() == 200
   _ = created(deliver(grower, labels, labels, "{name}'s customer"))
   expect downgrade(office.certifier, batch, "certified").status() == 201
   expect order_retest(office.certifier, batch, root_plot).status() == 201

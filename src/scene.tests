@@ -220,6 +220,10 @@ pub fn deliver(by: TestClient, first: Int, last: Int, customer: Str = "Château 
   by.post("/deliveries", body.finish())
 }
 
+pub fn take_back(by: TestClient, delivery: Str) -> Reply {
+  by.post("/deliveries/{delivery}/return", "")
+}
+
 // A nursery whose 40 survivors have one series of labels.
 pub fn Office.open_labeled_nursery(self, name: Str) -> Nursery {
   nursery = @open_nursery(name)

@@ -6,6 +6,7 @@ import ./series { Series }
 pub type Customer = Text where not it.is_blank() and it.size <= 200, "must have 1 to 200 bytes"
 
 // `series` is the number of that series' first label. `first` and `last` are both included.
+// Its labels are out until it's returned.
 pub data Delivery {
   owner: Text,
   batch: Text,
@@ -14,14 +15,21 @@ pub data Delivery {
   last: Int,
   customer: Customer,
   at: Moment,
+  returned_at: Moment? = none,
 } where first <= last
 
 pub fn Delivery.count(self) -> Int { @last - @first + 1 }
 
-pub type DeliveryStatus = valid | suspended | withdrawn
+pub type DeliveryStatus = valid | suspended | withdrawn | returned
 pub DeliveryStatus is Json
 
-pub fn status(series: Series, batch_grade: Grade, awaits_retest: Bool) -> DeliveryStatus {
+pub fn Delivery.status(
+  self,
+  series: Series,
+  batch_grade: Grade,
+  awaits_retest: Bool,
+) -> DeliveryStatus {
+  if @returned_at is not none { return :returned }
   match series.status(batch_grade, awaits_retest, is_out: true) {
     :valid => :valid
     :suspended => :suspended

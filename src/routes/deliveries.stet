@@ -8,6 +8,7 @@ import /src/state { database, DeliveryReport, State }
 
 pub fn add_routes(edit router: http.Router<Text>) {
   router.write("POST /deliveries", deliver)
+  router.write("POST /deliveries/:id/return", take_back)
   router.read("GET /deliveries/:id", show)
 }
 
@@ -22,13 +23,14 @@ data DeliveryView is Json {
   at: Moment,
   grade: Grade,
   status: DeliveryStatus,
+  returned_at: Moment?,
 }
 
 fn view(report: DeliveryReport) -> DeliveryView {
   DeliveryReport { id, delivery, grade, status } = report
-  Delivery { owner, batch, first, last, customer, at, .. } = delivery
+  Delivery { owner, batch, first, last, customer, at, returned_at, .. } = delivery
   count = delivery.count()
-  DeliveryView { id, owner, batch, first, last, count, customer, at, grade, status }
+  DeliveryView { id, owner, batch, first, last, count, customer, at, grade, status, returned_at }
 }
 
 fn find(state: State, caller: SignedIn<Text>, id: Str) -> DeliveryView {
@@ -41,6 +43,13 @@ fn deliver(caller: SignedIn<Text>, request: Request, new: NewDelivery) -> Respon
   database.write(request, caller, (state, tx) => {
     id = state.deliver(edit tx, new.first, new.last, new.customer)
     Created(find(state, caller, id)).respond()
+  })
+}
+
+fn take_back(caller: SignedIn<Text>, request: Request, id: Str) -> Response {
+  database.write(request, caller, (state, tx) => {
+    state.return_delivery(tx, id)
+    http.json_of(200, find(state, caller, id))
   })
 }
 

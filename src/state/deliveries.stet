@@ -3,13 +3,13 @@ part of state
 
 data DeliveryIndexes {
   owner: store.Index<Text>,
-  out: store.Index<Int>,  // by its last label
+  out: store.Index<Int>,  // by its last label, until it's returned
 }
 
 DeliveryIndexes is store.Indexes<Text, Delivery> {
   fn add_keys(edit self, _id: Text, delivery: Delivery) {
     @owner.add(delivery.owner)
-    @out.add(delivery.last)
+    if delivery.returned_at is none { @out.add(delivery.last) }
   }
 }
 
@@ -47,6 +47,24 @@ pub fn State.deliver(edit self, edit tx: Tx, first: Int, last: Int, customer: Cu
   id
 }
 
+// The whole delivery came back, or was declared by mistake.
+pub fn State.return_delivery(edit self, tx: Tx, id: Str) {
+  delivery = error.found(@deliveries.get(id))
+  check_owner(tx, delivery.owner)
+  if delivery.returned_at is not none {
+    fail error.conflict("the delivery is already returned", code: "returned")
+  }
+
+  series = @series.get(delivery.series) else panic("a series is never removed")
+  var batch = @own_batch(tx, series.batch)
+  batch.delivered -= delivery.count()
+  if series.is_surrendered { batch.labeled -= delivery.count() }
+
+  @deliveries.put(id, Delivery { ..delivery, returned_at: tx.now })
+  @series.put(delivery.series, Series { ..series, delivered: series.delivered - delivery.count() })
+  @batches.put(series.batch, batch)
+}
+
 // The id of a delivery that has one of these labels out. Deliveries that are out don't overlap, so
 // if any has, it's the first to end at or after `first`.
 fn State.delivery_among(self, first: Int, last: Int) -> Text? {
@@ -64,9 +82,9 @@ pub fn State.delivery_report(self, viewer: Viewer, id: Str) -> DeliveryReport {
   @report_on_delivery(id, delivery)
 }
 
-fn State.report_on_delivery(self, id: Str, row: Delivery) -> DeliveryReport {
-  series = @series.get(row.series) else panic("a series is never removed")
+fn State.report_on_delivery(self, id: Str, delivery: Delivery) -> DeliveryReport {
+  series = @series.get(delivery.series) else panic("a series is never removed")
   batch = @batches.get(series.batch) else panic("a batch is never removed")
   status = delivery.status(series, @batch_grade(batch), @awaits_retest(batch))
-  DeliveryReport { id, delivery: row, grade: series.grade, status }
+  DeliveryReport { id, delivery, grade: series.grade, status }
 }
