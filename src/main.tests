@@ -1049,11 +1049,13 @@ test "only valid labels are delivered, and a delivery's status follows them" {
     expect order_retest(office.certifier, batch, scion_plot).status() == 201
     for (status, outcome) in [("suspended", "positive"), ("withdrawn", "negative")] {
       expect ann.get("/deliveries/{id}").text_at("status") == status
+      expect only_page(ann, "/deliveries?status={status}") == [id]
       expect refusal(deliver(ann, 11, 20)) == "409 not_valid"
       expect refusal(deliver(ann, 10, 20)) == "409 already_delivered"
       expect analyze(office.inspector, scion_plot, "fanleaf", outcome).status() == 201
     }
 
+    expect only_page(ann, "/deliveries?status=withdrawn").is_empty()
     expect ann.get("/deliveries/{id}").text_at("status") == "valid"
     expect deliver(ann, 11, 20).status() == 201
   })
@@ -1118,10 +1120,11 @@ test "a delivery is returned once, by its grower, and its labels can then be del
     expect returned.status() == 200 and returned.text_at("status") == "returned"
     expect refusal(take_back(ann, first)) == "409 returned"
     expect take_back(bo, first).body == take_back(bo, "missing").body
-    _ = created(deliver(ann, 5, 12))
+    second = created(deliver(ann, 5, 12))
 
     power_loss()
     start([])
+    expect only_page(ann, "/deliveries") == [first, second]
     expect ann.get("/deliveries/{first}").body == returned.body
     expect label_counts(ann, batch) == (40, 8)
     expect refusal(deliver(ann, 1, 5)) == "409 already_delivered"
@@ -1147,11 +1150,16 @@ test "a search by plot follows its cuttings through sales and bundles" {
     bought = harvests.map(lot => sell(ann, bo, lot, 50))
     mixed = created(bundle(bo, [(bought[0], 50), (bought[1], 10)]))
     batches = [mixed, bought[1]].map(scions => created(graft(bo, scions, bought[2], 20)))
+    deliveries = batches.map(batch => {
+      expect survive(bo, batch, 20).status() == 200
+      label = issue(office.certifier, batch, 20).int_at("first")
+      created(deliver(bo, label, label + 9))
+    })
 
     expect only_page(ines, "/lots?all=true&plot={p}") == [harvests[0], bought[0], mixed]
     expect only_page(ann, "/lots?plot={p}") == [harvests[0]]
     expect only_page(bo, "/lots?plot={p}") == [bought[0], mixed]
-    for (list, both) in [("/batches", batches)] {
+    for (list, both) in [("/batches", batches), ("/deliveries", deliveries)] {
       expect only_page(ines, "{list}?all=true&plot={p}&limit=1") == [both[0]]
       expect only_page(ines, "{list}?all=true&plot={r}") == both
       expect only_page(bo, "{list}?plot={p}&limit=1") == [both[0]]
@@ -1163,7 +1171,7 @@ test "a search by plot follows its cuttings through sales and bundles" {
       expect only_page(ines, "{paged}&from={first.text_at("next")}") == [both[1]]
     }
 
-    for list in ["/lots", "/batches"] {
+    for list in ["/lots", "/batches", "/deliveries"] {
       expect ann.get("{list}?all=true&plot={p}").status() == 403
       expect only_page(ines, "{list}?plot={p}").is_empty()
       for unknown in ["missing", "", p[..8]] {
@@ -1183,6 +1191,32 @@ test "a search by plot covers every season, and lists a bundle of two seasons on
     wanted = "all=true&plot={nursery.scion_plot}"
     expect only_page(ines, "/lots?{wanted}") == [nursery.scions, new_scions, mixed]
     expect only_page(ines, "/batches?{wanted}") == [nursery.batch, batch]
+  })
+}
+
+test "a nursery lists its deliveries by status, alone or with a plot" {
+  with_server(() => {
+    office = open_office()
+    Nursery { grower: ann, scion_plot, .. } = office.open_labeled_nursery("ann")
+    other = office.open_nursery_for(ann, "B", "base")
+    expect issue(office.certifier, other.batch, 40).status() == 201
+    ids = [41, 42, 43, 1, 44, 2].map(label => created(deliver(ann, label, label)))
+    expect analyze(office.inspector, scion_plot, "fanleaf", "positive").status() == 201
+    expect take_back(ann, ids[5]).status() == 200
+
+    for (by, all) in [(ann, false), (office.inspector, true)] {
+      expect listed_ids(by, "/deliveries", all, "status=withdrawn") == [ids[3]]
+      expect listed_ids(by, "/deliveries", all, "status=returned") == [ids[5]]
+      expect listed_ids(by, "/deliveries", all, "status=valid") == ids[..3] + [ids[4]]
+      expect listed_ids(by, "/deliveries", all, "status=suspended").is_empty()
+      expect listed_ids(by, "/deliveries", all, "plot={scion_plot}") == [ids[3], ids[5]]
+      expect listed_ids(by, "/deliveries", all, "plot={scion_plot}&status=withdrawn") == [ids[3]]
+      expect listed_ids(by, "/deliveries", all, "plot={scion_plot}&status=valid").is_empty()
+    }
+
+    for unknown in ["lost", "surrendered", ""] {
+      expect ann.get("/deliveries?status={unknown}").status() == 400
+    }
   })
 }
 
@@ -1730,8 +1764,9 @@ fn set_up_customer(name: Str) -> Customer {
     expect downgrade(office.certifier, finest, grade).status() == 201
   }
 
-  expect issue(office.certifier, finest, 1, "standard").status() == 201
-  for list in ["/plots", "/lots", "/purchases", "/batches"] {
+  spare_labels = issue(office.certifier, finest, 9, "standard").int_at("first")
+  _ = created(deliver(grower, spare_labels, spare_labels, "{name}'s customer"))
+  for list in ["/plots", "/lots", "/purchases", "/batches", "/deliveries"] {
     expect dan.get("{list}?all=true").status() == 200
   }
 
@@ -1773,10 +1808,10 @@ test "each route keeps growers apart" {
 }
 
 // The ids in a list, read two at a time.
-fn listed_ids(by: TestClient, list: Str, all: Bool) -> List<Text> {
+fn listed_ids(by: TestClient, list: Str, all: Bool, filter: Str = "") -> List<Text> {
   var ids = List<Text>(), from = ""
   loop {
-    page = by.get("{list}?all={all}&limit=2&from={from}")
+    page = by.get("{list}?all={all}&limit=2&from={from}&{filter}")
     for at in 0..page.int_at("items.size") { ids.push(page.text_at("items.{at}.id")) }
     if not page.contains(`"next"`) { return ids }
     from = page.text_at("next")
@@ -1787,7 +1822,7 @@ test "only an official lists everyone's records" {
   with_office(() => {
     growers = set_up_customer("ann").people + set_up_customer("cy").people
     (office, bo) = (return_to_office(), sign_up("bo"))
-    for list in ["/plots", "/lots", "/purchases", "/batches"] {
+    for list in ["/plots", "/lots", "/purchases", "/batches", "/deliveries"] {
       expect bo.get(list).int_at("items.size") == 0
       for grower in growers + [bo] { expect grower.get("{list}?all=true").status() == 403 }
 

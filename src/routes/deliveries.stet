@@ -4,11 +4,13 @@ import server/http { Created, Reply, Request, Response, SignedIn }
 import server/verbs { Verbs }
 import /src/model/delivery { Customer, Delivery, DeliveryStatus }
 import /src/model/grade { Grade }
-import /src/state { database, DeliveryReport, State }
+import /src/state { database, DeliveryReport, Listing, Search, State }
+import ./replies { Page }
 
 pub fn add_routes(edit router: http.Router<Text>) {
   router.write("POST /deliveries", deliver)
   router.write("POST /deliveries/:id/return", take_back)
+  router.read("GET /deliveries", list)
   router.read("GET /deliveries/:id", show)
 }
 
@@ -50,6 +52,22 @@ fn take_back(caller: SignedIn<Text>, request: Request, id: Str) -> Response {
   database.write(request, caller, (state, tx) => {
     state.return_delivery(tx, id)
     http.json_of(200, find(state, caller, id))
+  })
+}
+
+data StatusFilter { status: DeliveryStatus? }
+StatusFilter is http.Query { null_is_none = false }
+
+fn list(
+  caller: SignedIn<Text>,
+  request: Request,
+  listing: Listing,
+  search: Search,
+  filter: StatusFilter,
+) -> Page<DeliveryView> {
+  database.read(request, state => {
+    reports = state.list_deliveries(state.viewer(caller), listing, search, filter.status)
+    Page { items: reports.items.map(view), next: reports.next }
   })
 }
 

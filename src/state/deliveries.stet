@@ -82,6 +82,32 @@ pub fn State.delivery_report(self, viewer: Viewer, id: Str) -> DeliveryReport {
   @report_on_delivery(id, delivery)
 }
 
+// A status is costly to work out, so that filter thins a page instead of reading on to fill it.
+pub fn State.list_deliveries(
+  self,
+  viewer: Viewer,
+  listing: Listing,
+  search: Search,
+  status: DeliveryStatus?,
+) -> store.Page<DeliveryReport> {
+  Listing { from, limit, .. } = listing
+  var page = if viewer.lists_all(listing) {
+    @deliveries.all().page(from, limit, (id, row) => @report_if_found(search, id, row))
+  } else {
+    own = @deliveries.all_with_key(it => it.owner, viewer.id)
+    own.page(from, limit, (id, row) => @report_if_found(search, id, row))
+  }
+
+  if status is some(wanted) { page.items.retain(item => item.status == wanted) }
+  page
+}
+
+fn State.report_if_found(self, search: Search, id: Str, delivery: Delivery) -> DeliveryReport? {
+  is_found = @batches.read(delivery.batch, batch => search.finds(batch.origins))
+    else panic("a batch is never removed")
+  if is_found { @report_on_delivery(id, delivery) } else { none }
+}
+
 fn State.report_on_delivery(self, id: Str, delivery: Delivery) -> DeliveryReport {
   series = @series.get(delivery.series) else panic("a series is never removed")
   batch = @batches.get(series.batch) else panic("a batch is never removed")
