@@ -972,6 +972,11 @@ fn label_counts(grower: TestClient, batch: Str) -> (Int, Int) {
   (shown.int_at("labeled"), shown.int_at("delivered"))
 }
 
+fn trace_body(batch: Str, series: Int, delivery: Text?) -> Text {
+  body = json.object().put("batch", batch).put("series", series)
+  if delivery is some(id) { body.put("delivery", id).finish() } else { body.finish() }
+}
+
 test "a label is delivered only once" {
   with_server(() => {
     office = open_office()
@@ -1128,6 +1133,31 @@ test "a delivery is returned once, by its grower, and its labels can then be del
     expect ann.get("/deliveries/{first}").body == returned.body
     expect label_counts(ann, batch) == (40, 8)
     expect refusal(deliver(ann, 1, 5)) == "409 already_delivered"
+    for reader in [ann, office.inspector] {
+      expect reader.get("/labels/5/trace").body == trace_body(batch, 1, second)
+      expect reader.get("/labels/4/trace").body == trace_body(batch, 1, none)
+    }
+  })
+}
+
+test "only officials and its grower can trace a label, and the public lookup shows no delivery" {
+  with_server(() => {
+    (office, bo) = (open_office(), sign_up("bo"))
+    Nursery { grower: ann, batch, .. } = office.open_nursery("ann")
+    for count in [3, 37] { expect issue(office.certifier, batch, count).status() == 201 }
+    public = anonymous().get("/labels/5").body
+    id = created(deliver(ann, 5, 12))
+    expect anonymous().get("/labels/5").body == public
+
+    for reader in [ann, office.registrar, office.inspector, office.certifier] {
+      expect reader.get("/labels/12/trace").body == trace_body(batch, 4, id)
+      expect reader.get("/labels/13/trace").body == trace_body(batch, 4, none)
+      expect reader.get("/labels/41/trace").status() == 404
+    }
+
+    hidden = bo.get("/labels/5/trace")
+    expect hidden.status() == 404 and hidden.body == bo.get("/labels/999/trace").body
+    expect anonymous().get("/labels/5/trace").status() == 401
   })
 }
 
@@ -1765,7 +1795,9 @@ fn set_up_customer(name: Str) -> Customer {
   }
 
   spare_labels = issue(office.certifier, finest, 9, "standard").int_at("first")
-  _ = created(deliver(grower, spare_labels, spare_labels, "{name}'s customer"))
+  spare_delivery = created(deliver(grower, spare_labels, spare_labels, "{name}'s customer"))
+  expect grower.get("/labels/{spare_labels}/trace").text_at("delivery") == spare_delivery
+  expect take_back(grower, spare_delivery).status() == 200  // So it can be delivered again.
   for list in ["/plots", "/lots", "/purchases", "/batches", "/deliveries"] {
     expect dan.get("{list}?all=true").status() == 200
   }
@@ -1802,7 +1834,7 @@ test "each route keeps growers apart" {
   set_time_limit(5m)
   access_test.run(with_office, set_up_customer, [
     :shared_input("POST /purchases", "lot"),  // Whoever is given a lot's id may ask to buy from it.
-    :shared("/labels/*"),
+    :shared("/labels/:number"),
     :shared_input("GET /members/:id", "id"),
   ])
 }
@@ -1880,5 +1912,26 @@ test "no other grower can tell what Ann has harvested, mixed or sold, or what of
     expect analyze(office.inspector, ann.root_plot, "fanleaf", "positive").status() == 201
     expect order_retest(office.certifier, ann.batch, ann.root_plot).status() == 201
     appeal(ann.grower, ann.batch, 1)
+  })
+}
+
+test "no other grower can tell what Ann has delivered, or to whom" {
+  set_time_limit(120s)
+  two_worlds.run(with_server, worlds => {
+    office = open_office()
+    (ann, bo) =
+      (office.open_labeled_nursery("ann").grower, office.open_labeled_nursery("bo").grower)
+    _ = worlds.secretly(owner: ann, outsiders: [bo, anonymous()], () => {
+      expect take_back(ann, created(deliver(ann, 21, 30))).status() == 200
+      deliver(ann, 1, 10)
+    })
+
+    for label in [1, 11, 21] {
+      expect deliver(bo, label, label).status() == 404
+      expect bo.get("/labels/{label}/trace").status() == 404
+      expect label_status(label) == "valid"
+    }
+
+    expect take_back(bo, created(deliver(bo, 41, 50))).status() == 200
   })
 }

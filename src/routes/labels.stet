@@ -5,7 +5,7 @@ import server/verbs { Verbs }
 import /src/model/grade { Grade }
 import /src/model/lot { Count }
 import /src/model/series { Series, Status }
-import /src/state { database, Label, Paging, SeriesReport }
+import /src/state { database, Label, Paging, SeriesReport, Trace }
 import ./replies { Page }
 
 pub fn add_routes(edit router: http.Router<Text>) {
@@ -13,6 +13,7 @@ pub fn add_routes(edit router: http.Router<Text>) {
   router.read("GET /batches/:id/series", list)
   router.write("POST /series/:first/surrender", surrender)
   router.read("GET /labels/:number", look_up)
+  router.read("GET /labels/:number/trace", trace_label)
 }
 
 data SeriesView is Json {
@@ -56,4 +57,8 @@ fn surrender(caller: SignedIn<Text>, request: Request, first: Int) -> Response {
 
 fn look_up(_: Anyone, request: Request, number: Int) -> Label {
   database.read(request, state => state.label(number))
+}
+
+fn trace_label(caller: SignedIn<Text>, request: Request, number: Int) -> Trace {
+  database.read(request, state => state.trace_label(state.viewer(caller), number))
 }

@@ -110,6 +110,16 @@ pub fn State.label(self, number: Int) -> Label {
   }
 }
 
+// Where a label came from, and where it went if it's out.
+pub data Trace is Json { batch: Text, series: Int, delivery: Text? }
+
+pub fn State.trace_label(self, viewer: Viewer, number: Int) -> Trace {
+  (first, series) = @series_of(number)
+  batch = @batches.get(series.batch) else panic("a batch is never removed")
+  viewer.check_may_see(batch.owner)
+  Trace { batch: series.batch, series: first, delivery: @delivery_among(number, number) }
+}
+
 pub data SeriesReport { first: Int, series: Series, status: Status }
 
 pub fn State.series_report(self, viewer: Viewer, first: Int) -> SeriesReport {
