@@ -10,8 +10,8 @@ import server/scenarios {
 }
 import server/two_worlds
 import ./slow_model {
-  Model, ModelBatch, ModelLot, ModelMeasure, ModelOrder, ModelOrigin, ModelPlot, ModelSeries,
-  ModelTest, ModelVisit, Stage, diseases, grade_names,
+  Model, ModelBatch, ModelDelivery, ModelLot, ModelMeasure, ModelOrder, ModelOrigin, ModelPlot,
+  ModelSeries, ModelTest, ModelVisit, Stage, diseases, grade_names,
 }
 import ./scene {
   Nursery, Office, admit, analyze, appeal, appoint, bundle, change_password, created, deliver,
@@ -1396,9 +1396,37 @@ fn Trial.certify(edit self, at: Int) {
 fn Trial.surrender(edit self, at: Int) {
   edit batch = @model.batches[at]
   if batch.series.is_empty() { return }
-  edit series = batch.series[@rng.below(batch.series.size)]
-  reply = @growers[batch.owner].post("/series/{series.first}/surrender", "")
-  if accepted(reply, not series.is_surrendered) { series.is_surrendered = true }
+  which = @rng.below(batch.series.size)
+  ModelSeries { first, count, is_surrendered, .. } = copy batch.series[which]
+  reply = @growers[batch.owner].post("/series/{first}/surrender", "")
+  if accepted(reply, not is_surrendered and batch.out(first, count) < count) {
+    batch.series[which].is_surrendered = true
+  }
+}
+
+// Tries to deliver a run of labels from the start of one of the batch's series, or from near it.
+fn Trial.send(edit self, at: Int) {
+  ModelBatch { owner, series, .. } = copy @model.batches[at]
+  if series.is_empty() { return }
+  ModelSeries { first: start, count, .. } = series[@rng.below(series.size)]
+  first = start + if @rng.below(3) == 0 { 0 } else { @rng.below(count + 2) - 1 }
+  last = first - 1 + if @rng.below(12) == 0 { 0 } else { @amount(start + count - first) }
+  grower = if @rng.below(12) == 0 { 1 - owner } else { owner }
+  reply = deliver(@growers[grower], first, last)
+  match @model.judge_delivery(grower, first, last) {
+    (some(expected), _) => expect refusal(reply).starts_with(expected)
+    (none, batch) =>
+      @model.batches[batch].deliveries.push(ModelDelivery { id: created(reply), first, last })
+  }
+}
+
+fn Trial.send_back(edit self, at: Int) {
+  edit batch = @model.batches[at]
+  if batch.deliveries.is_empty() { return }
+  edit sent = batch.deliveries[@rng.below(batch.deliveries.size)]
+  if accepted(take_back(@growers[batch.owner], sent.id), not sent.is_returned) {
+    sent.is_returned = true
+  }
 }
 
 // Downgrades the batch, or orders a retest of a plot that may not be one of its own.
@@ -1452,6 +1480,7 @@ fn Trial.work_on(edit self, batch: Int, plot: Int, disease: Text) {
     else => @follow_up(batch)
   }
 
+  if @rng.below(4) == 0 { @send_back(batch) } else { @send(batch) }
   @check_batch(batch)
 }
 
@@ -1517,14 +1546,59 @@ fn Trial.check_batch(self, at: Int) {
   expect shown.text_at("grade") == grade_names[@model.batch_grade(at)]
   @model.check_origins(shown, batch.parents)
 
-  statuses = batch.series.map(series => @model.status(at, series))
-  expect series_statuses(@growers[batch.owner], batch.id) == statuses
-  for series in batch.series {
-    label = anonymous().get("/labels/{series.first + series.count - 1}")
-    expect label.text_at("grade") == grade_names[series.grade]
-    expect label.text_at("status") == @model.status(at, series)
-    expect label.text_at("scion") == @model.variety(batch.parents[0])
-    expect label.text_at("rootstock") == @model.variety(batch.parents[1])
+  expect shown.int_at("delivered") == batch.series.sum(row => batch.out(row.first, row.count))
+  listed = @growers[batch.owner].get("/batches/{batch.id}/series")
+  expect listed.int_at("items.size") == batch.series.size
+  for which, series in batch.series {
+    expect listed.text_at("items.{which}.status") == @model.status(at, series)
+    expect listed.int_at("items.{which}.delivered") == batch.out(series.first, series.count)
+    for (end, number) in [("first", series.first), ("last", series.first + series.count - 1)] {
+      expect listed.int_at("items.{which}.{end}") == number
+      label = anonymous().get("/labels/{number}")
+      expect label.text_at("grade") == grade_names[series.grade]
+      expect label.text_at("status") == @model.label_status(at, number)
+      expect label.text_at("scion") == @model.variety(batch.parents[0])
+      expect label.text_at("rootstock") == @model.variety(batch.parents[1])
+    }
+  }
+}
+
+// Looks at each delivery, and at the labels on both sides of each of its ends.
+fn Trial.check_deliveries(self, at: Int) {
+  (batch, grower) = (@model.batches[at], @growers[@model.batches[at].owner])
+  for sent in batch.deliveries {
+    shown = grower.get("/deliveries/{sent.id}")
+    expect shown.text_at("status") == @model.delivery_status(at, sent)
+    expect shown.text_at("grade") == batch.series_of(sent.first).map(row => grade_names[row.grade])
+    for number in [sent.first - 1, sent.first, sent.last, sent.last + 1] {
+      series = batch.series_of(number) else continue
+      expect label_status(number) == @model.label_status(at, number)
+      expect grower.get("/labels/{number}/trace").body
+        == trace_body(batch.id, series.first, batch.delivery_of(number))
+    }
+  }
+}
+
+// Has an official and each grower search for what comes from the plot.
+fn Trial.check_search(self, plot: Int) {
+  wanted = "plot={@model.plots[plot].id}"
+  for who, client in @growers + [@office.inspector] {
+    all = who == 2
+    var lots = List<Text>(), batches = List<Text>(), deliveries = List<Text>()
+    for at, lot in @model.lots {
+      if (all or lot.owner == who) and @model.comes_from([at], plot) { lots.push(lot.id) }
+    }
+
+    for batch in @model.batches {
+      if (all or batch.owner == who) and @model.comes_from(batch.parents, plot) {
+        batches.push(batch.id)
+        deliveries.append(batch.deliveries.map(sent => sent.id))
+      }
+    }
+
+    expect listed_ids(client, "/lots", all, wanted) == lots
+    expect listed_ids(client, "/batches", all, wanted) == batches
+    expect listed_ids(client, "/deliveries", all, wanted) == deliveries.sorted()
   }
 }
 
@@ -1585,7 +1659,12 @@ test "the server agrees with a plain model" (seed: u64) {
     var trial = start_trial(seed)
     for _ in 0..110 { trial.step() }
     for at in 0..trial.model.lots.size { trial.check_lot(at) }
-    for at in 0..trial.model.batches.size { trial.check_batch(at) }
+    for at in 0..trial.model.batches.size {
+      trial.check_batch(at)
+      trial.check_deliveries(at)
+    }
+
+    trial.check_search(trial.rng.below(trial.model.plots.size))
 
     expect anonymous().get("/labels/{trial.model.next_label()}").status() == 404
     appealed =
@@ -1846,6 +1925,7 @@ fn listed_ids(by: TestClient, list: Str, all: Bool, filter: Str = "") -> List<Te
     page = by.get("{list}?all={all}&limit=2&from={from}&{filter}")
     for at in 0..page.int_at("items.size") { ids.push(page.text_at("items.{at}.id")) }
     if not page.contains(`"next"`) { return ids }
+    expect page.int_at("items.size") == 2 or filter.contains("status=")
     from = page.text_at("next")
   }
 }
@@ -1876,11 +1956,21 @@ test "no sequence of requests breaks a rule or gets a 500" (seed: request_search
 }
 
 // Bo trades with Ann in both directions, and asks for more scions than the secret leaves her.
-fn keeps_from_bo(secret: fn(Office, Nursery, TestClient) -> Reply, except: [Str] = []) {
+// Labels are public, so she can only have some if the secret leaves their status alone.
+fn keeps_from_bo(
+  secret: fn(Office, Nursery, TestClient) -> Reply,
+  except: [Str] = [],
+  has_labels: Bool = false,
+) {
   two_worlds.run(with_server, except: except, worlds => {
     office = open_office()
     cy = office.add_buyer("cy")
-    nursery = office.open_nursery("ann")
+    nursery = if has_labels {
+      office.open_labeled_nursery("ann")
+    } else {
+      office.open_nursery("ann")
+    }
+
     ann = nursery.grower
     Nursery { grower: bo, scions: bos_scions, .. } = office.open_nursery("bo")
     from_ann = created(bo.post("/purchases", part(nursery.scions, 50)))
@@ -1891,6 +1981,7 @@ fn keeps_from_bo(secret: fn(Office, Nursery, TestClient) -> Reply, except: [Str]
     expect bo.post("/purchases/{from_ann}/confirm", "").status() == 403
     expect bo.post("/purchases/{from_bo[0]}/confirm", "").status() == 200
     expect anonymous().post("/purchases/{from_ann}/confirm", "").status() == 401
+    expect deliver(bo, 1, 10).status() == 404 and bo.get("/labels/1/trace").status() == 404
     expect change_password(bo, "a guess", "a new secret").status() == 403
     expect change_password(anonymous(), "a guess", "a new secret").status() == 401
   })
@@ -1917,21 +2008,8 @@ test "no other grower can tell what Ann has harvested, mixed or sold, or what of
 
 test "no other grower can tell what Ann has delivered, or to whom" {
   set_time_limit(120s)
-  two_worlds.run(with_server, worlds => {
-    office = open_office()
-    (ann, bo) =
-      (office.open_labeled_nursery("ann").grower, office.open_labeled_nursery("bo").grower)
-    _ = worlds.secretly(owner: ann, outsiders: [bo, anonymous()], () => {
-      expect take_back(ann, created(deliver(ann, 21, 30))).status() == 200
-      deliver(ann, 1, 10)
-    })
-
-    for label in [1, 11, 21] {
-      expect deliver(bo, label, label).status() == 404
-      expect bo.get("/labels/{label}/trace").status() == 404
-      expect label_status(label) == "valid"
-    }
-
-    expect take_back(bo, created(deliver(bo, 41, 50))).status() == 200
+  keeps_from_bo(has_labels: true, (_, ann, _) => {
+    expect take_back(ann.grower, created(deliver(ann.grower, 21, 30))).status() == 200
+    deliver(ann.grower, 1, 10)
   })
 }

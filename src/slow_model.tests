@@ -76,6 +76,7 @@ pub type Stage = given | appealed | upheld | overturned
 
 pub data ModelOrder { certifier: Int, day: Int, measure: ModelMeasure, stage: Stage = :given }
 pub data ModelSeries { first: Int, count: Int, grade: Int, is_surrendered: Bool = false }
+pub data ModelDelivery { id: Text, first: Int, last: Int, is_returned: Bool = false }
 
 // Its parents are the scions and then the rootstocks.
 pub data ModelBatch {
@@ -86,10 +87,29 @@ pub data ModelBatch {
   survivors: Int = 0,
   orders: List<ModelOrder> = [],
   series: List<ModelSeries> = [],
+  deliveries: List<ModelDelivery> = [],
+}
+
+// The id of the delivery that the label is out in.
+pub fn ModelBatch.delivery_of(self, label: Int) -> Text? {
+  @deliveries.first_where(sent => not sent.is_returned and sent.first <= label <= sent.last)?.id
+}
+
+// How many of the `count` labels from `first` on are out.
+pub fn ModelBatch.out(self, first: Int, count: Int) -> Int {
+  List.filled_by(count, at => first + at).count(label => @delivery_of(label) is not none)
 }
 
 pub fn ModelBatch.labels(self) -> Int {
-  @series.filter(series => not series.is_surrendered).sum(series => series.count)
+  @series.sum(series => if series.is_surrendered {
+    @out(series.first, series.count)
+  } else {
+    series.count
+  })
+}
+
+pub fn ModelBatch.series_of(self, label: Int) -> ModelSeries? {
+  @series.first_where(series => series.first <= label < series.first + series.count)
 }
 
 pub fn ModelBatch.awaits_retest(self) -> Bool {
@@ -160,7 +180,7 @@ pub fn Model.add_test(edit self, plot: Int, disease: Text, is_positive: Bool) {
   }
 }
 
-fn Model.comes_from(self, lots: [Int], plot: Int) -> Bool {
+pub fn Model.comes_from(self, lots: [Int], plot: Int) -> Bool {
   @origins(lots).any(origin => origin.plot == plot)
 }
 
@@ -187,4 +207,27 @@ pub fn Model.status(self, batch: Int, series: ModelSeries) -> Text {
   if series.is_surrendered { return "surrendered" }
   if @batch_grade(batch) < series.grade { return "withdrawn" }
   if @batches[batch].awaits_retest() { "suspended" } else { "valid" }
+}
+
+pub fn Model.label_status(self, batch: Int, label: Int) -> Text {
+  series = @batches[batch].series_of(label) else panic("that isn't one of the batch's labels")
+  is_out = @batches[batch].delivery_of(label) is not none
+  @status(batch, ModelSeries { ..series, is_surrendered: series.is_surrendered and not is_out })
+}
+
+pub fn Model.delivery_status(self, batch: Int, sent: ModelDelivery) -> Text {
+  if sent.is_returned { "returned" } else { @label_status(batch, sent.first) }
+}
+
+// The refusal that the grower gets for delivering these labels, and the batch that has the first.
+pub fn Model.judge_delivery(self, grower: Int, first: Int, last: Int) -> (Text?, Int) {
+  if last < first { return ("400", 0) }
+  at = @batches.find_where(batch => batch.owner == grower and batch.series_of(first) is not none)
+    else return ("404", 0)
+
+  batch = @batches[at]
+  if batch.series_of(last) != batch.series_of(first) { return ("409 not_one_series", at) }
+  if batch.out(first, last - first + 1) > 0 { return ("409 already_delivered", at) }
+  if @label_status(at, first) != "valid" { return ("409 not_valid", at) }
+  (none, at)
 }
