@@ -1,8 +1,9 @@
 #!/usr/bin/env python3
 """Takes the largest batch through the built server, and checks that it outlasts a kill.
 
-The batch has 100,000,000 grafts from 100 plots, and 101 appealed orders. FULL_PLOTS says how many
-of the plots get 1,001 findings. Nothing limits orders or findings.
+The batch has 100,000,000 grafts from 100 plots, and 101 appealed orders, and goes out in a full page
+of deliveries. FULL_PLOTS says how many of the plots get 1,001 findings. Nothing limits orders or
+findings.
 """
 import http.client
 import json
@@ -35,7 +36,7 @@ def call(token, method, path, body=None, status=201):
     response = connection.getresponse()
     text = response.read()
     connection.close()
-    route = method + " " + "/".join(word for word in path.split("/") if word.isalpha())
+    route = method + " " + "/".join(word for word in path.split("?")[0].split("/") if word.isalpha())
     slowest[route] = max(slowest.get(route, 0), time.monotonic() - began)
     assert response.status == status, (method, path, response.status, text[:300])
     return json.loads(text)
@@ -93,9 +94,20 @@ def certify_largest_batch():
     return ann, path
 
 
+def deliver_all_but_one(ann):
+    whole = call(ann, "POST", "/deliveries", {"first": 1, "last": MOST, "customer": "c" * 200})
+    assert call(ann, "POST", "/series/1/surrender", status=409)["error"] == "delivered"
+    call(ann, "POST", f"/deliveries/{whole['id']}/return", status=200)
+    for first in range(1, MOST, MOST // 200):
+        delivery = {"first": max(first, 2), "last": first + MOST // 200 - 1, "customer": "c" * 200}
+        call(ann, "POST", "/deliveries", delivery)
+    assert call(ann, "POST", "/series/1/surrender", status=200)["delivered"] == MOST - 1
+
+
 server = start()
 try:
     ann, path = certify_largest_batch()
+    deliver_all_but_one(ann)
     saved = call(ann, "GET", path, status=200)
     server.kill()
     server.wait()
@@ -103,6 +115,10 @@ try:
     assert call(ann, "GET", path, status=200) == saved
     assert call(None, "GET", f"/labels/{MOST}", status=200)["status"] == "valid"
     call(None, "GET", f"/labels/{MOST + 1}", status=404)
+    assert call(None, "GET", "/labels/1", status=200)["status"] == "surrendered"
+    page = call(ann, "GET", "/deliveries?limit=200&plot=" + saved["origins"][-1]["plot"], status=200)
+    assert [item["status"] for item in page["items"]] == ["returned"] + ["valid"] * 199
+    assert call(ann, "GET", "/labels/2/trace", status=200)["delivery"] == page["items"][1]["id"]
     server.terminate()
     assert server.wait(30) == 0, "the server didn't stop cleanly"
 finally:
