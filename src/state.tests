@@ -404,10 +404,19 @@ test "labels are fresh, counted, impartial and earned" {
 }
 
 test "a series changes only as its grower delivers or surrenders it" {
+  rule = "a series changes only as its grower delivers or surrenders it"
   var before = grafted()
   before.force_labels("cleo")
   expect broken_by(before, "ann", state => { _ = state.series.update(1, row => row.grade = :base) })
-    == "a series changes only as its grower delivers or surrenders it"
+    == rule
+
+  _ = before.series.update(1, row => row.is_surrendered = true)
+  before.edit_batch(batch => batch.labeled = 0)
+  expect broken_by(before, "ann", state => state.force_labels("cleo")) == rule
+  expect broken_by(labeled(), "cleo", state => {
+    _ = state.series.update(1, row => row.is_surrendered = true)
+    state.edit_batch(batch => batch.labeled = 0)
+  }) == rule
 }
 
 // Cleo has issued labels 1 to 8.
@@ -434,6 +443,74 @@ fn delivered() -> State {
   var state = labeled()
   state.force_delivery("sent", delivery_of(3, 5))
   state
+}
+
+fn broken_by_delivery(before: State, row: Delivery) -> Text {
+  broken_by(before, "ann", state => state.force_delivery("new", row))
+}
+
+// Returns the delivery called "sent".
+fn State.force_return(edit self, at: Moment = Moment.epoch()) {
+  _ = @deliveries.update("sent", row => row.returned_at = at)
+  _ = @series.update(1, series => series.delivered = 0)
+  @edit_batch(batch => batch.delivered = 0)
+}
+
+test "a delivery is declared by its labels' grower, and changes only by their return" {
+  rule = "a delivery is declared by its labels' grower, and changes only by their return"
+  whole = delivery_of(1, 8)
+  expect broken_by_delivery(labeled(), whole) == ""
+  expect broken_by_delivery(labeled(), Delivery { ..whole, owner: "bo" }) == rule
+  expect broken_by_delivery(labeled(), Delivery { ..whole, returned_at: Moment.epoch() }) == rule
+  expect broken_by(labeled(), "bo", state => {
+    state.deliveries.put("new", Delivery { ..whole, owner: "bo" })
+  }) == rule
+
+  expect broken_by(delivered(), "ann", state => state.force_return()) == ""
+  expect broken_by(delivered(), "ann", state => state.deliveries.remove("sent")) == rule
+  expect broken_by(delivered(), "ann", state => state.deliveries.put("sent", delivery_of(4, 6)))
+    == rule
+  expect broken_by(delivered(), "cleo", state => {
+    _ = state.deliveries.update("sent", row => row.returned_at = Moment.epoch())
+  }) == rule
+
+  var returned = delivered()
+  returned.force_return()
+  expect broken_by(returned, "ann", state => state.force_delivery("sent", delivery_of(3, 5)))
+    == rule
+}
+
+test "only valid labels are delivered" {
+  var before = labeled(), row = delivery_of(1, 2)
+  retest = Retest { plot: "roots", disease: :fanleaf, findings_before: 1 }
+  match each("below", "beyond", "batch", "surrendered", "plot", "downgrade", "retest") {
+    "below" => row.first = 0
+    "beyond" => row = delivery_of(8, 9)
+    "batch" => {
+      before.batches.put("twin", before.batches.get("batch") else panic("Ann has a batch"))
+      row.batch = "twin"
+    }
+    "surrendered" => {
+      _ = before.series.update(1, series => series.is_surrendered = true)
+      before.edit_batch(batch => batch.labeled = 0)
+    }
+    "plot" => {
+      _ = before.plots.update("roots", plot => plot.registered_grade = :unfit)
+    }
+    "downgrade" => before.edit_batch(batch => batch.orders.push(order_by("cleo")))
+    else => before.edit_batch(batch => batch.orders.push(order_by("cleo", :retest(retest))))
+  }
+
+  expect broken_by(before, "ann", state => state.deliveries.put("new", row))
+    == "only valid labels are delivered"
+}
+
+test "the labels that are out are counted" {
+  rule = "the labels that are out are counted"
+  expect broken_by(labeled(), "ann", state => state.deliveries.put("new", delivery_of(1, 2)))
+    == rule
+  expect broken_by(delivered(), "ann", state => state.edit_batch(batch => batch.delivered = 0))
+    == rule
 }
 
 test "labels that are out still count once their series is surrendered" {
@@ -581,6 +658,12 @@ test "a lot, a purchase, a batch and a series have the clock's time, and keep it
     state.force_labels("cleo")
     _ = state.series.update(1, series => series.at = at)
   }) == dates_rule
+}
+
+test "a delivery and its return have the clock's time" {
+  at = wrong_time()
+  expect broken_by_delivery(labeled(), Delivery { ..delivery_of(1, 2), at }) == dates_rule
+  expect broken_by(delivered(), "ann", state => state.force_return(at)) == dates_rule
 }
 
 test "an order, an appeal and a ruling have the clock's time" {

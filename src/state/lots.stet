@@ -4,7 +4,11 @@ part of state
 data LotIndexes { owner: store.Index<Text> }
 
 LotIndexes is store.Indexes<Text, Lot> {
-  fn add_keys(edit self, _id: Text, lot: Lot) { @owner.add(lot.owner) }
+  fn add_keys(edit self, _id: Text, lot: Lot) {
+    claim every id: Text { @owner.has(id) == ((old @owner).has(id) or id == lot.owner) }
+
+    @owner.add(lot.owner)
+  }
 }
 
 // Returns the new lot's id.

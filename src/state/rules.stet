@@ -171,6 +171,20 @@ pub State is saved_state.Stored {
     )
     proved require kept_buyers
 
+    kept_deliveries = tx.keeps_rule(
+      "a delivery is declared by its labels' grower, and changes only by their return",
+      deliveries_return_once(before, after, tx),
+    )
+    proved require kept_deliveries
+
+    kept_valid =
+      tx.keeps_rule("only valid labels are delivered", deliveries_are_valid(before, after))
+    proved require kept_valid
+
+    kept_out =
+      tx.keeps_rule("the labels that are out are counted", deliveries_add_up(before, after))
+    proved require kept_out
+
     // A request may break this one, and gets 409.
     tx.guard_rule(
       "a grower's records are limited",
@@ -540,22 +554,78 @@ fn series_only_get_used(before: State, after: State, tx: Tx) -> Bool {
   })
 }
 
+// ## Deliveries
+
+fn deliveries_return_once(before: State, after: State, tx: Tx) -> Bool {
+  after.deliveries.all_changes(before.deliveries, (_, was, now) => match (was, now) {
+    (_, none) => false
+    (none, some(delivery)) => {
+      delivery.owner == tx.user_id
+        and before.batches.get(delivery.batch)?.owner == tx.user_id
+        and delivery.returned_at is none
+    }
+    (some(earlier), some(delivery)) =>
+      earlier == Delivery { ..delivery, returned_at: none } and earlier.owner == tx.user_id
+  })
+}
+
+// This doesn't call `Series.status`, so that one slip can't get past both the code and its rule.
+fn deliveries_are_valid(before: State, after: State) -> Bool {
+  after.deliveries.all_changes(before.deliveries, (_, was, now) => match (was, now) {
+    (none, some(delivery)) => {
+      before.series.get(delivery.series) is some(series)
+        and series.batch == delivery.batch
+        and delivery.series <= delivery.first
+        and delivery.last - delivery.series < series.count
+        and not series.is_surrendered
+        and before.batches.get(series.batch) is some(batch)
+        and batch.origins.all(origin => series.grade.rank <= before.origin_grade(origin).rank)
+        and obeys_orders(before, series, batch)
+    }
+    else => true
+  })
+}
+
+// A surrendered series still counts these against its batch's survivors.
+fn deliveries_add_up(before: State, after: State) -> Bool {
+  series_add_up = after.deliveries.totals_match(
+    before.deliveries,
+    key: delivery => delivery.series,
+    amount: delivery => if delivery.returned_at is none { delivery.count() } else { 0 },
+    totals: after.series,
+    totals_before: before.series,
+    total: series => series.delivered,
+  )
+
+  series_add_up
+    and after.series.totals_match(
+      before.series,
+      key: series => series.batch,
+      amount: series => series.delivered,
+      totals: after.batches,
+      totals_before: before.batches,
+      total: batch => batch.delivered,
+    )
+}
+
 // ## Orders
 
 fn labels_obey_orders(before: State, after: State) -> Bool {
   after.series.all_changes(before.series, (_, was, now) => match (was, now) {
-    (none, some(series)) => {
-      before.batches.get(series.batch) is some(batch)
-        and batch.orders.all(
-          given => not given.stands() or match given.measure {
-            :downgrade(to) => series.grade.rank <= to.rank
-            :retest(retest) =>
-              before.plots.get(retest.plot) is some(plot) and retest.is_done(plot.findings)
-          }
-        )
-    }
+    (none, some(series)) =>
+      before.batches.get(series.batch) is some(batch) and obeys_orders(before, series, batch)
     else => true
   })
+}
+
+fn obeys_orders(state: State, series: Series, batch: Batch) -> Bool {
+  batch.orders.all(
+    given => not given.stands() or match given.measure {
+      :downgrade(to) => series.grade.rank <= to.rank
+      :retest(retest) =>
+        state.plots.get(retest.plot) is some(plot) and retest.is_done(plot.findings)
+    }
+  )
 }
 
 fn orders_follow_procedure(before: State, after: State, tx: Tx) -> Bool {
@@ -627,6 +697,9 @@ fn records_are_dated(before: State, after: State, tx: Tx) -> Bool {
     )
     and after.batches.all_changes(before.batches, (_, was, now) => is_dated(was?.at, now?.at, tx))
     and after.series.all_changes(before.series, (_, was, now) => is_dated(was?.at, now?.at, tx))
+    and after.deliveries.all_changes(before.deliveries, (_, was, now) => {
+      is_dated(was?.at, now?.at, tx) and is_dated(was?.returned_at, now?.returned_at, tx)
+    })
 }
 
 fn orders_are_dated(before: State, after: State, tx: Tx) -> Bool {
