@@ -505,6 +505,17 @@ test "only valid labels are delivered" {
     == "only valid labels are delivered"
 }
 
+test "no label is out in two deliveries at once" {
+  first = each(1..=8)
+  last = each(first..=min(first + 4, 8))
+  var before = delivered()
+  is_returned = each(true, false)
+  if is_returned { before.force_return() }
+  is_free = is_returned or last < 3 or first > 5
+  expect broken_by_delivery(before, delivery_of(first, last))
+    == if is_free { "" } else { "no label is out in two deliveries at once" }
+}
+
 test "the labels that are out are counted" {
   rule = "the labels that are out are counted"
   expect broken_by(labeled(), "ann", state => state.deliveries.put("new", delivery_of(1, 2)))

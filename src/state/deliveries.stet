@@ -65,9 +65,33 @@ pub fn State.return_delivery(edit self, tx: Tx, id: Str) {
   @batches.put(series.batch, batch)
 }
 
+// Whether that delivery has any of the labels from `first` to `last` out.
+spec fn State.has_out(self, id: Str, first: Int, last: Int) -> Bool {
+  @deliveries.row(id) is some(delivery)
+    and delivery.returned_at is none
+    and delivery.first <= last
+    and first <= delivery.last
+}
+
+// Every change keeps this true (rules.stet). So does a store from before there were deliveries.
+spec fn State.has_no_label_out_twice(self) -> Bool {
+  every id: Text, other: Text {
+    if other != id and @deliveries.row(id) is some(delivery) and delivery.returned_at is none {
+      not @has_out(other, delivery.first, delivery.last)
+    }
+  }
+}
+
+pub proof fn a_new_register_has_no_label_out_twice() { claim State {}.has_no_label_out_twice() }
+
 // The id of a delivery that has one of these labels out. Deliveries that are out don't overlap, so
 // if any has, it's the first to end at or after `first`.
 fn State.delivery_among(self, first: Int, last: Int) -> Text? {
+  claim if result is some(id) { @has_out(id, first, last) }
+  claim if result is none and @has_no_label_out_twice() {
+    every id: Text { not @has_out(id, first, last) }
+  }
+
   (id, next) = try @deliveries.all_by(it => it.out).from(first).limit(1).to_list().first()
   if next.first <= last { id } else { none }
 }

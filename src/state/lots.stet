@@ -4,11 +4,7 @@ part of state
 data LotIndexes { owner: store.Index<Text> }
 
 LotIndexes is store.Indexes<Text, Lot> {
-  fn add_keys(edit self, _id: Text, lot: Lot) {
-    claim every id: Text { @owner.has(id) == ((old @owner).has(id) or id == lot.owner) }
-
-    @owner.add(lot.owner)
-  }
+  fn add_keys(edit self, _id: Text, lot: Lot) { @owner.add(lot.owner) }
 }
 
 // Returns the new lot's id.
@@ -185,7 +181,12 @@ pub fn State.list_lots<T: Owned>(
     })
   }
 
-  @lots.all_with_key(it => it.owner, viewer.id).page<T>(from, limit, (id, lot) => {
+  own = @lots.all_with_key(it => it.owner, viewer.id)
+  prove every id: Text {
+    if own.plan.rows.get(id) is some(lot) { @lots.row(id) == lot and lot.owner == viewer.id }
+  }
+
+  own.page<T>(from, limit, (id, lot) => {
     if search.finds(lot.origins) { show(id, lot) } else { none }
   })
 }

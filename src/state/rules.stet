@@ -185,6 +185,13 @@ pub State is saved_state.Stored {
       tx.keeps_rule("the labels that are out are counted", deliveries_add_up(before, after))
     proved require kept_out
 
+    is_out_once = deliveries_take_free_labels(before, after)
+    tx.guard_rule("no label is out in two deliveries at once", is_out_once)
+    if not tx.skips_proof {
+      proved require is_out_once
+      proved require if before.has_no_label_out_twice() { after.has_no_label_out_twice() }
+    }
+
     // A request may break this one, and gets 409.
     tx.guard_rule(
       "a grower's records are limited",
@@ -582,6 +589,13 @@ fn deliveries_are_valid(before: State, after: State) -> Bool {
         and batch.origins.all(origin => series.grade.rank <= before.origin_grade(origin).rank)
         and obeys_orders(before, series, batch)
     }
+    else => true
+  })
+}
+
+fn deliveries_take_free_labels(before: State, after: State) -> Bool {
+  after.deliveries.all_changes(before.deliveries, (_, was, now) => match (was, now) {
+    (none, some(delivery)) => before.delivery_among(delivery.first, delivery.last) is none
     else => true
   })
 }
