@@ -29,6 +29,12 @@ pub fn Delivery.status(
   batch_grade: Grade,
   awaits_retest: Bool,
 ) -> DeliveryStatus {
+  spec is_out = @returned_at is none
+  claim (result == :returned) != is_out
+  claim (result == :withdrawn) == (is_out and series.grade.rank > batch_grade.rank)
+  claim (result == :valid)
+    == (is_out and series.grade.rank <= batch_grade.rank and not awaits_retest)
+
   if @returned_at is not none { return :returned }
   match series.status(batch_grade, awaits_retest, is_out: true) {
     :valid => :valid

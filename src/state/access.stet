@@ -97,5 +97,7 @@ pub data Search { plot: Text? }
 pub Search is http.Query { null_is_none = false }
 
 fn Search.finds(self, origins: [Origin]) -> Bool {
+  claim result == (@plot is none or any origin in origins { @plot == origin.plot })
+
   if @plot is some(plot) { comes_from(origins, plot) } else { true }
 }

@@ -96,11 +96,24 @@ fn State.delivery_among(self, first: Int, last: Int) -> Text? {
   if next.first <= last { id } else { none }
 }
 
-fn State.is_out(self, number: Int) -> Bool { @delivery_among(number, number) is not none }
+fn State.is_out(self, number: Int) -> Bool {
+  claim if @has_no_label_out_twice() {
+    result == any id: Text { @has_out(id, number, number) }
+  }
+
+  @delivery_among(number, number) is not none
+}
 
 pub data DeliveryReport { id: Text, delivery: Delivery, grade: Grade, status: DeliveryStatus }
 
 pub fn State.delivery_report(self, viewer: Viewer, id: Str) -> DeliveryReport {
+  claim if @deliveries.row(id) is some(stored)
+      and (viewer.is_official or stored.owner == viewer.id) {
+    succeeds and result == @report_on_delivery(id, stored)
+  } else {
+    fails error.Error(refusal) and identical(refusal, error.not_found())
+  }
+
   delivery = error.found(@deliveries.get(id))
   viewer.check_may_see(delivery.owner)
   @report_on_delivery(id, delivery)
@@ -114,25 +127,69 @@ pub fn State.list_deliveries(
   search: Search,
   status: DeliveryStatus?,
 ) -> store.Page<DeliveryReport> {
-  Listing { from, limit, .. } = listing
-  var page = if viewer.lists_all(listing) {
-    @deliveries.all().page(from, limit, (id, row) => @report_if_found(search, id, row))
-  } else {
-    own = @deliveries.all_with_key(it => it.owner, viewer.id)
-    own.page(from, limit, (id, row) => @report_if_found(search, id, row))
+  claim if succeeds {
+    every item in result.items {
+      @deliveries.row(item.id) == item.delivery
+        and item == @report_on_delivery(item.id, item.delivery)
+        and (viewer.is_official or item.delivery.owner == viewer.id)
+        and (status is none or status == item.status)
+    }
   }
 
-  if status is some(wanted) { page.items.retain(item => item.status == wanted) }
-  page
+  ids = @page_of_delivery_ids(viewer, listing, search)
+  var items = List<DeliveryReport>()
+  for id in ids.items {
+    delivery = @deliveries.get(id) else panic("the walk has just found it")
+    report = @report_on_delivery(id, delivery)
+    if status is none or status == report.status { items.push(report) }
+  }
+
+  store.Page { items, next: ids.next }
 }
 
-fn State.report_if_found(self, search: Search, id: Str, delivery: Delivery) -> DeliveryReport? {
-  is_found = @batches.read(delivery.batch, batch => search.finds(batch.origins))
+fn State.page_of_delivery_ids(
+  self,
+  viewer: Viewer,
+  listing: Listing,
+  search: Search,
+) -> store.Page<Text> {
+  claim if succeeds {
+    every id in result.items {
+      @deliveries.row(id) is some(delivery) and (viewer.is_official or delivery.owner == viewer.id)
+    }
+  }
+
+  Listing { from, limit, .. } = listing
+  if viewer.lists_all(listing) {
+    return @deliveries.all().page<Text>(from, limit, (id, delivery) => {
+      if @finds_delivery(search, delivery) { id } else { none }
+    })
+  }
+
+  own = @deliveries.all_with_key(it => it.owner, viewer.id)
+  prove every id: Text {
+    if own.plan.rows.get(id) is some(row) { @deliveries.row(id) == row and row.owner == viewer.id }
+  }
+
+  own.page<Text>(from, limit, (id, delivery) => {
+    if @finds_delivery(search, delivery) { id } else { none }
+  })
+}
+
+fn State.finds_delivery(self, search: Search, delivery: Delivery) -> Bool {
+  claim @batches.row(delivery.batch) is some(batch) and result == search.finds(batch.origins)
+
+  @batches.read(delivery.batch, batch => search.finds(batch.origins))
     else panic("a batch is never removed")
-  if is_found { @report_on_delivery(id, delivery) } else { none }
 }
 
 fn State.report_on_delivery(self, id: Str, delivery: Delivery) -> DeliveryReport {
+  claim (result.id, result.delivery) == (id, delivery)
+  claim @series.row(delivery.series) is some(series)
+    and @batches.row(series.batch) is some(batch)
+    and result.grade == series.grade
+    and result.status == delivery.status(series, @batch_grade(batch), @awaits_retest(batch))
+
   series = @series.get(delivery.series) else panic("a series is never removed")
   batch = @batches.get(series.batch) else panic("a batch is never removed")
   status = delivery.status(series, @batch_grade(batch), @awaits_retest(batch))

@@ -98,6 +98,11 @@ pub fn State.label(self, number: Int) -> Label {
     }
   }
 
+  // A label that's in a customer's vineyard is never said to have been handed back.
+  claim if succeeds and result.status == :surrendered and @has_no_label_out_twice() {
+    every id: Text { not @has_out(id, number, number) }
+  }
+
   (_, series) = @series_of(number)
   batch = @batches.get(series.batch) else panic("a batch is never removed")
   Label {
@@ -114,6 +119,20 @@ pub fn State.label(self, number: Int) -> Label {
 pub data Trace is Json { batch: Text, series: Int, delivery: Text? }
 
 pub fn State.trace_label(self, viewer: Viewer, number: Int) -> Trace {
+  claim if succeeds {
+    @series.row(result.series) is some(series)
+      and result.series <= number < result.series + series.count
+      and result.batch == series.batch
+      and @batches.row(series.batch) is some(batch)
+      and (viewer.is_official or batch.owner == viewer.id)
+  } else {
+    fails error.Error(refusal) and identical(refusal, error.not_found())
+  }
+
+  claim if succeeds and @has_no_label_out_twice() {
+    every id: Text { (result.delivery == id) == @has_out(id, number, number) }
+  }
+
   (first, series) = @series_of(number)
   batch = @batches.get(series.batch) else panic("a batch is never removed")
   viewer.check_may_see(batch.owner)
