@@ -1,7 +1,7 @@
 # Notes
 
 ## Open questions about the spec
-None.
+- Should a grower be able to declare a delivery late, once its labels are suspended or withdrawn? Rule 14 refuses it, so vines that left before the finding but weren't yet declared can't be traced to their customer. Nor can a delivery that's returned by mistake be declared again then.
 
 ## Rules that must always hold
 1. A batch never ranks above its lowest-graded ingredient, however often the cuttings were sold or mixed.

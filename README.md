@@ -1,6 +1,6 @@
 # Grafted Vine Certification
 
-An HTTP service that certifies batches of grafted vines. It follows each batch's scions and rootstocks back through sales and mixed bundles to inspected mother plots, checks the quantities on the way, and works out the highest grade that the batch can claim. [NOTES.md](NOTES.md) has the questions that the spec leaves open.
+An HTTP service that certifies batches of grafted vines. It follows each batch's scions and rootstocks back through sales and mixed bundles to inspected mother plots, checks the quantities on the way, and works out the highest grade that the batch can claim. It records who received the labeled vines, so that a sick plot can be traced to them. [NOTES.md](NOTES.md) has the questions that the spec leaves open.
 
 ## Running it
 
@@ -50,6 +50,14 @@ A lot or a batch gets the lowest grade among its origins, and a batch no more th
 
 Cuttings keep through the 30 September, in UTC, that follows the end of their season. A lot keeps as long as its oldest origin, and shows that date as `use_by`. After it, grafting from the lot, bundling it or confirming a sale of it gets 409 `expired`. Its grade doesn't change, and nor do the batches that were already grafted.
 
+## Deliveries and recalls
+
+A delivery is a run of valid labels from one series, which are then *out*. Its `status` follows theirs, as `valid`, `suspended` or `withdrawn`, until it's `returned`. Each series and batch shows how many of its labels are out as `delivered`.
+
+A surrender hands back only the labels that aren't out, and gets 409 `delivered` if they all are. The series then shows `surrendered`, but those that are out go on following their batch, and count against its survivors until they're returned.
+
+The lists of lots, batches and deliveries take `?plot=`, which keeps the records that come from that plot in any season. Only the last page is short. The list of deliveries also takes `?status=`, and then a page may be short or empty and still have a `next`. So when a plot tests positive, an official asks for `/deliveries?all=true&plot=ID`, and a nursery for `/deliveries?plot=ID&status=withdrawn`. A search reads through the list, at about 50 ms for each 100,000 records.
+
 ## Routes
 
 Every member is a grower. Growers see their own records, and officials (registrars, inspectors and certifiers) see everyone's. Anyone can join under any free name, even someone else's email address, so a registrar should ask a person for their account's name before giving it a plot or a duty.
@@ -71,13 +79,16 @@ Every member is a grower. Growers see their own records, and officials (registra
 | | `POST /batches` | `scion_lot`, `rootstock_lot`, `grafts` |
 | | `PUT /batches/:id/survivors` | `count` |
 | | `POST /batches/:id/orders/:number/appeal` | `grounds`. Once for each order, within 30 days. The order stands meanwhile |
-| | `POST /series/:first/surrender` | Hands back a whole series, so its vines can be labeled again |
+| | `POST /series/:first/surrender` | Hands back the labels that aren't out, so their vines can be labeled again |
+| | `POST /deliveries` | `first` and `last`, which are both included, and `customer` |
+| | `POST /deliveries/:id/return` | The whole delivery came back, or was declared by mistake. It stays on record |
 | Certifier with no stake in the batch | `POST /batches/:id/series` | `count`, and the batch's `grade` |
 | | `POST /batches/:id/downgrades` | `grade` (any but `initial`), `reason`. It's recorded even if the batch is already that low |
 | | `POST /batches/:id/retests` | `plot`, `disease`, `reason`. Labels wait for that plot's next test for that disease |
 | | `POST /batches/:id/orders/:number/ruling` | `verdict` (`upheld` or `overturned`), `reason`. Not on their own order |
-| Member | `GET /plots`, `/lots`, `/purchases`, `/batches`, and each with `/:id` | An official adds `?all=true` to list everyone's |
+| Member | `GET /plots`, `/lots`, `/purchases`, `/batches`, `/deliveries`, and each with `/:id` | An official adds `?all=true` to list everyone's |
 | | `GET /plots/:id/findings`, `/batches/:id/series`, `/members/:id`, `POST /logout` | |
+| | `GET /labels/:number/trace` | Gives its grower or an official the label's `batch`, its `series`, and its `delivery` if it's out |
 | | `POST /password` | `old_password`, and a `new_password` that meets the rules for joining. All of their sessions end, and the reply has a new `token` |
 | Official | `GET /appeals` | The batches that await a ruling |
 
@@ -87,7 +98,7 @@ An inspector has a *stake* in a plot once they've held a lot that comes from it,
 
 A list has `items`, and a `next` to pass as `?from=` if there's more. A refusal looks like `{"error": "implausible_yield", "message": "…"}`. A write that repeats an `idempotency-key` header gets the first reply, and isn't done again.
 
-A lot has at most 100,000,000 cuttings from 50 origins, and a bundle 50 parts. A grower has at most 100,000 each of lots, purchases and batches. Nothing limits a plot's findings or a batch's orders.
+A lot has at most 100,000,000 cuttings from 50 origins, and a bundle 50 parts. A grower has at most 100,000 each of lots, purchases, batches and deliveries. Nothing limits a plot's findings or a batch's orders.
 
 Once three quarters of the memory limit (`STET_MEMORY`) is in use, writes get 507. Findings, downgrades, retests and `PUT /buyers/:name` then use a small reserve, which is too small for a plot with hundreds of long findings. Set a limit of at least 112 MB. Under that, a full server can't check a password, so only a registrar who's already logged in can bar a buyer.
 
@@ -106,10 +117,13 @@ The proofs take the store, sign-in and other libraries on trust, and say nothing
 - Cuttings change hands only when their seller confirms a purchase. The buyer then gets a new lot of just what they asked for.
 - No label is issued above the grade of any of its batch's origins, above a standing downgrade, or while a retest is awaited.
 - A batch's labels, less those surrendered, never outnumber its declared survivors. No number is issued twice.
+- Only valid labels are delivered, by their grower and from one series. No label is ever out in two deliveries at once.
+- A delivery is never removed or edited, except that its grower may return it once.
+- A series' and a batch's `delivered` add up its deliveries that aren't returned. Those labels count against the survivors even once their series is surrendered, and a surrender is never undone.
 - Whoever issues labels, gives an order or rules on an appeal is a certifier who doesn't own the batch, and doesn't own and hasn't inspected any of its mother plots.
 - Someone with a stake in a plot records no finding there but a positive test. That leaves all of its cuttings unfit, so it can't raise a grade or make a label valid.
 - A new order has no appeal or ruling, and a new retest is answered only by a later test of that mother plot for that disease. An order is never removed, only the batch's grower appeals it, and only another certifier rules on it.
-- Every finding, lot, purchase, batch, series, order, appeal and ruling has the server's time when it was made, and keeps it.
+- Every finding, lot, purchase, batch, series, delivery, return, order, appeal and ruling has the server's time when it was made, and keeps it.
 
 **No quota keeps an official from acting.** The register accepts any positive test by an inspector on someone else's plot, and any other finding unless they have a stake in it. From a certifier with no stake in a batch, it accepts any retest of a mother plot, and records any downgrade below initial, whatever the batch's grade or other orders. Whether a full store can still save them is only tested.
 
@@ -118,7 +132,10 @@ The proofs take the store, sign-in and other libraries on trust, and say nothing
 - An origin's grade is the lowest of the five limits under Grades, and each of those is as the table says. A lot or a batch is shown with its own origins, each with the limits for its own season.
 - A lot's grade is the lowest of its origins' grades. A batch's is the lowest of those and its standing downgrades.
 - A lot's `use_by` is the 30 September after the end of its oldest origin's season.
-- A label that's found has its series' grade and date, and its batch's scion and rootstock varieties. It's valid exactly when it isn't surrendered, isn't above the batch's grade, and no retest is awaited. A batch's list of series gives the same status.
+- A label that's found has its series' grade and date, and its batch's scion and rootstock varieties. It's valid exactly when it isn't surrendered, isn't above the batch's grade, and no retest is awaited. It's surrendered exactly when its series is and it isn't out. A batch's list of series gives the status of the labels that aren't out.
+- A delivery is shown with its labels' grade, and with their status unless it's returned. A list by status has no others.
+- A trace gives the label's own batch and series, and the delivery that it's out in, if any. Only an official or its grower gets one, and anyone else gets exactly the refusal that a missing label does.
+- The test that a search by plot puts to a record passes exactly when the plot is among its origins, or for a delivery its batch's. By the rules above, no sale or bundle loses an origin. That a list puts that test to every record, and loses none between pages, is only tested.
 - A grower's lists have only their own records. By id they always get their own, and another grower's gets exactly the refusal that a missing one does.
 
 ## What's checked at run time
@@ -127,13 +144,13 @@ The quotas, and that a plot's reference is unique.
 
 ## What's only tested
 
-- That a proper request is accepted and saves what was asked for. A plain model checks that for visits, tests, stakes, harvests, admissions, sales, bundles, grafts, orders, appeals, labels and surrenders, over several seasons.
+- That a proper request is accepted and saves what was asked for. A plain model checks that for visits, tests, stakes, harvests, admissions, sales, bundles, grafts, orders, appeals, labels, surrenders, deliveries, returns, traces and searches by plot, over several seasons.
 - The order of the five grades, which season a date is in, and that the appeal period is 30 days.
-- That a lot or a batch has no origins besides those of its parts, that a list leaves nothing out, and that every issued label can be found.
-- That other growers learn nothing of my records in any other way, such as a write's refusal or a list's paging. They do see the limits of the origins of cuttings that they hold, and if they're admitted, can tell from a lot's id that it exists and whose it is. Labels are public and numbered in turn, so anyone can work out each series' size, date, varieties and status, though not its grower.
+- That a lot or a batch has no origins besides those of its parts, that a list leaves nothing out, and that every issued label can be found and traced.
+- That other growers learn nothing of my records in any other way, such as a write's refusal or a list's paging. They do see the limits of the origins of cuttings that they hold, and if they're admitted, can tell from a lot's id that it exists and whose it is. Labels are public and numbered in turn, so anyone can work out each series' size, date, varieties and status, and which labels of a surrendered series are out, though not its grower or their customers.
 - That a change of password ends every session, and that a refused one changes nothing.
-- Simultaneous requests, crashes and power failures while labels are issued, the largest batch, and that officials can act, and bar a buyer, when growers have filled the memory.
+- Simultaneous requests, crashes and power failures while labels are issued, the largest batch, a recall among 100,000 batches and deliveries (slow/recall.py, which is run by hand), and that officials can act, and bar a buyer, when growers have filled the memory.
 
 The test report says that no request worked with `all`. That test only counts growers' requests, and a grower's `?all=true` has to be refused. A scene checks the officials' lists. The report also says that no downgrade worked with `initial`, which has to be refused too.
 
-The service can't tell whether declared survivors exist, whether its clock is right, or whether two accounts are one person.
+The service can't tell whether declared survivors exist, whether every delivery was declared or a returned one really came back, whether its clock is right, or whether two accounts are one person.
