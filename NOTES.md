@@ -1,7 +1,7 @@
 # Notes
 
 ## Open questions about the spec
-- Should a grower be able to declare a delivery late, once its labels are suspended or withdrawn? Rule 14 refuses it, so vines that left before the finding but weren't yet declared can't be traced to their customer. Nor can a delivery that's returned by mistake be declared again then.
+- Should a harvest's count be raised once its season has ended? That would put cuttings that are declared today into an earlier season, at that season's grade, so rule 9 refuses it. A harvest of late March that's counted in April can then only go down, and a correction that goes too low after 31 March can't be undone.
 
 ## Rules that must always hold
 1. A batch never ranks above its lowest-graded ingredient, however often the cuttings were sold or mixed.
@@ -20,6 +20,8 @@
 14. Only valid labels are delivered, and no label is ever out in two deliveries at once.
 15. A label that's out is never surrendered, and always counts against its batch's survivors.
 16. An official's search by plot misses no lot, batch or delivery that comes from it, however the cuttings were sold or mixed.
+17. Only its owner corrects a harvest, and the count that was first declared is never lost.
+18. A correction changes the count of no other lot, and of no purchase, batch or series.
 
 ## Other rules
 - A finding is never edited or removed. A new one corrects it.
@@ -29,7 +31,11 @@
 - An admitted member who has a lot's id may ask to buy from it, and so learns that it exists and who owns it.
 - A lot that's used up or expired still admits its owner as a buyer.
 - A bundle's parts may differ in how their variety is typed, and it takes the first part's spelling.
-- A harvest or a confirmed purchase can't be withdrawn.
+- A harvest or a confirmed purchase can't be withdrawn, though a harvest's count can be corrected.
+- A correction can't go below the cuttings that were already grafted, bundled or sold (rule 3). It can't raise a count once the season has ended (rule 9), or past the plot's yield (rule 2), and the season is looked at first.
+- A lower count is accepted even if the season's total stays over the yield, or two harvests that are both too large could never be put right. Their cuttings stay unfit until the total fits.
+- An expired harvest can still be lowered, since its batches' grades depend on it.
+- Labels that are suspended or withdrawn can't be declared delivered, even if their vines left earlier, or their delivery was returned by mistake.
 - A withdrawn label is valid again if its batch regains the grade. A surrendered one never is.
 - A certifier can't take back their own order. The grower has to appeal.
 - One negative test clears all of that season's earlier positives for its disease.
