@@ -54,6 +54,8 @@ Cuttings keep through the 30 September, in UTC, that follows the end of their se
 
 A delivery is a run of valid labels from one series, which are then *out*. Its `status` follows theirs, as `valid`, `suspended` or `withdrawn`, until it's `returned`. Each series and batch shows how many of its labels are out as `delivered`.
 
+**Growers: declare a delivery before the vines leave.** Labels that are suspended or withdrawn can't be declared delivered, so vines that left undeclared can't then be traced to their customer.
+
 A surrender hands back only the labels that aren't out, and gets 409 `delivered` if they all are. The series then shows `surrendered`, but those that are out go on following their batch, and count against its survivors until they're returned.
 
 The lists of lots, batches and deliveries take `?plot=`, which keeps the records that come from that plot in any season. Only the last page is short. The list of deliveries also takes `?status=`, and then a page may be short or empty and still have a `next`. So when a plot tests positive, an official asks for `/deliveries?all=true&plot=ID`, and a nursery for `/deliveries?plot=ID&status=withdrawn`. A search reads through the list, at about 50 ms for each 100,000 records.
