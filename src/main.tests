@@ -14,9 +14,9 @@ import ./slow_model {
   ModelSeries, ModelTest, ModelVisit, Stage, diseases, grade_names,
 }
 import ./scene {
-  Nursery, Office, admit, analyze, appeal, appoint, bundle, change_password, created, deliver,
-  downgrade, graft, harvest, issue, label_status, log_in, open_office, order_retest, part, refusal,
-  return_to_office, rule, sell, series_statuses, sign_up, survive, take_back, visit,
+  Nursery, Office, admit, analyze, appeal, appoint, bundle, change_password, correct, created,
+  deliver, downgrade, graft, harvest, issue, label_status, log_in, open_office, order_retest, part,
+  refusal, return_to_office, rule, sell, series_statuses, sign_up, survive, take_back, visit,
 }
 
 with scenarios
@@ -960,6 +960,197 @@ test "an expired lot keeps its grade, can be asked for, and is as hidden as any 
   })
 }
 
+// ## Correcting a harvest
+
+// Ann has a base scion plot that can yield 1,000, a harvest from it, and 100 base rootstocks.
+data Shed { office: Office, ann: TestClient, plot: Text, lot: Text, roots: Text }
+
+fn open_shed(count: Int) -> Shed {
+  (office, ann) = (open_office(), sign_up("ann"))
+  roots = created(harvest(ann, office.sound_plot("ann", "A2", "rootstock", variety: "SO4"), 100))
+  plot = office.sound_plot("ann", "A1")
+  Shed { office, ann, plot, lot: created(harvest(ann, plot, count)), roots }
+}
+
+// A corrected lot's `count`, `left` and `declared`.
+fn figures(shown: Reply) -> (Int, Int, Int) {
+  expect shown.status() == 200
+  (shown.int_at("count"), shown.int_at("left"), shown.int_at("declared"))
+}
+
+fn is_uncorrected(shown: Reply) -> Bool {
+  shown.status() is 200 | 201 and not shown.contains("declared") and not shown.contains("corrected")
+}
+
+test "a harvest that's corrected down gives the season its room back" {
+  with_server(() => {
+    Shed { ann, plot, lot, .. } = open_shed(900)
+    first = ann.get("/lots/{lot}")
+    corrected = next_day("corrected_at", () => correct(ann, lot, 90))
+    expect figures(corrected) == (90, 90, 900)
+    expect corrected.body == ann.get("/lots/{lot}").body
+    for field in ["id", "at", "use_by", "origins"] {
+      expect corrected.json_at(field) == first.json_at(field)
+    }
+
+    expect refusal(harvest(ann, plot, 911)) == "409 implausible_yield"
+    second = harvest(ann, plot, 910)
+    expect second.status() == 201 and is_uncorrected(second)
+  })
+}
+
+test "a harvest keeps its first count through later corrections, and lists show it" {
+  with_server(() => {
+    Shed { office, ann, lot, roots, .. } = open_shed(400)
+    batch = created(graft(ann, lot, roots, 50))
+    raised = correct(ann, lot, 450)
+    expect figures(raised) == (450, 400, 400)
+    wait(1h)
+    lowered = correct(ann, lot, 420)
+    expect figures(lowered) == (420, 370, 400)
+    expect lowered.text_at("corrected_at") > raised.text_at("corrected_at")
+    expect ann.get("/batches/{batch}").int_at("grafts") == 50
+
+    power_loss()
+    start([])
+    for listed in [ann.get("/lots"), office.inspector.get("/lots?all=true")] {
+      for field in ["id", "count", "left", "declared", "corrected_at"] {
+        expect listed.json_at("items.1.{field}") == lowered.json_at(field)
+      }
+
+      for field in ["declared", "corrected_at"] {
+        expect not listed.json_at("items.0").contains(field)
+      }
+    }
+  })
+}
+
+test "a correction brings back the labels that a recount of the vines withdrew" {
+  with_server(() => {
+    Shed { office, ann, plot, lot, roots } = open_shed(1000)
+    batch = created(graft(ann, lot, roots, 50))
+    expect survive(ann, batch, 40).status() == 200
+    expect issue(office.certifier, batch, 40).status() == 201
+    expect visit(office.inspector, plot, vines: 9).status() == 201
+    expect label_status(1) == "withdrawn"
+
+    corrected = correct(ann, lot, 900)
+    expect figures(corrected) == (900, 850, 1000) and corrected.text_at("grade") == "base"
+    expect label_status(1) == "valid"
+  })
+}
+
+test "a correction leaves what was sold, and a pending purchase stays pending" {
+  with_server(() => {
+    Shed { office, ann, lot, .. } = open_shed(500)
+    bo = office.add_buyer("bo")
+    bought = "/lots/{sell(ann, bo, lot, 100)}"
+    purchase = "/purchases/{created(bo.post("/purchases", part(lot, 300)))}"
+    expect figures(correct(ann, lot, 350)) == (350, 250, 500)
+    expect bo.get(bought).int_at("count") == 100 and is_uncorrected(bo.get(bought))
+    expect bo.get(purchase).text_at("status") == "pending"
+    expect refusal(ann.post("{purchase}/confirm", "")) == "409 not_enough_cuttings"
+  })
+}
+
+test "only a harvest is corrected, by its owner, and what's taken from it shows no correction" {
+  with_server(() => {
+    Shed { office, ann, plot, lot, .. } = open_shed(500)
+    (bo, missing) = (office.add_buyer("bo"), correct(ann, "missing", 450))
+    expect missing.status() == 404
+    for other in [bo, office.inspector, office.certifier, office.registrar] {
+      for count in [450, 500] { expect correct(other, lot, count).body == missing.body }
+    }
+
+    for sender in [ann, bo] {
+      for count in ["0", "-5", "1.5", "100000001", "null"] {
+        expect sender.put("/lots/{lot}/count", "\{\"count\":{count}}").status() == 400
+      }
+    }
+
+    more = created(harvest(ann, plot, 100))
+    expect figures(correct(ann, lot, 450)) == (450, 450, 500)
+    (mixed, bought) = (created(bundle(ann, [(lot, 10), (more, 10)])), sell(ann, bo, lot, 10))
+    for (owner, other, id, count) in [(ann, bo, mixed, 20), (bo, ann, bought, 10)] {
+      expect is_uncorrected(owner.get("/lots/{id}"))
+      for sent in [count - 1, count] {
+        expect refusal(correct(owner, id, sent)) == "409 not_a_harvest"
+        expect correct(other, id, sent).body == missing.body
+      }
+    }
+  })
+}
+
+test "the count that a harvest already has changes nothing" {
+  with_server(() => {
+    Shed { ann, lot, .. } = open_shed(300)
+    expect is_uncorrected(correct(ann, lot, 300))
+    expect figures(correct(ann, lot, 280)) == (280, 280, 300)
+    restored = correct(ann, lot, 300)
+    expect figures(restored) == (300, 300, 300)
+    wait(1h)
+    expect correct(ann, lot, 300).text_at("corrected_at") == restored.text_at("corrected_at")
+  })
+}
+
+test "a correction stays between the cuttings that were used and the plot's yield" {
+  with_server(() => {
+    Shed { office, ann, plot, lot, roots } = open_shed(500)
+    _ = created(bundle(ann, [(lot, 10), (created(harvest(ann, plot, 300)), 10)]))
+    _ = created(graft(ann, lot, roots, 50))
+    _ = sell(ann, office.add_buyer("bo"), lot, 40)
+    expect refusal(correct(ann, lot, 99)) == "409 fewer_than_used"
+    expect refusal(correct(ann, lot, 701)) == "409 implausible_yield"
+    expect is_uncorrected(ann.get("/lots/{lot}"))
+
+    expect figures(correct(ann, lot, 100)) == (100, 0, 500)
+    expect figures(correct(ann, lot, 700)) == (700, 600, 500)
+    expect refusal(harvest(ann, plot, 1)) == "409 implausible_yield"
+  })
+}
+
+test "a total that's over the yield comes down by steps, and is unfit until it fits" {
+  with_server(() => {
+    Shed { office, ann, plot, lot, .. } = open_shed(500)
+    other = created(harvest(ann, plot, 500))
+    expect visit(office.inspector, plot, vines: 4).status() == 201
+    expect is_uncorrected(correct(ann, lot, 500))
+    expect correct(ann, lot, 200).text_at("grade") == "unfit"
+    expect refusal(correct(ann, lot, 201)) == "409 implausible_yield"
+    expect correct(ann, other, 201).text_at("grade") == "unfit"
+    expect correct(ann, other, 200).text_at("grade") == "base"
+  })
+}
+
+test "a harvest is raised only in its own season, and lowered even once it has expired" {
+  with_server(() => {
+    Shed { office, plot, lot, roots, .. } = open_shed(900)
+    expect visit(office.inspector, plot, vines: 9).status() == 201
+    expect figures(correct(log_in("ann"), lot, 800)) == (800, 800, 900)
+    wait_until("2027-03-31T23:59:00Z")
+    expect figures(correct(log_in("ann"), lot, 850)) == (850, 850, 900)
+    expect visit(log_in("ines"), plot, vines: 8).status() == 201
+
+    is_expired = each(false, true)
+    wait_until(if is_expired { "2027-10-01T00:00:00Z" } else { "2027-04-01T00:00:00Z" })
+    ann = log_in("ann")
+    expect visit(log_in("ines"), plot).status() == 201
+    expect correct(ann, lot, 850).text_at("grade") == "unfit"
+    lowered = correct(ann, lot, 700)
+    expect figures(lowered) == (700, 700, 900) and lowered.text_at("grade") == "base"
+    expect lowered.text_at("use_by") == "2027-09-30"
+    for count in [701, 1001] {
+      expect refusal(correct(ann, lot, count)) == "409 season_over"
+    }
+
+    if is_expired { expect refusal(graft(ann, lot, roots, 1)) == "409 expired" }
+
+    // The new season's total is its own.
+    expect refusal(harvest(ann, plot, 1001)) == "409 implausible_yield"
+    expect harvest(ann, plot, 1000).status() == 201
+  })
+}
+
 // ## Deliveries
 
 // The batch's `labeled` and `delivered`, which its grower's list has to agree with.
@@ -1842,6 +2033,7 @@ fn set_up_customer(name: Str) -> Customer {
   (dan, partner) = (log_in("dan"), office.add_buyer("{name}2"))
   Nursery { grower, root_plot, scions, batch, .. } = office.open_nursery(name)
   _ = created(office.register(name, "{name.upper_ascii()}3"))
+  expect correct(grower, scions, 110).status() == 200
   bought = sell(grower, partner, scions, 10)
   _ = created(bundle(grower, [(scions, 2), (sell(partner, grower, bought, 5), 2)]))
   purchases = List.filled_by(3, _ => created(partner.post("/purchases", part(scions, 1))))

@@ -109,6 +109,10 @@ pub fn harvest(by: TestClient, plot: Str, count: Int) -> Reply {
   by.post("/plots/{plot}/harvests", counted(count))
 }
 
+pub fn correct(by: TestClient, lot: Str, count: Int) -> Reply {
+  by.put("/lots/{lot}/count", counted(count))
+}
+
 pub fn part(lot: Str, count: Int) -> Text {
   json.object().put("lot", lot).put("count", count).finish()
 }

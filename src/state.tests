@@ -148,7 +148,7 @@ fn State.force_sale(edit self, count: Count, plot: Str, buyer: Str = "bo") {
 test "cuttings are moved by their owner, in full, and with their origins" {
   expect broken_by(on_sale(), "ann", state => state.force_sale(10, "scions")) == ""
   expect broken_by(on_sale(), "bo", state => state.force_sale(10, "scions"))
-    == "a lot changes only as its owner uses it"
+    == "a lot changes only as its owner uses or corrects it"
   expect broken_by(on_sale(), "ann", state => state.force_sale(each(9, 11), "scions"))
     == "no cutting appears or disappears"
   expect broken_by(on_sale(), "ann", state => state.force_sale(10, "roots"))

@@ -46,6 +46,9 @@ pub fn Source.explains(self, count: Int) -> Bool {
 expect not Source.purchase(Part { lot: "a", count: 10 }).explains(15)
 expect not Source.bundle([Part { lot: "a", count: 1 }, Part { lot: "b", count: 2 }]).explains(4)
 
+// `declared` is the count that a harvest was first declared with, and `at` its latest correction.
+pub data Correction { declared: Count, at: Moment }
+
 // A lot's grade isn't stored, since a later finding on any of its `origins` can change it.
 pub data Lot {
   owner: Text,
@@ -56,6 +59,7 @@ pub data Lot {
   at: Moment,
   count: Count,
   used: Tally = 0,
+  correction: Correction? = none,
 } where used <= count
 
 pub fn Lot.left(self) -> Int { @count - @used }

@@ -12,6 +12,7 @@ import ./replies { Page }
 
 pub fn add_routes(edit router: http.Router<Text>) {
   router.write("POST /plots/:id/harvests", harvest)
+  router.write("PUT /lots/:id/count", correct)
   router.write("POST /bundles", bundle)
   router.read("GET /lots", list)
   router.read("GET /lots/:id", show)
@@ -27,17 +28,31 @@ data LotSummary is Json {
   count: Int,
   left: Int,
   use_by: time.Date,
+  declared: Count?,
+  corrected_at: Moment?,
 }
 
 fn summary(id: Str, lot: Lot) -> LotSummary {
-  Lot { owner, kind, variety, at, count, .. } = lot
+  Lot { owner, kind, variety, at, count, correction, .. } = lot
   source = match lot.source {
     :harvest => "harvest"
     :purchase(_) => "purchase"
     :bundle(_) => "bundle"
   }
 
-  LotSummary { id, owner, kind, variety, source, at, count, left: lot.left(), use_by: lot.use_by() }
+  LotSummary {
+    id,
+    owner,
+    kind,
+    variety,
+    source,
+    at,
+    count,
+    left: lot.left(),
+    use_by: lot.use_by(),
+    declared: correction?.declared,
+    corrected_at: correction?.at,
+  }
 }
 
 data LotView is Json {
@@ -62,6 +77,15 @@ fn harvest(caller: SignedIn<Text>, request: Request, id: Str, new: NewHarvest) -
   database.write(request, caller, (state, tx) => {
     lot_id = state.harvest(edit tx, id, new.count)
     Created(view(lot_id, state.lot_report(state.viewer(caller), lot_id))).respond()
+  })
+}
+
+data TrueCount is Json { count: Count }
+
+fn correct(caller: SignedIn<Text>, request: Request, id: Str, new: TrueCount) -> Response {
+  database.write(request, caller, (state, tx) => {
+    state.correct_harvest(tx, id, new.count)
+    http.json_of(200, view(id, state.lot_report(state.viewer(caller), id)))
   })
 }
 

@@ -12,16 +12,8 @@ pub fn State.harvest(edit self, edit tx: Tx, plot_id: Str, count: Count) -> Text
   plot = error.found(@plots.get(plot_id))
   check_owner(tx, plot.owner)
   origin = Origin { plot: plot_id, season: season_at(tx.now) }
-  most = plot.plausible_yield(origin.season)
-    else fail error.conflict("no inspector has visited the plot this season", code: "not_inspected")
-
   so_far = @harvested.get(origin) else 0
-  if count > most - so_far {
-    fail error.conflict(
-      "the plot can yield {most} cuttings this season, and {so_far} are declared",
-      code: "implausible_yield",
-    )
-  }
+  check_yield(plot, origin.season, so_far, count)
 
   id = tx.new_id()
   @lots.insert(id, Lot {
@@ -36,6 +28,51 @@ pub fn State.harvest(edit self, edit tx: Tx, plot_id: Str, count: Count) -> Text
 
   @harvested.put(origin, so_far + count)
   id
+}
+
+// Fails unless the plot could bear `more` cuttings in the present season, on top of `so_far`.
+fn check_yield(plot: Plot, season: Season, so_far: Int, more: Int) {
+  most = plot.plausible_yield(season)
+    else fail error.conflict("no inspector has visited the plot this season", code: "not_inspected")
+
+  if more > most - so_far {
+    fail error.conflict(
+      "the plot can yield {most} cuttings this season, and {so_far} are declared",
+      code: "implausible_yield",
+    )
+  }
+}
+
+// Gives a harvest its true count. Only a higher one has to fit the yield, since a total that's
+// over may take several corrections to bring back.
+pub fn State.correct_harvest(edit self, tx: Tx, id: Str, count: Count) {
+  lot = @own_lot(tx, id)
+  if lot.source is not :harvest {
+    fail error.conflict("only a harvest's count can be corrected", code: "not_a_harvest")
+  }
+
+  if count == lot.count { return }
+  if count < lot.used {
+    fail error.conflict(
+      "{lot.used} of its cuttings are already grafted, bundled or sold",
+      code: "fewer_than_used",
+    )
+  }
+
+  origin = lot.origins[0]
+  so_far = @harvested.get(origin) else 0
+  added = count - lot.count
+  if added > 0 {
+    if origin.season != season_at(tx.now) {
+      fail error.conflict("a harvest can't be raised once its season is over", code: "season_over")
+    }
+
+    check_yield(@mother_plot(origin.plot), origin.season, so_far, added)
+  }
+
+  correction = Correction { declared: lot.correction?.declared else lot.count, at: tx.now }
+  @lots.put(id, Lot { ..lot, count, correction })
+  @harvested.put(origin, so_far + added)
 }
 
 const max_origins = 50
@@ -78,7 +115,16 @@ pub fn State.bundle(edit self, edit tx: Tx, parts: Parts) -> Text {
   }
 
   id = tx.new_id()
-  @lots.insert(id, Lot { ..first, source: :bundle(parts), origins, at: tx.now, count, used: 0 })
+  @lots.insert(id, Lot {
+    ..first,
+    source: :bundle(parts),
+    origins,
+    at: tx.now,
+    count,
+    used: 0,
+    correction: none,
+  })
+
   id
 }
 

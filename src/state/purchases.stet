@@ -41,6 +41,7 @@ pub fn State.confirm_purchase(edit self, edit tx: Tx, id: Str) {
     at: tx.now,
     count: purchase.part.count,
     used: 0,
+    correction: none,
   })
 
   @purchases.put(id, Purchase { ..purchase, settlement: :confirmed(lot_id) })

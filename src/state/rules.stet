@@ -57,8 +57,8 @@ pub State is saved_state.Stored {
     proved require kept_plausible
 
     kept_lots = tx.keeps_rule(
-      "a lot changes only as its owner uses it",
-      lots_only_get_used(before, after, tx),
+      "a lot changes only as its owner uses or corrects it",
+      lots_get_used_or_corrected(before, after, tx),
     )
     proved require kept_lots
 
@@ -287,23 +287,27 @@ fn harvests_add_up(before: State, after: State) -> Bool {
   )
 }
 
+// A total that a recount of the vines has left over the yield may come down by steps.
 fn harvests_are_plausible(before: State, after: State) -> Bool {
-  after.harvested.all_changes(before.harvested, (origin, _, total) => {
-    after.plots.get(origin.plot)?.plausible_yield(origin.season) is some(most)
-      and (total else 0) <= most
+  after.harvested.all_changes(before.harvested, (origin, was, total) => {
+    (total else 0) < (was else 0)
+      or (after.plots.get(origin.plot)?.plausible_yield(origin.season) is some(most)
+        and (total else 0) <= most)
   })
 }
 
 // ## Cuttings
 
-fn lots_only_get_used(before: State, after: State, tx: Tx) -> Bool {
+fn lots_get_used_or_corrected(before: State, after: State, tx: Tx) -> Bool {
   after.lots.all_changes(before.lots, (_, was, now) => match (was, now) {
     (none, _) => true
     (some(_), none) => false
     (some(earlier), some(lot)) => {
-      earlier.owner == tx.user_id
-        and lot.used >= earlier.used
-        and lot == Lot { ..earlier, used: lot.used }
+      is_used = lot.used >= earlier.used and lot == Lot { ..earlier, used: lot.used }
+      is_corrected = earlier.source is :harvest
+        and lot.count != earlier.count
+        and lot == Lot { ..earlier, count: lot.count, correction: lot.correction }
+      earlier.owner == tx.user_id and (is_used or is_corrected)
     }
   })
 }
@@ -312,10 +316,10 @@ fn lots_only_get_used(before: State, after: State, tx: Tx) -> Bool {
 fn draws_are_fresh(before: State, after: State, tx: Tx) -> Bool {
   today = time.date(tx.now)
   oldest_season = if today.month <= 9 { today.year - 1 } else { today.year }
-  after.lots.all_old_rows(
-    before.lots,
-    lot => lot.origins.all(origin => origin.season >= oldest_season),
-  )
+  after.lots.all_changes(before.lots, (_, was, now) => match was {
+    some(lot) if now?.used != lot.used => lot.origins.all(origin => origin.season >= oldest_season)
+    else => true
+  })
 }
 
 // The stock of each kind goes up by what's harvested, and down by one for each graft.
