@@ -534,6 +534,93 @@ test "labels that are out still count once their series is surrendered" {
   expect broken == if counted == 3 { "" } else { "labels never outnumber surviving vines" }
 }
 
+// Ann's harvest of scions gets that count, and its season's total follows, with no checks.
+fn State.force_correction(edit self, count: Count, declared: Count = 100, id: Str = "scions") {
+  earlier = @lots.get(id) else panic("there is such a lot")
+  @lots.put(id, Lot { ..earlier, count, correction: Correction { declared, at: Moment.epoch() } })
+  _ = @harvested.update(earlier.origins[0], total => total += count - earlier.count)
+}
+
+test "only its owner corrects a harvest, and nothing about it but its count" {
+  rule = "a lot changes only as its owner uses or corrects it"
+  count: Count = each(90, 110)
+  expect broken_by(stocked(), "ann", state => state.force_correction(count)) == ""
+  for other in ["bo", "ines", "registrar"] {
+    expect broken_by(stocked(), other, state => state.force_correction(count)) == rule
+  }
+
+  expect broken_by(grafted(), "ann", state => {
+    state.force_correction(count)
+    _ = state.lots.update("scions", lot => lot.used = 0)
+  }) == rule
+
+  var sold = on_sale()
+  sold.force_sale(10, "scions")
+  expect broken_by(sold, "bo", state => { _ = state.lots.update("new", lot => lot.count = count) })
+    == rule
+}
+
+test "a correction is dated, and keeps the count that was first declared" {
+  rule = "a correction is dated, and keeps the count that was first declared"
+  expect broken_by(stocked(), "ann", state => state.force_correction(90, declared: 90)) == rule
+  for wrong in [none, some(Correction { declared: 100, at: wrong_time() })] {
+    expect broken_by(stocked(), "ann", state => {
+      state.force_correction(90)
+      _ = state.lots.update("scions", lot => lot.correction = wrong)
+    }) == rule
+  }
+
+  var corrected = on_sale()
+  corrected.force_correction(90)
+  expect broken_by(corrected, "ann", state => state.force_correction(80)) == ""
+  expect broken_by(corrected, "ann", state => state.force_correction(80, declared: 90)) == rule
+
+  // The buyer's lot is a copy of the seller's, correction and all.
+  expect broken_by(corrected, "ann", state => state.force_sale(10, "scions")) == rule
+}
+
+test "a correction changes no other record" {
+  var before = labeled()
+  part = Part { lot: "scions", count: 10 }
+  before.purchases.put("sale", Purchase { buyer: "bo", seller: "ann", part, at: Moment.epoch() })
+  broken = broken_by(before, "ann", state => {
+    state.force_correction(90)
+    match each("lot", "purchase", "batch", "series") {
+      "lot" => state.force_correction(90, id: "roots")
+      "purchase" => {
+        _ = state.purchases.update("sale", row => row.part.count = 9)
+      }
+      "batch" => state.edit_batch(batch => batch.survivors = 9)
+      else => { _ = state.series.update(1, series => series.count = 7) }
+    }
+  })
+
+  expect broken == "a correction changes no other record"
+}
+
+test "a correction raises a total only within the yield, and may lower one that's over" {
+  rule = "harvests are within an inspected plot's yield"
+  var before = stocked()
+  expect broken_by(before, "ann", state => state.force_correction(1000)) == ""
+  expect broken_by(before, "ann", state => state.force_correction(1001)) == rule
+
+  _ = before.plots.update("scions", plot => plot.vines = 0)
+  expect broken_by(before, "ann", state => state.force_correction(99)) == ""
+  expect broken_by(before, "ann", state => state.force_correction(101)) == rule
+}
+
+test "a season that's over gains no cuttings" {
+  var before = stocked()
+  expired = Origin { plot: "scions", season: 1968 }
+  earlier_visit = Finding { ..visit_by("ines"), season: 1968 }
+  _ = before.plots.update("scions", plot => plot.findings.insert(0, earlier_visit))
+  _ = before.lots.update("scions", lot => lot.origins = [expired])
+  before.harvested.put(expired, 100)
+  expect broken_by(before, "ann", state => state.force_correction(99)) == ""
+  expect broken_by(before, "ann", state => state.force_correction(101))
+    == "a season that's over gains no cuttings"
+}
+
 fn order_by(certifier: Str, measure: Measure = :downgrade(:unfit)) -> Order {
   Order { certifier, at: Moment.epoch(), reason: "weak unions", measure }
 }

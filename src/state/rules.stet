@@ -62,6 +62,22 @@ pub State is saved_state.Stored {
     )
     proved require kept_lots
 
+    kept_declared = tx.keeps_rule(
+      "a correction is dated, and keeps the count that was first declared",
+      corrections_are_recorded(before, after, tx),
+    )
+    proved require kept_declared
+
+    kept_apart =
+      tx.keeps_rule("a correction changes no other record", corrections_stand_alone(before, after))
+    proved require kept_apart
+
+    kept_closed = tx.keeps_rule(
+      "a season that's over gains no cuttings",
+      past_totals_only_fall(before, after, tx),
+    )
+    proved require kept_closed
+
     kept_fresh = tx.keeps_rule("no expired cutting is used", draws_are_fresh(before, after, tx))
     proved require kept_fresh
 
@@ -293,6 +309,37 @@ fn harvests_are_plausible(before: State, after: State) -> Bool {
     (total else 0) < (was else 0)
       or (after.plots.get(origin.plot)?.plausible_yield(origin.season) is some(most)
         and (total else 0) <= most)
+  })
+}
+
+fn past_totals_only_fall(before: State, after: State, tx: Tx) -> Bool {
+  after.harvested.all_changes(before.harvested, (origin, was, total) => {
+    origin.season == season_at(tx.now) or (total else 0) <= (was else 0)
+  })
+}
+
+// ## Corrections
+
+fn corrections_are_recorded(before: State, after: State, tx: Tx) -> Bool {
+  after.lots.all_changes(before.lots, (_, was, now) => match (was, now) {
+    (some(earlier), some(lot)) if lot.count != earlier.count => {
+      lot.correction is some(latest)
+        and latest.at == tx.now
+        and latest.declared == (earlier.correction?.declared else earlier.count)
+    }
+    else => now?.correction == was?.correction
+  })
+}
+
+fn corrections_stand_alone(before: State, after: State) -> Bool {
+  after.lots.all_changes(before.lots, (id, was, now) => match (was, now) {
+    (some(earlier), some(lot)) if lot.count != earlier.count => {
+      after.lots.all_changes(before.lots, (changed, _, _) => changed == id)
+        and after.purchases.all_changes(before.purchases, (_, _, _) => false)
+        and after.batches.all_changes(before.batches, (_, _, _) => false)
+        and after.series.all_changes(before.series, (_, _, _) => false)
+    }
+    else => true
   })
 }
 
