@@ -1502,7 +1502,32 @@ fn Trial.harvest_from(edit self, at: Int) {
   reply = harvest(@growers[owner], id, count)
   if not accepted(reply, count <= room) { return }
   @model.plots[at].harvested.get_or_insert(origin.season, 0) += count
-  @model.lots.push(ModelLot { id: created(reply), owner, is_scion, left: count, origin })
+  @model.lots.push(ModelLot {
+    id: created(reply),
+    owner,
+    is_scion,
+    counts: [count],
+    left: count,
+    origin,
+  })
+}
+
+// Tries a count at or just past one of the lot's bounds, or well within them.
+fn Trial.recount(edit self, at: Int) {
+  lot = copy @model.lots[at]
+  room = if lot.origin is some(origin) { @model.plots[origin.plot].room(origin.season) } else { 0 }
+  changes = [-lot.left - 1, -lot.left, -lot.left / 3, 0, 1, room / 2, room, room + 1]
+  count = lot.count() + changes[@rng.below(changes.size)]
+  grower = if @rng.below(12) == 0 { 1 - lot.owner } else { lot.owner }
+  reply = correct(@growers[grower], lot.id, count)
+  if @model.judge_correction(grower, at, count) is some(expected) {
+    expect refusal(reply).starts_with(expected)
+  } else {
+    expect reply.status() == 200
+    @model.correct(at, count)
+  }
+
+  @check_lot(at)
 }
 
 fn Trial.trade(edit self, at: Int) {
@@ -1528,6 +1553,7 @@ fn Trial.trade(edit self, at: Int) {
     id: reply.text_at("new_lot"),
     owner: 1 - owner,
     is_scion,
+    counts: [count],
     left: count,
     parents: [at],
   })
@@ -1559,7 +1585,14 @@ fn Trial.join(edit self, first: Int, second: Int) {
   parents: List<Int> = if a.is_scion { [first, second] } else { [second, first] }
   for parent in parents { @model.lots[parent].left -= count }
   if is_bundle {
-    @model.lots.push(ModelLot { ..a, id: created(reply), left: 2 * count, origin: none, parents })
+    @model.lots.push(ModelLot {
+      ..a,
+      id: created(reply),
+      counts: [2 * count],
+      left: 2 * count,
+      origin: none,
+      parents,
+    })
   } else {
     @model.batches.push(ModelBatch { id: created(reply), owner: a.owner, parents, grafts: count })
   }
@@ -1696,6 +1729,8 @@ fn Trial.step(edit self) {
     13..=20 if batches > 0 => for _ in 0..3 { @work_on(batch, plot, disease) }
     else => @harvest_from(plot)
   }
+
+  if lots > 0 and @rng.below(5) == 0 { @recount(@rng.below(lots)) }
 }
 
 // A reply has just the origins of these lots, in any order, each with its own season's limits.
@@ -1720,6 +1755,13 @@ fn Trial.check_lot(self, at: Int) {
   lot = @model.lots[at]
   shown = @growers[lot.owner].get("/lots/{lot.id}")
   expect shown.int_at("left") == lot.left
+  expect shown.int_at("count") == lot.count()
+  expect if lot.counts.size == 1 {
+    is_uncorrected(shown)
+  } else {
+    shown.int_at("declared") == lot.counts[0]
+  }
+
   expect shown.text_at("use_by") == "{@model.oldest_season(at) + 1}-09-30"
   expect shown.text_at("variety") == @model.variety(at)
   expect shown.text_at("grade") == grade_names[@model.lowest([at])]
@@ -1915,6 +1957,42 @@ test "of two harvests that each fit the yield, only one is accepted" {
     statuses = simulate(only: [], () => tasks.map_index(2, _ => harvest(ann, plot, 600).status()))
     expect statuses.sorted() == [201, 409]
     expect ann.get("/lots").int_at("items.size") == 1
+  })
+}
+
+test "a correction that races with a harvest or a graft never overdraws the plot or the lot" {
+  with_server(() => {
+    Shed { ann, plot, lot, roots, .. } = open_shed(500)
+    is_raise = each(true, false)
+    statuses = simulate(only: [], () => tasks.map_index(2, i => match (i, is_raise) {
+      (0, true) => correct(ann, lot, 600).status()
+      (0, false) => correct(ann, lot, 40).status()
+      (_, true) => harvest(ann, plot, 500).status()
+      (_, false) => graft(ann, lot, roots, 50).status()
+    }))
+
+    expect statuses == [200, 409] or statuses == [409, 201]
+    expect ann.get("/lots/{lot}").int_at("left") == match (statuses[0], is_raise) {
+      (200, true) => 600
+      (200, false) => 40
+      (_, true) => 500
+      (_, false) => 450
+    }
+  })
+}
+
+test "of two corrections at once, one stands, and the first count is kept" {
+  with_server(() => {
+    Shed { ann, plot, lot, .. } = open_shed(500)
+    counts = [400, 600]
+    replies = simulate(only: [], () => tasks.map_index(2, i => correct(ann, lot, counts[i])))
+    for i, count in counts { expect figures(replies[i]) == (count, count, 500) }
+
+    shown = ann.get("/lots/{lot}")
+    expect replies.any(reply => reply.body == shown.body)
+    room = 1000 - shown.int_at("count")
+    expect refusal(harvest(ann, plot, room + 1)) == "409 implausible_yield"
+    expect harvest(ann, plot, room).status() == 201
   })
 }
 
@@ -2196,6 +2274,11 @@ test "no other grower can tell what Ann has harvested, mixed or sold, or what of
     expect order_retest(office.certifier, ann.batch, ann.root_plot).status() == 201
     appeal(ann.grower, ann.batch, 1)
   })
+}
+
+test "no other grower can tell that Ann has corrected a harvest" {
+  set_time_limit(120s)
+  keeps_from_bo((_, ann, _) => correct(ann.grower, ann.scions, 60))
 }
 
 test "no other grower can tell what Ann has delivered, or to whom" {

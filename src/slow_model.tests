@@ -61,15 +61,19 @@ pub fn ModelPlot.grade(self, season: Int) -> Int {
 
 pub data ModelOrigin { plot: Int, season: Int }
 
-// A lot has an origin if it's a harvest, and otherwise has parents.
+// A lot has an origin if it's a harvest, and otherwise has parents. `counts` has each size that it
+// has had.
 pub data ModelLot {
   id: Text,
   owner: Int,
   is_scion: Bool,
+  counts: List<Int>,
   left: Int,
   origin: ModelOrigin? = none,
   parents: List<Int> = [],
 }
+
+pub fn ModelLot.count(self) -> Int { @counts[@counts.size - 1] }
 
 pub type ModelMeasure = downgrade(Int) | retest(plot: Int, disease: Text) | answered_retest
 pub type Stage = given | appealed | upheld | overturned
@@ -155,6 +159,28 @@ pub fn Model.oldest_season(self, lot: Int) -> Int {
 
 // April to September have 183 days.
 pub fn Model.keeps(self, lot: Int) -> Bool { season_on(@day - 183) <= @oldest_season(lot) }
+
+// The refusal that the grower gets for giving the lot that count.
+pub fn Model.judge_correction(self, grower: Int, at: Int, count: Int) -> Text? {
+  lot = @lots[at]
+  if count < 1 { return "400" }
+  if lot.owner != grower { return "404" }
+  origin = lot.origin else return "409 not_a_harvest"
+  more = count - lot.count()
+  if lot.left + more < 0 { return "409 fewer_than_used" }
+  if more > 0 and origin.season < @season() { return "409 season_over" }
+  if more > 0 and more > @plots[origin.plot].room(origin.season) { return "409 implausible_yield" }
+  none
+}
+
+pub fn Model.correct(edit self, at: Int, count: Int) {
+  edit lot = @lots[at]
+  origin = lot.origin else panic("only a harvest is corrected")
+  more = count - lot.count()
+  if more != 0 { lot.counts.push(count) }
+  lot.left += more
+  @plots[origin.plot].harvested.get_or_insert(origin.season, 0) += more
+}
 
 pub fn Model.lowest(self, lots: [Int]) -> Int {
   grades = @origins(lots).map(origin => @plots[origin.plot].grade(origin.season))
