@@ -46,6 +46,23 @@ fn check_yield(plot: Plot, season: Season, so_far: Int, more: Int) {
 // Gives a harvest its true count. Only a higher one has to fit the yield, since a total that's
 // over may take several corrections to bring back.
 pub fn State.correct_harvest(edit self, tx: Tx, id: Str, count: Count) {
+  // The rules would allow any count. It's the one that was sent, and `left` moves with it.
+  claim if succeeds {
+    (old @lots).row(id) is some(earlier)
+      and @lots.row(id) is some(corrected)
+      and corrected.count == count
+      and corrected.left() - earlier.left() == count - earlier.count
+      and (count != earlier.count or corrected == earlier)
+  }
+
+  // No date and no finding keeps a grower from giving up cuttings that they haven't used.
+  claim if (old @lots).row(id) is some(earlier)
+      and earlier.owner == tx.user_id
+      and earlier.source is :harvest
+      and earlier.used <= count <= earlier.count {
+    succeeds
+  }
+
   lot = @own_lot(tx, id)
   if lot.source is not :harvest {
     fail error.conflict("only a harvest's count can be corrected", code: "not_a_harvest")
@@ -91,7 +108,9 @@ pub fn State.bundle(edit self, edit tx: Tx, parts: Parts) -> Text {
 
     invariant every id: Text {
       if (old @lots).row(id) is some(parent) {
-        @lots.row(id) is some(drawn) and drawn.used >= parent.used
+        @lots.row(id) is some(drawn)
+          and drawn.used >= parent.used
+          and drawn == Lot { ..parent, used: drawn.used }
       } else {
         @lots.row(id) is none
       }
@@ -220,10 +239,30 @@ pub fn State.list_lots<T: Owned>(
     }
   }
 
+  ids = @page_of_lot_ids(viewer, listing, search)
+  var items = List<T>()
+  for id in ids.items {
+    lot = @lots.get(id) else panic("the walk has just found it")
+    if show(id, lot) is some(item) { items.push(item) }
+  }
+
+  store.Page { items, next: ids.next }
+}
+
+fn State.page_of_lot_ids(
+  self,
+  viewer: Viewer,
+  listing: Listing,
+  search: Search,
+) -> store.Page<Text> {
+  claim if succeeds and not viewer.is_official {
+    every id in result.items { @lots.row(id) is some(lot) and lot.owner == viewer.id }
+  }
+
   Listing { from, limit, .. } = listing
   if viewer.lists_all(listing) {
-    return @lots.all().page<T>(from, limit, (id, lot) => {
-      if search.finds(lot.origins) { show(id, lot) } else { none }
+    return @lots.all().page<Text>(from, limit, (id, lot) => {
+      if search.finds(lot.origins) { id } else { none }
     })
   }
 
@@ -232,7 +271,7 @@ pub fn State.list_lots<T: Owned>(
     if own.plan.rows.get(id) is some(lot) { @lots.row(id) == lot and lot.owner == viewer.id }
   }
 
-  own.page<T>(from, limit, (id, lot) => {
-    if search.finds(lot.origins) { show(id, lot) } else { none }
+  own.page<Text>(from, limit, (id, lot) => {
+    if search.finds(lot.origins) { id } else { none }
   })
 }
