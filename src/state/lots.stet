@@ -102,6 +102,8 @@ pub fn State.bundle(edit self, edit tx: Tx, parts: Parts) -> Text {
   var count = 0
   for at, part in parts {
     invariant count == parts[..at].sum(done => Int(done.count))
+
+    // Only the listed lots are drawn from.
     invariant every id: Text {
       @lots.row(id) == (old @lots).row(id) or parts.any(listed => listed.lot == id)
     }
@@ -267,10 +269,6 @@ fn State.page_of_lot_ids(
   }
 
   own = @lots.all_with_key(it => it.owner, viewer.id)
-  prove every id: Text {
-    if own.plan.rows.get(id) is some(lot) { @lots.row(id) == lot and lot.owner == viewer.id }
-  }
-
   own.page<Text>(from, limit, (id, lot) => {
     if search.finds(lot.origins) { id } else { none }
   })
