@@ -94,6 +94,18 @@ def certify_largest_batch():
     return ann, path
 
 
+def correct_largest_harvest(ann):
+    """Takes the harvest with the longest history to each of its bounds, and returns its path."""
+    path = "/lots/" + call(ann, "GET", "/lots?limit=1", status=200)["items"][0]["id"]
+    used = MOST // 50
+    call(ann, "PUT", path + "/count", {"count": MOST + 1}, 400)
+    assert call(ann, "PUT", path + "/count", {"count": used - 1}, 409)["error"] == "fewer_than_used"
+    for count in [used, MOST]:
+        lot = call(ann, "PUT", path + "/count", {"count": count}, 200)
+        assert (lot["left"], lot["declared"], lot["grade"]) == (count - used, 3_000_000, "base")
+    return path
+
+
 def deliver_all_but_one(ann):
     whole = call(ann, "POST", "/deliveries", {"first": 1, "last": MOST, "customer": "c" * 200})
     assert call(ann, "POST", "/series/1/surrender", status=409)["error"] == "delivered"
@@ -108,11 +120,13 @@ server = start()
 try:
     ann, path = certify_largest_batch()
     deliver_all_but_one(ann)
-    saved = call(ann, "GET", path, status=200)
+    lot_path = correct_largest_harvest(ann)
+    saved, saved_lot = call(ann, "GET", path, status=200), call(ann, "GET", lot_path, status=200)
     server.kill()
     server.wait()
     server = start()
     assert call(ann, "GET", path, status=200) == saved
+    assert call(ann, "GET", lot_path, status=200) == saved_lot
     assert call(None, "GET", f"/labels/{MOST}", status=200)["status"] == "valid"
     call(None, "GET", f"/labels/{MOST + 1}", status=404)
     assert call(None, "GET", "/labels/1", status=200)["status"] == "surrendered"
