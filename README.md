@@ -50,6 +50,19 @@ A lot or a batch gets the lowest grade among its origins, and a batch no more th
 
 Cuttings keep through the 30 September, in UTC, that follows the end of their season. A lot keeps as long as its oldest origin, and shows that date as `use_by`. After it, grafting from the lot, bundling it or confirming a sale of it gets 409 `expired`. Its grade doesn't change, and nor do the batches that were already grafted.
 
+## Correcting a harvest
+
+A harvest's owner can give it its true `count`. Its `left` and its season's total move by as much, and grades and labels follow at once. From then on it also shows `declared`, its first count, and `corrected_at`, the time of its latest correction. Sending the count that it already has changes nothing. These get 409, and the first that applies is given:
+
+| Error | When |
+|-|-|
+| `not_a_harvest` | The lot was bought, or is a bundle |
+| `fewer_than_used` | More cuttings than that were already grafted, bundled or sold |
+| `season_over` | The count is higher, and the harvest's season has ended. So count a harvest by 31 March |
+| `implausible_yield` | The count is higher, and the season's total would be past the plot's yield |
+
+A lower count is accepted in any season, even if the total is still past the yield. The origin then stays unfit until its total fits.
+
 ## Deliveries and recalls
 
 A delivery is a run of valid labels from one series, which are then *out*. Its `status` follows theirs, as `valid`, `suspended` or `withdrawn`, until it's `returned`. Each series and batch shows how many of its labels are out as `delivered`.
@@ -75,6 +88,7 @@ Every member is a grower. Growers see their own records, and officials (registra
 | Inspector, but not the plot's owner | `POST /plots/:id/visits` | `grade`, `vines`, and an optional `remark` |
 | | `POST /plots/:id/tests` | `disease`, `outcome` (`negative` or `positive`), and an optional `remark` |
 | Grower | `POST /plots/:id/harvests` | `count` |
+| | `PUT /lots/:id/count` | `count`, the true size of their harvest |
 | | `POST /purchases`, if they're admitted | `lot` (an id that the seller gave you), `count` |
 | | `POST /purchases/:id/confirm` by the seller, or `/cancel` by either side | |
 | | `POST /bundles` | `parts`, each a `lot` and a `count`, of one kind and variety |
@@ -111,7 +125,9 @@ The proofs take the store, sign-in and other libraries on trust, and say nothing
 **No route can save a change that breaks these.** The rules are in src/state/rules.stet, and are also checked before each change is saved.
 
 - A harvest is declared by the plot's owner, after a visit that season, and keeps the season's total within the yield.
-- Each graft uses one scion and one rootstock. No cutting appears except by a harvest, and only a lot's owner uses it.
+- Only its owner corrects a harvest, and no other lot's count ever changes. The count that was first declared is never lost, and only a corrected harvest has a `declared`.
+- A correction changes no other lot, and no purchase, batch or series. It moves its own season's total by as much, and raises it only within the yield, and while that season lasts.
+- Each graft uses one scion and one rootstock. No cutting appears except by a harvest or its correction, and only a lot's owner uses it.
 - A bundle or a purchase is exactly as large as its parts. A lot or a batch lists every lot that it drew from, and has all of their origins.
 - No cutting is grafted, bundled or handed to a buyer once any of its lot's origins has expired.
 - Cuttings keep their plot's variety through sales, bundles and grafts. A bundle's parts may differ in how it's typed, as in Merlot and MERLOT.
@@ -125,9 +141,11 @@ The proofs take the store, sign-in and other libraries on trust, and say nothing
 - Whoever issues labels, gives an order or rules on an appeal is a certifier who doesn't own the batch, and doesn't own and hasn't inspected any of its mother plots.
 - Someone with a stake in a plot records no finding there but a positive test. That leaves all of its cuttings unfit, so it can't raise a grade or make a label valid.
 - A new order has no appeal or ruling, and a new retest is answered only by a later test of that mother plot for that disease. An order is never removed, only the batch's grower appeals it, and only another certifier rules on it.
-- Every finding, lot, purchase, batch, series, delivery, return, order, appeal and ruling has the server's time when it was made, and keeps it.
+- Every finding, lot, purchase, batch, series, delivery, return, order, appeal and ruling has the server's time when it was made, and keeps it. A corrected harvest also has the server's time of its latest correction.
 
 **No quota keeps an official from acting.** The register accepts any positive test by an inspector on someone else's plot, and any other finding unless they have a stake in it. From a certifier with no stake in a batch, it accepts any retest of a mother plot, and records any downgrade below initial, whatever the batch's grade or other orders. Whether a full store can still save them is only tested.
+
+**A grower can always lower a harvest,** as far as the cuttings that they've used, whatever the date or the findings. A correction that's accepted saves the count that was sent, and `left` moves by as much. The count that a harvest already has leaves the lot as it was. That a proper raise is accepted is only tested, and a full store refuses corrections as it does other writes.
 
 **The register's answers are right for what's stored.** These proofs stop at what src/state/ returns. The routes' part, which is to pass the real caller and copy the answer into JSON, is only tested.
 
@@ -146,7 +164,7 @@ The quotas, and that a plot's reference is unique.
 
 ## What's only tested
 
-- That a proper request is accepted and saves what was asked for. A plain model checks that for visits, tests, stakes, harvests, admissions, sales, bundles, grafts, orders, appeals, labels, surrenders, deliveries, returns, traces and searches by plot, over several seasons.
+- That a proper request is accepted and saves what was asked for. A plain model checks that for visits, tests, stakes, harvests, corrections, admissions, sales, bundles, grafts, orders, appeals, labels, surrenders, deliveries, returns, traces and searches by plot, over several seasons.
 - The order of the five grades, which season a date is in, and that the appeal period is 30 days.
 - That a lot or a batch has no origins besides those of its parts, that a list leaves nothing out, and that every issued label can be found and traced.
 - That other growers learn nothing of my records in any other way, such as a write's refusal or a list's paging. They do see the limits of the origins of cuttings that they hold, and if they're admitted, can tell from a lot's id that it exists and whose it is. Labels are public and numbered in turn, so anyone can work out each series' size, date, varieties and status, and which labels of a surrendered series are out, though not its grower or their customers.
