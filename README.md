@@ -98,7 +98,7 @@ Every member is a grower. Growers see their own records, and officials (registra
 | | `POST /series/:first/surrender` | Hands back the labels that aren't out, so their vines can be labeled again |
 | | `POST /deliveries` | `first` and `last`, which are both included, and `customer` |
 | | `POST /deliveries/:id/return` | The whole delivery came back, or was declared by mistake. It stays on record |
-| Certifier with no stake in the batch | `POST /batches/:id/series` | `count`, and the batch's `grade` |
+| Impartial certifier | `POST /batches/:id/series` | `count`, and the batch's `grade` |
 | | `POST /batches/:id/downgrades` | `grade` (any but `initial`), `reason`. It's recorded even if the batch is already that low |
 | | `POST /batches/:id/retests` | `plot`, `disease`, `reason`. Labels wait for that plot's next test for that disease |
 | | `POST /batches/:id/orders/:number/ruling` | `verdict` (`upheld` or `overturned`), `reason`. Not on their own order |
@@ -108,11 +108,13 @@ Every member is a grower. Growers see their own records, and officials (registra
 | | `POST /password` | `old_password`, and a `new_password` that meets the rules for joining. All of their sessions end, and the reply has a new `token` |
 | Official | `GET /appeals` | The batches that await a ruling |
 
-Only an *admitted* member may declare a purchase, and anyone else gets 403 `not_admitted`. Until a registrar has admitted or barred them, a member is admitted just if they own a plot or a lot. Barring changes nothing else, so pending purchases can still be settled. An admitted member can still flood the server with purchases until they're barred, and those are never removed.
+Only an *admitted* member may declare a purchase, and anyone else gets 403 `not_admitted`. Until a registrar has admitted or barred them, a member is admitted just if they own a plot or a lot. Barring changes nothing else, so pending purchases can still be settled. An admitted member can still flood the server with purchases until they're barred, and those are never removed. Barring doesn't stop a flood of harvests, bundles or grafts.
 
 An inspector has a *stake* in a plot once they've held a lot that comes from it, or have issued labels, given an order or ruled on an appeal for a batch that comes from it. From then on, their visits and negative tests there get 403 `conflict_of_interest`. Their positive tests are still accepted, and their earlier findings still count.
 
-A list has `items`, and a `next` to pass as `?from=` if there's more. A refusal looks like `{"error": "implausible_yield", "message": "…"}`. A write that repeats an `idempotency-key` header gets the first reply, and isn't done again.
+A certifier is *impartial* if they don't own the batch, and don't own and haven't inspected any of its mother plots. They may have bought and resold its cuttings.
+
+A list has `items`, and a `next` to pass as `?from=` if there's more. A refusal looks like `{"error": "implausible_yield", "message": "…"}`. A write to the register that repeats an `idempotency-key` header within a day gets the first reply, and isn't done again.
 
 A lot has at most 100,000,000 cuttings from 50 origins, and a bundle 50 parts. A grower has at most 100,000 each of lots, purchases, batches and deliveries. Nothing limits a plot's findings or a batch's orders.
 
@@ -120,47 +122,73 @@ Once three quarters of the memory limit (`STET_MEMORY`) is in use, writes get 50
 
 ## What's proved
 
-The proofs take the store, sign-in and other libraries on trust, and say nothing of a request that panics.
+The proofs take the store, sign-in and other libraries on trust, and say nothing of a request that panics. They're about the register, which is the code in src/state/ and src/model/. That each route hands it the right request and caller, and copies its answer into JSON, is only tested.
 
-**No route can save a change that breaks these.** The rules are in src/state/rules.stet, and are also checked before each change is saved.
+### No route can save a change that breaks these
+
+The rules are in src/state/rules.stet, and are also checked before each change is saved. They don't go back over records that were saved before a rule was added.
+
+Harvests:
 
 - A harvest is declared by the plot's owner, after a visit that season, and keeps the season's total within the yield.
-- Only its owner corrects a harvest, and no other lot's count ever changes. The count that was first declared is never lost, and only a corrected harvest has a `declared`.
-- A correction changes no other lot, and no purchase, batch or series. It moves its own season's total by as much, and raises it only within the yield, and while that season lasts.
+- Only its owner corrects a harvest. The count of a bundle or a bought lot never changes.
+- A corrected harvest always keeps its first count, as `declared`. No other lot has one.
+- A correction edits no other lot, and no purchase, batch or series. Their grades and their labels' status can still change, since those follow the season's total.
+- A correction moves its season's total by the same amount. It can raise the total only within the yield, and only during that season.
+
+Cuttings:
+
 - Each graft uses one scion and one rootstock. No cutting appears except by a harvest or its correction, and only a lot's owner uses it.
-- A bundle or a purchase is exactly as large as its parts. A lot or a batch lists every lot that it drew from, and has all of their origins.
-- No cutting is grafted, bundled or handed to a buyer once any of its lot's origins has expired.
+- A bundle or a bought lot is exactly as large as its parts.
+- A lot or a batch lists every lot that it drew from, and has all of their origins.
+- No cutting is grafted, bundled or handed to a buyer once its lot has expired.
 - Cuttings keep their plot's variety through sales, bundles and grafts. A bundle's parts may differ in how it's typed, as in Merlot and MERLOT.
 - A purchase is declared only by a member who's admitted at the time, and only a registrar admits or bars anyone.
 - Cuttings change hands only when their seller confirms a purchase. The buyer then gets a new lot of just what they asked for.
+
+Labels and deliveries:
+
 - No label is issued above the grade of any of its batch's origins, above a standing downgrade, or while a retest is awaited.
 - A batch's labels, less those surrendered, never outnumber its declared survivors. No number is issued twice.
+- A surrender is never undone. Labels that are out still count against the survivors after their series is surrendered.
 - Only valid labels are delivered, by their grower and from one series. No label is ever out in two deliveries at once.
 - A delivery is never removed or edited, except that its grower may return it once.
-- A series' and a batch's `delivered` add up its deliveries that aren't returned. Those labels count against the survivors even once their series is surrendered, and a surrender is never undone.
-- Whoever issues labels, gives an order or rules on an appeal is a certifier who doesn't own the batch, and doesn't own and hasn't inspected any of its mother plots.
+- A series' or a batch's `delivered` is the number of its labels that are out.
+
+Officials and dates:
+
+- Only a certifier who's impartial at the time issues labels, gives an order or rules on an appeal.
 - Someone with a stake in a plot records no finding there but a positive test. That leaves all of its cuttings unfit, so it can't raise a grade or make a label valid.
-- A new order has no appeal or ruling, and a new retest is answered only by a later test of that mother plot for that disease. An order is never removed, only the batch's grower appeals it, and only another certifier rules on it.
-- Every finding, lot, purchase, batch, series, delivery, return, order, appeal and ruling has the server's time when it was made, and keeps it. A corrected harvest also has the server's time of its latest correction.
+- An order is in force from the start, and is never removed. Only the batch's grower appeals it, and only another certifier rules on it.
+- A retest is answered only by a later test of that mother plot for that disease.
+- Every finding, lot, purchase, batch, series, delivery, return, order, appeal and ruling keeps the server's time when it was made. A corrected harvest also has the server's time of its latest correction.
 
-**No quota keeps an official from acting.** The register accepts any positive test by an inspector on someone else's plot, and any other finding unless they have a stake in it. From a certifier with no stake in a batch, it accepts any retest of a mother plot, and records any downgrade below initial, whatever the batch's grade or other orders. Whether a full store can still save them is only tested.
+### The register accepts these
 
-**A grower can always lower a harvest,** as far as the cuttings that they've used, whatever the date or the findings. A correction that's accepted saves the count that was sent, and `left` moves by as much. The count that a harvest already has leaves the lot as it was. That a proper raise is accepted is only tested, and a full store refuses corrections as it does other writes.
+- An inspector's positive test on someone else's plot, however many findings it has. So too their visit or negative test, unless they have a stake in the plot.
+- An impartial certifier's retest of a mother plot, or downgrade to any grade below initial, whatever the batch's grade or other orders.
+- A grower's lowering of their harvest, as far as the cuttings that they've used, whatever the date or the findings.
 
-**The register's answers are right for what's stored.** These proofs stop at what src/state/ returns. The routes' part, which is to pass the real caller and copy the answer into JSON, is only tested.
+Saving comes afterward. It isn't proved that no quota then gets in the way, and a full server may still answer 507, as described under Routes.
+
+Any correction that's accepted saves the count that was sent, and moves `left` by the same amount. Sending the count that a harvest already has leaves the lot as it was. That a proper raise is accepted is only tested.
+
+### The register's answers are right for what's stored
 
 - An origin's grade is the lowest of the five limits under Grades, and each of those is as the table says. A lot or a batch is shown with its own origins, each with the limits for its own season.
 - A lot's grade is the lowest of its origins' grades. A batch's is the lowest of those and its standing downgrades.
 - A lot's `use_by` is the 30 September after the end of its oldest origin's season.
-- A label that's found has its series' grade and date, and its batch's scion and rootstock varieties. It's valid exactly when it isn't surrendered, isn't above the batch's grade, and no retest is awaited. It's surrendered exactly when its series is and it isn't out. A batch's list of series gives the status of the labels that aren't out.
-- A delivery is shown with its labels' grade, and with their status unless it's returned. A list by status has no others.
-- A trace gives the label's own batch and series, and the delivery that it's out in, if any. Only an official or its grower gets one, and anyone else gets exactly the refusal that a missing label does.
-- The test that a search by plot puts to a record passes exactly when the plot is among its origins, or for a delivery its batch's. By the rules above, no sale or bundle loses an origin. That a list puts that test to every record, and loses none between pages, is only tested.
-- A grower's lists have only their own records. By id they always get their own, and another grower's gets exactly the refusal that a missing one does.
+- A label shows its series' grade and date, and its batch's scion and rootstock varieties.
+- A label is surrendered exactly when its series is and it isn't out. Any other label is valid exactly when it isn't above its batch's grade and no retest is awaited.
+- A series shows the status of its labels that aren't out.
+- A delivery shows its labels' grade, and their status unless it's returned. A list by status has only deliveries with that status.
+- A trace gives the label's own batch and series, and the delivery that it's out in, if any. Only an official or its grower gets one. Anyone else gets the same refusal as for a missing label.
+- The filter for a search by plot matches just the records that have that plot among their origins, or for a delivery, among its batch's. That a list applies the filter to every record, and loses none between pages, is only tested.
+- A grower's lists have only their own records. They can always read their own by id, and another grower's gets the same refusal as a missing one.
 
 ## What's checked at run time
 
-The quotas, and that a plot's reference is unique.
+The quotas, that a plot's reference is unique, and that a batch's survivors don't outnumber its grafts.
 
 ## What's only tested
 
