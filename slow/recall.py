@@ -89,7 +89,7 @@ def recall():
         assert only_page(token, f"/batches?{query}{plot}") == batches
         assert only_page(token, f"/deliveries?{query}{plot}") == deliveries
         assert only_page(token, f"/deliveries?status=withdrawn&{query}{plot}") == deliveries
-        assert only_page(token, f"/deliveries?{query}{'x' * 8000}") == []
+        assert call(token, "GET", f"/deliveries?{query}{'x' * 8000}", status=404)["error"] == "unknown_plot"
 
     # A return is accepted at the quota, and doesn't make room.
     call(ann, "POST", f"/deliveries/{deliveries[0]}/return", status=200)

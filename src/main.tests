@@ -1395,11 +1395,43 @@ test "a search by plot follows its cuttings through sales and bundles" {
     for list in ["/lots", "/batches", "/deliveries"] {
       expect ann.get("{list}?all=true&plot={p}").status() == 403
       expect only_page(ines, "{list}?plot={p}").is_empty()
-      for unknown in ["missing", "", p[..8]] {
-        expect only_page(ines, "{list}?all=true&plot={unknown}").is_empty()
-        expect only_page(bo, "{list}?plot={unknown}").is_empty()
-      }
     }
+  })
+}
+
+test "a mistyped recall is refused, and doesn't look like an all-clear" {
+  with_server(() => {
+    (office, bo) = (open_office(), sign_up("bo"))
+    Nursery { grower: ann, scion_plot: plot, .. } = office.open_labeled_nursery("ann")
+    (ines, sent) = (office.inspector, created(deliver(ann, 1, 10)))
+    expect only_page(ines, "/deliveries?all=true&plot={plot}") == [sent]
+
+    (unharvested, removed) =
+      (created(office.register("ann", "A3")), created(office.register("ann", "A4")))
+    expect office.registrar.delete("/plots/{removed}").status() == 204
+    typed: List<Text> = [
+      "ANN1",
+      "{plot}%20",
+      plot[..plot.size - 1],
+      "",
+      removed,
+      "x".repeat(20_000),
+    ]
+    for list in ["/lots", "/batches", "/deliveries"] {
+      for unknown in typed {
+        expect refusal(ines.get("{list}?all=true&plot={unknown}")) == "404 unknown_plot"
+        for grower in [ann, bo] {
+          expect refusal(grower.get("{list}?plot={unknown}")) == "404 unknown_plot"
+        }
+      }
+
+      expect only_page(bo, "{list}?plot={plot}").is_empty()
+      expect only_page(ines, "{list}?all=true&plot={unharvested}").is_empty()
+      expect bo.get("{list}?all=true&plot=ANN1").status() == 403
+      expect bo.get("{list}?limit=0&plot=ANN1").status() == 400
+    }
+
+    expect ann.get("/deliveries?status=lost&plot=ANN1").status() == 400
   })
 }
 
