@@ -117,6 +117,7 @@ pub fn State.list_batches<T: Owned>(
   search: Search,
   show: fn(Text, Batch) -> T?,
 ) -> store.Page<T> {
+  claim succeeds == (viewer.may_list(listing) and @knows_plot_of(search))
   claim if succeeds and not viewer.is_official {
     every item in result.items {
       any id: Text {

@@ -127,6 +127,7 @@ pub fn State.list_deliveries(
   search: Search,
   status: DeliveryStatus?,
 ) -> store.Page<DeliveryReport> {
+  claim succeeds == (viewer.may_list(listing) and @knows_plot_of(search))
   claim if succeeds {
     every item in result.items {
       @deliveries.row(item.id) == item.delivery

@@ -231,6 +231,7 @@ pub fn State.list_lots<T: Owned>(
   search: Search,
   show: fn(Text, Lot) -> T?,
 ) -> store.Page<T> {
+  claim succeeds == (viewer.may_list(listing) and @knows_plot_of(search))
   claim if succeeds and not viewer.is_official {
     every item in result.items {
       any id: Text {
