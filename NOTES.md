@@ -22,6 +22,7 @@
 16. An official's search by plot misses no lot, batch or delivery that comes from it, however the cuttings were sold or mixed.
 17. Only its owner corrects a harvest, and the count that was first declared is never lost.
 18. A correction changes the count of no other lot, and of no purchase, batch or series.
+19. A search by plot gets 200 only for a registered plot.
 
 ## Other rules
 - A finding is never edited or removed. A new one corrects it.

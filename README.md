@@ -71,7 +71,7 @@ A delivery is a run of valid labels from one series, which are then *out*. Its `
 
 A surrender hands back only the labels that aren't out, and gets 409 `delivered` if they all are. The series then shows `surrendered`, but those that are out go on following their batch, and count against its survivors until they're returned.
 
-The lists of lots, batches and deliveries take `?plot=`, which keeps the records that come from that plot in any season. Only the last page is short. The list of deliveries also takes `?status=`, and then a page may be short or empty and still have a `next`. So when a plot tests positive, an official asks for `/deliveries?all=true&plot=ID`, and a nursery for `/deliveries?plot=ID&status=withdrawn`. A search reads through the list, at about 50 ms for each 100,000 records.
+The lists of lots, batches and deliveries take `?plot=`, which keeps the records that come from that plot in any season. Anything but exactly a registered plot's id, such as its reference, gets 404 `unknown_plot`, after any 400 or 403. Only the last page is short. The list of deliveries also takes `?status=`, and then a page may be short or empty and still have a `next`. So when a plot tests positive, an official asks for `/deliveries?all=true&plot=ID`, and a nursery for `/deliveries?plot=ID&status=withdrawn`. A search reads through the list, at about 50 ms for each 100,000 records.
 
 ## Routes
 
@@ -183,6 +183,7 @@ Any correction that's accepted saves the count that was sent, and moves `left` b
 - A series shows the status of its labels that aren't out.
 - A delivery shows its labels' grade, and their status unless it's returned. A list by status has only deliveries with that status.
 - A trace gives the label's own batch and series, and the delivery that it's out in, if any. Only an official or its grower gets one. Anyone else gets the same refusal as for a missing label.
+- A search by plot is answered only for a registered plot, and always for one, unless a grower asks for `all`.
 - The filter for a search by plot matches just the records that have that plot among their origins, or for a delivery, among its batch's. That a list applies the filter to every record, and loses none between pages, is only tested.
 - A grower's lists have only their own records. They can always read their own by id, and another grower's gets the same refusal as a missing one.
 
@@ -195,7 +196,7 @@ The quotas, that a plot's reference is unique, and that a batch's survivors don'
 - That a proper request is accepted and saves what was asked for. A plain model checks that for visits, tests, stakes, harvests, corrections, admissions, sales, bundles, grafts, orders, appeals, labels, surrenders, deliveries, returns, traces and searches by plot, over several seasons.
 - The order of the five grades, which season a date is in, and that the appeal period is 30 days.
 - That a lot or a batch has no origins besides those of its parts, that a list leaves nothing out, and that every issued label can be found and traced.
-- That other growers learn nothing of my records in any other way, such as a write's refusal or a list's paging. They do see the limits of the origins of cuttings that they hold, and if they're admitted, can tell from a lot's id that it exists and whose it is. Labels are public and numbered in turn, so anyone can work out each series' size, date, varieties and status, and which labels of a surrendered series are out, though not its grower or their customers.
+- That other growers learn nothing of my records in any other way, such as a write's refusal or a list's paging. They do see the limits of the origins of cuttings that they hold, can tell by a search that an id is a plot's, and if they're admitted, can tell from a lot's id that it exists and whose it is. Labels are public and numbered in turn, so anyone can work out each series' size, date, varieties and status, and which labels of a surrendered series are out, though not its grower or their customers.
 - That a change of password ends every session, and that a refused one changes nothing.
 - Simultaneous requests, crashes and power failures while labels are issued, the largest batch, a recall among 100,000 batches and deliveries (slow/recall.py, which is run by hand), and that officials can act, and bar a buyer, when growers have filled the memory.
 

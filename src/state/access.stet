@@ -103,6 +103,12 @@ spec fn State.knows_plot_of(self, search: Search) -> Bool {
   if search.plot is some(id) { @plots.row(id) is not none }
 }
 
+fn State.check_search(self, search: Search) {
+  if search.plot is some(id) and not @plots.has(id) {
+    fail error.new(404, "no registered plot has that id", code: "unknown_plot")
+  }
+}
+
 fn Search.finds(self, origins: [Origin]) -> Bool {
   claim result == (@plot is none or any origin in origins { @plot == origin.plot })
 

@@ -129,7 +129,9 @@ pub fn State.list_batches<T: Owned>(
   }
 
   Listing { from, limit, .. } = listing
-  if viewer.lists_all(listing) {
+  lists_all = viewer.lists_all(listing)
+  @check_search(search)
+  if lists_all {
     return @batches.all().page<T>(from, limit, (id, batch) => {
       if search.finds(batch.origins) { show(id, batch) } else { none }
     })

@@ -161,7 +161,9 @@ fn State.page_of_delivery_ids(
   }
 
   Listing { from, limit, .. } = listing
-  if viewer.lists_all(listing) {
+  lists_all = viewer.lists_all(listing)
+  @check_search(search)
+  if lists_all {
     return @deliveries.all().page<Text>(from, limit, (id, delivery) => {
       if @finds_delivery(search, delivery) { id } else { none }
     })

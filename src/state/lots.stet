@@ -263,7 +263,9 @@ fn State.page_of_lot_ids(
   }
 
   Listing { from, limit, .. } = listing
-  if viewer.lists_all(listing) {
+  lists_all = viewer.lists_all(listing)
+  @check_search(search)
+  if lists_all {
     return @lots.all().page<Text>(from, limit, (id, lot) => {
       if search.finds(lot.origins) { id } else { none }
     })
