@@ -2104,9 +2104,7 @@ test "of two returns and a surrender at once, one return counts, and every label
   })
 }
 
-fn issue_once(by: TestClient, batch: Str, key: Int) -> Reply {
-  issue(by.with_header("idempotency-key", "key-{key}"), batch, 10)
-}
+fn issue_once(by: TestClient, batch: Str, key: Int) -> Reply { issue(with_key(by, key), batch, 10) }
 
 // Each run has a different fault: a crash, a power loss, a full disk or a failed sync.
 test "whatever fails, issued labels are kept and a retry doesn't issue them twice" {
@@ -2124,6 +2122,75 @@ test "whatever fails, issued labels are kept and a retry doesn't issue them twic
     power_loss()
     start([])
     expect ann.get("/batches/{batch}").int_at("labeled") == 20
+  })
+}
+
+// ## Idempotency keys
+
+fn with_key(by: TestClient, key: Int) -> TestClient {
+  by.with_header("idempotency-key", "key-{key}")
+}
+
+test "a repeated negative test doesn't clear the positive one that came after it" {
+  with_server(() => {
+    office = open_office()
+    Nursery { grower: ann, scion_plot: plot, .. } = office.open_labeled_nursery("ann")
+    first = analyze(with_key(office.inspector, 1), plot, "fanleaf", "negative")
+    expect analyze(with_key(office.inspector, 2), plot, "fanleaf", "positive").status() == 201
+    again = analyze(with_key(office.inspector, 1), plot, "fanleaf", "negative")
+    expect again.status() == 201 and again.body == first.body
+    expect ann.get("/plots/{plot}/findings").int_at("items.size") == 3 + 2
+    expect label_status(1) == "withdrawn"
+  })
+}
+
+type Act = visit | positive_test | negative_test | downgrade | retest
+type Acts = List<Act> where it.size <= 8
+
+fn Act.is_finding(self) -> Bool { self is not :downgrade | :retest }
+
+fn Act.send(self, office: Office, nursery: Nursery, key: Int) -> Reply {
+  by = with_key(if @is_finding() { office.inspector } else { office.certifier }, key)
+  match self {
+    :visit => visit(by, nursery.scion_plot)
+    :positive_test => analyze(by, nursery.scion_plot, "fanleaf", "positive")
+    :negative_test => analyze(by, nursery.scion_plot, "fanleaf", "negative")
+    :downgrade => downgrade(by, nursery.batch, "standard")
+    :retest => order_retest(by, nursery.batch, nursery.scion_plot)
+  }
+}
+
+// The real server keeps 100,000 for each member. test/keys.py has it run out of memory first.
+const few_keys = 2
+
+fn keeps_few_keys() -> u8 {
+  serve(saved_state.Options { max_idempotency_keys_per_caller: few_keys }) catch _ { return 1 }
+  0
+}
+
+test "an official's act is saved once, whether or not its key can be kept" (acts: Acts) {
+  scenarios.run(keeps_few_keys, settings: scene.server_settings, () => {
+    office = open_office()
+    nursery = office.open_nursery("ann")
+
+    // Each is sent twice at once for as long as there's room for its key.
+    var kept = List<(Int, Text)>()
+    for at, act in acts {
+      has_room = acts[..at].count(earlier => earlier.is_finding() == act.is_finding()) < few_keys
+      replies = tasks.map_index(if has_room { 2 } else { 1 }, _ => act.send(office, nursery, at))
+      for reply in replies {
+        expect reply.status() == 201 and reply.body == replies[0].body
+      }
+
+      if has_room { kept.push((at, replies[0].body)) }
+    }
+
+    for (at, body) in kept { expect acts[at].send(office, nursery, at).body == body }
+    findings = acts.count(act => act.is_finding())
+    expect nursery.grower.get("/plots/{nursery.scion_plot}/findings").int_at("items.size")
+      == 3 + findings
+    expect nursery.grower.get("/batches/{nursery.batch}").int_at("orders.size")
+      == acts.size - findings
   })
 }
 
