@@ -23,6 +23,7 @@
 17. Only its owner corrects a harvest, and the count that was first declared is never lost.
 18. A correction changes the count of no other lot, and of no purchase, batch or series.
 19. A search by plot gets 200 only for a registered plot.
+20. No finding, downgrade or retest is refused for having a new idempotency key.
 
 ## Other rules
 - A finding is never edited or removed. A new one corrects it.
@@ -51,3 +52,4 @@
 - A delivery's `first` may be any integer. One that's no label's number, such as 0, gets 404 and not 400.
 - Returned deliveries count toward a grower's 100,000.
 - An empty `plot=` is an unknown plot, and an empty `status=` an unknown status. So is `surrendered`, which no delivery can be.
+- An `idempotency-key` header that's empty, isn't UTF-8 or is sent twice is no key, and gets 400 `odd_key` even on a finding or an order.

@@ -114,11 +114,25 @@ An inspector has a *stake* in a plot once they've held a lot that comes from it,
 
 A certifier is *impartial* if they don't own the batch, and don't own and haven't inspected any of its mother plots. They may have bought and resold its cuttings.
 
-A list has `items`, and a `next` to pass as `?from=` if there's more. A refusal looks like `{"error": "implausible_yield", "message": "…"}`. A write to the register that repeats an `idempotency-key` header within a day gets the first reply, and isn't done again.
+A list has `items`, and a `next` to pass as `?from=` if there's more. A refusal looks like `{"error": "implausible_yield", "message": "…"}`.
 
 A lot has at most 100,000,000 cuttings from 50 origins, and a bundle 50 parts. A grower has at most 100,000 each of lots, purchases, batches and deliveries. Nothing limits a plot's findings or a batch's orders.
 
 Once three quarters of the memory limit (`STET_MEMORY`) is in use, writes get 507. Findings, downgrades, retests and `PUT /buyers/:name` then use a small reserve, which is too small for a plot with hundreds of long findings. Set a limit of at least 112 MB. Under that, a full server can't check a password, so only a registrar who's already logged in can bar a buyer.
+
+## Repeating a write
+
+A write to the register that repeats an `idempotency-key` header within a day gets the first reply, and isn't done again. It gets 409 `already_done` in place of that reply, and still isn't done again, if:
+
+- The reply was over 2,000 bytes, and memory was at least half full when it was made. A batch with 10 origins is that large.
+- The reply was over 1 MiB.
+- A registrar has since set both of the sender's duties to false.
+
+Look for the record in its list then.
+
+There's room for 100,000 keys a day from each member, and past that a new one gets 429. Once memory is 70% full, there's only room for 1,000 from anyone but a registrar, and past that a new one gets 507.
+
+**A finding, a downgrade or a retest is never refused for having a new key.** Past those limits, or if the memory or the disk is too full to take the key, the act is saved and the key is forgotten. The reply doesn't show that, and a repeat is then done again. A negative test that's done again would clear a positive one that came in between, so if a reply is lost on a busy or nearly full server, read the plot's findings before sending it again. Keys that were kept earlier go on working.
 
 ## What's proved
 
@@ -198,6 +212,7 @@ The quotas, that a plot's reference is unique, and that a batch's survivors don'
 - That a lot or a batch has no origins besides those of its parts, that a list leaves nothing out, and that every issued label can be found and traced.
 - That other growers learn nothing of my records in any other way, such as a write's refusal or a list's paging. They do see the limits of the origins of cuttings that they hold, can tell by a search that an id is a plot's, and if they're admitted, can tell from a lot's id that it exists and whose it is. Labels are public and numbered in turn, so anyone can work out each series' size, date, varieties and status, and which labels of a surrendered series are out, though not its grower or their customers.
 - That a change of password ends every session, and that a refused one changes nothing.
+- That a finding, a downgrade or a retest is saved when there's no room for its idempotency key, and that a repeat isn't done again when there was.
 - Simultaneous requests, crashes and power failures while labels are issued, the largest batch, a recall among 100,000 batches and deliveries (slow/recall.py, which is run by hand), and that officials can act, and bar a buyer, when growers have filled the memory.
 
 The test report says that no request worked with `all`. That test only counts growers' requests, and a grower's `?all=true` has to be refused. A scene checks the officials' lists. The report also says that no downgrade worked with `initial`, which has to be refused too.

@@ -2194,6 +2194,44 @@ test "an official's act is saved once, whether or not its key can be kept" (acts
   })
 }
 
+fn saves_small_changes() -> u8 {
+  serve(saved_state.Options { max_change_bytes: 4096 }) catch _ { return 1 }
+  0
+}
+
+test "an act that only fits in one change without its key is saved" {
+  scenarios.run(saves_small_changes, settings: scene.server_settings, () => {
+    office = open_office()
+    batch = office.open_nursery("ann").batch
+    var key = 0
+    while downgrade(with_key(office.certifier, key), batch, "standard").status() == 201 { key += 1 }
+    expect key > 0 and downgrade(office.certifier, batch, "standard").status() == 413
+  })
+}
+
+test "whatever fails, a repeat of an act whose key was kept isn't done again" {
+  set_time_limit(120s)
+  with_server(() => {
+    office = open_office()
+    (nursery, acts) = (office.open_nursery("ann"), [Act.negative_test, :retest])
+    for at, act in acts { expect act.send(office, nursery, at).status() == 201 }
+
+    // The harvest is there to meet the disk's faults, since a repeat writes nothing.
+    simulate(
+      () => for _ in 0..2 {
+        _ = tasks.map_index(3, at => if at == 0 {
+          harvest(nursery.grower, nursery.scion_plot, 1)
+        } else {
+          acts[at - 1].send(office, nursery, at - 1)
+        })
+      }
+    )
+
+    expect nursery.grower.get("/plots/{nursery.scion_plot}/findings").int_at("items.size") == 3 + 1
+    expect nursery.grower.get("/batches/{nursery.batch}").int_at("orders.size") == 1
+  })
+}
+
 // ## Every route
 // These tests find the routes by themselves, including any that are added later.
 

@@ -7,6 +7,7 @@ import /src/model/grade { Grade }
 import /src/model/plot { MotherVines }
 import /src/state { database }
 import ./replies { Page }
+import ./urgent
 
 pub fn add_routes(edit router: http.Router<Text>) {
   router.write("POST /plots/:id/visits", record_visit)
@@ -51,7 +52,7 @@ fn record(
   observation: Observation,
   remark: Remark?,
 ) -> Response {
-  database.write(request, caller, (state, tx) => {
+  urgent.write(request, caller, (state, tx) => {
     Created(view(state.record_finding(edit tx, id, observation, remark))).respond()
   })
 }

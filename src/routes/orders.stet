@@ -9,6 +9,7 @@ import /src/model/order { Appeal, Order, Verdict }
 import /src/state { database, Paging }
 import ./batches { BatchSummary }
 import ./replies { Page }
+import ./urgent
 
 pub fn add_routes(edit router: http.Router<Text>) {
   router.write("POST /batches/:id/downgrades", downgrade)
@@ -44,7 +45,7 @@ pub fn view(number: Int, given: Order) -> OrderView {
 data NewDowngrade is Json { grade: Grade, reason: Remark }
 
 fn downgrade(caller: SignedIn<Text>, request: Request, id: Str, new: NewDowngrade) -> Response {
-  database.write(request, caller, (state, tx) => {
+  urgent.write(request, caller, (state, tx) => {
     state.downgrade(edit tx, id, new.grade, new.reason)
     Created(batches.view(state, caller, id)).respond()
   })
@@ -53,7 +54,7 @@ fn downgrade(caller: SignedIn<Text>, request: Request, id: Str, new: NewDowngrad
 data NewRetest is Json { plot: Text, disease: Disease, reason: Remark }
 
 fn order_retest(caller: SignedIn<Text>, request: Request, id: Str, new: NewRetest) -> Response {
-  database.write(request, caller, (state, tx) => {
+  urgent.write(request, caller, (state, tx) => {
     state.order_retest(edit tx, id, new.plot, new.disease, new.reason)
     Created(batches.view(state, caller, id)).respond()
   })
