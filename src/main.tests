@@ -960,6 +960,36 @@ test "an expired lot keeps its grade, can be asked for, and is as hidden as any 
   })
 }
 
+// ## Putting a finding right after 31 March
+
+// Ines records a test for fanleaf at that time.
+fn fanleaf_at(moment: Str, plot: Str, outcome: Str) {
+  wait_until(moment)
+  expect analyze(log_in("ines"), plot, "fanleaf", outcome).status() == 201
+}
+
+test "a second analysis within 720 hours clears a positive test of the season before" {
+  with_server(() => {
+    plot = open_office().open_labeled_nursery("ann").scion_plot
+    fanleaf_at("2027-03-30T12:00:00Z", plot, "positive")
+    expect label_status(1) == "withdrawn"
+    (moment, status) =
+      each(("2027-04-29T11:59:00Z", "valid"), ("2027-04-29T12:01:00Z", "withdrawn"))
+    fanleaf_at(moment, plot, "negative")
+    expect label_status(1) == status
+  })
+}
+
+test "a second analysis in April doesn't clear an older positive test along with a recent one" {
+  with_server(() => {
+    plot = open_office().open_labeled_nursery("ann").scion_plot
+    fanleaf_at("2027-03-02T12:00:00Z", plot, "positive")
+    fanleaf_at("2027-03-30T12:00:00Z", plot, "positive")
+    fanleaf_at("2027-04-03T12:00:00Z", plot, "negative")
+    expect label_status(1) == "withdrawn"
+  })
+}
+
 // ## Correcting a harvest
 
 // Ann has a base scion plot that can yield 1,000, a harvest from it, and 100 base rootstocks.
