@@ -1545,7 +1545,9 @@ fn Trial.test_for(edit self, at: Int, disease: Text, is_positive: Bool) {
 
 // Lets up to three years pass. In a new season, the inspector gets round most of the plots.
 fn Trial.pass_time(edit self) {
-  (days, season) = ([1, 29, 30, 200, 400, 1100][@rng.below(6)], @model.season())
+  to_april = @model.days_to_april()
+  days = [1, 29, 30, 200, 400, 1100, max(to_april - 1, 1), to_april][@rng.below(8)]
+  season = @model.season()
   wait(day * days, jumps: 1)
   @model.day += days
   @office = return_to_office()
@@ -1941,7 +1943,7 @@ fn start_trial(seed: u64) -> Trial {
       variety,
       registered: grade,
       visits: [ModelVisit { season: 2026, grade, vines: 10 }],
-      tests: diseases.map(disease => ModelTest { season: 2026, disease }),
+      tests: diseases.map(disease => ModelTest { day: 0, season: 2026, disease }),
     })
   }
 

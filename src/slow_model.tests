@@ -7,7 +7,7 @@ pub const grade_names: List<Text> = ["unfit", "standard", "certified", "base", "
 pub const diseases: List<Text> = ["fanleaf", "leafroll"]
 
 pub data ModelVisit { season: Int, grade: Int, vines: Int }
-pub data ModelTest { season: Int, disease: Text, is_positive: Bool = false }
+pub data ModelTest { day: Int, season: Int, disease: Text, is_positive: Bool = false }
 
 // Each plot is registered with ten vines.
 pub data ModelPlot {
@@ -31,8 +31,10 @@ fn ModelPlot.health(self, disease: Str, season: Int) -> Int {
   tests = @tests.filter(made => made.disease == disease)
   var best = 1
   for at, made in tests {
+    // Requests take a moment, so 30 days later is just over 720 hours.
     is_cleared = tests[at + 1..].any(later => {
-      not later.is_positive and (later.season == made.season or later.season <= season)
+      not later.is_positive
+        and (later.season == made.season or later.season <= season or later.day - made.day < 30)
     })
 
     if made.is_positive and not is_cleared { return 0 }
@@ -130,6 +132,13 @@ pub data Model {
 
 pub fn Model.season(self) -> Int { season_on(@day) }
 
+// How many days it is until the next season begins.
+pub fn Model.days_to_april(self) -> Int {
+  var days = 1
+  while season_on(@day + days) == @season() { days += 1 }
+  days
+}
+
 fn season_on(day: Int) -> Int {
   var season = 2026, next_april = 31
   while next_april <= day {
@@ -197,7 +206,7 @@ pub fn Model.batch_grade(self, at: Int) -> Int {
 }
 
 pub fn Model.add_test(edit self, plot: Int, disease: Text, is_positive: Bool) {
-  made = ModelTest { season: @season(), disease, is_positive }
+  made = ModelTest { day: @day, season: @season(), disease, is_positive }
   @plots[plot].tests.push(made)
   for edit batch in @batches {
     for edit order in batch.orders {

@@ -59,14 +59,15 @@ pub spec fn is_visit_in(finding: Finding, season: Int) -> Bool {
 }
 
 // A positive test condemns the cuttings of every season, even earlier ones, since a virus is there
-// before it's found. A later negative clears it if it's a second analysis in the same season, or
-// if it comes no later than the season in which the cuttings were taken.
+// before it's found. A later negative clears it if it's a second analysis, in the same season or
+// within 720 hours, or if it comes no later than the season in which the cuttings were taken.
 pub spec fn condemns(findings: [Finding], at: Int, disease: Disease, harvest: Int) -> Bool {
   0 <= at < findings.size
     and findings[at].outcome(disease) == :positive
     and every later in at + 1..findings.size {
       if findings[later].outcome(disease) == :negative {
         findings[later].season > max(findings[at].season, harvest)
+          and findings[later].at > findings[at].at + 720h
       }
     }
 }

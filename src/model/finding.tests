@@ -1,5 +1,8 @@
+import time
+
 fn found(season: Season, observation: Observation) -> Finding {
-  Finding { inspector: "ines", at: Moment.epoch(), season, observation, remark: none }
+  at = time.parse("{season}-07-01T00:00:00Z") else panic("a season has a summer")
+  Finding { inspector: "ines", at, season, observation, remark: none }
 }
 
 // The grade of the 2026 harvest after these tests for fanleaf.
@@ -29,6 +32,24 @@ test "a positive test condemns the cuttings, whenever it's made" {
 test "a second analysis in the same season clears a positive test" {
   season: Season = each(2026, 2027)
   expect grade_after([(season, :positive), (season, :negative)]) == :initial
+}
+
+fn fanleaf_at(at: Moment, outcome: Outcome) -> Finding {
+  observation: Observation = :health_test(HealthTest { disease: :fanleaf, outcome })
+  Finding { ..found(season.season_at(at), observation), at }
+}
+
+test "a second analysis in the same season may come months later" {
+  july = time.parse("2027-07-01T12:00:00Z") else panic("that's a time")
+  findings = [fanleaf_at(july, :positive), fanleaf_at(july + 4800h, :negative)]
+  expect health_grade(findings, :fanleaf, 2026) == :initial
+}
+
+test "a second analysis in the next season has 720 hours, to the millisecond" {
+  march = time.parse("2027-03-{each("02", "31")}T12:00:00Z") else panic("that's a time")
+  (wait, grade) = each((720h, Grade.initial), (720h + 1ms, Grade.unfit))
+  findings = [fanleaf_at(march, :positive), fanleaf_at(march + wait, :negative)]
+  expect health_grade(findings, :fanleaf, each(2025, 2026)) == grade
 }
 
 test "a plot that recovers doesn't clear the cuttings that were taken while it was infected" {
