@@ -40,7 +40,7 @@
 - Labels that are suspended or withdrawn can't be declared delivered, even if their vines left earlier, or their delivery was returned by mistake.
 - A withdrawn label is valid again if its batch regains the grade. A surrendered one never is.
 - A certifier can't take back their own order. The grower has to appeal.
-- One negative test clears all of that season's earlier positives for its disease.
+- One negative test clears all of that season's earlier positives for its disease, and all of those from the 720 hours before it, even if they were saved before that was the rule.
 - A count of survivors can be replaced at any time, by any number from the labels that haven't been handed back up to the grafts.
 - Plots' references are compared as they're spelled, so AB12 and AB0012 are two plots.
 - Material doesn't step down a grade with each generation. A plot's grade is the grade that its cuttings may claim.

@@ -44,7 +44,7 @@ From the lowest, they're `unfit` (no labels), `standard`, `certified`, `base` an
 | `register` | The plot's registered grade |
 | `visit` | The grade at that season's last visit. With no visit, there can be no harvest |
 | `quantity` | At most 100 scions or 60 rootstocks for each mother vine, counting those seen at that visit, up to the number registered. A harvest past that is refused, and a recount that puts the total past it makes the origin unfit |
-| `fanleaf`, `leafroll` | A negative test from that season or later allows initial, one up to 2 seasons older base, and one up to 9 seasons older certified. Otherwise it's standard. A positive test makes it unfit, unless a negative one follows in the same season as the test, or by the harvest's season |
+| `fanleaf`, `leafroll` | A negative test from that season or later allows initial, one up to 2 seasons older base, and one up to 9 seasons older certified. Otherwise it's standard. A positive test makes it unfit, unless a negative one follows within 720 hours, in the same season as the test, or by the harvest's season |
 
 A lot or a batch gets the lowest grade among its origins, and a batch no more than its downgrades allow. Grades are worked out at each request, so a new finding counts at once. A label is then `valid`, `suspended` while its batch awaits a retest, `withdrawn` if the batch has fallen below the label's grade, or `surrendered`.
 

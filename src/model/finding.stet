@@ -72,27 +72,43 @@ pub spec fn condemns(findings: [Finding], at: Int, disease: Disease, harvest: In
     }
 }
 
+const second_analysis_period = 720h  // 30 days
+
 fn is_infected(findings: [Finding], disease: Disease, harvest: Season) -> Bool {
   claim result == any at in 0..findings.size { condemns(findings, at, disease, harvest) }
 
-  var first_negative: Season? = none  // the earliest season among the later negative tests
+  // The earliest season and the earliest time among the later negative tests.
+  var first_negative: (Season, Moment)? = none
   for at, finding in reverse findings {
     invariant every later in at..findings.size {
       if findings[later].outcome(disease) == :negative {
-        first_negative is some(first) and first <= findings[later].season
+        first_negative is some((season, moment))
+          and season <= findings[later].season
+          and moment <= findings[later].at
       }
     }
 
-    invariant if first_negative is some(first) {
+    invariant if first_negative is some((season, _)) {
       any later in at..findings.size {
-        findings[later].outcome(disease) == :negative and findings[later].season == first
+        findings[later].outcome(disease) == :negative and findings[later].season == season
+      }
+    }
+
+    invariant if first_negative is some((_, moment)) {
+      any later in at..findings.size {
+        findings[later].outcome(disease) == :negative and findings[later].at == moment
       }
     }
 
     match finding.outcome(disease) else continue {
-      :negative => first_negative = min(first_negative else finding.season, finding.season)
+      :negative => {
+        (season, moment) = first_negative else (finding.season, finding.at)
+        first_negative = (min(season, finding.season), min(moment, finding.at))
+      }
       :positive => {
-        is_cleared = first_negative is some(first) and first <= max(finding.season, harvest)
+        (season, moment) = first_negative else return true
+        is_cleared =
+          season <= max(finding.season, harvest) or moment <= finding.at + second_analysis_period
         if not is_cleared { return true }
       }
     }
