@@ -14,9 +14,10 @@ import ./slow_model {
   ModelSeries, ModelTest, ModelVisit, Stage, diseases, grade_names,
 }
 import ./scene {
-  Nursery, Office, admit, analyze, appeal, appoint, bundle, change_password, correct, created,
-  deliver, downgrade, graft, harvest, issue, label_status, log_in, open_office, order_retest, part,
-  refusal, return_to_office, rule, sell, series_statuses, sign_up, survive, take_back, visit,
+  Nursery, Office, admit, analyze, appeal, appoint, bundle, change_password, correct, correct_visit,
+  created, deliver, downgrade, graft, harvest, issue, label_status, log_in, open_office,
+  order_retest, part, refusal, return_to_office, rule, sell, series_statuses, sign_up, survive,
+  take_back, visit,
 }
 
 with scenarios
@@ -987,6 +988,77 @@ test "a second analysis in April doesn't clear an older positive test along with
     fanleaf_at("2027-03-30T12:00:00Z", plot, "positive")
     fanleaf_at("2027-04-03T12:00:00Z", plot, "negative")
     expect label_status(1) == "withdrawn"
+  })
+}
+
+test "a visit in April can replace the ended season's, and leaves the new season alone" {
+  with_server(() => {
+    Nursery { scion_plot: plot, scions, .. } = open_office().open_labeled_nursery("ann")
+    wait_until("2027-03-31T12:00:00Z")
+    expect visit(log_in("ines"), plot, vines: 0).status() == 201
+    expect label_status(1) == "withdrawn"
+
+    wait_until("2027-04-02T12:00:00Z")
+    (ines, ann) = (log_in("ines"), log_in("ann"))
+    corrected = correct_visit(ines, plot)
+    expect corrected.status() == 201 and corrected.int_at("season") == 2026
+    expect corrected.text_at("at").starts_with("2027-04-02T")
+    expect label_status(1) == "valid"
+    findings = ann.get("/plots/{plot}/findings")
+    expect findings.int_at("items.3.visit.vines") == 0
+    expect findings.json_at("items.4") == corrected.body
+    expect refusal(harvest(ann, plot, 1)) == "409 not_inspected"
+    expect refusal(correct(ann, scions, 101)) == "409 season_over"
+
+    expect visit(ines, plot).status() == 201
+    lot = created(harvest(ann, plot, 1000))
+    expect correct_visit(ines, plot, "standard", vines: 5).status() == 201
+    for _ in 0..2 {
+      expect label_status(1) == "withdrawn"
+      expect ann.get("/lots/{scions}").text_at("grade") == "standard"
+      expect ann.get("/lots/{lot}").text_at("grade") == "base"
+      power_loss()
+      start([])
+    }
+  })
+}
+
+test "a visit is corrected only during April" {
+  with_server(() => {
+    plot = open_office().open_nursery("ann").scion_plot
+    wait_until("2027-03-31T23:59:00Z")
+    expect refusal(correct_visit(log_in("ines"), plot)) == "409 nothing_to_correct"
+    for moment in ["2027-04-01T00:00:00Z", "2027-04-30T23:59:00Z"] {
+      wait_until(moment)
+      expect correct_visit(log_in("ines"), plot).int_at("season") == 2026
+    }
+
+    // The corrections weren't visits of 2027, so a year later there's none to correct.
+    for moment in ["2027-05-01T00:00:00Z", "2028-04-02T00:00:00Z"] {
+      wait_until(moment)
+      expect refusal(correct_visit(log_in("ines"), plot)) == "409 nothing_to_correct"
+    }
+  })
+}
+
+test "a corrected visit needs one to replace, and an inspector with no stake in the plot" {
+  with_server(() => {
+    office = open_office()
+    Nursery { scion_plot: plot, batch, .. } = office.open_nursery("ann")
+    expect issue(office.add_dual_official("ivo"), batch, 40).status() == 201
+    unvisited = created(office.register("ann", "A3"))
+    expect analyze(office.inspector, unvisited, "fanleaf", "negative").status() == 201
+    for moment in ["2027-03-31T12:00:00Z", "2027-04-02T12:00:00Z"] {
+      wait_until(moment)
+      expect refusal(correct_visit(log_in("ines"), unvisited)) == "409 nothing_to_correct"
+      expect correct_visit(log_in("ines"), "missing").status() == 404
+      expect refusal(correct_visit(log_in("ivo"), plot)) == "403 conflict_of_interest"
+      expect refusal(correct_visit(log_in("ann"), plot)) == "403 forbidden"
+    }
+
+    ines = log_in("ines")
+    expect correct_visit(ines, unvisited, corrects: false).int_at("season") == 2027
+    expect refusal(correct_visit(ines, unvisited)) == "409 nothing_to_correct"
   })
 }
 

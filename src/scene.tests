@@ -80,6 +80,17 @@ pub fn visit(by: TestClient, plot: Str, grade: Str = "base", vines: Int = 10) ->
   by.post("/plots/{plot}/visits", json.object().put("grade", grade).put("vines", vines).finish())
 }
 
+pub fn correct_visit(
+  by: TestClient,
+  plot: Str,
+  grade: Str = "base",
+  vines: Int = 10,
+  corrects: Bool = true,
+) -> Reply {
+  body = json.object().put("grade", grade).put("vines", vines).put("corrects", corrects)
+  by.post("/plots/{plot}/visits", body.finish())
+}
+
 pub fn analyze(by: TestClient, plot: Str, disease: Str, outcome: Str) -> Reply {
   body = json.object().put("disease", disease).put("outcome", outcome)
   by.post("/plots/{plot}/tests", body.finish())
