@@ -1609,6 +1609,18 @@ fn Trial.inspect(edit self, at: Int) {
   @model.plots[at].visits.push(seen)
 }
 
+fn Trial.reinspect(edit self, at: Int) {
+  seen = ModelVisit { season: @model.season() - 1, grade: @rng.below(5), vines: @rng.below(12) }
+  reply = correct_visit(@office.inspector, @model.plots[at].id, grade_names[seen.grade], seen.vines)
+  if not @model.may_correct_visit(at) {
+    expect refusal(reply) == "409 nothing_to_correct"
+    return
+  }
+
+  expect reply.int_at("season") == seen.season
+  @model.plots[at].visits.push(seen)
+}
+
 fn Trial.test_for(edit self, at: Int, disease: Text, is_positive: Bool) {
   outcome = if is_positive { "positive" } else { "negative" }
   expect analyze(@office.inspector, @model.plots[at].id, disease, outcome).status() == 201
@@ -1867,6 +1879,7 @@ fn Trial.step(edit self) {
   }
 
   if lots > 0 and @rng.below(5) == 0 { @recount(@rng.below(lots)) }
+  if @rng.below(12) == 0 { @reinspect(plot) }
 }
 
 // A reply has just the origins of these lots, in any order, each with its own season's limits.

@@ -132,6 +132,12 @@ pub data Model {
 
 pub fn Model.season(self) -> Int { season_on(@day) }
 
+// April is the first 30 days of a season.
+pub fn Model.may_correct_visit(self, plot: Int) -> Bool {
+  ended = @season() - 1
+  season_on(@day - 30) == ended and @plots[plot].visits.any(visit => visit.season == ended)
+}
+
 // How many days it is until the next season begins.
 pub fn Model.days_to_april(self) -> Int {
   var days = 1

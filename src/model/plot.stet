@@ -106,6 +106,21 @@ pub proof fn bad_cuttings_get_no_grade(
   }
 }
 
+// Correcting one season's visit can't change what any other season's cuttings may claim.
+pub proof fn a_visit_leaves_other_seasons_alone(
+  plot: Plot,
+  visited: Plot,
+  added: Finding,
+  season: Season,
+  harvested: Int,
+) {
+  require added.observation is :visit(_) and added.season != season
+  require visited == Plot { ..plot, findings: visited.findings }
+  require visited.findings == plot.findings + [added]
+  claim visited.plausible_yield(season) == plot.plausible_yield(season)
+  claim visited.limits(season, harvested) == plot.limits(season, harvested)
+}
+
 // Why even someone with a stake in the plot may record a positive test. It answers a retest, but
 // leaves every season's cuttings unfit, so it can't raise a grade or make a label valid.
 pub proof fn a_positive_test_helps_nobody(
