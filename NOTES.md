@@ -12,7 +12,7 @@
 6. A certifier's order is lifted only by what it asked for or on appeal, and nobody hears an appeal against their own order.
 7. Nobody else spends my cuttings, and other growers can't see my records.
 8. A buyer is told the varieties of the mother plots, and gets just the cuttings that they asked for.
-9. Whatever is declared or found is dated by the server's clock, so nothing can be backdated into another season.
+9. Whatever is declared or found is dated by the server's clock, so nothing can be backdated into another season. The only exception is a visit during April that corrects the ended season's.
 10. However long a plot's or a batch's history is, an official's finding, downgrade or retest is still accepted.
 11. Nobody with a stake in a plot can record a finding that improves its cuttings' grades or makes a label valid.
 12. No expired cutting is ever grafted, however it was sold or mixed.
@@ -24,6 +24,7 @@
 18. A correction changes the count of no other lot, and of no purchase, batch or series.
 19. A search by plot gets 200 only for a registered plot.
 20. No finding, downgrade or retest is refused for having a new idempotency key.
+21. A corrected visit changes no other season's grades or yield, and lets nobody add cuttings to an ended season.
 
 ## Other rules
 - A finding is never edited or removed. A new one corrects it.

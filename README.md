@@ -50,6 +50,10 @@ A lot or a batch gets the lowest grade among its origins, and a batch no more th
 
 Cuttings keep through the 30 September, in UTC, that follows the end of their season. A lot keeps as long as its oldest origin, and shows that date as `use_by`. After it, grafting from the lot, bundling it or confirming a sale of it gets 409 `expired`. Its grade doesn't change, and nor do the batches that were already grafted.
 
+## Correcting a visit
+
+A later visit replaces an earlier one of the same season. During April, in UTC, a visit with `corrects` true replaces the last visit of the season that has just ended. It shows that `season` and its true `at`, and isn't a visit of the new season, so it allows no harvest. Nor can an ended season's harvest be raised after it. Outside April, or if the ended season had no visit, it gets 409 `nothing_to_correct`, after any 403 or 404.
+
 ## Correcting a harvest
 
 A harvest's owner can give it its true `count`. Its `left` and its season's total move by as much, and grades and labels follow at once. From then on it also shows `declared`, its first count, and `corrected_at`, the time of its latest correction. Sending the count that it already has changes nothing. These get 409, and the first that applies is given:
@@ -85,7 +89,7 @@ Every member is a grower. Growers see their own records, and officials (registra
 | | `PUT /buyers/:name` | `admitted`, which is true to admit them and false to bar them |
 | | `POST /plots` | `owner_name`, `reference`, `kind` (`scion` or `rootstock`), `variety`, `registered_grade`, `vines` |
 | | `DELETE /plots/:id` | |
-| Inspector, but not the plot's owner | `POST /plots/:id/visits` | `grade`, `vines`, and an optional `remark` |
+| Inspector, but not the plot's owner | `POST /plots/:id/visits` | `grade`, `vines`, and an optional `remark` and `corrects` |
 | | `POST /plots/:id/tests` | `disease`, `outcome` (`negative` or `positive`), and an optional `remark` |
 | Grower | `POST /plots/:id/harvests` | `count` |
 | | `PUT /lots/:id/count` | `count`, the true size of their harvest |
@@ -176,10 +180,11 @@ Officials and dates:
 - An order is in force from the start, and is never removed. Only the batch's grower appeals it, and only another certifier rules on it.
 - A retest is answered only by a later test of that mother plot for that disease.
 - Every finding, lot, purchase, batch, series, delivery, return, order, appeal and ruling keeps the server's time when it was made. A corrected harvest also has the server's time of its latest correction.
+- A finding is in the season of its time, except for a visit during April, which may be in the ended season if that had one. No season gains cuttings once it has ended.
 
 ### The register accepts these
 
-- An inspector's positive test on someone else's plot, however many findings it has. So too their visit or negative test, unless they have a stake in the plot.
+- An inspector's positive test on someone else's plot, however many findings it has. So too their visit or negative test, unless they have a stake in the plot. That includes a corrected visit during April, if the ended season had a visit.
 - An impartial certifier's retest of a mother plot, or downgrade to any grade below initial, whatever the batch's grade or other orders.
 - A grower's lowering of their harvest, as far as the cuttings that they've used, whatever the date or the findings.
 
@@ -190,6 +195,7 @@ Any correction that's accepted saves the count that was sent, and moves `left` b
 ### The register's answers are right for what's stored
 
 - An origin's grade is the lowest of the five limits under Grades, and each of those is as the table says. A lot or a batch is shown with its own origins, each with the limits for its own season.
+- A visit, corrected or not, changes no other season's limits or yield.
 - A lot's grade is the lowest of its origins' grades. A batch's is the lowest of those and its standing downgrades.
 - A lot's `use_by` is the 30 September after the end of its oldest origin's season.
 - A label shows its series' grade and date, and its batch's scion and rootstock varieties.
@@ -207,7 +213,7 @@ The quotas, that a plot's reference is unique, and that a batch's survivors don'
 
 ## What's only tested
 
-- That a proper request is accepted and saves what was asked for. A plain model checks that for visits, tests, stakes, harvests, corrections, admissions, sales, bundles, grafts, orders, appeals, labels, surrenders, deliveries, returns, traces and searches by plot, over several seasons.
+- That a proper request is accepted and saves what was asked for. A plain model checks that for visits, corrected visits, tests, stakes, harvests, corrections, admissions, sales, bundles, grafts, orders, appeals, labels, surrenders, deliveries, returns, traces and searches by plot, over several seasons.
 - The order of the five grades, which season a date is in, and that the appeal period is 30 days.
 - That a lot or a batch has no origins besides those of its parts, that a list leaves nothing out, and that every issued label can be found and traced.
 - That other growers learn nothing of my records in any other way, such as a write's refusal or a list's paging. They do see the limits of the origins of cuttings that they hold, can tell by a search that an id is a plot's, and if they're admitted, can tell from a lot's id that it exists and whose it is. Labels are public and numbered in turn, so anyone can work out each series' size, date, varieties and status, and which labels of a surrendered series are out, though not its grower or their customers.

@@ -12,7 +12,11 @@ fn tx_of(user_id: Str) -> Tx {
 
 // The name of the first rule that this edit breaks, or "" if it's allowed.
 fn broken_by(before: State, user_id: Str, make_edit: fn(edit State)) -> Text {
-  var after = copy before, tx = tx_of(user_id)
+  broken_in(tx_of(user_id), before, make_edit)
+}
+
+fn broken_in(take tx: Tx, before: State, make_edit: fn(edit State)) -> Text {
+  var after = copy before
   make_edit(edit after)
   saved_state.run_rules(before, after, edit tx)
   if tx.broken_rule is some(rule) { "{rule.text()}" } else { "" }
@@ -732,6 +736,21 @@ test "a finding has the clock's time and season" {
   for misdated in [Finding { ..found, at: wrong_time() }, Finding { ..found, season: 1968 }] {
     expect broken_by_plot_edit("dan", plot => plot.findings.push(misdated)) == dates_rule
   }
+}
+
+test "only a visit is backdated, during April, and to an ended season that had one" {
+  date = each("1970-03-31", "1970-04-01", "1970-04-30", "1970-05-01", "1971-04-01")
+  now = time.parse("{date}T12:00:00Z") else panic("that's a time")
+  dated_in: Season = season_at(now) - each(1, 2)
+  negative = HealthTest { disease: :fanleaf, outcome: :negative }
+  observation = each(visit_by("dan").observation, :health_test(negative))
+  found = Finding { ..visit_by("dan"), at: now, season: dated_in, observation }
+  broken = broken_in(saved_state.fake_tx("dan", now, 0), inspected(), state => {
+    _ = state.plots.update("scions", plot => plot.findings.push(found))
+  })
+
+  is_allowed = date.starts_with("1970-04") and dated_in == 1969 and observation is :visit(_)
+  expect broken == if is_allowed { "" } else { dates_rule }
 }
 
 test "a lot, a purchase, a batch and a series have the clock's time, and keep it" {

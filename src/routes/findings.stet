@@ -32,17 +32,18 @@ fn view(finding: Finding) -> FindingView {
   }
 }
 
-data NewVisit is Json { grade: Grade, vines: MotherVines, remark: Remark? }
+data NewVisit is Json { grade: Grade, vines: MotherVines, remark: Remark?, corrects: Bool = false }
 
 fn record_visit(caller: SignedIn<Text>, request: Request, id: Str, new: NewVisit) -> Response {
-  record(caller, request, id, :visit(Visit { grade: new.grade, vines: new.vines }), new.remark)
+  visit = Visit { grade: new.grade, vines: new.vines }
+  record(caller, request, id, :visit(visit), new.remark, new.corrects)
 }
 
 data NewTest is Json { disease: Disease, outcome: Outcome, remark: Remark? }
 
 fn record_test(caller: SignedIn<Text>, request: Request, id: Str, new: NewTest) -> Response {
   health_test = HealthTest { disease: new.disease, outcome: new.outcome }
-  record(caller, request, id, :health_test(health_test), new.remark)
+  record(caller, request, id, :health_test(health_test), new.remark, corrects: false)
 }
 
 fn record(
@@ -51,9 +52,10 @@ fn record(
   id: Str,
   observation: Observation,
   remark: Remark?,
+  corrects: Bool,
 ) -> Response {
   urgent.write(request, caller, (state, tx) => {
-    Created(view(state.record_finding(edit tx, id, observation, remark))).respond()
+    Created(view(state.record_finding(edit tx, id, observation, remark, corrects))).respond()
   })
 }
 

@@ -32,23 +32,32 @@ pub fn State.remove_plot(edit self, tx: Tx, id: Str) {
   @plots.remove(id)
 }
 
+// A visit that `corrects` belongs to the season that has just ended.
 pub fn State.record_finding(
   edit self,
   edit tx: Tx,
   id: Str,
   observation: Observation,
   remark: Remark?,
+  corrects: Bool,
 ) -> Finding {
+  require not corrects or observation is :visit(_)
+
   // What an inspector finds on someone else's plot is always recorded, since refusing it could
   // leave sick vines with valid labels. If they have a stake in it, that goes for positive tests.
   claim if (old @duties).row(tx.user_id)?.inspector == true
       and (old @plots).row(id) is some(earlier)
       and earlier.owner != tx.user_id
       and ((observation is :health_test(made) and made.outcome == :positive)
-        or not is_stakeholder(old self, tx.user_id, id)) {
+        or not is_stakeholder(old self, tx.user_id, id))
+      and (not corrects or has_visit_to_correct(earlier, tx.now)) {
     succeeds
       and result.observation == observation
       and @plots.row(id)?.findings == earlier.findings + [result]
+  }
+
+  claim if succeeds {
+    result.season == season_at(tx.now) - if corrects { 1 } else { 0 }
   }
 
   if not @duties_of(tx.user_id).inspector { fail error.forbidden("only an inspector may do this") }
@@ -65,18 +74,26 @@ pub fn State.record_finding(
     )
   }
 
-  found = Finding {
-    inspector: tx.user_id,
-    at: tx.now,
-    season: season_at(tx.now),
-    observation,
-    remark,
-  }
+  season = if corrects { season_to_correct(plot, tx.now) } else { season_at(tx.now) }
+  found = Finding { inspector: tx.user_id, at: tx.now, season, observation, remark }
 
   tx.allow_when_full()  // Growers can fill the store, and that mustn't keep their labels valid.
   plot.findings.push(found)
   @plots.put(id, plot)
   found
+}
+
+fn season_to_correct(plot: Plot, now: Moment) -> Season {
+  if time.date(now).month != 4 {
+    fail error.conflict("a visit can only be corrected during April", code: "nothing_to_correct")
+  }
+
+  ended = season_at(now) - 1
+  if finding.last_visit(plot.findings, ended) is none {
+    fail error.conflict("the plot had no visit last season", code: "nothing_to_correct")
+  }
+
+  ended
 }
 
 pub fn State.plot(self, viewer: Viewer, id: Str) -> Plot {

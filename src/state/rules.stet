@@ -748,10 +748,26 @@ fn advances_appeal(before: State, tx: Tx, batch: Batch, was: Order, now: Order) 
 // ## Dates
 
 fn findings_are_dated(before: State, after: State, tx: Tx) -> Bool {
-  after.plots.all_changes(before.plots, (_, _, now) => match now?.findings.last() {
-    some(added) => added.at == tx.now and added.season == season_at(tx.now)
+  after.plots.all_changes(before.plots, (_, was, now) => match now?.findings.last() {
+    some(added) => {
+      corrects_visit = added.observation is :visit(_)
+        and added.season == season_at(tx.now) - 1
+        and was is some(earlier)
+        and has_visit_to_correct(earlier, tx.now)
+      added.at == tx.now and (added.season == season_at(tx.now) or corrects_visit)
+    }
     none => true
   })
+}
+
+// This doesn't call `season_to_correct`, so that one slip can't get past both the code and its
+// rule.
+fn has_visit_to_correct(plot: Plot, now: Moment) -> Bool {
+  today = time.date(now)
+  today.month == 4
+    and plot.findings.any(
+      found => found.season == today.year - 1 and found.observation is :visit(_)
+    )
 }
 
 fn records_are_dated(before: State, after: State, tx: Tx) -> Bool {
