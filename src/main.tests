@@ -1454,6 +1454,51 @@ test "only officials and its grower can trace a label, and the public lookup sho
   })
 }
 
+// ## Acts that take no body
+
+test "asking for part of a surrender, a return, a sale or a removal changes nothing" {
+  with_server(() => {
+    office = open_office()
+    Nursery { grower: ann, scions, batch, .. } = office.open_labeled_nursery("ann")
+    sent = "/deliveries/{created(deliver(ann, 1, 10))}"
+    expect ann.post("/series/1/surrender", `{"first": 31, "last": 40}`).status() == 400
+    expect label_status(31) == "valid"
+    expect ann.post("{sent}/return", `{"first": 9, "last": 10}`).status() == 400
+    expect label_counts(ann, batch) == (40, 10)
+
+    bo = office.add_buyer("bo")
+    purchase = "/purchases/{created(bo.post("/purchases", part(scions, 50)))}"
+    expect ann.post("{purchase}/confirm", `{"count": 20}`).status() == 400
+    expect bo.post("{purchase}/cancel", `{"count": 20}`).status() == 400
+    expect bo.get(purchase).text_at("status") == "pending"
+
+    plot = "/plots/{created(office.register("ann", "A3"))}"
+    expect office.registrar.call("DELETE", plot, `{"vines": 5}`).status() == 400
+    expect ann.get(plot).status() == 200
+
+    nothing = each("", `{}`, "\{ }\n")
+    for path in ["{purchase}/confirm", "{sent}/return", "/series/1/surrender"] {
+      expect ann.post(path, nothing).status() == 200
+      expect ann.post(path, nothing).status() == 409
+      expect ann.post(path, `{"count": 20}`).status() == 400
+    }
+
+    other = created(bo.post("/purchases", part(scions, 1)))
+    expect bo.post("/purchases/{other}/cancel", nothing).status() == 200
+    expect office.registrar.call("DELETE", plot, nothing).status() == 204
+  })
+}
+
+test "a count of survivors that's too low is refused with no word of labels that are out" {
+  with_server(() => {
+    Nursery { grower: ann, batch, .. } = open_office().open_labeled_nursery("ann")
+    if each(false, true) { expect deliver(ann, 1, 10).status() == 201 }
+    refused = survive(ann, batch, 30)
+    expect refusal(refused) == "409 fewer_than_labeled"
+    expect refused.text_at("message") == "the batch has 40 labels, and each needs a surviving vine"
+  })
+}
+
 // ## Searching by plot
 
 // The ids on a list's first page, which has to be its only one.
