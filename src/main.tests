@@ -2519,6 +2519,28 @@ test "only an official lists everyone's records" {
   })
 }
 
+// These leave nothing in the register.
+const account_routes: List<Text> = ["/join", "/login", "/logout", "/password"]
+
+test "no write to the register ignores a body, or looks for its record first" {
+  with_server(() => {
+    registrar = log_in("registrar")
+    for (method, pattern) in scenarios.served_routes() {
+      if method == "GET" or account_routes.has(pattern) { continue }
+      for path in scenarios.fill_in_path(pattern, ["1"]) {
+        for body in [`{"only": 1}`, `{"only": null}`, `{}{}`, "[]", "null", "20", `""`, " ", "\{"] {
+          expect (path, registrar.call(method, path, body).status()) == (path, 400)
+        }
+
+        expect (path, registrar.call(method, path, "only=1", :form).status()) == (path, 400)
+      }
+    }
+
+    expect registrar.post("/series/first/surrender", `{"only": 1}`).status() == 400
+    expect registrar.post("/series/first/surrender", "").status() == 404
+  })
+}
+
 test "no sequence of requests breaks a rule or gets a 500" (seed: request_search.Seed) {
   set_time_limit(5m)
   request_search.run(with_office, seed, set_up_customer)
