@@ -99,7 +99,7 @@ Every member is a grower. Growers see their own records, and officials (registra
 | | `POST /batches` | `scion_lot`, `rootstock_lot`, `grafts` |
 | | `PUT /batches/:id/survivors` | `count` |
 | | `POST /batches/:id/orders/:number/appeal` | `grounds`. Once for each order, within 30 days. The order stands meanwhile |
-| | `POST /series/:first/surrender` | Hands back the labels that aren't out, so their vines can be labeled again |
+| | `POST /series/:first/surrender` | Hands back all of the series' labels that aren't out, so their vines can be labeled again |
 | | `POST /deliveries` | `first` and `last`, which are both included, and `customer` |
 | | `POST /deliveries/:id/return` | The whole delivery came back, or was declared by mistake. It stays on record |
 | Impartial certifier | `POST /batches/:id/series` | `count`, and the batch's `grade` |
@@ -111,6 +111,8 @@ Every member is a grower. Growers see their own records, and officials (registra
 | | `GET /labels/:number/trace` | Gives its grower or an official the label's `batch`, its `series`, and its `delivery` if it's out |
 | | `POST /password` | `old_password`, and a `new_password` that meets the rules for joining. All of their sessions end, and the reply has a new `token` |
 | Official | `GET /appeals` | The batches that await a ruling |
+
+Confirming, canceling, surrendering, returning and removing a plot can't be done in part. They take an empty body or `{}`, and any other gets 400, before any 404 or 409.
 
 Only an *admitted* member may declare a purchase, and anyone else gets 403 `not_admitted`. Until a registrar has admitted or barred them, a member is admitted just if they own a plot or a lot. Barring changes nothing else, so pending purchases can still be settled. An admitted member can still flood the server with purchases until they're barred, and those are never removed. Barring doesn't stop a flood of harvests, bundles or grafts.
 
@@ -217,10 +219,11 @@ The quotas, that a plot's reference is unique, and that a batch's survivors don'
 - The order of the five grades, which season a date is in, and that the appeal period is 30 days.
 - That a lot or a batch has no origins besides those of its parts, that a list leaves nothing out, and that every issued label can be found and traced.
 - That other growers learn nothing of my records in any other way, such as a write's refusal or a list's paging. They do see the limits of the origins of cuttings that they hold, can tell by a search that an id is a plot's, and if they're admitted, can tell from a lot's id that it exists and whose it is. Labels are public and numbered in turn, so anyone can work out each series' size, date, varieties and status, and which labels of a surrendered series are out, though not its grower or their customers.
+- That no write to the register ignores a body that it has no use for.
 - That a change of password ends every session, and that a refused one changes nothing.
 - That a finding, a downgrade or a retest is saved when there's no room for its idempotency key, and that a repeat isn't done again when there was.
 - Simultaneous requests, crashes and power failures while labels are issued, the largest batch, a recall among 100,000 batches and deliveries (slow/recall.py, which is run by hand), and that officials can act, and bar a buyer, when growers have filled the memory.
 
-The test report says that no request worked with `all`. That test only counts growers' requests, and a grower's `?all=true` has to be refused. A scene checks the officials' lists. The report also says that no downgrade worked with `initial`, which has to be refused too.
+The test report says that no request worked with `all`. That test only counts growers' requests, and a grower's `?all=true` has to be refused. A scene checks the officials' lists. The report also says that no downgrade worked with `initial`, which has to be refused too, and that no visit worked with `corrects`, since that test runs in March. Other scenes and the plain model run in April.
 
 The service can't tell whether declared survivors exist, whether every delivery was declared or a returned one really came back, whether its clock is right, or whether two accounts are one person.

@@ -1484,7 +1484,9 @@ test "asking for part of a surrender, a return, a sale or a removal changes noth
     }
 
     other = created(bo.post("/purchases", part(scions, 1)))
-    expect bo.post("/purchases/{other}/cancel", nothing).status() == 200
+
+    // as curl -d sends it
+    expect bo.post("/purchases/{other}/cancel", nothing, :form).status() == 200
     expect office.registrar.call("DELETE", plot, nothing).status() == 204
   })
 }

@@ -5,6 +5,7 @@ import server/verbs { Verbs }
 import /src/model/delivery { Customer, Delivery, DeliveryStatus }
 import /src/model/grade { Grade }
 import /src/state { database, DeliveryReport, Listing, Search, State }
+import ./bodies { NoFields }
 import ./replies { Page }
 
 pub fn add_routes(edit router: http.Router<Text>) {
@@ -48,7 +49,14 @@ fn deliver(caller: SignedIn<Text>, request: Request, new: NewDelivery) -> Respon
   })
 }
 
-fn take_back(caller: SignedIn<Text>, request: Request, id: Str) -> Response {
+fn take_back(
+  caller: SignedIn<Text>,
+  request: Request,
+  id: Str,
+  body: http.Body,
+  fields: http.Later<NoFields>,
+) -> Response {
+  bodies.check_empty(body, fields)
   database.write(request, caller, (state, tx) => {
     state.return_delivery(tx, id)
     http.json_of(200, find(state, caller, id))

@@ -6,6 +6,7 @@ import /src/model/grade { Grade }
 import /src/model/lot { Count }
 import /src/model/series { Series, Status }
 import /src/state { database, Label, Paging, SeriesReport, Trace }
+import ./bodies { NoFields }
 import ./replies { Page }
 
 pub fn add_routes(edit router: http.Router<Text>) {
@@ -48,10 +49,19 @@ fn list(caller: SignedIn<Text>, request: Request, id: Str, paging: Paging) -> Pa
   })
 }
 
-fn surrender(caller: SignedIn<Text>, request: Request, first: Int) -> Response {
+// A path that isn't a number gets 404, so it's read after the body.
+fn surrender(
+  caller: SignedIn<Text>,
+  request: Request,
+  first: http.Later<Int>,
+  body: http.Body,
+  fields: http.Later<NoFields>,
+) -> Response {
+  bodies.check_empty(body, fields)
+  number = first.read()
   database.write(request, caller, (state, tx) => {
-    state.surrender_labels(tx, first)
-    http.json_of(200, view(state.series_report(state.viewer(caller), first)))
+    state.surrender_labels(tx, number)
+    http.json_of(200, view(state.series_report(state.viewer(caller), number)))
   })
 }
 

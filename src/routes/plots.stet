@@ -6,6 +6,7 @@ import server/verbs { Verbs }
 import /src/model/grade { Grade }
 import /src/model/plot { Kind, MotherVines, Plot, Reference, Variety }
 import /src/state { database, Listing }
+import ./bodies { NoFields }
 import ./replies { Page }
 
 pub fn add_routes(edit router: http.Router<Text>) {
@@ -49,7 +50,14 @@ fn register(caller: Staff<Text>, request: Request, new: NewPlot) -> Response {
   })
 }
 
-fn remove(caller: Staff<Text>, request: Request, id: Str) -> Response {
+fn remove(
+  caller: Staff<Text>,
+  request: Request,
+  id: Str,
+  body: http.Body,
+  fields: http.Later<NoFields>,
+) -> Response {
+  bodies.check_empty(body, fields)
   database.write(request, caller, (state, tx) => {
     state.remove_plot(tx, id)
     http.empty(204)

@@ -65,7 +65,7 @@ pub fn State.count_survivors(edit self, tx: Tx, id: Str, survivors: Tally) {
 
   if survivors < batch.labeled {
     fail error.conflict(
-      "{batch.labeled} labels are out, so surrender some first",
+      "the batch has {batch.labeled} labels, and each needs a surviving vine",
       code: "fewer_than_labeled",
     )
   }
