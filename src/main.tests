@@ -504,6 +504,60 @@ test "a positive test withdraws the labels that are already out" {
   })
 }
 
+// ## Label numbers after a restore
+
+fn stop() {
+  scenarios.send_sigterm()
+  scenarios.wait_for(minute, () => not scenarios.program_is_running())
+}
+
+fn saved_files() -> Map<Text, List<u8>> { scenarios.main_host().edit_disk(disk => disk.files) }
+
+test "after a restore, LABELS_FROM keeps a printed label from passing for another" {
+  with_server(() => {
+    office = open_office()
+    Nursery { grower: ann, roots, .. } = office.open_labeled_nursery("ann")
+    merlot = office.open_nursery_for(ann, "M", "base").batch
+    scions = created(harvest(ann, office.sound_plot("ann", "S1", variety: "Syrah"), 100))
+    syrah = created(graft(ann, scions, roots, 40))
+    expect survive(ann, syrah, 40).status() == 200
+
+    stop()
+    backup = saved_files()
+    start([])
+    expect issue(office.certifier, merlot, 40).int_at("first") == 41
+    stop()
+    scenarios.main_host().edit_disk(disk => { disk.files = backup })
+    start(["LABELS_FROM=1001"])
+
+    labels = issue(office.certifier, syrah, 40)
+    expect (labels.int_at("first"), labels.int_at("last")) == (1001, 1040)
+    expect label_status(40) == "valid"
+    for skipped in [41, 1000] {
+      expect anonymous().get("/labels/{skipped}").status() == 404
+      expect ann.get("/labels/{skipped}/trace").status() == 404
+    }
+
+    expect deliver(ann, 41, 50).status() == 404
+    expect refusal(deliver(ann, 40, 1001)) == "409 not_one_series"
+    expect deliver(ann, 1001, 1010).status() == 201
+
+    start(["LABELS_FROM=5"])
+    expect issue(office.certifier, merlot, 40).int_at("first") == 1041
+  })
+}
+
+test "a bad LABELS_FROM stops the start, before the data is touched" {
+  scenarios.run(main, autostart: false, settings: scene.server_settings, () => {
+    value = each("0", "abc", "-1", "1000000000001", "1.5", "")
+    before = saved_files()
+    server = scenarios.start_command("PORT=8090 DATA=data LABELS_FROM={value}")
+    expect server.wait_for_exit(minute) == 2
+    expect server.stderr().contains("LABELS_FROM")
+    expect saved_files() == before
+  })
+}
+
 // ## Orders
 
 test "a downgrade withdraws higher labels, which count until they're surrendered" {
