@@ -547,6 +547,42 @@ test "after a restore, LABELS_FROM keeps a printed label from passing for anothe
   })
 }
 
+// What the server is restarted with. `near` is that far from the highest label that was printed.
+type Nearby = Int where -3 <= it <= 3
+type LabelsFrom = lowest | near(Nearby) | far | highest
+type Restarts = List<LabelsFrom> where it.size <= 5
+
+test "each series starts at LABELS_FROM or just after the last, and skipped numbers are no labels" (
+  restarts: Restarts,
+) {
+  with_server(() => {
+    office = open_office()
+    batch = office.open_nursery("ann").batch
+    var printed = List<Int>()
+    for restart in restarts {
+      highest = printed.last() else 0
+      from = match restart {
+        :lowest => 1
+        :near(offset) => (highest + offset).clamp(1, 1_000_000_000_000)
+        :far => 1 << 32
+        :highest => 1_000_000_000_000
+      }
+
+      start(["LABELS_FROM={from}"])
+      first = max(from, highest + 1)
+      for at in [first, first + 2] {
+        expect issue(office.certifier, batch, 2).int_at("first") == at
+        printed.extend([at, at + 1])
+      }
+    }
+
+    for number in printed.flat_map(label => [label - 1, label, label + 1]) {
+      expect anonymous().get("/labels/{number}").status()
+        == if printed.has(number) { 200 } else { 404 }
+    }
+  })
+}
+
 test "a bad LABELS_FROM stops the start, before the data is touched" {
   scenarios.run(main, autostart: false, settings: scene.server_settings, () => {
     value = each("0", "abc", "-1", "1000000000001", "1.5", "")
