@@ -7,7 +7,7 @@
 1. A batch never ranks above its lowest-graded ingredient, however often the cuttings were sold or mixed.
 2. Every cutting comes from an inspected plot, and no harvest is accepted beyond what that plot could plausibly yield.
 3. Each graft uses exactly one cutting of each kind, and no cutting is used twice.
-4. Labels never outnumber surviving vines, and no number is issued twice.
+4. Labels never outnumber surviving vines, and no number is issued twice. After a restore, that relies on the operator setting `LABELS_FROM`.
 5. Nobody certifies a batch whose mother plot they own or inspected.
 6. A certifier's order is lifted only by what it asked for or on appeal, and nobody hears an appeal against their own order.
 7. Nobody else spends my cuttings, and other growers can't see my records.

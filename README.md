@@ -35,6 +35,12 @@ api $cleo POST /batches/$batch/series '{"grade": "certified", "count": 3200}'
 curl -s 127.0.0.1:8080/labels/3200
 ```
 
+### After restoring a backup
+
+**Set `LABELS_FROM` above every label number that has been printed,** before you start the server on restored data. A backup knows nothing of the labels that were issued after it, so their numbers would otherwise go to other vines.
+
+`LABELS_FROM` is from 1, the default, to 1,000,000,000,000. A new series starts there, or just after the highest label on record, whichever is higher. Skipped numbers are no labels, and get 404. The setting isn't saved, so keep it at least until a new series has been issued. Any other value, even an empty one, stops the start with a message, before the data is touched.
+
 ## Grades
 
 From the lowest, they're `unfit` (no labels), `standard`, `certified`, `base` and `initial`. A season runs from 1 April to 31 March, in UTC. The cuttings that a plot bore in one season, which are an *origin*, get the lowest of these limits:
@@ -169,7 +175,7 @@ Cuttings:
 Labels and deliveries:
 
 - No label is issued above the grade of any of its batch's origins, above a standing downgrade, or while a retest is awaited.
-- A batch's labels, less those surrendered, never outnumber its declared survivors. No number is issued twice.
+- A batch's labels, less those surrendered, never outnumber its declared survivors. No number that's on record is issued twice. Numbers that a restore forgot are only safe below `LABELS_FROM`.
 - A surrender is never undone. Labels that are out still count against the survivors after their series is surrendered.
 - Only valid labels are delivered, by their grower and from one series. No label is ever out in two deliveries at once.
 - A delivery is never removed or edited, except that its grower may return it once.
@@ -191,6 +197,8 @@ Officials and dates:
 - A grower's lowering of their harvest, as far as the cuttings that they've used, whatever the date or the findings.
 
 Saving comes afterward. It isn't proved that no quota then gets in the way, and a full server may still answer 507, as described under Routes.
+
+A series that's issued starts at `LABELS_FROM`, or just after the last label if that's higher. Reading the setting is only tested.
 
 Any correction that's accepted saves the count that was sent, and moves `left` by the same amount. Sending the count that a harvest already has leaves the lot as it was. That a proper raise is accepted is only tested.
 

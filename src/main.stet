@@ -46,6 +46,7 @@ fn serve(store_options: saved_state.Options) {
   system.private_file_modes()  // so that this machine's other users can't read what it saves
   host = settings.host("HOST") else "127.0.0.1"
   port = settings.port("PORT") else 8080
+  numbering = labels.Numbering.from_settings()
   http_config = http.Config {
     max_body: 65_536,
     staff_role: state.registrar_role,
@@ -54,7 +55,7 @@ fn serve(store_options: saved_state.Options) {
 
   // Check the settings first, since opening the data may upgrade it, and that can't be undone.
   http_config.validate(host)
-  with saved_state.Store = database.open(store_options) {
+  with saved_state.Store = database.open(store_options), settings.Given = settings.give(numbering) {
     members.add_admin_from_env(
       "REGISTRAR_NAME",
       "REGISTRAR_PASSWORD",

@@ -407,6 +407,21 @@ test "labels are fresh, counted, impartial and earned" {
   }
 }
 
+test "a series may skip numbers, but can't share one with another" {
+  rule = "no label's number is issued twice"
+  expect broken_by(grafted(), "cleo", state => state.force_labels("cleo", first: 1001)) == ""
+  expect broken_by(labeled(), "cleo", state => state.force_labels("cleo", first: 8)) == rule
+  expect broken_by(grafted(), "cleo", state => {
+    state.force_labels("cleo", first: 1001)
+    state.last_label = 8
+  }) == rule
+
+  expect broken_by(grafted(), "cleo", state => {
+    state.force_labels("cleo", count: 5, first: 1)
+    state.force_labels("cleo", count: 3, first: 3)
+  }) == rule
+}
+
 test "a series changes only as its grower delivers or surrenders it" {
   rule = "a series changes only as its grower delivers or surrenders it"
   var before = grafted()

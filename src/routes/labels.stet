@@ -1,5 +1,6 @@
 // The routes for numbered labels.
 import json { Json }
+import settings
 import server/http { Anyone, Created, Reply, Request, Response, SignedIn }
 import server/verbs { Verbs }
 import /src/model/grade { Grade }
@@ -33,11 +34,21 @@ fn view(report: SeriesReport) -> SeriesView {
   SeriesView { first, last: first + count - 1, grade, status, delivered, certifier, at }
 }
 
+// No new series starts below `from`, which lets an operator skip numbers that a restore forgot.
+pub data Numbering { from: Int }
+
+pub fn Numbering.from_settings() -> Numbering {
+  // `settings` takes an empty value for none, which after a restore would reuse printed numbers.
+  if Env.get("LABELS_FROM") == "" { fail settings.invalid("LABELS_FROM", "can't be empty") }
+  Numbering { from: settings.int("LABELS_FROM", 1, 1_000_000_000_000) else 1 }
+}
+
 data NewSeries is Json { grade: Grade, count: Count }
 
 fn issue(caller: SignedIn<Text>, request: Request, id: Str, new: NewSeries) -> Response {
+  labels_from = settings.Given<Numbering>.get().from
   database.write(request, caller, (state, tx) => {
-    first = state.issue_labels(tx, id, new.grade, new.count)
+    first = state.issue_labels(tx, id, new.grade, new.count, labels_from)
     Created(view(state.series_report(state.viewer(caller), first))).respond()
   })
 }

@@ -12,7 +12,20 @@ SeriesIndexes is store.Indexes<Int, Series> {
 
 // The certifier names the grade, so that they never sign for one that changed after they looked.
 // Returns the first label's number.
-pub fn State.issue_labels(edit self, tx: Tx, id: Str, grade: Grade, count: Count) -> Int {
+pub fn State.issue_labels(
+  edit self,
+  tx: Tx,
+  id: Str,
+  grade: Grade,
+  count: Count,
+  labels_from: Int,
+) -> Int {
+  claim if succeeds {
+    result == max(labels_from, old @last_label + 1)
+      and @series.row(result)?.count == count
+      and @last_label == result + count - 1
+  }
+
   batch = @batch_to_certify(tx, id)
   if @awaits_retest(batch) {
     fail error.conflict("the batch awaits a retest", code: "awaits_retest")
@@ -29,9 +42,9 @@ pub fn State.issue_labels(edit self, tx: Tx, id: Str, grade: Grade, count: Count
     fail error.conflict("{unlabeled} surviving vines have no label", code: "not_enough_survivors")
   }
 
-  first = @last_label + 1
+  first = max(labels_from, @last_label + 1)
   @series.insert(first, Series { batch: id, count, grade, certifier: tx.user_id, at: tx.now })
-  @last_label += count
+  @last_label = first + count - 1
   @batches.put(id, Batch { ..batch, labeled: batch.labeled + count })
   first
 }

@@ -545,8 +545,15 @@ fn grafts_keep_varieties(before: State, after: State) -> Bool {
 fn numbers_are_fresh(before: State, after: State) -> Bool {
   after.last_label >= before.last_label
     and after.series.all_changes(before.series, (first, was, now) => match (was, now) {
-      (none, some(series)) =>
-        first == before.last_label + 1 and after.last_label == before.last_label + series.count
+      (none, some(series)) => {
+        is_only_new_series = after.series.all_changes(
+          before.series,
+          (other, earlier, _) => other == first or earlier is not none,
+        )
+        first > before.last_label
+          and after.last_label - first == series.count - 1
+          and is_only_new_series
+      }
       else => true
     })
 }
