@@ -18,8 +18,8 @@ MOST = 100_000_000
 slowest = {}
 
 
-def start():
-    settings = dict(os.environ, REGISTRAR_NAME="registrar", REGISTRAR_PASSWORD=PASSWORD)
+def start(**more):
+    settings = dict(os.environ, REGISTRAR_NAME="registrar", REGISTRAR_PASSWORD=PASSWORD, **more)
     with open("server.log", "a") as log:
         server = subprocess.Popen([os.environ["PROGRAM"]], env=settings, stdout=subprocess.PIPE, stderr=log)
     assert server.stdout.readline(), "the server didn't start"
@@ -65,7 +65,7 @@ def harvest(registrar, inspector, grower, number, kind):
 
 
 def certify_largest_batch():
-    """Returns the grower's token and the batch's path."""
+    """Returns the grower's token, the certifier's and the batch's path."""
     registrar = call(None, "POST", "/login", {"name": "registrar", "password": PASSWORD}, 200)["token"]
     ann, ines = join(registrar, "ann"), join(registrar, "ines", inspector=True)
     cleo, dan = join(registrar, "cleo", certifier=True), join(registrar, "dan", certifier=True)
@@ -91,7 +91,7 @@ def certify_largest_batch():
         call(ann, "POST", f"{path}/orders/{number}/appeal", {"grounds": REMARK})
         call(dan, "POST", f"{path}/orders/{number}/ruling", {"verdict": "overturned", "reason": REMARK})
     assert call(cleo, "POST", path + "/series", {"grade": "base", "count": MOST})["last"] == MOST
-    return ann, path
+    return ann, cleo, path
 
 
 def correct_largest_harvest(ann):
@@ -118,7 +118,7 @@ def deliver_all_but_one(ann):
 
 server = start()
 try:
-    ann, path = certify_largest_batch()
+    ann, cleo, path = certify_largest_batch()
     deliver_all_but_one(ann)
     lot_path = correct_largest_harvest(ann)
     saved, saved_lot = call(ann, "GET", path, status=200), call(ann, "GET", lot_path, status=200)
@@ -133,6 +133,15 @@ try:
     page = call(ann, "GET", "/deliveries?limit=200&plot=" + saved["origins"][-1]["plot"], status=200)
     assert [item["status"] for item in page["items"]] == ["returned"] + ["valid"] * 199
     assert call(ann, "GET", "/labels/2/trace", status=200)["delivery"] == page["items"][1]["id"]
+
+    # The one vine that wasn't delivered gets the highest first label, and then the one after it.
+    for more, first in [({"LABELS_FROM": str(10**12)}, 10**12), ({}, 10**12 + 1)]:
+        server.kill()
+        server.wait()
+        server = start(**more)
+        assert call(cleo, "POST", path + "/series", {"grade": "base", "count": 1})["first"] == first
+        assert call(None, "GET", f"/labels/{first}", status=200)["status"] == "valid"
+        call(ann, "POST", f"/series/{first}/surrender", status=200)
     server.terminate()
     assert server.wait(30) == 0, "the server didn't stop cleanly"
 finally:
