@@ -1,7 +1,7 @@
 # Notes
 
 ## Open questions about the spec
-- Should a harvest's count be raised once its season has ended? That would put cuttings that are declared today into an earlier season, at that season's grade, so rule 9 refuses it. A harvest of late March that's counted in April can then only go down, and a correction that goes too low after 31 March can't be undone.
+None.
 
 ## Rules that must always hold
 1. A batch never ranks above its lowest-graded ingredient, however often the cuttings were sold or mixed.
@@ -13,7 +13,7 @@
 7. Nobody else spends my cuttings, and other growers can't see my records.
 8. A buyer is told the varieties of the mother plots, and gets just the cuttings that they asked for.
 9. Whatever is declared or found is dated by the server's clock, so nothing can be backdated into another season. The only exception is a visit during April that corrects the ended season's.
-10. However long a plot's or a batch's history is, an official's finding, downgrade or retest is still accepted.
+10. However long a plot's or a batch's history is, an official's finding, downgrade or retest is still accepted. The exception is a full server, whose reserve is too small for a very long history, such as hundreds of long findings. That gets 507.
 11. Nobody with a stake in a plot can record a finding that improves its cuttings' grades or makes a label valid.
 12. No expired cutting is ever grafted, however it was sold or mixed.
 13. Only members admitted at the time declare purchases.
@@ -28,9 +28,10 @@
 
 ## Other rules
 - A finding is never edited or removed. A new one corrects it.
-- A plot never changes hands. A registrar may remove one only before its first finding.
+- A plot never changes hands. A registrar may remove one only before its first finding, so one that was registered to the wrong owner can't be put right after that.
 - An account can't be deleted, since the register has to say who did what.
 - A pending purchase reserves nothing. The seller's stock is looked at when they confirm it.
+- A pending purchase shows no variety, grade or `use_by`. The buyer only sees those in their new lot, when the sale is final.
 - An admitted member who has a lot's id may ask to buy from it, and so learns that it exists and who owns it.
 - A lot that's used up or expired still admits its owner as a buyer.
 - A bundle's parts may differ in how their variety is typed, and it takes the first part's spelling.
@@ -43,7 +44,7 @@
 - A certifier can't take back their own order. The grower has to appeal.
 - One negative test clears all of that season's earlier positives for its disease, and all of those from the 720 hours before it, even if they were saved before that was the rule.
 - A count of survivors can be replaced at any time, by any number from the labels that haven't been handed back up to the grafts.
-- Plots' references are compared as they're spelled, so AB12 and AB0012 are two plots.
+- Plots' references are compared as they're spelled, so AB12 and AB0012 are two plots, each with its own yield.
 - Material doesn't step down a grade with each generation. A plot's grade is the grade that its cuttings may claim.
 - An office with one certifier can't settle an appeal.
 - Officials are trusted not to flood a plot or a batch. The registrar can dismiss one who does.

@@ -1,6 +1,6 @@
 # Grafted Vine Certification
 
-An HTTP service that certifies batches of grafted vines. It follows each batch's scions and rootstocks back through sales and mixed bundles to inspected mother plots, checks the quantities on the way, and works out the highest grade that the batch can claim. It records who received the labeled vines, so that a sick plot can be traced to them. [NOTES.md](NOTES.md) has the questions that the spec leaves open.
+An HTTP service that certifies batches of grafted vines. It follows each batch's scions and rootstocks back through sales and mixed bundles to inspected mother plots, checks the quantities on the way, and works out the highest grade that the batch can claim. It records who received the labeled vines, so that a sick plot can be traced to them. [NOTES.md](NOTES.md) has the rules that must always hold, and the choices that the spec left open.
 
 ## Running it
 
@@ -73,6 +73,8 @@ A harvest's owner can give it its true `count`. Its `left` and its season's tota
 
 A lower count is accepted in any season, even if the total is still past the yield. The origin then stays unfit until its total fits.
 
+**Growers: a harvest that's lowered after its season has ended can't be raised again,** even back to its first count. So check the count before you send it.
+
 ## Deliveries and recalls
 
 A delivery is a run of valid labels from one series, which are then *out*. Its `status` follows theirs, as `valid`, `suspended` or `withdrawn`, until it's `returned`. Each series and batch shows how many of its labels are out as `delivered`.
@@ -134,7 +136,7 @@ Once three quarters of the memory limit (`STET_MEMORY`) is in use, writes get 50
 
 ## Repeating a write
 
-A write to the register that repeats an `idempotency-key` header within a day gets the first reply, and isn't done again. It gets 409 `already_done` in place of that reply, and still isn't done again, if:
+A write to the register that repeats an `idempotency-key` header within a day gets the first reply, and isn't done again. After a day it's a new request. Within the day, it gets 409 `already_done` in place of that reply, and still isn't done again, if:
 
 - The reply was over 2,000 bytes, and memory was at least half full when it was made. A batch with 10 origins is that large.
 - The reply was over 1 MiB.

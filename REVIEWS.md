@@ -1,5 +1,7 @@
 # Reviews
 
+The bugs and questions below have all been dealt with or settled. README.md and NOTES.md say what holds today.
+
 ## 9 January 2027, at 1f83679
 
 **No bug found.** The gaps below are for the owner to decide.
