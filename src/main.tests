@@ -14,10 +14,10 @@ import ./slow_model {
   ModelSeries, ModelTest, ModelVisit, Stage, diseases, grade_names,
 }
 import ./scene {
-  Nursery, Office, admit, analyze, appeal, appoint, bundle, change_password, correct, correct_visit,
-  created, deliver, downgrade, graft, harvest, issue, label_status, log_in, open_office,
-  order_retest, part, refusal, return_to_office, rule, sell, series_statuses, sign_up, survive,
-  take_back, visit,
+  Nursery, Office, admit, analyze, appeal, appoint, ask_to_buy, bundle, cancel, change_password,
+  confirm, correct, created, deliver, downgrade, graft, harvest, issue, label_status, log_in,
+  open_office, order_retest, refusal, remove_plot, return_to_office, rule, sell, series_statuses,
+  sign_up, surrender, survive, take_back, visit,
 }
 
 with scenarios
@@ -71,7 +71,7 @@ test "the registrar can name anyone who was let in" (spelling: Spelling) {
     expect appoint(office.registrar, name.percent_encode(), true, false).status() == 200
     expect member.get("/appeals").status() == 200
     expect admit(office.registrar, name.percent_encode(), false).status() == 200
-    expect refusal(member.post("/purchases", part("missing", 1))) == "403 not_admitted"
+    expect refusal(ask_to_buy(member, "missing", 1)) == "403 not_admitted"
   })
 }
 
@@ -158,9 +158,9 @@ test "a plot is registered once, to a member" {
     expect office.register("nobody", "A2").status() == 400
     expect Office { ..office, registrar: ann }.register("ann", "A2").status() == 403
 
-    expect ann.delete("/plots/{id}").status() == 403
-    expect office.registrar.delete("/plots/{id}").status() == 204
-    expect office.registrar.delete("/plots/{id}").status() == 404
+    expect remove_plot(ann, id).status() == 403
+    expect remove_plot(office.registrar, id).status() == 204
+    expect remove_plot(office.registrar, id).status() == 404
     expect office.register("ines", "A1").status() == 201
   })
 }
@@ -205,7 +205,7 @@ test "an inspector records visits and tests on other people's plots" {
     expect findings.json_at("items.0.visit") == `{"grade":"certified","vines":8}`
     expect findings.json_at("items.1.health_test") == `{"disease":"leafroll","outcome":"positive"}`
     expect sign_up("bo").get("/plots/{id}/findings").status() == 404
-    expect refusal(office.registrar.delete("/plots/{id}")) == "409 inspected"
+    expect refusal(remove_plot(office.registrar, id)) == "409 inspected"
   })
 }
 
@@ -256,20 +256,20 @@ test "cuttings move, with their origins, once the seller confirms" {
     (office, ann) = (open_office(), sign_up("ann"))
     bo = office.add_buyer("bo")
     lot = created(harvest(ann, office.sound_plot("ann", "A1"), 100))
-    expect refusal(ann.post("/purchases", part(lot, 60))) == "409 own_lot"
-    purchase = "/purchases/{created(bo.post("/purchases", part(lot, 60)))}"
+    expect refusal(ask_to_buy(ann, lot, 60)) == "409 own_lot"
+    purchase = created(ask_to_buy(bo, lot, 60))
     expect ann.get("/purchases").text_at("items.0.status") == "pending"
     expect ann.get("/lots/{lot}").int_at("left") == 100
-    expect bo.post("{purchase}/confirm", "").status() == 403
-    expect office.certifier.post("{purchase}/confirm", "").status() == 404
-    expect sign_up("cy").get(purchase).status() == 404
+    expect confirm(bo, purchase).status() == 403
+    expect confirm(office.certifier, purchase).status() == 404
+    expect sign_up("cy").get("/purchases/{purchase}").status() == 404
 
-    bought = bo.get("/lots/{ann.post("{purchase}/confirm", "").text_at("new_lot")}")
+    bought = bo.get("/lots/{confirm(ann, purchase).text_at("new_lot")}")
     expect bought.int_at("left") == 60 and bought.text_at("origins.0.reference") == "A1"
     expect ann.get("/lots/{lot}").int_at("left") == 40
     expect bo.get("/lots/{lot}").status() == 404
-    expect refusal(ann.post("{purchase}/confirm", "")) == "409 settled"
-    expect refusal(bo.post("{purchase}/cancel", "")) == "409 settled"
+    expect refusal(confirm(ann, purchase)) == "409 settled"
+    expect refusal(cancel(bo, purchase)) == "409 settled"
   })
 }
 
@@ -277,7 +277,7 @@ test "a seller can find out who the buyer is" {
   with_server(() => {
     office = open_office()
     Nursery { grower: ann, scions, .. } = office.open_nursery("ann")
-    _ = created(office.add_buyer("bo").post("/purchases", part(scions, 1)))
+    _ = created(ask_to_buy(office.add_buyer("bo"), scions, 1))
     buyer = "/members/{ann.get("/purchases").text_at("items.0.buyer")}"
     expect ann.get(buyer).text_at("name") == "bo"
     expect anonymous().get(buyer).status() == 401
@@ -291,9 +291,9 @@ test "a seller can't confirm more than is left, and either side may cancel" {
     bo = office.add_buyer("bo")
     lot = created(harvest(ann, office.sound_plot("ann", "A1"), 100))
     for party in [ann, bo] {
-      purchase = "/purchases/{created(bo.post("/purchases", part(lot, 101)))}"
-      expect refusal(ann.post("{purchase}/confirm", "")) == "409 not_enough_cuttings"
-      expect party.post("{purchase}/cancel", "").text_at("status") == "canceled"
+      purchase = created(ask_to_buy(bo, lot, 101))
+      expect refusal(confirm(ann, purchase)) == "409 not_enough_cuttings"
+      expect cancel(party, purchase).text_at("status") == "canceled"
     }
 
     expect bo.get("/lots").int_at("items.size") == 0
@@ -304,23 +304,21 @@ test "a member declares purchases only while they're admitted" {
   with_server(() => {
     (office, bo) = (open_office(), sign_up("bo"))
     Nursery { grower: ann, scions, .. } = office.open_nursery("ann")
-    for lot in [scions, "missing"] {
-      expect refusal(bo.post("/purchases", part(lot, 1))) == "403 not_admitted"
-    }
+    for lot in [scions, "missing"] { expect refusal(ask_to_buy(bo, lot, 1)) == "403 not_admitted" }
 
     expect admit(office.certifier, "bo", true).status() == 403
     expect admit(office.registrar, "bo", true).status() == 200
-    expect bo.post("/purchases", part("missing", 1)).status() == 404
-    purchases = List.filled_by(2, _ => created(bo.post("/purchases", part(scions, 5))))
+    expect ask_to_buy(bo, "missing", 1).status() == 404
+    purchases = List.filled_by(2, _ => created(ask_to_buy(bo, scions, 5)))
 
     // Someone who's barred can still settle their purchases, and sell.
     expect admit(office.registrar, "bo", false).status() == 200
-    bought = ann.post("/purchases/{purchases[0]}/confirm", "").text_at("new_lot")
-    expect bo.post("/purchases/{purchases[1]}/cancel", "").status() == 200
+    bought = confirm(ann, purchases[0]).text_at("new_lot")
+    expect cancel(bo, purchases[1]).status() == 200
     _ = sell(bo, ann, bought, 1)
     expect bo.get("/lots/{bought}").int_at("left") == 4
     for lot in [scions, bought, "missing"] {
-      expect refusal(bo.post("/purchases", part(lot, 1))) == "403 not_admitted"
+      expect refusal(ask_to_buy(bo, lot, 1)) == "403 not_admitted"
     }
   })
 }
@@ -328,20 +326,20 @@ test "a member declares purchases only while they're admitted" {
 test "until a registrar says otherwise, a member is admitted while they own a plot or a lot" {
   with_server(() => {
     (office, cy) = (open_office(), sign_up("cy"))
-    wanted = part(office.open_nursery("ann").scions, 1)
+    scions = office.open_nursery("ann").scions
     plot = created(office.register("cy", "C1"))
-    purchase = created(cy.post("/purchases", wanted))
-    expect office.registrar.delete("/plots/{plot}").status() == 204
-    expect refusal(cy.post("/purchases", wanted)) == "403 not_admitted"
+    purchase = created(ask_to_buy(cy, scions, 1))
+    expect remove_plot(office.registrar, plot).status() == 204
+    expect refusal(ask_to_buy(cy, scions, 1)) == "403 not_admitted"
 
     // A lot does as well, even one that's used up.
     ann = log_in("ann")
-    _ = sell(cy, ann, ann.post("/purchases/{purchase}/confirm", "").text_at("new_lot"), 1)
-    expect cy.post("/purchases", wanted).status() == 201
+    _ = sell(cy, ann, confirm(ann, purchase).text_at("new_lot"), 1)
+    expect ask_to_buy(cy, scions, 1).status() == 201
 
     expect admit(office.registrar, "cy", false).status() == 200
     _ = created(office.register("cy", "C1"))
-    expect refusal(cy.post("/purchases", wanted)) == "403 not_admitted"
+    expect refusal(ask_to_buy(cy, scions, 1)) == "403 not_admitted"
   })
 }
 
@@ -426,9 +424,9 @@ test "labels are numbered in turn, and never outnumber the survivors" {
     expect issue(office.certifier, batch, 10).int_at("first") == 31
     expect refusal(survive(ann, batch, 39)) == "409 fewer_than_labeled"
 
-    expect office.certifier.post("/series/31/surrender", "").status() == 404
-    expect ann.post("/series/31/surrender", "").text_at("status") == "surrendered"
-    expect refusal(ann.post("/series/31/surrender", "")) == "409 surrendered"
+    expect surrender(office.certifier, 31).status() == 404
+    expect surrender(ann, 31).text_at("status") == "surrendered"
+    expect refusal(surrender(ann, 31)) == "409 surrendered"
     expect survive(ann, batch, 39).int_at("labeled") == 30
     expect issue(office.certifier, batch, 9).int_at("first") == 41
     expect ann.get("/batches/{batch}/series").int_at("items.size") == 3
@@ -608,7 +606,7 @@ test "a downgrade withdraws higher labels, which count until they're surrendered
       and lowered.text_at("orders.0.downgrade") == "standard"
     expect label_status(1) == "withdrawn"
     expect refusal(issue(office.certifier, batch, 1, "standard")) == "409 not_enough_survivors"
-    expect ann.post("/series/1/surrender", "").status() == 200
+    expect surrender(ann, 1).status() == 200
     expect refusal(issue(office.certifier, batch, 40, "base")) == "409 wrong_grade"
     expect issue(office.certifier, batch, 40, "standard").text_at("status") == "valid"
   })
@@ -641,7 +639,7 @@ test "a batch's list of series gives each the status that its labels have" {
     office = open_office()
     Nursery { grower: ann, root_plot, batch, .. } = office.open_nursery("ann")
     for _ in 0..2 { expect issue(office.certifier, batch, 10).status() == 201 }
-    expect ann.post("/series/1/surrender", "").status() == 200
+    expect surrender(ann, 1).status() == 200
     expect downgrade(office.certifier, batch, "certified").status() == 201
     expect issue(office.certifier, batch, 10, "certified").status() == 201
     expect series_statuses(ann, batch) == ["surrendered", "withdrawn", "valid"]
@@ -800,7 +798,7 @@ fn expect_stake(inspector: TestClient, plot: Str) {
 test "an inspector who grafted a plot's cuttings can condemn it, but can't clear it" {
   with_server(() => {
     office = open_office()
-    ivo = office.add_dual_official("ivo")
+    ivo = office.add_certifier("ivo", also_inspects: true)
     expect admit(office.registrar, "ivo", true).status() == 200
     Nursery { grower: ann, scion_plot, scions, roots, .. } = office.open_nursery("ann")
     batch = created(graft(ivo, sell(ann, ivo, scions, 50), sell(ann, ivo, roots, 50), 50))
@@ -821,7 +819,7 @@ test "an inspector who grafted a plot's cuttings can condemn it, but can't clear
 test "an inspector who labeled a batch can't clear its plots, even once the labels are back" {
   with_server(() => {
     office = open_office()
-    ivo = office.add_dual_official("ivo")
+    ivo = office.add_certifier("ivo", also_inspects: true)
     Nursery { grower: ann, scion_plot, root_plot, batch, .. } = office.open_nursery("ann")
     expect issue(ivo, batch, 40).status() == 201
     expect analyze(office.inspector, scion_plot, "fanleaf", "positive").status() == 201
@@ -829,7 +827,7 @@ test "an inspector who labeled a batch can't clear its plots, even once the labe
     expect_stake(ivo, scion_plot)
     expect label_status(1) == "withdrawn"
     expect visit(ivo, office.sound_plot("ann", "ANN3")).status() == 201
-    expect ann.post("/series/1/surrender", "").status() == 200
+    expect surrender(ann, 1).status() == 200
     expect_stake(ivo, root_plot)
   })
 }
@@ -837,7 +835,10 @@ test "an inspector who labeled a batch can't clear its plots, even once the labe
 test "an order or a ruling is a lasting stake in each of the batch's plots" {
   with_server(() => {
     office = open_office()
-    (ivo, jo) = (office.add_dual_official("ivo"), office.add_dual_official("jo"))
+    (ivo, jo) = (
+      office.add_certifier("ivo", also_inspects: true),
+      office.add_certifier("jo", also_inspects: true),
+    )
     Nursery { grower: ann, scion_plot, root_plot, batch, .. } = office.open_nursery("ann")
     given = if each(true, false) {
       downgrade(ivo, batch, "standard")
@@ -859,14 +860,14 @@ test "an order or a ruling is a lasting stake in each of the batch's plots" {
 test "a purchase is a stake once it's confirmed, and earlier findings still count" {
   with_server(() => {
     office = open_office()
-    ivo = office.add_dual_official("ivo")
+    ivo = office.add_certifier("ivo", also_inspects: true)
     expect admit(office.registrar, "ivo", true).status() == 200
     Nursery { grower: ann, scion_plot, scions, .. } = office.open_nursery("ann")
-    purchases = List.filled_by(2, _ => created(ivo.post("/purchases", part(scions, 10))))
-    expect ann.post("/purchases/{purchases[0]}/cancel", "").status() == 200
+    purchases = List.filled_by(2, _ => created(ask_to_buy(ivo, scions, 10)))
+    expect cancel(ann, purchases[0]).status() == 200
     expect visit(ivo, scion_plot, "certified").status() == 201
 
-    bought = ann.post("/purchases/{purchases[1]}/confirm", "").text_at("new_lot")
+    bought = confirm(ann, purchases[1]).text_at("new_lot")
     expect_stake(ivo, scion_plot)
     expect ivo.get("/lots/{bought}").text_at("grade") == "certified"
   })
@@ -893,10 +894,8 @@ test "each record shows the day on which it was made" {
     _ = next_day("at", () => visit(office.inspector, scion_plot))
     _ = next_day("at", () => analyze(office.inspector, scion_plot, "fanleaf", "negative"))
     lot = created(next_day("at", () => harvest(ann, scion_plot, 10)))
-    purchase = created(next_day("at", () => bo.post("/purchases", part(lot, 1))))
-    _ = next_day("at", () => {
-      bo.get("/lots/{ann.post("/purchases/{purchase}/confirm", "").text_at("new_lot")}")
-    })
+    purchase = created(next_day("at", () => ask_to_buy(bo, lot, 1)))
+    _ = next_day("at", () => { bo.get("/lots/{confirm(ann, purchase).text_at("new_lot")}") })
 
     mixed = created(next_day("at", () => bundle(ann, [(scions, 1), (lot, 1)])))
     batch = created(next_day("at", () => graft(ann, mixed, roots, 2)))
@@ -1010,7 +1009,7 @@ test "cuttings can be grafted, bundled and sold through 30 September, and no lat
     bo = office.add_buyer("bo")
     mixed = created(bundle(ann, [(new_scions, 10), (nursery.scions, 10)]))
     resold = sell(bo, ann, sell(ann, bo, mixed, 5), 5)
-    purchase = created(bo.post("/purchases", part(nursery.scions, 5)))
+    purchase = created(ask_to_buy(bo, nursery.scions, 5))
     batch = created(graft(ann, mixed, new_roots, 5))
 
     wait(minute)
@@ -1019,7 +1018,7 @@ test "cuttings can be grafted, bundled and sold through 30 September, and no lat
       graft(ann, resold, new_roots, 5),
       graft(ann, new_scions, nursery.roots, 5),
       bundle(ann, [(new_scions, 5), (nursery.scions, 5)]),
-      ann.post("/purchases/{purchase}/confirm", ""),
+      confirm(ann, purchase),
     ] {
       expect refusal(reply) == "409 expired"
     }
@@ -1044,10 +1043,10 @@ test "an expired lot keeps its grade, can be asked for, and is as hidden as any 
       expect bundle(grower, [(scions, 1), (bos_scions, 1)]).status() == 404
     }
 
-    purchase = "/purchases/{created(bo.post("/purchases", part(scions, 1)))}"
-    expect bo.post("{purchase}/confirm", "").status() == 403
-    expect office.certifier.post("{purchase}/confirm", "").status() == 404
-    expect bo.post("{purchase}/cancel", "").status() == 200
+    purchase = created(ask_to_buy(bo, scions, 1))
+    expect confirm(bo, purchase).status() == 403
+    expect confirm(office.certifier, purchase).status() == 404
+    expect cancel(bo, purchase).status() == 200
   })
 }
 
@@ -1090,7 +1089,7 @@ test "a visit in April can replace the ended season's, and leaves the new season
 
     wait_until("2027-04-02T12:00:00Z")
     (ines, ann) = (log_in("ines"), log_in("ann"))
-    corrected = correct_visit(ines, plot)
+    corrected = visit(ines, plot, corrects: true)
     expect corrected.status() == 201 and corrected.int_at("season") == 2026
     expect corrected.text_at("at").starts_with("2027-04-02T")
     expect label_status(1) == "valid"
@@ -1102,7 +1101,7 @@ test "a visit in April can replace the ended season's, and leaves the new season
 
     expect visit(ines, plot).status() == 201
     lot = created(harvest(ann, plot, 1000))
-    expect correct_visit(ines, plot, "standard", vines: 5).status() == 201
+    expect visit(ines, plot, "standard", vines: 5, corrects: true).status() == 201
     for _ in 0..2 {
       expect label_status(1) == "withdrawn"
       expect ann.get("/lots/{scions}").text_at("grade") == "standard"
@@ -1117,16 +1116,16 @@ test "a visit is corrected only during April" {
   with_server(() => {
     plot = open_office().open_nursery("ann").scion_plot
     wait_until("2027-03-31T23:59:00Z")
-    expect refusal(correct_visit(log_in("ines"), plot)) == "409 nothing_to_correct"
+    expect refusal(visit(log_in("ines"), plot, corrects: true)) == "409 nothing_to_correct"
     for moment in ["2027-04-01T00:00:00Z", "2027-04-30T23:59:00Z"] {
       wait_until(moment)
-      expect correct_visit(log_in("ines"), plot).int_at("season") == 2026
+      expect visit(log_in("ines"), plot, corrects: true).int_at("season") == 2026
     }
 
     // The corrections weren't visits of 2027, so a year later there's none to correct.
     for moment in ["2027-05-01T00:00:00Z", "2028-04-02T00:00:00Z"] {
       wait_until(moment)
-      expect refusal(correct_visit(log_in("ines"), plot)) == "409 nothing_to_correct"
+      expect refusal(visit(log_in("ines"), plot, corrects: true)) == "409 nothing_to_correct"
     }
   })
 }
@@ -1135,20 +1134,20 @@ test "a corrected visit needs one to replace, and an inspector with no stake in 
   with_server(() => {
     office = open_office()
     Nursery { scion_plot: plot, batch, .. } = office.open_nursery("ann")
-    expect issue(office.add_dual_official("ivo"), batch, 40).status() == 201
+    expect issue(office.add_certifier("ivo", also_inspects: true), batch, 40).status() == 201
     unvisited = created(office.register("ann", "A3"))
     expect analyze(office.inspector, unvisited, "fanleaf", "negative").status() == 201
     for moment in ["2027-03-31T12:00:00Z", "2027-04-02T12:00:00Z"] {
       wait_until(moment)
-      expect refusal(correct_visit(log_in("ines"), unvisited)) == "409 nothing_to_correct"
-      expect correct_visit(log_in("ines"), "missing").status() == 404
-      expect refusal(correct_visit(log_in("ivo"), plot)) == "403 conflict_of_interest"
-      expect refusal(correct_visit(log_in("ann"), plot)) == "403 forbidden"
+      expect refusal(visit(log_in("ines"), unvisited, corrects: true)) == "409 nothing_to_correct"
+      expect visit(log_in("ines"), "missing", corrects: true).status() == 404
+      expect refusal(visit(log_in("ivo"), plot, corrects: true)) == "403 conflict_of_interest"
+      expect refusal(visit(log_in("ann"), plot, corrects: true)) == "403 forbidden"
     }
 
     ines = log_in("ines")
-    expect correct_visit(ines, unvisited, corrects: false).int_at("season") == 2027
-    expect refusal(correct_visit(ines, unvisited)) == "409 nothing_to_correct"
+    expect visit(ines, unvisited, corrects: false).int_at("season") == 2027
+    expect refusal(visit(ines, unvisited, corrects: true)) == "409 nothing_to_correct"
   })
 }
 
@@ -1237,11 +1236,11 @@ test "a correction leaves what was sold, and a pending purchase stays pending" {
     Shed { office, ann, lot, .. } = open_shed(500)
     bo = office.add_buyer("bo")
     bought = "/lots/{sell(ann, bo, lot, 100)}"
-    purchase = "/purchases/{created(bo.post("/purchases", part(lot, 300)))}"
+    purchase = created(ask_to_buy(bo, lot, 300))
     expect figures(correct(ann, lot, 350)) == (350, 250, 500)
     expect bo.get(bought).int_at("count") == 100 and is_uncorrected(bo.get(bought))
-    expect bo.get(purchase).text_at("status") == "pending"
-    expect refusal(ann.post("{purchase}/confirm", "")) == "409 not_enough_cuttings"
+    expect bo.get("/purchases/{purchase}").text_at("status") == "pending"
+    expect refusal(confirm(ann, purchase)) == "409 not_enough_cuttings"
   })
 }
 
@@ -1392,7 +1391,7 @@ test "a label is delivered only once" {
 
     for (first, last) in [(1, 10), (21, 40)] { expect deliver(ann, first, last).status() == 201 }
     expect label_counts(ann, batch) == (40, 40)
-    expect refusal(ann.post("/series/1/surrender", "")) == "409 delivered"
+    expect refusal(surrender(ann, 1)) == "409 delivered"
     expect series_statuses(ann, batch) == ["valid"]
   })
 }
@@ -1455,10 +1454,10 @@ test "a surrender hands back only the labels that aren't out" {
     Nursery { grower: ann, batch, .. } = office.open_labeled_nursery("ann")
     id = created(deliver(ann, 1, 10))
     expect downgrade(office.certifier, batch, "standard").status() == 201
-    handed_back = ann.post("/series/1/surrender", "")
+    handed_back = surrender(ann, 1)
     expect handed_back.status() == 200
     expect (handed_back.text_at("status"), handed_back.int_at("delivered")) == ("surrendered", 10)
-    expect refusal(ann.post("/series/1/surrender", "")) == "409 surrendered"
+    expect refusal(surrender(ann, 1)) == "409 surrendered"
 
     expect ann.get("/deliveries/{id}").text_at("status") == "withdrawn"
     expect label_status(10) == "withdrawn"
@@ -1482,7 +1481,7 @@ test "a surrendered series' labels that are out go on following their batch" {
     office = open_office()
     Nursery { grower: ann, root_plot, batch, .. } = office.open_labeled_nursery("ann")
     sent = "/deliveries/{created(deliver(ann, 11, 20))}"
-    expect ann.post("/series/1/surrender", "").status() == 200
+    expect surrender(ann, 1).status() == 200
     expect refusal(deliver(ann, 21, 30)) == "409 not_valid"
     expect refusal(deliver(ann, 20, 30)) == "409 already_delivered"
 
@@ -1557,23 +1556,23 @@ test "asking for part of a surrender, a return, a sale or a removal changes noth
     expect label_counts(ann, batch) == (40, 10)
 
     bo = office.add_buyer("bo")
-    purchase = "/purchases/{created(bo.post("/purchases", part(scions, 50)))}"
-    expect ann.post("{purchase}/confirm", `{"count": 20}`).status() == 400
-    expect bo.post("{purchase}/cancel", `{"count": 20}`).status() == 400
-    expect bo.get(purchase).text_at("status") == "pending"
+    purchase = created(ask_to_buy(bo, scions, 50))
+    expect ann.post("/purchases/{purchase}/confirm", `{"count": 20}`).status() == 400
+    expect bo.post("/purchases/{purchase}/cancel", `{"count": 20}`).status() == 400
+    expect bo.get("/purchases/{purchase}").text_at("status") == "pending"
 
     plot = "/plots/{created(office.register("ann", "A3"))}"
     expect office.registrar.call("DELETE", plot, `{"vines": 5}`).status() == 400
     expect ann.get(plot).status() == 200
 
     nothing = each("", `{}`, "\{ }\n")
-    for path in ["{purchase}/confirm", "{sent}/return", "/series/1/surrender"] {
+    for path in ["/purchases/{purchase}/confirm", "{sent}/return", "/series/1/surrender"] {
       expect ann.post(path, nothing).status() == 200
       expect ann.post(path, nothing).status() == 409
       expect ann.post(path, `{"count": 20}`).status() == 400
     }
 
-    other = created(bo.post("/purchases", part(scions, 1)))
+    other = created(ask_to_buy(bo, scions, 1))
 
     // as curl -d sends it
     expect bo.post("/purchases/{other}/cancel", nothing, :form).status() == 200
@@ -1647,7 +1646,7 @@ test "a mistyped recall is refused, and doesn't look like an all-clear" {
 
     (unharvested, removed) =
       (created(office.register("ann", "A3")), created(office.register("ann", "A4")))
-    expect office.registrar.delete("/plots/{removed}").status() == 204
+    expect remove_plot(office.registrar, removed).status() == 204
     typed: List<Text> = [
       "ANN1",
       "{plot}%20",
@@ -1748,7 +1747,13 @@ fn Trial.inspect(edit self, at: Int) {
 
 fn Trial.reinspect(edit self, at: Int) {
   seen = ModelVisit { season: @model.season() - 1, grade: @rng.below(5), vines: @rng.below(12) }
-  reply = correct_visit(@office.inspector, @model.plots[at].id, grade_names[seen.grade], seen.vines)
+  reply = visit(
+    @office.inspector,
+    @model.plots[at].id,
+    grade_names[seen.grade],
+    seen.vines,
+    corrects: true,
+  )
   if not @model.may_correct_visit(at) {
     expect refusal(reply) == "409 nothing_to_correct"
     return
@@ -1824,14 +1829,14 @@ fn Trial.trade(edit self, at: Int) {
     @model.is_barred[1 - owner] = not admitted
   }
 
-  declared = @growers[1 - owner].post("/purchases", part(id, count))
+  declared = ask_to_buy(@growers[1 - owner], id, count)
   if @model.is_barred[1 - owner] {
     expect refusal(declared) == "403 not_admitted"
     return
   }
 
   purchase = created(declared)
-  reply = @growers[owner].post("/purchases/{purchase}/confirm", "")
+  reply = confirm(@growers[owner], purchase)
   if not accepted(reply, count <= left and @model.keeps(at)) { return }
   @model.lots[at].left -= count
   @model.lots.push(ModelLot {
@@ -1907,7 +1912,7 @@ fn Trial.surrender(edit self, at: Int) {
   if batch.series.is_empty() { return }
   which = @rng.below(batch.series.size)
   ModelSeries { first, count, is_surrendered, .. } = copy batch.series[which]
-  reply = @growers[batch.owner].post("/series/{first}/surrender", "")
+  reply = surrender(@growers[batch.owner], first)
   if accepted(reply, not is_surrendered and batch.out(first, count) < count) {
     batch.series[which].is_surrendered = true
   }
@@ -2202,13 +2207,9 @@ test "of a graft and a sale that want the same cuttings, only one gets them" {
     office = open_office()
     bo = office.add_buyer("bo")
     Nursery { grower: ann, scions, roots, .. } = office.open_nursery("ann")
-    purchase = created(bo.post("/purchases", part(scions, 30)))
+    purchase = created(ask_to_buy(bo, scions, 30))
     statuses = simulate(only: [], () => tasks.map_index(2, i => {
-      if i == 0 {
-        graft(ann, scions, roots, 30).status()
-      } else {
-        ann.post("/purchases/{purchase}/confirm", "").status()
-      }
+      if i == 0 { graft(ann, scions, roots, 30).status() } else { confirm(ann, purchase).status() }
     }))
 
     expect statuses == [201, 409] or statuses == [409, 200]
@@ -2302,10 +2303,10 @@ test "of two opposite rulings at once, the one that's accepted stands" {
 test "a purchase that races with a bar is either saved or refused, and none comes after it" {
   with_server(() => {
     office = open_office()
-    (bo, wanted) = (office.add_buyer("bo"), part(office.open_nursery("ann").scions, 1))
+    (bo, scions) = (office.add_buyer("bo"), office.open_nursery("ann").scions)
     statuses = simulate(only: [], () => tasks.map_index(3, i => {
       if i == 0 { expect admit(office.registrar, "bo", false).status() == 200 }
-      bo.post("/purchases", wanted).status()
+      ask_to_buy(bo, scions, 1).status()
     }))
 
     expect statuses[0] == 403 and statuses.all(status => status is 201 | 403)
@@ -2321,11 +2322,7 @@ test "of two deliveries that overlap, only one is accepted, and a surrender spar
       only: [],
       () => (
         tasks.map_index(2, i => deliver(ann, runs[i].0, runs[i].1)),
-        tasks.map_index(2, i => if i == 0 {
-          deliver(ann, 31, 40)
-        } else {
-          ann.post("/series/1/surrender", "")
-        }),
+        tasks.map_index(2, i => if i == 0 { deliver(ann, 31, 40) } else { surrender(ann, 1) }),
       ),
     )
 
@@ -2349,7 +2346,7 @@ test "of two returns and a surrender at once, one return counts, and every label
     Nursery { grower: ann, batch, .. } = open_office().open_labeled_nursery("ann")
     id = created(deliver(ann, 1, 10))
     statuses = simulate(only: [], () => tasks.map_index(3, i => {
-      if i < 2 { take_back(ann, id).status() } else { ann.post("/series/1/surrender", "").status() }
+      if i < 2 { take_back(ann, id).status() } else { surrender(ann, 1).status() }
     }))
 
     expect statuses == [200, 409, 200] or statuses == [409, 200, 200]
@@ -2358,20 +2355,20 @@ test "of two returns and a surrender at once, one return counts, and every label
   })
 }
 
-fn issue_once(by: TestClient, batch: Str, key: Int) -> Reply { issue(with_key(by, key), batch, 10) }
-
 // Each run has a different fault: a crash, a power loss, a full disk or a failed sync.
 test "whatever fails, issued labels are kept and a retry doesn't issue them twice" {
   set_time_limit(120s)
   with_server(() => {
     office = open_office()
     Nursery { grower: ann, batch, .. } = office.open_nursery("ann")
-    replies = simulate(() => tasks.map_index(2, i => issue_once(office.certifier, batch, i)))
+    replies =
+      simulate(() => tasks.map_index(2, i => issue(with_key(office.certifier, i), batch, 10)))
     for reply in replies {
       if reply.end is :status(201) { expect label_status(reply.int_at("last")) == "valid" }
     }
 
-    firsts = tasks.map_index(2, i => issue_once(office.certifier, batch, i).int_at("first"))
+    firsts =
+      tasks.map_index(2, i => issue(with_key(office.certifier, i), batch, 10).int_at("first"))
     expect firsts.sorted() == [1, 11]
     power_loss()
     start([])
@@ -2505,8 +2502,8 @@ fn set_up_customer(name: Str) -> Customer {
   expect correct(grower, scions, 110).status() == 200
   bought = sell(grower, partner, scions, 10)
   _ = created(bundle(grower, [(scions, 2), (sell(partner, grower, bought, 5), 2)]))
-  purchases = List.filled_by(3, _ => created(partner.post("/purchases", part(scions, 1))))
-  expect partner.post("/purchases/{purchases[0]}/cancel", "").status() == 200
+  purchases = List.filled_by(3, _ => created(ask_to_buy(partner, scions, 1)))
+  expect cancel(partner, purchases[0]).status() == 200
   labels = issue(office.certifier, batch, 2).int_at("first")
   sent = created(deliver(grower, labels, labels + 1, "{name}'s customer"))
   expect take_back(grower, sent).status() == 200
@@ -2519,13 +2516,11 @@ fn set_up_customer(name: Str) -> Customer {
   // Leave something for every write to act on, or the search spends long looking for it.
   for at in 0..3 {
     first = issue(office.certifier, batch, 1, "certified").int_at("first")
-    if at == 0 {
-      expect grower.post("/series/{first}/surrender", "").status() == 200
-    }
+    if at == 0 { expect surrender(grower, first).status() == 200 }
   }
 
   expect appeal(grower, batch, 1).status() == 201
-  expect office.registrar.delete("/plots/{created(office.register(name, "X"))}").status() == 204
+  expect remove_plot(office.registrar, created(office.register(name, "X"))).status() == 204
 
   // Send each value that a request can work with. Nothing can be downgraded to initial.
   finest = office.open_nursery_for(grower, "{name.upper_ascii()}F", "initial").batch
@@ -2656,14 +2651,14 @@ fn keeps_from_bo(
 
     ann = nursery.grower
     Nursery { grower: bo, scions: bos_scions, .. } = office.open_nursery("bo")
-    from_ann = created(bo.post("/purchases", part(nursery.scions, 50)))
-    from_bo = List.filled_by(2, _ => created(ann.post("/purchases", part(bos_scions, 1))))
+    from_ann = created(ask_to_buy(bo, nursery.scions, 50))
+    from_bo = List.filled_by(2, _ => created(ask_to_buy(ann, bos_scions, 1)))
     _ = worlds.secretly(owner: ann, outsiders: [bo, anonymous()], () => secret(office, nursery, cy))
 
-    expect bo.post("/purchases", part(nursery.scions, 50)).status() == 201
-    expect bo.post("/purchases/{from_ann}/confirm", "").status() == 403
-    expect bo.post("/purchases/{from_bo[0]}/confirm", "").status() == 200
-    expect anonymous().post("/purchases/{from_ann}/confirm", "").status() == 401
+    expect ask_to_buy(bo, nursery.scions, 50).status() == 201
+    expect confirm(bo, from_ann).status() == 403
+    expect confirm(bo, from_bo[0]).status() == 200
+    expect confirm(anonymous(), from_ann).status() == 401
     expect deliver(bo, 1, 10).status() == 404 and bo.get("/labels/1/trace").status() == 404
     expect change_password(bo, "a guess", "a new secret").status() == 403
     expect change_password(anonymous(), "a guess", "a new secret").status() == 401

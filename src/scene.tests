@@ -7,14 +7,12 @@ pub const server_settings: List<Text> = [
   "REGISTRAR_PASSWORD=registrar password",
 ]
 
-pub fn sign_up(name: Str) -> TestClient {
-  as_user(name).with_login(anonymous().post("/join", "name={name}&password={name}+password", :form))
+fn signed_in(path: Str, name: Str) -> TestClient {
+  as_user(name).with_login(anonymous().post(path, "name={name}&password={name}+password", :form))
 }
 
-pub fn log_in(name: Str) -> TestClient {
-  as_user(name)
-    .with_login(anonymous().post("/login", "name={name}&password={name}+password", :form))
-}
+pub fn sign_up(name: Str) -> TestClient { signed_in("/join", name) }
+pub fn log_in(name: Str) -> TestClient { signed_in("/login", name) }
 
 pub fn change_password(by: TestClient, old_password: Str, new_password: Str) -> Reply {
   body = json.object().put("old_password", old_password).put("new_password", new_password)
@@ -76,18 +74,18 @@ pub fn Office.register(
   @registrar.post("/plots", plot.finish())
 }
 
-pub fn visit(by: TestClient, plot: Str, grade: Str = "base", vines: Int = 10) -> Reply {
-  by.post("/plots/{plot}/visits", json.object().put("grade", grade).put("vines", vines).finish())
-}
+pub fn remove_plot(by: TestClient, plot: Str) -> Reply { by.delete("/plots/{plot}") }
 
-pub fn correct_visit(
+// `corrects` is left out of the request unless it's given.
+pub fn visit(
   by: TestClient,
   plot: Str,
   grade: Str = "base",
   vines: Int = 10,
-  corrects: Bool = true,
+  corrects: Bool? = none,
 ) -> Reply {
-  body = json.object().put("grade", grade).put("vines", vines).put("corrects", corrects)
+  var body = json.object().put("grade", grade).put("vines", vines)
+  if corrects is some(given) { body = body.put("corrects", given) }
   by.post("/plots/{plot}/visits", body.finish())
 }
 
@@ -114,7 +112,7 @@ pub fn Office.sound_plot(
   id
 }
 
-pub fn counted(count: Int) -> Text { json.object().put("count", count).finish() }
+fn counted(count: Int) -> Text { json.object().put("count", count).finish() }
 
 pub fn harvest(by: TestClient, plot: Str, count: Int) -> Reply {
   by.post("/plots/{plot}/harvests", counted(count))
@@ -124,9 +122,7 @@ pub fn correct(by: TestClient, lot: Str, count: Int) -> Reply {
   by.put("/lots/{lot}/count", counted(count))
 }
 
-pub fn part(lot: Str, count: Int) -> Text {
-  json.object().put("lot", lot).put("count", count).finish()
-}
+fn part(lot: Str, count: Int) -> Text { json.object().put("lot", lot).put("count", count).finish() }
 
 pub fn Office.add_buyer(self, name: Str) -> TestClient {
   client = sign_up(name)
@@ -134,10 +130,21 @@ pub fn Office.add_buyer(self, name: Str) -> TestClient {
   client
 }
 
+pub fn ask_to_buy(by: TestClient, lot: Str, count: Int) -> Reply {
+  by.post("/purchases", part(lot, count))
+}
+
+pub fn confirm(by: TestClient, purchase: Str) -> Reply {
+  by.post("/purchases/{purchase}/confirm", "")
+}
+
+pub fn cancel(by: TestClient, purchase: Str) -> Reply {
+  by.post("/purchases/{purchase}/cancel", "")
+}
+
 // Returns the id of the buyer's new lot.
 pub fn sell(seller: TestClient, buyer: TestClient, lot: Str, count: Int) -> Text {
-  id = created(buyer.post("/purchases", part(lot, count)))
-  seller.post("/purchases/{id}/confirm", "").text_at("new_lot")
+  confirm(seller, created(ask_to_buy(buyer, lot, count))).text_at("new_lot")
 }
 
 pub fn bundle(by: TestClient, parts: [(Text, Int)]) -> Reply {
@@ -157,6 +164,8 @@ pub fn survive(by: TestClient, batch: Str, count: Int) -> Reply {
 pub fn issue(by: TestClient, batch: Str, count: Int, grade: Str = "base") -> Reply {
   by.post("/batches/{batch}/series", json.object().put("grade", grade).put("count", count).finish())
 }
+
+pub fn surrender(by: TestClient, first: Int) -> Reply { by.post("/series/{first}/surrender", "") }
 
 pub fn label_status(number: Int) -> Text { anonymous().get("/labels/{number}").text_at("status") }
 
@@ -208,16 +217,9 @@ pub fn order_retest(by: TestClient, batch: Str, plot: Str, disease: Str = "fanle
   by.post("/batches/{batch}/retests", body.finish())
 }
 
-pub fn Office.add_certifier(self, name: Str) -> TestClient {
+pub fn Office.add_certifier(self, name: Str, also_inspects: Bool = false) -> TestClient {
   client = sign_up(name)
-  expect appoint(@registrar, name, inspector: false, certifier: true).status() == 200
-  client
-}
-
-// Signs up someone who is both an inspector and a certifier.
-pub fn Office.add_dual_official(self, name: Str) -> TestClient {
-  client = sign_up(name)
-  expect appoint(@registrar, name, inspector: true, certifier: true).status() == 200
+  expect appoint(@registrar, name, inspector: also_inspects, certifier: true).status() == 200
   client
 }
 
