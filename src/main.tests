@@ -2,27 +2,31 @@
 import json
 import random
 import tasks
-import time
 import server/access_test { Customer }
 import server/request_search
-import server/scenarios {
-  Reply, TestClient, anonymous, checkpoint, day, minute, power_loss, start, wait,
-}
+import server/scenarios { Reply, TestClient, anonymous, day, minute, power_loss, start, wait }
 import server/two_worlds
 import ./slow_model {
   Model, ModelBatch, ModelDelivery, ModelLot, ModelMeasure, ModelOrder, ModelOrigin, ModelPlot,
   ModelSeries, ModelTest, ModelVisit, Stage, diseases, grade_names,
 }
-import ./scene {
-  Nursery, Office, admit, analyze, appeal, appoint, ask_to_buy, bundle, cancel, change_password,
-  confirm, correct, created, deliver, downgrade, graft, harvest, issue, label_status, log_in,
-  open_office, order_retest, refusal, remove_plot, return_to_office, rule, sell, series_statuses,
-  sign_up, surrender, survive, take_back, visit,
+import ./scenes/helpers {
+  Nursery, Office, Shed, TwoHarvests, admit, analyze, appeal, appoint, ask_to_buy, bundle, cancel,
+  change_password, confirm, correct, created, deliver, downgrade, figures, graft, harvest,
+  harvest_twice, is_uncorrected, issue, label_counts, label_status, listed_ids, log_in, next_day,
+  only_page, open_office, open_shed, order_retest, refusal, remove_plot, return_to_office, rule,
+  sell, series_statuses, sign_up, surrender, survive, take_back, trace_body, visit, wait_until,
+  with_key,
 }
 
 with scenarios
 
-fn with_server(steps: fn()) { scenarios.run(main, settings: scene.server_settings, steps) }
+const server_settings: List<Text> = [
+  "REGISTRAR_NAME=registrar",
+  "REGISTRAR_PASSWORD=registrar password",
+]
+
+fn with_server(steps: fn()) { scenarios.run(main, settings: server_settings, steps) }
 
 test "only a registrar appoints officials" {
   with_server(() => {
@@ -582,7 +586,7 @@ test "each series starts at LABELS_FROM or just after the last, and skipped numb
 }
 
 test "a bad LABELS_FROM stops the start, before the data is touched" {
-  scenarios.run(main, autostart: false, settings: scene.server_settings, () => {
+  scenarios.run(main, autostart: false, settings: server_settings, () => {
     value = each("0", "abc", "-1", "1000000000001", "1.5", "")
     before = saved_files()
     server = scenarios.start_command("PORT=8090 DATA=data LABELS_FROM={value}")
@@ -874,16 +878,6 @@ test "a purchase is a stake once it's confirmed, and earlier findings still coun
 }
 
 // ## Dates and seasons
-// A scene starts on 1 March 2027, which is in the season of 2026.
-
-// Lets a day pass, and then expects the request's reply to show that day at `path`.
-fn next_day(path: Str, request: fn() -> Reply) -> Reply {
-  wait(day)
-  reply = request()
-  today = time.date(Moment.from_ms(checkpoint().at))
-  expect reply.text_at(path).starts_with("{today}T")
-  reply
-}
 
 test "each record shows the day on which it was made" {
   with_server(() => {
@@ -964,25 +958,6 @@ test "a bundle of one plot's harvests in two seasons has the grade of the worse 
     expect (mixed.int_at("origins.0.season"), mixed.text_at("origins.0.grade")) == (2026, earlier)
     expect (mixed.int_at("origins.1.season"), mixed.text_at("origins.1.grade")) == (2027, later)
   })
-}
-
-fn wait_until(moment: Str) {
-  until = time.parse(moment) else panic("that isn't a time")
-  wait(until - Moment.from_ms(checkpoint().at))
-}
-
-// Ann has her nursery's old lots, which were cut on 1 March 2027, and new ones from 1 April.
-data TwoHarvests { nursery: Nursery, new_scions: Text, new_roots: Text }
-
-fn harvest_twice() -> TwoHarvests {
-  nursery = open_office().open_nursery("ann")
-  wait_until("2027-04-01T00:00:00Z")
-  lots = [nursery.scion_plot, nursery.root_plot].map(plot => {
-    expect visit(log_in("ines"), plot).status() == 201
-    created(harvest(log_in("ann"), plot, 100))
-  })
-
-  TwoHarvests { nursery, new_scions: lots[0], new_roots: lots[1] }
 }
 
 test "a lot shows how long its oldest cuttings keep" {
@@ -1152,26 +1127,6 @@ test "a corrected visit needs one to replace, and an inspector with no stake in 
 }
 
 // ## Correcting a harvest
-
-// Ann has a base scion plot that can yield 1,000, a harvest from it, and 100 base rootstocks.
-data Shed { office: Office, ann: TestClient, plot: Text, lot: Text, roots: Text }
-
-fn open_shed(count: Int) -> Shed {
-  (office, ann) = (open_office(), sign_up("ann"))
-  roots = created(harvest(ann, office.sound_plot("ann", "A2", "rootstock", variety: "SO4"), 100))
-  plot = office.sound_plot("ann", "A1")
-  Shed { office, ann, plot, lot: created(harvest(ann, plot, count)), roots }
-}
-
-// A corrected lot's `count`, `left` and `declared`.
-fn figures(shown: Reply) -> (Int, Int, Int) {
-  expect shown.status() == 200
-  (shown.int_at("count"), shown.int_at("left"), shown.int_at("declared"))
-}
-
-fn is_uncorrected(shown: Reply) -> Bool {
-  shown.status() is 200 | 201 and not shown.contains("declared") and not shown.contains("corrected")
-}
 
 test "a harvest that's corrected down gives the season its room back" {
   with_server(() => {
@@ -1343,21 +1298,6 @@ test "a harvest is raised only in its own season, and lowered even once it has e
 }
 
 // ## Deliveries
-
-// The batch's `labeled` and `delivered`, which its grower's list has to agree with.
-fn label_counts(grower: TestClient, batch: Str) -> (Int, Int) {
-  (shown, listed) = (grower.get("/batches/{batch}"), grower.get("/batches"))
-  for field in ["labeled", "delivered"] {
-    expect listed.int_at("items.0.{field}") == shown.int_at(field)
-  }
-
-  (shown.int_at("labeled"), shown.int_at("delivered"))
-}
-
-fn trace_body(batch: Str, series: Int, delivery: Text?) -> Text {
-  body = json.object().put("batch", batch).put("series", series)
-  if delivery is some(id) { body.put("delivery", id).finish() } else { body.finish() }
-}
 
 test "a label is delivered only once" {
   with_server(() => {
@@ -1591,13 +1531,6 @@ test "a count of survivors that's too low is refused with no word of labels that
 }
 
 // ## Searching by plot
-
-// The ids on a list's first page, which has to be its only one.
-fn only_page(by: TestClient, list: Str) -> List<Text> {
-  page = by.get(list)
-  expect not page.contains(`"next"`)
-  List.filled_by(page.int_at("items.size"), at => page.text_at("items.{at}.id"))
-}
 
 test "a search by plot follows its cuttings through sales and bundles" {
   with_server(() => {
@@ -2378,10 +2311,6 @@ test "whatever fails, issued labels are kept and a retry doesn't issue them twic
 
 // ## Idempotency keys
 
-fn with_key(by: TestClient, key: Int) -> TestClient {
-  by.with_header("idempotency-key", "key-{key}")
-}
-
 test "a repeated negative test doesn't clear the positive one that came after it" {
   with_server(() => {
     office = open_office()
@@ -2420,7 +2349,7 @@ fn keeps_few_keys() -> u8 {
 }
 
 test "an official's act is saved once, whether or not its key can be kept" (acts: Acts) {
-  scenarios.run(keeps_few_keys, settings: scene.server_settings, () => {
+  scenarios.run(keeps_few_keys, settings: server_settings, () => {
     office = open_office()
     nursery = office.open_nursery("ann")
 
@@ -2451,7 +2380,7 @@ fn saves_small_changes() -> u8 {
 }
 
 test "an act that only fits in one change without its key is saved" {
-  scenarios.run(saves_small_changes, settings: scene.server_settings, () => {
+  scenarios.run(saves_small_changes, settings: server_settings, () => {
     office = open_office()
     batch = office.open_nursery("ann").batch
     var key = 0
@@ -2572,18 +2501,6 @@ test "each route keeps growers apart" {
     :shared("/labels/:number"),
     :shared_input("GET /members/:id", "id"),
   ])
-}
-
-// The ids in a list, read two at a time.
-fn listed_ids(by: TestClient, list: Str, all: Bool, filter: Str = "") -> List<Text> {
-  var ids = List<Text>(), from = ""
-  loop {
-    page = by.get("{list}?all={all}&limit=2&from={from}&{filter}")
-    for at in 0..page.int_at("items.size") { ids.push(page.text_at("items.{at}.id")) }
-    if not page.contains(`"next"`) { return ids }
-    expect page.int_at("items.size") == 2 or filter.contains("status=")
-    from = page.text_at("next")
-  }
 }
 
 test "only an official lists everyone's records" {
