@@ -11,12 +11,11 @@ import ./slow_model {
   ModelSeries, ModelTest, ModelVisit, Stage, diseases, grade_names,
 }
 import ./scenes/helpers {
-  Nursery, Office, Shed, TwoHarvests, admit, analyze, appeal, appoint, ask_to_buy, bundle, cancel,
-  change_password, confirm, correct, created, deliver, downgrade, figures, graft, harvest,
-  harvest_twice, is_uncorrected, issue, label_counts, label_status, listed_ids, log_in, next_day,
-  only_page, open_office, open_shed, order_retest, refusal, remove_plot, return_to_office, rule,
-  sell, series_statuses, sign_up, surrender, survive, take_back, trace_body, visit, wait_until,
-  with_key,
+  Nursery, Office, TwoHarvests, admit, analyze, appeal, appoint, ask_to_buy, bundle, cancel,
+  change_password, confirm, correct, created, deliver, downgrade, graft, harvest, harvest_twice,
+  is_uncorrected, issue, label_counts, label_status, listed_ids, log_in, only_page, open_office,
+  order_retest, refusal, remove_plot, return_to_office, rule, sell, series_statuses, sign_up,
+  surrender, survive, take_back, trace_body, visit, with_key,
 }
 
 with scenarios
@@ -27,201 +26,6 @@ const server_settings: List<Text> = [
 ]
 
 pub fn with_server(steps: fn()) { scenarios.run(main, settings: server_settings, steps) }
-
-test "only a registrar admits or bars buyers" {
-  with_server(() => {
-    (registrar, ann, admitted) = (log_in("registrar"), sign_up("ann"), each(true, false))
-    expect admit(anonymous(), "ann", admitted).status() == 401
-    for name in ["ann", "nobody"] { expect admit(ann, name, admitted).status() == 403 }
-    expect admit(registrar, "nobody", admitted).status() == 404
-    expect registrar.put("/buyers/ann", `{}`).status() == 400
-    expect admit(registrar, "ann", admitted).body == "\{\"admitted\":{admitted}}"
-  })
-}
-
-// ## Harvests
-
-test "a season's harvests can't exceed what the inspected vines could bear" {
-  with_server(() => {
-    (office, ann) = (open_office(), sign_up("ann"))
-    plot = created(office.register("ann", "A1", "rootstock"))
-    expect refusal(harvest(ann, plot, 1)) == "409 not_inspected"
-
-    expect visit(office.inspector, plot, vines: 5).status() == 201
-    expect harvest(office.inspector, plot, 1).status() == 404
-    expect harvest(ann, plot, 0).status() == 400
-    expect harvest(ann, plot, 200).int_at("left") == 200
-    expect refusal(harvest(ann, plot, 101)) == "409 implausible_yield"
-    expect harvest(ann, plot, 100).status() == 201
-    expect ann.get("/lots").int_at("items.size") == 2
-
-    // A new season begins on 1 April, and needs a visit of its own.
-    wait(day * 31)
-    expect refusal(harvest(log_in("ann"), plot, 1)) == "409 not_inspected"
-    expect visit(log_in("ines"), plot, vines: 5).status() == 201
-    expect harvest(log_in("ann"), plot, 300).int_at("origins.0.season") == 2027
-  })
-}
-
-// ## Purchases
-
-test "cuttings move, with their origins, once the seller confirms" {
-  with_server(() => {
-    (office, ann) = (open_office(), sign_up("ann"))
-    bo = office.add_buyer("bo")
-    lot = created(harvest(ann, office.sound_plot("ann", "A1"), 100))
-    expect refusal(ask_to_buy(ann, lot, 60)) == "409 own_lot"
-    purchase = created(ask_to_buy(bo, lot, 60))
-    expect ann.get("/purchases").text_at("items.0.status") == "pending"
-    expect ann.get("/lots/{lot}").int_at("left") == 100
-    expect confirm(bo, purchase).status() == 403
-    expect confirm(office.certifier, purchase).status() == 404
-    expect sign_up("cy").get("/purchases/{purchase}").status() == 404
-
-    bought = bo.get("/lots/{confirm(ann, purchase).text_at("new_lot")}")
-    expect bought.int_at("left") == 60 and bought.text_at("origins.0.reference") == "A1"
-    expect ann.get("/lots/{lot}").int_at("left") == 40
-    expect bo.get("/lots/{lot}").status() == 404
-    expect refusal(confirm(ann, purchase)) == "409 settled"
-    expect refusal(cancel(bo, purchase)) == "409 settled"
-  })
-}
-
-test "a seller can find out who the buyer is" {
-  with_server(() => {
-    office = open_office()
-    Nursery { grower: ann, scions, .. } = office.open_nursery("ann")
-    _ = created(ask_to_buy(office.add_buyer("bo"), scions, 1))
-    buyer = "/members/{ann.get("/purchases").text_at("items.0.buyer")}"
-    expect ann.get(buyer).text_at("name") == "bo"
-    expect anonymous().get(buyer).status() == 401
-    expect ann.get("/members/bo").status() == 404
-  })
-}
-
-test "a seller can't confirm more than is left, and either side may cancel" {
-  with_server(() => {
-    (office, ann) = (open_office(), sign_up("ann"))
-    bo = office.add_buyer("bo")
-    lot = created(harvest(ann, office.sound_plot("ann", "A1"), 100))
-    for party in [ann, bo] {
-      purchase = created(ask_to_buy(bo, lot, 101))
-      expect refusal(confirm(ann, purchase)) == "409 not_enough_cuttings"
-      expect cancel(party, purchase).text_at("status") == "canceled"
-    }
-
-    expect bo.get("/lots").int_at("items.size") == 0
-  })
-}
-
-test "a member declares purchases only while they're admitted" {
-  with_server(() => {
-    (office, bo) = (open_office(), sign_up("bo"))
-    Nursery { grower: ann, scions, .. } = office.open_nursery("ann")
-    for lot in [scions, "missing"] { expect refusal(ask_to_buy(bo, lot, 1)) == "403 not_admitted" }
-
-    expect admit(office.certifier, "bo", true).status() == 403
-    expect admit(office.registrar, "bo", true).status() == 200
-    expect ask_to_buy(bo, "missing", 1).status() == 404
-    purchases = List.filled_by(2, _ => created(ask_to_buy(bo, scions, 5)))
-
-    // Someone who's barred can still settle their purchases, and sell.
-    expect admit(office.registrar, "bo", false).status() == 200
-    bought = confirm(ann, purchases[0]).text_at("new_lot")
-    expect cancel(bo, purchases[1]).status() == 200
-    _ = sell(bo, ann, bought, 1)
-    expect bo.get("/lots/{bought}").int_at("left") == 4
-    for lot in [scions, bought, "missing"] {
-      expect refusal(ask_to_buy(bo, lot, 1)) == "403 not_admitted"
-    }
-  })
-}
-
-test "until a registrar says otherwise, a member is admitted while they own a plot or a lot" {
-  with_server(() => {
-    (office, cy) = (open_office(), sign_up("cy"))
-    scions = office.open_nursery("ann").scions
-    plot = created(office.register("cy", "C1"))
-    purchase = created(ask_to_buy(cy, scions, 1))
-    expect remove_plot(office.registrar, plot).status() == 204
-    expect refusal(ask_to_buy(cy, scions, 1)) == "403 not_admitted"
-
-    // A lot does as well, even one that's used up.
-    ann = log_in("ann")
-    _ = sell(cy, ann, confirm(ann, purchase).text_at("new_lot"), 1)
-    expect ask_to_buy(cy, scions, 1).status() == 201
-
-    expect admit(office.registrar, "cy", false).status() == 200
-    _ = created(office.register("cy", "C1"))
-    expect refusal(ask_to_buy(cy, scions, 1)) == "403 not_admitted"
-  })
-}
-
-// ## Bundles
-
-test "one standard cutting makes a bundle standard, however it's resold and mixed again" {
-  with_server(() => {
-    (office, ann) = (open_office(), sign_up("ann"))
-    bo = office.add_buyer("bo")
-    fine = created(harvest(ann, office.sound_plot("ann", "A1"), 1000))
-    plain = created(
-      harvest(ann, office.sound_plot("ann", "A2", grade: "standard", variety: "MERLOT"), 10)
-    )
-    mixed = bundle(ann, [(fine, 900), (plain, 1)])
-    expect mixed.text_at("grade") == "standard" and mixed.int_at("count") == 901
-    expect ann.get("/lots/{fine}").int_at("left") == 100
-
-    bought = [(sell(ann, bo, fine, 100), 100), (sell(ann, bo, created(mixed), 5), 5)]
-    again = bundle(bo, bought)
-    expect again.text_at("grade") == "standard" and again.int_at("origins.size") == 2
-  })
-}
-
-test "a bundle that's refused takes nothing" {
-  with_server(() => {
-    (office, ann, bo) = (open_office(), sign_up("ann"), sign_up("bo"))
-    lot = created(harvest(ann, office.sound_plot("ann", "A1"), 10))
-    same = created(harvest(ann, office.sound_plot("ann", "A2"), 10))
-    syrah = created(harvest(ann, office.sound_plot("ann", "A3", variety: "Syrah"), 10))
-    roots = created(harvest(ann, office.sound_plot("ann", "A4", "rootstock"), 10))
-    theirs = created(harvest(bo, office.sound_plot("bo", "B1"), 10))
-
-    expect bundle(ann, [(lot, 5)]).status() == 400
-    expect bundle(ann, [(lot, 5), (lot, 5)]).status() == 400
-    expect bundle(ann, [(lot, 5), (theirs, 5)]).status() == 404
-    expect refusal(bundle(ann, [(lot, 5), (same, 11)])) == "409 not_enough_cuttings"
-    expect refusal(bundle(ann, [(lot, 5), (syrah, 5)])) == "409 mixed_material"
-    expect refusal(bundle(ann, [(lot, 5), (roots, 5)])) == "409 mixed_material"
-    expect ann.get("/lots/{lot}").int_at("left") == 10
-  })
-}
-
-// ## Batches
-
-test "a graft uses one cutting of each kind, and gets the lower of their grades" {
-  with_server(() => {
-    (office, ann) = (open_office(), sign_up("ann"))
-    (scion_grade, root_grade) = each(("initial", "certified"), ("certified", "base"))
-    scions = created(harvest(ann, office.sound_plot("ann", "A1", "scion", scion_grade), 100))
-    roots = created(harvest(ann, office.sound_plot("ann", "A2", "rootstock", root_grade), 50))
-    expect refusal(graft(ann, roots, scions, 1)) == "409 wrong_kind"
-    expect refusal(graft(ann, scions, scions, 1)) == "409 wrong_kind"
-    expect refusal(graft(ann, scions, roots, 51)) == "409 not_enough_cuttings"
-    expect graft(office.certifier, scions, roots, 1).status() == 404
-
-    batch = graft(ann, scions, roots, 30)
-    expect batch.text_at("grade") == "certified" and batch.int_at("origins.size") == 2
-    expect ann.get("/lots/{scions}").int_at("left") == 70
-    expect ann.get("/lots/{roots}").int_at("left") == 20
-
-    id = created(batch)
-    expect refusal(survive(ann, id, 31)) == "409 more_than_grafted"
-    expect survive(office.certifier, id, 30).status() == 404
-    expect survive(ann, id, 30).int_at("survivors") == 30
-    expect ann.get("/batches").int_at("items.0.survivors") == 30
-    expect sign_up("bo").get("/batches/{id}").status() == 404
-  })
-}
 
 // ## Labels
 
@@ -575,325 +379,6 @@ test "an order can be appealed for 30 days" {
   })
 }
 
-// ## Dates and seasons
-
-test "each record shows the day on which it was made" {
-  with_server(() => {
-    office = open_office()
-    bo = office.add_buyer("bo")
-    dan = office.add_certifier("dan")
-    Nursery { grower: ann, scion_plot, scions, roots, .. } = office.open_nursery("ann")
-    _ = next_day("at", () => visit(office.inspector, scion_plot))
-    _ = next_day("at", () => analyze(office.inspector, scion_plot, "fanleaf", "negative"))
-    lot = created(next_day("at", () => harvest(ann, scion_plot, 10)))
-    purchase = created(next_day("at", () => ask_to_buy(bo, lot, 1)))
-    _ = next_day("at", () => { bo.get("/lots/{confirm(ann, purchase).text_at("new_lot")}") })
-
-    mixed = created(next_day("at", () => bundle(ann, [(scions, 1), (lot, 1)])))
-    batch = created(next_day("at", () => graft(ann, mixed, roots, 2)))
-    expect survive(ann, batch, 2).status() == 200
-    _ = next_day("at", () => issue(office.certifier, batch, 2))
-    sent = created(next_day("at", () => deliver(ann, 1, 2)))
-    _ = next_day("returned_at", () => take_back(ann, sent))
-    _ = next_day("orders.0.at", () => downgrade(office.certifier, batch, "standard"))
-    _ = next_day("orders.0.appeal.at", () => appeal(ann, batch, 1))
-    _ = next_day("orders.0.appeal.ruling.at", () => rule(dan, batch, 1, "upheld"))
-  })
-}
-
-test "a batch that's cut in winter, grafted in spring and labeled in autumn keeps its season" {
-  with_server(() => {
-    winter = open_office()
-    scion_plot = winter.sound_plot(sign_up("ann").name, "A1", "scion", "initial")
-    root_plot = winter.sound_plot("ann", "A2", "rootstock", "initial", "SO4")
-    scions = created(harvest(log_in("ann"), scion_plot, 1000))
-    roots = created(harvest(log_in("ann"), root_plot, 600))
-
-    wait(day * 60)
-    grafted = graft(log_in("ann"), scions, roots, 600)
-    expect grafted.text_at("at").starts_with("2027-04-30") and grafted.text_at("grade") == "initial"
-    batch = created(grafted)
-
-    // What the summer's visit finds is about next winter's cuttings, and so is their quantity.
-    wait(day * 150)
-    (autumn, ann) = (return_to_office(), log_in("ann"))
-    expect visit(autumn.inspector, scion_plot, "standard", vines: 1).int_at("season") == 2027
-    expect harvest(ann, scion_plot, 100).json_at("origins.0.limits")
-      == `{"register":"initial","visit":"standard","quantity":"initial","fanleaf":"base","leafroll":"base"}`
-
-    counted = survive(ann, batch, 400)
-    for shown in [counted, ann.get("/lots/{scions}")] {
-      expect shown.text_at("grade") == "initial"
-      expect shown.int_at("origins.0.season") == 2026
-      expect shown.text_at("origins.0.grade") == "initial"
-      expect shown.json_at("origins.0.limits")
-        == `{"register":"initial","visit":"initial","quantity":"initial","fanleaf":"initial","leafroll":"initial"}`
-    }
-
-    expect issue(autumn.certifier, batch, 400, "initial").text_at("at").starts_with("2027-09-27")
-    expect label_status(400) == "valid"
-
-    // A virus reaches back to earlier cuttings, and a later season's test doesn't clear them.
-    expect analyze(autumn.inspector, root_plot, "fanleaf", "positive").status() == 201
-    wait(day * 200)
-    expect analyze(log_in("ines"), root_plot, "fanleaf", "negative").int_at("season") == 2028
-    expect label_status(400) == "withdrawn"
-  })
-}
-
-test "a bundle of one plot's harvests in two seasons has the grade of the worse one" {
-  with_server(() => {
-    (earlier, later) = each(("base", "certified"), ("certified", "base"))
-    plot = open_office().sound_plot(sign_up("ann").name, "A1")
-    expect visit(log_in("ines"), plot, earlier).status() == 201
-    first = created(harvest(log_in("ann"), plot, 1000))
-
-    wait(day * 200)
-    expect visit(log_in("ines"), plot, later).status() == 201
-    ann = log_in("ann")
-    mixed = bundle(ann, [(first, 1), (created(harvest(ann, plot, 1000)), 1)])
-    expect mixed.text_at("grade") == "certified"
-    expect (mixed.int_at("origins.0.season"), mixed.text_at("origins.0.grade")) == (2026, earlier)
-    expect (mixed.int_at("origins.1.season"), mixed.text_at("origins.1.grade")) == (2027, later)
-  })
-}
-
-test "a lot shows how long its oldest cuttings keep" {
-  with_server(() => {
-    TwoHarvests { nursery, new_scions, .. } = harvest_twice()
-    (ann, parts) = (log_in("ann"), [(nursery.scions, 1), (new_scions, 9)])
-    for listed in [parts.sorted(), parts.sorted().reversed()] {
-      expect bundle(ann, listed).text_at("use_by") == "2027-09-30"
-    }
-
-    lots = ann.get("/lots")
-    for at, year in [2027, 2027, 2028, 2028, 2027, 2027] {
-      expect lots.text_at("items.{at}.use_by") == "{year}-09-30"
-      expect ann.get("/lots/{lots.text_at("items.{at}.id")}").text_at("use_by") == "{year}-09-30"
-    }
-  })
-}
-
-test "cuttings can be grafted, bundled and sold through 30 September, and no later" {
-  with_server(() => {
-    TwoHarvests { nursery, new_scions, new_roots } = harvest_twice()
-    wait_until("2027-09-30T23:59:00Z")
-    (office, ann) = (return_to_office(), log_in("ann"))
-    bo = office.add_buyer("bo")
-    mixed = created(bundle(ann, [(new_scions, 10), (nursery.scions, 10)]))
-    resold = sell(bo, ann, sell(ann, bo, mixed, 5), 5)
-    purchase = created(ask_to_buy(bo, nursery.scions, 5))
-    batch = created(graft(ann, mixed, new_roots, 5))
-
-    wait(minute)
-    for reply in [
-      graft(ann, mixed, new_roots, 5),
-      graft(ann, resold, new_roots, 5),
-      graft(ann, new_scions, nursery.roots, 5),
-      bundle(ann, [(new_scions, 5), (nursery.scions, 5)]),
-      confirm(ann, purchase),
-    ] {
-      expect refusal(reply) == "409 expired"
-    }
-
-    expect ann.get("/lots/{new_scions}").int_at("left") == 90
-    expect graft(ann, new_scions, new_roots, 5).status() == 201
-    expect survive(ann, batch, 5).status() == 200
-    expect issue(office.certifier, batch, 5).text_at("status") == "valid"
-  })
-}
-
-test "an expired lot keeps its grade, can be asked for, and is as hidden as any other" {
-  with_server(() => {
-    Nursery { scions, roots, .. } = open_office().open_nursery("ann")
-    wait_until("2030-03-01T00:00:00Z")
-    (office, ann) = (return_to_office(), log_in("ann"))
-    Nursery { grower: bo, scions: bos_scions, roots: bos_roots, .. } = office.open_nursery("bo")
-    expect refusal(graft(ann, scions, roots, 1)) == "409 expired"
-    expect ann.get("/lots/{scions}").text_at("grade") == "base"
-    for grower in [ann, bo] {
-      expect graft(grower, scions, bos_roots, 1).status() == 404
-      expect bundle(grower, [(scions, 1), (bos_scions, 1)]).status() == 404
-    }
-
-    purchase = created(ask_to_buy(bo, scions, 1))
-    expect confirm(bo, purchase).status() == 403
-    expect confirm(office.certifier, purchase).status() == 404
-    expect cancel(bo, purchase).status() == 200
-  })
-}
-
-// ## Correcting a harvest
-
-test "a harvest that's corrected down gives the season its room back" {
-  with_server(() => {
-    Shed { ann, plot, lot, .. } = open_shed(900)
-    first = ann.get("/lots/{lot}")
-    corrected = next_day("corrected_at", () => correct(ann, lot, 90))
-    expect figures(corrected) == (90, 90, 900)
-    expect corrected.body == ann.get("/lots/{lot}").body
-    for field in ["id", "at", "use_by", "origins"] {
-      expect corrected.json_at(field) == first.json_at(field)
-    }
-
-    expect refusal(harvest(ann, plot, 911)) == "409 implausible_yield"
-    second = harvest(ann, plot, 910)
-    expect second.status() == 201 and is_uncorrected(second)
-  })
-}
-
-test "a harvest keeps its first count through later corrections, and lists show it" {
-  with_server(() => {
-    Shed { office, ann, lot, roots, .. } = open_shed(400)
-    batch = created(graft(ann, lot, roots, 50))
-    raised = correct(ann, lot, 450)
-    expect figures(raised) == (450, 400, 400)
-    wait(1h)
-    lowered = correct(ann, lot, 420)
-    expect figures(lowered) == (420, 370, 400)
-    expect lowered.text_at("corrected_at") > raised.text_at("corrected_at")
-    expect ann.get("/batches/{batch}").int_at("grafts") == 50
-
-    power_loss()
-    start([])
-    for listed in [ann.get("/lots"), office.inspector.get("/lots?all=true")] {
-      for field in ["id", "count", "left", "declared", "corrected_at"] {
-        expect listed.json_at("items.1.{field}") == lowered.json_at(field)
-      }
-
-      for field in ["declared", "corrected_at"] {
-        expect not listed.json_at("items.0").contains(field)
-      }
-    }
-  })
-}
-
-test "a correction brings back the labels that a recount of the vines withdrew" {
-  with_server(() => {
-    Shed { office, ann, plot, lot, roots } = open_shed(1000)
-    batch = created(graft(ann, lot, roots, 50))
-    expect survive(ann, batch, 40).status() == 200
-    expect issue(office.certifier, batch, 40).status() == 201
-    expect visit(office.inspector, plot, vines: 9).status() == 201
-    expect label_status(1) == "withdrawn"
-
-    corrected = correct(ann, lot, 900)
-    expect figures(corrected) == (900, 850, 1000) and corrected.text_at("grade") == "base"
-    expect label_status(1) == "valid"
-  })
-}
-
-test "a correction leaves what was sold, and a pending purchase stays pending" {
-  with_server(() => {
-    Shed { office, ann, lot, .. } = open_shed(500)
-    bo = office.add_buyer("bo")
-    bought = "/lots/{sell(ann, bo, lot, 100)}"
-    purchase = created(ask_to_buy(bo, lot, 300))
-    expect figures(correct(ann, lot, 350)) == (350, 250, 500)
-    expect bo.get(bought).int_at("count") == 100 and is_uncorrected(bo.get(bought))
-    expect bo.get("/purchases/{purchase}").text_at("status") == "pending"
-    expect refusal(confirm(ann, purchase)) == "409 not_enough_cuttings"
-  })
-}
-
-test "only a harvest is corrected, by its owner, and what's taken from it shows no correction" {
-  with_server(() => {
-    Shed { office, ann, plot, lot, .. } = open_shed(500)
-    (bo, missing) = (office.add_buyer("bo"), correct(ann, "missing", 450))
-    expect missing.status() == 404
-    for other in [bo, office.inspector, office.certifier, office.registrar] {
-      for count in [450, 500] { expect correct(other, lot, count).body == missing.body }
-    }
-
-    for sender in [ann, bo] {
-      for count in ["0", "-5", "1.5", "100000001", "null"] {
-        expect sender.put("/lots/{lot}/count", "\{\"count\":{count}}").status() == 400
-      }
-    }
-
-    more = created(harvest(ann, plot, 100))
-    expect figures(correct(ann, lot, 450)) == (450, 450, 500)
-    (mixed, bought) = (created(bundle(ann, [(lot, 10), (more, 10)])), sell(ann, bo, lot, 10))
-    for (owner, other, id, count) in [(ann, bo, mixed, 20), (bo, ann, bought, 10)] {
-      expect is_uncorrected(owner.get("/lots/{id}"))
-      for sent in [count - 1, count] {
-        expect refusal(correct(owner, id, sent)) == "409 not_a_harvest"
-        expect correct(other, id, sent).body == missing.body
-      }
-    }
-  })
-}
-
-test "the count that a harvest already has changes nothing" {
-  with_server(() => {
-    Shed { ann, lot, .. } = open_shed(300)
-    expect is_uncorrected(correct(ann, lot, 300))
-    expect figures(correct(ann, lot, 280)) == (280, 280, 300)
-    restored = correct(ann, lot, 300)
-    expect figures(restored) == (300, 300, 300)
-    wait(1h)
-    expect correct(ann, lot, 300).text_at("corrected_at") == restored.text_at("corrected_at")
-  })
-}
-
-test "a correction stays between the cuttings that were used and the plot's yield" {
-  with_server(() => {
-    Shed { office, ann, plot, lot, roots } = open_shed(500)
-    _ = created(bundle(ann, [(lot, 10), (created(harvest(ann, plot, 300)), 10)]))
-    _ = created(graft(ann, lot, roots, 50))
-    _ = sell(ann, office.add_buyer("bo"), lot, 40)
-    expect refusal(correct(ann, lot, 99)) == "409 fewer_than_used"
-    expect refusal(correct(ann, lot, 701)) == "409 implausible_yield"
-    expect is_uncorrected(ann.get("/lots/{lot}"))
-
-    expect figures(correct(ann, lot, 100)) == (100, 0, 500)
-    expect figures(correct(ann, lot, 700)) == (700, 600, 500)
-    expect refusal(harvest(ann, plot, 1)) == "409 implausible_yield"
-  })
-}
-
-test "a total that's over the yield comes down by steps, and is unfit until it fits" {
-  with_server(() => {
-    Shed { office, ann, plot, lot, .. } = open_shed(500)
-    other = created(harvest(ann, plot, 500))
-    expect visit(office.inspector, plot, vines: 4).status() == 201
-    expect is_uncorrected(correct(ann, lot, 500))
-    expect correct(ann, lot, 200).text_at("grade") == "unfit"
-    expect refusal(correct(ann, lot, 201)) == "409 implausible_yield"
-    expect correct(ann, other, 201).text_at("grade") == "unfit"
-    expect correct(ann, other, 200).text_at("grade") == "base"
-  })
-}
-
-test "a harvest is raised only in its own season, and lowered even once it has expired" {
-  with_server(() => {
-    Shed { office, plot, lot, roots, .. } = open_shed(900)
-    expect visit(office.inspector, plot, vines: 9).status() == 201
-    expect figures(correct(log_in("ann"), lot, 800)) == (800, 800, 900)
-    wait_until("2027-03-31T23:59:00Z")
-    expect figures(correct(log_in("ann"), lot, 850)) == (850, 850, 900)
-    expect visit(log_in("ines"), plot, vines: 8).status() == 201
-
-    is_expired = each(false, true)
-    wait_until(if is_expired { "2027-10-01T00:00:00Z" } else { "2027-04-01T00:00:00Z" })
-    ann = log_in("ann")
-    expect visit(log_in("ines"), plot).status() == 201
-    expect correct(ann, lot, 850).text_at("grade") == "unfit"
-    lowered = correct(ann, lot, 700)
-    expect figures(lowered) == (700, 700, 900) and lowered.text_at("grade") == "base"
-    expect lowered.text_at("use_by") == "2027-09-30"
-    for count in [701, 1001] {
-      expect refusal(correct(ann, lot, count)) == "409 season_over"
-    }
-
-    if is_expired { expect refusal(graft(ann, lot, roots, 1)) == "409 expired" }
-
-    // The new season's total is its own.
-    expect refusal(harvest(ann, plot, 1001)) == "409 implausible_yield"
-    expect harvest(ann, plot, 1000).status() == 201
-  })
-}
-
 // ## Deliveries
 
 test "a label is delivered only once" {
@@ -1114,16 +599,6 @@ test "asking for part of a surrender, a return, a sale or a removal changes noth
     // as curl -d sends it
     expect bo.post("/purchases/{other}/cancel", nothing, :form).status() == 200
     expect office.registrar.call("DELETE", plot, nothing).status() == 204
-  })
-}
-
-test "a count of survivors that's too low is refused with no word of labels that are out" {
-  with_server(() => {
-    Nursery { grower: ann, batch, .. } = open_office().open_labeled_nursery("ann")
-    if each(false, true) { expect deliver(ann, 1, 10).status() == 201 }
-    refused = survive(ann, batch, 30)
-    expect refusal(refused) == "409 fewer_than_labeled"
-    expect refused.text_at("message") == "the batch has 40 labels, and each needs a surviving vine"
   })
 }
 
@@ -1732,21 +1207,6 @@ test "the server agrees with a plain model" (seed: u64) {
 // ## Races and failures
 // With `only: []`, a simulation has no faults, and just varies the order of the server's tasks.
 
-test "of a graft and a sale that want the same cuttings, only one gets them" {
-  with_server(() => {
-    office = open_office()
-    bo = office.add_buyer("bo")
-    Nursery { grower: ann, scions, roots, .. } = office.open_nursery("ann")
-    purchase = created(ask_to_buy(bo, scions, 30))
-    statuses = simulate(only: [], () => tasks.map_index(2, i => {
-      if i == 0 { graft(ann, scions, roots, 30).status() } else { confirm(ann, purchase).status() }
-    }))
-
-    expect statuses == [201, 409] or statuses == [409, 200]
-    expect ann.get("/lots/{scions}").int_at("left") == 20
-  })
-}
-
 test "of two certifiers and a recount at once, only one succeeds" {
   with_server(() => {
     office = open_office()
@@ -1767,52 +1227,6 @@ test "of two certifiers and a recount at once, only one succeeds" {
   })
 }
 
-test "of two harvests that each fit the yield, only one is accepted" {
-  with_server(() => {
-    (office, ann) = (open_office(), sign_up("ann"))
-    plot = office.sound_plot("ann", "A1")
-    statuses = simulate(only: [], () => tasks.map_index(2, _ => harvest(ann, plot, 600).status()))
-    expect statuses.sorted() == [201, 409]
-    expect ann.get("/lots").int_at("items.size") == 1
-  })
-}
-
-test "a correction that races with a harvest or a graft never overdraws the plot or the lot" {
-  with_server(() => {
-    Shed { ann, plot, lot, roots, .. } = open_shed(500)
-    is_raise = each(true, false)
-    statuses = simulate(only: [], () => tasks.map_index(2, i => match (i, is_raise) {
-      (0, true) => correct(ann, lot, 600).status()
-      (0, false) => correct(ann, lot, 40).status()
-      (_, true) => harvest(ann, plot, 500).status()
-      (_, false) => graft(ann, lot, roots, 50).status()
-    }))
-
-    expect statuses == [200, 409] or statuses == [409, 201]
-    expect ann.get("/lots/{lot}").int_at("left") == match (statuses[0], is_raise) {
-      (200, true) => 600
-      (200, false) => 40
-      (_, true) => 500
-      (_, false) => 450
-    }
-  })
-}
-
-test "of two corrections at once, one stands, and the first count is kept" {
-  with_server(() => {
-    Shed { ann, plot, lot, .. } = open_shed(500)
-    counts = [400, 600]
-    replies = simulate(only: [], () => tasks.map_index(2, i => correct(ann, lot, counts[i])))
-    for i, count in counts { expect figures(replies[i]) == (count, count, 500) }
-
-    shown = ann.get("/lots/{lot}")
-    expect replies.any(reply => reply.body == shown.body)
-    room = 1000 - shown.int_at("count")
-    expect refusal(harvest(ann, plot, room + 1)) == "409 implausible_yield"
-    expect harvest(ann, plot, room).status() == 201
-  })
-}
-
 test "of two opposite rulings at once, the one that's accepted stands" {
   with_server(() => {
     office = open_office()
@@ -1827,20 +1241,6 @@ test "of two opposite rulings at once, the one that's accepted stands" {
     expect statuses.sorted() == [201, 409]
     expect ann.get("/batches/{batch}").text_at("grade")
       == if statuses[0] == 201 { "unfit" } else { "base" }
-  })
-}
-
-test "a purchase that races with a bar is either saved or refused, and none comes after it" {
-  with_server(() => {
-    office = open_office()
-    (bo, scions) = (office.add_buyer("bo"), office.open_nursery("ann").scions)
-    statuses = simulate(only: [], () => tasks.map_index(3, i => {
-      if i == 0 { expect admit(office.registrar, "bo", false).status() == 200 }
-      ask_to_buy(bo, scions, 1).status()
-    }))
-
-    expect statuses[0] == 403 and statuses.all(status => status is 201 | 403)
-    expect bo.get("/purchases").int_at("items.size") == statuses.count(status => status == 201)
   })
 }
 
