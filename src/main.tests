@@ -1,10 +1,9 @@
 // These tests run the real server on a simulated network, disk and clock.
-import json
 import random
 import tasks
 import server/access_test { Customer }
 import server/request_search
-import server/scenarios { Reply, TestClient, anonymous, day, minute, power_loss, start, wait }
+import server/scenarios { Reply, TestClient, anonymous, day, wait }
 import server/two_worlds
 import ./slow_model {
   Model, ModelBatch, ModelDelivery, ModelLot, ModelMeasure, ModelOrder, ModelOrigin, ModelPlot,
@@ -14,8 +13,8 @@ import ./scenes/helpers {
   Nursery, Office, TwoHarvests, admit, analyze, appeal, appoint, ask_to_buy, bundle, cancel,
   change_password, confirm, correct, created, deliver, downgrade, graft, harvest, harvest_twice,
   is_uncorrected, issue, label_counts, label_status, listed_ids, log_in, only_page, open_office,
-  order_retest, refusal, remove_plot, return_to_office, rule, sell, series_statuses, sign_up,
-  surrender, survive, take_back, trace_body, visit, with_key,
+  order_retest, refusal, remove_plot, return_to_office, rule, sell, sign_up, surrender, survive,
+  take_back, trace_body, visit, with_key,
 }
 
 with scenarios
@@ -27,542 +26,8 @@ const server_settings: List<Text> = [
 
 pub fn with_server(steps: fn()) { scenarios.run(main, settings: server_settings, steps) }
 
-// ## Labels
-
-test "labels are numbered in turn, and never outnumber the survivors" {
-  with_server(() => {
-    office = open_office()
-    Nursery { grower: ann, scions, roots, batch, .. } = office.open_nursery("ann")
-    uncounted = created(graft(ann, scions, roots, 5))
-    expect refusal(issue(office.certifier, uncounted, 1)) == "409 not_enough_survivors"
-    expect refusal(issue(office.certifier, batch, 1, each("initial", "certified")))
-      == "409 wrong_grade"
-    expect issue(office.certifier, batch, 30).int_at("last") == 30
-    expect refusal(issue(office.certifier, batch, 11)) == "409 not_enough_survivors"
-    expect issue(office.certifier, batch, 10).int_at("first") == 31
-    expect refusal(survive(ann, batch, 39)) == "409 fewer_than_labeled"
-
-    expect surrender(office.certifier, 31).status() == 404
-    expect surrender(ann, 31).text_at("status") == "surrendered"
-    expect refusal(surrender(ann, 31)) == "409 surrendered"
-    expect survive(ann, batch, 39).int_at("labeled") == 30
-    expect issue(office.certifier, batch, 9).int_at("first") == 41
-    expect ann.get("/batches/{batch}/series").int_at("items.size") == 3
-
-    for number in [1, 30, 41, 49] { expect label_status(number) == "valid" }
-    for number in [31, 40] { expect label_status(number) == "surrendered" }
-    for number in [Int.min_value(), 0, 50, Int.max_value()] {
-      expect anonymous().get("/labels/{number}").status() == 404
-    }
-  })
-}
-
-test "a label names the varieties of the plots, after their cuttings are sold and mixed" {
-  with_server(() => {
-    (office, ann) = (open_office(), sign_up("ann"))
-    bo = office.add_buyer("bo")
-    lots = [("A1", "scion", "Syrah"), ("A2", "scion", "SYRAH"), ("A3", "rootstock", "Fercal")].map(
-      ((reference, kind, variety)) => {
-        plot = office.sound_plot("ann", reference, kind, "base", variety)
-        bought = sell(ann, bo, created(harvest(ann, plot, 10)), 10)
-        expect bo.get("/lots/{bought}").text_at("variety") == variety
-        bought
-      }
-    )
-
-    mixed = bundle(bo, [(lots[0], 5), (lots[1], 5)])
-    expect mixed.text_at("variety") == "Syrah"
-    batch = graft(bo, created(mixed), lots[2], 10)
-    expect batch.text_at("scion.variety") == "Syrah"
-    expect batch.text_at("rootstock.variety") == "Fercal"
-
-    expect survive(bo, created(batch), 10).status() == 200
-    issued_at = issue(office.certifier, created(batch), 10).json_at("at")
-    expect anonymous().get("/labels/7").body
-      == `{"number":7,"grade":"base","status":"valid","scion":"Syrah","rootstock":"Fercal","issued_at":`
-        + "{issued_at}}"
-  })
-}
-
-test "nobody certifies a batch that's theirs, or whose mother plot they own or inspected" {
-  with_server(() => {
-    office = open_office()
-    bo = office.add_buyer("bo")
-    Nursery { grower: ann, root_plot, scions, roots, .. } = office.open_nursery("ann")
-    batch = created(graft(bo, sell(ann, bo, scions, 5), sell(ann, bo, roots, 5), 5))
-    expect survive(bo, batch, 5).status() == 200
-    expect refusal(issue(office.registrar, batch, 1)) == "403 forbidden"
-
-    tester = sign_up("tess")
-    expect appoint(office.registrar, "tess", true, false).status() == 200
-    expect analyze(tester, root_plot, "fanleaf", "negative").status() == 201
-    for client in [ann, bo, office.inspector, tester] {
-      expect appoint(office.registrar, client.name, inspector: false, certifier: true).status()
-        == 200
-      expect refusal(issue(client, batch, 1)) == "403 conflict_of_interest"
-      expect refusal(downgrade(client, batch, "unfit")) == "403 conflict_of_interest"
-      expect refusal(rule(client, batch, 1, "overturned")) == "403 conflict_of_interest"
-      expect refusal(order_retest(client, batch, root_plot)) == "403 conflict_of_interest"
-    }
-
-    expect issue(office.certifier, batch, 1).status() == 201
-  })
-}
-
-// ## Label numbers after a restore
-
-fn stop() {
-  scenarios.send_sigterm()
-  scenarios.wait_for(minute, () => not scenarios.program_is_running())
-}
-
-fn saved_files() -> Map<Text, List<u8>> { scenarios.main_host().edit_disk(disk => disk.files) }
-
-test "after a restore, LABELS_FROM keeps a printed label from passing for another" {
-  with_server(() => {
-    office = open_office()
-    Nursery { grower: ann, roots, .. } = office.open_labeled_nursery("ann")
-    merlot = office.open_nursery_for(ann, "M", "base").batch
-    scions = created(harvest(ann, office.sound_plot("ann", "S1", variety: "Syrah"), 100))
-    syrah = created(graft(ann, scions, roots, 40))
-    expect survive(ann, syrah, 40).status() == 200
-
-    stop()
-    backup = saved_files()
-    start([])
-    expect issue(office.certifier, merlot, 40).int_at("first") == 41
-    stop()
-    scenarios.main_host().edit_disk(disk => { disk.files = backup })
-    start(["LABELS_FROM=1001"])
-
-    labels = issue(office.certifier, syrah, 40)
-    expect (labels.int_at("first"), labels.int_at("last")) == (1001, 1040)
-    expect label_status(40) == "valid"
-    for skipped in [41, 1000] {
-      expect anonymous().get("/labels/{skipped}").status() == 404
-      expect ann.get("/labels/{skipped}/trace").status() == 404
-    }
-
-    expect deliver(ann, 41, 50).status() == 404
-    expect refusal(deliver(ann, 40, 1001)) == "409 not_one_series"
-    expect deliver(ann, 1001, 1010).status() == 201
-
-    start(["LABELS_FROM=5"])
-    expect issue(office.certifier, merlot, 40).int_at("first") == 1041
-  })
-}
-
-// What the server is restarted with. `near` is that far from the highest label that was printed.
-type Nearby = Int where -3 <= it <= 3
-type LabelsFrom = lowest | near(Nearby) | far | highest
-type Restarts = List<LabelsFrom> where it.size <= 5
-
-test "each series starts at LABELS_FROM or just after the last, and skipped numbers are no labels" (
-  restarts: Restarts,
-) {
-  with_server(() => {
-    office = open_office()
-    batch = office.open_nursery("ann").batch
-    var printed = List<Int>()
-    for restart in restarts {
-      highest = printed.last() else 0
-      from = match restart {
-        :lowest => 1
-        :near(offset) => (highest + offset).clamp(1, 1_000_000_000_000)
-        :far => 1 << 32
-        :highest => 1_000_000_000_000
-      }
-
-      start(["LABELS_FROM={from}"])
-      first = max(from, highest + 1)
-      for at in [first, first + 2] {
-        expect issue(office.certifier, batch, 2).int_at("first") == at
-        printed.extend([at, at + 1])
-      }
-    }
-
-    for number in printed.flat_map(label => [label - 1, label, label + 1]) {
-      expect anonymous().get("/labels/{number}").status()
-        == if printed.has(number) { 200 } else { 404 }
-    }
-  })
-}
-
-test "a bad LABELS_FROM stops the start, before the data is touched" {
-  scenarios.run(main, autostart: false, settings: server_settings, () => {
-    value = each("0", "abc", "-1", "1000000000001", "1.5", "")
-    before = saved_files()
-    server = scenarios.start_command("PORT=8090 DATA=data LABELS_FROM={value}")
-    expect server.wait_for_exit(minute) == 2
-    expect server.stderr().contains("LABELS_FROM")
-    expect saved_files() == before
-  })
-}
-
-// ## Orders
-
-test "a downgrade withdraws higher labels, which count until they're surrendered" {
-  with_server(() => {
-    office = open_office()
-    Nursery { grower: ann, batch, .. } = office.open_nursery("ann")
-    expect issue(office.certifier, batch, 40).status() == 201
-    expect refusal(downgrade(office.certifier, batch, "initial")) == "409 not_lower"
-
-    lowered = downgrade(office.certifier, batch, "standard")
-    expect lowered.text_at("grade") == "standard"
-      and lowered.text_at("orders.0.downgrade") == "standard"
-    expect label_status(1) == "withdrawn"
-    expect refusal(issue(office.certifier, batch, 1, "standard")) == "409 not_enough_survivors"
-    expect surrender(ann, 1).status() == 200
-    expect refusal(issue(office.certifier, batch, 40, "base")) == "409 wrong_grade"
-    expect issue(office.certifier, batch, 40, "standard").text_at("status") == "valid"
-  })
-}
-
-test "a retest holds a batch until that plot has a new test for that disease" {
-  with_server(() => {
-    office = open_office()
-    Nursery { scion_plot, root_plot, batch, .. } = office.open_nursery("ann")
-    expect issue(office.certifier, batch, 10).status() == 201
-    unrelated = office.sound_plot("ann", "A3")
-    expect refusal(order_retest(office.certifier, batch, unrelated)) == "409 not_a_mother_plot"
-    expect order_retest(office.certifier, batch, root_plot, "leafroll").json_at("awaits_retest")
-      == "true"
-
-    expect analyze(office.inspector, scion_plot, "leafroll", "negative").status() == 201
-    expect analyze(office.inspector, root_plot, "fanleaf", "negative").status() == 201
-    expect visit(office.inspector, root_plot).status() == 201
-    expect label_status(1) == "suspended"
-    expect refusal(issue(office.certifier, batch, 1)) == "409 awaits_retest"
-
-    (outcome, status) = each(("negative", "valid"), ("positive", "withdrawn"))
-    expect analyze(office.inspector, root_plot, "leafroll", outcome).status() == 201
-    expect label_status(1) == status
-  })
-}
-
-test "a batch's list of series gives each the status that its labels have" {
-  with_server(() => {
-    office = open_office()
-    Nursery { grower: ann, root_plot, batch, .. } = office.open_nursery("ann")
-    for _ in 0..2 { expect issue(office.certifier, batch, 10).status() == 201 }
-    expect surrender(ann, 1).status() == 200
-    expect downgrade(office.certifier, batch, "certified").status() == 201
-    expect issue(office.certifier, batch, 10, "certified").status() == 201
-    expect series_statuses(ann, batch) == ["surrendered", "withdrawn", "valid"]
-
-    expect order_retest(office.certifier, batch, root_plot).status() == 201
-    expect series_statuses(ann, batch) == ["surrendered", "withdrawn", "suspended"]
-    expect analyze(office.inspector, root_plot, "fanleaf", "negative").status() == 201
-    expect series_statuses(ann, batch) == ["surrendered", "withdrawn", "valid"]
-  })
-}
-
-test "one certifier's many orders don't stop another from acting" {
-  set_time_limit(120s)
-  with_server(() => {
-    office = open_office()
-    dan = office.add_certifier("dan")
-    Nursery { root_plot, batch, .. } = office.open_nursery("ann")
-    expect issue(office.certifier, batch, 10).status() == 201
-    for _ in 0..100 {
-      expect order_retest(office.certifier, batch, root_plot).status() == 201
-    }
-
-    expect analyze(office.inspector, root_plot, "fanleaf", "negative").status() == 201
-    expect label_status(1) == "valid"
-
-    expect order_retest(dan, batch, root_plot, "leafroll").status() == 201
-    expect label_status(1) == "suspended"
-    expect downgrade(dan, batch, "unfit").status() == 201
-    expect label_status(1) == "withdrawn"
-  })
-}
-
-// ## Appeals
-
-test "an order stands until another certifier overturns it" {
-  with_server(() => {
-    office = open_office()
-    dan = office.add_certifier("dan")
-    Nursery { grower: ann, root_plot, batch, .. } = office.open_nursery("ann")
-    expect issue(office.certifier, batch, 10).status() == 201
-    (given, held) = if each(true, false) {
-      (downgrade(office.certifier, batch, "unfit"), "withdrawn")
-    } else {
-      (order_retest(office.certifier, batch, root_plot), "suspended")
-    }
-
-    expect given.int_at("orders.0.number") == 1
-    expect refusal(rule(dan, batch, 1, "overturned")) == "409 no_appeal"
-    expect appeal(dan, batch, 1).status() == 404
-    for number in [Int.min_value(), 0, 2] { expect appeal(ann, batch, number).status() == 404 }
-    expect appeal(ann, batch, 1).status() == 201
-    expect label_status(1) == held
-    expect dan.get("/appeals").text_at("items.0.id") == batch
-    expect ann.get("/appeals").status() == 403
-    expect refusal(rule(office.certifier, batch, 1, "upheld")) == "403 conflict_of_interest"
-
-    (verdict, status) = each(("upheld", held), ("overturned", "valid"))
-    expect rule(dan, batch, 1, verdict).text_at("orders.0.appeal.ruling.verdict") == verdict
-    expect label_status(1) == status
-    expect dan.get("/appeals").int_at("items.size") == 0
-    expect refusal(rule(dan, batch, 1, "overturned")) == "409 no_appeal"
-    expect refusal(appeal(ann, batch, 1)) == "409 already_appealed"
-  })
-}
-
-test "a won appeal lifts only its own order, and never raises a batch above its ingredients" {
-  with_server(() => {
-    office = open_office()
-    dan = office.add_certifier("dan")
-    Nursery { grower: ann, root_plot, batch, .. } = office.open_nursery("ann")
-    for (number, grade) in [(1, "certified"), (2, "unfit")] {
-      expect downgrade(office.certifier, batch, grade).status() == 201
-      expect appeal(ann, batch, number).status() == 201
-    }
-
-    expect rule(dan, batch, 2, "overturned").text_at("grade") == "certified"
-    expect visit(office.inspector, root_plot, "standard").status() == 201
-    expect rule(dan, batch, 1, "overturned").text_at("grade") == "standard"
-  })
-}
-
-test "a downgrade of a batch that's already unfit outlasts a second analysis" {
-  with_server(() => {
-    office = open_office()
-    dan = office.add_certifier("dan")
-    Nursery { grower: ann, scion_plot, batch, .. } = office.open_nursery("ann")
-    expect issue(office.certifier, batch, 40).status() == 201
-    expect analyze(office.inspector, scion_plot, "fanleaf", "positive").status() == 201
-    expect downgrade(office.certifier, batch, "unfit").status() == 201
-
-    expect analyze(office.inspector, scion_plot, "fanleaf", "negative").status() == 201
-    expect ann.get("/batches/{batch}").text_at("grade") == "unfit"
-    expect label_status(1) == "withdrawn"
-    expect appeal(ann, batch, 1).status() == 201
-    expect rule(dan, batch, 1, "overturned").status() == 201
-    expect label_status(1) == "valid"
-  })
-}
-
-test "each downgrade is recorded, and stands when another is overturned" {
-  with_server(() => {
-    office = open_office()
-    (cleo, dan) = (office.certifier, office.add_certifier("dan"))
-    Nursery { grower: ann, batch, .. } = office.open_nursery("ann")
-    expect issue(cleo, batch, 40).status() == 201
-    for (certifier, grade) in [(cleo, "standard"), (dan, "standard"), (cleo, "certified")] {
-      lowered = downgrade(certifier, batch, grade)
-      expect lowered.status() == 201 and lowered.text_at("grade") == "standard"
-    }
-
-    expect refusal(downgrade(cleo, batch, "initial")) == "409 not_lower"
-    expect appeal(ann, batch, 1).status() == 201
-    expect rule(dan, batch, 1, "overturned").text_at("grade") == "standard"
-  })
-}
-
-test "an order can be appealed for 30 days" {
-  with_server(() => {
-    office = open_office()
-    batch = office.open_nursery("ann").batch
-    for grade in ["certified", "standard"] {
-      expect downgrade(office.certifier, batch, grade).status() == 201
-    }
-
-    wait(day * 30 - minute)
-    ann = log_in("ann")
-    expect appeal(ann, batch, 1).status() == 201
-    wait(minute)
-    expect refusal(appeal(ann, batch, 2)) == "409 too_late"
-  })
-}
-
-// ## Deliveries
-
-test "a label is delivered only once" {
-  with_server(() => {
-    office = open_office()
-    Nursery { grower: ann, batch, .. } = office.open_labeled_nursery("ann")
-    sent = deliver(ann, 11, 20, "Château Lune, Pauillac")
-    (id, owner) = (created(sent), ann.get("/batches/{batch}").text_at("owner"))
-    expect sent.body
-      == json.object()
-        .put("id", id)
-        .put("owner", owner)
-        .put("batch", batch)
-        .put("first", 11)
-        .put("last", 20)
-        .put("count", 10)
-        .put("customer", "Château Lune, Pauillac")
-        .put("at", sent.text_at("at"))
-        .put("grade", "base")
-        .put("status", "valid")
-        .finish()
-
-    for reader in [ann, office.inspector] {
-      expect reader.get("/deliveries/{id}").body == sent.body
-    }
-
-    expect sign_up("bo").get("/deliveries/{id}").status() == 404
-
-    for (first, last) in [(20, 25), (13, 14), (5, 30), (1, 11), (11, 20)] {
-      expect refusal(deliver(ann, first, last)) == "409 already_delivered"
-    }
-
-    for (first, last) in [(1, 10), (21, 40)] { expect deliver(ann, first, last).status() == 201 }
-    expect label_counts(ann, batch) == (40, 40)
-    expect refusal(surrender(ann, 1)) == "409 delivered"
-    expect series_statuses(ann, batch) == ["valid"]
-  })
-}
-
-test "a delivery is of the grower's own labels, from one series" {
-  with_server(() => {
-    (office, bo) = (open_office(), sign_up("bo"))
-    Nursery { grower: ann, batch, .. } = office.open_nursery("ann")
-    for count in [25, 15] { expect issue(office.certifier, batch, count).status() == 201 }
-    for (first, last) in [(20, 30), (25, 26), (30, 41), (1, Int.max_value())] {
-      expect refusal(deliver(ann, first, last)) == "409 not_one_series"
-    }
-
-    for first in [41, 0, Int.min_value()] { expect deliver(ann, first, 45).status() == 404 }
-    for other in [bo, office.certifier] {
-      for last in [5, 30] {
-        expect deliver(other, 1, last).body == deliver(other, 41, 45).body
-      }
-
-      expect deliver(other, 1, 5).status() == 404
-    }
-
-    for sender in [ann, bo] {
-      expect deliver(sender, 9, 8).status() == 400
-      for customer in ["", " ", "é".repeat(100) + "x"] {
-        expect deliver(sender, 1, 5, customer).status() == 400
-      }
-    }
-
-    expect deliver(ann, 26, 26, "é".repeat(100)).int_at("count") == 1
-    series = ann.get("/batches/{batch}/series")
-    expect (series.int_at("items.0.delivered"), series.int_at("items.1.delivered")) == (0, 1)
-    expect refusal(deliver(ann, 25, 26)) == "409 not_one_series"
-  })
-}
-
-test "only valid labels are delivered, and a delivery's status follows them" {
-  with_server(() => {
-    office = open_office()
-    Nursery { grower: ann, scion_plot, batch, .. } = office.open_labeled_nursery("ann")
-    id = created(deliver(ann, 1, 10))
-    expect order_retest(office.certifier, batch, scion_plot).status() == 201
-    for (status, outcome) in [("suspended", "positive"), ("withdrawn", "negative")] {
-      expect ann.get("/deliveries/{id}").text_at("status") == status
-      expect only_page(ann, "/deliveries?status={status}") == [id]
-      expect refusal(deliver(ann, 11, 20)) == "409 not_valid"
-      expect refusal(deliver(ann, 10, 20)) == "409 already_delivered"
-      expect analyze(office.inspector, scion_plot, "fanleaf", outcome).status() == 201
-    }
-
-    expect only_page(ann, "/deliveries?status=withdrawn").is_empty()
-    expect ann.get("/deliveries/{id}").text_at("status") == "valid"
-    expect deliver(ann, 11, 20).status() == 201
-  })
-}
-
-test "a surrender hands back only the labels that aren't out" {
-  with_server(() => {
-    office = open_office()
-    Nursery { grower: ann, batch, .. } = office.open_labeled_nursery("ann")
-    id = created(deliver(ann, 1, 10))
-    expect downgrade(office.certifier, batch, "standard").status() == 201
-    handed_back = surrender(ann, 1)
-    expect handed_back.status() == 200
-    expect (handed_back.text_at("status"), handed_back.int_at("delivered")) == ("surrendered", 10)
-    expect refusal(surrender(ann, 1)) == "409 surrendered"
-
-    expect ann.get("/deliveries/{id}").text_at("status") == "withdrawn"
-    expect label_status(10) == "withdrawn"
-    expect label_status(11) == "surrendered"
-    expect label_counts(ann, batch) == (10, 10)
-    expect refusal(survive(ann, batch, 9)) == "409 fewer_than_labeled"
-    expect refusal(issue(office.certifier, batch, 31, "standard")) == "409 not_enough_survivors"
-    relabeled = issue(office.certifier, batch, 30, "standard")
-    expect (relabeled.int_at("first"), relabeled.int_at("last")) == (41, 70)
-
-    // The rest are surrendered as soon as they come back.
-    expect take_back(ann, id).status() == 200
-    expect label_status(10) == "surrendered"
-    expect label_counts(ann, batch) == (30, 0)
-    expect refusal(deliver(ann, 1, 10)) == "409 not_valid"
-  })
-}
-
-test "a surrendered series' labels that are out go on following their batch" {
-  with_server(() => {
-    office = open_office()
-    Nursery { grower: ann, root_plot, batch, .. } = office.open_labeled_nursery("ann")
-    sent = "/deliveries/{created(deliver(ann, 11, 20))}"
-    expect surrender(ann, 1).status() == 200
-    expect refusal(deliver(ann, 21, 30)) == "409 not_valid"
-    expect refusal(deliver(ann, 20, 30)) == "409 already_delivered"
-
-    expect order_retest(office.certifier, batch, root_plot).status() == 201
-    for (status, outcome) in [("suspended", "negative"), ("valid", "positive"), ("withdrawn", "")] {
-      expect ann.get(sent).text_at("status") == status
-      for number in [11, 20] { expect label_status(number) == status }
-      for number in [10, 21] { expect label_status(number) == "surrendered" }
-      if outcome != "" {
-        expect analyze(office.inspector, root_plot, "fanleaf", outcome).status() == 201
-      }
-    }
-  })
-}
-
-test "a delivery is returned once, by its grower, and its labels can then be delivered again" {
-  with_server(() => {
-    (office, bo) = (open_office(), sign_up("bo"))
-    Nursery { grower: ann, batch, .. } = office.open_labeled_nursery("ann")
-    first = created(deliver(ann, 1, 10))
-    for other in [bo, office.certifier] { expect take_back(other, first).status() == 404 }
-    returned = take_back(ann, first)
-    expect returned.status() == 200 and returned.text_at("status") == "returned"
-    expect refusal(take_back(ann, first)) == "409 returned"
-    expect take_back(bo, first).body == take_back(bo, "missing").body
-    second = created(deliver(ann, 5, 12))
-
-    power_loss()
-    start([])
-    expect only_page(ann, "/deliveries") == [first, second]
-    expect ann.get("/deliveries/{first}").body == returned.body
-    expect label_counts(ann, batch) == (40, 8)
-    expect refusal(deliver(ann, 1, 5)) == "409 already_delivered"
-    for reader in [ann, office.inspector] {
-      expect reader.get("/labels/5/trace").body == trace_body(batch, 1, second)
-      expect reader.get("/labels/4/trace").body == trace_body(batch, 1, none)
-    }
-  })
-}
-
-test "only officials and its grower can trace a label, and the public lookup shows no delivery" {
-  with_server(() => {
-    (office, bo) = (open_office(), sign_up("bo"))
-    Nursery { grower: ann, batch, .. } = office.open_nursery("ann")
-    for count in [3, 37] { expect issue(office.certifier, batch, count).status() == 201 }
-    public = anonymous().get("/labels/5").body
-    id = created(deliver(ann, 5, 12))
-    expect anonymous().get("/labels/5").body == public
-
-    for reader in [ann, office.registrar, office.inspector, office.certifier] {
-      expect reader.get("/labels/12/trace").body == trace_body(batch, 4, id)
-      expect reader.get("/labels/13/trace").body == trace_body(batch, 4, none)
-      expect reader.get("/labels/41/trace").status() == 404
-    }
-
-    hidden = bo.get("/labels/5/trace")
-    expect hidden.status() == 404 and hidden.body == bo.get("/labels/999/trace").body
-    expect anonymous().get("/labels/5/trace").status() == 401
-  })
+pub fn with_unstarted_server(steps: fn()) {
+  scenarios.run(main, autostart: false, settings: server_settings, steps)
 }
 
 // ## Acts that take no body
@@ -1201,108 +666,6 @@ test "the server agrees with a plain model" (seed: u64) {
     expect listed_ids(trial.office.certifier, "/appeals", false).sorted()
       == appealed.map(batch => batch.id)
     trial.check_stakes()
-  })
-}
-
-// ## Races and failures
-// With `only: []`, a simulation has no faults, and just varies the order of the server's tasks.
-
-test "of two certifiers and a recount at once, only one succeeds" {
-  with_server(() => {
-    office = open_office()
-    certifiers = [office.certifier, office.add_certifier("dan")]
-    Nursery { grower: ann, batch, .. } = office.open_nursery("ann")
-    statuses = simulate(only: [], () => tasks.map_index(3, i => {
-      if i < 2 {
-        issue(certifiers[i], batch, 30).status()
-      } else {
-        survive(ann, batch, 29).status()
-      }
-    }))
-
-    expect statuses.count(status => status == 409) == 2
-    now = ann.get("/batches/{batch}")
-    expect (now.int_at("labeled"), now.int_at("survivors"))
-      == if statuses[2] == 200 { (0, 29) } else { (30, 40) }
-  })
-}
-
-test "of two opposite rulings at once, the one that's accepted stands" {
-  with_server(() => {
-    office = open_office()
-    judges = [office.add_certifier("dan"), office.add_certifier("eve")]
-    Nursery { grower: ann, batch, .. } = office.open_nursery("ann")
-    expect downgrade(office.certifier, batch, "unfit").status() == 201
-    expect appeal(ann, batch, 1).status() == 201
-    statuses = simulate(only: [], () => tasks.map_index(2, i => {
-      rule(judges[i], batch, 1, if i == 0 { "upheld" } else { "overturned" }).status()
-    }))
-
-    expect statuses.sorted() == [201, 409]
-    expect ann.get("/batches/{batch}").text_at("grade")
-      == if statuses[0] == 201 { "unfit" } else { "base" }
-  })
-}
-
-test "of two deliveries that overlap, only one is accepted, and a surrender spares what's out" {
-  with_server(() => {
-    Nursery { grower: ann, batch, .. } = open_office().open_labeled_nursery("ann")
-    runs = [(1, 10), (10, 20)]
-    (rivals, replies) = simulate(
-      only: [],
-      () => (
-        tasks.map_index(2, i => deliver(ann, runs[i].0, runs[i].1)),
-        tasks.map_index(2, i => if i == 0 { deliver(ann, 31, 40) } else { surrender(ann, 1) }),
-      ),
-    )
-
-    won = if rivals[0].status() == 201 { 0 } else { 1 }
-    expect refusal(rivals[1 - won]) == "409 already_delivered"
-    var out = rivals[won].int_at("count")
-    expect replies[1].status() == 200
-    if replies[0].status() == 201 {
-      expect label_status(31) == "valid"
-      out += 10
-    } else {
-      expect refusal(replies[0]) == "409 not_valid" and label_status(31) == "surrendered"
-    }
-
-    expect label_counts(ann, batch) == (out, out)
-  })
-}
-
-test "of two returns and a surrender at once, one return counts, and every label is handed back" {
-  with_server(() => {
-    Nursery { grower: ann, batch, .. } = open_office().open_labeled_nursery("ann")
-    id = created(deliver(ann, 1, 10))
-    statuses = simulate(only: [], () => tasks.map_index(3, i => {
-      if i < 2 { take_back(ann, id).status() } else { surrender(ann, 1).status() }
-    }))
-
-    expect statuses == [200, 409, 200] or statuses == [409, 200, 200]
-    expect label_counts(ann, batch) == (0, 0)
-    expect series_statuses(ann, batch) == ["surrendered"]
-  })
-}
-
-// Each run has a different fault: a crash, a power loss, a full disk or a failed sync.
-test "whatever fails, issued labels are kept and a retry doesn't issue them twice" {
-  set_time_limit(120s)
-  with_server(() => {
-    office = open_office()
-    Nursery { grower: ann, batch, .. } = office.open_nursery("ann")
-    replies =
-      simulate(() => tasks.map_index(2, i => issue(with_key(office.certifier, i), batch, 10)))
-    for reply in replies {
-      if reply.end is :status(201) { expect label_status(reply.int_at("last")) == "valid" }
-    }
-
-    firsts =
-      tasks.map_index(2, i => issue(with_key(office.certifier, i), batch, 10).int_at("first"))
-    expect firsts.sorted() == [1, 11]
-    power_loss()
-    start([])
-    expect ann.get("/batches/{batch}").int_at("labeled") == 20
   })
 }
 
