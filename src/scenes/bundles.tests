@@ -1,7 +1,11 @@
 // Mixing lots into bundles.
+import json
 import server/scenarios { day, wait }
 import /src/main { with_server }
-import ./helpers { bundle, created, harvest, log_in, open_office, refusal, sell, sign_up, visit }
+import ./helpers {
+  Nursery, ask_to_buy, bundle, confirm, created, harvest, log_in, open_office, part, refusal, sell,
+  sign_up, visit,
+}
 
 with scenarios
 
@@ -37,6 +41,37 @@ test "a bundle of one plot's harvests in two seasons has the grade of the worse 
     expect mixed.text_at("grade") == "certified"
     expect (mixed.int_at("origins.0.season"), mixed.text_at("origins.0.grade")) == (2026, earlier)
     expect (mixed.int_at("origins.1.season"), mixed.text_at("origins.1.grade")) == (2027, later)
+  })
+}
+
+test "a lot shows its source, and its parts in the order that they were given" {
+  with_server(() => {
+    office = open_office()
+    bo = office.add_buyer("bo")
+    Nursery { grower: ann, scion_plot, scions, .. } = office.open_nursery("ann")
+    harvested = ann.get("/lots/{scions}")
+    expect harvested.text_at("source") == "harvest" and harvested.json_at("parts") == "[]"
+
+    more = created(harvest(ann, scion_plot, 10))
+    mixed = bundle(ann, [(more, 7), (scions, 5)])
+    expect mixed.text_at("source") == "bundle"
+    expect mixed.json_at("parts") == "[{part(more, 7)},{part(scions, 5)}]"
+
+    pending = ask_to_buy(bo, created(mixed), 4)
+    expect pending.body
+      == json.object()
+        .put("id", created(pending))
+        .put("buyer", pending.text_at("buyer"))
+        .put("seller", mixed.text_at("owner"))
+        .put("lot", created(mixed))
+        .put("count", 4)
+        .put("at", pending.text_at("at"))
+        .put("status", "pending")
+        .finish()
+
+    bought = bo.get("/lots/{confirm(ann, created(pending)).text_at("new_lot")}")
+    expect bought.text_at("source") == "purchase"
+    expect bought.json_at("parts") == "[{part(created(mixed), 4)}]"
   })
 }
 

@@ -139,3 +139,26 @@ test "an expired lot keeps its grade, can be asked for, and is as hidden as any 
     expect cancel(bo, purchase).status() == 200
   })
 }
+
+test "a wrong kind, a mixture or a settled purchase is refused before an expired lot" {
+  with_server(() => {
+    office = open_office()
+    bo = office.add_buyer("bo")
+    Nursery { scion_plot, scions, roots, .. } = office.open_nursery("ann")
+    purchase = created(ask_to_buy(bo, scions, 5))
+    expect cancel(bo, purchase).status() == 200
+    wait_until("2027-04-01T00:00:00Z")
+    expect visit(log_in("ines"), scion_plot).status() == 201
+    new_scions = created(harvest(log_in("ann"), scion_plot, 100))
+
+    wait_until("2027-10-01T00:00:00Z")
+    ann = log_in("ann")
+    expect refusal(graft(ann, roots, scions, 1)) == "409 wrong_kind"
+    expect refusal(bundle(ann, [(roots, 1), (scions, 1)])) == "409 mixed_material"
+    expect refusal(confirm(ann, purchase)) == "409 settled"
+
+    // Otherwise the first lot that's short or expired gives the refusal.
+    expect refusal(bundle(ann, [(new_scions, 101), (scions, 1)])) == "409 not_enough_cuttings"
+    expect refusal(bundle(ann, [(scions, 1), (new_scions, 101)])) == "409 expired"
+  })
+}

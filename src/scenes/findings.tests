@@ -34,6 +34,23 @@ test "an inspector records visits and tests on other people's plots" {
   })
 }
 
+test "a finding may have a remark, which isn't blank and has up to 500 bytes" {
+  with_server(() => {
+    office = open_office()
+    Nursery { grower: ann, scion_plot: plot, .. } = office.open_nursery("ann")
+    longest = "é".repeat(250)
+    for (remark, status) in [(longest, 201), (longest + "x", 400), (" ", 400)] {
+      expect visit(office.inspector, plot, remark: remark).status() == status
+      expect analyze(office.inspector, plot, "fanleaf", "negative", remark).status() == status
+    }
+
+    findings = ann.get("/plots/{plot}/findings")
+    expect findings.int_at("items.size") == 5
+    for at in 0..3 { expect not findings.json_at("items.{at}").contains("remark") }
+    for at in 3..5 { expect findings.text_at("items.{at}.remark") == longest }
+  })
+}
+
 test "a lot's grade follows later findings on its plot" {
   with_server(() => {
     (office, ann) = (open_office(), sign_up("ann"))

@@ -54,21 +54,30 @@ pub fn Office.register(
 
 pub fn remove_plot(by: TestClient, plot: Str) -> Reply { by.delete("/plots/{plot}") }
 
-// `corrects` is left out of the request unless it's given.
+// `corrects` and `remark` are left out of the request unless they're given.
 pub fn visit(
   by: TestClient,
   plot: Str,
   grade: Str = "base",
   vines: Int = 10,
   corrects: Bool? = none,
+  remark: Str? = none,
 ) -> Reply {
   var body = json.object().put("grade", grade).put("vines", vines)
   if corrects is some(given) { body = body.put("corrects", given) }
+  if remark is some(given) { body = body.put("remark", given) }
   by.post("/plots/{plot}/visits", body.finish())
 }
 
-pub fn analyze(by: TestClient, plot: Str, disease: Str, outcome: Str) -> Reply {
-  body = json.object().put("disease", disease).put("outcome", outcome)
+pub fn analyze(
+  by: TestClient,
+  plot: Str,
+  disease: Str,
+  outcome: Str,
+  remark: Str? = none,
+) -> Reply {
+  var body = json.object().put("disease", disease).put("outcome", outcome)
+  if remark is some(given) { body = body.put("remark", given) }
   by.post("/plots/{plot}/tests", body.finish())
 }
 
@@ -82,7 +91,9 @@ pub fn correct(by: TestClient, lot: Str, count: Int) -> Reply {
   by.put("/lots/{lot}/count", counted(count))
 }
 
-fn part(lot: Str, count: Int) -> Text { json.object().put("lot", lot).put("count", count).finish() }
+pub fn part(lot: Str, count: Int) -> Text {
+  json.object().put("lot", lot).put("count", count).finish()
+}
 
 pub fn ask_to_buy(by: TestClient, lot: Str, count: Int) -> Reply {
   by.post("/purchases", part(lot, count))

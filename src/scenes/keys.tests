@@ -1,14 +1,51 @@
 // Repeating a write with an idempotency key.
 import tasks
 import server/saved_state
-import server/scenarios { Reply }
+import server/scenarios { Reply, wait }
 import /src/main { with_limited_store, with_server }
 import ./helpers {
-  Nursery, Office, analyze, downgrade, harvest, label_status, open_office, order_retest, visit,
-  with_key,
+  Nursery, Office, analyze, appoint, created, downgrade, harvest, label_status, only_page,
+  open_office, order_retest, refusal, visit, with_key,
 }
 
 with scenarios
+
+test "a repeat gets the first reply for a day, and after that is a new request" {
+  with_server(() => {
+    Nursery { grower: ann, scion_plot: plot, scions, roots, .. } = open_office().open_nursery("ann")
+    first = harvest(with_key(ann, 1), plot, 5)
+    wait(23h)
+    repeated = harvest(with_key(ann, 1), plot, 5)
+    expect repeated.status() == 201 and repeated.body == first.body
+
+    wait(2h)
+    second = created(harvest(with_key(ann, 1), plot, 5))
+    expect only_page(ann, "/lots") == [scions, roots, created(first), second]
+  })
+}
+
+test "once both of a member's duties are set to false, their repeat is refused and not done again" {
+  with_server(() => {
+    office = open_office()
+    Nursery { grower: ann, scion_plot: plot, scions, roots, .. } = office.open_nursery("ann")
+    lot = created(harvest(with_key(ann, 1), plot, 5))
+    expect appoint(office.registrar, "ann", inspector: false, certifier: false).status() == 200
+    expect refusal(harvest(with_key(ann, 1), plot, 5)) == "409 already_done"
+    expect only_page(ann, "/lots") == [scions, roots, lot]
+  })
+}
+
+test "an empty key is refused, even on a positive test" {
+  with_server(() => {
+    office = open_office()
+    Nursery { grower: ann, scion_plot: plot, .. } = office.open_nursery("ann")
+
+    // The test's client leaves out a header with no value, but HTTP trims this one to nothing.
+    ines = office.inspector.with_header("idempotency-key", " ")
+    expect refusal(analyze(ines, plot, "fanleaf", "positive")) == "400 odd_key"
+    expect ann.get("/plots/{plot}/findings").int_at("items.size") == 3
+  })
+}
 
 test "a repeated negative test doesn't clear the positive one that came after it" {
   with_server(() => {

@@ -1,4 +1,4 @@
-// Searching lists by plot and by status.
+// Paging through lists, and searching them by plot and by status.
 import server/scenarios
 import /src/main { with_server }
 import ./helpers {
@@ -8,6 +8,36 @@ import ./helpers {
 }
 
 with scenarios
+
+test "a batch's series come in pages, and the last has no next" {
+  with_server(() => {
+    office = open_office()
+    (cleo, batch) = (office.certifier, office.open_nursery("ann").batch)
+    for _ in 0..12 { expect issue(cleo, batch, 1).status() == 201 }
+
+    var from = ""
+    for (first, size) in [(1, 5), (6, 5), (11, 2)] {
+      page = cleo.get("/batches/{batch}/series?limit=5&from={from}")
+      expect page.int_at("items.size") == size
+      for at in 0..size { expect page.int_at("items.{at}.first") == first + at }
+      if size == 5 { from = page.text_at("next") } else { expect not page.contains(`"next"`) }
+    }
+  })
+}
+
+test "every list with pages takes a limit from 1 to 200" {
+  with_server(() => {
+    office = open_office()
+    series = "/batches/{office.open_nursery("ann").batch}/series"
+    for list in [series, "/appeals", "/plots", "/lots", "/purchases", "/batches", "/deliveries"] {
+      for (limit, status) in [(0, 400), (1, 200), (200, 200), (201, 400)] {
+        expect (list, office.certifier.get("{list}?limit={limit}").status()) == (list, status)
+      }
+    }
+  })
+}
+
+// ## Searching
 
 test "a search by plot follows its cuttings through sales and bundles" {
   with_server(() => {

@@ -3,8 +3,8 @@ import tasks
 import server/scenarios { day, minute, wait }
 import /src/main { with_server }
 import ./helpers {
-  Nursery, analyze, appeal, downgrade, issue, label_status, log_in, open_office, order_retest,
-  refusal, rule, surrender, visit,
+  Nursery, analyze, appeal, created, downgrade, graft, issue, label_status, log_in, only_page,
+  open_office, order_retest, refusal, rule, surrender, visit,
 }
 
 with scenarios
@@ -151,6 +151,27 @@ test "a won appeal lifts only its own order, and never raises a batch above its 
     expect rule(dan, batch, 2, "overturned").text_at("grade") == "certified"
     expect visit(office.inspector, root_plot, "standard").status() == 201
     expect rule(dan, batch, 1, "overturned").text_at("grade") == "standard"
+  })
+}
+
+test "the list of appeals has each batch once, starting with the one that has waited longest" {
+  with_server(() => {
+    office = open_office()
+    dan = office.add_certifier("dan")
+    Nursery { grower: ann, scions, roots, batch: a, .. } = office.open_nursery("ann")
+    b = created(graft(ann, scions, roots, 50))
+    for batch in [a, b, b] {
+      expect downgrade(office.certifier, batch, "standard").status() == 201
+    }
+
+    for (batch, number) in [(b, 1), (a, 1), (b, 2)] {
+      expect appeal(ann, batch, number).status() == 201
+      wait(minute)
+    }
+
+    expect only_page(dan, "/appeals") == [b, a]
+    expect rule(dan, b, 1, "upheld").status() == 201
+    expect only_page(dan, "/appeals") == [a, b]
   })
 }
 
