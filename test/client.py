@@ -87,12 +87,17 @@ class Office:
         call(self.registrar, "PUT", "/officials/" + name, {"inspector": inspector, "certifier": certifier}, 200)
         return self.tokens[name]
 
-    def harvest(self, kind, count, vines, owner="ann", grade="standard", variety=None, remark=None):
-        """Registers a plot, has it visited and harvests it. Returns the plot's id and the lot's."""
+    def visited_plot(self, kind, vines, owner="ann", grade="standard", variety=None, remark=None):
+        """Registers a plot and has it visited. Returns its id."""
         new = {"owner_name": owner, "reference": f"P{next(_references)}", "kind": kind,
                "variety": variety or kind, "registered_grade": grade, "vines": vines}
         plot = call(self.registrar, "POST", "/plots", new)["id"]
         call(self.ines, "POST", f"/plots/{plot}/visits", {"grade": grade, "vines": vines, "remark": remark})
+        return plot
+
+    def harvest(self, kind, count, vines, owner="ann"):
+        """Harvests a new plot. Returns the plot's id and the lot's."""
+        plot = self.visited_plot(kind, vines, owner)
         return plot, call(self.tokens[owner], "POST", f"/plots/{plot}/harvests", {"count": count})["id"]
 
     def graft(self, scions, roots, count):
