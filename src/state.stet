@@ -5,6 +5,7 @@ part state/batches
 part state/deliveries
 part state/grading
 part state/labels
+part state/listing
 part state/lots
 part state/orders
 part state/plots

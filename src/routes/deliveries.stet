@@ -74,8 +74,8 @@ fn list(
   filter: StatusFilter,
 ) -> Page<DeliveryView> {
   database.read(request, state => {
-    reports = state.list_deliveries(state.viewer(caller), listing, search, filter.status)
-    Page { items: reports.items.map(view), next: reports.next }
+    viewer = state.viewer(caller)
+    replies.page(state.list_deliveries(viewer, listing, search, filter.status, view))
   })
 }
 

@@ -78,39 +78,3 @@ pub fn State.viewer(self, caller: http.SignedIn<Text>) -> Viewer {
 fn Viewer.check_may_see(self, owner: Str) {
   if not @is_official and @id != owner { fail error.not_found() }
 }
-
-pub type PageSize = Int where 1 <= it <= 200
-
-pub data Paging is http.Query { from: Text = "", limit: PageSize = 50 }
-
-// One page of the viewer's own records, or with `all`, of everyone's.
-pub data Listing is http.Query { all: Bool = false, from: Text = "", limit: PageSize = 50 }
-
-spec fn Viewer.may_list(self, listing: Listing) -> Bool { @is_official or not listing.all }
-
-fn Viewer.lists_all(self, listing: Listing) -> Bool {
-  if listing.all and not @is_official { fail error.forbidden("only an official may list them all") }
-  listing.all
-}
-
-// Keeps just the records that come from one plot. Each row is tested in turn. An index by plot
-// would take half as much memory again as the rows, and a well-filled store would no longer open.
-pub data Search { plot: Text? }
-pub Search is http.Query { null_is_none = false }
-
-// Every list that takes a Search claims this, since an empty list would pass for an all-clear.
-spec fn State.knows_plot_of(self, search: Search) -> Bool {
-  if search.plot is some(id) { @plots.row(id) is not none }
-}
-
-fn State.check_search(self, search: Search) {
-  if search.plot is some(id) and not @plots.has(id) {
-    fail error.new(404, "no registered plot has that id", code: "unknown_plot")
-  }
-}
-
-fn Search.finds(self, origins: [Origin]) -> Bool {
-  claim result == (@plot is none or any origin in origins { @plot == origin.plot })
-
-  if @plot is some(plot) { comes_from(origins, plot) } else { true }
-}

@@ -128,16 +128,7 @@ pub fn State.list_batches<T: Owned>(
     }
   }
 
-  Listing { from, limit, .. } = listing
-  lists_all = viewer.lists_all(listing)
+  scope = viewer.scope(listing)
   @check_search(search)
-  if lists_all {
-    return @batches.all().page<T>(from, limit, (id, batch) => {
-      if search.finds(batch.origins) { show(id, batch) } else { none }
-    })
-  }
-
-  @batches.all_with_key(it => it.owner, viewer.id).page<T>(from, limit, (id, batch) => {
-    if search.finds(batch.origins) { show(id, batch) } else { none }
-  })
+  scope.page(@batches, it => it.owner, batch => search.finds(batch.origins), show)
 }

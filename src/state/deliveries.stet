@@ -120,63 +120,37 @@ pub fn State.delivery_report(self, viewer: Viewer, id: Str) -> DeliveryReport {
 }
 
 // A status is costly to work out, so that filter thins a page instead of reading on to fill it.
-pub fn State.list_deliveries(
+pub fn State.list_deliveries<T: Owned>(
   self,
   viewer: Viewer,
   listing: Listing,
   search: Search,
   status: DeliveryStatus?,
-) -> store.Page<DeliveryReport> {
+  show: fn(DeliveryReport) -> T,
+) -> store.Page<T> {
   claim succeeds == (viewer.may_list(listing) and @knows_plot_of(search))
   claim if succeeds {
     every item in result.items {
-      @deliveries.row(item.id) == item.delivery
-        and item == @report_on_delivery(item.id, item.delivery)
-        and (viewer.is_official or item.delivery.owner == viewer.id)
-        and (status is none or status == item.status)
+      any id: Text {
+        @deliveries.row(id) is some(delivery)
+          and (viewer.is_official or delivery.owner == viewer.id)
+          and (status is none or status == @report_on_delivery(id, delivery).status)
+          and identical(show(@report_on_delivery(id, delivery)), item)
+      }
     }
   }
 
-  ids = @page_of_delivery_ids(viewer, listing, search)
-  var items = List<DeliveryReport>()
-  for id in ids.items {
-    delivery = @deliveries.get(id) else panic("the walk has just found it")
-    report = @report_on_delivery(id, delivery)
-    if status is none or status == report.status { items.push(report) }
-  }
-
-  store.Page { items, next: ids.next }
-}
-
-fn State.page_of_delivery_ids(
-  self,
-  viewer: Viewer,
-  listing: Listing,
-  search: Search,
-) -> store.Page<Text> {
-  claim if succeeds {
-    every id in result.items {
-      @deliveries.row(id) is some(delivery) and (viewer.is_official or delivery.owner == viewer.id)
-    }
-  }
-
-  Listing { from, limit, .. } = listing
-  lists_all = viewer.lists_all(listing)
+  scope = viewer.scope(listing)
   @check_search(search)
-  if lists_all {
-    return @deliveries.all().page<Text>(from, limit, (id, delivery) => {
-      if @finds_delivery(search, delivery) { id } else { none }
-    })
-  }
-
-  own = @deliveries.all_with_key(it => it.owner, viewer.id)
-  prove every id: Text {
-    if own.plan.rows.get(id) is some(row) { @deliveries.row(id) == row and row.owner == viewer.id }
-  }
-
-  own.page<Text>(from, limit, (id, delivery) => {
-    if @finds_delivery(search, delivery) { id } else { none }
-  })
+  scope.page<Delivery, DeliveryIndexes, T>(
+    @deliveries,
+    it => it.owner,
+    delivery => @finds_delivery(search, delivery),
+    (id, delivery) => {
+      report = @report_on_delivery(id, delivery)
+      if status is none or status == report.status { show(report) } else { none }
+    },
+  )
 }
 
 fn State.finds_delivery(self, search: Search, delivery: Delivery) -> Bool {

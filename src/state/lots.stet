@@ -242,37 +242,7 @@ pub fn State.list_lots<T: Owned>(
     }
   }
 
-  ids = @page_of_lot_ids(viewer, listing, search)
-  var items = List<T>()
-  for id in ids.items {
-    lot = @lots.get(id) else panic("the walk has just found it")
-    if show(id, lot) is some(item) { items.push(item) }
-  }
-
-  store.Page { items, next: ids.next }
-}
-
-fn State.page_of_lot_ids(
-  self,
-  viewer: Viewer,
-  listing: Listing,
-  search: Search,
-) -> store.Page<Text> {
-  claim if succeeds and not viewer.is_official {
-    every id in result.items { @lots.row(id) is some(lot) and lot.owner == viewer.id }
-  }
-
-  Listing { from, limit, .. } = listing
-  lists_all = viewer.lists_all(listing)
+  scope = viewer.scope(listing)
   @check_search(search)
-  if lists_all {
-    return @lots.all().page<Text>(from, limit, (id, lot) => {
-      if search.finds(lot.origins) { id } else { none }
-    })
-  }
-
-  own = @lots.all_with_key(it => it.owner, viewer.id)
-  own.page<Text>(from, limit, (id, lot) => {
-    if search.finds(lot.origins) { id } else { none }
-  })
+  scope.page(@lots, it => it.owner, lot => search.finds(lot.origins), show)
 }

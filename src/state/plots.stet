@@ -127,6 +127,5 @@ pub fn State.list_plots<T: Owned>(
     }
   }
 
-  if viewer.lists_all(listing) { return @plots.all().page(listing.from, listing.limit, show) }
-  @plots.all_with_key(it => it.owner, viewer.id).page(listing.from, listing.limit, show)
+  viewer.scope(listing).page(@plots, it => it.owner, _ => true, show)
 }

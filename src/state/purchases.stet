@@ -96,9 +96,5 @@ pub fn State.list_purchases<T: Owned>(
     }
   }
 
-  if viewer.lists_all(listing) {
-    return @purchases.all().page(listing.from, listing.limit, show)
-  }
-
-  @purchases.all_with_key(it => it.party, viewer.id).page(listing.from, listing.limit, show)
+  viewer.scope(listing).page(@purchases, it => it.party, _ => true, show)
 }

@@ -1,0 +1,89 @@
+// Paging through lists, and searching them by plot. A list of records asks the viewer for a
+// `Scope`, checks any `Search`, and then has the scope walk its table.
+part of state
+
+pub type PageSize = Int where 1 <= it <= 200
+
+pub data Paging is http.Query { from: Text = "", limit: PageSize = 50 }
+
+// One page of the viewer's own records, or with `all`, of everyone's.
+pub data Listing is http.Query { all: Bool = false, from: Text = "", limit: PageSize = 50 }
+
+spec fn Viewer.may_list(self, listing: Listing) -> Bool { @is_official or not listing.all }
+
+// A listing that the viewer may have. It has just one member's records, unless `member_id` is none.
+type Scope { member_id: Text?, from: Text, limit: PageSize }
+
+fn Viewer.scope(self, listing: Listing) -> Scope {
+  if listing.all and not @is_official { fail error.forbidden("only an official may list them all") }
+  member_id: Text? = if listing.all { none } else { @id }
+  Scope { member_id, from: listing.from, limit: listing.limit }
+}
+
+// A page of the rows that `keeps` accepts, as `show` gives them. `members` is the index that says
+// whose each row is. If `show` returns none, the page is just that much shorter.
+//
+// It finds the page's ids before it shows any row. That spares a costly `show` for the row past the
+// page's end, and the claim can't be proved of one walk that does both with a row as large as a
+// lot.
+fn Scope.page<V: Copy + Owned, By: store.Indexes<Text, V>, T: Owned>(
+  self,
+  rows: store.Table<Text, V, store.InMemory, By>,
+  members: pure fn(By) -> store.Index<Text>,
+  keeps: fn(V) -> Bool,
+  show: fn(Text, V) -> T?,
+) -> store.Page<T> {
+  claim every item in result.items {
+    any id: Text {
+      rows.row(id) is some(row)
+        and (if @member_id is some(member) { rows.rows_with(members, member).has(id) })
+        and identical(show(id, row), some(item))
+    }
+  }
+
+  ids = match @member_id {
+    some(member) => @page_of_ids(rows.all_with_key(members, member), keeps)
+    none => @page_of_ids(rows.all(), keeps)
+  }
+
+  var items = List<T>()
+  for id in ids.items {
+    shown = rows.read(id, row => show(id, row)) else panic("the walk has just found it")
+    if take shown is some(item) { items.push(item) }
+  }
+
+  store.Page { items, next: ids.next }
+}
+
+fn Scope.page_of_ids<V: Copy + Owned, O: store.Order<Text, V, store.InMemory>>(
+  self,
+  take walk: store.Iter<Text, V, store.InMemory, O>,
+  keeps: fn(V) -> Bool,
+) -> store.Page<Text> {
+  require not walk.has_started
+  claim every id in result.items { (old walk).plan.rows.has(id) }
+
+  walk.page<Text>(@from, @limit, (id, row) => if keeps(row) { id } else { none })
+}
+
+// Keeps just the records that come from one plot. Each row is tested in turn. An index by plot
+// would take half as much memory again as the rows, and a well-filled store would no longer open.
+pub data Search { plot: Text? }
+pub Search is http.Query { null_is_none = false }
+
+// Every list that takes a Search claims this, since an empty list would pass for an all-clear.
+spec fn State.knows_plot_of(self, search: Search) -> Bool {
+  if search.plot is some(id) { @plots.row(id) is not none }
+}
+
+fn State.check_search(self, search: Search) {
+  if search.plot is some(id) and not @plots.has(id) {
+    fail error.new(404, "no registered plot has that id", code: "unknown_plot")
+  }
+}
+
+fn Search.finds(self, origins: [Origin]) -> Bool {
+  claim result == (@plot is none or any origin in origins { @plot == origin.plot })
+
+  if @plot is some(plot) { comes_from(origins, plot) } else { true }
+}
