@@ -24,7 +24,9 @@ import ./model/batch { Batch, Ingredient }
 import ./model/delivery { Customer, Delivery, DeliveryStatus }
 import ./model/finding { Disease, Finding, Observation, Remark }
 import ./model/grade { Grade, lower }
-import ./model/lot { Correction, Count, Lot, Origin, Part, Parts, Tally, max_count, merge }
+import ./model/lot {
+  Correction, Count, Lot, Origin, Part, Parts, Tally, comes_from, max_count, merge,
+}
 import ./model/order { Appeal, Measure, Order, Retest, Ruling, Verdict, appeal_period }
 import ./model/plot { Kind, Limits, Plot }
 import ./model/purchase { Purchase }

@@ -16,6 +16,11 @@ pub Origin is Ordered
 
 pub type Origins = List<Origin> where it.size >= 1
 
+// Whether any of these cuttings may be from that plot, in any season.
+pub fn comes_from(origins: [Origin], plot: Str) -> Bool {
+  origins.any(origin => origin.plot == plot)
+}
+
 // Nobody can tell mixed cuttings apart, so any of them may come from any of the origins.
 pub fn merge(first: [Origin], second: [Origin]) -> List<Origin> {
   claim every origin: Origin {

@@ -79,6 +79,10 @@ fn State.own_batch(self, tx: Tx, id: Str) -> Batch {
   batch
 }
 
+fn State.batch_comes_from(self, id: Str, plot: Str) -> Bool {
+  @batches.read(id, batch => comes_from(batch.origins, plot)) else panic("a batch is never removed")
+}
+
 pub data BatchReport { batch: Batch, grade: Grade, awaits_retest: Bool, origins: List<Provenance> }
 
 pub fn State.batch_report(self, viewer: Viewer, id: Str) -> BatchReport {

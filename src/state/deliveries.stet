@@ -153,13 +153,6 @@ pub fn State.list_deliveries<T: Owned>(
   )
 }
 
-fn State.finds_delivery(self, search: Search, delivery: Delivery) -> Bool {
-  claim @batches.row(delivery.batch) is some(batch) and result == search.finds(batch.origins)
-
-  @batches.read(delivery.batch, batch => search.finds(batch.origins))
-    else panic("a batch is never removed")
-}
-
 fn State.report_on_delivery(self, id: Str, delivery: Delivery) -> DeliveryReport {
   claim (result.id, result.delivery) == (id, delivery)
   claim @series.row(delivery.series) is some(series)

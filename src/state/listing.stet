@@ -87,3 +87,14 @@ fn Search.finds(self, origins: [Origin]) -> Bool {
 
   if @plot is some(plot) { comes_from(origins, plot) } else { true }
 }
+
+// A delivery comes from the plots that its batch does.
+fn State.finds_delivery(self, search: Search, delivery: Delivery) -> Bool {
+  claim if search.plot is none {
+    result
+  } else {
+    @batches.row(delivery.batch) is some(batch) and result == search.finds(batch.origins)
+  }
+
+  if search.plot is some(plot) { @batch_comes_from(delivery.batch, plot) } else { true }
+}

@@ -52,7 +52,7 @@ pub fn State.order_retest(
   }
 
   batch = @batch_to_certify(tx, id)
-  if not batch.origins.any(origin => origin.plot == plot) {
+  if not comes_from(batch.origins, plot) {
     fail error.conflict("that isn't one of the batch's mother plots", code: "not_a_mother_plot")
   }
 

@@ -58,9 +58,3 @@ fn State.has_stake(self, member_id: Str, plot: Str) -> Bool {
 
   false
 }
-
-fn State.batch_comes_from(self, id: Str, plot: Str) -> Bool {
-  @batches.read(id, batch => comes_from(batch.origins, plot)) == true
-}
-
-fn comes_from(origins: [Origin], plot: Str) -> Bool { origins.any(origin => origin.plot == plot) }
