@@ -1,6 +1,7 @@
 // The routes for inspectors' visits and health tests.
 import json { Json }
 import server/http { Created, Reply, Request, Response, SignedIn }
+import server/store
 import server/verbs { Verbs }
 import /src/model/finding { Disease, Finding, HealthTest, Observation, Outcome, Remark, Visit }
 import /src/model/grade { Grade }
@@ -59,8 +60,9 @@ fn record(
   })
 }
 
+// A plot's findings all come on one page.
 fn list(caller: SignedIn<Text>, request: Request, id: Str) -> Page<FindingView> {
   database.read(request, state => {
-    Page { items: state.plot(state.viewer(caller), id).findings.map(view), next: none }
+    replies.page(store.Page { items: state.plot(state.viewer(caller), id).findings.map(view) })
   })
 }

@@ -55,8 +55,7 @@ fn issue(caller: SignedIn<Text>, request: Request, id: Str, new: NewSeries) -> R
 
 fn list(caller: SignedIn<Text>, request: Request, id: Str, paging: Paging) -> Page<SeriesView> {
   database.read(request, state => {
-    reports = state.list_series(state.viewer(caller), id, paging)
-    Page { items: reports.items.map(view), next: reports.next }
+    replies.page(state.list_series(state.viewer(caller), id, paging, view))
   })
 }
 

@@ -3,7 +3,7 @@ import json { Json }
 import server/store
 
 // `next` is the following page's `from`, and is left out of the last page.
-pub data Page<T> { items: List<T>, next: Text? }
+pub type Page<T> { items: List<T>, next: Text? }
 pub Page<T: Json> is Json
 
 pub fn page<T: Copy + Owned>(take rows: store.Page<T>) -> Page<T> {

@@ -166,12 +166,13 @@ pub fn State.series_report(self, viewer: Viewer, first: Int) -> SeriesReport {
   report_on(first, series, @batch_report(viewer, series.batch))
 }
 
-pub fn State.list_series(
+pub fn State.list_series<T: Owned>(
   self,
   viewer: Viewer,
   id: Str,
   paging: Paging,
-) -> store.Page<SeriesReport> {
+  show: fn(SeriesReport) -> T,
+) -> store.Page<T> {
   claim if @batches.row(id) is some(stored) and (viewer.is_official or stored.owner == viewer.id) {
     succeeds
   } else {
@@ -180,18 +181,27 @@ pub fn State.list_series(
 
   claim if succeeds {
     @batches.row(id) is some(batch) and every item in result.items {
-      @series.row(item.first) == item.series
-        and item.series.batch == id
-        and item.status == item.series.status(@batch_grade(batch), @awaits_retest(batch))
+      any first: Int {
+        @series.row(first) is some(series)
+          and series.batch == id
+          and identical(item, show(SeriesReport {
+            first,
+            series,
+            status: series.status(@batch_grade(batch), @awaits_retest(batch)),
+          }))
+      }
     }
   }
 
   report = @batch_report(viewer, id)
-  @series.all_with_key(it => it.batch, id).page<SeriesReport>(
+  reports = @series.all_with_key(it => it.batch, id).page<SeriesReport>(
     paging.from,
     paging.limit,
     (first, series) => report_on(first, series, report),
   )
+
+  // As in `Scope.page`, the claim can't be proved of a walk that calls `show` itself.
+  store.Page { items: reports.items.map(show), next: reports.next }
 }
 
 fn report_on(first: Int, series: Series, report: BatchReport) -> SeriesReport {
