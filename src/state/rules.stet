@@ -1,5 +1,8 @@
 // The rules that every change has to follow. Each is tested before a change is saved, and a
 // `proved require` shows that no route can break it.
+//
+// `rules` lists them by subject. Their functions follow under the same headings and in the same
+// order, as do their tests in src/state.tests. The log names the first rule that a change breaks.
 part of state
 
 pub State is saved_state.Stored {
@@ -19,6 +22,8 @@ pub State is saved_state.Stored {
       last_label: _,
       deliveries: _,
     } = after
+
+    // ## Officials and plots
 
     kept_duties =
       tx.keeps_rule("only a registrar appoints officials", registrar_appoints(before, after, tx))
@@ -42,6 +47,8 @@ pub State is saved_state.Stored {
     )
     proved require kept_stakes
 
+    // ## Harvests
+
     kept_own_plot =
       tx.keeps_rule("a harvest is from the grower's own plot", harvests_own_plot(before, after, tx))
     proved require kept_own_plot
@@ -55,6 +62,14 @@ pub State is saved_state.Stored {
       harvests_are_plausible(before, after),
     )
     proved require kept_plausible
+
+    kept_closed = tx.keeps_rule(
+      "a season that's over gains no cuttings",
+      past_totals_only_fall(before, after, tx),
+    )
+    proved require kept_closed
+
+    // ## Changes to a lot
 
     kept_lots = tx.keeps_rule(
       "a lot changes only as its owner uses or corrects it",
@@ -72,11 +87,7 @@ pub State is saved_state.Stored {
       tx.keeps_rule("a correction changes no other record", corrections_stand_alone(before, after))
     proved require kept_apart
 
-    kept_closed = tx.keeps_rule(
-      "a season that's over gains no cuttings",
-      past_totals_only_fall(before, after, tx),
-    )
-    proved require kept_closed
+    // ## Drawing cuttings from a lot
 
     kept_fresh = tx.keeps_rule("no expired cutting is used", draws_are_fresh(before, after, tx))
     proved require kept_fresh
@@ -93,11 +104,25 @@ pub State is saved_state.Stored {
     )
     proved require kept_lineage
 
-    kept_purchases = tx.keeps_rule(
-      "a purchase is declared by its buyer, and settled once",
-      purchases_settle_once(before, after, tx),
+    // Otherwise a lot could hide cuttings, and their origins, from a lot that it doesn't list.
+    kept_sizes =
+      tx.keeps_rule("a lot is as large as its parts", lots_are_their_parts(before, after))
+    proved require kept_sizes
+
+    // Otherwise the same cuttings could be listed twice, to stand in for some from a worse lot.
+    kept_draws = tx.keeps_rule(
+      "a new lot or batch lists every lot that was drawn from",
+      lots_list_draws(before, after) and batches_list_draws(before, after),
     )
-    proved require kept_purchases
+    proved require kept_draws
+
+    kept_varieties = tx.keeps_rule(
+      "cuttings keep their plot's variety",
+      lots_keep_variety(before, after) and grafts_keep_varieties(before, after),
+    )
+    proved require kept_varieties
+
+    // ## Purchases
 
     kept_admissions =
       tx.keeps_rule("only a registrar admits or bars buyers", registrar_admits(before, after, tx))
@@ -108,6 +133,20 @@ pub State is saved_state.Stored {
       buyers_are_admitted(before, after),
     )
     proved require kept_admitted
+
+    kept_purchases = tx.keeps_rule(
+      "a purchase is declared by its buyer, and settled once",
+      purchases_settle_once(before, after, tx),
+    )
+    proved require kept_purchases
+
+    kept_buyers = tx.keeps_rule(
+      "cuttings change hands only by a confirmed purchase, and go to its buyer",
+      buyers_get_their_lots(before, after) and lots_stay_unless_sold(before, after, tx),
+    )
+    proved require kept_buyers
+
+    // ## Batches
 
     kept_grafts = tx.keeps_rule(
       "a graft takes a cutting of each kind, and has the origins of both",
@@ -121,11 +160,7 @@ pub State is saved_state.Stored {
     )
     proved require kept_batches
 
-    kept_varieties = tx.keeps_rule(
-      "cuttings keep their plot's variety",
-      lots_keep_variety(before, after) and grafts_keep_varieties(before, after),
-    )
-    proved require kept_varieties
+    // ## Labels
 
     kept_numbers =
       tx.keeps_rule("no label's number is issued twice", numbers_are_fresh(before, after))
@@ -145,47 +180,17 @@ pub State is saved_state.Stored {
       tx.keeps_rule("a label never ranks above an ingredient", labels_are_earned(before, after))
     proved require kept_grade
 
+    kept_obeyed =
+      tx.keeps_rule("labels obey the orders that are in force", labels_obey_orders(before, after))
+    proved require kept_obeyed
+
     kept_series = tx.keeps_rule(
       "a series changes only as its grower delivers or surrenders it",
       series_only_get_used(before, after, tx),
     )
     proved require kept_series
 
-    kept_obeyed =
-      tx.keeps_rule("labels obey the orders that are in force", labels_obey_orders(before, after))
-    proved require kept_obeyed
-
-    kept_orders = tx.keeps_rule(
-      "an order is given, appealed and ruled on by the right people, and never removed",
-      orders_follow_procedure(before, after, tx),
-    )
-    proved require kept_orders
-
-    kept_dates = tx.keeps_rule(
-      "records are dated by the server's clock",
-      findings_are_dated(before, after, tx)
-        and records_are_dated(before, after, tx)
-        and orders_are_dated(before, after, tx),
-    )
-    proved require kept_dates
-
-    // Otherwise a lot could hide cuttings, and their origins, from a lot that it doesn't list.
-    kept_sizes =
-      tx.keeps_rule("a lot is as large as its parts", lots_are_their_parts(before, after))
-    proved require kept_sizes
-
-    // Otherwise the same cuttings could be listed twice, to stand in for some from a worse lot.
-    kept_draws = tx.keeps_rule(
-      "a new lot or batch lists every lot that was drawn from",
-      lots_list_draws(before, after) and batches_list_draws(before, after),
-    )
-    proved require kept_draws
-
-    kept_buyers = tx.keeps_rule(
-      "cuttings change hands only by a confirmed purchase, and go to its buyer",
-      buyers_get_their_lots(before, after) and lots_stay_unless_sold(before, after, tx),
-    )
-    proved require kept_buyers
+    // ## Deliveries
 
     kept_deliveries = tx.keeps_rule(
       "a delivery is declared by its labels' grower, and changes only by their return",
@@ -201,12 +206,38 @@ pub State is saved_state.Stored {
       tx.keeps_rule("the labels that are out are counted", deliveries_add_up(before, after))
     proved require kept_out
 
-    is_out_once = deliveries_take_free_labels(before, after)
-    tx.guard_rule("no label is out in two deliveries at once", is_out_once)
+    kept_out_once = tx.keeps_rule(
+      "no label is out in two deliveries at once",
+      deliveries_take_free_labels(before, after),
+    )
+    proved require kept_out_once
+
+    // That rule looks only at a new delivery's neighbor, which is enough if none overlapped before.
+    // So each change is also proved to keep that true of the whole table, which is too slow to test
+    // as it runs. The `if` leaves out the tests that break a rule on purpose.
     if not tx.skips_proof {
-      proved require is_out_once
       proved require if before.has_no_label_out_twice() { after.has_no_label_out_twice() }
     }
+
+    // ## Orders and appeals
+
+    kept_orders = tx.keeps_rule(
+      "an order is given, appealed and ruled on by the right people, and never removed",
+      orders_follow_procedure(before, after, tx),
+    )
+    proved require kept_orders
+
+    // ## Dates
+
+    kept_dates = tx.keeps_rule(
+      "records are dated by the server's clock",
+      findings_are_dated(before, after, tx)
+        and records_are_dated(before, after, tx)
+        and orders_are_dated(before, after, tx),
+    )
+    proved require kept_dates
+
+    // ## Quotas
 
     // A request may break this one, and gets 409.
     tx.guard_rule(
@@ -217,31 +248,7 @@ pub State is saved_state.Stored {
   }
 }
 
-fn is_within_quota(before: State, after: State, quota: Int) -> Bool {
-  State { lots, purchases, batches, deliveries, .. } = after
-  lots.all_new_values(
-    before.lots,
-    lot => lot.owner,
-    id => lots.count_by(it => it.owner, id) <= quota,
-  )
-    and purchases.all_new_values(
-      before.purchases,
-      purchase => purchase.buyer,
-      id => purchases.count_by(it => it.buyer, id) <= quota,
-    )
-    and batches.all_new_values(
-      before.batches,
-      batch => batch.owner,
-      id => batches.count_by(it => it.owner, id) <= quota,
-    )
-    and deliveries.all_new_values(
-      before.deliveries,
-      delivery => delivery.owner,
-      id => deliveries.count_by(it => it.owner, id) <= quota,
-    )
-}
-
-// ## Plots
+// ## Officials and plots
 
 fn registrar_appoints(before: State, after: State, tx: Tx) -> Bool {
   after.duties.all_changes(before.duties, (_, _, _) => tx.role >= registrar_role)
@@ -318,7 +325,21 @@ fn past_totals_only_fall(before: State, after: State, tx: Tx) -> Bool {
   })
 }
 
-// ## Corrections
+// ## Changes to a lot
+
+fn lots_get_used_or_corrected(before: State, after: State, tx: Tx) -> Bool {
+  after.lots.all_changes(before.lots, (_, was, now) => match (was, now) {
+    (none, _) => true
+    (some(_), none) => false
+    (some(earlier), some(lot)) => {
+      is_used = lot.used >= earlier.used and lot == Lot { ..earlier, used: lot.used }
+      is_corrected = earlier.source is :harvest
+        and lot.count != earlier.count
+        and lot == Lot { ..earlier, count: lot.count, correction: lot.correction }
+      earlier.owner == tx.user_id and (is_used or is_corrected)
+    }
+  })
+}
 
 fn corrections_are_recorded(before: State, after: State, tx: Tx) -> Bool {
   after.lots.all_changes(before.lots, (_, was, now) => match (was, now) {
@@ -343,21 +364,7 @@ fn corrections_stand_alone(before: State, after: State) -> Bool {
   })
 }
 
-// ## Cuttings
-
-fn lots_get_used_or_corrected(before: State, after: State, tx: Tx) -> Bool {
-  after.lots.all_changes(before.lots, (_, was, now) => match (was, now) {
-    (none, _) => true
-    (some(_), none) => false
-    (some(earlier), some(lot)) => {
-      is_used = lot.used >= earlier.used and lot == Lot { ..earlier, used: lot.used }
-      is_corrected = earlier.source is :harvest
-        and lot.count != earlier.count
-        and lot == Lot { ..earlier, count: lot.count, correction: lot.correction }
-      earlier.owner == tx.user_id and (is_used or is_corrected)
-    }
-  })
-}
+// ## Drawing cuttings from a lot
 
 // This doesn't call `Lot.use_by`, so that one slip can't get past both the code and its rule.
 fn draws_are_fresh(before: State, after: State, tx: Tx) -> Bool {
@@ -383,6 +390,15 @@ fn lots_keep_origins(before: State, after: State) -> Bool {
   })
 }
 
+// Whether this change took `part` from a lot of that kind, whose origins are all among `origins`.
+fn was_drawn(before: State, after: State, part: Part, kind: Kind, origins: [Origin]) -> Bool {
+  before.lots.get(part.lot) is some(parent)
+    and after.lots.get(part.lot) is some(drawn)
+    and drawn.used - parent.used >= part.count
+    and parent.kind == kind
+    and parent.origins.all(origin => origins.has(origin))
+}
+
 fn lots_are_their_parts(before: State, after: State) -> Bool {
   after.lots.all_changes(before.lots, (_, was, now) => match (was, now) {
     (none, some(lot)) => lot.source.explains(lot.count)
@@ -404,13 +420,55 @@ fn draws_only(before: State, after: State, parts: [Part]) -> Bool {
   )
 }
 
-// Whether this change took `part` from a lot of that kind, whose origins are all among `origins`.
-fn was_drawn(before: State, after: State, part: Part, kind: Kind, origins: [Origin]) -> Bool {
-  before.lots.get(part.lot) is some(parent)
-    and after.lots.get(part.lot) is some(drawn)
-    and drawn.used - parent.used >= part.count
-    and parent.kind == kind
-    and parent.origins.all(origin => origins.has(origin))
+fn batches_list_draws(before: State, after: State) -> Bool {
+  after.batches.all_changes(before.batches, (_, was, now) => match (was, now) {
+    (none, some(batch)) => after.lots.all_changes(before.lots, (id, lot, _) => {
+      lot is none or id == batch.scion.lot or id == batch.rootstock.lot
+    })
+    else => true
+  })
+}
+
+fn lots_keep_variety(before: State, after: State) -> Bool {
+  after.lots.all_changes(before.lots, (_, was, now) => match (was, now) {
+    (none, some(lot)) => match lot.source {
+      :harvest => before.plots.get(lot.origins[0].plot)?.variety == lot.variety
+      :purchase(part) => before.lots.get(part.lot)?.variety == lot.variety
+      :bundle(parts) => are_of_variety(before, parts, lot.variety)
+    }
+    else => true
+  })
+}
+
+fn are_of_variety(state: State, parts: [Part], variety: Str) -> Bool {
+  key = unicode.name_key(variety)
+  parts.all(
+    part => state.lots.get(part.lot) is some(parent) and unicode.name_key(parent.variety) == key
+  )
+}
+
+fn grafts_keep_varieties(before: State, after: State) -> Bool {
+  after.batches.all_changes(before.batches, (_, was, now) => match (was, now) {
+    (none, some(batch)) => {
+      before.lots.get(batch.scion.lot)?.variety == batch.scion.variety
+        and before.lots.get(batch.rootstock.lot)?.variety == batch.rootstock.variety
+    }
+    else => true
+  })
+}
+
+// ## Purchases
+
+fn registrar_admits(before: State, after: State, tx: Tx) -> Bool {
+  after.admissions.all_changes(before.admissions, (_, _, _) => tx.role >= registrar_role)
+}
+
+fn buyers_are_admitted(before: State, after: State) -> Bool {
+  after.purchases.all_new_values(
+    before.purchases,
+    purchase => purchase.buyer,
+    id => before.is_admitted(id),
+  )
 }
 
 fn purchases_settle_once(before: State, after: State, tx: Tx) -> Bool {
@@ -427,18 +485,6 @@ fn purchases_settle_once(before: State, after: State, tx: Tx) -> Bool {
           or (tx.user_id == purchase.buyer and purchase.settlement is :canceled))
     }
   })
-}
-
-fn registrar_admits(before: State, after: State, tx: Tx) -> Bool {
-  after.admissions.all_changes(before.admissions, (_, _, _) => tx.role >= registrar_role)
-}
-
-fn buyers_are_admitted(before: State, after: State) -> Bool {
-  after.purchases.all_new_values(
-    before.purchases,
-    purchase => purchase.buyer,
-    id => before.is_admitted(id),
-  )
 }
 
 fn buyers_get_their_lots(before: State, after: State) -> Bool {
@@ -489,15 +535,6 @@ fn grafts_take_both_kinds(before: State, after: State, tx: Tx) -> Bool {
   })
 }
 
-fn batches_list_draws(before: State, after: State) -> Bool {
-  after.batches.all_changes(before.batches, (_, was, now) => match (was, now) {
-    (none, some(batch)) => after.lots.all_changes(before.lots, (id, lot, _) => {
-      lot is none or id == batch.scion.lot or id == batch.rootstock.lot
-    })
-    else => true
-  })
-}
-
 fn batches_keep_ingredients(before: State, after: State, tx: Tx) -> Bool {
   after.batches.all_changes(before.batches, (_, was, now) => match (was, now) {
     (none, _) => true
@@ -507,36 +544,6 @@ fn batches_keep_ingredients(before: State, after: State, tx: Tx) -> Bool {
           == (earlier.owner, earlier.scion, earlier.rootstock, earlier.origins, earlier.grafts)
         and (batch.survivors == earlier.survivors or batch.owner == tx.user_id)
     }
-  })
-}
-
-// ## Varieties
-
-fn lots_keep_variety(before: State, after: State) -> Bool {
-  after.lots.all_changes(before.lots, (_, was, now) => match (was, now) {
-    (none, some(lot)) => match lot.source {
-      :harvest => before.plots.get(lot.origins[0].plot)?.variety == lot.variety
-      :purchase(part) => before.lots.get(part.lot)?.variety == lot.variety
-      :bundle(parts) => are_of_variety(before, parts, lot.variety)
-    }
-    else => true
-  })
-}
-
-fn are_of_variety(state: State, parts: [Part], variety: Str) -> Bool {
-  key = unicode.name_key(variety)
-  parts.all(
-    part => state.lots.get(part.lot) is some(parent) and unicode.name_key(parent.variety) == key
-  )
-}
-
-fn grafts_keep_varieties(before: State, after: State) -> Bool {
-  after.batches.all_changes(before.batches, (_, was, now) => match (was, now) {
-    (none, some(batch)) => {
-      before.lots.get(batch.scion.lot)?.variety == batch.scion.variety
-        and before.lots.get(batch.rootstock.lot)?.variety == batch.rootstock.variety
-    }
-    else => true
   })
 }
 
@@ -606,6 +613,24 @@ fn labels_are_earned(before: State, after: State) -> Bool {
   })
 }
 
+fn labels_obey_orders(before: State, after: State) -> Bool {
+  after.series.all_changes(before.series, (_, was, now) => match (was, now) {
+    (none, some(series)) =>
+      before.batches.get(series.batch) is some(batch) and obeys_orders(before, series, batch)
+    else => true
+  })
+}
+
+fn obeys_orders(state: State, series: Series, batch: Batch) -> Bool {
+  batch.orders.all(
+    given => not given.stands() or match given.measure {
+      :downgrade(to) => series.grade.rank <= to.rank
+      :retest(retest) =>
+        state.plots.get(retest.plot) is some(plot) and retest.is_done(plot.findings)
+    }
+  )
+}
+
 fn series_only_get_used(before: State, after: State, tx: Tx) -> Bool {
   after.series.all_changes(before.series, (_, was, now) => match (was, now) {
     (none, _) => true
@@ -651,13 +676,6 @@ fn deliveries_are_valid(before: State, after: State) -> Bool {
   })
 }
 
-fn deliveries_take_free_labels(before: State, after: State) -> Bool {
-  after.deliveries.all_changes(before.deliveries, (_, was, now) => match (was, now) {
-    (none, some(delivery)) => before.delivery_among(delivery.first, delivery.last) is none
-    else => true
-  })
-}
-
 // A surrendered series still counts these against its batch's survivors.
 fn deliveries_add_up(before: State, after: State) -> Bool {
   series_add_up = after.deliveries.totals_match(
@@ -680,25 +698,14 @@ fn deliveries_add_up(before: State, after: State) -> Bool {
     )
 }
 
-// ## Orders
-
-fn labels_obey_orders(before: State, after: State) -> Bool {
-  after.series.all_changes(before.series, (_, was, now) => match (was, now) {
-    (none, some(series)) =>
-      before.batches.get(series.batch) is some(batch) and obeys_orders(before, series, batch)
+fn deliveries_take_free_labels(before: State, after: State) -> Bool {
+  after.deliveries.all_changes(before.deliveries, (_, was, now) => match (was, now) {
+    (none, some(delivery)) => before.delivery_among(delivery.first, delivery.last) is none
     else => true
   })
 }
 
-fn obeys_orders(state: State, series: Series, batch: Batch) -> Bool {
-  batch.orders.all(
-    given => not given.stands() or match given.measure {
-      :downgrade(to) => series.grade.rank <= to.rank
-      :retest(retest) =>
-        state.plots.get(retest.plot) is some(plot) and retest.is_done(plot.findings)
-    }
-  )
-}
+// ## Orders and appeals
 
 fn orders_follow_procedure(before: State, after: State, tx: Tx) -> Bool {
   after.batches.all_changes(before.batches, (_, was, now) => match (was, now) {
@@ -807,3 +814,29 @@ fn order_is_dated(was: Order?, now: Order, tx: Tx) -> Bool {
 
 // Something new has this change's time, and anything else keeps the time that it had.
 fn is_dated(was: Moment?, now: Moment?, tx: Tx) -> Bool { now is none or now == (was else tx.now) }
+
+// ## Quotas
+
+fn is_within_quota(before: State, after: State, quota: Int) -> Bool {
+  State { lots, purchases, batches, deliveries, .. } = after
+  lots.all_new_values(
+    before.lots,
+    lot => lot.owner,
+    id => lots.count_by(it => it.owner, id) <= quota,
+  )
+    and purchases.all_new_values(
+      before.purchases,
+      purchase => purchase.buyer,
+      id => purchases.count_by(it => it.buyer, id) <= quota,
+    )
+    and batches.all_new_values(
+      before.batches,
+      batch => batch.owner,
+      id => batches.count_by(it => it.owner, id) <= quota,
+    )
+    and deliveries.all_new_values(
+      before.deliveries,
+      delivery => delivery.owner,
+      id => deliveries.count_by(it => it.owner, id) <= quota,
+    )
+}
