@@ -1,5 +1,5 @@
 // These tests break each rule in state/rules.stet on purpose. The routes never do, so nothing else
-// would notice if a rule were weakened or removed.
+// would notice if a rule were weakened or removed. They follow that file's headings and order.
 import ./model/finding { HealthTest, Outcome, Visit }
 import ./model/lot { Source }
 import ./model/plot { Reference, Variety }
@@ -22,24 +22,10 @@ fn broken_in(take tx: Tx, before: State, make_edit: fn(edit State)) -> Text {
   if tx.broken_rule is some(rule) { "{rule.text()}" } else { "" }
 }
 
-test "only a registrar appoints officials" {
-  duties = Duties { certifier: true }
-  expect broken_by(State {}, "registrar", state => state.duties.put("ann", duties)) == ""
-  expect broken_by(State {}, "ann", state => state.duties.put("ann", duties))
-    == "only a registrar appoints officials"
-}
+// ## Registers to start from, and edits that a faulty route might make to them
 
 fn plot_of(reference: Reference, kind: Kind) -> Plot {
   Plot { owner: "ann", reference, kind, variety: "Merlot", registered_grade: :base, vines: 10 }
-}
-
-test "only a registrar adds or removes a plot" {
-  add = plot_of("A1", :scion)
-  expect broken_by(State {}, "registrar", state => state.plots.put("p", add)) == ""
-  expect broken_by(State {}, "ann", state => state.plots.put("p", add))
-    == "only a registrar adds or removes a plot, and only without findings"
-  expect broken_by(inspected(), "registrar", state => state.plots.remove("scions"))
-    == "only a registrar adds or removes a plot, and only without findings"
 }
 
 fn visit_by(inspector: Str) -> Finding {
@@ -63,18 +49,6 @@ fn broken_by_plot_edit(user_id: Str, make_edit: fn(edit Plot)) -> Text {
   broken_by(inspected(), user_id, state => { _ = state.plots.update("scions", make_edit) })
 }
 
-test "a plot changes only by an inspector's new finding" {
-  rule = "a plot changes only by an inspector's new finding"
-  expect broken_by_plot_edit("dan", plot => plot.findings.push(visit_by("dan"))) == ""
-  for other in ["ann", "bo"] {
-    expect broken_by_plot_edit(other, plot => plot.findings.push(visit_by(other))) == rule
-  }
-
-  expect broken_by_plot_edit("dan", plot => plot.findings.push(visit_by("ines"))) == rule
-  expect broken_by_plot_edit("dan", plot => plot.findings = [visit_by("dan")]) == rule
-  expect broken_by_plot_edit("registrar", plot => plot.owner = "bo") == rule
-}
-
 // Saves a harvest as a faulty route might, with no checks.
 fn State.force_harvest(edit self, owner: Str, count: Count, total: Int) {
   origin = Origin { plot: "scions", season: 1969 }
@@ -89,16 +63,6 @@ fn State.force_harvest(edit self, owner: Str, count: Count, total: Int) {
   })
 
   @harvested.put(origin, total)
-}
-
-test "a harvest is the owner's, is counted, and is plausible" {
-  expect broken_by(inspected(), "ann", state => state.force_harvest("ann", 1000, 1000)) == ""
-  expect broken_by(inspected(), "bo", state => state.force_harvest("bo", 1, 1))
-    == "a harvest is from the grower's own plot"
-  expect broken_by(inspected(), "ann", state => state.force_harvest("ann", 1001, 1000))
-    == "a season's total is the sum of its harvests"
-  expect broken_by(inspected(), "ann", state => state.force_harvest("ann", 1001, 1001))
-    == "harvests are within an inspected plot's yield"
 }
 
 // Ann has harvested 100 cuttings from each plot, into lots that have the plots' ids.
@@ -119,6 +83,35 @@ fn stocked() -> State {
     state.harvested.put(origin, 100)
   }
 
+  state
+}
+
+// Ann's harvest of scions gets that count, and its season's total follows, with no checks.
+fn State.force_correction(edit self, count: Count, declared: Count = 100, id: Str = "scions") {
+  earlier = @lots.get(id) else panic("there is such a lot")
+  @lots.put(id, Lot { ..earlier, count, correction: Correction { declared, at: Moment.epoch() } })
+  _ = @harvested.update(earlier.origins[0], total => total += count - earlier.count)
+}
+
+// Ann also has a lot of 100 scions of that variety, called "other".
+fn with_other_scions(variety: Variety) -> State {
+  var state = stocked()
+  scions = state.lots.get("scions") else panic("Ann has scions")
+  state.lots.put("other", Lot { ..scions, variety })
+  state
+}
+
+// Takes five cuttings from each of Ann's two lots of scions, for a bundle of ten.
+fn State.force_bundle(edit self, listed: [Text] = ["scions", "other"]) {
+  first = @lots.get("scions") else panic("Ann has scions")
+  for id in ["scions", "other"] { _ = @lots.update(id, lot => lot.used = 5) }
+  source: Source = :bundle(listed.map(lot => Part { lot, count: 5 }))
+  @lots.put("new", Lot { ..first, source, count: 10 })
+}
+
+fn with_bo_admitted() -> State {
+  var state = stocked()
+  state.admissions.put("bo", true)
   state
 }
 
@@ -149,109 +142,6 @@ fn State.force_sale(edit self, count: Count, plot: Str, buyer: Str = "bo") {
   })
 }
 
-test "cuttings are moved by their owner, in full, and with their origins" {
-  expect broken_by(on_sale(), "ann", state => state.force_sale(10, "scions")) == ""
-  expect broken_by(on_sale(), "bo", state => state.force_sale(10, "scions"))
-    == "a lot changes only as its owner uses or corrects it"
-  expect broken_by(on_sale(), "ann", state => state.force_sale(each(9, 11), "scions"))
-    == "no cutting appears or disappears"
-  expect broken_by(on_sale(), "ann", state => state.force_sale(10, "roots"))
-    == "a lot has every origin of the lots that it was taken from"
-}
-
-test "a lot can't hide cuttings from a lot that it doesn't list" {
-  var before = on_sale()
-  before.lots.put("other", before.lots.get("scions") else panic("Ann has scions"))
-  broken = broken_by(before, "ann", state => {
-    _ = state.lots.update("other", lot => lot.used = 5)
-    state.force_sale(15, "scions")
-  })
-
-  expect broken == "a lot is as large as its parts"
-}
-
-const buyers_rule = "cuttings change hands only by a confirmed purchase, and go to its buyer"
-
-test "a confirmed purchase gives its buyer a new lot of what they asked for" {
-  expect broken_by(on_sale(), "ann", state => state.confirm_sale(each("new", "scions")))
-    == buyers_rule
-  expect broken_by(on_sale(), "ann", state => {
-    state.force_sale(10, "scions")
-    _ = state.lots.update("new", lot => lot.owner = each("ann", "dan"))
-  }) == buyers_rule
-
-  var wants_more = on_sale()
-  _ = wants_more.purchases.update("sale", purchase => purchase.part.count = 11)
-  expect broken_by(wants_more, "ann", state => state.force_sale(10, "scions")) == buyers_rule
-}
-
-test "two purchases can't be settled with one lot" {
-  var before = on_sale()
-  before.purchases.put("twin", before.purchases.get("sale") else panic("Bo has asked to buy"))
-  expect broken_by(before, "ann", state => {
-    state.force_sale(10, "scions")
-    _ = state.purchases.update("twin", purchase => purchase.settlement = :confirmed("new"))
-  }) == buyers_rule
-}
-
-test "nobody is given cuttings that they didn't ask to buy" {
-  expect broken_by(stocked(), "ann", state => state.force_sale(10, "scions")) == buyers_rule
-  expect broken_by(with_other_scions("Merlot"), "ann", state => {
-    state.force_bundle()
-    _ = state.lots.update("new", lot => lot.owner = "bo")
-  }) == buyers_rule
-}
-
-test "only a registrar admits or bars buyers" {
-  admitted = each(true, false)
-  expect broken_by(State {}, "registrar", state => state.admissions.put("bo", admitted)) == ""
-  expect broken_by(inspected(), each("bo", "cleo"), state => state.admissions.put("bo", admitted))
-    == "only a registrar admits or bars buyers"
-}
-
-fn with_bo_admitted() -> State {
-  var state = stocked()
-  state.admissions.put("bo", true)
-  state
-}
-
-test "only an admitted member declares a purchase" {
-  var before = on_sale()
-  another = before.purchases.get("sale") else panic("Bo has asked to buy")
-  (owned, said) = (each("nothing", "plot", "lot"), each("nothing", "admit", "bar"))
-  if owned == "plot" {
-    before.plots.put("his", Plot { ..plot_of("B1", :scion), owner: "bo" })
-  }
-
-  if owned == "lot" { before.force_sale(10, "scions") }
-  if said != "nothing" { before.admissions.put("bo", said == "admit") }
-
-  may_buy = said == "admit" or (said == "nothing" and owned != "nothing")
-  expect broken_by(before, "bo", state => state.purchases.put("another", another))
-    == if may_buy { "" } else { "only an admitted member declares a purchase" }
-}
-
-test "a purchase is declared by its buyer, and settled once" {
-  rule = "a purchase is declared by its buyer, and settled once"
-  pending = Purchase {
-    buyer: "bo",
-    seller: "ann",
-    part: Part { lot: "scions", count: 1 },
-    at: Moment.epoch(),
-  }
-
-  confirmed = Purchase { ..pending, settlement: :confirmed("new") }
-  var before = with_bo_admitted()
-  expect broken_by(before, "bo", state => state.purchases.put("p", pending)) == ""
-  expect broken_by(before, "ann", state => state.purchases.put("p", pending)) == rule
-  from_stranger = Purchase { ..pending, seller: "dan" }
-  expect broken_by(before, "bo", state => state.purchases.put("p", from_stranger)) == rule
-  before.purchases.put("p", pending)
-  expect broken_by(before, "bo", state => state.purchases.put("p", confirmed)) == rule
-  before.purchases.put("p", confirmed)
-  expect broken_by(before, "ann", state => state.purchases.put("p", pending)) == rule
-}
-
 // Ann has a batch of ten grafts, called "batch", and eight have survived.
 fn State.force_graft(edit self, scions_used: Tally = 10, plots: [Text] = ["scions", "roots"]) {
   _ = @lots.update("scions", lot => lot.used = scions_used)
@@ -279,102 +169,19 @@ fn State.edit_batch(edit self, make_edit: fn(edit Batch)) {
   _ = @batches.update("batch", make_edit)
 }
 
-test "a graft takes exactly one cutting of each kind, and has the origins of both" {
-  expect broken_by(stocked(), "ann", state => state.force_graft()) == ""
-  expect broken_by(stocked(), "ann", state => state.force_graft(each(9, 11)))
-    == "no cutting appears or disappears"
-  expect broken_by(stocked(), "ann", state => state.force_graft(plots: [each("scions", "roots")]))
-    == "a graft takes a cutting of each kind, and has the origins of both"
+fn order_by(certifier: Str, measure: Measure = :downgrade(:unfit)) -> Order {
+  Order { certifier, at: Moment.epoch(), reason: "weak unions", measure }
 }
 
-test "no expired cutting is used" {
-  var before = stocked()
-  cut_in: Season = each(1968, 1969)  // It's January 1970.
-  _ = before.lots.update("scions", lot => lot.origins.push(Origin {
-    plot: "scions",
-    season: cut_in,
-  }))
-
-  broken = broken_by(before, "ann", state => {
-    state.force_graft()
-    state.edit_batch(batch => batch.origins.push(Origin { plot: "scions", season: cut_in }))
-  })
-
-  expect broken == if cut_in == 1968 { "no expired cutting is used" } else { "" }
-}
-
-test "a batch keeps its ingredients, and only its owner counts its survivors" {
-  rule = "a batch keeps its ingredients, and only its owner counts its survivors"
-  expect broken_by(grafted(), "ann", state => state.edit_batch(batch => batch.survivors = 9)) == ""
-  expect broken_by(grafted(), "cleo", state => state.edit_batch(batch => batch.survivors = 9))
-    == rule
-  expect broken_by(grafted(), "ann", state => state.edit_batch(batch => batch.origins.truncate(1)))
-    == rule
-}
-
-fn State.rename_new_lot(edit self, variety: Variety) {
-  _ = @lots.update("new", lot => lot.variety = variety)
-}
-
-// Ann also has a lot of 100 scions of that variety, called "other".
-fn with_other_scions(variety: Variety) -> State {
-  var state = stocked()
-  scions = state.lots.get("scions") else panic("Ann has scions")
-  state.lots.put("other", Lot { ..scions, variety })
+fn under_order(given: Order) -> State {
+  var state = grafted()
+  state.edit_batch(batch => batch.orders.push(given))
   state
 }
 
-// Takes five cuttings from each of Ann's two lots of scions, for a bundle of ten.
-fn State.force_bundle(edit self, listed: [Text] = ["scions", "other"]) {
-  first = @lots.get("scions") else panic("Ann has scions")
-  for id in ["scions", "other"] { _ = @lots.update(id, lot => lot.used = 5) }
-  source: Source = :bundle(listed.map(lot => Part { lot, count: 5 }))
-  @lots.put("new", Lot { ..first, source, count: 10 })
-}
-
-const draws_rule = "a new lot or batch lists every lot that was drawn from"
-
-test "a bundle can't list one lot twice to hide another" {
-  expect broken_by(with_other_scions("Merlot"), "ann", state => state.force_bundle([
-    "scions", "scions",
-  ])) == draws_rule
-}
-
-test "two batches can't list the same cuttings to hide others" {
-  broken = broken_by(with_other_scions("Merlot"), "ann", state => {
-    state.force_graft()
-    state.batches.put("twin", state.batches.get("batch") else panic("it was just grafted"))
-    _ = state.lots.update("other", lot => lot.used = 10)
-    _ = state.lots.update("roots", lot => lot.used = 20)
-  })
-
-  expect broken == draws_rule
-}
-
-test "cuttings keep their plot's variety" {
-  rule = "cuttings keep their plot's variety"
-  expect broken_by(inspected(), "ann", state => {
-    state.force_harvest("ann", 1, 1)
-    state.rename_new_lot("Syrah")
-  }) == rule
-
-  expect broken_by(on_sale(), "ann", state => {
-    state.force_sale(10, "scions")
-    state.rename_new_lot("Syrah")
-  }) == rule
-
-  expect broken_by(with_other_scions("MERLOT"), "ann", state => state.force_bundle()) == ""
-  expect broken_by(with_other_scions("Syrah"), "ann", state => state.force_bundle()) == rule
-  expect broken_by(stocked(), "ann", state => {
-    state.force_graft()
-    state.edit_batch(batch => {
-      if each(true, false) {
-        batch.scion.variety = "Syrah"
-      } else {
-        batch.rootstock.variety = "SO4"
-      }
-    })
-  }) == rule
+// Whether that member may leave the batch with these orders.
+fn may_set_orders(before: State, user_id: Str, orders: List<Order>) -> Bool {
+  broken_by(before, user_id, state => state.edit_batch(batch => batch.orders = orders)) == ""
 }
 
 // With no health tests, the batch's grade is standard.
@@ -388,54 +195,6 @@ fn State.force_labels(
   @series.put(first, Series { batch: "batch", count, grade, certifier, at: Moment.epoch() })
   @last_label = first + count - 1
   @edit_batch(batch => batch.labeled = 8)
-}
-
-test "labels are fresh, counted, impartial and earned" {
-  expect broken_by(grafted(), "cleo", state => state.force_labels("cleo")) == ""
-  expect broken_by(grafted(), "cleo", state => state.force_labels("cleo", first: 0))
-    == "no label's number is issued twice"
-  expect broken_by(grafted(), "cleo", state => state.force_labels("cleo", count: 9))
-    == "labels never outnumber surviving vines"
-  expect broken_by(
-    grafted(),
-    "cleo",
-    state => state.force_labels("cleo", each(Grade.unfit, :certified)),
-  ) == "a label never ranks above an ingredient"
-  for other in ["ann", "ines", "bo"] {
-    expect broken_by(grafted(), other, state => state.force_labels(other))
-      == "labels are issued by a certifier with no stake in the batch"
-  }
-}
-
-test "a series may skip numbers, but can't share one with another" {
-  rule = "no label's number is issued twice"
-  expect broken_by(grafted(), "cleo", state => state.force_labels("cleo", first: 1001)) == ""
-  expect broken_by(labeled(), "cleo", state => state.force_labels("cleo", first: 8)) == rule
-  expect broken_by(grafted(), "cleo", state => {
-    state.force_labels("cleo", first: 1001)
-    state.last_label = 8
-  }) == rule
-
-  expect broken_by(grafted(), "cleo", state => {
-    state.force_labels("cleo", count: 5, first: 1)
-    state.force_labels("cleo", count: 3, first: 3)
-  }) == rule
-}
-
-test "a series changes only as its grower delivers or surrenders it" {
-  rule = "a series changes only as its grower delivers or surrenders it"
-  var before = grafted()
-  before.force_labels("cleo")
-  expect broken_by(before, "ann", state => { _ = state.series.update(1, row => row.grade = :base) })
-    == rule
-
-  _ = before.series.update(1, row => row.is_surrendered = true)
-  before.edit_batch(batch => batch.labeled = 0)
-  expect broken_by(before, "ann", state => state.force_labels("cleo")) == rule
-  expect broken_by(labeled(), "cleo", state => {
-    _ = state.series.update(1, row => row.is_surrendered = true)
-    state.edit_batch(batch => batch.labeled = 0)
-  }) == rule
 }
 
 // Cleo has issued labels 1 to 8.
@@ -475,90 +234,106 @@ fn State.force_return(edit self, at: Moment = Moment.epoch()) {
   @edit_batch(batch => batch.delivered = 0)
 }
 
-test "a delivery is declared by its labels' grower, and changes only by their return" {
-  rule = "a delivery is declared by its labels' grower, and changes only by their return"
-  whole = delivery_of(1, 8)
-  expect broken_by_delivery(labeled(), whole) == ""
-  expect broken_by_delivery(labeled(), Delivery { ..whole, owner: "bo" }) == rule
-  expect broken_by_delivery(labeled(), Delivery { ..whole, returned_at: Moment.epoch() }) == rule
-  expect broken_by(labeled(), "bo", state => {
-    state.deliveries.put("new", Delivery { ..whole, owner: "bo" })
-  }) == rule
+// A time in the same season as the clock's, either before it or after it.
+fn wrong_time() -> Moment { Moment.from_ms(each(-1, 1)) }
 
-  expect broken_by(delivered(), "ann", state => state.force_return()) == ""
-  expect broken_by(delivered(), "ann", state => state.deliveries.remove("sent")) == rule
-  expect broken_by(delivered(), "ann", state => state.deliveries.put("sent", delivery_of(4, 6)))
-    == rule
-  expect broken_by(delivered(), "cleo", state => {
-    _ = state.deliveries.update("sent", row => row.returned_at = Moment.epoch())
-  }) == rule
+// ## Officials and plots
 
-  var returned = delivered()
-  returned.force_return()
-  expect broken_by(returned, "ann", state => state.force_delivery("sent", delivery_of(3, 5)))
-    == rule
+test "only a registrar appoints officials" {
+  duties = Duties { certifier: true }
+  expect broken_by(State {}, "registrar", state => state.duties.put("ann", duties)) == ""
+  expect broken_by(State {}, "ann", state => state.duties.put("ann", duties))
+    == "only a registrar appoints officials"
 }
 
-test "only valid labels are delivered" {
-  var before = labeled(), row = delivery_of(1, 2)
-  retest = Retest { plot: "roots", disease: :fanleaf, findings_before: 1 }
-  match each("below", "beyond", "batch", "surrendered", "plot", "downgrade", "retest") {
-    "below" => row.first = 0
-    "beyond" => row = delivery_of(8, 9)
-    "batch" => {
-      before.batches.put("twin", before.batches.get("batch") else panic("Ann has a batch"))
-      row.batch = "twin"
-    }
-    "surrendered" => {
-      _ = before.series.update(1, series => series.is_surrendered = true)
-      before.edit_batch(batch => batch.labeled = 0)
-    }
-    "plot" => {
-      _ = before.plots.update("roots", plot => plot.registered_grade = :unfit)
-    }
-    "downgrade" => before.edit_batch(batch => batch.orders.push(order_by("cleo")))
-    else => before.edit_batch(batch => batch.orders.push(order_by("cleo", :retest(retest))))
+test "only a registrar adds or removes a plot" {
+  add = plot_of("A1", :scion)
+  expect broken_by(State {}, "registrar", state => state.plots.put("p", add)) == ""
+  expect broken_by(State {}, "ann", state => state.plots.put("p", add))
+    == "only a registrar adds or removes a plot, and only without findings"
+  expect broken_by(inspected(), "registrar", state => state.plots.remove("scions"))
+    == "only a registrar adds or removes a plot, and only without findings"
+}
+
+test "a plot changes only by an inspector's new finding" {
+  rule = "a plot changes only by an inspector's new finding"
+  expect broken_by_plot_edit("dan", plot => plot.findings.push(visit_by("dan"))) == ""
+  for other in ["ann", "bo"] {
+    expect broken_by_plot_edit(other, plot => plot.findings.push(visit_by(other))) == rule
   }
 
-  expect broken_by(before, "ann", state => state.deliveries.put("new", row))
-    == "only valid labels are delivered"
+  expect broken_by_plot_edit("dan", plot => plot.findings.push(visit_by("ines"))) == rule
+  expect broken_by_plot_edit("dan", plot => plot.findings = [visit_by("dan")]) == rule
+  expect broken_by_plot_edit("registrar", plot => plot.owner = "bo") == rule
 }
 
-test "no label is out in two deliveries at once" {
-  first = each(1..=8)
-  last = each(first..=min(first + 4, 8))
-  var before = delivered()
-  is_returned = each(true, false)
-  if is_returned { before.force_return() }
-  is_free = is_returned or last < 3 or first > 5
-  expect broken_by_delivery(before, delivery_of(first, last))
-    == if is_free { "" } else { "no label is out in two deliveries at once" }
+// Dan holds a lot from the plot "scions", or has labeled, ordered or ruled on Ann's batch.
+fn with_dans_stake() -> State {
+  var state = grafted()
+  ruling = Ruling { certifier: "dan", at: Moment.epoch(), verdict: :upheld, reason: "seen" }
+  appeal = Appeal { at: Moment.epoch(), grounds: "the vines are sound", ruling }
+  match each("lot", "labels", "order", "ruling") {
+    "lot" => state.force_sale(10, "scions", buyer: "dan")
+    "labels" => state.force_labels("dan")
+    "order" => state.edit_batch(batch => batch.orders.push(order_by("dan")))
+    else => state.edit_batch(batch => batch.orders.push(Order { ..order_by("cleo"), appeal }))
+  }
+
+  state
 }
 
-test "the labels that are out are counted" {
-  rule = "the labels that are out are counted"
-  expect broken_by(labeled(), "ann", state => state.deliveries.put("new", delivery_of(1, 2)))
-    == rule
-  expect broken_by(delivered(), "ann", state => state.edit_batch(batch => batch.delivered = 0))
-    == rule
-}
+test "someone with a stake in a plot records only positive tests there" {
+  (before, inspector) = (with_dans_stake(), each("dan", "ines"))
+  outcome: Outcome? = each(none, some(Outcome.negative), some(Outcome.positive))
+  var found = visit_by(inspector)
+  if outcome is some(made) {
+    found.observation = :health_test(HealthTest { disease: :fanleaf, outcome: made })
+  }
 
-test "labels that are out still count once their series is surrendered" {
-  counted: Tally = each(0, 3, 8)
-  broken = broken_by(delivered(), "ann", state => {
-    _ = state.series.update(1, series => series.is_surrendered = true)
-    state.edit_batch(batch => batch.labeled = counted)
+  broken = broken_by(before, inspector, state => {
+    _ = state.plots.update("scions", plot => plot.findings.push(found))
   })
 
-  expect broken == if counted == 3 { "" } else { "labels never outnumber surviving vines" }
+  rule = "someone with a stake in a plot records only positive tests there"
+  expect broken == if inspector == "dan" and outcome != :positive { rule } else { "" }
 }
 
-// Ann's harvest of scions gets that count, and its season's total follows, with no checks.
-fn State.force_correction(edit self, count: Count, declared: Count = 100, id: Str = "scions") {
-  earlier = @lots.get(id) else panic("there is such a lot")
-  @lots.put(id, Lot { ..earlier, count, correction: Correction { declared, at: Moment.epoch() } })
-  _ = @harvested.update(earlier.origins[0], total => total += count - earlier.count)
+// ## Harvests
+
+test "a harvest is the owner's, is counted, and is plausible" {
+  expect broken_by(inspected(), "ann", state => state.force_harvest("ann", 1000, 1000)) == ""
+  expect broken_by(inspected(), "bo", state => state.force_harvest("bo", 1, 1))
+    == "a harvest is from the grower's own plot"
+  expect broken_by(inspected(), "ann", state => state.force_harvest("ann", 1001, 1000))
+    == "a season's total is the sum of its harvests"
+  expect broken_by(inspected(), "ann", state => state.force_harvest("ann", 1001, 1001))
+    == "harvests are within an inspected plot's yield"
 }
+
+test "a correction raises a total only within the yield, and may lower one that's over" {
+  rule = "harvests are within an inspected plot's yield"
+  var before = stocked()
+  expect broken_by(before, "ann", state => state.force_correction(1000)) == ""
+  expect broken_by(before, "ann", state => state.force_correction(1001)) == rule
+
+  _ = before.plots.update("scions", plot => plot.vines = 0)
+  expect broken_by(before, "ann", state => state.force_correction(99)) == ""
+  expect broken_by(before, "ann", state => state.force_correction(101)) == rule
+}
+
+test "a season that's over gains no cuttings" {
+  var before = stocked()
+  expired = Origin { plot: "scions", season: 1968 }
+  earlier_visit = Finding { ..visit_by("ines"), season: 1968 }
+  _ = before.plots.update("scions", plot => plot.findings.insert(0, earlier_visit))
+  _ = before.lots.update("scions", lot => lot.origins = [expired])
+  before.harvested.put(expired, 100)
+  expect broken_by(before, "ann", state => state.force_correction(99)) == ""
+  expect broken_by(before, "ann", state => state.force_correction(101))
+    == "a season that's over gains no cuttings"
+}
+
+// ## Changes to a lot
 
 test "only its owner corrects a harvest, and nothing about it but its count" {
   rule = "a lot changes only as its owner uses or corrects it"
@@ -617,37 +392,233 @@ test "a correction changes no other record" {
   expect broken == "a correction changes no other record"
 }
 
-test "a correction raises a total only within the yield, and may lower one that's over" {
-  rule = "harvests are within an inspected plot's yield"
+// ## Drawing cuttings from a lot
+
+test "no expired cutting is used" {
   var before = stocked()
-  expect broken_by(before, "ann", state => state.force_correction(1000)) == ""
-  expect broken_by(before, "ann", state => state.force_correction(1001)) == rule
+  cut_in: Season = each(1968, 1969)  // It's January 1970.
+  _ = before.lots.update("scions", lot => lot.origins.push(Origin {
+    plot: "scions",
+    season: cut_in,
+  }))
 
-  _ = before.plots.update("scions", plot => plot.vines = 0)
-  expect broken_by(before, "ann", state => state.force_correction(99)) == ""
-  expect broken_by(before, "ann", state => state.force_correction(101)) == rule
+  broken = broken_by(before, "ann", state => {
+    state.force_graft()
+    state.edit_batch(batch => batch.origins.push(Origin { plot: "scions", season: cut_in }))
+  })
+
+  expect broken == if cut_in == 1968 { "no expired cutting is used" } else { "" }
 }
 
-test "a season that's over gains no cuttings" {
-  var before = stocked()
-  expired = Origin { plot: "scions", season: 1968 }
-  earlier_visit = Finding { ..visit_by("ines"), season: 1968 }
-  _ = before.plots.update("scions", plot => plot.findings.insert(0, earlier_visit))
-  _ = before.lots.update("scions", lot => lot.origins = [expired])
-  before.harvested.put(expired, 100)
-  expect broken_by(before, "ann", state => state.force_correction(99)) == ""
-  expect broken_by(before, "ann", state => state.force_correction(101))
-    == "a season that's over gains no cuttings"
+test "cuttings are moved by their owner, in full, and with their origins" {
+  expect broken_by(on_sale(), "ann", state => state.force_sale(10, "scions")) == ""
+  expect broken_by(on_sale(), "bo", state => state.force_sale(10, "scions"))
+    == "a lot changes only as its owner uses or corrects it"
+  expect broken_by(on_sale(), "ann", state => state.force_sale(each(9, 11), "scions"))
+    == "no cutting appears or disappears"
+  expect broken_by(on_sale(), "ann", state => state.force_sale(10, "roots"))
+    == "a lot has every origin of the lots that it was taken from"
 }
 
-fn order_by(certifier: Str, measure: Measure = :downgrade(:unfit)) -> Order {
-  Order { certifier, at: Moment.epoch(), reason: "weak unions", measure }
+test "a lot can't hide cuttings from a lot that it doesn't list" {
+  var before = on_sale()
+  before.lots.put("other", before.lots.get("scions") else panic("Ann has scions"))
+  broken = broken_by(before, "ann", state => {
+    _ = state.lots.update("other", lot => lot.used = 5)
+    state.force_sale(15, "scions")
+  })
+
+  expect broken == "a lot is as large as its parts"
 }
 
-fn under_order(given: Order) -> State {
-  var state = grafted()
-  state.edit_batch(batch => batch.orders.push(given))
-  state
+const draws_rule = "a new lot or batch lists every lot that was drawn from"
+
+test "a bundle can't list one lot twice to hide another" {
+  expect broken_by(with_other_scions("Merlot"), "ann", state => state.force_bundle([
+    "scions", "scions",
+  ])) == draws_rule
+}
+
+test "two batches can't list the same cuttings to hide others" {
+  broken = broken_by(with_other_scions("Merlot"), "ann", state => {
+    state.force_graft()
+    state.batches.put("twin", state.batches.get("batch") else panic("it was just grafted"))
+    _ = state.lots.update("other", lot => lot.used = 10)
+    _ = state.lots.update("roots", lot => lot.used = 20)
+  })
+
+  expect broken == draws_rule
+}
+
+fn State.rename_new_lot(edit self, variety: Variety) {
+  _ = @lots.update("new", lot => lot.variety = variety)
+}
+
+test "cuttings keep their plot's variety" {
+  rule = "cuttings keep their plot's variety"
+  expect broken_by(inspected(), "ann", state => {
+    state.force_harvest("ann", 1, 1)
+    state.rename_new_lot("Syrah")
+  }) == rule
+
+  expect broken_by(on_sale(), "ann", state => {
+    state.force_sale(10, "scions")
+    state.rename_new_lot("Syrah")
+  }) == rule
+
+  expect broken_by(with_other_scions("MERLOT"), "ann", state => state.force_bundle()) == ""
+  expect broken_by(with_other_scions("Syrah"), "ann", state => state.force_bundle()) == rule
+  expect broken_by(stocked(), "ann", state => {
+    state.force_graft()
+    state.edit_batch(batch => {
+      if each(true, false) {
+        batch.scion.variety = "Syrah"
+      } else {
+        batch.rootstock.variety = "SO4"
+      }
+    })
+  }) == rule
+}
+
+// ## Purchases
+
+test "only a registrar admits or bars buyers" {
+  admitted = each(true, false)
+  expect broken_by(State {}, "registrar", state => state.admissions.put("bo", admitted)) == ""
+  expect broken_by(inspected(), each("bo", "cleo"), state => state.admissions.put("bo", admitted))
+    == "only a registrar admits or bars buyers"
+}
+
+test "only an admitted member declares a purchase" {
+  var before = on_sale()
+  another = before.purchases.get("sale") else panic("Bo has asked to buy")
+  (owned, said) = (each("nothing", "plot", "lot"), each("nothing", "admit", "bar"))
+  if owned == "plot" {
+    before.plots.put("his", Plot { ..plot_of("B1", :scion), owner: "bo" })
+  }
+
+  if owned == "lot" { before.force_sale(10, "scions") }
+  if said != "nothing" { before.admissions.put("bo", said == "admit") }
+
+  may_buy = said == "admit" or (said == "nothing" and owned != "nothing")
+  expect broken_by(before, "bo", state => state.purchases.put("another", another))
+    == if may_buy { "" } else { "only an admitted member declares a purchase" }
+}
+
+test "a purchase is declared by its buyer, and settled once" {
+  rule = "a purchase is declared by its buyer, and settled once"
+  pending = Purchase {
+    buyer: "bo",
+    seller: "ann",
+    part: Part { lot: "scions", count: 1 },
+    at: Moment.epoch(),
+  }
+
+  confirmed = Purchase { ..pending, settlement: :confirmed("new") }
+  var before = with_bo_admitted()
+  expect broken_by(before, "bo", state => state.purchases.put("p", pending)) == ""
+  expect broken_by(before, "ann", state => state.purchases.put("p", pending)) == rule
+  from_stranger = Purchase { ..pending, seller: "dan" }
+  expect broken_by(before, "bo", state => state.purchases.put("p", from_stranger)) == rule
+  before.purchases.put("p", pending)
+  expect broken_by(before, "bo", state => state.purchases.put("p", confirmed)) == rule
+  before.purchases.put("p", confirmed)
+  expect broken_by(before, "ann", state => state.purchases.put("p", pending)) == rule
+}
+
+const buyers_rule = "cuttings change hands only by a confirmed purchase, and go to its buyer"
+
+test "a confirmed purchase gives its buyer a new lot of what they asked for" {
+  expect broken_by(on_sale(), "ann", state => state.confirm_sale(each("new", "scions")))
+    == buyers_rule
+  expect broken_by(on_sale(), "ann", state => {
+    state.force_sale(10, "scions")
+    _ = state.lots.update("new", lot => lot.owner = each("ann", "dan"))
+  }) == buyers_rule
+
+  var wants_more = on_sale()
+  _ = wants_more.purchases.update("sale", purchase => purchase.part.count = 11)
+  expect broken_by(wants_more, "ann", state => state.force_sale(10, "scions")) == buyers_rule
+}
+
+test "two purchases can't be settled with one lot" {
+  var before = on_sale()
+  before.purchases.put("twin", before.purchases.get("sale") else panic("Bo has asked to buy"))
+  expect broken_by(before, "ann", state => {
+    state.force_sale(10, "scions")
+    _ = state.purchases.update("twin", purchase => purchase.settlement = :confirmed("new"))
+  }) == buyers_rule
+}
+
+test "nobody is given cuttings that they didn't ask to buy" {
+  expect broken_by(stocked(), "ann", state => state.force_sale(10, "scions")) == buyers_rule
+  expect broken_by(with_other_scions("Merlot"), "ann", state => {
+    state.force_bundle()
+    _ = state.lots.update("new", lot => lot.owner = "bo")
+  }) == buyers_rule
+}
+
+// ## Batches
+
+test "a graft takes exactly one cutting of each kind, and has the origins of both" {
+  expect broken_by(stocked(), "ann", state => state.force_graft()) == ""
+  expect broken_by(stocked(), "ann", state => state.force_graft(each(9, 11)))
+    == "no cutting appears or disappears"
+  expect broken_by(stocked(), "ann", state => state.force_graft(plots: [each("scions", "roots")]))
+    == "a graft takes a cutting of each kind, and has the origins of both"
+}
+
+test "a batch keeps its ingredients, and only its owner counts its survivors" {
+  rule = "a batch keeps its ingredients, and only its owner counts its survivors"
+  expect broken_by(grafted(), "ann", state => state.edit_batch(batch => batch.survivors = 9)) == ""
+  expect broken_by(grafted(), "cleo", state => state.edit_batch(batch => batch.survivors = 9))
+    == rule
+  expect broken_by(grafted(), "ann", state => state.edit_batch(batch => batch.origins.truncate(1)))
+    == rule
+}
+
+// ## Labels
+
+test "a series may skip numbers, but can't share one with another" {
+  rule = "no label's number is issued twice"
+  expect broken_by(grafted(), "cleo", state => state.force_labels("cleo", first: 1001)) == ""
+  expect broken_by(labeled(), "cleo", state => state.force_labels("cleo", first: 8)) == rule
+  expect broken_by(grafted(), "cleo", state => {
+    state.force_labels("cleo", first: 1001)
+    state.last_label = 8
+  }) == rule
+
+  expect broken_by(grafted(), "cleo", state => {
+    state.force_labels("cleo", count: 5, first: 1)
+    state.force_labels("cleo", count: 3, first: 3)
+  }) == rule
+}
+
+test "labels are fresh, counted, impartial and earned" {
+  expect broken_by(grafted(), "cleo", state => state.force_labels("cleo")) == ""
+  expect broken_by(grafted(), "cleo", state => state.force_labels("cleo", first: 0))
+    == "no label's number is issued twice"
+  expect broken_by(grafted(), "cleo", state => state.force_labels("cleo", count: 9))
+    == "labels never outnumber surviving vines"
+  expect broken_by(
+    grafted(),
+    "cleo",
+    state => state.force_labels("cleo", each(Grade.unfit, :certified)),
+  ) == "a label never ranks above an ingredient"
+  for other in ["ann", "ines", "bo"] {
+    expect broken_by(grafted(), other, state => state.force_labels(other))
+      == "labels are issued by a certifier with no stake in the batch"
+  }
+}
+
+test "labels that are out still count once their series is surrendered" {
+  counted: Tally = each(0, 3, 8)
+  broken = broken_by(delivered(), "ann", state => {
+    _ = state.series.update(1, series => series.is_surrendered = true)
+    state.edit_batch(batch => batch.labeled = counted)
+  })
+
+  expect broken == if counted == 3 { "" } else { "labels never outnumber surviving vines" }
 }
 
 test "labels obey the orders that are in force" {
@@ -657,10 +628,93 @@ test "labels obey the orders that are in force" {
     == "labels obey the orders that are in force"
 }
 
-// Whether that member may leave the batch with these orders.
-fn may_set_orders(before: State, user_id: Str, orders: List<Order>) -> Bool {
-  broken_by(before, user_id, state => state.edit_batch(batch => batch.orders = orders)) == ""
+test "a series changes only as its grower delivers or surrenders it" {
+  rule = "a series changes only as its grower delivers or surrenders it"
+  var before = grafted()
+  before.force_labels("cleo")
+  expect broken_by(before, "ann", state => { _ = state.series.update(1, row => row.grade = :base) })
+    == rule
+
+  _ = before.series.update(1, row => row.is_surrendered = true)
+  before.edit_batch(batch => batch.labeled = 0)
+  expect broken_by(before, "ann", state => state.force_labels("cleo")) == rule
+  expect broken_by(labeled(), "cleo", state => {
+    _ = state.series.update(1, row => row.is_surrendered = true)
+    state.edit_batch(batch => batch.labeled = 0)
+  }) == rule
 }
+
+// ## Deliveries
+
+test "a delivery is declared by its labels' grower, and changes only by their return" {
+  rule = "a delivery is declared by its labels' grower, and changes only by their return"
+  whole = delivery_of(1, 8)
+  expect broken_by_delivery(labeled(), whole) == ""
+  expect broken_by_delivery(labeled(), Delivery { ..whole, owner: "bo" }) == rule
+  expect broken_by_delivery(labeled(), Delivery { ..whole, returned_at: Moment.epoch() }) == rule
+  expect broken_by(labeled(), "bo", state => {
+    state.deliveries.put("new", Delivery { ..whole, owner: "bo" })
+  }) == rule
+
+  expect broken_by(delivered(), "ann", state => state.force_return()) == ""
+  expect broken_by(delivered(), "ann", state => state.deliveries.remove("sent")) == rule
+  expect broken_by(delivered(), "ann", state => state.deliveries.put("sent", delivery_of(4, 6)))
+    == rule
+  expect broken_by(delivered(), "cleo", state => {
+    _ = state.deliveries.update("sent", row => row.returned_at = Moment.epoch())
+  }) == rule
+
+  var returned = delivered()
+  returned.force_return()
+  expect broken_by(returned, "ann", state => state.force_delivery("sent", delivery_of(3, 5)))
+    == rule
+}
+
+test "only valid labels are delivered" {
+  var before = labeled(), row = delivery_of(1, 2)
+  retest = Retest { plot: "roots", disease: :fanleaf, findings_before: 1 }
+  match each("below", "beyond", "batch", "surrendered", "plot", "downgrade", "retest") {
+    "below" => row.first = 0
+    "beyond" => row = delivery_of(8, 9)
+    "batch" => {
+      before.batches.put("twin", before.batches.get("batch") else panic("Ann has a batch"))
+      row.batch = "twin"
+    }
+    "surrendered" => {
+      _ = before.series.update(1, series => series.is_surrendered = true)
+      before.edit_batch(batch => batch.labeled = 0)
+    }
+    "plot" => {
+      _ = before.plots.update("roots", plot => plot.registered_grade = :unfit)
+    }
+    "downgrade" => before.edit_batch(batch => batch.orders.push(order_by("cleo")))
+    else => before.edit_batch(batch => batch.orders.push(order_by("cleo", :retest(retest))))
+  }
+
+  expect broken_by(before, "ann", state => state.deliveries.put("new", row))
+    == "only valid labels are delivered"
+}
+
+test "the labels that are out are counted" {
+  rule = "the labels that are out are counted"
+  expect broken_by(labeled(), "ann", state => state.deliveries.put("new", delivery_of(1, 2)))
+    == rule
+  expect broken_by(delivered(), "ann", state => state.edit_batch(batch => batch.delivered = 0))
+    == rule
+}
+
+test "no label is out in two deliveries at once" {
+  first = each(1..=8)
+  last = each(first..=min(first + 4, 8))
+  var before = delivered()
+  is_returned = each(true, false)
+  if is_returned { before.force_return() }
+  is_free = is_returned or last < 3 or first > 5
+  expect broken_by_delivery(before, delivery_of(first, last))
+    == if is_free { "" } else { "no label is out in two deliveries at once" }
+}
+
+// ## Orders and appeals
 
 test "orders are only added, by a certifier with no stake in the batch" {
   expect may_set_orders(grafted(), "cleo", [order_by("cleo")])
@@ -710,41 +764,9 @@ test "only the grower appeals, and only another impartial certifier rules" {
   }
 }
 
-// Dan holds a lot from the plot "scions", or has labeled, ordered or ruled on Ann's batch.
-fn with_dans_stake() -> State {
-  var state = grafted()
-  ruling = Ruling { certifier: "dan", at: Moment.epoch(), verdict: :upheld, reason: "seen" }
-  appeal = Appeal { at: Moment.epoch(), grounds: "the vines are sound", ruling }
-  match each("lot", "labels", "order", "ruling") {
-    "lot" => state.force_sale(10, "scions", buyer: "dan")
-    "labels" => state.force_labels("dan")
-    "order" => state.edit_batch(batch => batch.orders.push(order_by("dan")))
-    else => state.edit_batch(batch => batch.orders.push(Order { ..order_by("cleo"), appeal }))
-  }
-
-  state
-}
-
-test "someone with a stake in a plot records only positive tests there" {
-  (before, inspector) = (with_dans_stake(), each("dan", "ines"))
-  outcome: Outcome? = each(none, some(Outcome.negative), some(Outcome.positive))
-  var found = visit_by(inspector)
-  if outcome is some(made) {
-    found.observation = :health_test(HealthTest { disease: :fanleaf, outcome: made })
-  }
-
-  broken = broken_by(before, inspector, state => {
-    _ = state.plots.update("scions", plot => plot.findings.push(found))
-  })
-
-  rule = "someone with a stake in a plot records only positive tests there"
-  expect broken == if inspector == "dan" and outcome != :positive { rule } else { "" }
-}
+// ## Dates
 
 const dates_rule = "records are dated by the server's clock"
-
-// A time in the same season as the clock's, either before it or after it.
-fn wrong_time() -> Moment { Moment.from_ms(each(-1, 1)) }
 
 test "a finding has the clock's time and season" {
   found = visit_by("dan")
@@ -812,6 +834,8 @@ test "an order, an appeal and a ruling have the clock's time" {
     expect may_set_orders(under_order(appealed), "dan", [ruled]) == (ruled_at == Moment.epoch())
   }
 }
+
+// ## Quotas
 
 test "a grower at their quota can use their records, but can't add one" {
   expect is_within_quota(inspected(), stocked(), 2)
