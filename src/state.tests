@@ -607,7 +607,7 @@ test "labels are fresh, counted, impartial and earned" {
   ) == "a label never ranks above an ingredient"
   for other in ["ann", "ines", "bo"] {
     expect broken_by(grafted(), other, state => state.force_labels(other))
-      == "labels are issued by a certifier with no stake in the batch"
+      == "labels are issued by an impartial certifier"
   }
 }
 
@@ -716,7 +716,7 @@ test "no label is out in two deliveries at once" {
 
 // ## Orders and appeals
 
-test "orders are only added, by a certifier with no stake in the batch" {
+test "orders are only added, by an impartial certifier" {
   expect may_set_orders(grafted(), "cleo", [order_by("cleo")])
   expect not may_set_orders(grafted(), "cleo", [order_by("dan")])
   for other in ["ann", "ines", "bo"] {

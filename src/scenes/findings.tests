@@ -67,7 +67,7 @@ test "a lot's grade follows later findings on its plot" {
   })
 }
 
-test "a positive test withdraws the labels that are already out" {
+test "a positive test withdraws the labels that were already issued" {
   with_server(() => {
     office = open_office()
     Nursery { root_plot, batch, .. } = office.open_nursery("ann")

@@ -2,7 +2,7 @@
 part of state
 
 pub fn State.downgrade(edit self, edit tx: Tx, id: Str, to: Grade, reason: Remark) {
-  // Nothing stops a certifier with no stake in the batch from putting a limit on its grade.
+  // Nothing stops an impartial certifier from putting a limit on the batch's grade.
   // Whatever else holds the batch down today may be gone tomorrow.
   claim if (old @batches).row(id) is some(earlier)
       and is_impartial_certifier(old self, tx.user_id, earlier)
@@ -34,7 +34,7 @@ pub fn State.order_retest(
   disease: Disease,
   reason: Remark,
 ) {
-  // Nothing stops a certifier with no stake in the batch from having a mother plot retested.
+  // Nothing stops an impartial certifier from having a mother plot retested.
   claim if (old @batches).row(id) is some(earlier)
       and is_impartial_certifier(old self, tx.user_id, earlier)
       and earlier.origins.any(origin => origin.plot == plot) {

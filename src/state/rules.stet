@@ -171,7 +171,7 @@ pub State is saved_state.Stored {
     proved require kept_survivors
 
     kept_impartial = tx.keeps_rule(
-      "labels are issued by a certifier with no stake in the batch",
+      "labels are issued by an impartial certifier",
       labels_are_impartial(before, after, tx),
     )
     proved require kept_impartial
