@@ -92,7 +92,6 @@ pub fn State.batch_report(self, viewer: Viewer, id: Str) -> BatchReport {
     fails error.Error(refusal) and identical(refusal, error.not_found())
   }
 
-  claim if succeeds { viewer.is_official or result.batch.owner == viewer.id }
   claim if succeeds {
     every origin in result.batch.origins { result.grade.rank <= @origin_grade(origin).rank }
   }

@@ -208,7 +208,6 @@ pub fn State.lot_report(self, viewer: Viewer, id: Str) -> LotReport {
     fails error.Error(refusal) and identical(refusal, error.not_found())
   }
 
-  claim if succeeds { viewer.is_official or result.lot.owner == viewer.id }
   claim if succeeds {
     @lots.row(id) == result.lot
       and result.grade == @lowest_grade(result.lot.origins)

@@ -103,7 +103,6 @@ pub fn State.plot(self, viewer: Viewer, id: Str) -> Plot {
     fails error.Error(refusal) and identical(refusal, error.not_found())
   }
 
-  claim if succeeds { viewer.is_official or result.owner == viewer.id }
   claim if succeeds { @plots.row(id) == result }
 
   plot = error.found(@plots.get(id))

@@ -69,10 +69,6 @@ pub fn State.purchase(self, viewer: Viewer, id: Str) -> Purchase {
     fails error.Error(refusal) and identical(refusal, error.not_found())
   }
 
-  claim if succeeds {
-    viewer.is_official or result.buyer == viewer.id or result.seller == viewer.id
-  }
-
   claim if succeeds { @purchases.row(id) == result }
 
   purchase = error.found(@purchases.get(id))
