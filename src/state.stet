@@ -22,7 +22,7 @@ import server/saved_state { Tx }
 import server/store
 import ./model/batch { Batch, Ingredient }
 import ./model/delivery { Customer, Delivery, DeliveryStatus }
-import ./model/finding { Disease, Finding, Observation, Remark }
+import ./model/finding { Disease, Finding, Observation, Remark, Visit }
 import ./model/grade { Grade, lower }
 import ./model/lot {
   Correction, Count, Lot, Origin, Part, Parts, Tally, comes_from, max_count, merge,

@@ -1,6 +1,6 @@
 // These tests break each rule in state/rules.stet on purpose. The routes never do, so nothing else
 // would notice if a rule were weakened or removed. They follow that file's headings and order.
-import ./model/finding { HealthTest, Outcome, Visit }
+import ./model/finding { HealthTest, Outcome }
 import ./model/lot { Source }
 import ./model/plot { Reference, Variety }
 import ./model/season { Season }

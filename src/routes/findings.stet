@@ -3,7 +3,7 @@ import json { Json }
 import server/http { Created, Reply, Request, Response, SignedIn }
 import server/store
 import server/verbs { Verbs }
-import /src/model/finding { Disease, Finding, HealthTest, Observation, Outcome, Remark, Visit }
+import /src/model/finding { Disease, Finding, HealthTest, Outcome, Remark, Visit }
 import /src/model/grade { Grade }
 import /src/model/plot { MotherVines }
 import /src/state { database }
@@ -37,26 +37,24 @@ data NewVisit is Json { grade: Grade, vines: MotherVines, remark: Remark?, corre
 
 fn record_visit(caller: SignedIn<Text>, request: Request, id: Str, new: NewVisit) -> Response {
   visit = Visit { grade: new.grade, vines: new.vines }
-  record(caller, request, id, :visit(visit), new.remark, new.corrects)
+  urgent.write(request, caller, (state, tx) => {
+    found = if new.corrects {
+      state.correct_visit(edit tx, id, visit, new.remark)
+    } else {
+      state.record_finding(edit tx, id, :visit(visit), new.remark)
+    }
+
+    Created(view(found)).respond()
+  })
 }
 
 data NewTest is Json { disease: Disease, outcome: Outcome, remark: Remark? }
 
 fn record_test(caller: SignedIn<Text>, request: Request, id: Str, new: NewTest) -> Response {
   health_test = HealthTest { disease: new.disease, outcome: new.outcome }
-  record(caller, request, id, :health_test(health_test), new.remark, corrects: false)
-}
-
-fn record(
-  caller: SignedIn<Text>,
-  request: Request,
-  id: Str,
-  observation: Observation,
-  remark: Remark?,
-  corrects: Bool,
-) -> Response {
   urgent.write(request, caller, (state, tx) => {
-    Created(view(state.record_finding(edit tx, id, observation, remark, corrects))).respond()
+    found = state.record_finding(edit tx, id, :health_test(health_test), new.remark)
+    Created(view(found)).respond()
   })
 }
 

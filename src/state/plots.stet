@@ -32,36 +32,62 @@ pub fn State.remove_plot(edit self, tx: Tx, id: Str) {
   @plots.remove(id)
 }
 
-// A visit that `corrects` belongs to the season that has just ended.
+// Records a visit or a test in the present season.
 pub fn State.record_finding(
   edit self,
   edit tx: Tx,
   id: Str,
   observation: Observation,
   remark: Remark?,
-  corrects: Bool,
 ) -> Finding {
-  require not corrects or observation is :visit(_)
-
   // What an inspector finds on someone else's plot is always recorded, since refusing it could
   // leave sick vines with valid labels. If they have a stake in it, that goes for positive tests.
   claim if (old @duties).row(tx.user_id)?.inspector == true
       and (old @plots).row(id) is some(earlier)
       and earlier.owner != tx.user_id
       and ((observation is :health_test(made) and made.outcome == :positive)
-        or not is_stakeholder(old self, tx.user_id, id))
-      and (not corrects or has_visit_to_correct(earlier, tx.now)) {
+        or not is_stakeholder(old self, tx.user_id, id)) {
     succeeds
       and result.observation == observation
       and @plots.row(id)?.findings == earlier.findings + [result]
   }
 
-  claim if succeeds {
-    result.season == season_at(tx.now) - if corrects { 1 } else { 0 }
+  claim if succeeds { result.season == season_at(tx.now) }
+
+  plot = @plot_to_inspect(tx, id, observation)
+  @add_finding(edit tx, id, plot, season_at(tx.now), observation, remark)
+}
+
+// Records a visit that replaces the last one of the season that has just ended.
+pub fn State.correct_visit(
+  edit self,
+  edit tx: Tx,
+  id: Str,
+  visit: Visit,
+  remark: Remark?,
+) -> Finding {
+  // It's recorded whenever another visit would be, if there's one to correct.
+  claim if (old @duties).row(tx.user_id)?.inspector == true
+      and (old @plots).row(id) is some(earlier)
+      and earlier.owner != tx.user_id
+      and not is_stakeholder(old self, tx.user_id, id)
+      and has_visit_to_correct(earlier, tx.now) {
+    succeeds
+      and result.observation == :visit(visit)
+      and @plots.row(id)?.findings == earlier.findings + [result]
   }
 
+  claim if succeeds { result.season == season_at(tx.now) - 1 }
+
+  plot = @plot_to_inspect(tx, id, :visit(visit))
+  season = season_to_correct(plot, tx.now)
+  @add_finding(edit tx, id, plot, season, :visit(visit), remark)
+}
+
+// Every finding starts here. Fails unless the caller may record this one.
+fn State.plot_to_inspect(self, tx: Tx, id: Str, observation: Observation) -> Plot {
   if not @duties_of(tx.user_id).inspector { fail error.forbidden("only an inspector may do this") }
-  var plot = error.found(@plots.get(id))
+  plot = error.found(@plots.get(id))
   if plot.owner == tx.user_id {
     fail error.forbidden("nobody inspects their own plot", code: "conflict_of_interest")
   }
@@ -74,9 +100,19 @@ pub fn State.record_finding(
     )
   }
 
-  season = if corrects { season_to_correct(plot, tx.now) } else { season_at(tx.now) }
-  found = Finding { inspector: tx.user_id, at: tx.now, season, observation, remark }
+  plot
+}
 
+fn State.add_finding(
+  edit self,
+  edit tx: Tx,
+  id: Str,
+  take plot: Plot,
+  season: Season,
+  observation: Observation,
+  remark: Remark?,
+) -> Finding {
+  found = Finding { inspector: tx.user_id, at: tx.now, season, observation, remark }
   tx.allow_when_full()  // Growers can fill the store, and that mustn't keep their labels valid.
   plot.findings.push(found)
   @plots.put(id, plot)
