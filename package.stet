@@ -6,5 +6,7 @@ limits src/main.stet
   may read $BACKUP_SENT
   // `including` lets an operator link a subfolder to another disk, which they name in MORE_DATA.
   may edit ($DATA or data) including $MORE_DATA
+  // Every other input is read by its type, and so is checked against its route.
+  only src/routes/bodies may use http.Request.any_sent
   // Otherwise a change could be left out of the proofs of the rules in src/state/rules.stet.
   nobody may use saved_state.Tx.skip_proof

@@ -2,11 +2,18 @@
 import json { Json }
 import server/http
 
-// A handler takes this as well as the raw body, which also tells the tests of every route what to
-// send it.
-pub data NoFields is Json {}
+data NoFields is Json {}
 
-// Refuses anything but an empty body or {}.
-pub fn check_empty(body: http.Body, fields: http.Later<NoFields>) {
-  if not body.bytes.is_empty() { _ = fields.read() }
+// A handler that takes this refuses anything but an empty body or {}. Taking `NoFields` itself
+// would refuse an empty body too.
+pub data NoBody {}
+
+pub NoBody is http.Input {
+  source = :body
+
+  fn read(request: http.Request, _name: Str) -> NoBody {
+    sent = request.any_sent()
+    if not sent.body().is_empty() { _ = sent.read<NoFields>() }
+    NoBody {}
+  }
 }

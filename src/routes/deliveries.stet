@@ -5,7 +5,7 @@ import server/verbs { Verbs }
 import /src/model/delivery { Customer, Delivery, DeliveryStatus }
 import /src/model/grade { Grade }
 import /src/state { database, DeliveryReport, Listing, Search, State }
-import ./bodies { NoFields }
+import ./bodies { NoBody }
 import ./replies { Page }
 
 pub fn add_routes(edit router: http.Router<Text>) {
@@ -49,14 +49,7 @@ fn deliver(caller: SignedIn<Text>, request: Request, new: NewDelivery) -> Respon
   })
 }
 
-fn take_back(
-  caller: SignedIn<Text>,
-  request: Request,
-  id: Str,
-  body: http.Body,
-  fields: http.Later<NoFields>,
-) -> Response {
-  bodies.check_empty(body, fields)
+fn take_back(caller: SignedIn<Text>, request: Request, id: Str, _: NoBody) -> Response {
   database.write(request, caller, (state, tx) => {
     state.return_delivery(tx, id)
     http.json_of(200, find(state, caller, id))

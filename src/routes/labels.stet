@@ -7,7 +7,7 @@ import /src/model/grade { Grade }
 import /src/model/lot { Count }
 import /src/model/series { Series, Status }
 import /src/state { database, Label, Paging, SeriesReport, Trace }
-import ./bodies { NoFields }
+import ./bodies { NoBody }
 import ./replies { Page }
 
 pub fn add_routes(edit router: http.Router<Text>) {
@@ -64,10 +64,8 @@ fn surrender(
   caller: SignedIn<Text>,
   request: Request,
   first: http.Later<Int>,
-  body: http.Body,
-  fields: http.Later<NoFields>,
+  _: NoBody,
 ) -> Response {
-  bodies.check_empty(body, fields)
   number = first.read()
   database.write(request, caller, (state, tx) => {
     state.surrender_labels(tx, number)

@@ -6,7 +6,7 @@ import server/verbs { Verbs }
 import /src/model/grade { Grade }
 import /src/model/plot { Kind, MotherVines, Plot, Reference, Variety }
 import /src/state { database, Listing }
-import ./bodies { NoFields }
+import ./bodies { NoBody }
 import ./replies { Page }
 
 pub fn add_routes(edit router: http.Router<Text>) {
@@ -50,14 +50,7 @@ fn register(caller: Staff<Text>, request: Request, new: NewPlot) -> Response {
   })
 }
 
-fn remove(
-  caller: Staff<Text>,
-  request: Request,
-  id: Str,
-  body: http.Body,
-  fields: http.Later<NoFields>,
-) -> Response {
-  bodies.check_empty(body, fields)
+fn remove(caller: Staff<Text>, request: Request, id: Str, _: NoBody) -> Response {
   database.write(request, caller, (state, tx) => {
     state.remove_plot(tx, id)
     http.empty(204)

@@ -5,7 +5,7 @@ import server/verbs { Verbs }
 import /src/model/lot { Part }
 import /src/model/purchase { Purchase }
 import /src/state { database, Listing, State }
-import ./bodies { NoFields }
+import ./bodies { NoBody }
 import ./replies { Page }
 
 pub fn add_routes(edit router: http.Router<Text>) {
@@ -50,28 +50,14 @@ fn declare(caller: SignedIn<Text>, request: Request, part: Part) -> Response {
   })
 }
 
-fn confirm(
-  caller: SignedIn<Text>,
-  request: Request,
-  id: Str,
-  body: http.Body,
-  fields: http.Later<NoFields>,
-) -> Response {
-  bodies.check_empty(body, fields)
+fn confirm(caller: SignedIn<Text>, request: Request, id: Str, _: NoBody) -> Response {
   database.write(request, caller, (state, tx) => {
     state.confirm_purchase(edit tx, id)
     http.json_of(200, find(state, caller, id))
   })
 }
 
-fn cancel(
-  caller: SignedIn<Text>,
-  request: Request,
-  id: Str,
-  body: http.Body,
-  fields: http.Later<NoFields>,
-) -> Response {
-  bodies.check_empty(body, fields)
+fn cancel(caller: SignedIn<Text>, request: Request, id: Str, _: NoBody) -> Response {
   database.write(request, caller, (state, tx) => {
     state.cancel_purchase(tx, id)
     http.json_of(200, find(state, caller, id))
