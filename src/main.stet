@@ -42,6 +42,8 @@ fn sign_in(request: http.SignInRequest) -> auth.SignIn<Text> {
 
 fn main() { serve(saved_state.Options {}) }
 
+// The real server always has the store's default limits. They're a parameter so that a scene can
+// lower them, and run out of room for idempotency keys in a few requests (main.tests).
 fn serve(store_options: saved_state.Options) {
   system.private_file_modes()  // so that this machine's other users can't read what it saves
   host = settings.host("HOST") else "127.0.0.1"
