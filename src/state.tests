@@ -237,6 +237,77 @@ fn State.force_return(edit self, at: Moment = Moment.epoch()) {
 // A time in the same season as the clock's, either before it or after it.
 fn wrong_time() -> Moment { Moment.from_ms(each(-1, 1)) }
 
+// ## Dates
+
+const dates_rule = "records are dated by the server's clock"
+
+test "a finding has the clock's time and season" {
+  found = visit_by("dan")
+  for misdated in [Finding { ..found, at: wrong_time() }, Finding { ..found, season: 1968 }] {
+    expect broken_by_plot_edit("dan", plot => plot.findings.push(misdated)) == dates_rule
+  }
+}
+
+test "only a visit is backdated, during April, and to an ended season that had one" {
+  date = each("1970-03-31", "1970-04-01", "1970-04-30", "1970-05-01", "1971-04-01")
+  now = time.parse("{date}T12:00:00Z") else panic("that's a time")
+  dated_in: Season = season_at(now) - each(1, 2)
+  negative = HealthTest { disease: :fanleaf, outcome: :negative }
+  observation = each(visit_by("dan").observation, :health_test(negative))
+  found = Finding { ..visit_by("dan"), at: now, season: dated_in, observation }
+  broken = broken_in(saved_state.fake_tx("dan", now, 0), inspected(), state => {
+    _ = state.plots.update("scions", plot => plot.findings.push(found))
+  })
+
+  is_allowed = date.starts_with("1970-04") and dated_in == 1969 and observation is :visit(_)
+  expect broken == if is_allowed { "" } else { dates_rule }
+}
+
+test "a lot, a purchase, a batch and a series have the clock's time, and keep it" {
+  at = wrong_time()
+  expect broken_by(inspected(), "ann", state => {
+    state.force_harvest("ann", 1, 1)
+    _ = state.lots.update("new", lot => lot.at = at)
+  }) == dates_rule
+
+  purchase = Purchase { buyer: "bo", seller: "ann", part: Part { lot: "scions", count: 1 }, at }
+  expect broken_by(with_bo_admitted(), "bo", state => state.purchases.put("p", purchase))
+    == dates_rule
+
+  for before in [stocked(), grafted()] {
+    expect broken_by(before, "ann", state => {
+      state.force_graft()
+      state.edit_batch(batch => batch.at = at)
+    }) == dates_rule
+  }
+
+  expect broken_by(grafted(), "cleo", state => {
+    state.force_labels("cleo")
+    _ = state.series.update(1, series => series.at = at)
+  }) == dates_rule
+}
+
+test "a delivery and its return have the clock's time" {
+  at = wrong_time()
+  expect broken_by_delivery(labeled(), Delivery { ..delivery_of(1, 2), at }) == dates_rule
+  expect broken_by(delivered(), "ann", state => state.force_return(at)) == dates_rule
+}
+
+test "an order, an appeal and a ruling have the clock's time" {
+  (at, given) = (wrong_time(), order_by("cleo"))
+  expect not may_set_orders(grafted(), "cleo", [Order { ..given, at }])
+
+  appeal = Appeal { at, grounds: "the vines are sound" }
+  appealed = Order { ..given, appeal }
+  expect not may_set_orders(under_order(given), "ann", [appealed])
+
+  for ruled_at in [at, Moment.epoch()] {
+    ruling = Ruling { certifier: "dan", at: ruled_at, verdict: :upheld, reason: "seen" }
+    ruled = Order { ..given, appeal: Appeal { ..appeal, ruling } }
+    expect may_set_orders(under_order(appealed), "dan", [ruled]) == (ruled_at == Moment.epoch())
+  }
+}
+
 // ## Officials and plots
 
 test "only a registrar appoints officials" {
@@ -761,77 +832,6 @@ test "only the grower appeals, and only another impartial certifier rules" {
     ruled = Order { ..given, appeal: Appeal { ..appeal, ruling } }
     expect may_set_orders(under_order(appealed), judge, [ruled]) == (judge == "dan")
     expect not may_set_orders(under_order(given), judge, [ruled])
-  }
-}
-
-// ## Dates
-
-const dates_rule = "records are dated by the server's clock"
-
-test "a finding has the clock's time and season" {
-  found = visit_by("dan")
-  for misdated in [Finding { ..found, at: wrong_time() }, Finding { ..found, season: 1968 }] {
-    expect broken_by_plot_edit("dan", plot => plot.findings.push(misdated)) == dates_rule
-  }
-}
-
-test "only a visit is backdated, during April, and to an ended season that had one" {
-  date = each("1970-03-31", "1970-04-01", "1970-04-30", "1970-05-01", "1971-04-01")
-  now = time.parse("{date}T12:00:00Z") else panic("that's a time")
-  dated_in: Season = season_at(now) - each(1, 2)
-  negative = HealthTest { disease: :fanleaf, outcome: :negative }
-  observation = each(visit_by("dan").observation, :health_test(negative))
-  found = Finding { ..visit_by("dan"), at: now, season: dated_in, observation }
-  broken = broken_in(saved_state.fake_tx("dan", now, 0), inspected(), state => {
-    _ = state.plots.update("scions", plot => plot.findings.push(found))
-  })
-
-  is_allowed = date.starts_with("1970-04") and dated_in == 1969 and observation is :visit(_)
-  expect broken == if is_allowed { "" } else { dates_rule }
-}
-
-test "a lot, a purchase, a batch and a series have the clock's time, and keep it" {
-  at = wrong_time()
-  expect broken_by(inspected(), "ann", state => {
-    state.force_harvest("ann", 1, 1)
-    _ = state.lots.update("new", lot => lot.at = at)
-  }) == dates_rule
-
-  purchase = Purchase { buyer: "bo", seller: "ann", part: Part { lot: "scions", count: 1 }, at }
-  expect broken_by(with_bo_admitted(), "bo", state => state.purchases.put("p", purchase))
-    == dates_rule
-
-  for before in [stocked(), grafted()] {
-    expect broken_by(before, "ann", state => {
-      state.force_graft()
-      state.edit_batch(batch => batch.at = at)
-    }) == dates_rule
-  }
-
-  expect broken_by(grafted(), "cleo", state => {
-    state.force_labels("cleo")
-    _ = state.series.update(1, series => series.at = at)
-  }) == dates_rule
-}
-
-test "a delivery and its return have the clock's time" {
-  at = wrong_time()
-  expect broken_by_delivery(labeled(), Delivery { ..delivery_of(1, 2), at }) == dates_rule
-  expect broken_by(delivered(), "ann", state => state.force_return(at)) == dates_rule
-}
-
-test "an order, an appeal and a ruling have the clock's time" {
-  (at, given) = (wrong_time(), order_by("cleo"))
-  expect not may_set_orders(grafted(), "cleo", [Order { ..given, at }])
-
-  appeal = Appeal { at, grounds: "the vines are sound" }
-  appealed = Order { ..given, appeal }
-  expect not may_set_orders(under_order(given), "ann", [appealed])
-
-  for ruled_at in [at, Moment.epoch()] {
-    ruling = Ruling { certifier: "dan", at: ruled_at, verdict: :upheld, reason: "seen" }
-    ruled = Order { ..given, appeal: Appeal { ..appeal, ruling } }
-    expect may_set_orders(under_order(appealed), "dan", [ruled]) == (ruled_at == Moment.epoch())
   }
 }
 

@@ -80,6 +80,9 @@ fn State.own_batch(self, tx: Tx, id: Str) -> Batch {
 }
 
 fn State.batch_comes_from(self, id: Str, plot: Str) -> Bool {
+  claim @batches.row(id) is some(batch)
+    and result == any origin in batch.origins { origin.plot == plot }
+
   @batches.read(id, batch => comes_from(batch.origins, plot)) else panic("a batch is never removed")
 }
 

@@ -23,6 +23,17 @@ pub State is saved_state.Stored {
       deliveries: _,
     } = after
 
+    // ## Dates
+    // This is about every sort of record. Its proof fails if it comes after those on deliveries.
+
+    kept_dates = tx.keeps_rule(
+      "records are dated by the server's clock",
+      findings_are_dated(before, after, tx)
+        and records_are_dated(before, after, tx)
+        and orders_are_dated(before, after, tx),
+    )
+    proved require kept_dates
+
     // ## Officials and plots
 
     kept_duties =
@@ -227,16 +238,6 @@ pub State is saved_state.Stored {
     )
     proved require kept_orders
 
-    // ## Dates
-
-    kept_dates = tx.keeps_rule(
-      "records are dated by the server's clock",
-      findings_are_dated(before, after, tx)
-        and records_are_dated(before, after, tx)
-        and orders_are_dated(before, after, tx),
-    )
-    proved require kept_dates
-
     // ## Quotas
 
     // A request may break this one, and gets 409.
@@ -247,6 +248,62 @@ pub State is saved_state.Stored {
     )
   }
 }
+
+// ## Dates
+
+fn findings_are_dated(before: State, after: State, tx: Tx) -> Bool {
+  after.plots.all_changes(before.plots, (_, was, now) => match now?.findings.last() {
+    some(added) => {
+      corrects_visit = added.observation is :visit(_)
+        and added.season == season_at(tx.now) - 1
+        and was is some(earlier)
+        and has_visit_to_correct(earlier, tx.now)
+      added.at == tx.now and (added.season == season_at(tx.now) or corrects_visit)
+    }
+    none => true
+  })
+}
+
+// This doesn't call `season_to_correct`, so that one slip can't get past both the code and its
+// rule.
+fn has_visit_to_correct(plot: Plot, now: Moment) -> Bool {
+  today = time.date(now)
+  today.month == 4
+    and plot.findings.any(
+      found => found.season == today.year - 1 and found.observation is :visit(_)
+    )
+}
+
+fn records_are_dated(before: State, after: State, tx: Tx) -> Bool {
+  after.lots.all_changes(before.lots, (_, was, now) => is_dated(was?.at, now?.at, tx))
+    and after.purchases.all_changes(
+      before.purchases,
+      (_, was, now) => is_dated(was?.at, now?.at, tx),
+    )
+    and after.batches.all_changes(before.batches, (_, was, now) => is_dated(was?.at, now?.at, tx))
+    and after.series.all_changes(before.series, (_, was, now) => is_dated(was?.at, now?.at, tx))
+    and after.deliveries.all_changes(before.deliveries, (_, was, now) => {
+      is_dated(was?.at, now?.at, tx) and is_dated(was?.returned_at, now?.returned_at, tx)
+    })
+}
+
+fn orders_are_dated(before: State, after: State, tx: Tx) -> Bool {
+  after.batches.all_changes(before.batches, (_, was, now) => match (was, now) {
+    (some(earlier), some(batch)) => every at in 0..batch.orders.size {
+      order_is_dated(earlier.orders.get(at), batch.orders[at], tx)
+    }
+    else => true
+  })
+}
+
+fn order_is_dated(was: Order?, now: Order, tx: Tx) -> Bool {
+  is_dated(was?.at, now.at, tx)
+    and is_dated(was?.appeal?.at, now.appeal?.at, tx)
+    and is_dated(was?.appeal?.ruling?.at, now.appeal?.ruling?.at, tx)
+}
+
+// Something new has this change's time, and anything else keeps the time that it had.
+fn is_dated(was: Moment?, now: Moment?, tx: Tx) -> Bool { now is none or now == (was else tx.now) }
 
 // ## Officials and plots
 
@@ -758,62 +815,6 @@ fn advances_appeal(before: State, tx: Tx, batch: Batch, was: Order, now: Order) 
     }
   }
 }
-
-// ## Dates
-
-fn findings_are_dated(before: State, after: State, tx: Tx) -> Bool {
-  after.plots.all_changes(before.plots, (_, was, now) => match now?.findings.last() {
-    some(added) => {
-      corrects_visit = added.observation is :visit(_)
-        and added.season == season_at(tx.now) - 1
-        and was is some(earlier)
-        and has_visit_to_correct(earlier, tx.now)
-      added.at == tx.now and (added.season == season_at(tx.now) or corrects_visit)
-    }
-    none => true
-  })
-}
-
-// This doesn't call `season_to_correct`, so that one slip can't get past both the code and its
-// rule.
-fn has_visit_to_correct(plot: Plot, now: Moment) -> Bool {
-  today = time.date(now)
-  today.month == 4
-    and plot.findings.any(
-      found => found.season == today.year - 1 and found.observation is :visit(_)
-    )
-}
-
-fn records_are_dated(before: State, after: State, tx: Tx) -> Bool {
-  after.lots.all_changes(before.lots, (_, was, now) => is_dated(was?.at, now?.at, tx))
-    and after.purchases.all_changes(
-      before.purchases,
-      (_, was, now) => is_dated(was?.at, now?.at, tx),
-    )
-    and after.batches.all_changes(before.batches, (_, was, now) => is_dated(was?.at, now?.at, tx))
-    and after.series.all_changes(before.series, (_, was, now) => is_dated(was?.at, now?.at, tx))
-    and after.deliveries.all_changes(before.deliveries, (_, was, now) => {
-      is_dated(was?.at, now?.at, tx) and is_dated(was?.returned_at, now?.returned_at, tx)
-    })
-}
-
-fn orders_are_dated(before: State, after: State, tx: Tx) -> Bool {
-  after.batches.all_changes(before.batches, (_, was, now) => match (was, now) {
-    (some(earlier), some(batch)) => every at in 0..batch.orders.size {
-      order_is_dated(earlier.orders.get(at), batch.orders[at], tx)
-    }
-    else => true
-  })
-}
-
-fn order_is_dated(was: Order?, now: Order, tx: Tx) -> Bool {
-  is_dated(was?.at, now.at, tx)
-    and is_dated(was?.appeal?.at, now.appeal?.at, tx)
-    and is_dated(was?.appeal?.ruling?.at, now.appeal?.ruling?.at, tx)
-}
-
-// Something new has this change's time, and anything else keeps the time that it had.
-fn is_dated(was: Moment?, now: Moment?, tx: Tx) -> Bool { now is none or now == (was else tx.now) }
 
 // ## Quotas
 
