@@ -142,7 +142,7 @@ pub fn State.list_deliveries<T: Owned>(
 
   scope = viewer.scope(listing)
   @check_search(search)
-  scope.page<Delivery, DeliveryIndexes, T>(
+  scope.page_by_ids<Delivery, DeliveryIndexes, T>(
     @deliveries,
     it => it.owner,
     delivery => @finds_delivery(search, delivery),

@@ -200,7 +200,7 @@ pub fn State.list_series<T: Owned>(
     (first, series) => report_on(first, series, report),
   )
 
-  // As in `Scope.page`, the claim can't be proved of a walk that calls `show` itself.
+  // As in `list_lots`, the claim can't be proved of a walk that calls `show` itself.
   store.Page { items: reports.items.map(show), next: reports.next }
 }
 

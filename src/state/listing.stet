@@ -21,11 +21,7 @@ fn Viewer.scope(self, listing: Listing) -> Scope {
 }
 
 // A page of the rows that `keeps` accepts, as `show` gives them. `members` is the index that says
-// whose each row is. If `show` returns none, the page is just that much shorter.
-//
-// It finds the page's ids before it shows any row. That spares a costly `show` for the row past the
-// page's end, and the claim can't be proved of one walk that does both with a row as large as a
-// lot.
+// whose each row is.
 fn Scope.page<V: Copy + Owned, By: store.Indexes<Text, V>, T: Owned>(
   self,
   rows: store.Table<Text, V, store.InMemory, By>,
@@ -41,11 +37,39 @@ fn Scope.page<V: Copy + Owned, By: store.Indexes<Text, V>, T: Owned>(
     }
   }
 
-  ids = match @member_id {
-    some(member) => @page_of_ids(rows.all_with_key(members, member), keeps)
-    none => @page_of_ids(rows.all(), keeps)
+  match @member_id {
+    some(member) => @page_of(rows.all_with_key(members, member), keeps, show)
+    none => @page_of(rows.all(), keeps, show)
+  }
+}
+
+fn Scope.page_of<V: Copy + Owned, O: store.Order<Text, V, store.InMemory>, T: Owned>(
+  self,
+  take walk: store.Iter<Text, V, store.InMemory, O>,
+  keeps: fn(V) -> Bool,
+  show: fn(Text, V) -> T?,
+) -> store.Page<T> {
+  walk.page<T>(@from, @limit, (id, row) => if keeps(row) { show(id, row) } else { none })
+}
+
+// Like `page`, but it finds the page's ids before it shows any row, which costs a lookup for each.
+// So `show` is never called past the page's end, and if it returns none, the page is just shorter.
+fn Scope.page_by_ids<V: Copy + Owned, By: store.Indexes<Text, V>, T: Owned>(
+  self,
+  rows: store.Table<Text, V, store.InMemory, By>,
+  members: pure fn(By) -> store.Index<Text>,
+  keeps: fn(V) -> Bool,
+  show: fn(Text, V) -> T?,
+) -> store.Page<T> {
+  claim every item in result.items {
+    any id: Text {
+      rows.row(id) is some(row)
+        and (if @member_id is some(member) { rows.rows_with(members, member).has(id) })
+        and identical(show(id, row), some(item))
+    }
   }
 
+  ids = @page<V, By, Text>(rows, members, keeps, (id, _) => id)
   var items = List<T>()
   for id in ids.items {
     shown = rows.read(id, row => show(id, row)) else panic("the walk has just found it")
@@ -53,17 +77,6 @@ fn Scope.page<V: Copy + Owned, By: store.Indexes<Text, V>, T: Owned>(
   }
 
   store.Page { items, next: ids.next }
-}
-
-fn Scope.page_of_ids<V: Copy + Owned, O: store.Order<Text, V, store.InMemory>>(
-  self,
-  take walk: store.Iter<Text, V, store.InMemory, O>,
-  keeps: fn(V) -> Bool,
-) -> store.Page<Text> {
-  require not walk.has_started
-  claim every id in result.items { (old walk).plan.rows.has(id) }
-
-  walk.page<Text>(@from, @limit, (id, row) => if keeps(row) { id } else { none })
 }
 
 // Keeps just the records that come from one plot. Each row is tested in turn. An index by plot

@@ -243,5 +243,7 @@ pub fn State.list_lots<T: Owned>(
 
   scope = viewer.scope(listing)
   @check_search(search)
-  scope.page(@lots, it => it.owner, lot => search.finds(lot.origins), show)
+
+  // With a row as large as a lot, the claim on who is shown it can't be proved of a plain `page`.
+  scope.page_by_ids(@lots, it => it.owner, lot => search.finds(lot.origins), show)
 }
