@@ -27,12 +27,14 @@ Members and plots:
 - A plot never changes hands, and a registrar may remove one only before its first finding.
 - Plots' references are compared as they're spelled, so AB12 and AB0012 are two plots, each with its own yield.
 - A finding is never edited or removed. A new one corrects it.
+- Outside April, or if the ended season had no visit, a visit that `corrects` gets 409 `nothing_to_correct`, after any 403 or 404.
 - Officials are trusted not to flood a plot or a batch. The registrar can dismiss one who does.
 
 Cuttings:
 
 - Material doesn't step down a grade with each generation. A plot's grade is the grade that its cuttings may claim.
 - A harvest or a confirmed purchase can't be withdrawn.
+- Sending the count that a harvest already has changes nothing. Otherwise a correction gets the first of these 409s that applies: `not_a_harvest` for a bundle or a bought lot, `fewer_than_used` below what was already grafted, bundled or sold, and for a higher count, `season_over` and then `implausible_yield`.
 - A pending purchase reserves nothing, and shows no variety, grade or `use_by`. The seller's stock is looked at when they confirm it.
 - A lot that's used up or expired still admits its owner as a buyer.
 - A bundle's parts may differ in how their variety is typed, as in Merlot and MERLOT, and it takes the first part's spelling.
@@ -42,6 +44,8 @@ Labels, orders and deliveries:
 
 - A count of survivors can be replaced at any time, by any number from the labels that haven't been handed back up to the grafts.
 - A withdrawn label is valid again if its batch regains the grade. A surrendered one never is.
+- A surrender gets 409 `delivered` if all of the series' labels are out. Those that are returned later are surrendered too.
+- The list of appeals starts with the batch that has waited longest.
 - A certifier can't take back their own order, so an office with one certifier can't overturn any, or settle an appeal.
 - A delivery that was returned by mistake can't be declared again while its labels are suspended or withdrawn.
 - A delivery's `first` may be any integer. One that's no label's number, such as 0, gets 404 and not 400.
@@ -49,5 +53,7 @@ Labels, orders and deliveries:
 
 Requests:
 
-- An empty `plot=` is an unknown plot, and an empty `status=` an unknown status. So is `surrendered`, which no delivery can be.
+- Confirming, canceling, surrendering, returning and removing a plot can't be done in part. They take an empty body or `{}`, and any other gets 400, before any 404 or 409.
+- A remark, a reason or the grounds of an appeal has up to 500 bytes, and can't be blank.
+- `unknown_plot` comes after any 400 or 403. An empty `plot=` is an unknown plot, and an empty `status=` an unknown status. So is `surrendered`, which no delivery can be.
 - An `idempotency-key` header that's empty, isn't UTF-8 or is sent twice is no key, and gets 400 `odd_key` even on a finding or an order.
