@@ -17,7 +17,7 @@ _references = itertools.count(1)
 @contextlib.contextmanager
 def running_server(**settings):
     """Runs PROGRAM with these settings on the current folder's data, and kills it afterward."""
-    settings = dict(os.environ, REGISTRAR_NAME="registrar", REGISTRAR_PASSWORD=PASSWORD, **settings)
+    settings = {**os.environ, "REGISTRAR_NAME": "registrar", "REGISTRAR_PASSWORD": PASSWORD, **settings}
     with open("server.log", "a") as log:
         server = subprocess.Popen([os.environ["PROGRAM"]], env=settings, stdout=subprocess.PIPE, stderr=log)
     try:
